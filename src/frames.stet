@@ -1,5 +1,5 @@
-// Reduces samples at any rate to a frame about every half second. A frame has the median of each
-// sensor, which drops a slammed door or a glitch but keeps a steady push.
+// Reduces samples at any rate to a frame about every half second. A frame has a trimmed mean of
+// each sensor, which drops a slammed door or a glitch but keeps a steady push.
 
 import ./readings { Acceleration, Pressure, Sample, Time }
 
@@ -17,8 +17,8 @@ pub fn Framer.add(edit self, sample: Sample) -> Frame? {
     frame = Frame {
       from: first.time,
       until: sample.time,
-      pressure: median(@samples.map(each => each.pressure)),
-      acceleration: median(@samples.map(each => each.acceleration)),
+      pressure: trimmed_mean(@samples.map(each => each.pressure)),
+      acceleration: trimmed_mean(@samples.map(each => each.acceleration)),
     }
 
     @samples.clear()
@@ -28,9 +28,12 @@ pub fn Framer.add(edit self, sample: Sample) -> Frame? {
   frame
 }
 
-fn median(take values: List<Int>) -> Int {
+// Returns the mean of the middle half of the values. A median would turn a fast bounce into a push.
+fn trimmed_mean(values: [Int]) -> Int {
   require not values.is_empty()
 
+  trim = (values.size + 1) / 4
   sorted = values.sorted()
-  (sorted[(sorted.size - 1) / 2] + sorted[sorted.size / 2]) / 2
+  middle = sorted[trim..sorted.size - trim]
+  middle.sum() / middle.size
 }

@@ -1,7 +1,8 @@
-test median {
-  [7]          => 7
-  [9, 1, 4]    => 4
-  [8, 2, 4, 0] => 3
+test trimmed_mean {
+  [6, -6, 6, -6, 6] => 2
+  [7]               => 7
+  [9, 1, 4]         => 4
+  [8, 2, 4, 0]      => 3
 }
 
 fn frames_of(period: Int, accelerations: [Int]) -> List<Frame> {

@@ -1,0 +1,239 @@
+// Cuts a recording into spans of stillness, rides and unknown time.
+//
+// The accelerometer says when the car travels, and the barometer says how far. Pressure is only
+// compared across one ride, so whatever it does while the car stands is taken for weather.
+
+import ./frames { Frame, Framer }
+import ./readings { Sample, Time }
+import ./spans { Activity, Lapse, Millimeters, Reason, Span }
+
+// A longer silence could hide the whole of a start, so it breaks the recording.
+pub const max_silence = 1000
+
+// The least acceleration that counts as the motor or the brake, in mm/s².
+pub const min_push = 150
+
+// A passenger's bounce stays under this speed, in mm/s, and any elevator passes it.
+const min_speed = 250
+
+// A shorter move is the car leveling itself at a landing.
+const min_rise = 500
+
+// A cruising car feels the same as a standing one. So a rest takes this many frames, in which the
+// pressure changes by no more than this many millipascals.
+const rest_frames = 6
+const rest_tolerance = 3000
+
+// Once the brake has brought the car under this speed, this many calm frames are enough.
+const braked_speed = 150
+const braked_frames = 4
+
+// The pressure at each end of a ride is the mean of this many frames.
+const level_frames = 3
+
+// A sudden change of this many millipascals, about 5 m, is more than weather. The car has probably
+// traveled without being felt, so it mustn't be reported as standing.
+const max_gust = 60_000
+
+// Over a longer lapse, the weather could be mistaken for part of a floor.
+const max_bridge = 120_000
+
+// No ride lasts this long.
+const max_unrest = 600_000
+
+// A slow average, which follows a sensor's drift over some 16 seconds.
+data Baseline { total: Int }
+
+const baseline_frames = 32
+
+fn Baseline.new(value: Int) -> Baseline { Baseline { total: value * baseline_frames } }
+fn Baseline.value(self) -> Int { @total.floor_div(baseline_frames) }
+fn Baseline.follow(edit self, value: Int) { @total += value - @value() }
+
+// What the sensors read in a standing car.
+data Rest { gravity: Baseline, pressure: Baseline }
+
+// A move that hasn't ended yet. Speeds are in mm/s, from the accelerometer alone.
+data Run { gravity: Baseline, start_pressure: Int, speed: Int = 0, top_speed: Int = 0 }
+
+// The wait for a first rest, after a lapse that began at `start_pressure`.
+data Wait { reason: Reason, start_pressure: Int? }
+
+type State = waiting(Wait) | resting(Rest) | running(Run)
+
+pub type Detector {
+  // The spans that have been returned cover the time up to here.
+  pub readonly clock: Time,
+  pub readonly last_reading: Time,
+  state: State = :waiting(Wait { reason: :no_readings, start_pressure: none }),
+  framer: Framer = Framer {},
+
+  // The latest frames, up to `rest_frames` of them.
+  recent: List<Frame> = [],
+}
+
+pub fn Detector.new(start: Time) -> Detector { Detector { clock: start, last_reading: start - 1 } }
+
+// Adds a sample, and returns the next span if that's now known.
+pub fn Detector.add(edit self, sample: Sample) -> Span? {
+  if sample.time - @last_reading > max_silence { @start_waiting(:no_readings, @rest_pressure()) }
+  @last_reading = sample.time
+
+  if sample.time - @clock > max_unrest {
+    span = @give_up(sample.time)
+    _ = @framer.add(sample)
+    return span
+  }
+
+  frame = try @framer.add(sample)
+  if @recent.size >= rest_frames { _ = @recent.remove(0) }
+  @recent.push(frame)
+
+  match @state {
+    :waiting(wait) => @settle(wait)
+    :resting(rest) => @stand(rest, frame)
+    :running(run) => @travel(run, frame)
+  }
+}
+
+// Returns the time up to `until` as unknown, and waits for the car to rest.
+pub fn Detector.give_up(edit self, until: Time) -> Span {
+  reason = if @state is :waiting(wait) { wait.reason } else { Reason.unreadable }
+  @start_waiting(:unreadable, none)
+  @advance(until, :unknown(Lapse { reason, shift: none }))
+}
+
+fn Detector.start_waiting(edit self, reason: Reason, start_pressure: Int?) {
+  @state = :waiting(Wait { reason, start_pressure })
+  @framer = Framer {}
+  @recent.clear()
+}
+
+// Returns the pressure at the car's latest rest, if that's known.
+fn Detector.rest_pressure(self) -> Int? {
+  match @state {
+    :waiting(wait) => wait.start_pressure
+    :resting(_) => mean_pressure(@recent.last_items(level_frames))
+    :running(run) => run.start_pressure
+  }
+}
+
+fn Detector.advance(edit self, until: Time, activity: Activity) -> Span {
+  span = Span { from: @clock, until, activity }
+  @clock = until
+  span
+}
+
+// Ends a lapse, once the car is seen to rest.
+fn Detector.settle(edit self, wait: Wait) -> Span? {
+  if not is_rest(@recent) { return none }
+
+  until = @recent[0].from
+  pressure = mean_pressure(@recent)
+  var shift: Millimeters? = none
+  if wait.start_pressure is some(before) and until - @clock <= max_bridge {
+    rise = rise_between(before, pressure)
+    shift = if rise.abs() < min_rise { 0 } else { rise }
+  }
+
+  gravity = Baseline(mean_acceleration(@recent))
+  @state = :resting(Rest { gravity, pressure: Baseline(pressure) })
+  @advance(until, :unknown(Lapse { reason: wait.reason, shift }))
+}
+
+// Extends a rest by a frame, unless that's the start of a move.
+fn Detector.stand(edit self, take rest: Rest, frame: Frame) -> Span? {
+  if is_push(frame, rest.gravity) {
+    before = @recent[..@recent.size - 1].last_items(level_frames)
+    var run = Run { gravity: rest.gravity, start_pressure: mean_pressure(before) }
+    run.feel(frame)
+    @state = :running(run)
+    @recent = [frame]
+    return @advance(frame.from, :still)
+  }
+
+  if (frame.pressure - rest.pressure.value()).abs() > max_gust {
+    @state = :waiting(Wait { reason: :unreadable, start_pressure: none })
+    @recent = [frame]
+    return none
+  }
+
+  rest.gravity.follow(frame.acceleration)
+  rest.pressure.follow(frame.pressure)
+  @state = :resting(rest)
+  @advance(frame.until, :still)
+}
+
+// Extends a move by a frame, and ends it if the car has stopped.
+fn Detector.travel(edit self, take run: Run, frame: Frame) -> Span? {
+  run.feel(frame)
+  @state = :running(run)
+
+  if run.has_braked(@recent) {
+    @recent.remove_range(0, @recent.size - braked_frames)
+  } else if not is_rest(@recent) {
+    return none
+  }
+
+  // If the logger was knocked askew, gravity has a new reading from now on.
+  gravity = if is_push(frame, run.gravity) {
+    Baseline(mean_acceleration(@recent))
+  } else {
+    run.gravity
+  }
+
+  pressure = mean_pressure(@recent.first_items(level_frames))
+  @state = :resting(Rest { gravity, pressure: Baseline(pressure) })
+
+  rise = rise_between(run.start_pressure, pressure)
+  until = @recent[0].from
+  @advance(until, if run.is_ride(rise, until - @clock) { :ride(rise) } else { :still })
+}
+
+// Returns true if both sensors agree that the car traveled. A bounce that happens during a gust
+// is far too slow to explain the rise that the barometer shows.
+fn Run.is_ride(self, rise: Millimeters, duration: Int) -> Bool {
+  reach = @top_speed * duration / 1000
+  @top_speed >= min_speed and min_rise <= rise.abs() <= 2 * reach
+}
+
+fn Run.feel(edit self, frame: Frame) {
+  @speed += (frame.acceleration - @gravity.value()) * (frame.until - frame.from) / 1000
+  @top_speed = max(@top_speed, @speed.abs())
+}
+
+// Returns true if a push has just canceled the car's speed. That finds a short stop even while the
+// doors disturb the pressure. The speed drifts on a long ride, so it only counts after a push.
+fn Run.has_braked(self, frames: [Frame]) -> Bool {
+  frames.size > braked_frames
+    and is_push(frames[frames.size - braked_frames - 1], @gravity)
+    and not frames.last_items(braked_frames).any(frame => is_push(frame, @gravity))
+    and @speed.abs() < braked_speed
+}
+
+fn is_push(frame: Frame, gravity: Baseline) -> Bool {
+  (frame.acceleration - gravity.value()).abs() > min_push
+}
+
+fn is_rest(frames: [Frame]) -> Bool {
+  if frames.size < rest_frames { return false }
+
+  half = frames.size / 2
+  gravity = Baseline(mean_acceleration(frames))
+  not frames.any(frame => is_push(frame, gravity))
+    and (mean_pressure(frames[..half]) - mean_pressure(frames[half..])).abs() <= rest_tolerance
+}
+
+fn mean_pressure(frames: [Frame]) -> Int { frames.sum(frame => frame.pressure) / frames.size }
+
+fn mean_acceleration(frames: [Frame]) -> Int {
+  frames.sum(frame => frame.acceleration) / frames.size
+}
+
+// The height over which pressure falls by a factor of e, in air at 20 °C.
+const scale_height = 8_581_000.0
+
+fn rise_between(start_pressure: Int, end_pressure: Int) -> Millimeters {
+  rise = scale_height * (F64(start_pressure) / F64(end_pressure)).ln()
+  rise.round().to_int() else panic("a pressure is always positive")
+}

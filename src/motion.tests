@@ -1,0 +1,143 @@
+import random
+import ./car { Car, monday }
+import ./readings { check_reading }
+
+// Returns the spans of a recording, without the still ones and the empty ones.
+fn events(car: Car) -> List<Span> {
+  var detector = Detector.new(monday), spans = List<Span>(), clock = monday
+  for reading in car.readings {
+    span = detector.add(check_reading(reading, detector.last_reading)) else continue
+    expect span.from == clock and span.from <= span.until <= reading.time
+    clock = span.until
+    if span.activity is not :still and span.until > span.from { spans.push(span) }
+  }
+
+  spans
+}
+
+fn is_ride(span: Span, rise: Int) -> Bool {
+  span.activity is :ride(measured) and (measured - rise).abs() <= 400
+}
+
+fn standing_car() -> Car {
+  var car = Car {}
+  car.wait(10)
+  car
+}
+
+test "a ride has its height, and its times to within a second" {
+  var car = standing_car()
+  car.ride_to(28.0)
+  arrived = car.now
+  car.wait(10)
+
+  [ride] = events(car) else panic("not one ride")
+  expect is_ride(ride, 28_000)
+  expect (ride.from - monday - 10_000).abs() <= 1000 and (ride.until - arrived).abs() <= 1000
+}
+
+test "rides are found at any speed and rate, however the sensor is mounted" {
+  var car = Car { top_speed: each(0.4, 1.0, 4.0), period: each(20, 100, 200) }
+  (car.gravity, car.gain) = each((9.81, 1.0), (-9.7, -1.0), (0.0, 1.0))
+  car.wait(10)
+  car.visit([2.8, 58.8, 0.0])
+
+  [short, long, down] = events(car) else panic("not three rides")
+  expect is_ride(short, 2800) and is_ride(long, 56_000) and is_ride(down, -58_800)
+}
+
+test "a storm, and gusts from the doors, aren't rides" (seed: u8) {
+  var car = Car { rng: random.new(seed), drift_per_hour: -1500.0 }
+  for gust in [0.0, 40.0, -40.0, 15.0, -15.0] {
+    car.ground_pressure += gust
+    car.wait(40)
+  }
+
+  expect events(car).is_empty()
+}
+
+test "a bounce and a slam aren't a ride, even in a gust" {
+  var car = standing_car()
+  for tick in 0..20 {
+    car.sense(if tick % 4 < 2 { 0.6 } else { -0.6 })
+  }
+
+  car.sense(9.0)
+  car.ground_pressure += 20.0
+  car.wait(10)
+  expect events(car).is_empty()
+}
+
+test "a stop of three seconds is found while the doors disturb the pressure" {
+  var car = standing_car()
+  car.ride_to(5.6)
+  car.wait(2)
+  car.ground_pressure += 25.0
+  car.wait(2)
+  car.visit([11.2])
+
+  expect events(car).count(span => span.activity is :ride(_)) == 2
+}
+
+test "an emergency stop, too sharp to be felt, still ends a ride" {
+  var car = standing_car()
+  car.ride_to(20.0)
+  car.readings.truncate(200)
+  (car.now, car.height) = (monday + 20_000, 9.375)
+  car.wait(10)
+
+  [ride] = events(car) else panic("not one ride")
+  expect is_ride(ride, 9375)
+}
+
+test "a logger that's knocked askew goes on finding rides" {
+  var car = standing_car()
+  car.gravity = 9.0
+  car.wait(10)
+  car.visit([8.4])
+
+  [ride] = events(car) else panic("not one ride")
+  expect is_ride(ride, 8400)
+}
+
+test "a silence is unknown, and only a short one says how far the car moved" {
+  (silence, height, shift) =
+    each((5000, 0.0, some(0)), (60_000, 14.0, some(14)), (3_600_000, 0.0, none))
+  var car = standing_car()
+  car.skip(silence)
+  car.height = height
+  car.wait(10)
+
+  [span] = events(car) else panic("not one lapse")
+  :unknown(lapse) = span.activity else panic("not a lapse")
+  expect monday + 9000 <= span.from <= monday + 9900 and span.until == monday + 10_000 + silence
+  expect lapse.reason == :no_readings and lapse.shift.map(rise => (rise + 500) / 1000) == shift
+}
+
+test "a ride that was partly missed is unknown from end to end" {
+  var car = standing_car()
+  car.visit([28.0])
+  car.readings.remove_range(150, 200)
+
+  [span] = events(car) else panic("not one lapse")
+  expect span.activity is :unknown(_) and span.from <= monday + 10_000
+  expect span.until >= monday + 38_000
+}
+
+test "travel that the accelerometer misses is neither a ride nor stillness" {
+  var car = Car { gain: 0.0 }
+  car.wait(10)
+  car.visit([28.0])
+  expect events(car).map(span => span.activity)
+    == [:unknown(Lapse { reason: :unreadable, shift: none })]
+}
+
+test "ten minutes of shaking are unknown" {
+  var car = standing_car()
+  for tick in 0..6100 {
+    car.sense(if tick % 20 < 10 { 1.0 } else { -1.0 })
+  }
+
+  expect events(car).map(span => span.activity)
+    == [:unknown(Lapse { reason: :unreadable, shift: none })]
+}

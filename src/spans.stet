@@ -1,0 +1,17 @@
+// What the car did, before any of it is tied to a floor.
+
+import ./readings { Time }
+
+pub type Millimeters = Int
+
+// Why nothing is known about a stretch of time. With `no_readings` the recording was broken. With
+// `unreadable` it went on, but its readings showed neither a rest nor a trip.
+pub type Reason = no_readings | unreadable
+
+// `shift` is how far the car rose meanwhile, if the air pressure can still tell.
+pub data Lapse { reason: Reason, shift: Millimeters? }
+
+// A ride holds how far the car rose, which is negative on the way down.
+pub type Activity = still | ride(Millimeters) | unknown(Lapse)
+
+pub data Span { from: Time, until: Time, activity: Activity }
