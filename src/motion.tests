@@ -58,8 +58,10 @@ test "a storm, and gusts from the doors, aren't rides" (seed: u8) {
 
 test "a bounce and a slam aren't a ride, even in a gust" {
   var car = standing_car()
+  cycle = each(2, 4, 6)
+  for _ in 0..each(0..5) { car.sense(0.0) }
   for tick in 0..20 {
-    car.sense(if tick % 4 < 2 { 0.6 } else { -0.6 })
+    car.sense(if tick % cycle < cycle / 2 { 0.6 } else { -0.6 })
   }
 
   car.sense(9.0)
