@@ -1,0 +1,117 @@
+// A small logger. It reads its sensors from standard input, as lines of "TIME,PRESSURE,ACCELERATION"
+// in ms, mPa and mm/s², and prints the diary.
+#define _POSIX_C_SOURCE 200809L
+#include <inttypes.h>
+#include <stdio.h>
+#include <stdlib.h>
+#include <string.h>
+#include <time.h>
+#include "elevator.h"
+
+static _Noreturn void die(const char *message) {
+  fprintf(stderr, "logger: %s\n", message);
+  exit(1);
+}
+
+static void print_time(int64_t milliseconds) {
+  time_t seconds = milliseconds / 1000;
+  char text[32];
+  strftime(text, sizeof text, "%F %T", localtime(&seconds));
+  fputs(text, stdout);
+}
+
+static void print_duration(int64_t milliseconds) {
+  int64_t seconds = (milliseconds + 500) / 1000;
+  printf("%" PRId64 ":%02d:%02d", seconds / 3600, (int)(seconds / 60 % 60), (int)(seconds % 60));
+}
+
+static void print_place(const elevator_Place *place) {
+  switch (place->kind) {
+    case elevator_Place_floor:
+      printf("floor %" PRId64, place->floor);
+      break;
+    case elevator_Place_between:
+      printf("between %" PRId64 " and %" PRId64, place->between.below, place->between.above);
+      break;
+    case elevator_Place_unplaced:
+      fputs("an unplaced stop", stdout);
+      break;
+  }
+}
+
+static void print_trip(const elevator_Trip *trip) {
+  print_time(trip->departed);
+  fputs(" trip from ", stdout);
+  print_place(&trip->from);
+  fputs(" to ", stdout);
+  print_place(&trip->to);
+  printf(", %+.1f m in ", trip->rise / 1000.0);
+  print_duration(trip->arrived - trip->departed);
+}
+
+static void print_unknown(const elevator_Unknown *unknown) {
+  print_time(unknown->from);
+  fputs(" unknown for ", stdout);
+  print_duration(unknown->until - unknown->from);
+  fputs(unknown->reason == elevator_Reason_no_readings ? ", no readings" : ", unreadable", stdout);
+}
+
+// Prints the entries, and frees them.
+static void print_entries(elevator_EntryList *entries) {
+  for (size_t i = 0; i < entries->size; i++) {
+    const elevator_Entry *entry = &entries->data[i];
+    switch (entry->kind) {
+      case elevator_Entry_trip: print_trip(&entry->trip); break;
+      case elevator_Entry_unknown: print_unknown(&entry->unknown); break;
+    }
+    putchar('\n');
+  }
+  if (entries->size > 0 && fflush(stdout) != 0) die("can't write the diary");
+  elevator_drop_EntryList(entries);
+}
+
+// Reads the next sample, skipping any line that isn't one. Returns false at the end of the input.
+static bool read_sensors(elevator_Reading *reading) {
+  char *line = NULL, extra;
+  size_t capacity = 0;
+  bool is_found = false;
+  while (!is_found && getline(&line, &capacity, stdin) > 0) {
+    is_found = sscanf(line, "%18" SCNd64 ",%18" SCNd64 ",%18" SCNd64 " %c", &reading->time,
+                      &reading->pressure, &reading->acceleration, &extra) == 3;
+    if (!is_found) fputs("logger: skipped a line that isn't a reading\n", stderr);
+  }
+  free(line);
+  if (ferror(stdin)) die("can't read the sensors");
+  return is_found;
+}
+
+static const char *const refusals[] = {
+  [elevator_Refusal_bad_time] = "its time is impossible",
+  [elevator_Refusal_out_of_order] = "it's out of order",
+  [elevator_Refusal_bad_pressure] = "its pressure is impossible",
+  [elevator_Refusal_bad_acceleration] = "its acceleration is impossible",
+};
+
+static elevator_Diary begin_diary(int64_t start) {
+  elevator_DiaryOrBadSetup made = elevator_Diary_new(start);
+  if (made.kind == elevator_DiaryOrBadSetup_failed) die("the first reading's time is impossible");
+  return made.ok;
+}
+
+int main(void) {
+  elevator_Reading reading;
+  if (!read_sensors(&reading)) die("there are no readings");
+  elevator_Diary diary = begin_diary(reading.time);
+
+  do {
+    elevator_EntryListOrRefusal pushed = elevator_Diary_push(&diary, &reading);
+    if (pushed.kind == elevator_EntryListOrRefusal_ok) {
+      print_entries(&pushed.ok);
+    } else {
+      fprintf(stderr, "logger: skipped the reading at %" PRId64 ": %s\n", reading.time,
+              refusals[pushed.failed]);
+    }
+  } while (read_sensors(&reading));
+
+  elevator_drop_Diary(&diary);
+}

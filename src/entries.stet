@@ -1,0 +1,18 @@
+// What the diary says. Durations are in milliseconds, and a stretch doesn't include its `until`.
+
+import ./readings { Time }
+import ./spans { Millimeters, Reason }
+
+// The floors under and over a car that's at neither.
+pub data Neighbors { below: Int, above: Int }
+
+// Where the car stood. It's `unplaced` if the recording couldn't show where.
+pub type Place = floor(Int) | between(Neighbors) | unplaced
+
+// One run of the car, from rest to rest. `rise` is as measured, and is negative on the way down.
+pub data Trip { departed: Time, arrived: Time, from: Place, to: Place, rise: Millimeters }
+
+// A stretch about which the diary says nothing, good or bad.
+pub data Unknown { from: Time, until: Time, reason: Reason }
+
+pub type Entry = trip(Trip) | unknown(Unknown)

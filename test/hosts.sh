@@ -1,0 +1,18 @@
+#!/bin/sh
+# Builds the library and its C caller, and runs them.
+set -eu
+export TZ=UTC0
+
+stet build --lib c elevator.stet -o dist/c
+cc -O2 -Wall -Wextra -Werror -iquote dist/c hosts/c/logger.c dist/c/libelevator.a -pthread -o dist/logger
+
+work=$(mktemp -d)
+trap 'rm -r "$work"' EXIT
+
+# Two bad lines are skipped, and a minute's silence is unknown.
+awk 'BEGIN {
+  for (t = 0; t < 800; t++) if (t < 100 || t >= 700) printf "%d,100000000,9810\n", t * 100
+  print "junk\n90000,0,9810"
+}' | dist/logger > "$work/diary" 2> "$work/errors"
+grep -qx '1970-01-01 00:00:09 unknown for 0:01:01, no readings' "$work/diary"
+test "$(grep -c skipped "$work/errors")" = 2
