@@ -1,0 +1,31 @@
+const floors = [0, 1, 2, 3]
+const tour = [4500, 7300, 10_100, 0]
+
+// Returns the learned heights, for a car that stops at each of these.
+fn heights_from(stops: [Int], numbers: [Int] = floors) -> List<Int>? {
+  rises = List.filled_by(stops.size - 1, at => stops[at + 1] - stops[at])
+  survey(numbers, rises).map(shaft => shaft.landings.map(landing => landing.height))
+}
+
+fn tours(count: Int) -> List<Int> { List.filled_by(count * 4, at => tour[at % 4]) }
+
+test "every landing has to be visited three times" {
+  expect heights_from(tours(3)) == [0, 4500, 7300, 10_100]
+  expect heights_from(tours(3)[1..]) is none
+}
+
+test "a stop between floors isn't a landing, even if it's the first or comes again" {
+  expect heights_from([2200, 5900, 0, 5900, 0, 5900] + tours(4)) == [0, 4500, 7300, 10_100]
+}
+
+test "a shaft with more or fewer landings than the logger listed isn't numbered" {
+  expect heights_from(tours(5), [0, 1, 2]) is none
+  expect heights_from(tours(5), [0, 1, 2, 3, 4]) is none
+}
+
+test "a steady error in each rise doesn't build up" {
+  stops = tours(50)
+  rises = List.filled_by(stops.size - 1, at => stops[at + 1] - stops[at] + 50)
+  shaft = survey(floors, rises) else panic("no shaft")
+  expect (shaft.landings[3].height - 10_100).abs() <= 200
+}
