@@ -19,17 +19,20 @@ const start_step = 250
 // Fewer moves than this can't tell a stop between floors from a change of temperature.
 pub const min_moves = 8
 
-// What counts against a trial. A stop at a floor costs less than `off_floor_cost`, by how well it
-// fits. The best trial has to beat any that ends elsewhere by `min_lead`.
-const off_floor_cost = 1000
-const out_of_shaft_cost = 2000
-const cost_per_percent = 50
-const min_lead = 1500
+// A trial gets a strike for each stop between floors, and more for one outside the shaft. The best
+// has to beat any that ends elsewhere by `min_lead` strikes.
+const out_of_shaft_strikes = 2
+const min_lead = 2
 
-// A trial gets a head start if it begins this close to where the car was thought to be. That's
-// small enough for a wrong belief not to win by it.
+// A trial is let off some strikes if it begins this close to where the car was thought to be.
+// That's too few for a wrong belief to win by them.
 const hint_radius = 1000
-const hint_bonus = 2000
+const hint_strikes = 2
+
+// Among trials that agree on the end, the closest fit wins. A stop away from any floor costs this
+// much, and a stop at a floor costs less, by how near it is.
+const misfit_cost = 1000
+const cost_per_percent = 50
 
 // The move that led to the first stop, from a landing that the car was sure of.
 pub data Hint { from: Millimeters, rise: Millimeters }
@@ -37,38 +40,59 @@ pub data Hint { from: Millimeters, rise: Millimeters }
 // `stops` has where the car began, and then where each move ended.
 pub data Route { scale: Scale, stops: List<Stop> }
 
-data Trial { scale: Scale, start: Millimeters, end: Stop, cost: Int, misfits: Int }
+// More moves may settle what's `undecided`. With `no_fit`, either the moves or the shaft are wrong.
+pub type Outcome = found(Route) | undecided | no_fit
+
+data Trial {
+  scale: Scale,
+  start: Millimeters,
+  end: Stop,
+  misfits: Int = 0,
+  strikes: Int = 0,
+  cost: Int = 0,
+}
 
 pub fn scaled(rise: Millimeters, scale: Scale) -> Millimeters { rise * scale / unit_scale }
 
-// Returns the route, if one fits the moves clearly better than any that ends somewhere else.
-pub fn locate(shaft: Shaft, scale: Scale, rises: [Millimeters], hint: Hint?) -> Route? {
-  if rises.size < min_moves { return none }
+// Finds the route, if one fits the moves clearly better than any that ends somewhere else.
+pub fn locate(shaft: Shaft, scale: Scale, rises: [Millimeters], hint: Hint?) -> Outcome {
+  if rises.size < min_moves { return :undecided }
 
-  var trials = List<Trial>()
-  top = shaft.landings[shaft.landings.size - 1].height
-  for change in -max_scale_change..=max_scale_change {
-    for start in 0..=top by start_step {
-      var trial = run_trial(shaft, scale + change * percent, start, rises) else continue
-      trial.cost += change.abs() * cost_per_percent
-      if hint is some(known) and trial.follows(known) { trial.cost -= hint_bonus }
-      trials.push(trial)
-    }
-  }
+  trials = run_trials(shaft, scale, rises, hint)
+  if trials.all(trial => trial.misfits > max_misfits(rises)) { return :no_fit }
 
-  best = try trials.min_by(trial => trial.cost)
+  leader = trials.min_by(trial => trial.strikes) else panic("some trial fits")
+  end = leader.end.place
   has_rival =
-    trials.any(other => other.end.place != best.end.place and other.cost < best.cost + min_lead)
-  if has_rival or best.end.place is not :floor(_) or best.misfits > max_misfits(rises) {
-    return none
-  }
+    trials.any(other => other.end.place != end and other.strikes < leader.strikes + min_lead)
+  if has_rival or end is not :floor(_) { return :undecided }
+
+  // The hint has no say here, since it would side with a badly measured move.
+  agreeing = trials.filter(trial => trial.end.place == end)
+  best = agreeing.min_by(trial => trial.cost) else panic("the leader agrees with itself")
+  if best.misfits > max_misfits(rises) { return :undecided }
 
   var stops: List<Stop> = [shaft.stop_after(best.start, 0)]
   for at, rise in rises {
     stops.push(shaft.stop_after(stops[at].height, scaled(rise, best.scale)))
   }
 
-  Route { scale: best.scale, stops }
+  :found(Route { scale: best.scale, stops })
+}
+
+fn run_trials(shaft: Shaft, scale: Scale, rises: [Millimeters], hint: Hint?) -> List<Trial> {
+  var trials = List<Trial>()
+  top = shaft.landings[shaft.landings.size - 1].height
+  for change in -max_scale_change..=max_scale_change {
+    for start in 0..=top by start_step {
+      var trial = run_trial(shaft, scale + change * percent, start, rises) else continue
+      trial.cost += change.abs() * cost_per_percent
+      if hint is some(known) and trial.follows(known) { trial.strikes -= hint_strikes }
+      trials.push(trial)
+    }
+  }
+
+  trials
 }
 
 // With more stops than this away from a floor, it's the route that's at fault and not the elevator.
@@ -77,11 +101,11 @@ fn max_misfits(rises: [Millimeters]) -> Int { 1 + rises.size / 8 }
 // Follows the moves from `start`. Returns none as soon as they fit too badly even for a rival.
 fn run_trial(shaft: Shaft, scale: Scale, start: Millimeters, rises: [Millimeters]) -> Trial? {
   first = shaft.stop_after(start, 0)
-  var trial = Trial { scale, start, end: first, cost: 0, misfits: 0 }
+  var trial = Trial { scale, start, end: first }
   trial.reach(first)
   for rise in rises {
     trial.reach(shaft.stop_after(trial.end.height, scaled(rise, scale)))
-    if trial.misfits > max_misfits(rises) + 2 { return none }
+    if trial.misfits > max_misfits(rises) + min_lead + hint_strikes { return none }
   }
 
   trial
@@ -89,11 +113,12 @@ fn run_trial(shaft: Shaft, scale: Scale, start: Millimeters, rises: [Millimeters
 
 fn Trial.reach(edit self, stop: Stop) {
   @end = stop
-  if stop.place is not :floor(_) { @misfits += 1 }
-  @cost += match stop.place {
-    :floor(_) => off_floor_cost * stop.miss.pow(2) / stop.tolerance.pow(2)
-    :between(_) => off_floor_cost
-    :unplaced => out_of_shaft_cost
+  if stop.place is :floor(_) {
+    @cost += misfit_cost * stop.miss.pow(2) / stop.tolerance.pow(2)
+  } else {
+    @cost += misfit_cost
+    @misfits += 1
+    @strikes += if stop.place is :unplaced { out_of_shaft_strikes } else { 1 }
   }
 }
 

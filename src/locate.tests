@@ -15,7 +15,8 @@ fn places(heights: [F64], hint: Hint? = none, stretch: F64 = 1.0) -> List<Place>
     ((heights[at + 1] - heights[at]) * 1000.0 * stretch).to_int() else panic("not finite")
   })
 
-  locate(even_shaft(), unit_scale, rises, hint).map(route => route.stops.map(stop => stop.place))
+  :found(route) = locate(even_shaft(), unit_scale, rises, hint) else return none
+  route.stops.map(stop => stop.place)
 }
 
 fn floors(numbers: [Int]) -> List<Place> { numbers.map(number => Place.floor(number)) }
@@ -34,8 +35,12 @@ test "the car is found after a change of season" {
 }
 
 test "a stop is between floors if the next moves only fit from there" {
-  found = places([43.5] + errands, Hint { from: 0, rise: 43_500 })
-  expect found == [Place.between(Neighbors { below: 14, above: 15 })] + floors(errand_floors)
+  // After one round, a change of temperature could still explain it.
+  hint = Hint { from: 0, rise: 43_500 }
+  expect places([43.5] + errands, hint) is none
+  expect places([43.5] + errands + errands, hint)
+    == [Place.between(Neighbors { below: 14, above: 15 })]
+      + floors(errand_floors[..] + errand_floors)
 }
 
 test "a stop that was only measured badly is at its floor" {

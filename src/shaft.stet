@@ -52,6 +52,11 @@ fn Shaft.nearer(self, above: Int, height: Millimeters) -> Int {
   if is_lower_nearer { above - 1 } else { above }
 }
 
+pub fn Shaft.height_of(self, floor: Int) -> Millimeters {
+  landing = @landings.first_where(each => each.floor == floor) else panic("no such floor")
+  landing.height
+}
+
 // Averages in another measurement of a floor, which was `miss` above its landing.
 pub fn Shaft.refine(edit self, floor: Int, miss: Millimeters) {
   for edit landing in @landings {

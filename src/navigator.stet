@@ -1,0 +1,131 @@
+// Keeps track of where the car is. While each move ends at a landing, that's just a sum. After any
+// surprise, it collects moves until they show where the car has been, and surveys the shaft if need
+// be.
+
+import ./entries { Place }
+import ./locate { Hint, Route, Scale, locate, min_moves, scaled, unit_scale }
+import ./shaft { Landing, Shaft, Stop }
+import ./spans { Millimeters }
+import ./survey { survey }
+
+// A search forgets older moves than this, which bounds its time and memory.
+const max_moves = 1000
+
+// Each ride corrects a quarter of the scale's error, and less if it's not well over this long.
+const scale_damping = 4
+const telling_rise = 15_000
+
+// `settled` has the places of the latest stops, ending with this one. A `guessed` place may be
+// replaced by a later fix.
+pub type Fix = settled(List<Place>) | guessed(Place)
+
+data Search {
+  rises: List<Millimeters> = [],
+  hint: Hint? = none,
+
+  // Where the car is if the hint was right.
+  reckoned: Millimeters? = none,
+}
+
+type Position = known(Millimeters) | searching(Search)
+
+pub type Navigator {
+  floors: List<Int>,
+  shaft: Shaft? = none,
+  scale: Scale = unit_scale,
+  position: Position = :searching(Search {}),
+} where floors.size >= 2
+
+pub fn Navigator.new(floors: [Int]) -> Navigator {
+  require floors.size >= 2
+
+  Navigator { floors }
+}
+
+pub fn Navigator.landings(self) -> List<Landing> {
+  if @shaft is some(shaft) { shaft.landings } else { [] }
+}
+
+// Forgets where the car is.
+pub fn Navigator.lose(edit self) { @position = :searching(Search {}) }
+
+// Follows a move. One that wasn't `is_watched` may include some weather, so it teaches nothing.
+pub fn Navigator.travel(edit self, rise: Millimeters, is_watched: Bool) -> Fix {
+  match @position {
+    :known(height) => @reckon(height, rise, is_watched)
+    :searching(search) => @extend_search(search, rise)
+  }
+}
+
+fn Navigator.reckon(edit self, from: Millimeters, rise: Millimeters, is_watched: Bool) -> Fix {
+  edit shaft = @shaft else panic("a position is only known in a surveyed shaft")
+  stop = shaft.stop_after(from, scaled(rise, @scale))
+  if stop.place is :floor(floor) {
+    if is_watched {
+      shaft.refine(floor, stop.miss)
+      @scale -= scale_error(rise, stop.miss)
+    }
+
+    @position = :known(shaft.height_of(floor))
+    return :settled([stop.place])
+  }
+
+  reckoned = if stop.place is :between(_) { some(stop.height) } else { none }
+  @position = :searching(Search { hint: Hint { from, rise }, reckoned })
+  :guessed(if is_watched { stop.place } else { :unplaced })
+}
+
+fn scale_error(rise: Millimeters, miss: Millimeters) -> Scale {
+  unit_scale * miss * rise / (rise.pow(2) + telling_rise.pow(2)) / scale_damping
+}
+
+fn Navigator.extend_search(edit self, take search: Search, rise: Millimeters) -> Fix {
+  search.rises.push(rise)
+  if search.rises.size > max_moves {
+    _ = search.rises.remove(0)
+    search.hint = none
+  }
+
+  if @find_route(search) is some(route) {
+    @scale = route.scale
+    @position = :known(route.stops[route.stops.size - 1].height)
+    return :settled(route.stops.map(stop => stop.place))
+  }
+
+  // A second stop away from a floor may only repeat the first one's error, so it isn't guessed.
+  var guess = Place.unplaced
+  if @shaft is some(shaft) and search.reckoned is some(from) {
+    stop = shaft.stop_after(from, scaled(rise, @scale))
+    search.reckoned = stop.height
+    if stop.place is :floor(_) { guess = stop.place }
+  }
+
+  @position = :searching(search)
+  :guessed(guess)
+}
+
+// Tries all the moves, and if they don't fit, ever fewer of the latest, since one bad move spoils
+// any run that it's in. If they don't fit the shaft but do show a whole one, that takes its place.
+fn Navigator.find_route(edit self, search: Search) -> Route? {
+  var count = search.rises.size, hint = search.hint
+  while count >= min_moves {
+    rises = search.rises.last_items(count)
+    if @shaft is some(shaft) {
+      match locate(shaft, @scale, rises, hint) {
+        :found(route) => return route
+        :undecided => return none
+        :no_fit => {}
+      }
+    }
+
+    if survey(@floors, rises) is some(shaft)
+        and locate(shaft, unit_scale, rises, none) is :found(route) {
+      @shaft = shaft
+      return route
+    }
+
+    (count, hint) = (count / 2, none)
+  }
+
+  none
+}

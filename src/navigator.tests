@@ -1,0 +1,122 @@
+import random
+import ./entries { Neighbors }
+
+// A car in a block of floors 0 to 12, and the latest word on each of its stops.
+data Block {
+  rng: random.Rng,
+  lobby: Int,
+  navigator: Navigator = Navigator(List.filled_by(13, floor => floor)),
+  height: Int = 0,
+  stretch: F64 = 1.0,
+  truth: List<Place> = [:floor(0)],
+  said: List<Place> = [:unplaced],
+}
+
+// The lobby is either like the other storeys, or taller.
+fn new_block(seed: u8) -> Block { Block { rng: random.new(seed), lobby: each(2800, 4500) } }
+
+fn Block.height_of(self, floor: Int) -> Int {
+  if floor == 0 { 0 } else { @lobby + (floor - 1) * 2800 }
+}
+
+fn Block.move_to(edit self, height: Int, place: Place, error: Int = 0) {
+  measured = F64(height - @height) * @stretch + 100.0 * @rng.normal()
+  rise = (measured.to_int() else panic("not finite")) + error
+  @height = height
+  @truth.push(place)
+  @said.push(:unplaced)
+  places = match @navigator.travel(rise, true) {
+    :settled(latest) => latest
+    :guessed(guess) => [guess]
+  }
+
+  for at, each_place in places { @said[@said.size - places.size + at] = each_place }
+}
+
+fn Block.go_to(edit self, floor: Int, error: Int = 0) {
+  @move_to(@height_of(floor), :floor(floor), error)
+}
+
+// Takes each floor's tenants up from the lobby and down again, in some order.
+fn Block.serve(edit self, rounds: Int) {
+  var floors = List.filled_by(12, at => at + 1)
+  for _ in 0..rounds {
+    @rng.shuffle(edit floors)
+    for floor in floors {
+      @go_to(floor)
+      @go_to(0)
+    }
+  }
+}
+
+test "the stops that taught the heights get their floors too" (seed: u8) {
+  var block = new_block(seed)
+  block.serve(2)
+  expect block.navigator.landings().is_empty() and block.said.all(place => place == :unplaced)
+
+  block.serve(8)
+  expect block.said == block.truth
+  for landing in block.navigator.landings() {
+    expect (landing.height - block.height_of(landing.floor)).abs() <= 300
+  }
+}
+
+test "a stop between floors is guessed at once, and then confirmed" (seed: u8) {
+  var block = new_block(seed)
+  block.serve(4)
+  block.move_to(block.height_of(7) + 1300, :between(Neighbors { below: 7, above: 8 }))
+  expect block.said == block.truth
+
+  block.serve(2)
+  expect block.said == block.truth and block.navigator.position is :known(_)
+}
+
+test "a gust at a landing isn't a stop between floors" (seed: u8) {
+  var block = new_block(seed)
+  block.serve(4)
+  block.go_to(5, each(-1400, 900))
+  block.serve(2)
+  expect block.said == block.truth
+}
+
+test "the floors stay right as the seasons turn" (seed: u8) {
+  var block = new_block(seed)
+  for _ in 0..30 {
+    block.serve(1)
+    block.stretch += 0.003
+  }
+
+  block.serve(1)
+  expect block.said == block.truth
+}
+
+test "a sudden cold spell isn't a stop between floors" (seed: u8) {
+  var block = new_block(seed)
+  block.serve(4)
+  block.stretch = 1.04
+  block.go_to(12)
+  block.go_to(0)
+  block.serve(2)
+  expect block.said == block.truth
+}
+
+test "a lost car is found again" (seed: u8) {
+  var block = new_block(seed)
+  block.serve(4)
+  block.navigator.lose()
+  block.height = block.height_of(6)
+  block.truth.push(:floor(6))
+  block.said.push(:unplaced)
+  block.go_to(0)
+  block.serve(2)
+  expect block.said == block.truth
+}
+
+test "after a move that nobody saw, the floors come right again" (seed: u8) {
+  var block = new_block(seed)
+  block.serve(4)
+  block.height = block.height_of(3)
+  block.serve(4)
+  expect block.said.last_items(48) == block.truth.last_items(48)
+  expect not block.said.any(place => place is :between(_))
+}
