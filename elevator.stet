@@ -1,20 +1,27 @@
 // Turns air pressure and motion readings from inside an elevator into a diary of its service.
 
+import ./src/backlog { Backlog }
 import ./src/entries { Entry }
 import ./src/ledger { Ledger }
 import ./src/motion { Detector }
 import ./src/readings { Reading, Refusal, Time, check_reading, is_possible_time }
+import ./src/shaft { Landing }
 
 // Why a diary couldn't be begun.
-pub type BadSetup = bad_start
+pub type BadSetup = bad_floors | bad_start
 
 // One elevator's diary, with all that it has learned so far.
-pub type Diary { detector: Detector, ledger: Ledger }
+pub type Diary { detector: Detector, backlog: Backlog, ledger: Ledger }
 
-// Begins a diary that accounts for all time from `start` on.
-export fn Diary.new(start: Time) -> Diary fails BadSetup {
+// Begins a diary that accounts for all time from `start` on. `floors` has the number of each
+// landing that the car stops at, in rising order, and there have to be at least two.
+export fn Diary.new(floors: [Int], start: Time) -> Diary fails BadSetup {
+  if floors.size < 2 or any at in 1..floors.size { floors[at - 1] >= floors[at] } {
+    fail :bad_floors
+  }
+
   if not is_possible_time(start) { fail :bad_start }
-  Diary { detector: Detector(start), ledger: Ledger(start) }
+  Diary { detector: Detector(start), backlog: Backlog(floors), ledger: Ledger(start) }
 }
 
 // Adds the next reading, and returns the entries that have become final, oldest first. There are
@@ -22,5 +29,15 @@ export fn Diary.new(start: Time) -> Diary fails BadSetup {
 export fn Diary.push(edit self, reading: Reading) -> List<Entry> fails Refusal {
   sample = check_reading(reading, @detector.last_reading)
   span = @detector.add(sample) else return []
-  @ledger.record(span, none)
+  @ledger.record_all(@backlog.add(span))
 }
+
+// Returns the entries that `push` still owes, as they'd be if the recording ended here. If it goes
+// on, `push` returns their final versions.
+export fn Diary.preview(self) -> List<Entry> {
+  var ledger = copy @ledger
+  ledger.record_all(@backlog.held)
+}
+
+// Returns the landings from the bottom up, or an empty list until all of them have been found.
+export fn Diary.landings(self) -> List<Landing> { @backlog.navigator.landings() }

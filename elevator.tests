@@ -1,6 +1,26 @@
 import ./src/car { Car, monday }
+import ./src/entries { Neighbors, Place, Trip }
 
-fn new_diary() -> Diary { Diary.new(monday) }
+const floors = [-1, 0, 1, 2, 4]
+const heights = [0.0, 3.2, 7.7, 10.5, 16.1]
+
+fn new_diary() -> Diary { Diary.new(floors, monday) }
+
+fn trips(entries: [Entry]) -> List<Trip> {
+  entries.filter_map(entry => if entry is :trip(trip) { trip } else { none })
+}
+
+fn Car.tour(edit self, count: Int) {
+  for _ in 0..count { @visit(heights) }
+}
+
+// Returns a diary that knows the shaft, and its car, which is at the top.
+fn surveyed() -> (Diary, Car) {
+  var diary = new_diary(), car = Car {}
+  car.tour(3)
+  _ = diary.follow(edit car)
+  (diary, car)
+}
 
 // Pushes the car's new readings, and returns the entries that came out.
 fn Diary.follow(edit self, edit car: Car) -> List<Entry> {
@@ -14,7 +34,43 @@ test "readings become trips and unknown stretches" {
   car.visit([0.0, 6.0])
   car.skip(30_000)
   car.wait(5)
-  expect diary.follow(edit car) is [:trip(_), :unknown(_)]
+  expect diary.follow(edit car).is_empty()
+  expect diary.preview() is [:trip(trip), :unknown(_)] and trip.to == :unplaced
+}
+
+test "the landings are learned in a storm, and every trip gets its floors" {
+  var diary = new_diary(), car = Car { drift_per_hour: each(-600.0, 600.0) }
+  car.tour(5)
+
+  found = trips(diary.follow(edit car))
+  expect found.map(trip => trip.from) == List.filled_by(24, at => Place.floor(floors[at % 5]))
+  expect found.map(trip => trip.to) == List.filled_by(24, at => Place.floor(floors[(at + 1) % 5]))
+  expect diary.landings().map(landing => landing.floor) == floors
+  for at, landing in diary.landings() {
+    expect (F64(landing.height) / 1000.0 - heights[at]).abs() < 0.4
+  }
+}
+
+test "a stop between floors is written, and the next trip starts there" {
+  var (diary, car) = surveyed()
+  car.visit([9.1])
+  car.tour(3)
+
+  stuck = Place.between(Neighbors { below: 1, above: 2 })
+  [:trip(into), :stranding(stop), :trip(out), ..] = diary.follow(edit car) else panic("no stop")
+  expect into.from == :floor(4) and into.to == stuck and stop.at == into.arrived
+  expect out.from == stuck and out.to == :floor(-1)
+}
+
+test "after a long break the car is found again, whatever it and the weather did" {
+  var (diary, car) = surveyed()
+  car.skip(7_200_000)
+  (car.height, car.ground_pressure, car.celsius) = (7.7, 98_500.0, 8.0)
+  car.wait(10)
+  car.tour(3)
+
+  [:unknown(_), :trip(trip), ..] = diary.follow(edit car) else panic("no trip")
+  expect trip.from == :floor(1) and trip.to == :floor(-1)
 }
 
 test "a refused reading changes nothing" {
@@ -38,4 +94,6 @@ test "a refused reading changes nothing" {
   expect diary == before
 }
 
-expect Diary.new(-1) fails :bad_start
+expect Diary.new(floors, -1) fails :bad_start
+expect Diary.new([0], monday) fails :bad_floors
+expect Diary.new([0, 1, 1], monday) fails :bad_floors

@@ -15,4 +15,7 @@ pub data Trip { departed: Time, arrived: Time, from: Place, to: Place, rise: Mil
 // A stretch about which the diary says nothing, good or bad.
 pub data Unknown { from: Time, until: Time, reason: Reason }
 
-pub type Entry = trip(Trip) | unknown(Unknown)
+// The car came to rest between two landings.
+pub data Stranding { at: Time, floors: Neighbors }
+
+pub type Entry = trip(Trip) | stranding(Stranding) | unknown(Unknown)

@@ -1,4 +1,5 @@
 import ./car { monday }
+import ./entries { Neighbors }
 import ./spans { Activity, Lapse, Reason }
 
 const minute = 60_000
@@ -29,4 +30,20 @@ test "a lapse of no length says where the car is, and isn't written" {
   var ledger = new_ledger()
   expect ledger.spend(0, lapse(:no_readings), :floor(2)).is_empty()
   expect ledger.ride_to(:floor(0)) is [:trip(trip)] and trip.from == :floor(2)
+}
+
+const gap = Neighbors { below: 4, above: 5 }
+
+test "a stop between floors is written once, even if the logger restarts there" {
+  var ledger = new_ledger()
+  expect ledger.ride_to(:between(gap)) is [:trip(_), :stranding(stop)]
+    and stop == Stranding { at: monday + 20_000, floors: gap }
+
+  expect ledger.spend(minute, lapse(:no_readings), :between(gap)) is [:unknown(_)]
+  expect ledger.ride_to(:between(gap)) is [:trip(_), :stranding(_)]
+}
+
+test "a car that's found between floors after a break has stopped there" {
+  var ledger = new_ledger()
+  expect ledger.spend(minute, lapse(:no_readings), :between(gap)) is [:unknown(_), :stranding(_)]
 }

@@ -97,7 +97,7 @@ pub fn Detector.add(edit self, sample: Sample) -> Span? {
 }
 
 // Returns the time up to `until` as unknown, and waits for the car to rest.
-pub fn Detector.give_up(edit self, until: Time) -> Span {
+fn Detector.give_up(edit self, until: Time) -> Span {
   reason = if @state is :waiting(wait) { wait.reason } else { Reason.unreadable }
   @start_waiting(:unreadable, none)
   @advance(until, :unknown(Lapse { reason, shift: none }))

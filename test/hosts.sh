@@ -13,6 +13,6 @@ trap 'rm -r "$work"' EXIT
 awk 'BEGIN {
   for (t = 0; t < 800; t++) if (t < 100 || t >= 700) printf "%d,100000000,9810\n", t * 100
   print "junk\n90000,0,9810"
-}' | dist/logger > "$work/diary" 2> "$work/errors"
+}' | dist/logger 0,1 > "$work/diary" 2> "$work/errors"
 grep -qx '1970-01-01 00:00:09 unknown for 0:01:01, no readings' "$work/diary"
 test "$(grep -c skipped "$work/errors")" = 2

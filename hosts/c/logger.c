@@ -1,5 +1,7 @@
 // A small logger. It reads its sensors from standard input, as lines of "TIME,PRESSURE,ACCELERATION"
 // in ms, mPa and mm/s², and prints the diary.
+//
+//     logger FLOORS < readings
 #define _POSIX_C_SOURCE 200809L
 #include <inttypes.h>
 #include <stdio.h>
@@ -49,6 +51,11 @@ static void print_trip(const elevator_Trip *trip) {
   print_duration(trip->arrived - trip->departed);
 }
 
+static void print_stranding(const elevator_Stranding *stop) {
+  print_time(stop->at);
+  printf(" STOPPED between floors %" PRId64 " and %" PRId64, stop->floors.below, stop->floors.above);
+}
+
 static void print_unknown(const elevator_Unknown *unknown) {
   print_time(unknown->from);
   fputs(" unknown for ", stdout);
@@ -62,6 +69,7 @@ static void print_entries(elevator_EntryList *entries) {
     const elevator_Entry *entry = &entries->data[i];
     switch (entry->kind) {
       case elevator_Entry_trip: print_trip(&entry->trip); break;
+      case elevator_Entry_stranding: print_stranding(&entry->stranding); break;
       case elevator_Entry_unknown: print_unknown(&entry->unknown); break;
     }
     putchar('\n');
@@ -92,16 +100,49 @@ static const char *const refusals[] = {
   [elevator_Refusal_bad_acceleration] = "its acceleration is impossible",
 };
 
-static elevator_Diary begin_diary(int64_t start) {
-  elevator_DiaryOrBadSetup made = elevator_Diary_new(start);
-  if (made.kind == elevator_DiaryOrBadSetup_failed) die("the first reading's time is impossible");
+// Reads a list such as "-1,0,1,2".
+static elevator_IntSlice parse_floors(const char *text) {
+  int64_t *floors = calloc(strlen(text) + 1, sizeof *floors);
+  if (!floors) die("out of memory");
+
+  size_t count = 0;
+  char *end;
+  do {
+    floors[count++] = strtoll(text, &end, 10);
+    if (end == text || (*end && *end != ',')) die("FLOORS has to be a list such as -1,0,1,2");
+    text = end + 1;
+  } while (*end);
+  return (elevator_IntSlice){floors, count};
+}
+
+static const char *const bad_setups[] = {
+  [elevator_BadSetup_bad_floors] = "FLOORS needs at least two floors, in rising order",
+  [elevator_BadSetup_bad_start] = "the first reading's time is impossible",
+};
+
+static elevator_Diary begin_diary(const char *floor_list, int64_t start) {
+  elevator_IntSlice floors = parse_floors(floor_list);
+  elevator_DiaryOrBadSetup made = elevator_Diary_new(floors, start);
+  free((void *)floors.data);
+  if (made.kind == elevator_DiaryOrBadSetup_failed) die(bad_setups[made.failed]);
   return made.ok;
 }
 
-int main(void) {
+static void print_landings(const elevator_Diary *diary) {
+  elevator_LandingList landings = elevator_Diary_landings(diary);
+  if (landings.size == 0) puts("The landings haven't all been found yet.");
+  for (size_t i = 0; i < landings.size; i++) {
+    printf("Floor %" PRId64 " is at %.1f m.\n", landings.data[i].floor, landings.data[i].height / 1000.0);
+  }
+  elevator_drop_LandingList(&landings);
+}
+
+int main(int argc, char **argv) {
+  if (argc != 2) die("usage: logger FLOORS < readings");
+
   elevator_Reading reading;
   if (!read_sensors(&reading)) die("there are no readings");
-  elevator_Diary diary = begin_diary(reading.time);
+  elevator_Diary diary = begin_diary(argv[1], reading.time);
 
   do {
     elevator_EntryListOrRefusal pushed = elevator_Diary_push(&diary, &reading);
@@ -113,5 +154,8 @@ int main(void) {
     }
   } while (read_sensors(&reading));
 
+  elevator_EntryList rest = elevator_Diary_preview(&diary);
+  print_entries(&rest);
+  print_landings(&diary);
   elevator_drop_Diary(&diary);
 }

@@ -1,0 +1,69 @@
+// Holds spans back while the car's place is in doubt, so that they leave in order and with floors.
+
+import ./entries { Place }
+import ./navigator { Fix, Navigator }
+import ./spans { Span }
+
+// Evidence isn't held back for longer than this. It then leaves with the best guess so far.
+const max_hold = 24 * 3_600_000
+
+// `place` is where the span left the car, or none if the car stayed put.
+pub data Placed { span: Span, place: Place? }
+
+pub type Backlog { pub readonly navigator: Navigator, pub readonly held: List<Placed> = [] }
+
+pub fn Backlog.new(floors: [Int]) -> Backlog { Backlog { navigator: Navigator(floors) } }
+
+// Adds the next span, and returns those that have nothing more to wait for.
+pub fn Backlog.add(edit self, span: Span) -> List<Placed> {
+  fix: Fix? = match span.activity {
+    :still => none
+    :ride(rise) => @navigator.travel(rise, true)
+    :unknown(lapse) => {
+      rise = lapse.shift else return @start_over(span)
+      if rise == 0 { none } else { @navigator.travel(rise, false) }
+    }
+  }
+
+  match fix {
+    none => @hold_stay(span)
+    some(:guessed(place)) => @held.push(Placed { span, place })
+    some(:settled(places)) => {
+      @held.push(Placed { span, place: :unplaced })
+      @assign(places)
+      return replace(edit @held, [])
+    }
+  }
+
+  is_waiting_at = @held.find_where(item => item.is_waiting(span.until)) else @held.size
+  ready = copy @held[..is_waiting_at]
+  @held.remove_range(0, is_waiting_at)
+  ready
+}
+
+fn Placed.is_waiting(self, now: Int) -> Bool { @place is not none and now - @span.until < max_hold }
+
+// No later move can show where the car was before it was lost, so all that's held has to leave.
+fn Backlog.start_over(edit self, span: Span) -> List<Placed> {
+  @navigator.lose()
+  replace(edit @held, [Placed { span, place: :unplaced }])
+}
+
+fn Backlog.hold_stay(edit self, span: Span) {
+  if span.activity is :still and edit @held.last() is some(last) and last.span.activity is :still {
+    last.span.until = span.until
+  } else {
+    @held.push(Placed { span, place: none })
+  }
+}
+
+// Gives the latest stops their places. Some of those stops may have left already.
+fn Backlog.assign(edit self, places: [Place]) {
+  var left = places.size
+  for at in reverse 0..@held.size {
+    if left > 0 and @held[at].place is not none {
+      left -= 1
+      @held[at].place = places[left]
+    }
+  }
+}
