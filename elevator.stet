@@ -1,6 +1,7 @@
 // Turns air pressure and motion readings from inside an elevator into a diary of its service.
 
 import ./src/backlog { Backlog }
+import ./src/calendar { Calendar }
 import ./src/entries { Entry }
 import ./src/ledger { Ledger }
 import ./src/motion { Detector }
@@ -8,20 +9,22 @@ import ./src/readings { Reading, Refusal, Time, check_reading, is_possible_time 
 import ./src/shaft { Landing }
 
 // Why a diary couldn't be begun.
-pub type BadSetup = bad_floors | bad_start
+pub type BadSetup = bad_floors | bad_zone | bad_start
 
 // One elevator's diary, with all that it has learned so far.
 pub type Diary { detector: Detector, backlog: Backlog, ledger: Ledger }
 
 // Begins a diary that accounts for all time from `start` on. `floors` has the number of each
-// landing that the car stops at, in rising order, and there have to be at least two.
-export fn Diary.new(floors: [Int], start: Time) -> Diary fails BadSetup {
+// landing that the car stops at, in rising order, and there have to be at least two. `zone` is
+// the building's time zone as a POSIX TZ string, such as "GMT0BST,M3.5.0/1,M10.5.0".
+export fn Diary.new(floors: [Int], zone: Str, start: Time) -> Diary fails BadSetup {
   if floors.size < 2 or any at in 1..floors.size { floors[at - 1] >= floors[at] } {
     fail :bad_floors
   }
 
+  calendar = Calendar.of(zone) else fail :bad_zone
   if not is_possible_time(start) { fail :bad_start }
-  Diary { detector: Detector(start), backlog: Backlog(floors), ledger: Ledger(start) }
+  Diary { detector: Detector(start), backlog: Backlog(floors), ledger: Ledger(calendar, start) }
 }
 
 // Adds the next reading, and returns the entries that have become final, oldest first. There are
@@ -36,7 +39,8 @@ export fn Diary.push(edit self, reading: Reading) -> List<Entry> fails Refusal {
 // on, `push` returns their final versions.
 export fn Diary.preview(self) -> List<Entry> {
   var ledger = copy @ledger
-  ledger.record_all(@backlog.held)
+  held = ledger.record_all(@backlog.held)
+  held + ledger.closing_entries()
 }
 
 // Returns the landings from the bottom up, or an empty list until all of them have been found.

@@ -4,7 +4,7 @@ import ./src/entries { Neighbors, Place, Trip }
 const floors = [-1, 0, 1, 2, 4]
 const heights = [0.0, 3.2, 7.7, 10.5, 16.1]
 
-fn new_diary() -> Diary { Diary.new(floors, monday) }
+fn new_diary() -> Diary { Diary.new(floors, "UTC0", monday) }
 
 fn trips(entries: [Entry]) -> List<Trip> {
   entries.filter_map(entry => if entry is :trip(trip) { trip } else { none })
@@ -35,7 +35,7 @@ test "readings become trips and unknown stretches" {
   car.skip(30_000)
   car.wait(5)
   expect diary.follow(edit car).is_empty()
-  expect diary.preview() is [:trip(trip), :unknown(_)] and trip.to == :unplaced
+  expect diary.preview() is [:trip(trip), :unknown(_), :day(_)] and trip.to == :unplaced
 }
 
 test "the landings are learned in a storm, and every trip gets its floors" {
@@ -94,6 +94,7 @@ test "a refused reading changes nothing" {
   expect diary == before
 }
 
-expect Diary.new(floors, -1) fails :bad_start
-expect Diary.new([0], monday) fails :bad_floors
-expect Diary.new([0, 1, 1], monday) fails :bad_floors
+expect Diary.new(floors, "UTC0", -1) fails :bad_start
+expect Diary.new([0], "UTC0", monday) fails :bad_floors
+expect Diary.new([0, 1, 1], "UTC0", monday) fails :bad_floors
+expect Diary.new(floors, "London", monday) fails :bad_zone

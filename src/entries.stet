@@ -1,5 +1,6 @@
 // What the diary says. Durations are in milliseconds, and a stretch doesn't include its `until`.
 
+import time { Date }
 import ./readings { Time }
 import ./spans { Millimeters, Reason }
 
@@ -18,4 +19,20 @@ pub data Unknown { from: Time, until: Time, reason: Reason }
 // The car came to rest between two landings.
 pub data Stranding { at: Time, floors: Neighbors }
 
-pub type Entry = trip(Trip) | stranding(Stranding) | unknown(Unknown)
+// The totals for a local date. The first and the latest may cover only part of it.
+pub data Day {
+  date: Date,
+  from: Time,
+  until: Time,
+
+  // A trip, and the stop that ends it, count on the day that it departs.
+  trips: Int = 0,
+  strandings: Int = 0,
+
+  // These add up to the time from `from` to `until`.
+  moving: Int = 0,
+  idle: Int = 0,
+  unknown: Int = 0,
+}
+
+pub type Entry = trip(Trip) | stranding(Stranding) | unknown(Unknown) | day(Day)

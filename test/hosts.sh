@@ -1,7 +1,6 @@
 #!/bin/sh
 # Builds the library and its C caller, and runs them.
 set -eu
-export TZ=UTC0
 
 stet build --lib c elevator.stet -o dist/c
 cc -O2 -Wall -Wextra -Werror -iquote dist/c hosts/c/logger.c dist/c/libelevator.a -pthread -o dist/logger
@@ -13,6 +12,6 @@ trap 'rm -r "$work"' EXIT
 awk 'BEGIN {
   for (t = 0; t < 800; t++) if (t < 100 || t >= 700) printf "%d,100000000,9810\n", t * 100
   print "junk\n90000,0,9810"
-}' | dist/logger 0,1 > "$work/diary" 2> "$work/errors"
+}' | dist/logger 0,1 UTC0 > "$work/diary" 2> "$work/errors"
 grep -qx '1970-01-01 00:00:09 unknown for 0:01:01, no readings' "$work/diary"
 test "$(grep -c skipped "$work/errors")" = 2

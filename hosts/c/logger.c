@@ -1,7 +1,7 @@
 // A small logger. It reads its sensors from standard input, as lines of "TIME,PRESSURE,ACCELERATION"
 // in ms, mPa and mm/s², and prints the diary.
 //
-//     logger FLOORS < readings
+//     logger FLOORS ZONE < readings
 #define _POSIX_C_SOURCE 200809L
 #include <inttypes.h>
 #include <stdio.h>
@@ -63,6 +63,17 @@ static void print_unknown(const elevator_Unknown *unknown) {
   fputs(unknown->reason == elevator_Reason_no_readings ? ", no readings" : ", unreadable", stdout);
 }
 
+static void print_day(const elevator_Day *day) {
+  printf("%04d-%02d-%02d summary: %" PRId64 " trips, %" PRId64 " stops between floors",
+         (int)day->date.year, (int)day->date.month, (int)day->date.day, day->trips, day->strandings);
+  fputs("; moving ", stdout);
+  print_duration(day->moving);
+  fputs(", idle ", stdout);
+  print_duration(day->idle);
+  fputs(", unknown ", stdout);
+  print_duration(day->unknown);
+}
+
 // Prints the entries, and frees them.
 static void print_entries(elevator_EntryList *entries) {
   for (size_t i = 0; i < entries->size; i++) {
@@ -71,6 +82,7 @@ static void print_entries(elevator_EntryList *entries) {
       case elevator_Entry_trip: print_trip(&entry->trip); break;
       case elevator_Entry_stranding: print_stranding(&entry->stranding); break;
       case elevator_Entry_unknown: print_unknown(&entry->unknown); break;
+      case elevator_Entry_day: print_day(&entry->day); break;
     }
     putchar('\n');
   }
@@ -117,12 +129,13 @@ static elevator_IntSlice parse_floors(const char *text) {
 
 static const char *const bad_setups[] = {
   [elevator_BadSetup_bad_floors] = "FLOORS needs at least two floors, in rising order",
+  [elevator_BadSetup_bad_zone] = "ZONE has to be a POSIX TZ string, such as GMT0BST,M3.5.0/1,M10.5.0",
   [elevator_BadSetup_bad_start] = "the first reading's time is impossible",
 };
 
-static elevator_Diary begin_diary(const char *floor_list, int64_t start) {
+static elevator_Diary begin_diary(const char *floor_list, const char *zone, int64_t start) {
   elevator_IntSlice floors = parse_floors(floor_list);
-  elevator_DiaryOrBadSetup made = elevator_Diary_new(floors, start);
+  elevator_DiaryOrBadSetup made = elevator_Diary_new(floors, (elevator_Str){zone, strlen(zone)}, start);
   free((void *)floors.data);
   if (made.kind == elevator_DiaryOrBadSetup_failed) die(bad_setups[made.failed]);
   return made.ok;
@@ -138,11 +151,13 @@ static void print_landings(const elevator_Diary *diary) {
 }
 
 int main(int argc, char **argv) {
-  if (argc != 2) die("usage: logger FLOORS < readings");
+  if (argc != 3) die("usage: logger FLOORS ZONE < readings");
+  setenv("TZ", argv[2], 1);
+  tzset();
 
   elevator_Reading reading;
   if (!read_sensors(&reading)) die("there are no readings");
-  elevator_Diary diary = begin_diary(argv[1], reading.time);
+  elevator_Diary diary = begin_diary(argv[1], argv[2], reading.time);
 
   do {
     elevator_EntryListOrRefusal pushed = elevator_Diary_push(&diary, &reading);

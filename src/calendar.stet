@@ -1,0 +1,25 @@
+// The building's local hours and dates.
+
+import time { Date }
+import zone
+import ./readings { Time }
+
+pub const hour_length = 3_600_000
+
+// One hour on the local clock. `number` is from 0 to 23.
+pub data Hour { date: Date, number: Int, until: Time }
+
+// `rule` is a POSIX TZ string. It's parsed once an hour, which keeps a diary plain data.
+pub type Calendar { rule: Text }
+
+pub fn Calendar.of(rule: Str) -> Calendar? {
+  _ = try zone.parse_posix(rule)
+  Calendar { rule }
+}
+
+pub fn Calendar.hour_at(self, at: Time) -> Hour {
+  local_zone = zone.parse_posix(@rule) else panic("the rule was checked")
+  local = local_zone.to_local(Moment.from_ms(at))
+  elapsed = local.time.ms_since_midnight() % hour_length
+  Hour { date: local.date, number: local.time.hour, until: at + hour_length - elapsed }
+}
