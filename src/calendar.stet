@@ -9,6 +9,8 @@ pub const hour_length = 3_600_000
 // One hour on the local clock. `number` is from 0 to 23.
 pub data Hour { date: Date, number: Int, until: Time }
 
+pub fn Hour.is_weekend(self) -> Bool { @date.weekday() >= 6 }
+
 // `rule` is a POSIX TZ string. It's parsed once an hour, which keeps a diary plain data.
 pub type Calendar { rule: Text }
 
