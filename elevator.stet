@@ -40,7 +40,7 @@ export fn Diary.push(edit self, reading: Reading) -> List<Entry> fails Refusal {
 export fn Diary.preview(self) -> List<Entry> {
   var ledger = copy @ledger
   held = ledger.record_all(@backlog.held)
-  held + ledger.closing_entries()
+  held + ledger.close()
 }
 
 // Returns the landings from the bottom up, or an empty list until all of them have been found.

@@ -13,6 +13,10 @@ pub type Place = floor(Int) | between(Neighbors) | unplaced
 // One run of the car, from rest to rest. `rise` is as measured, and is negative on the way down.
 pub data Trip { departed: Time, arrived: Time, from: Place, to: Place, rise: Millimeters }
 
+// A stretch of suspected breakdown, from when the car's stillness became unusual. Midnight or
+// unknown time cuts one breakdown into several of these, and only the first `is_new`.
+pub data Breakdown { from: Time, until: Time, still_since: Time, place: Place, is_new: Bool }
+
 // A stretch about which the diary says nothing, good or bad.
 pub data Unknown { from: Time, until: Time, reason: Reason }
 
@@ -29,10 +33,19 @@ pub data Day {
   trips: Int = 0,
   strandings: Int = 0,
 
+  // The suspected breakdowns that began on this day.
+  breakdowns: Int = 0,
+
   // These add up to the time from `from` to `until`.
   moving: Int = 0,
   idle: Int = 0,
+  suspected: Int = 0,
   unknown: Int = 0,
 }
 
-pub type Entry = trip(Trip) | stranding(Stranding) | unknown(Unknown) | day(Day)
+pub type Entry =
+  | trip(Trip)
+  | stranding(Stranding)
+  | breakdown(Breakdown)
+  | unknown(Unknown)
+  | day(Day)

@@ -23,6 +23,8 @@ pub type Habits {
   last_use: Time? = none,
 } where history.size == 48
 
+pub fn Habits.new() -> Habits { Habits {} }
+
 pub fn Habits.add_trip(edit self, departed: Time) {
   if @last_use is some(last) and departed - last < use_length { return }
   @last_use = departed

@@ -2,13 +2,16 @@
 
 import ./backlog { Placed }
 import ./calendar { Calendar, Hour }
-import ./entries { Day, Entry, Place, Stranding, Trip, Unknown }
+import ./entries { Breakdown, Day, Entry, Place, Stranding, Trip, Unknown }
+import ./habits { Habits }
 import ./readings { Time }
 import ./spans { Activity, Span }
+import ./stillness { Stillness }
 
 pub type Ledger {
   calendar: Calendar,
   hour: Hour,
+  habits: Habits = Habits(),
 
   // All the time before this has been accounted for.
   pub readonly clock: Time,
@@ -17,14 +20,20 @@ pub type Ledger {
   // Where the last trip ended, unless the recording has been broken since.
   pub readonly last_arrival: Place? = none,
   here: Place = :unplaced,
+  stillness: Stillness,
 
-  // This is only cleared by a trip, so that a break in the recording doesn't double a fault.
+  // The stretch that has run up to the clock, and hasn't been written yet.
+  breakdown: Breakdown? = none,
+
+  // These are only cleared by a trip, so that a break in the recording doesn't double a fault.
   has_stranded: Bool = false,
+  has_broken_down: Bool = false,
 }
 
 pub fn Ledger.new(calendar: Calendar, start: Time) -> Ledger {
   hour = calendar.hour_at(start)
-  Ledger { calendar, hour, clock: start, today: Day { date: hour.date, from: start, until: start } }
+  today = Day { date: hour.date, from: start, until: start }
+  Ledger { calendar, hour, clock: start, today, stillness: Stillness { since: start } }
 }
 
 pub fn Ledger.record_all(edit self, items: [Placed]) -> List<Entry> {
@@ -34,13 +43,18 @@ pub fn Ledger.record_all(edit self, items: [Placed]) -> List<Entry> {
 }
 
 // Returns what's left to write if the recording ends here.
-pub fn Ledger.closing_entries(self) -> List<Entry> {
-  if @today.from < @today.until { [:day(@today)] } else { [] }
+pub fn Ledger.close(take self) -> List<Entry> {
+  var entries = List<Entry>()
+  @end_breakdown(edit entries)
+  if @today.from < @today.until { entries.push(:day(@today)) }
+  entries
 }
 
 // Accounts for the next span. `place` is where it left the car, or none if the car stayed put.
 fn Ledger.record(edit self, span: Span, place: Place?, edit entries: List<Entry>) {
   require @clock == span.from <= span.until
+
+  if span.activity is not :still { @end_breakdown(edit entries) }
 
   to = place else @here
   match span.activity {
@@ -48,9 +62,9 @@ fn Ledger.record(edit self, span: Span, place: Place?, edit entries: List<Entry>
     :ride(rise) => {
       from = @last_arrival else @here
       entries.push(:trip(Trip { departed: span.from, arrived: span.until, from, to, rise }))
-      @last_arrival = to
-      @has_stranded = false
+      (@last_arrival, @has_stranded, @has_broken_down) = (to, false, false)
       @today.trips += 1
+      @habits.add_trip(span.from)
     }
     :unknown(lapse) => if span.from < span.until {
       entries.push(:unknown(Unknown { from: span.from, until: span.until, reason: lapse.reason }))
@@ -58,16 +72,20 @@ fn Ledger.record(edit self, span: Span, place: Place?, edit entries: List<Entry>
     }
   }
 
-  if to is :between(floors) and not @has_stranded {
-    entries.push(:stranding(Stranding { at: span.until, floors }))
-    @has_stranded = true
-    @today.strandings += 1
-  }
+  if place is not none { @arrive(to, span.until, edit entries) }
 
-  @here = to
   while @clock < span.until {
     @pass_time(span.activity, min(span.until, @hour.until))
     if @clock == @hour.until { @turn_hour(edit entries) }
+  }
+}
+
+fn Ledger.arrive(edit self, place: Place, at: Time, edit entries: List<Entry>) {
+  (@here, @stillness) = (place, Stillness { since: at })
+  if place is :between(floors) and not @has_stranded {
+    entries.push(:stranding(Stranding { at, floors }))
+    @has_stranded = true
+    @today.strandings += 1
   }
 }
 
@@ -75,8 +93,11 @@ fn Ledger.record(edit self, span: Span, place: Place?, edit entries: List<Entry>
 fn Ledger.pass_time(edit self, activity: Activity, until: Time) {
   duration = until - @clock
   match activity {
-    :still => @today.idle += duration
-    :ride(_) => @today.moving += duration
+    :still => @stand(until)
+    :ride(_) => {
+      @today.moving += duration
+      @habits.add_watched(duration)
+    }
     :unknown(_) => @today.unknown += duration
   }
 
@@ -84,9 +105,34 @@ fn Ledger.pass_time(edit self, activity: Activity, until: Time) {
   @clock = until
 }
 
+// Shares out the time up to `until` between idleness and a suspected breakdown.
+fn Ledger.stand(edit self, until: Time) {
+  onset = @stillness.watch(@clock, until, @habits.usual_uses(@hour), @here is :between(_))
+  @today.idle += onset - @clock
+  @habits.add_watched(onset - @clock)
+  if onset == until { return }
+
+  @today.suspected += until - onset
+  if edit @breakdown is some(ongoing) {
+    ongoing.until = until
+    return
+  }
+
+  is_new = not @has_broken_down
+  @breakdown = Breakdown { from: onset, until, still_since: @stillness.since, place: @here, is_new }
+  @has_broken_down = true
+  if is_new { @today.breakdowns += 1 }
+}
+
+fn Ledger.end_breakdown(edit self, edit entries: List<Entry>) {
+  if @breakdown.take() is some(breakdown) { entries.push(:breakdown(breakdown)) }
+}
+
 fn Ledger.turn_hour(edit self, edit entries: List<Entry>) {
+  @habits.end_hour(@hour)
   @hour = @calendar.hour_at(@clock)
   if @hour.date != @today.date {
+    @end_breakdown(edit entries)
     entries.push(:day(@today))
     @today = Day { date: @hour.date, from: @clock, until: @clock }
   }

@@ -1,3 +1,4 @@
+import random
 import time { Date }
 import ./car { monday }
 import ./entries { Neighbors }
@@ -71,7 +72,7 @@ test "a trip over midnight counts once, and its time goes to both days" {
     },
   ]
 
-  expect ledger.closing_entries() is [:day(day)] and day.trips == 0 and day.moving == 15_000
+  expect ledger.close() is [:day(day)] and day.trips == 0 and day.moving == 15_000
 }
 
 test "each day without readings is unknown for all its length, as the clocks change" {
@@ -81,5 +82,104 @@ test "each day without readings is unknown for all its length, as the clocks cha
   expect year.filter(day => day.unknown != 24 * hour).map(day => "{day.date} {day.unknown / hour}")
     == ["2027-03-28 23", "2027-10-31 25"]
 
-  expect ledger.closing_entries().is_empty()
+  expect ledger.close().is_empty()
+}
+
+fn breakdowns(entries: [Entry]) -> List<Breakdown> {
+  entries.filter_map(entry => if entry is :breakdown(breakdown) { breakdown } else { none })
+}
+
+// Runs a trip every three minutes from 07:00 to 22:00, until this many hours after Monday began.
+fn Ledger.work_until(edit self, hours: Int) -> List<Entry> {
+  var entries = List<Entry>()
+  while @clock < monday + hours * hour {
+    if 7 <= @hour.number < 22 {
+      entries.append(@ride_to(:floor(0)))
+      entries.append(@spend(160_000, :still, none))
+    } else {
+      entries.append(@spend(hour, :still, none))
+    }
+  }
+
+  entries
+}
+
+// Returns a ledger at Wednesday noon, whose car is used 20 times an hour by day.
+fn busy_ledger() -> Ledger {
+  var ledger = new_ledger()
+  expect breakdowns(ledger.work_until(60)).is_empty()
+  ledger
+}
+
+test "stillness is suspect at noon, and lasts until the next trip" {
+  var ledger = busy_ledger()
+  expect ledger.spend(3 * hour, :still, none).is_empty()
+  expect ledger.ride_to(:floor(1)) is [:breakdown(breakdown), :trip(_)]
+    and breakdown == Breakdown {
+      from: monday + 60 * hour - 160_000 + 36 * minute,
+      until: monday + 63 * hour,
+      still_since: monday + 60 * hour - 160_000,
+      place: :floor(0),
+      is_new: true,
+    }
+}
+
+test "a failure in the night is only counted from the morning rush" {
+  var ledger = busy_ledger()
+  _ = ledger.work_until(70)
+  expect breakdowns(ledger.spend(12 * hour, :still, none)).is_empty()
+  expect ledger.close() is [:breakdown(breakdown), :day(day)]
+    and monday + 79 * hour < breakdown.from <= monday + 79 * hour + 36 * minute
+    and day.suspected == breakdown.until - breakdown.from
+}
+
+test "a long breakdown counts once, and isn't learned as a habit" {
+  var ledger = busy_ledger()
+  entries = ledger.spend(21 * 24 * hour, :still, none)
+  expect days(entries).sum(day => day.breakdowns) == 1
+  expect days(entries)[1..].all(day => day.suspected == 24 * hour)
+  expect breakdowns(entries).map(breakdown => breakdown.is_new) == [true] + List.filled(20, false)
+
+  _ = ledger.ride_to(:floor(1))
+  _ = ledger.spend(hour, :still, none)
+  expect ledger.close() is [:breakdown(next), :day(_)] and next.is_new
+}
+
+test "a break in the recording is cut out of a breakdown, and doesn't double it" {
+  (shift, place, wait) = each<(Int?, Place?, Int)>((0, none, 0), (none, :floor(0), 36 * minute))
+  var ledger = busy_ledger()
+  _ = ledger.spend(hour, :still, none)
+  expect ledger.spend(minute, lapse(:no_readings, shift), place) is [:breakdown(first), :unknown(_)]
+    and first.until == monday + 61 * hour
+
+  _ = ledger.spend(hour, :still, none)
+  expect ledger.close() is [:breakdown(second), :day(day)]
+    and second.from == monday + 61 * hour + minute + wait
+    and day.breakdowns == 1
+    and day.unknown == minute
+}
+
+test "a busy day without readings isn't a breakdown, and nor is the pause after it" {
+  var ledger = busy_ledger()
+  entries = ledger.spend(24 * hour, lapse(:no_readings), :floor(0))
+    + ledger.spend(30 * minute, :still, none)
+  expect breakdowns(entries + ledger.close()).is_empty()
+}
+
+const errands_by_hour = [
+  2, 1, 0, 0, 0, 2, 8, 30, 40, 15, 10, 10, 14, 12, 10, 16, 22, 32, 30, 18, 12, 9, 6, 3,
+]
+
+test "ten weeks of random errands aren't accused, however busy the block is" {
+  var ledger = new_ledger(), rng = random.new(each(1, 2)), entries = List<Entry>()
+  busyness = each(0.1, 0.5, 2.0)
+  for _ in 0..70 * 24 * 60 {
+    lie_in = if ledger.hour.is_weekend() { 3 } else { 0 }
+    errands = F64(errands_by_hour[(ledger.hour.number - lie_in).floor_mod(24)]) * busyness
+    is_used = rng.chance(1.0 - (-errands / 60.0).exp())
+    if is_used { entries.append(ledger.ride_to(:floor(0))) }
+    entries.append(ledger.spend(if is_used { 40_000 } else { minute }, :still, none))
+  }
+
+  expect breakdowns(entries).is_empty()
 }

@@ -56,6 +56,16 @@ static void print_stranding(const elevator_Stranding *stop) {
   printf(" STOPPED between floors %" PRId64 " and %" PRId64, stop->floors.below, stop->floors.above);
 }
 
+static void print_breakdown(const elevator_Breakdown *breakdown) {
+  print_time(breakdown->from);
+  fputs(breakdown->is_new ? " SUSPECTED BREAKDOWN for " : " breakdown goes on for ", stdout);
+  print_duration(breakdown->until - breakdown->from);
+  fputs(breakdown->place.kind == elevator_Place_between ? " " : " at ", stdout);
+  print_place(&breakdown->place);
+  fputs(", still since ", stdout);
+  print_time(breakdown->still_since);
+}
+
 static void print_unknown(const elevator_Unknown *unknown) {
   print_time(unknown->from);
   fputs(" unknown for ", stdout);
@@ -66,10 +76,12 @@ static void print_unknown(const elevator_Unknown *unknown) {
 static void print_day(const elevator_Day *day) {
   printf("%04d-%02d-%02d summary: %" PRId64 " trips, %" PRId64 " stops between floors",
          (int)day->date.year, (int)day->date.month, (int)day->date.day, day->trips, day->strandings);
-  fputs("; moving ", stdout);
+  printf(", %" PRId64 " breakdowns; moving ", day->breakdowns);
   print_duration(day->moving);
   fputs(", idle ", stdout);
   print_duration(day->idle);
+  fputs(", suspected ", stdout);
+  print_duration(day->suspected);
   fputs(", unknown ", stdout);
   print_duration(day->unknown);
 }
@@ -81,6 +93,7 @@ static void print_entries(elevator_EntryList *entries) {
     switch (entry->kind) {
       case elevator_Entry_trip: print_trip(&entry->trip); break;
       case elevator_Entry_stranding: print_stranding(&entry->stranding); break;
+      case elevator_Entry_breakdown: print_breakdown(&entry->breakdown); break;
       case elevator_Entry_unknown: print_unknown(&entry->unknown); break;
       case elevator_Entry_day: print_day(&entry->day); break;
     }

@@ -1,0 +1,37 @@
+// Decides when a standing car has stood for too long.
+
+import ./calendar { hour_length }
+import ./readings { Time }
+
+// If uses came at random, a working car would miss this many in a row once in 160,000 times.
+const max_missed_uses = 12
+const patience = max_missed_uses * hour_length
+
+// No hour makes it usual to stand between floors for this long.
+const max_stranding = 120_000
+
+// `missed` is the number of uses that were expected since `since`, times the length of an hour.
+pub data Stillness { since: Time, missed: Int = 0 }
+
+// Watches the car stand from `from` to `until`, in an hour that usually has `usual_uses`. Returns
+// the time from which that's suspect, which is `until` if none of it is.
+pub fn Stillness.watch(
+  edit self,
+  from: Time,
+  until: Time,
+  usual_uses: Int,
+  is_stranded: Bool,
+) -> Time {
+  require from <= until
+
+  if @missed >= patience { return from }
+
+  var onset = until
+  if usual_uses > 0 {
+    onset = min(onset, from + (patience - @missed).ceil_div(usual_uses))
+  }
+
+  if is_stranded { onset = min(onset, max(from, @since + max_stranding)) }
+  @missed = if onset < until { patience } else { @missed + usual_uses * (until - from) }
+  onset
+}
