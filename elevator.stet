@@ -1,5 +1,7 @@
 // Turns air pressure and motion readings from inside an elevator into a diary of its service.
 
+import bytes { Bytes }
+import crc
 import ./src/backlog { Backlog }
 import ./src/calendar { Calendar }
 import ./src/entries { Entry }
@@ -13,6 +15,8 @@ pub type BadSetup = bad_floors | bad_zone | bad_start
 
 // One elevator's diary, with all that it has learned so far.
 pub type Diary { detector: Detector, backlog: Backlog, ledger: Ledger }
+
+Diary is Bytes
 
 // Begins a diary that accounts for all time from `start` on. `floors` has the number of each
 // landing that the car stops at, in rising order, and there have to be at least two. `zone` is
@@ -45,3 +49,19 @@ export fn Diary.preview(self) -> List<Entry> {
 
 // Returns the landings from the bottom up, or an empty list until all of them have been found.
 export fn Diary.landings(self) -> List<Landing> { @backlog.navigator.landings() }
+
+// Returns the whole diary as bytes, for the logger to keep. They end with a checksum.
+export fn Diary.save(self) -> List<u8> {
+  var saved = bytes.encode(self)
+  saved.put_le32(crc.crc32(0, saved))
+  saved
+}
+
+// Returns the diary that `save` gave these bytes for, or none if they're damaged. The time from its
+// last reading to the next will be reported as unknown.
+export fn Diary.restore(saved: [u8]) -> Diary? {
+  checksum = try saved.le32(saved.size - 4)
+  body = saved[..saved.size - 4]
+  if crc.crc32(0, body) != checksum { return none }
+  bytes.try_decode<Diary>(body)
+}

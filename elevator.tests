@@ -94,6 +94,25 @@ test "a refused reading changes nothing" {
   expect diary == before
 }
 
+test "a diary that's saved and restored at any moment goes on just the same" {
+  var diary = new_diary(), car = Car {}
+  car.tour(3)
+  car.visit([9.1, 0.0])
+  for at, reading in car.readings {
+    _ = diary.push(reading)
+    if at % 37 == 0 { expect Diary.restore(diary.save()) == diary }
+  }
+}
+
+test "damaged or cut-off bytes aren't restored" (position: u16, flips: u8) {
+  var saved = new_diary().save()
+  at = Int(position) % saved.size
+  expect Diary.restore(saved[..at]) is none
+
+  saved[at] ^= flips
+  expect (Diary.restore(saved) is none) == (flips != 0)
+}
+
 expect Diary.new(floors, "UTC0", -1) fails :bad_start
 expect Diary.new([0], "UTC0", monday) fails :bad_floors
 expect Diary.new([0, 1, 1], "UTC0", monday) fails :bad_floors

@@ -1,5 +1,6 @@
 // Holds spans back while the car's place is in doubt, so that they leave in order and with floors.
 
+import bytes { Bytes }
 import ./entries { Place }
 import ./navigator { Fix, Navigator }
 import ./spans { Span }
@@ -11,6 +12,8 @@ const max_hold = 24 * 3_600_000
 pub data Placed { span: Span, place: Place? }
 
 pub type Backlog { pub readonly navigator: Navigator, pub readonly held: List<Placed> = [] }
+
+pub Backlog is Bytes
 
 pub fn Backlog.new(floors: [Int]) -> Backlog { Backlog { navigator: Navigator(floors) } }
 

@@ -1,5 +1,6 @@
 // The building's local hours and dates.
 
+import bytes { Bytes }
 import time { Date }
 import zone
 import ./readings { Time }
@@ -13,6 +14,8 @@ pub fn Hour.is_weekend(self) -> Bool { @date.weekday() >= 6 }
 
 // `rule` is a POSIX TZ string. It's parsed once an hour, which keeps a diary plain data.
 pub type Calendar { rule: Text }
+
+pub Calendar is Bytes
 
 pub fn Calendar.of(rule: Str) -> Calendar? {
   _ = try zone.parse_posix(rule)

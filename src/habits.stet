@@ -1,5 +1,6 @@
 // Learns how busy the elevator usually is in each hour, on weekdays and on weekends.
 
+import bytes { Bytes }
 import ./calendar { Hour, hour_length }
 import ./readings { Time }
 
@@ -22,6 +23,8 @@ pub type Habits {
   watched: Int = 0,
   last_use: Time? = none,
 } where history.size == 48
+
+pub Habits is Bytes
 
 pub fn Habits.new() -> Habits { Habits {} }
 

@@ -1,5 +1,6 @@
 // Writes the diary's entries, from spans whose places are settled.
 
+import bytes { Bytes }
 import ./backlog { Placed }
 import ./calendar { Calendar, Hour }
 import ./entries { Breakdown, Day, Entry, Place, Stranding, Trip, Unknown }
@@ -29,6 +30,8 @@ pub type Ledger {
   has_stranded: Bool = false,
   has_broken_down: Bool = false,
 }
+
+pub Ledger is Bytes
 
 pub fn Ledger.new(calendar: Calendar, start: Time) -> Ledger {
   hour = calendar.hour_at(start)

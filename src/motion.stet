@@ -3,6 +3,7 @@
 // The accelerometer says when the car travels, and the barometer says how far. Pressure is only
 // compared across one ride, so whatever it does while the car stands is taken for weather.
 
+import bytes { Bytes }
 import ./frames { Frame, Framer }
 import ./readings { Sample, Time }
 import ./spans { Activity, Lapse, Millimeters, Reason, Span }
@@ -71,6 +72,8 @@ pub type Detector {
   // The latest frames, up to `rest_frames` of them.
   recent: List<Frame> = [],
 }
+
+pub Detector is Bytes
 
 pub fn Detector.new(start: Time) -> Detector { Detector { clock: start, last_reading: start - 1 } }
 

@@ -2,6 +2,7 @@
 // surprise, it collects moves until they show where the car has been, and surveys the shaft if need
 // be.
 
+import bytes { Bytes }
 import ./entries { Place }
 import ./locate { Hint, Route, Scale, locate, min_moves, scaled, unit_scale }
 import ./shaft { Landing, Shaft, Stop }
@@ -35,6 +36,8 @@ pub type Navigator {
   scale: Scale = unit_scale,
   position: Position = :searching(Search {}),
 } where floors.size >= 2
+
+pub Navigator is Bytes
 
 pub fn Navigator.new(floors: [Int]) -> Navigator {
   require floors.size >= 2

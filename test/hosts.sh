@@ -15,3 +15,11 @@ awk 'BEGIN {
 }' | dist/logger 0,1 UTC0 > "$work/diary" 2> "$work/errors"
 grep -qx '1970-01-01 00:00:09 unknown for 0:01:01, no readings' "$work/diary"
 test "$(grep -c skipped "$work/errors")" = 2
+
+# The time that the logger was off is unknown, and a damaged state isn't used.
+echo 0,100000000,9810 | dist/logger 0,1 UTC0 "$work/state" > /dev/null
+echo 7200000,100000000,9810 | dist/logger 0,1 UTC0 "$work/state" > "$work/diary"
+grep -qx '1970-01-01 00:00:00 unknown for 2:00:00, no readings' "$work/diary"
+printf x >> "$work/state"
+if echo 7200100,100000000,9810 | dist/logger 0,1 UTC0 "$work/state" 2> "$work/errors"; then exit 1; fi
+grep -qx 'logger: STATE is damaged' "$work/errors"

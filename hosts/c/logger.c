@@ -1,14 +1,20 @@
 // A small logger. It reads its sensors from standard input, as lines of "TIME,PRESSURE,ACCELERATION"
 // in ms, mPa and mm/s², and prints the diary.
 //
-//     logger FLOORS ZONE < readings
+//     logger FLOORS ZONE [STATE] < readings
+//
+// With a STATE file, it carries on the diary that's there, with that diary's own floors and zone.
 #define _POSIX_C_SOURCE 200809L
+#include <errno.h>
 #include <inttypes.h>
 #include <stdio.h>
 #include <stdlib.h>
 #include <string.h>
 #include <time.h>
+#include <unistd.h>
 #include "elevator.h"
+
+enum { SAVE_INTERVAL = 600000 };
 
 static _Noreturn void die(const char *message) {
   fprintf(stderr, "logger: %s\n", message);
@@ -163,27 +169,73 @@ static void print_landings(const elevator_Diary *diary) {
   elevator_drop_LandingList(&landings);
 }
 
+// Returns false if there's no such file.
+static bool load_diary(const char *path, elevator_Diary *diary) {
+  FILE *file = fopen(path, "rb");
+  if (!file && errno == ENOENT) return false;
+
+  long size = file && fseek(file, 0, SEEK_END) == 0 ? ftell(file) : -1;
+  uint8_t *saved = size < 0 ? NULL : malloc((size_t)size + 1);
+  if (!saved || fseek(file, 0, SEEK_SET) != 0 || fread(saved, 1, size, file) != (size_t)size) {
+    die("can't read STATE");
+  }
+  fclose(file);
+
+  elevator_DiaryOrNone restored = elevator_Diary_restore((elevator_Bytes){saved, size});
+  free(saved);
+  if (!restored.is_some) die("STATE is damaged");
+  *diary = restored.value;
+  return true;
+}
+
+// Writes a new file and renames it, so that a power cut leaves one whole version or the other.
+static void save_diary(const char *path, const elevator_Diary *diary) {
+  char draft[4096];
+  if (snprintf(draft, sizeof draft, "%s.new", path) >= (int)sizeof draft) die("STATE is too long");
+
+  elevator_U8List saved = elevator_Diary_save(diary);
+  FILE *file = fopen(draft, "wb");
+  if (!file || fwrite(saved.data, 1, saved.size, file) != saved.size || fflush(file) != 0 ||
+      fsync(fileno(file)) != 0 || fclose(file) != 0 || rename(draft, path) != 0) {
+    die("can't write STATE");
+  }
+  elevator_drop_U8List(&saved);
+}
+
 int main(int argc, char **argv) {
-  if (argc != 3) die("usage: logger FLOORS ZONE < readings");
+  if (argc != 3 && argc != 4) die("usage: logger FLOORS ZONE [STATE] < readings");
+  const char *state = argv[3];
   setenv("TZ", argv[2], 1);
   tzset();
 
   elevator_Reading reading;
   if (!read_sensors(&reading)) die("there are no readings");
-  elevator_Diary diary = begin_diary(argv[1], argv[2], reading.time);
+  elevator_Diary diary;
+  if (!state || !load_diary(state, &diary)) diary = begin_diary(argv[1], argv[2], reading.time);
 
+  int64_t saved_at = 0;
   do {
     elevator_EntryListOrRefusal pushed = elevator_Diary_push(&diary, &reading);
-    if (pushed.kind == elevator_EntryListOrRefusal_ok) {
-      print_entries(&pushed.ok);
-    } else {
+    if (pushed.kind == elevator_EntryListOrRefusal_failed) {
       fprintf(stderr, "logger: skipped the reading at %" PRId64 ": %s\n", reading.time,
               refusals[pushed.failed]);
+      continue;
+    }
+
+    // Saving after the entries means that a power cut can repeat some, but can't lose any.
+    bool is_save_due = pushed.ok.size > 0 || reading.time - saved_at >= SAVE_INTERVAL;
+    print_entries(&pushed.ok);
+    if (state && is_save_due) {
+      save_diary(state, &diary);
+      saved_at = reading.time;
     }
   } while (read_sensors(&reading));
+  if (state) save_diary(state, &diary);
 
+  puts("-- Not final yet:");
   elevator_EntryList rest = elevator_Diary_preview(&diary);
   print_entries(&rest);
   print_landings(&diary);
   elevator_drop_Diary(&diary);
+  if (fflush(stdout) != 0) die("can't write the diary");
 }
