@@ -25,8 +25,10 @@ const min_rise = 500
 const rest_frames = 6
 const rest_tolerance = 3000
 
-// Once the brake has brought the car under this speed, this many calm frames are enough.
+// Once the brake has brought the car under this speed, this many calm frames are enough. Noise adds
+// up in the measured speed, so the limit grows with each second of the ride.
 const braked_speed = 150
+const speed_drift = 10
 const braked_frames = 4
 
 // The pressure at each end of a ride is the mean of this many frames.
@@ -172,7 +174,7 @@ fn Detector.travel(edit self, take run: Run, frame: Frame) -> Span? {
   run.feel(frame)
   @state = :running(run)
 
-  if run.has_braked(@recent) {
+  if run.has_braked(@recent, frame.until - @clock) {
     @recent.remove_range(0, @recent.size - braked_frames)
   } else if not is_rest(@recent) {
     return none
@@ -206,12 +208,14 @@ fn Run.feel(edit self, frame: Frame) {
 }
 
 // Returns true if a push has just canceled the car's speed. That finds a short stop even while the
-// doors disturb the pressure. The speed drifts on a long ride, so it only counts after a push.
-fn Run.has_braked(self, frames: [Frame]) -> Bool {
+// doors disturb the pressure.
+fn Run.has_braked(self, frames: [Frame], duration: Int) -> Bool {
+  // A bump mustn't end a slow cruise.
+  limit = min(braked_speed + speed_drift * duration / 1000, max(braked_speed, @top_speed / 2))
   frames.size > braked_frames
     and is_push(frames[frames.size - braked_frames - 1], @gravity)
     and not frames.last_items(braked_frames).any(frame => is_push(frame, @gravity))
-    and @speed.abs() < braked_speed
+    and @speed.abs() < limit
 }
 
 fn is_push(frame: Frame, gravity: Baseline) -> Bool {

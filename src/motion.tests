@@ -143,3 +143,47 @@ test "ten minutes of shaking are unknown" {
   expect events(car).map(span => span.activity)
     == [:unknown(Lapse { reason: :unreadable, shift: none })]
 }
+
+test "a long ride is measured before the doors let in a draft" (seed: u8) {
+  var car = Car { rng: random.new(seed), top_speed: 1.6 }
+  car.wait(30)
+  car.ride_to(56.0)
+  car.wait(2)
+  car.ground_pressure += 15.0
+  car.wait(8)
+
+  [ride] = events(car) else panic("not one ride")
+  expect is_ride(ride, 56_000)
+}
+
+test "a bump doesn't end a slow cruise" {
+  var car = Car { top_speed: 0.4 }
+  car.wait(30)
+  car.visit([28.0])
+  for at in 700..710 {
+    car.readings[at].acceleration += if at < 705 { 300 } else { -300 }
+  }
+
+  [ride] = events(car) else panic("not one ride")
+  expect is_ride(ride, 28_000)
+}
+
+test "a two-speed elevator's creep into the landing is part of its ride" {
+  var car = standing_car()
+  for (ticks, from, to) in [
+    (10, 0.0, 1.0),
+    (each(20, 400), 1.0, 1.0),
+    (10, 1.0, 0.25),
+    (20, 0.25, 0.25),
+    (4, 0.25, 0.0),
+  ] {
+    for tick in 0..ticks {
+      car.height += (from + (to - from) * (F64(tick) + 0.5) / F64(ticks)) / 10.0
+      car.sense((to - from) * 10.0 / F64(ticks))
+    }
+  }
+
+  car.wait(10)
+  [ride] = events(car) else panic("not one ride")
+  expect is_ride(ride, (car.height * 1000.0).to_int() else panic("not finite"))
+}
