@@ -1,7 +1,7 @@
 // Works out where in a known shaft a run of moves took place, by trying every starting height at
 // every plausible air temperature.
 
-import ./shaft { Shaft, Stop }
+import ./shaft { Shaft, Stop, max_error }
 import ./spans { Millimeters }
 
 // What to multiply a measured rise by, in 100,000ths. Warm air is thin, so the same ride measures
@@ -30,7 +30,7 @@ const hint_radius = 1000
 const hint_strikes = 2
 
 // Among trials that agree on the end, the closest fit wins. A stop away from any floor costs this
-// much, and a stop at a floor costs less, by how near it is.
+// much, and one that's within tolerance costs less. A bad measurement costs 1 for each millimeter.
 const misfit_cost = 1000
 const cost_per_percent = 50
 
@@ -45,7 +45,7 @@ pub type Outcome = found(Route) | undecided | no_fit
 
 data Trial {
   scale: Scale,
-  start: Millimeters,
+  start: Stop,
   end: Stop,
   misfits: Int = 0,
   strikes: Int = 0,
@@ -67,14 +67,14 @@ pub fn locate(shaft: Shaft, scale: Scale, rises: [Millimeters], hint: Hint?) -> 
     trials.any(other => other.end.place != end and other.strikes < leader.strikes + min_lead)
   if has_rival or end is not :floor(_) { return :undecided }
 
-  // The hint has no say here, since it would side with a badly measured move.
+  // Strikes have no say here, since the hint would side with a badly measured move.
   agreeing = trials.filter(trial => trial.end.place == end)
   best = agreeing.min_by(trial => trial.cost) else panic("the leader agrees with itself")
   if best.misfits > max_misfits(rises) { return :undecided }
 
-  var stops: List<Stop> = [shaft.stop_after(best.start, 0)]
-  for at, rise in rises {
-    stops.push(shaft.stop_after(stops[at].height, scaled(rise, best.scale)))
+  var stops: List<Stop> = [best.start]
+  for at in 0..rises.size {
+    stops.push(follow_move(shaft, best.scale, stops[at], rises[at..]))
   }
 
   :found(Route { scale: best.scale, stops })
@@ -87,7 +87,7 @@ fn run_trials(shaft: Shaft, scale: Scale, rises: [Millimeters], hint: Hint?) -> 
     for start in 0..=top by start_step {
       var trial = run_trial(shaft, scale + change * percent, start, rises) else continue
       trial.cost += change.abs() * cost_per_percent
-      if hint is some(known) and trial.follows(known) { trial.strikes -= hint_strikes }
+      if hint is some(known) { trial.weigh(known) }
       trials.push(trial)
     }
   }
@@ -101,27 +101,36 @@ fn max_misfits(rises: [Millimeters]) -> Int { 1 + rises.size / 8 }
 // Follows the moves from `start`. Returns none as soon as they fit too badly even for a rival.
 fn run_trial(shaft: Shaft, scale: Scale, start: Millimeters, rises: [Millimeters]) -> Trial? {
   first = shaft.stop_after(start, 0)
-  var trial = Trial { scale, start, end: first }
+  var trial = Trial { scale, start: first, end: first }
   trial.reach(first)
-  for rise in rises {
-    trial.reach(shaft.stop_after(trial.end.height, scaled(rise, scale)))
+  for at in 0..rises.size {
+    trial.reach(follow_move(shaft, scale, trial.end, rises[at..]))
     if trial.misfits > max_misfits(rises) + min_lead + hint_strikes { return none }
   }
 
   trial
 }
 
+// Returns where the first of `rises` ends.
+fn follow_move(shaft: Shaft, scale: Scale, from: Stop, rises: [Millimeters]) -> Stop {
+  rise = scaled(rises[0], scale)
+  next = rises.get(1) else return shaft.stop_after(from.height, rise)
+  shaft.stop_in_hindsight(from.height, rise, scaled(next, scale))
+}
+
 fn Trial.reach(edit self, stop: Stop) {
   @end = stop
-  if stop.place is :floor(_) {
+  if stop.miss.abs() <= stop.tolerance {
     @cost += misfit_cost * stop.miss.pow(2) / stop.tolerance.pow(2)
   } else {
-    @cost += misfit_cost
+    @cost += if stop.place is :floor(_) { stop.miss.abs() } else { misfit_cost }
     @misfits += 1
     @strikes += if stop.place is :unplaced { out_of_shaft_strikes } else { 1 }
   }
 }
 
-fn Trial.follows(self, hint: Hint) -> Bool {
-  (hint.from + scaled(hint.rise, @scale) - @start).abs() <= hint_radius
+fn Trial.weigh(edit self, hint: Hint) {
+  error = (hint.from + scaled(hint.rise, @scale) - @start.height).abs()
+  @cost += min(error, max_error)
+  if error <= hint_radius { @strikes -= hint_strikes }
 }

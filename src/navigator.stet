@@ -4,10 +4,10 @@
 
 import bytes { Bytes }
 import ./entries { Place }
-import ./locate { Hint, Route, Scale, locate, min_moves, scaled, unit_scale }
+import ./locate { Hint, Outcome, Route, Scale, locate, min_moves, scaled, unit_scale }
 import ./shaft { Landing, Shaft, Stop }
 import ./spans { Millimeters }
-import ./survey { survey }
+import ./survey { min_storey, survey }
 
 // A search forgets older moves than this, which bounds its time and memory.
 const max_moves = 1000
@@ -15,6 +15,10 @@ const max_moves = 1000
 // Each ride corrects a quarter of the scale's error, and less if it's not well over this long.
 const scale_damping = 4
 const telling_rise = 15_000
+
+// A stray is a stop with room for a landing that the survey lacks. After this many, it's done
+// again.
+const max_strays = 2
 
 // `settled` has the places of the latest stops, ending with this one. A `guessed` place may be
 // replaced by a later fix.
@@ -33,6 +37,7 @@ type Position = known(Millimeters) | searching(Search)
 pub type Navigator {
   floors: List<Int>,
   shaft: Shaft? = none,
+  strays: Int = 0,
   scale: Scale = unit_scale,
   position: Position = :searching(Search {}),
 } where floors.size >= 2
@@ -73,9 +78,16 @@ fn Navigator.reckon(edit self, from: Millimeters, rise: Millimeters, is_watched:
     return :settled([stop.place])
   }
 
+  @count_strays([stop])
   reckoned = if stop.place is :between(_) { some(stop.height) } else { none }
   @position = :searching(Search { hint: Hint { from, rise }, reckoned })
   :guessed(if is_watched { stop.place } else { :unplaced })
+}
+
+// Forgets the shaft if these stops show that it lacks a landing.
+fn Navigator.count_strays(edit self, stops: [Stop]) {
+  @strays += stops.count(stop => stop.miss.abs() >= min_storey)
+  if @strays >= max_strays { (@shaft, @strays) = (none, 0) }
 }
 
 fn scale_error(rise: Millimeters, miss: Millimeters) -> Scale {
@@ -108,25 +120,29 @@ fn Navigator.extend_search(edit self, take search: Search, rise: Millimeters) ->
 }
 
 // Tries all the moves, and if they don't fit, ever fewer of the latest, since one bad move spoils
-// any run that it's in. If they don't fit the shaft but do show a whole one, that takes its place.
+// any run that it's in. If they show a whole shaft before they settle in this one, it's replaced.
 fn Navigator.find_route(edit self, search: Search) -> Route? {
   var count = search.rises.size, hint = search.hint
   while count >= min_moves {
     rises = search.rises.last_items(count)
-    if @shaft is some(shaft) {
-      match locate(shaft, @scale, rises, hint) {
-        :found(route) => return route
-        :undecided => return none
-        :no_fit => {}
-      }
+    outcome = if @shaft is some(shaft) {
+      locate(shaft, @scale, rises, hint)
+    } else {
+      Outcome.no_fit
+    }
+
+    if outcome is :found(route) {
+      @count_strays(route.stops[1..])
+      if @shaft is not none { return route }
     }
 
     if survey(@floors, rises) is some(shaft)
         and locate(shaft, unit_scale, rises, none) is :found(route) {
-      @shaft = shaft
+      (@shaft, @strays) = (shaft, 0)
       return route
     }
 
+    if outcome is :undecided { return none }
     (count, hint) = (count / 2, none)
   }
 

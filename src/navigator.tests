@@ -120,3 +120,28 @@ test "after a move that nobody saw, the floors come right again" (seed: u8) {
   expect block.said.last_items(48) == block.truth.last_items(48)
   expect not block.said.any(place => place is :between(_))
 }
+
+test "a survey with a false landing in place of a real one is done again" (seed: u8) {
+  set_time_limit(120s)
+  var block = new_block(seed)
+  for _ in 0..3 {
+    for floor in [-1, 0, 1, 2, 3, 4, 5, 6, 8, 9, 10, 11, 12, 0] {
+      block.move_to(if floor < 0 { -2800 } else { block.height_of(floor) }, :unplaced)
+    }
+  }
+
+  expect block.navigator.landings().size == 13
+  block.serve(7)
+  expect block.said.last_items(96) == block.truth.last_items(96)
+}
+
+test "a second bad measurement during a search doesn't strand the stops after it" (seed: u8) {
+  var block = new_block(seed)
+  block.serve(4)
+  block.go_to(5, 900)
+  block.go_to(0)
+  block.go_to(9, 900)
+  block.go_to(2)
+  block.serve(2)
+  expect block.said == block.truth
+}

@@ -6,8 +6,8 @@ import ./spans { Millimeters }
 // `height` is above the lowest landing, and is the mean of `visits` measurements.
 pub data Landing { floor: Int, height: Millimeters, visits: Int }
 
-// The landings, from the bottom up.
-pub data Shaft { landings: List<Landing> } where landings.size >= 2
+// `landings` are from the bottom up, and `noise` is how far a stop usually misses its landing.
+pub data Shaft { landings: List<Landing>, noise: Millimeters = 0 } where landings.size >= 2
 
 // Where a move ended. A stop beyond either end of the shaft is unplaced.
 pub data Stop {
@@ -21,13 +21,26 @@ pub data Stop {
   tolerance: Millimeters,
 }
 
-// Returns how far a measured rise may be off. Half a meter is for noise and the doors' gusts, and
-// the rest is for the weather and temperature along a long ride.
-pub fn tolerance_for(rise: Millimeters) -> Millimeters { 500 + rise.abs() / 200 }
+// A stop may miss its landing by several times the noise, within these limits. With more than the
+// upper one, even a stop halfway between floors would be taken for a landing.
+const min_slack = 500
+const max_slack = 800
+const slack_per_noise = 6
+
+// A stop that misses by more than this could as well belong to the next landing.
+pub const max_error = 1500
+
+// The noise is averaged over about this many stops.
+const noise_stops = 32
+
+// Returns how far a measured rise may be off. A long ride has more weather and temperature in it.
+fn Shaft.tolerance_for(self, rise: Millimeters) -> Millimeters {
+  (@noise * slack_per_noise).clamp(min_slack, max_slack) + rise.abs() / 200
+}
 
 // Returns the stop that a car reaches by rising from the height `from`.
 pub fn Shaft.stop_after(self, from: Millimeters, rise: Millimeters) -> Stop {
-  (height, tolerance) = (from + rise, tolerance_for(rise))
+  (height, tolerance) = (from + rise, @tolerance_for(rise))
   above = @landings.partition_point(landing => landing.height < height)
   nearest = @landings[@nearer(above, height)]
   miss = height - nearest.height
@@ -41,6 +54,27 @@ pub fn Shaft.stop_after(self, from: Millimeters, rise: Millimeters) -> Stop {
 
   neighbors = Neighbors { below: @landings[above - 1].floor, above: @landings[above].floor }
   Stop { place: :between(neighbors), height, miss, tolerance }
+}
+
+// The same, but knowing the move that came next. If that fits better from the nearest landing, the
+// car was there all along, and this move was badly measured.
+pub fn Shaft.stop_in_hindsight(
+  self,
+  from: Millimeters,
+  rise: Millimeters,
+  next: Millimeters,
+) -> Stop {
+  stop = @stop_after(from, rise)
+  if stop.place is :floor(_) or stop.miss.abs() > max_error { return stop }
+
+  landing = @stop_after(stop.height - stop.miss, 0)
+  is_mismeasured =
+    @stop_after(landing.height, next).miss.abs() < @stop_after(stop.height, next).miss.abs()
+  if is_mismeasured {
+    Stop { ..stop, place: landing.place, height: landing.height }
+  } else {
+    stop
+  }
 }
 
 // Returns `above` or the index before it, whichever has the landing that's nearer to `height`.
@@ -59,6 +93,7 @@ pub fn Shaft.height_of(self, floor: Int) -> Millimeters {
 
 // Averages in another measurement of a floor, which was `miss` above its landing.
 pub fn Shaft.refine(edit self, floor: Int, miss: Millimeters) {
+  @noise += (miss.abs() - @noise) / noise_stops
   for edit landing in @landings {
     if landing.floor == floor { landing.add_visit(miss) }
   }

@@ -31,3 +31,18 @@ test "heights are means, measured from the lowest landing" {
   refined.refine(-1, -200)
   expect refined.landings.map(landing => landing.height) == [0, 3150, 63_050]
 }
+
+test "a noisy shaft gets more slack, but a stop halfway between floors is still seen" {
+  var noisy = shaft()
+  for visit in 0..100 {
+    noisy.refine(14, if visit % 2 == 0 { 400 } else { -400 })
+  }
+
+  expect noisy.stop_after(0, 2200).place == :floor(0)
+  expect noisy.stop_after(0, 1500).place is :between(_)
+}
+
+test "the next move shows whether a stop was between floors or badly measured" {
+  expect shaft().stop_in_hindsight(0, 1900, -1900).place is :between(_)
+  expect shaft().stop_in_hindsight(0, 1900, -3000).place == :floor(0)
+}

@@ -7,12 +7,13 @@ import ./spans { Millimeters }
 const spot_radius = 1000
 
 // A person has to fit between two landings.
-const min_storey = 2000
+pub const min_storey = 2000
 
 // A fault seldom stops the car in the same spot this often.
 const min_visits = 3
 
-data Spot { height: Millimeters, visits: Int }
+// `misses` is the total by which the visits were off.
+data Spot { height: Millimeters, visits: Int = 1, misses: Millimeters = 0 }
 
 // Returns the shaft, if these moves have shown exactly one landing for each of `floors`.
 pub fn survey(floors: [Int], rises: [Millimeters]) -> Shaft? {
@@ -27,25 +28,56 @@ pub fn survey(floors: [Int], rises: [Millimeters]) -> Shaft? {
       height: spots[at].height - spots[0].height,
       visits: spots[at].visits,
     }),
+    noise: spots.sum(spot => spot.misses) / spots.sum(spot => spot.visits - 1),
   }
 }
 
 // Follows the moves from a height of 0. Each return to a spot refines it, and goes on from there.
 fn visited_spots(rises: [Millimeters]) -> List<Spot> {
-  var spots: List<Spot> = [Spot { height: 0, visits: 1 }], height = 0
-  for rise in rises {
+  var spots: List<Spot> = [Spot { height: 0 }], height = 0
+  for at, rise in rises {
     height += rise
-    if edit spots.min_by(spot => (spot.height - height).abs()) is some(spot)
-        and (spot.height - height).abs() <= spot_radius {
+    if rises.get(at + 1) is some(next) { height = corrected(spots, height, next) }
+
+    if busiest_near(spots, height, spot_radius) is some(index) {
+      edit spot = spots[index]
       spot.visits += 1
+      spot.misses += (height - spot.height).abs()
       spot.height += (height - spot.height) / spot.visits
       height = spot.height
     } else {
-      spots.push(Spot { height, visits: 1 })
+      spots.push(Spot { height })
     }
   }
 
   spots
+}
+
+// One badly measured move would shift all the later stops, and show a second set of landings. So a
+// stop is moved to a busy spot beside it, if the next move then ends somewhere busier.
+fn corrected(spots: [Spot], height: Millimeters, next: Millimeters) -> Millimeters {
+  neighbor = spots[busiest_near(spots, height, min_storey) else return height].height
+  if (neighbor - height).abs() <= spot_radius { return height }
+  if visits_at(spots, neighbor + next) > visits_at(spots, height + next) {
+    neighbor
+  } else {
+    height
+  }
+}
+
+fn visits_at(spots: [Spot], height: Millimeters) -> Int {
+  if busiest_near(spots, height, spot_radius) is some(index) { spots[index].visits } else { 0 }
+}
+
+// Returns the index of the most visited spot that's within `radius`.
+fn busiest_near(spots: [Spot], height: Millimeters, radius: Millimeters) -> Int? {
+  index = try spots.find_max_by(spot => if (spot.height - height).abs() <= radius {
+    spot.visits
+  } else {
+    0
+  })
+
+  if (spots[index].height - height).abs() <= radius { index } else { none }
 }
 
 // Returns the spots that the car came back to, from the bottom up, without any that's too close to

@@ -29,3 +29,12 @@ test "a steady error in each rise doesn't build up" {
   shaft = survey(floors, rises) else panic("no shaft")
   expect (shaft.landings[3].height - 10_100).abs() <= 200
 }
+
+test "one badly measured move doesn't show a second set of landings" {
+  stops = tours(6)
+  var rises = List.filled_by(stops.size - 1, at => stops[at + 1] - stops[at])
+  rises[9] += 1200
+  expect survey(floors, rises) is some(shaft)
+    and shaft.landings.map(landing => (landing.height, landing.visits))
+      == [(0, 6), (4500, 6), (7300, 6), (10_100, 6)]
+}
