@@ -192,7 +192,9 @@ fn Detector.travel(edit self, take run: Run, frame: Frame) -> Span? {
 
   rise = rise_between(run.start_pressure, pressure)
   until = @recent[0].from
-  @advance(until, if run.is_ride(rise, until - @clock) { :ride(rise) } else { :still })
+  if run.is_ride(rise, until - @clock) { return @advance(until, :ride(rise)) }
+  if (pressure - run.start_pressure).abs() <= max_gust { return @advance(until, :still) }
+  @advance(until, :unknown(Lapse { reason: :unreadable, shift: none }))
 }
 
 // Returns true if both sensors agree that the car traveled. A bounce that happens during a gust

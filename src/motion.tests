@@ -134,6 +134,15 @@ test "travel that the accelerometer misses is neither a ride nor stillness" {
     == [:unknown(Lapse { reason: :unreadable, shift: none })]
 }
 
+test "travel that's only felt as a bump isn't stillness either" {
+  var car = Car { gain: 0.0 }
+  car.wait(10)
+  car.visit([28.0])
+  for at in 110..115 { car.readings[at].acceleration += 300 }
+  expect events(car).map(span => span.activity)
+    == [:unknown(Lapse { reason: :unreadable, shift: none })]
+}
+
 test "ten minutes of shaking are unknown" {
   var car = standing_car()
   for tick in 0..6100 {
