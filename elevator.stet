@@ -8,6 +8,7 @@ import ./src/entries { Entry }
 import ./src/ledger { Ledger }
 import ./src/motion { Detector }
 import ./src/readings { Reading, Refusal, Time, check_reading, is_possible_time }
+import ./src/rules { days_add_up, leads }
 import ./src/shaft { Landing }
 
 // Why a diary couldn't be begun.
@@ -22,6 +23,8 @@ Diary is Bytes
 // landing that the car stops at, in rising order, and there have to be at least two. `zone` is
 // the building's time zone as a POSIX TZ string, such as "GMT0BST,M3.5.0/1,M10.5.0".
 export fn Diary.new(floors: [Int], zone: Str, start: Time) -> Diary fails BadSetup {
+  claim if succeeds { result.ledger.is_balanced() }
+
   if floors.size < 2 or any at in 1..floors.size { floors[at - 1] >= floors[at] } {
     fail :bad_floors
   }
@@ -34,6 +37,18 @@ export fn Diary.new(floors: [Int], zone: Str, start: Time) -> Diary fails BadSet
 // Adds the next reading, and returns the entries that have become final, oldest first. There are
 // usually none. Take at least five readings a second. A refused reading changes nothing.
 export fn Diary.push(edit self, reading: Reading) -> List<Entry> fails Refusal {
+  claim if fails { identical(self, old self) }
+
+  // **Trips join up,** within this call's entries and from one call to the next.
+  claim if succeeds {
+    leads(old @ledger.last_arrival, result, @ledger.last_arrival)
+  }
+
+  // **Every moment counts once** in its day's totals.
+  claim if succeeds and (old @ledger).is_balanced() {
+    @ledger.is_balanced() and days_add_up(result)
+  }
+
   sample = check_reading(reading, @detector.last_reading)
   span = @detector.add(sample) else return []
   @ledger.record_all(@backlog.add(span))

@@ -6,6 +6,7 @@ import ./calendar { Calendar, Hour }
 import ./entries { Breakdown, Day, Entry, Place, Stranding, Trip, Unknown }
 import ./habits { Habits }
 import ./readings { Time }
+import ./rules { adds_up, days_add_up, leads }
 import ./spans { Activity, Span }
 import ./stillness { Stillness }
 
@@ -33,15 +34,28 @@ pub type Ledger {
 
 pub Ledger is Bytes
 
+pub spec fn Ledger.is_balanced(self) -> Bool { adds_up(@today) and @today.until == @clock }
+
 pub fn Ledger.new(calendar: Calendar, start: Time) -> Ledger {
+  claim result.is_balanced()
+
   hour = calendar.hour_at(start)
   today = Day { date: hour.date, from: start, until: start }
   Ledger { calendar, hour, clock: start, today, stillness: Stillness { since: start } }
 }
 
 pub fn Ledger.record_all(edit self, items: [Placed]) -> List<Entry> {
+  claim leads(old @last_arrival, result, @last_arrival)
+  claim if (old self).is_balanced() { @is_balanced() and days_add_up(result) }
+
   var entries = List<Entry>()
-  for item in items { @record(item.span, item.place, edit entries) }
+  for item in items {
+    invariant leads(old @last_arrival, entries, @last_arrival)
+    invariant if (old self).is_balanced() { @is_balanced() and days_add_up(entries) }
+
+    @record(item.span, item.place, edit entries)
+  }
+
   entries
 }
 
@@ -56,6 +70,13 @@ pub fn Ledger.close(take self) -> List<Entry> {
 // Accounts for the next span. `place` is where it left the car, or none if the car stayed put.
 fn Ledger.record(edit self, span: Span, place: Place?, edit entries: List<Entry>) {
   require @clock == span.from <= span.until
+  claim every start: Place? {
+    if leads(start, old entries, old @last_arrival) { leads(start, entries, @last_arrival) }
+  }
+
+  claim if (old self).is_balanced() and days_add_up(old entries) {
+    @is_balanced() and days_add_up(entries)
+  }
 
   if span.activity is not :still { @end_breakdown(edit entries) }
 
@@ -78,6 +99,14 @@ fn Ledger.record(edit self, span: Span, place: Place?, edit entries: List<Entry>
   if place is not none { @arrive(to, span.until, edit entries) }
 
   while @clock < span.until {
+    invariant every start: Place? {
+      if leads(start, old entries, old @last_arrival) { leads(start, entries, @last_arrival) }
+    }
+
+    invariant if (old self).is_balanced() and days_add_up(old entries) {
+      @is_balanced() and days_add_up(entries)
+    }
+
     @pass_time(span.activity, min(span.until, @hour.until))
     if @clock == @hour.until { @turn_hour(edit entries) }
   }
@@ -94,6 +123,8 @@ fn Ledger.arrive(edit self, place: Place, at: Time, edit entries: List<Entry>) {
 
 // Moves the clock on, to no later than the end of this hour.
 fn Ledger.pass_time(edit self, activity: Activity, until: Time) {
+  require @clock <= until
+
   duration = until - @clock
   match activity {
     :still => @stand(until)

@@ -1,0 +1,42 @@
+// The diary's rules, as the claims state them. None of this is built.
+
+import ./entries { Day, Entry, Place }
+
+// Returns where the last trip ended, unless the recording has been broken since. `start` is the
+// answer for whatever came before these entries.
+pub spec fn last_stop(start: Place?, entries: [Entry]) -> Place? {
+  last = entries.last() else return start
+  match last {
+    :trip(trip) => trip.to
+    :unknown(unknown) if unknown.reason == :no_readings => none
+    else => last_stop(start, entries[..entries.size - 1])
+  }
+}
+
+// Within an unbroken recording, each trip starts where the previous one ended.
+pub spec fn trips_join(start: Place?, entries: [Entry]) -> Bool {
+  last = entries.last() else return true
+  earlier = entries[..entries.size - 1]
+  trips_join(start, earlier)
+    and if last is :trip(trip) and last_stop(start, earlier) is some(stop) { trip.from == stop }
+}
+
+// The trips join up, on the way from `start` to `end`.
+pub spec fn leads(start: Place?, entries: [Entry], end: Place?) -> Bool {
+  trips_join(start, entries) and last_stop(start, entries) == end
+}
+
+// Every moment of the day is in exactly one of its totals.
+pub spec fn adds_up(day: Day) -> Bool {
+  day.moving >= 0
+    and day.idle >= 0
+    and day.suspected >= 0
+    and day.unknown >= 0
+    and day.moving + day.idle + day.suspected + day.unknown == day.until - day.from
+}
+
+pub spec fn days_add_up(entries: [Entry]) -> Bool {
+  every entry in entries {
+    if entry is :day(day) { adds_up(day) }
+  }
+}
