@@ -2,13 +2,13 @@
 
 import bytes { Bytes }
 import crc
-import ./src/backlog { Backlog }
+import ./src/backlog { Backlog, has_ride }
 import ./src/calendar { Calendar }
 import ./src/entries { Entry }
 import ./src/ledger { Ledger }
 import ./src/motion { Detector }
-import ./src/readings { Reading, Refusal, Time, check_reading, is_possible_time }
-import ./src/rules { days_add_up, leads }
+import ./src/readings { Band, Reading, Refusal, Time, check_reading, is_possible_time }
+import ./src/rules { days_add_up, has_trip, leads }
 import ./src/shaft { Landing }
 
 // Why a diary couldn't be begun.
@@ -19,11 +19,19 @@ pub type Diary { detector: Detector, backlog: Backlog, ledger: Ledger }
 
 Diary is Bytes
 
+// The accelerometer has stayed within the band, and no earlier trip is still to be written.
+spec fn Diary.is_calm(self, band: Band) -> Bool {
+  @detector.is_calm(band) and not has_ride(@backlog.held)
+}
+
 // Begins a diary that accounts for all time from `start` on. `floors` has the number of each
 // landing that the car stops at, in rising order, and there have to be at least two. `zone` is
 // the building's time zone as a POSIX TZ string, such as "GMT0BST,M3.5.0/1,M10.5.0".
 export fn Diary.new(floors: [Int], zone: Str, start: Time) -> Diary fails BadSetup {
   claim if succeeds { result.ledger.is_balanced() }
+  claim if succeeds {
+    every band: Band { result.is_calm(band) }
+  }
 
   if floors.size < 2 or any at in 1..floors.size { floors[at - 1] >= floors[at] } {
     fail :bad_floors
@@ -42,6 +50,16 @@ export fn Diary.push(edit self, reading: Reading) -> List<Entry> fails Refusal {
   // **Trips join up,** within this call's entries and from one call to the next.
   claim if succeeds {
     leads(old @ledger.last_arrival, result, @ledger.last_arrival)
+  }
+
+  // **Weather isn't travel.** While the accelerometer stays within 0.15 m/s², there's no trip.
+  claim every band: Band {
+    if succeeds
+        and band.high - band.low <= 150
+        and (old self).is_calm(band)
+        and band.has(reading.acceleration) {
+      @is_calm(band) and not has_trip(result)
+    }
   }
 
   // **Every moment counts once** in its day's totals.

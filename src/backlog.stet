@@ -11,6 +11,10 @@ const max_hold = 24 * 3_600_000
 // `place` is where the span left the car, or none if the car stayed put.
 pub data Placed { span: Span, place: Place? }
 
+pub spec fn has_ride(items: [Placed]) -> Bool {
+  any item in items { item.span.activity is :ride(_) }
+}
+
 pub type Backlog { pub readonly navigator: Navigator, pub readonly held: List<Placed> = [] }
 
 pub Backlog is Bytes
@@ -19,6 +23,10 @@ pub fn Backlog.new(floors: [Int]) -> Backlog { Backlog { navigator: Navigator(fl
 
 // Adds the next span, and returns those that have nothing more to wait for.
 pub fn Backlog.add(edit self, span: Span) -> List<Placed> {
+  claim if not has_ride(old @held) and span.activity is not :ride(_) {
+    not has_ride(@held) and not has_ride(result)
+  }
+
   fix: Fix? = match span.activity {
     :still => none
     :ride(rise) => @navigator.travel(rise, true)
@@ -62,6 +70,9 @@ fn Backlog.hold_stay(edit self, span: Span) {
 
 // Gives the latest stops their places. Some of those stops may have left already.
 fn Backlog.assign(edit self, places: [Place]) {
+  claim @held.size == old @held.size
+    and every at in 0..@held.size { @held[at].span == (old @held)[at].span }
+
   var left = places.size
   for at in reverse 0..@held.size {
     if left > 0 and @held[at].place is not none {

@@ -1,7 +1,7 @@
 // Reduces samples at any rate to a frame about every half second. A frame has a trimmed mean of
 // each sensor, which drops a slammed door or a glitch but keeps a steady push.
 
-import ./readings { Acceleration, Pressure, Sample, Time }
+import ./readings { Acceleration, Band, Pressure, Sample, Time }
 
 const frame_length = 500
 
@@ -10,8 +10,18 @@ pub data Frame { from: Time, until: Time, pressure: Pressure, acceleration: Acce
 // The samples of the frame that's being filled.
 pub data Framer { samples: List<Sample> = [] }
 
+pub spec fn Framer.is_within(self, band: Band) -> Bool {
+  every sample in @samples { band.has(sample.acceleration) }
+}
+
 // Adds a sample, and returns the frame that ends at it, if one does.
 pub fn Framer.add(edit self, sample: Sample) -> Frame? {
+  claim every band: Band {
+    if (old self).is_within(band) and band.has(sample.acceleration) {
+      @is_within(band) and if result is some(done) { band.has(done.acceleration) }
+    }
+  }
+
   var frame: Frame? = none
   if @samples.first() is some(first) and sample.time - first.time >= frame_length {
     frame = Frame {
@@ -31,6 +41,9 @@ pub fn Framer.add(edit self, sample: Sample) -> Frame? {
 // Returns the mean of the middle half of the values. A median would turn a fast bounce into a push.
 fn trimmed_mean(values: [Int]) -> Int {
   require not values.is_empty()
+  claim every band: Band {
+    if every value in values { band.has(value) } { band.has(result) }
+  }
 
   trim = (values.size + 1) / 4
   sorted = values.sorted()

@@ -1,12 +1,12 @@
 // Writes the diary's entries, from spans whose places are settled.
 
 import bytes { Bytes }
-import ./backlog { Placed }
+import ./backlog { Placed, has_ride }
 import ./calendar { Calendar, Hour }
 import ./entries { Breakdown, Day, Entry, Place, Stranding, Trip, Unknown }
 import ./habits { Habits }
 import ./readings { Time }
-import ./rules { adds_up, days_add_up, leads }
+import ./rules { adds_up, days_add_up, has_trip, leads }
 import ./spans { Activity, Span }
 import ./stillness { Stillness }
 
@@ -47,6 +47,7 @@ pub fn Ledger.new(calendar: Calendar, start: Time) -> Ledger {
 pub fn Ledger.record_all(edit self, items: [Placed]) -> List<Entry> {
   claim leads(old @last_arrival, result, @last_arrival)
   claim if (old self).is_balanced() { @is_balanced() and days_add_up(result) }
+  claim if has_trip(result) { has_ride(items) }
 
   var entries = List<Entry>()
   for item in items {

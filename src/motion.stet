@@ -5,14 +5,14 @@
 
 import bytes { Bytes }
 import ./frames { Frame, Framer }
-import ./readings { Sample, Time }
+import ./readings { Band, Sample, Time }
 import ./spans { Activity, Lapse, Millimeters, Reason, Span }
 
 // A longer silence could hide the whole of a start, so it breaks the recording.
-pub const max_silence = 1000
+const max_silence = 1000
 
 // The least acceleration that counts as the motor or the brake, in mm/s².
-pub const min_push = 150
+const min_push = 150
 
 // A passenger's bounce stays under this speed, in mm/s, and any elevator passes it.
 const min_speed = 250
@@ -77,10 +77,30 @@ pub type Detector {
 
 pub Detector is Bytes
 
+// The car isn't moving, and all that the detector remembers of the accelerometer is within the
+// band.
+pub spec fn Detector.is_calm(self, band: Band) -> Bool {
+  @framer.is_within(band)
+    and every frame in @recent { band.has(frame.acceleration) }
+    and match @state {
+      :waiting(_) => true
+      :resting(rest) => band.has(rest.gravity.total.floor_div(baseline_frames))
+      :running(_) => false
+    }
+}
+
 pub fn Detector.new(start: Time) -> Detector { Detector { clock: start, last_reading: start - 1 } }
 
 // Adds a sample, and returns the next span if that's now known.
 pub fn Detector.add(edit self, sample: Sample) -> Span? {
+  claim every band: Band {
+    if band.high - band.low <= min_push
+        and (old self).is_calm(band)
+        and band.has(sample.acceleration) {
+      @is_calm(band) and if result is some(span) { span.activity is not :ride(_) }
+    }
+  }
+
   if sample.time - @last_reading > max_silence { @start_waiting(:no_readings, @rest_pressure()) }
   @last_reading = sample.time
 
@@ -236,6 +256,10 @@ fn is_rest(frames: [Frame]) -> Bool {
 fn mean_pressure(frames: [Frame]) -> Int { frames.sum(frame => frame.pressure) / frames.size }
 
 fn mean_acceleration(frames: [Frame]) -> Int {
+  claim every band: Band {
+    if every frame in frames { band.has(frame.acceleration) } { band.has(result) }
+  }
+
   frames.sum(frame => frame.acceleration) / frames.size
 }
 

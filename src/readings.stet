@@ -50,3 +50,8 @@ pub fn check_reading(reading: Reading, previous: Time) -> Sample fails Refusal {
   acceleration = Acceleration.of(reading.acceleration) else fail :bad_acceleration
   Sample { time: reading.time, pressure, acceleration }
 }
+
+// A range of accelerometer readings, for claims.
+pub data Band { low: Acceleration, high: Acceleration }
+
+pub spec fn Band.has(self, acceleration: Int) -> Bool { @low <= acceleration <= @high }

@@ -40,3 +40,7 @@ pub spec fn days_add_up(entries: [Entry]) -> Bool {
     if entry is :day(day) { adds_up(day) }
   }
 }
+
+pub spec fn has_trip(entries: [Entry]) -> Bool {
+  any entry in entries { entry is :trip(_) }
+}
