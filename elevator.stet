@@ -2,13 +2,13 @@
 
 import bytes { Bytes }
 import crc
-import ./src/backlog { Backlog, has_ride }
+import ./src/backlog { Backlog, has_ride, has_stillness_at }
 import ./src/calendar { Calendar }
 import ./src/entries { Entry }
 import ./src/ledger { Ledger }
 import ./src/motion { Detector }
 import ./src/readings { Band, Reading, Refusal, Time, check_reading, is_possible_time }
-import ./src/rules { days_add_up, has_trip, leads }
+import ./src/rules { days_add_up, has_breakdown_at, has_trip, is_recorded, leads, trips_join }
 import ./src/shaft { Landing }
 
 // Why a diary couldn't be begun.
@@ -24,11 +24,22 @@ spec fn Diary.is_calm(self, band: Band) -> Bool {
   @detector.is_calm(band) and not has_ride(@backlog.held)
 }
 
+// Nothing that the diary holds could put this moment in a breakdown.
+spec fn Diary.is_blind_at(self, moment: Time) -> Bool {
+  @detector.is_blind_at(moment)
+    and not has_stillness_at(@backlog.held, moment)
+    and not @ledger.suspects(moment)
+}
+
 // Begins a diary that accounts for all time from `start` on. `floors` has the number of each
 // landing that the car stops at, in rising order, and there have to be at least two. `zone` is
 // the building's time zone as a POSIX TZ string, such as "GMT0BST,M3.5.0/1,M10.5.0".
 export fn Diary.new(floors: [Int], zone: Str, start: Time) -> Diary fails BadSetup {
   claim if succeeds { result.ledger.is_balanced() }
+  claim if succeeds {
+    every moment: Time { result.is_blind_at(moment) }
+  }
+
   claim if succeeds {
     every band: Band { result.is_calm(band) }
   }
@@ -62,6 +73,18 @@ export fn Diary.push(edit self, reading: Reading) -> List<Entry> fails Refusal {
     }
   }
 
+  // **Silence isn't a breakdown.** A new diary is blind to every moment, and only a recording of
+  // that moment changes this.
+  claim if succeeds { @detector.last_reading == reading.time }
+  claim every moment: Time {
+    if succeeds
+        and (old self).is_blind_at(moment)
+        and moment != reading.time
+        and not is_recorded(moment, old @detector.last_reading, reading.time) {
+      @is_blind_at(moment) and not has_breakdown_at(result, moment)
+    }
+  }
+
   // **Every moment counts once** in its day's totals.
   claim if succeeds and (old @ledger).is_balanced() {
     @ledger.is_balanced() and days_add_up(result)
@@ -75,9 +98,18 @@ export fn Diary.push(edit self, reading: Reading) -> List<Entry> fails Refusal {
 // Returns the entries that `push` still owes, as they'd be if the recording ended here. If it goes
 // on, `push` returns their final versions.
 export fn Diary.preview(self) -> List<Entry> {
-  var ledger = copy @ledger
-  held = ledger.record_all(@backlog.held)
-  held + ledger.close()
+  claim trips_join(@ledger.last_arrival, result)
+  claim every band: Band {
+    if @is_calm(band) { not has_trip(result) }
+  }
+
+  claim every moment: Time {
+    if @is_blind_at(moment) { not has_breakdown_at(result, moment) }
+  }
+
+  claim if @ledger.is_balanced() { days_add_up(result) }
+
+  @ledger.close(@backlog.held)
 }
 
 // Returns the landings from the bottom up, or an empty list until all of them have been found.

@@ -3,6 +3,7 @@
 import bytes { Bytes }
 import ./entries { Place }
 import ./navigator { Fix, Navigator }
+import ./readings { Time }
 import ./spans { Span }
 
 // Evidence isn't held back for longer than this. It then leaves with the best guess so far.
@@ -15,6 +16,10 @@ pub spec fn has_ride(items: [Placed]) -> Bool {
   any item in items { item.span.activity is :ride(_) }
 }
 
+pub spec fn has_stillness_at(items: [Placed], moment: Time) -> Bool {
+  any item in items { item.span.is_still_at(moment) }
+}
+
 pub type Backlog { pub readonly navigator: Navigator, pub readonly held: List<Placed> = [] }
 
 pub Backlog is Bytes
@@ -23,6 +28,12 @@ pub fn Backlog.new(floors: [Int]) -> Backlog { Backlog { navigator: Navigator(fl
 
 // Adds the next span, and returns those that have nothing more to wait for.
 pub fn Backlog.add(edit self, span: Span) -> List<Placed> {
+  claim every moment: Time {
+    if not has_stillness_at(old @held, moment) and not span.is_still_at(moment) {
+      not has_stillness_at(@held, moment) and not has_stillness_at(result, moment)
+    }
+  }
+
   claim if not has_ride(old @held) and span.activity is not :ride(_) {
     not has_ride(@held) and not has_ride(result)
   }
@@ -52,7 +63,9 @@ pub fn Backlog.add(edit self, span: Span) -> List<Placed> {
   ready
 }
 
-fn Placed.is_waiting(self, now: Int) -> Bool { @place is not none and now - @span.until < max_hold }
+fn Placed.is_waiting(self, now: Time) -> Bool {
+  @place is not none and now - @span.until < max_hold
+}
 
 // No later move can show where the car was before it was lost, so all that's held has to leave.
 fn Backlog.start_over(edit self, span: Span) -> List<Placed> {
@@ -61,6 +74,8 @@ fn Backlog.start_over(edit self, span: Span) -> List<Placed> {
 }
 
 fn Backlog.hold_stay(edit self, span: Span) {
+  require if @held.last() is some(last) { last.span.until == span.from }
+
   if span.activity is :still and edit @held.last() is some(last) and last.span.activity is :still {
     last.span.until = span.until
   } else {

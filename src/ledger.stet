@@ -1,12 +1,12 @@
 // Writes the diary's entries, from spans whose places are settled.
 
 import bytes { Bytes }
-import ./backlog { Placed, has_ride }
+import ./backlog { Placed, has_ride, has_stillness_at }
 import ./calendar { Calendar, Hour }
 import ./entries { Breakdown, Day, Entry, Place, Stranding, Trip, Unknown }
 import ./habits { Habits }
 import ./readings { Time }
-import ./rules { adds_up, days_add_up, has_trip, leads }
+import ./rules { adds_up, days_add_up, has_breakdown_at, has_trip, leads }
 import ./spans { Activity, Span }
 import ./stillness { Stillness }
 
@@ -36,6 +36,11 @@ pub Ledger is Bytes
 
 pub spec fn Ledger.is_balanced(self) -> Bool { adds_up(@today) and @today.until == @clock }
 
+// The moment is in the breakdown that hasn't been written yet, or could be as that grows.
+pub spec fn Ledger.suspects(self, moment: Time) -> Bool {
+  @breakdown is some(ongoing) and ongoing.from <= moment < max(ongoing.until, @clock)
+}
+
 pub fn Ledger.new(calendar: Calendar, start: Time) -> Ledger {
   claim result.is_balanced()
 
@@ -48,11 +53,22 @@ pub fn Ledger.record_all(edit self, items: [Placed]) -> List<Entry> {
   claim leads(old @last_arrival, result, @last_arrival)
   claim if (old self).is_balanced() { @is_balanced() and days_add_up(result) }
   claim if has_trip(result) { has_ride(items) }
+  claim every moment: Time {
+    if not (old self).suspects(moment) and not has_stillness_at(items, moment) {
+      not @suspects(moment) and not has_breakdown_at(result, moment)
+    }
+  }
 
   var entries = List<Entry>()
   for item in items {
+    invariant if has_trip(entries) { has_ride(items) }
     invariant leads(old @last_arrival, entries, @last_arrival)
     invariant if (old self).is_balanced() { @is_balanced() and days_add_up(entries) }
+    invariant every moment: Time {
+      if not (old self).suspects(moment) and not has_stillness_at(items, moment) {
+        not @suspects(moment) and not has_breakdown_at(entries, moment)
+      }
+    }
 
     @record(item.span, item.place, edit entries)
   }
@@ -60,9 +76,9 @@ pub fn Ledger.record_all(edit self, items: [Placed]) -> List<Entry> {
   entries
 }
 
-// Returns what's left to write if the recording ends here.
-pub fn Ledger.close(take self) -> List<Entry> {
-  var entries = List<Entry>()
+// Returns what's left to write if the recording ends after these items.
+pub fn Ledger.close(take self, items: [Placed] = []) -> List<Entry> {
+  var entries = @record_all(items)
   @end_breakdown(edit entries)
   if @today.from < @today.until { entries.push(:day(@today)) }
   entries
@@ -71,6 +87,15 @@ pub fn Ledger.close(take self) -> List<Entry> {
 // Accounts for the next span. `place` is where it left the car, or none if the car stayed put.
 fn Ledger.record(edit self, span: Span, place: Place?, edit entries: List<Entry>) {
   require @clock == span.from <= span.until
+  claim if has_trip(entries) { has_trip(old entries) or span.activity is :ride(_) }
+  claim every moment: Time {
+    if not (old self).suspects(moment)
+        and not has_breakdown_at(old entries, moment)
+        and not span.is_still_at(moment) {
+      not @suspects(moment) and not has_breakdown_at(entries, moment)
+    }
+  }
+
   claim every start: Place? {
     if leads(start, old entries, old @last_arrival) { leads(start, entries, @last_arrival) }
   }
@@ -100,6 +125,16 @@ fn Ledger.record(edit self, span: Span, place: Place?, edit entries: List<Entry>
   if place is not none { @arrive(to, span.until, edit entries) }
 
   while @clock < span.until {
+    invariant if has_trip(entries) { has_trip(old entries) or span.activity is :ride(_) }
+    invariant span.from <= @clock and (span.activity is :still or @breakdown is none)
+    invariant every moment: Time {
+      if not (old self).suspects(moment)
+          and not has_breakdown_at(old entries, moment)
+          and not span.is_still_at(moment) {
+        not @suspects(moment) and not has_breakdown_at(entries, moment)
+      }
+    }
+
     invariant every start: Place? {
       if leads(start, old entries, old @last_arrival) { leads(start, entries, @last_arrival) }
     }

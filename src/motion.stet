@@ -6,6 +6,7 @@
 import bytes { Bytes }
 import ./frames { Frame, Framer }
 import ./readings { Band, Sample, Time }
+import ./rules { is_recorded }
 import ./spans { Activity, Lapse, Millimeters, Reason, Span }
 
 // A longer silence could hide the whole of a start, so it breaks the recording.
@@ -89,10 +90,29 @@ pub spec fn Detector.is_calm(self, band: Band) -> Bool {
     }
 }
 
+// No reading so far can make the detector say that the car stood still at this moment.
+pub spec fn Detector.is_blind_at(self, moment: Time) -> Bool {
+  moment < @clock
+    or moment > @last_reading
+    or (@state is :waiting(_)
+      and every frame in @recent { moment < frame.from }
+      and every sample in @framer.samples { moment < sample.time })
+}
+
 pub fn Detector.new(start: Time) -> Detector { Detector { clock: start, last_reading: start - 1 } }
 
 // Adds a sample, and returns the next span if that's now known.
 pub fn Detector.add(edit self, sample: Sample) -> Span? {
+  require sample.time > @last_reading
+  claim @last_reading == sample.time
+  claim every moment: Time {
+    if (old self).is_blind_at(moment)
+        and moment != sample.time
+        and not is_recorded(moment, old @last_reading, sample.time) {
+      @is_blind_at(moment) and if result is some(span) { not span.is_still_at(moment) }
+    }
+  }
+
   claim every band: Band {
     if band.high - band.low <= min_push
         and (old self).is_calm(band)
@@ -144,6 +164,8 @@ fn Detector.rest_pressure(self) -> Int? {
 }
 
 fn Detector.advance(edit self, until: Time, activity: Activity) -> Span {
+  require @clock <= until <= @last_reading
+
   span = Span { from: @clock, until, activity }
   @clock = until
   span

@@ -1,6 +1,7 @@
 // The diary's rules, as the claims state them. None of this is built.
 
 import ./entries { Day, Entry, Place }
+import ./readings { Time }
 
 // Returns where the last trip ended, unless the recording has been broken since. `start` is the
 // answer for whatever came before these entries.
@@ -43,4 +44,15 @@ pub spec fn days_add_up(entries: [Entry]) -> Bool {
 
 pub spec fn has_trip(entries: [Entry]) -> Bool {
   any entry in entries { entry is :trip(_) }
+}
+
+pub spec fn has_breakdown_at(entries: [Entry], moment: Time) -> Bool {
+  any entry in entries {
+    entry is :breakdown(breakdown) and breakdown.from <= moment < breakdown.until
+  }
+}
+
+// The moment is between two readings in a row, and those are at most a second apart.
+pub spec fn is_recorded(moment: Time, previous: Time, next: Time) -> Bool {
+  previous <= moment <= next and next - previous <= 1000
 }

@@ -15,3 +15,7 @@ pub data Lapse { reason: Reason, shift: Millimeters? }
 pub type Activity = still | ride(Millimeters) | unknown(Lapse)
 
 pub data Span { from: Time, until: Time, activity: Activity }
+
+pub spec fn Span.is_still_at(self, moment: Time) -> Bool {
+  @activity is :still and @from <= moment < @until
+}
