@@ -109,7 +109,7 @@ export fn Diary.preview(self) -> List<Entry> {
 
   claim if @ledger.is_balanced() { days_add_up(result) }
 
-  @ledger.close(@backlog.held)
+  (copy @ledger).close(@backlog.held)
 }
 
 // Returns the landings from the bottom up, or an empty list until all of them have been found.

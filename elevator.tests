@@ -1,5 +1,6 @@
+import random
 import ./src/car { Car, monday }
-import ./src/entries { Neighbors, Place, Trip }
+import ./src/entries { Day, Neighbors, Place, Trip }
 
 const floors = [-1, 0, 1, 2, 4]
 const heights = [0.0, 3.2, 7.7, 10.5, 16.1]
@@ -111,6 +112,106 @@ test "damaged or cut-off bytes aren't restored" (position: u16, flips: u8) {
 
   saved[at] ^= flips
   expect (Diary.restore(saved) is none) == (flips != 0)
+}
+
+data Stretch { from: Int, until: Int }
+
+fn total(stretches: [Stretch], day: Day) -> Int {
+  stretches.sum(part => max(0, min(part.until, day.until) - max(part.from, day.from)))
+}
+
+// Checks a whole diary against the times of its readings, by the rules in NOTES.md.
+fn check_rules(entries: [Entry], times: [Int]) {
+  var moving = List<Stretch>(), suspected = List<Stretch>(), unknown = List<Stretch>()
+  var silent = List<Stretch>(), days = List<Day>()
+  for entry in entries {
+    match entry {
+      :trip(trip) => moving.push(Stretch { from: trip.departed, until: trip.arrived })
+      :breakdown(part) => suspected.push(Stretch { from: part.from, until: part.until })
+      :unknown(part) => unknown.push(Stretch { from: part.from, until: part.until })
+      :day(day) => days.push(day)
+      :stranding(_) => {}
+    }
+  }
+
+  for at in 1..times.size {
+    if times[at] - times[at - 1] > 1000 {
+      silent.push(Stretch { from: times[at - 1], until: times[at] })
+    }
+  }
+
+  for gap in silent {
+    expect unknown.any(part => part.from <= gap.from and gap.until <= part.until)
+  }
+
+  all = (moving + suspected + unknown).sorted_by(part => part.from)
+  expect every at in 1..all.size { all[at - 1].until <= all[at].from }
+
+  found = trips(entries)
+  for at in 1..found.size {
+    (before, after) = (found[at - 1], found[at])
+    is_broken = silent.any(gap => before.arrived <= gap.from < after.departed)
+    expect is_broken or after.from == before.to
+  }
+
+  for at, day in days {
+    expect day.from == if at == 0 { monday } else { days[at - 1].until }
+    expect day.moving == total(moving, day) and day.unknown == total(unknown, day)
+    expect day.suspected == total(suspected, day)
+    expect day.trips == found.count(trip => day.from <= trip.departed < day.until)
+  }
+}
+
+type Mishap = ride(u8) | jam | blink(u8) | switch_off | cut_ride(u8) | gust(i8) | knock | garbage
+type Mishaps = List<Mishap> where it.size <= 12
+
+fn Car.suffer(edit self, mishap: Mishap) {
+  match mishap {
+    :ride(landing) => @visit([heights[landing % 5]])
+    :jam => {
+      @ride_to(9.1)
+      @wait(150)
+    }
+    :blink(tenths) => @skip(Int(tenths) * 100)
+    :switch_off => @skip(86_000_000)
+    :cut_ride(count) => {
+      @ride_to(if @height < 8.0 { 16.1 } else { 0.0 })
+      @readings.truncate(@readings.size - Int(count) % 80)
+    }
+    :gust(pascals) => @ground_pressure += F64(Int(pascals))
+    :knock => @gravity -= 0.5
+    :garbage => for _ in 0..50 {
+      (pressure, acceleration) =
+        (@rng.between(30_000_000, 125_000_000), @rng.between(-157_000, 157_000))
+      @readings.push(Reading { time: @now, pressure, acceleration })
+      @skip(@rng.between(1, 1000))
+    }
+  }
+}
+
+test "the rules hold through any run of mishaps" (mishaps: Mishaps, seed: u8) {
+  set_time_limit(120s)
+  var diary = new_diary(), car = Car { rng: random.new(seed) }
+  car.tour(3)
+  for mishap in mishaps { car.suffer(mishap) }
+  car.wait(10)
+
+  times = car.readings.map(reading => reading.time)
+  written = diary.follow(edit car)
+  check_rules(written + diary.preview(), times)
+}
+
+test "a jam is suspect after two minutes, but not while the logger is off" {
+  var (diary, car) = surveyed()
+  car.suffer(:jam)
+  car.skip(3_600_000)
+  car.wait(10)
+
+  expect diary.follow(edit car) + diary.preview()
+      is [:trip(trip), :stranding(_), :breakdown(jam), :unknown(off), :day(day)]
+    and jam.from == trip.arrived + 120_000
+    and jam.until == off.from
+    and 28_000 <= day.suspected <= 31_000
 }
 
 expect Diary.new(floors, "UTC0", -1) fails :bad_start
