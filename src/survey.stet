@@ -12,8 +12,8 @@ pub const min_storey = 2000
 // A fault seldom stops the car in the same spot this often.
 const min_visits = 3
 
-// `misses` is the total by which the visits were off.
-data Spot { height: Millimeters, visits: Int = 1, misses: Millimeters = 0 }
+// `misses` is the total by which the visits were off, and `first` and `last` count stops.
+data Spot { height: Millimeters, first: Int, last: Int, visits: Int = 1, misses: Millimeters = 0 }
 
 // Returns the shaft, if these moves have shown exactly one landing for each of `floors`.
 pub fn survey(floors: [Int], rises: [Millimeters]) -> Shaft? {
@@ -21,6 +21,10 @@ pub fn survey(floors: [Int], rises: [Millimeters]) -> Shaft? {
 
   spots = likely_landings(visited_spots(rises))
   if spots.size != floors.size or spots.any(spot => spot.visits < min_visits) { return none }
+
+  // If a bad move shifted the car by a floor, the shaft seems a floor taller. But then one of its
+  // ends is only seen before that move, and another only after it.
+  if spots.any(one => spots.any(other => one.last < other.first)) { return none }
 
   Shaft {
     landings: List.filled_by(floors.size, at => Landing {
@@ -34,7 +38,7 @@ pub fn survey(floors: [Int], rises: [Millimeters]) -> Shaft? {
 
 // Follows the moves from a height of 0. Each return to a spot refines it, and goes on from there.
 fn visited_spots(rises: [Millimeters]) -> List<Spot> {
-  var spots: List<Spot> = [Spot { height: 0 }], height = 0
+  var spots: List<Spot> = [Spot { height: 0, first: 0, last: 0 }], height = 0
   for at, rise in rises {
     height += rise
     if rises.get(at + 1) is some(next) { height = corrected(spots, height, next) }
@@ -42,11 +46,12 @@ fn visited_spots(rises: [Millimeters]) -> List<Spot> {
     if busiest_near(spots, height, spot_radius) is some(index) {
       edit spot = spots[index]
       spot.visits += 1
+      spot.last = at + 1
       spot.misses += (height - spot.height).abs()
       spot.height += (height - spot.height) / spot.visits
       height = spot.height
     } else {
-      spots.push(Spot { height })
+      spots.push(Spot { height, first: at + 1, last: at + 1 })
     }
   }
 

@@ -38,3 +38,9 @@ test "one badly measured move doesn't show a second set of landings" {
     and shaft.landings.map(landing => (landing.height, landing.visits))
       == [(0, 6), (4500, 6), (7300, 6), (10_100, 6)]
 }
+
+test "a move that's off by a floor doesn't make up for a landing that nobody uses" {
+  round = [3000, 6000, 9000, 0]
+  stops = List.filled_by(32, at => round[at % 4] + if at < 16 { 0 } else { 3000 })
+  expect heights_from(stops, [0, 1, 2, 3, 4]) is none
+}
