@@ -1,14 +1,10 @@
 // Works out where in a known shaft a run of moves took place, by trying every starting height at
 // every plausible air temperature.
 
+import ./scale { Scale, scaled, unit_scale }
 import ./shaft { Shaft, Stop, max_error }
 import ./spans { Millimeters }
 
-// What to multiply a measured rise by, in 100,000ths. Warm air is thin, so the same ride measures
-// 1% shorter for every 3 °C that the shaft has warmed since it was surveyed.
-pub type Scale = Int
-
-pub const unit_scale = 100_000
 const percent = unit_scale / 100
 
 // The most that the scale can have changed while the car was lost, in percent.
@@ -51,8 +47,6 @@ data Trial {
   strikes: Int = 0,
   cost: Int = 0,
 }
-
-pub fn scaled(rise: Millimeters, scale: Scale) -> Millimeters { rise * scale / unit_scale }
 
 // Finds the route, if one fits the moves clearly better than any that ends somewhere else.
 pub fn locate(shaft: Shaft, scale: Scale, rises: [Millimeters], hint: Hint?) -> Outcome {

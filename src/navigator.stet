@@ -4,17 +4,14 @@
 
 import bytes { Bytes }
 import ./entries { Place }
-import ./locate { Hint, Outcome, Route, Scale, locate, min_moves, scaled, unit_scale }
+import ./locate { Hint, Outcome, Route, locate, min_moves }
+import ./scale { Scale, scale_error, scaled, unit_scale }
 import ./shaft { Landing, Shaft, Stop }
 import ./spans { Millimeters }
 import ./survey { min_storey, survey }
 
 // A search forgets older moves than this, which bounds its time and memory.
 const max_moves = 1000
-
-// Each ride corrects a quarter of the scale's error, and less if it's not well over this long.
-const scale_damping = 4
-const telling_rise = 15_000
 
 // A stray is a stop with room for a landing that the survey lacks. After this many, it's done
 // again.
@@ -88,10 +85,6 @@ fn Navigator.reckon(edit self, from: Millimeters, rise: Millimeters, is_watched:
 fn Navigator.count_strays(edit self, stops: [Stop]) {
   @strays += stops.count(stop => stop.miss.abs() >= min_storey)
   if @strays >= max_strays { (@shaft, @strays) = (none, 0) }
-}
-
-fn scale_error(rise: Millimeters, miss: Millimeters) -> Scale {
-  unit_scale * miss * rise / (rise.pow(2) + telling_rise.pow(2)) / scale_damping
 }
 
 fn Navigator.extend_search(edit self, take search: Search, rise: Millimeters) -> Fix {

@@ -1,6 +1,7 @@
 // Finds the landings in a run of moves, without being told where the car began.
 
-import ./shaft { Landing, Shaft }
+import ./scale { scale_error, scaled, unit_scale }
+import ./shaft { Landing, Shaft, max_error }
 import ./spans { Millimeters }
 
 // Stops that are this close are taken for the same spot.
@@ -38,13 +39,14 @@ pub fn survey(floors: [Int], rises: [Millimeters]) -> Shaft? {
 
 // Follows the moves from a height of 0. Each return to a spot refines it, and goes on from there.
 fn visited_spots(rises: [Millimeters]) -> List<Spot> {
-  var spots: List<Spot> = [Spot { height: 0, first: 0, last: 0 }], height = 0
+  var spots: List<Spot> = [Spot { height: 0, first: 0, last: 0 }], height = 0, scale = unit_scale
   for at, rise in rises {
-    height += rise
-    if rises.get(at + 1) is some(next) { height = corrected(spots, height, next) }
+    height += scaled(rise, scale)
+    if rises.get(at + 1) is some(next) { height = corrected(spots, height, scaled(next, scale)) }
 
     if busiest_near(spots, height, spot_radius) is some(index) {
       edit spot = spots[index]
+      scale -= scale_error(rise, height - spot.height)
       spot.visits += 1
       spot.last = at + 1
       spot.misses += (height - spot.height).abs()
@@ -61,7 +63,7 @@ fn visited_spots(rises: [Millimeters]) -> List<Spot> {
 // One badly measured move would shift all the later stops, and show a second set of landings. So a
 // stop is moved to a busy spot beside it, if the next move then ends somewhere busier.
 fn corrected(spots: [Spot], height: Millimeters, next: Millimeters) -> Millimeters {
-  neighbor = spots[busiest_near(spots, height, min_storey) else return height].height
+  neighbor = spots[busiest_near(spots, height, max_error) else return height].height
   if (neighbor - height).abs() <= spot_radius { return height }
   if visits_at(spots, neighbor + next) > visits_at(spots, height + next) {
     neighbor

@@ -44,3 +44,16 @@ test "a move that's off by a floor doesn't make up for a landing that nobody use
   stops = List.filled_by(32, at => round[at % 4] + if at < 16 { 0 } else { 3000 })
   expect heights_from(stops, [0, 1, 2, 3, 4]) is none
 }
+
+test "the shaft may warm up while it's being surveyed" {
+  round = [20_000, 40_000, 60_000, 0]
+  rises = List.filled_by(200, at => (round[(at + 1) % 4] - round[at % 4]) * (4000 - at) / 4000)
+  expect survey(floors, rises) is some(shaft)
+    and shaft.landings.all(landing => landing.visits >= 50)
+}
+
+test "a stop near its own landing isn't moved to the busier one below" {
+  stops = [3000, 0, 3000, 0, 3000, 5800, 8600, 0]
+  rises = List.filled_by(7, at => stops[at + 1] - stops[at]) + [5000, -2800]
+  expect visited_spots(rises).map(spot => spot.visits) == [4, 3, 2, 1]
+}
