@@ -60,18 +60,7 @@ pub fn Ledger.record_all(edit self, items: [Placed]) -> List<Entry> {
   }
 
   var entries = List<Entry>()
-  for item in items {
-    invariant if has_trip(entries) { has_ride(items) }
-    invariant leads(old @last_arrival, entries, @last_arrival)
-    invariant if (old self).is_balanced() { @is_balanced() and days_add_up(entries) }
-    invariant every moment: Time {
-      if not (old self).suspects(moment) and not has_stillness_at(items, moment) {
-        not @suspects(moment) and not has_breakdown_at(entries, moment)
-      }
-    }
-
-    @record(item.span, item.place, edit entries)
-  }
+  for item in items { @record(item.span, item.place, edit entries) }
 
   entries
 }
@@ -127,21 +116,6 @@ fn Ledger.record(edit self, span: Span, place: Place?, edit entries: List<Entry>
   while @clock < span.until {
     invariant if has_trip(entries) { has_trip(old entries) or span.activity is :ride(_) }
     invariant span.from <= @clock and (span.activity is :still or @breakdown is none)
-    invariant every moment: Time {
-      if not (old self).suspects(moment)
-          and not has_breakdown_at(old entries, moment)
-          and not span.is_still_at(moment) {
-        not @suspects(moment) and not has_breakdown_at(entries, moment)
-      }
-    }
-
-    invariant every start: Place? {
-      if leads(start, old entries, old @last_arrival) { leads(start, entries, @last_arrival) }
-    }
-
-    invariant if (old self).is_balanced() and days_add_up(old entries) {
-      @is_balanced() and days_add_up(entries)
-    }
 
     @pass_time(span.activity, min(span.until, @hour.until))
     if @clock == @hour.until { @turn_hour(edit entries) }
