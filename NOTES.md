@@ -35,17 +35,17 @@
   where the last one ended, even if the car seems to have moved.
 - A stop is at a floor if it's within 0.5 m of the landing, or up to 0.8 m in a noisy shaft, plus
   0.5% of the ride. One beyond either end of the shaft is unplaced. Landings are at least 2 m apart.
-- After any stop away from a floor, or a break of over two minutes, entries wait for at least eight
-  more trips, and until only one route fits them. With evenly spaced floors, that can take a visit
-  to both ends.
-- Entries wait for a day at most, or until such a break. A stop between floors is then reported as
-  it was measured.
-- Such a break also restarts an unfinished survey of the landings. A finished one is done again if
+- The car is lost after unreadable time, or a break of over two minutes. Then, and after any stop
+  away from a floor, entries wait for at least eight more trips, and until only one route fits them.
+  With evenly spaced floors, that can take a visit to both ends.
+- Entries wait for a day at most, or until the car is lost. A stop between floors is then reported
+  as it was measured.
+- Losing the car also restarts an unfinished survey of the landings. A finished one is done again if
   the car twice stops 2 m or more from every known landing.
 - Stillness is suspect once 12 of the usual uses have been missed, or after two minutes between
   floors. A use is the trips within two minutes. An hour's usual number is the lower median of its
   last eight weekdays, or weekend days, which are Saturday and Sunday.
-- Suspicion lasts until the next trip, even overnight. After a break of over two minutes, or
-  unreadable time, it has to build up again.
+- Suspicion lasts until the next trip, even overnight. It has to build up again if the car is lost,
+  or moves unseen.
 - A breakdown or a stop between floors counts once until a trip is seen, however often midnight or
   unknown time interrupts it.
