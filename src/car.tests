@@ -18,6 +18,7 @@ pub data Car {
   // What the accelerometer reads at rest, and how much of the car's acceleration it feels.
   gravity: F64 = 9.81,
   gain: F64 = 1.0,
+  vibration: F64 = 0.03,
 
   ground_pressure: F64 = 100_800.0,
   drift_per_hour: F64 = 0.0,
@@ -31,7 +32,7 @@ pub fn Car.sense(edit self, acceleration: F64) {
   @readings.push(Reading {
     time: @now,
     pressure: thousandths(pressure + 1.5 * @rng.normal()),
-    acceleration: thousandths(@gravity + @gain * acceleration + 0.03 * @rng.normal()),
+    acceleration: thousandths(@gravity + @gain * acceleration + @vibration * @rng.normal()),
   })
 
   @skip(@period)
