@@ -196,3 +196,25 @@ test "a two-speed elevator's creep into the landing is part of its ride" {
   [ride] = events(car) else panic("not one ride")
   expect is_ride(ride, (car.height * 1000.0).to_int() else panic("not finite"))
 }
+
+test "a move is a ride if it reaches 0.25 m/s, wherever in a frame it starts" (seed: u16) {
+  var rng = random.new(seed)
+  for _ in 0..10 {
+    // The sensor's noise decides the speeds between these.
+    is_fast = rng.chance(0.5)
+    speed = if is_fast { rng.between(300, 400) } else { rng.between(100, 200) }
+    ramp = 100 * rng.between(3, speed / 20) - 1
+    var car = Car {
+      rng: random.new(rng.next()),
+      vibration: 0.02,
+      top_speed: F64(speed) / 1000.0,
+      thrust: F64(speed) / F64(ramp),
+    }
+
+    rise = rng.between(1000, 3000) * if rng.chance(0.5) { 1 } else { -1 }
+    car.wait(60)
+    for _ in 0..rng.below(5) { car.sense(0.0) }
+    car.visit([F64(rise) / 1000.0])
+    expect events(car).map(span => is_ride(span, rise)) == if is_fast { [true] } else { [] }
+  }
+}
