@@ -5,7 +5,18 @@ import ./readings { Acceleration, Band, Pressure, Sample, Time }
 
 const frame_length = 500
 
-pub data Frame { from: Time, until: Time, pressure: Pressure, acceleration: Acceleration }
+// A sample that's this far from the rest of its frame, in mm/s², is a jolt and not the motor.
+const min_jolt = 1500
+
+pub data Frame {
+  from: Time,
+  until: Time,
+  pressure: Pressure,
+  acceleration: Acceleration,
+
+  // What trimming took off the acceleration, apart from jolts. It's much of a short push.
+  trimmed_off: Int = 0,
+}
 
 // The samples of the frame that's being filled.
 pub data Framer { samples: List<Sample> = [] }
@@ -24,11 +35,14 @@ pub fn Framer.add(edit self, sample: Sample) -> Frame? {
 
   var frame: Frame? = none
   if @samples.first() is some(first) and sample.time - first.time >= frame_length {
+    accelerations: List<Int> = @samples.map(each => each.acceleration)
+    acceleration = trimmed_mean(accelerations)
     frame = Frame {
       from: first.time,
       until: sample.time,
       pressure: trimmed_mean(@samples.map(each => each.pressure)),
-      acceleration: trimmed_mean(@samples.map(each => each.acceleration)),
+      acceleration,
+      trimmed_off: mean_excess(accelerations, acceleration),
     }
 
     @samples.clear()
@@ -36,6 +50,11 @@ pub fn Framer.add(edit self, sample: Sample) -> Frame? {
 
   @samples.push(sample)
   frame
+}
+
+fn mean_excess(accelerations: [Int], base: Int) -> Int {
+  total = accelerations.sum(each => if (each - base).abs() < min_jolt { each - base } else { 0 })
+  total / accelerations.size
 }
 
 // Returns the mean of the middle half of the values. A median would turn a fast bounce into a push.

@@ -24,3 +24,8 @@ test "a jolt is dropped, and a steady push is kept" {
   frames = frames_of(100, [0, 0, 9000, 0, 0, 0, 800, 800, 800, 800, 0])
   expect frames.map(frame => frame.acceleration) == [0, 800]
 }
+
+test "what's trimmed off the edge of a push is noted, and a jolt isn't" {
+  frames = frames_of(100, [0, 0, 9000, 0, 0, 0, 0, 0, 0, 800, 0])
+  expect frames.map(frame => (frame.acceleration, frame.trimmed_off)) == [(0, 0), (0, 160)]
+}

@@ -74,6 +74,9 @@ pub type Detector {
 
   // The latest frames, up to `rest_frames` of them.
   recent: List<Frame> = [],
+
+  // The frames of the latest move, after the `level_frames` before it. An older save lacks them.
+  track: List<Frame>? = none,
 }
 
 pub Detector is Bytes
@@ -195,6 +198,7 @@ fn Detector.stand(edit self, take rest: Rest, frame: Frame) -> Span? {
     var run = Run { gravity: rest.gravity, start_pressure: mean_pressure(before) }
     run.feel(frame)
     @state = :running(run)
+    @track = before + [frame]
     @recent = [frame]
     return @advance(frame.from, :still)
   }
@@ -215,12 +219,18 @@ fn Detector.stand(edit self, take rest: Rest, frame: Frame) -> Span? {
 fn Detector.travel(edit self, take run: Run, frame: Frame) -> Span? {
   run.feel(frame)
   @state = :running(run)
+  if edit @track is some(track) { track.push(frame) }
 
-  if run.has_braked(@recent, frame.until - @clock) {
-    @recent.remove_range(0, @recent.size - braked_frames)
-  } else if not is_rest(@recent) {
-    return none
+  has_braked = run.has_braked(@recent, frame.until - @clock)
+  if not has_braked and not is_rest(@recent) { return none }
+
+  pace = @pace(run)
+  if pace.is_slow_ride() {
+    if has_braked and pace.speed >= braked_speed { return none }
+    if not has_braked and pressure_change(@recent) > rest_tolerance / 2 { return none }
   }
+
+  if has_braked { @recent.remove_range(0, @recent.size - braked_frames) }
 
   // If the logger was knocked askew, gravity has a new reading from now on.
   gravity = if is_push(frame, run.gravity) {
@@ -234,16 +244,45 @@ fn Detector.travel(edit self, take run: Run, frame: Frame) -> Span? {
 
   rise = rise_between(run.start_pressure, pressure)
   until = @recent[0].from
-  if run.is_ride(rise, until - @clock) { return @advance(until, :ride(rise)) }
+  if pace.is_ride(rise, until - @clock) { return @advance(until, :ride(rise)) }
   if (pressure - run.start_pressure).abs() <= max_gust { return @advance(until, :still) }
   @advance(until, :unknown(Lapse { reason: :unreadable, shift: none }))
 }
 
+// The car's speed, without its sign, and the most that it has been in this move.
+data Pace { speed: Int = 0, top_speed: Int = 0 }
+
+// Returns the speeds more exactly than the run has them. This counts the edges of each push, and
+// leaves out what noise could have added while the car coasted.
+fn Detector.pace(self, run: Run) -> Pace {
+  frames = @track else return Pace { speed: run.speed.abs(), top_speed: run.top_speed }
+  var pace = Pace {}, speed = 0, coasted = 0
+  for at in level_frames - 1..frames.size {
+    frame = frames[at]
+    speed += speed_gained(frame, run.gravity)
+    if not frames[at - 1..].first_items(3).any(near => is_push(near, run.gravity)) {
+      coasted += frame.until - frame.from
+    }
+
+    pace.speed = speed.abs() - speed_drift * coasted / 1000
+    pace.top_speed = max(pace.top_speed, pace.speed)
+  }
+
+  pace
+}
+
 // Returns true if both sensors agree that the car traveled. A bounce that happens during a gust
 // is far too slow to explain the rise that the barometer shows.
-fn Run.is_ride(self, rise: Millimeters, duration: Int) -> Bool {
+fn Pace.is_ride(self, rise: Millimeters, duration: Int) -> Bool {
   reach = @top_speed * duration / 1000
   @top_speed >= min_speed and min_rise <= rise.abs() <= 2 * reach
+}
+
+// A slow ride shows so little on either sensor that it takes more to end it.
+fn Pace.is_slow_ride(self) -> Bool { min_speed <= @top_speed < 2 * min_speed }
+
+fn speed_gained(frame: Frame, gravity: Baseline) -> Int {
+  (frame.acceleration + frame.trimmed_off - gravity.value()) * (frame.until - frame.from) / 1000
 }
 
 fn Run.feel(edit self, frame: Frame) {
@@ -269,10 +308,13 @@ fn is_push(frame: Frame, gravity: Baseline) -> Bool {
 fn is_rest(frames: [Frame]) -> Bool {
   if frames.size < rest_frames { return false }
 
-  half = frames.size / 2
   gravity = Baseline(mean_acceleration(frames))
-  not frames.any(frame => is_push(frame, gravity))
-    and (mean_pressure(frames[..half]) - mean_pressure(frames[half..])).abs() <= rest_tolerance
+  not frames.any(frame => is_push(frame, gravity)) and pressure_change(frames) <= rest_tolerance
+}
+
+fn pressure_change(frames: [Frame]) -> Int {
+  half = frames.size / 2
+  (mean_pressure(frames[..half]) - mean_pressure(frames[half..])).abs()
 }
 
 fn mean_pressure(frames: [Frame]) -> Int { frames.sum(frame => frame.pressure) / frames.size }

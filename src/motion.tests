@@ -197,7 +197,7 @@ test "a two-speed elevator's creep into the landing is part of its ride" {
   expect is_ride(ride, (car.height * 1000.0).to_int() else panic("not finite"))
 }
 
-test "a move is a ride if it reaches 0.25 m/s, wherever in a frame it starts" (seed: u16) {
+fn check_slow_moves(seed: u16) {
   var rng = random.new(seed)
   for _ in 0..10 {
     // The sensor's noise decides the speeds between these.
@@ -217,4 +217,12 @@ test "a move is a ride if it reaches 0.25 m/s, wherever in a frame it starts" (s
     car.visit([F64(rise) / 1000.0])
     expect events(car).map(span => is_ride(span, rise)) == if is_fast { [true] } else { [] }
   }
+}
+
+test "a move is a ride if it reaches 0.25 m/s, wherever in a frame it starts" (seed: u16) {
+  check_slow_moves(seed)
+}
+
+test "a gentle start, a gentle brake or a very short push doesn't spoil a slow ride" {
+  check_slow_moves(each(509, 944, 2413, 10_759))
 }
