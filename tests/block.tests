@@ -44,6 +44,13 @@ pub fn wind_to(edit car: Car, height: F64, speed: F64, thrust: F64) {
   (car.top_speed, car.thrust) = usual
 }
 
+// Adds a draft to the readings that were taken in these seconds.
+pub fn blow(edit car: Car, from: Int, seconds: Int, pascals: Int) {
+  for edit reading in car.readings {
+    if from <= reading.time < from + seconds * 1000 { reading.pressure += pascals * 1000 }
+  }
+}
+
 // Ends an incident, with a ride to floor 0 and three tours.
 pub fn resume_service(edit car: Car) {
   call_at(edit car, [0])

@@ -1,0 +1,39 @@
+import /src/entries { Place }
+import ./block {
+  blow, call_at, entries_of, expect_breakdowns, expect_incident, resume_service, toured_car,
+}
+
+test "a draft at either end of a ride doesn't move an hour's stop off its landing" {
+  var car = toured_car(1)
+  set_off = car.now
+  car.ride_to(7.0)
+  arrived = car.now
+  car.wait(3600)
+  blow(edit car, each(set_off - 8000, arrived, car.now - 8000), 8, each(15, -15))
+  resume_service(edit car)
+
+  entries = entries_of(car)
+  expect_incident(entries, [Place.floor(2)])
+  expect_breakdowns(entries, [])
+}
+
+test "falling pressure doesn't move an hour's stop off its landing" {
+  var car = toured_car(1)
+  car.ride_to(7.0)
+  car.drift_per_hour = -200.0
+  car.wait(3600)
+  car.drift_per_hour = 0.0
+  resume_service(edit car)
+
+  entries = entries_of(car)
+  expect_incident(entries, [Place.floor(2)])
+  expect_breakdowns(entries, [])
+}
+
+test "a draft that fills a short stop doesn't move it off its landing" {
+  var car = toured_car(1)
+  call_at(edit car, [2])
+  blow(edit car, car.now - 10_000, 10, 15)
+  resume_service(edit car)
+  expect_incident(entries_of(car), [Place.floor(2)])
+}
