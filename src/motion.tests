@@ -226,3 +226,14 @@ test "a move is a ride if it reaches 0.25 m/s, wherever in a frame it starts" (s
 test "a gentle start, a gentle brake or a very short push doesn't spoil a slow ride" {
   check_slow_moves(each(509, 944, 2413, 10_759))
 }
+
+test "a sudden draft isn't counted in a ride's rise" (seed: u16) {
+  var car = Car { rng: random.new(seed) }
+  (rise, start) = (car.rng.between(3000, 9000), car.rng.between(500, 700))
+  draft = car.rng.between(12_000, 40_000) * each(1, -1)
+  car.wait(60)
+  car.ride_to(F64(rise) / 1000.0)
+  car.wait(30)
+  for at in start..start + 150 { car.readings[at].pressure += draft }
+  expect events(car) is [ride] and is_ride(ride, rise)
+}

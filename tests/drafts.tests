@@ -1,3 +1,4 @@
+import random
 import /src/entries { Place }
 import ./block {
   blow, call_at, entries_of, expect_breakdowns, expect_incident, resume_service, toured_car,
@@ -36,4 +37,20 @@ test "a draft that fills a short stop doesn't move it off its landing" {
   blow(edit car, car.now - 10_000, 10, 15)
   resume_service(edit car)
   expect_incident(entries_of(car), [Place.floor(2)])
+}
+
+test "a stop stays at its landing, wherever a sudden draft falls" (seed: u16) {
+  var rng = random.new(seed), car = toured_car(u8.wrap(seed))
+  floors = rng.sample([1, 2, 3, 4, 5], 2)
+  start = car.now
+  call_at(edit car, floors, rng.between(5, 12))
+  from = rng.between(start, car.now)
+  resume_service(edit car)
+  blow(
+    edit car,
+    from,
+    rng.between(5, 15),
+    rng.between(12, 40) * if rng.chance(0.5) { 1 } else { -1 },
+  )
+  expect_incident(entries_of(car), floors.map(floor => Place.floor(floor)))
 }
