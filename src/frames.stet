@@ -14,7 +14,7 @@ pub data Frame {
   pressure: Pressure,
   acceleration: Acceleration,
 
-  // What trimming took off the acceleration, apart from jolts. It's much of a short push.
+  // What trimming took off the acceleration, unless that was a jolt. It's much of a short push.
   trimmed_off: Int = 0,
 }
 
@@ -53,8 +53,8 @@ pub fn Framer.add(edit self, sample: Sample) -> Frame? {
 }
 
 fn mean_excess(accelerations: [Int], base: Int) -> Int {
-  total = accelerations.sum(each => if (each - base).abs() < min_jolt { each - base } else { 0 })
-  total / accelerations.size
+  if accelerations.any(each => (each - base).abs() >= min_jolt) { return 0 }
+  accelerations.sum(each => each - base) / accelerations.size
 }
 
 // Returns the mean of the middle half of the values. A median would turn a fast bounce into a push.

@@ -4,6 +4,7 @@
 // compared across one ride, so whatever it does while the car stands is taken for weather.
 
 import bytes { Bytes }
+import ./drafts { Step, jumps, median }
 import ./frames { Frame, Framer }
 import ./readings { Band, Sample, Time }
 import ./rules { is_recorded }
@@ -42,6 +43,9 @@ const max_gust = 60_000
 // Over a longer lapse, the weather could be mistaken for part of a floor.
 const max_bridge = 120_000
 
+// Each frame of a rest moves the jitter by this much, so that it settles on the median.
+const jitter_step = 5
+
 // No ride lasts this long.
 const max_unrest = 600_000
 
@@ -77,6 +81,9 @@ pub type Detector {
 
   // The frames of the latest move, after the `level_frames` before it. An older save lacks them.
   track: List<Frame>? = none,
+
+  // The usual change of pressure from one frame to the next in a standing car, in millipascals.
+  jitter: Int = 1000,
 }
 
 pub Detector is Bytes
@@ -209,6 +216,8 @@ fn Detector.stand(edit self, take rest: Rest, frame: Frame) -> Span? {
     return none
   }
 
+  change = (frame.pressure - @recent[@recent.size - 2].pressure).abs()
+  @jitter += jitter_step * (change - @jitter).sign()
   rest.gravity.follow(frame.acceleration)
   rest.pressure.follow(frame.pressure)
   @state = :resting(rest)
@@ -225,11 +234,7 @@ fn Detector.travel(edit self, take run: Run, frame: Frame) -> Span? {
   if not has_braked and not is_rest(@recent) { return none }
 
   pace = @pace(run)
-  if pace.is_slow_ride() {
-    if has_braked and pace.speed >= braked_speed { return none }
-    if not has_braked and pressure_change(@recent) > rest_tolerance / 2 { return none }
-  }
-
+  if pace.rides_on(has_braked, @recent) { return none }
   if has_braked { @recent.remove_range(0, @recent.size - braked_frames) }
 
   // If the logger was knocked askew, gravity has a new reading from now on.
@@ -242,7 +247,7 @@ fn Detector.travel(edit self, take run: Run, frame: Frame) -> Span? {
   pressure = mean_pressure(@recent.first_items(level_frames))
   @state = :resting(Rest { gravity, pressure: Baseline(pressure) })
 
-  rise = rise_between(run.start_pressure, pressure)
+  rise = rise_between(run.start_pressure, pressure) - @draft_rise(run)
   until = @recent[0].from
   if pace.is_ride(rise, until - @clock) { return @advance(until, :ride(rise)) }
   if (pressure - run.start_pressure).abs() <= max_gust { return @advance(until, :still) }
@@ -278,8 +283,38 @@ fn Pace.is_ride(self, rise: Millimeters, duration: Int) -> Bool {
   @top_speed >= min_speed and min_rise <= rise.abs() <= 2 * reach
 }
 
-// A slow ride shows so little on either sensor that it takes more to end it.
-fn Pace.is_slow_ride(self) -> Bool { min_speed <= @top_speed < 2 * min_speed }
+// Returns true if these frames only seem to end the move. A slow ride shows little on either
+// sensor, and a draft can cancel what a faster one does to the pressure.
+fn Pace.rides_on(self, has_braked: Bool, frames: [Frame]) -> Bool {
+  is_slow = min_speed <= @top_speed < 2 * min_speed
+  if has_braked { return is_slow and @speed >= braked_speed }
+  if is_slow and pressure_change(frames) > rest_tolerance / 2 { return true }
+
+  changes = List.filled_by(frames.size - 1, at => frames[at + 1].pressure - frames[at].pressure)
+  @speed >= min_speed and median(changes).abs() > rest_tolerance / 2
+}
+
+// Returns how much of the move's rise was sudden drafts. Its last frames have to be `recent`.
+fn Detector.draft_rise(self, run: Run) -> Millimeters {
+  frames = @track else return 0
+  var steps = List<Step>(), speed = 0
+  for at in 1..frames.size {
+    (before, after) = (frames[at - 1], frames[at])
+    speed += speed_gained(before, run.gravity)
+    steps.push(Step {
+      measured: rise_between(before.pressure, after.pressure),
+      felt: speed * (after.until - before.from) / 2000,
+    })
+  }
+
+  // How far the drafts had shifted each frame.
+  var shifts: List<Millimeters> = [0]
+  jitter = rise_between(run.start_pressure + @jitter, run.start_pressure)
+  for at, jump in jumps(steps, jitter) { shifts.push(shifts[at] + jump) }
+
+  at_end = shifts.last_items(@recent.size).first_items(level_frames)
+  (at_end.sum() - shifts.first_items(level_frames).sum()) / level_frames
+}
 
 fn speed_gained(frame: Frame, gravity: Baseline) -> Int {
   (frame.acceleration + frame.trimmed_off - gravity.value()) * (frame.until - frame.from) / 1000

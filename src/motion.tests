@@ -237,3 +237,23 @@ test "a sudden draft isn't counted in a ride's rise" (seed: u16) {
   for at in start..start + 150 { car.readings[at].pressure += draft }
   expect events(car) is [ride] and is_ride(ride, rise)
 }
+
+test "an emergency stop isn't taken for a draft" (seed: u16) {
+  var car = Car { rng: random.new(seed) }
+  car.wait(60)
+  speed = F64(car.rng.between(500, 2500)) / each(1000.0, -1000.0)
+  for (ticks, from, to) in [
+    (25, 0.0, speed),
+    (car.rng.between(10, 60), speed, speed),
+    (car.rng.between(1, 10), speed, 0.0),
+  ] {
+    for tick in 0..ticks {
+      car.height += (from + (to - from) * (F64(tick) + 0.5) / F64(ticks)) / 10.0
+      car.sense((to - from) * 10.0 / F64(ticks))
+    }
+  }
+
+  car.wait(10)
+  expect events(car) is [ride]
+    and is_ride(ride, (car.height * 1000.0).to_int() else panic("not finite"))
+}
