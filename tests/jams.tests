@@ -1,8 +1,10 @@
+import random
 import /elevator { Diary }
 import /src/car { Car }
+import /src/entries { Place }
 import ./block {
-  above, entries_of, expect_breakdowns, expect_incident, new_diary, push_all, resume_service,
-  stand_at, toured_car, wind_to,
+  above, blow, call_at, heights, entries_of, expect_breakdowns, expect_incident, new_diary,
+  push_all, resume_service, stand_at, toured_car, wind_to,
 }
 
 // Returns a car that was jammed at 8.3 m for an hour, and stood for half an hour where it was
@@ -49,4 +51,80 @@ test "a jam stays in a diary that's saved and restored in the middle of it" {
   entries.append(diary.preview())
   expect_incident(entries, [above(2)])
   expect_breakdowns(entries, [88 * 60 + 9])
+}
+
+// A run of events, and what the diary should say of them.
+data Story { car: Car, stops: List<Place> = [], breakdowns: List<Int> = [] }
+
+fn Story.far_floor(edit self) -> Int {
+  @car.rng.choice([1, 2, 3, 4, 5].filter(floor => (heights[floor] - @car.height).abs() > 2.0))
+    else panic("no such floor")
+}
+
+fn Story.call(edit self) {
+  floor = @far_floor()
+  seconds = if @car.rng.chance(0.5) { @car.rng.between(5, 40) } else { @car.rng.between(100, 400) }
+  call_at(edit @car, [floor], seconds)
+  @stops.push(:floor(floor))
+}
+
+// Jams the car, and frees it toward either landing, at anything from 1 mm/s to a ride.
+fn Story.jam(edit self) {
+  floor = @far_floor()
+  (low, high) = (heights[floor - 1], heights[floor])
+  height = low + 1.0 + (high - low - 2.0) * @car.rng.float()
+  @car.ride_to(height)
+  jammed = @car.now
+  @car.wait(@car.rng.between(125, 600))
+  if @car.rng.chance(0.8) {
+    landing = if @car.rng.chance(0.5) { low } else { high }
+    speed = 0.2 * 0.005.pow(@car.rng.float())
+    wind_to(edit @car, landing, speed, 2.0 * speed)
+    @car.wait(@car.rng.between(5, 200))
+  }
+
+  @stops.push(above(floor - 1))
+  @breakdowns.push((@car.now - jammed) / 1000 - 120)
+}
+
+fn Story.check(edit self) {
+  @call()
+  resume_service(edit @car)
+  entries = entries_of(@car)
+  expect_incident(entries, @stops)
+  expect_breakdowns(entries, @breakdowns)
+}
+
+fn new_story(seed: u16) -> Story {
+  var story = Story { car: toured_car(u8.wrap(seed)) }
+  story.car.rng = random.new(seed)
+  story.car.drift_per_hour = F64(story.car.rng.between(-300, 300))
+  for _ in 0..story.car.rng.below(3) { story.call() }
+  story
+}
+
+test "every stop is where the car stood, however a jam is ended" (seed: u16) {
+  var story = new_story(seed)
+  story.jam()
+  story.check()
+}
+
+// Adds a draft that takes six seconds to swell and six to fade, so that it makes no jump.
+fn Story.swell(edit self, from: Int, way: Int) {
+  for second in 0..7 {
+    blow(edit @car, from + second * 1000, 15 - 2 * second, 2 * way)
+  }
+}
+
+test "gentle drafts don't make a jam of a long stop, even at both ends of it" (seed: u16) {
+  var story = new_story(seed), rng = random.new(seed)
+  story.car.wait(15)
+  from = story.car.now + rng.between(-15_000, 15_000)
+  story.call()
+  story.car.wait(130)
+  (way, leaves) = (each(1, -1), story.car.now)
+  story.call()
+  story.swell(from, way)
+  story.swell(leaves - 10_000, way)
+  story.check()
 }
