@@ -365,7 +365,7 @@ fn mean_acceleration(frames: [Frame]) -> Int {
 // The height over which pressure falls by a factor of e, in air at 20 °C.
 const scale_height = 8_581_000.0
 
-fn rise_between(start_pressure: Int, end_pressure: Int) -> Millimeters {
+pub fn rise_between(start_pressure: Int, end_pressure: Int) -> Millimeters {
   rise = scale_height * (F64(start_pressure) / F64(end_pressure)).ln()
   rise.round().to_int() else panic("a pressure is always positive")
 }

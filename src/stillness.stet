@@ -8,7 +8,7 @@ const max_missed_uses = 12
 const patience = max_missed_uses * hour_length
 
 // No hour makes it usual to stand between floors for this long.
-const max_stranding = 120_000
+pub const max_stranding = 120_000
 
 // `missed` is the number of uses that were expected since `since`, times the length of an hour.
 pub data Stillness { since: Time, missed: Int = 0 }
