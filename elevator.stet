@@ -17,7 +17,7 @@ pub type BadSetup = bad_floors | bad_zone | bad_start
 // One elevator's diary, with all that it has learned so far.
 pub type Diary { detector: Detector, backlog: Backlog, ledger: Ledger }
 
-Diary is Bytes
+Diary is Bytes { is_saved = true }
 
 // The accelerometer has stayed within the band, and no earlier trip is still to be written.
 spec fn Diary.is_calm(self, band: Band) -> Bool {
@@ -92,7 +92,7 @@ export fn Diary.push(edit self, reading: Reading) -> List<Entry> fails Refusal {
 
   sample = check_reading(reading, @detector.last_reading)
   span = @detector.add(sample) else return []
-  @ledger.record_all(@backlog.add(span))
+  @ledger.record_all(@backlog.add(span, @detector.rest_pressure()))
 }
 
 // Returns the entries that `push` still owes, as they'd be if the recording ended here. If it goes

@@ -19,6 +19,12 @@ const max_marks = 2 * trail_length
 // The air is steady if the middle of a stop is this close to the line between its ends.
 const max_bend = 250
 
+// A line that climbs more than this in an hour may be the car, unless it began before the ride.
+const max_trend = 36_000
+
+// This much of that slope may be a passing ripple, so it isn't taken to have run during the ride.
+const max_ripple = 8000
+
 // Weather doesn't stray this far from its trend between two levels. That's about 1 cm/s.
 const min_creep = 300
 
@@ -85,17 +91,31 @@ fn Altimeter.sight(edit self, time: Time) -> List<Sighting> {
   middle = median_mark(@marks[third..2 * third])
   last = median_mark(@marks[2 * third..3 * third])
   trend = (last.height - first.height) * hour_length / (last.time - first.time)
-  is_steady = middle.height_over(first, trend).abs() <= max_bend
+  is_straight = middle.height_over(first, trend).abs() <= max_bend
   @drift = Drift {
     level: last,
-    trend: if is_steady { trend } else { 0 },
+    trend: if is_straight { trend } else { 0 },
     next_level: time + level_marks * mark_interval,
   }
 
-  if not is_steady { return [] }
+  if not is_straight or (trend.abs() > max_trend and not @had_trend(trend)) { return [] }
 
+  lasting = trend - trend.clamp(-max_ripple, max_ripple)
   @earlier.reversed()
-    .map(mark => Sighting { stops_ago: mark.stops_ago, rise: first.height_over(mark, trend) })
+    .map(mark => Sighting { stops_ago: mark.stops_ago, rise: first.height_over(mark, lasting) })
+}
+
+// Returns true if the earlier stops fit this trend better than still air.
+fn Altimeter.had_trend(self, trend: Millimeters) -> Bool {
+  var gain = 0
+  for at in 1..@earlier.size {
+    (before, after) = (@earlier[at - 1], @earlier[at])
+    if before.stops_ago == after.stops_ago {
+      gain += after.height_over(before, 0).abs() - after.height_over(before, trend).abs()
+    }
+  }
+
+  gain > 0
 }
 
 fn Altimeter.is_mark_due(self, time: Time) -> Bool {

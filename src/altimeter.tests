@@ -23,9 +23,9 @@ fn Watch.ride(edit self, rise: Int) {
   @height += rise
 }
 
-// Returns a car that has just stopped at 8.3 m, in calm air or a storm.
-fn stopped() -> Watch {
-  var watch = Watch { weather: each(0, 20, -20) }
+// Returns a car that has just stopped at 8.3 m.
+fn stopped(weather: Int) -> Watch {
+  var watch = Watch { weather }
   watch.stand(60)
   watch.ride(4000)
   watch.stand(10)
@@ -34,7 +34,7 @@ fn stopped() -> Watch {
 }
 
 test "a stop is sighted after two minutes, whenever a draft comes" {
-  var watch = stopped()
+  var watch = stopped(0)
   before = each(0..105)
   watch.stand(before)
   watch.stand(15, draft: 2000)
@@ -49,8 +49,20 @@ test "a stop is sighted after two minutes, whenever a draft comes" {
   }
 }
 
+test "most of the weather is taken out of a sighting" {
+  var watch = stopped(each(8, -8, 20, -20))
+  watch.stand(121)
+  expect watch.sightings is some([latest, ..]) and (latest.rise - 4300).abs() <= 70
+}
+
+test "a creep that fills the two minutes isn't taken for weather" {
+  var watch = stopped(0)
+  watch.stand(121, speed: each(15, -15))
+  expect watch.sightings is some([])
+}
+
 test "a stop isn't sighted if the car or the air shifts in the middle of it" {
-  var watch = stopped()
+  var watch = stopped(each(0, 20, -20))
   watch.stand(60)
   watch.stand(9, speed: -150)
   watch.stand(60)
@@ -58,7 +70,7 @@ test "a stop isn't sighted if the car or the air shifts in the middle of it" {
 }
 
 test "a creep is told from the weather, and from a draft" {
-  var watch = stopped()
+  var watch = stopped(each(0, 20, -20))
   speed = each(20, -20, 200, -200)
   watch.stand(600)
   watch.stand(15, draft: 2000)

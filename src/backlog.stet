@@ -1,10 +1,11 @@
 // Holds spans back while the car's place is in doubt, so that they leave in order and with floors.
 
 import bytes { Bytes }
+import ./altimeter { Altimeter }
 import ./entries { Place }
 import ./navigator { Fix, Navigator }
 import ./readings { Time }
-import ./spans { Span }
+import ./spans { Millimeters, Span }
 
 // Evidence isn't held back for longer than this. It then leaves with the best guess so far.
 const max_hold = 24 * 3_600_000
@@ -20,14 +21,19 @@ pub spec fn has_stillness_at(items: [Placed], moment: Time) -> Bool {
   any item in items { item.span.is_still_at(moment) }
 }
 
-pub type Backlog { pub readonly navigator: Navigator, pub readonly held: List<Placed> = [] }
+pub type Backlog {
+  pub readonly navigator: Navigator,
+  pub readonly held: List<Placed> = [],
+  altimeter: Altimeter = Altimeter(),
+}
 
-pub Backlog is Bytes
+pub Backlog is Bytes { is_saved = true }
 
 pub fn Backlog.new(floors: [Int]) -> Backlog { Backlog { navigator: Navigator(floors) } }
 
-// Adds the next span, and returns those that have nothing more to wait for.
-pub fn Backlog.add(edit self, span: Span) -> List<Placed> {
+// Adds the next span, and returns those that have nothing more to wait for. `pressure` is what
+// the barometer read in the standing car as the span ended.
+pub fn Backlog.add(edit self, span: Span, pressure: Int? = none) -> List<Placed> {
   claim every moment: Time {
     if not has_stillness_at(old @held, moment) and not span.is_still_at(moment) {
       not has_stillness_at(@held, moment) and not has_stillness_at(result, moment)
@@ -40,13 +46,14 @@ pub fn Backlog.add(edit self, span: Span) -> List<Placed> {
 
   fix: Fix? = match span.activity {
     :still => none
-    :ride(rise) => @navigator.travel(rise, true)
+    :ride(rise) => @travel(span, rise)
     :unknown(lapse) => {
       rise = lapse.shift else return @start_over(span)
-      if rise == 0 { none } else { @navigator.travel(rise, false) }
+      if rise == 0 { none } else { @travel(span, rise) }
     }
   }
 
+  sightings = if pressure is some(level) { @altimeter.stand(span.until, level) } else { none }
   match fix {
     none => @hold_stay(span)
     some(:guessed(place)) => @held.push(Placed { span, place })
@@ -57,10 +64,25 @@ pub fn Backlog.add(edit self, span: Span) -> List<Placed> {
     }
   }
 
+  if sightings is some(seen) and @navigator.stay(seen) is some(better) {
+    match better {
+      :guessed(place) => @assign([place])
+      :settled(places) => {
+        @assign(places)
+        return replace(edit @held, [])
+      }
+    }
+  }
+
   is_waiting_at = @held.find_where(item => item.is_waiting(span.until)) else @held.size
   ready = copy @held[..is_waiting_at]
   @held.remove_range(0, is_waiting_at)
   ready
+}
+
+fn Backlog.travel(edit self, span: Span, rise: Millimeters) -> Fix {
+  creep = @altimeter.leave(span.from)
+  @navigator.travel(rise, span.activity is :ride(_), creep)
 }
 
 fn Placed.is_waiting(self, now: Time) -> Bool {
@@ -70,6 +92,7 @@ fn Placed.is_waiting(self, now: Time) -> Bool {
 // No later move can show where the car was before it was lost, so all that's held has to leave.
 fn Backlog.start_over(edit self, span: Span) -> List<Placed> {
   @navigator.lose()
+  @altimeter = Altimeter()
   replace(edit @held, [Placed { span, place: :unplaced }])
 }
 

@@ -4,6 +4,8 @@
 import ./scale { Scale, scaled, unit_scale }
 import ./shaft { Shaft, Stop, max_error }
 import ./spans { Millimeters }
+import ./stays { Stay, Trail }
+import ./visits { Move, Visit, judge_stay }
 
 const percent = unit_scale / 100
 
@@ -30,90 +32,194 @@ const hint_strikes = 2
 const misfit_cost = 1000
 const cost_per_percent = 50
 
+// That a jammed car was moved unseen is likelier than that it jammed again at its next stop.
+const rescue_cost = 750
+
+// The best has to cost this much less than any that differs on whether the first stop was a jam.
+const min_jam_lead = 500
+
 // The move that led to the first stop, from a landing that the car was sure of.
-pub data Hint { from: Millimeters, rise: Millimeters }
+pub data Hint { from: Millimeters, rise: Millimeters, stay: Stay? = none, trail: Trail = Trail {} }
+
+fn Hint.move(self) -> Move { Move { rise: @rise, stay: @stay } }
 
 // `stops` has where the car began, and then where each move ended.
-pub data Route { scale: Scale, stops: List<Stop> }
+pub data Route { scale: Scale, stops: List<Stop>, trail: Trail }
 
 // More moves may settle what's `undecided`. With `no_fit`, either the moves or the shaft are wrong.
 pub type Outcome = found(Route) | undecided | no_fit
 
+// A guess that a jammed car set off on the move `at` from the height `exit`.
+data Rescue { at: Int, exit: Millimeters }
+
 data Trial {
   scale: Scale,
-  start: Stop,
-  end: Stop,
+  start: Visit,
+  end: Visit,
+  rescues: List<Rescue> = [],
   misfits: Int = 0,
   strikes: Int = 0,
   cost: Int = 0,
 }
 
 // Finds the route, if one fits the moves clearly better than any that ends somewhere else.
-pub fn locate(shaft: Shaft, scale: Scale, rises: [Millimeters], hint: Hint?) -> Outcome {
-  if rises.size < min_moves { return :undecided }
+pub fn locate(shaft: Shaft, scale: Scale, moves: [Move], hint: Hint?) -> Outcome {
+  if moves.size < min_moves { return :undecided }
 
-  trials = run_trials(shaft, scale, rises, hint)
-  if trials.all(trial => trial.misfits > max_misfits(rises)) { return :no_fit }
+  trials = run_trials(shaft, scale, moves, hint)
+  if trials.all(trial => trial.misfits > max_misfits(moves)) { return :no_fit }
 
   leader = trials.min_by(trial => trial.strikes) else panic("some trial fits")
-  end = leader.end.place
+  end = leader.end.stop.place
   has_rival =
-    trials.any(other => other.end.place != end and other.strikes < leader.strikes + min_lead)
+    trials.any(other => other.end.stop.place != end and other.strikes < leader.strikes + min_lead)
   if has_rival or end is not :floor(_) { return :undecided }
 
   // Strikes have no say here, since the hint would side with a badly measured move.
-  agreeing = trials.filter(trial => trial.end.place == end)
+  agreeing = trials.filter(trial => trial.end.stop.place == end)
   best = agreeing.min_by(trial => trial.cost) else panic("the leader agrees with itself")
-  if best.misfits > max_misfits(rises) { return :undecided }
+  if best.misfits > max_misfits(moves) { return :undecided }
 
-  var stops: List<Stop> = [best.start]
-  for at in 0..rises.size {
-    stops.push(follow_move(shaft, best.scale, stops[at], rises[at..]))
-  }
+  is_jam_in_doubt = agreeing.any(
+    other => other.start.is_jam() != best.start.is_jam() and other.cost < best.cost + min_jam_lead
+  )
+  if is_jam_in_doubt { return :undecided }
 
-  :found(Route { scale: best.scale, stops })
+  :found(best.route(shaft, moves))
 }
 
-fn run_trials(shaft: Shaft, scale: Scale, rises: [Millimeters], hint: Hint?) -> List<Trial> {
+// Tries the likeliest temperatures first, so that trials at the others can be dropped early.
+fn run_trials(shaft: Shaft, scale: Scale, moves: [Move], hint: Hint?) -> List<Trial> {
   var trials = List<Trial>()
-  top = shaft.landings[shaft.landings.size - 1].height
-  for change in -max_scale_change..=max_scale_change {
-    for start in 0..=top by start_step {
-      var trial = run_trial(shaft, scale + change * percent, start, rises) else continue
+  changes = List.filled_by(2 * max_scale_change + 1, at => at - max_scale_change)
+  for change in changes.sorted_by(each => each.abs()) {
+    var begun = starts(shaft, scale + change * percent, hint)
+    for edit trial in begun {
       trial.cost += change.abs() * cost_per_percent
       if hint is some(known) { trial.weigh(known) }
-      trials.push(trial)
+
+      // A jam is as likely as a change of temperature, until later moves tell them apart.
+      if change == 0 and trial.start.is_jam() { trial.cost -= misfit_cost }
     }
+
+    fewest_strikes = trials.map(trial => trial.strikes).min()
+    trials.append(follow(shaft, begun, moves, fewest_strikes))
   }
 
   trials
 }
 
 // With more stops than this away from a floor, it's the route that's at fault and not the elevator.
-fn max_misfits(rises: [Millimeters]) -> Int { 1 + rises.size / 8 }
+fn max_misfits(moves: [Move]) -> Int { 1 + moves.size / 8 }
 
-// Follows the moves from `start`. Returns none as soon as they fit too badly even for a rival.
-fn run_trial(shaft: Shaft, scale: Scale, start: Millimeters, rises: [Millimeters]) -> Trial? {
-  first = shaft.stop_after(start, 0)
-  var trial = Trial { scale, start: first, end: first }
-  trial.reach(first)
-  for at in 0..rises.size {
-    trial.reach(follow_move(shaft, scale, trial.end, rises[at..]))
-    if trial.misfits > max_misfits(rises) + min_lead + hint_strikes { return none }
+// Follows the moves from each start, and drops those that fit too badly even for a rival.
+fn follow(
+  shaft: Shaft,
+  take trials: List<Trial>,
+  moves: [Move],
+  fewest_strikes: Int?,
+) -> List<Trial> {
+  for at in 0..moves.size {
+    // Most starts have met at the landings after two moves, and so do most rescues.
+    rescues = unseen_rescues(shaft, trials, at)
+    if at == 2 or not rescues.is_empty() { trials = without_repeats(trials + rescues) }
+
+    for edit trial in trials {
+      trial.reach(trial.end.after(shaft, trial.scale, moves[at..]))
+    }
+
+    margin = min_lead + hint_strikes
+    trials.retain(trial => trial.misfits <= max_misfits(moves) + margin)
+    if fewest_strikes is some(fewest) { trials.retain(trial => trial.strikes <= fewest + margin) }
   }
 
+  trials
+}
+
+// Returns a trial for each place where the first stop could have been. A jam that the hint shows is
+// the only one, since no later move can tell against it.
+fn starts(shaft: Shaft, scale: Scale, hint: Hint?) -> List<Trial> {
+  if hint is some(known)
+      and judge_stay(shaft, scale, known.from, known.move(), known.trail) is some(visit)
+      and visit.is_jam() {
+    return [Trial(scale, visit)]
+  }
+
+  top = shaft.landings[shaft.landings.size - 1].height
+  List.filled_by(
+    top / start_step + 1,
+    at => Trial(scale, Visit(shaft.stop_after(at * start_step, 0), Trail {})),
+  )
+}
+
+// A jammed car may have been moved too slowly to be seen, so it may set off on the move `at` from
+// either landing. In case its creep was misjudged, the likeliest jam is also left from where it
+// was, and the one that began the search from every landing.
+fn unseen_rescues(shaft: Shaft, trials: [Trial], at: Int) -> List<Trial> {
+  jammed = trials.filter(trial => trial.end.is_jam())
+  best = jammed.min_by(trial => (trial.strikes, trial.cost)) else return []
+  var others: List<Millimeters> = [best.end.stop.height]
+  if at == 0 { others.append(shaft.landings.map(landing => landing.height)) }
+  var rescues = others.map(exit => best.moved_to(exit, at, min_lead))
+
+  for trial in jammed {
+    :between(floors) = trial.end.stop.place else panic("a jam is between floors")
+    exits = [shaft.height_of(floors.below), shaft.height_of(floors.above)]
+    strikes = if exits.has(trial.end.exit) { min_lead } else { 1 }
+    for exit in exits { rescues.push(trial.moved_to(exit, at, strikes)) }
+  }
+
+  rescues
+}
+
+// Drops each trial that goes on from the same height as a better one.
+fn without_repeats(take trials: List<Trial>) -> List<Trial> {
+  trials.sort_by(trial => (trial.end.exit, trial.strikes, trial.cost))
+  var kept = List<Trial>()
+  for trial in take trials {
+    is_repeat =
+      kept.last() is some(last) and last.end.exit == trial.end.exit and last.cost <= trial.cost
+    if not is_repeat { kept.push(trial) }
+  }
+
+  kept
+}
+
+fn Trial.new(scale: Scale, start: Visit) -> Trial {
+  var trial = Trial { scale, start, end: start }
+  trial.reach(start)
   trial
 }
 
-// Returns where the first of `rises` ends.
-fn follow_move(shaft: Shaft, scale: Scale, from: Stop, rises: [Millimeters]) -> Stop {
-  rise = scaled(rises[0], scale)
-  next = rises.get(1) else return shaft.stop_after(from.height, rise)
-  shaft.stop_in_hindsight(from.height, rise, scaled(next, scale))
+fn Trial.moved_to(take self, exit: Millimeters, at: Int, strikes: Int) -> Trial {
+  @end.exit = exit
+  @rescues.push(Rescue { at, exit })
+  @strikes += strikes
+  @cost += rescue_cost
+  self
 }
 
-fn Trial.reach(edit self, stop: Stop) {
-  @end = stop
+fn Trial.route(self, shaft: Shaft, moves: [Move]) -> Route {
+  var visit = @start, stops: List<Stop> = [@start.stop]
+  for at in 0..moves.size {
+    if @rescues.first_where(rescue => rescue.at == at) is some(rescue) { visit.exit = rescue.exit }
+    visit = visit.after(shaft, @scale, moves[at..])
+    stops.push(visit.stop)
+  }
+
+  Route { scale: @scale, stops, trail: visit.trail }
+}
+
+fn Trial.reach(edit self, visit: Visit) {
+  @end = visit
+  if visit.jam is some(jam) {
+    @cost += jam.error
+
+    // A creep that ends at a landing fits the shaft as well as a ride that does.
+    if jam.is_seen_freed { return }
+  }
+
+  stop = visit.stop
   if stop.miss.abs() <= stop.tolerance {
     @cost += misfit_cost * stop.miss.pow(2) / stop.tolerance.pow(2)
   } else {
@@ -124,7 +230,7 @@ fn Trial.reach(edit self, stop: Stop) {
 }
 
 fn Trial.weigh(edit self, hint: Hint) {
-  error = (hint.from + scaled(hint.rise, @scale) - @start.height).abs()
+  error = (hint.from + scaled(hint.rise, @scale) - @start.stop.height).abs()
   @cost += min(error, max_error)
   if error <= hint_radius { @strikes -= hint_strikes }
 }

@@ -15,7 +15,8 @@ fn places(heights: [F64], hint: Hint? = none, stretch: F64 = 1.0) -> List<Place>
     ((heights[at + 1] - heights[at]) * 1000.0 * stretch).to_int() else panic("not finite")
   })
 
-  :found(route) = locate(even_shaft(), unit_scale, rises, hint) else return none
+  moves = rises.map(rise => Move { rise })
+  :found(route) = locate(even_shaft(), unit_scale, moves, hint) else return none
   route.stops.map(stop => stop.place)
 }
 

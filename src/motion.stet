@@ -165,7 +165,7 @@ fn Detector.start_waiting(edit self, reason: Reason, start_pressure: Int?) {
 }
 
 // Returns the pressure at the car's latest rest, if that's known.
-fn Detector.rest_pressure(self) -> Int? {
+pub fn Detector.rest_pressure(self) -> Int? {
   match @state {
     :waiting(wait) => wait.start_pressure
     :resting(_) => mean_pressure(@recent.last_items(level_frames))

@@ -8,7 +8,9 @@ import ./locate { Hint, Outcome, Route, locate, min_moves }
 import ./scale { Scale, scale_error, scaled, unit_scale }
 import ./shaft { Landing, Shaft, Stop }
 import ./spans { Millimeters }
+import ./stays { Sighting, Stay, Trail }
 import ./survey { min_storey, survey }
+import ./visits { Move }
 
 // A search forgets older moves than this, which bounds its time and memory.
 const max_moves = 1000
@@ -22,11 +24,34 @@ const max_strays = 2
 pub type Fix = settled(List<Place>) | guessed(Place)
 
 data Search {
-  rises: List<Millimeters> = [],
+  moves: List<Move> = [],
   hint: Hint? = none,
 
   // Where the car is if the hint was right.
   reckoned: Millimeters? = none,
+}
+
+pub Search is Bytes {
+  version = 2
+
+  fn upgrade(take old: SearchV1) -> Search {
+    Search { moves: old.rises.map(rise => Move { rise }), hint: old.hint, reckoned: old.reckoned }
+  }
+}
+
+data SearchV1 { rises: List<Millimeters> = [], hint: Hint? = none, reckoned: Millimeters? = none }
+
+pub SearchV1 is Bytes
+
+// Returns the place for the latest stop's stay, unless the car was lost on its way there.
+fn Search.latest_stay(self) -> edit Stay?? {
+  if @moves.is_empty() { (try @hint).stay } else { @moves[@moves.size - 1].stay }
+}
+
+// Returns the height that the latest stop was measured at, even if that's outside the shaft.
+fn Search.measured(self, scale: Scale) -> Millimeters? {
+  if not @moves.is_empty() { return @reckoned }
+  @hint.map(hint => hint.from + scaled(hint.rise, scale))
 }
 
 type Position = known(Millimeters) | searching(Search)
@@ -37,9 +62,10 @@ pub type Navigator {
   strays: Int = 0,
   scale: Scale = unit_scale,
   position: Position = :searching(Search {}),
+  trail: Trail = Trail {},
 } where floors.size >= 2
 
-pub Navigator is Bytes
+pub Navigator is Bytes { is_saved = true }
 
 pub fn Navigator.new(floors: [Int]) -> Navigator {
   require floors.size >= 2
@@ -54,12 +80,60 @@ pub fn Navigator.landings(self) -> List<Landing> {
 // Forgets where the car is.
 pub fn Navigator.lose(edit self) { @position = :searching(Search {}) }
 
-// Follows a move. One that wasn't `is_watched` may include some weather, so it teaches nothing.
-pub fn Navigator.travel(edit self, rise: Millimeters, is_watched: Bool) -> Fix {
+// Takes the sightings of a stop that has lasted two minutes. Returns a better fix, if they give
+// one.
+pub fn Navigator.stay(edit self, sightings: [Sighting]) -> Fix? {
+  :searching(search) = edit @position else return none
+  stay = Stay { sightings }
+  if edit search.latest_stay() is some(latest) { latest = stay }
+
+  shaft = try @shaft
+  measured = try search.measured(@scale)
+  if shaft.stop_after(measured, 0).place is :floor(_) { return none }
+  stop = try stay.sighted_stop(shaft, @scale, @trail, measured)
+  search.reckoned = stop.height
+  if stop.place is :between(_) or not search.moves.is_empty() { return :guessed(stop.place) }
+
+  @position = :known(stop.height)
+  :settled([stop.place])
+}
+
+// Follows a move, from a stop in which the car had risen by `creep`. One that wasn't `is_watched`
+// may include some weather, so it teaches nothing.
+pub fn Navigator.travel(
+  edit self,
+  rise: Millimeters,
+  is_watched: Bool,
+  creep: Millimeters = 0,
+) -> Fix {
   match @position {
-    :known(height) => @reckon(height, rise, is_watched)
-    :searching(search) => @extend_search(search, rise)
+    :known(height) => {
+      @trail.add_landing(height, creep)
+      @reckon(height, rise, is_watched)
+    }
+    :searching(search) => {
+      left = @leave(search, creep)
+      @extend_search(left, rise)
+    }
   }
+}
+
+// Ends a stop during a search. If the car crept from between floors to a landing, it's reckoned
+// from there.
+fn Navigator.leave(edit self, take search: Search, creep: Millimeters) -> Search {
+  if edit search.latest_stay() is some(some(stay)) { stay.creep = creep }
+
+  if @shaft is some(shaft) and search.reckoned is some(height) {
+    exits = [shaft.stop_after(height, 0), shaft.stop_after(height, scaled(creep, @scale))]
+    if exits.first_where(exit => exit.place is :floor(_)) is some(exit) {
+      search.reckoned = exit.height
+      @trail.add_landing(exit.height, height + creep - exit.height)
+      return search
+    }
+  }
+
+  @trail.add(none)
+  search
 }
 
 fn Navigator.reckon(edit self, from: Millimeters, rise: Millimeters, is_watched: Bool) -> Fix {
@@ -77,7 +151,7 @@ fn Navigator.reckon(edit self, from: Millimeters, rise: Millimeters, is_watched:
 
   @count_strays([stop])
   reckoned = if stop.place is :between(_) { some(stop.height) } else { none }
-  @position = :searching(Search { hint: Hint { from, rise }, reckoned })
+  @position = :searching(Search { hint: Hint { from, rise, trail: @trail }, reckoned })
   :guessed(if is_watched { stop.place } else { :unplaced })
 }
 
@@ -88,16 +162,21 @@ fn Navigator.count_strays(edit self, stops: [Stop]) {
 }
 
 fn Navigator.extend_search(edit self, take search: Search, rise: Millimeters) -> Fix {
-  search.rises.push(rise)
-  if search.rises.size > max_moves {
-    _ = search.rises.remove(0)
+  search.moves.push(Move { rise })
+  if search.moves.size > max_moves {
+    _ = search.moves.remove(0)
     search.hint = none
   }
 
   if @find_route(search) is some(route) {
     @scale = route.scale
     @position = :known(route.stops[route.stops.size - 1].height)
-    return :settled(route.stops.map(stop => stop.place))
+    @trail = Trail { heights: route.trail.heights }
+
+    // A route that begins at a stay only shows where the car left it from.
+    begins_at_stay =
+      search.moves.get(search.moves.size - route.stops.size) is some(move) and move.stay is not none
+    return :settled(route.stops[if begins_at_stay { 1 } else { 0 }..].map(stop => stop.place))
   }
 
   // A second stop away from a floor may only repeat the first one's error, so it isn't guessed.
@@ -115,11 +194,11 @@ fn Navigator.extend_search(edit self, take search: Search, rise: Millimeters) ->
 // Tries all the moves, and if they don't fit, ever fewer of the latest, since one bad move spoils
 // any run that it's in. If they show a whole shaft before they settle in this one, it's replaced.
 fn Navigator.find_route(edit self, search: Search) -> Route? {
-  var count = search.rises.size, hint = search.hint
+  var count = search.moves.size, hint = search.hint
   while count >= min_moves {
-    rises = search.rises.last_items(count)
+    moves = search.moves.last_items(count)
     outcome = if @shaft is some(shaft) {
-      locate(shaft, @scale, rises, hint)
+      locate(shaft, @scale, moves, hint)
     } else {
       Outcome.no_fit
     }
@@ -129,8 +208,7 @@ fn Navigator.find_route(edit self, search: Search) -> Route? {
       if @shaft is not none { return route }
     }
 
-    if survey(@floors, rises) is some(shaft)
-        and locate(shaft, unit_scale, rises, none) is :found(route) {
+    if @resurvey(moves, hint) is some((shaft, route)) {
       (@shaft, @strays) = (shaft, 0)
       return route
     }
@@ -140,4 +218,23 @@ fn Navigator.find_route(edit self, search: Search) -> Route? {
   }
 
   none
+}
+
+// Returns the shaft that these moves show, and their route in it.
+fn Navigator.resurvey(self, moves: [Move], hint: Hint?) -> (Shaft, Route)? {
+  // A creep may only be weather, so it's left out unless the rides don't add up without it.
+  var found = survey(@floors, moves.map(move => move.rise))
+  if found is none and moves.any(move => move.creep() != 0) {
+    found = survey(@floors, moves.map(move => move.rise + move.creep()))
+  }
+
+  // The hint is from the old survey. It's only kept for a jam's sake, and if it starts at a landing
+  // of this one.
+  shaft = try found
+  is_kept = hint is some(known)
+    and known.stay is not none
+    and shaft.stop_after(known.from, 0).place is :floor(_)
+  :found(route) =
+    locate(shaft, unit_scale, moves, if is_kept { hint } else { none }) else return none
+  (shaft, route)
 }

@@ -1,10 +1,71 @@
-// What a stop of two minutes or more shows of its own place. It can't be judged by the next ride, as
-// a short stop is, since the car may have been moved meanwhile, too slowly for a ride.
+// What a stop of two minutes or more shows of its own place. It can't be judged by the next ride,
+// as a short stop is, since the car may have been moved meanwhile, too slowly for a ride.
 
+import ./scale { Scale, scaled }
+import ./shaft { Shaft, Stop }
 import ./spans { Millimeters }
+import ./survey { min_storey }
+
+// One draft spoils two sightings at most, so a place needs all the others.
+const used_sightings = 7
+const min_agreeing = 5
+
+// A sighting goes back this many stops at most.
+pub const trail_length = 6
 
 // How far the car is above where it was at one moment of an earlier stop.
 pub data Sighting { stops_ago: Int, rise: Millimeters }
 
-// A sighting goes back this many stops at most.
-pub const trail_length = 6
+// `sightings` has the latest first. `creep` is how far the car was seen to rise before it left. A
+// very slow one isn't seen, and a sudden change of weather can pass for one.
+pub data Stay { sightings: List<Sighting>, creep: Millimeters = 0 }
+
+// The stops that the car has left.
+pub data Trail {
+  // These have the latest first, and are none where the car's height is in doubt.
+  heights: [Millimeters?; trail_length] = [none; trail_length],
+
+  // A creep may have taken the car from one landing to another, so that all of those are off.
+  may_have_slipped: Bool = false,
+}
+
+pub fn Trail.add(edit self, height: Millimeters?) {
+  for at in reverse 1..trail_length { @heights[at] = @heights[at - 1] }
+  @heights[0] = height
+}
+
+pub fn Trail.add_landing(edit self, height: Millimeters, creep: Millimeters) {
+  @add(height)
+  if creep.abs() >= min_storey { @may_have_slipped = true }
+}
+
+// Returns where the car stood, if the sightings agree on a floor or on the gap between two. Its
+// ride had seemed to end at the height `measured`, away from any landing.
+pub fn Stay.sighted_stop(
+  self,
+  shaft: Shaft,
+  scale: Scale,
+  trail: Trail,
+  measured: Millimeters,
+) -> Stop? {
+  var stops = List<Stop>()
+  for sighting in @sightings {
+    if stops.size < used_sightings
+        and trail.heights.get(sighting.stops_ago - 1) is some(some(from)) {
+      stops.push(shaft.stop_after(from, scaled(sighting.rise, scale)))
+    }
+  }
+
+  stops.sort_by(stop => stop.height)
+  middle = try stops.get(stops.size / 2)
+  if stops.count(stop => stop.place == middle.place) < min_agreeing { return none }
+
+  // Sightings are no more exact than a ride. To overrule it, they have to be a third of the way to
+  // the landing.
+  correction = middle.height + middle.miss - measured
+  match middle.place {
+    :floor(_) if middle.miss.abs() < 2 * correction.abs() => middle
+    :between(_) if not trail.may_have_slipped => middle
+    else => none
+  }
+}

@@ -103,11 +103,15 @@ fn new_story(seed: u16) -> Story {
   story
 }
 
-test "every stop is where the car stood, however a jam is ended" (seed: u16) {
+fn check_jam(seed: u16) {
   var story = new_story(seed)
   story.jam()
   story.check()
 }
+
+test "every stop is where the car stood, however a jam is ended" (seed: u16) { check_jam(seed) }
+
+test "fast weather doesn't hide a jam that's ended too slowly to see" { check_jam(572) }
 
 // Adds a draft that takes six seconds to swell and six to fade, so that it makes no jump.
 fn Story.swell(edit self, from: Int, way: Int) {
@@ -116,7 +120,7 @@ fn Story.swell(edit self, from: Int, way: Int) {
   }
 }
 
-test "gentle drafts don't make a jam of a long stop, even at both ends of it" (seed: u16) {
+fn check_gentle_drafts(seed: u16) {
   var story = new_story(seed), rng = random.new(seed)
   story.car.wait(15)
   from = story.car.now + rng.between(-15_000, 15_000)
@@ -127,4 +131,12 @@ test "gentle drafts don't make a jam of a long stop, even at both ends of it" (s
   story.swell(from, way)
   story.swell(leaves - 10_000, way)
   story.check()
+}
+
+test "gentle drafts at both ends of a long stop don't make it a jam" (seed: u16) {
+  check_gentle_drafts(seed)
+}
+
+test "nor do they if it only just misses its landing, or seems to be outside the shaft" {
+  check_gentle_drafts(each(65_535, 59_999))
 }
