@@ -1,0 +1,36 @@
+// The files in old_saves/ were written by the library's first version, from these cars' readings.
+
+import /elevator { Diary }
+import /src/entries { Place }
+import ./block {
+  above, call_at, expect_breakdowns, push_all, resume_service, stand_at, tour_stops, toured_car,
+  wind_to, expect_stops,
+}
+
+const in_jam: [u8] = embed "old_saves/in_jam.bin"
+const in_ride: [u8] = embed "old_saves/in_ride.bin"
+
+test "a jam in an older save stays when the car is then lowered slowly" {
+  var car = toured_car(1)
+  stand_at(edit car, 8.3, 600)
+  wind_to(edit car, 7.0, 0.15, 0.3)
+  car.wait(60)
+  resume_service(edit car)
+
+  var diary = Diary.restore(in_jam) else panic("not restored")
+  entries = push_all(edit diary, car.readings[5000..]) + diary.preview()
+  expect_stops(entries, [above(2), Place.floor(0)][..] + tour_stops(3))
+  expect_breakdowns(entries, [549])
+}
+
+test "an older save goes on from the middle of a ride, and of a search" {
+  var car = toured_car(1)
+  stand_at(edit car, 8.3, 600)
+  call_at(edit car, [0, 3, 5])
+  resume_service(edit car)
+
+  var diary = Diary.restore(in_ride) else panic("not restored")
+  entries = push_all(edit diary, car.readings[10_450..]) + diary.preview()
+  expect_stops(entries, [above(2), :floor(0), :floor(3), :floor(5), :floor(0)][..] + tour_stops(3))
+  expect_breakdowns(entries, [480])
+}
