@@ -162,7 +162,17 @@ fn check_rules(entries: [Entry], times: [Int]) {
   }
 }
 
-type Mishap = ride(u8) | jam | blink(u8) | switch_off | cut_ride(u8) | gust(i8) | knock | garbage
+type Mishap =
+  | ride(u8)
+  | jam
+  | wind(u8)
+  | blink(u8)
+  | switch_off
+  | cut_ride(u8)
+  | gust(i8)
+  | knock
+  | garbage
+
 type Mishaps = List<Mishap> where it.size <= 12
 
 fn Car.suffer(edit self, mishap: Mishap) {
@@ -171,6 +181,11 @@ fn Car.suffer(edit self, mishap: Mishap) {
     :jam => {
       @ride_to(9.1)
       @wait(150)
+    }
+    :wind(landing) => {
+      usual = replace(edit @top_speed, 0.15)
+      @visit([heights[landing % 5]])
+      @top_speed = usual
     }
     :blink(tenths) => @skip(Int(tenths) * 100)
     :switch_off => @skip(86_000_000)
