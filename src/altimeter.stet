@@ -6,7 +6,7 @@ import ./calendar { hour_length }
 import ./motion { rise_between }
 import ./readings { Time }
 import ./spans { Millimeters }
-import ./stays { Sighting, trail_length }
+import ./stays { Sighting, Stay, trail_length }
 import ./stillness { max_stranding }
 
 // A draft of 15 seconds spoils two marks at most, so the median of five is clear of it.
@@ -65,9 +65,9 @@ pub fn Altimeter.leave(edit self, time: Time) -> Millimeters {
   creep
 }
 
-// Notes the pressure in the standing car. As the stop reaches two minutes, returns its sightings,
-// latest first. There are none if the air hasn't been steady.
-pub fn Altimeter.stand(edit self, time: Time, pressure: Int) -> List<Sighting>? {
+// Notes the pressure in the standing car. As the stop reaches two minutes, returns its stay, which
+// has no sightings if the air hasn't been steady.
+pub fn Altimeter.stand(edit self, time: Time, pressure: Int) -> Stay? {
   @pressure = pressure
   if @is_mark_due(time) { @marks.push(Mark(time, pressure)) }
 
@@ -85,7 +85,7 @@ pub fn Altimeter.stand(edit self, time: Time, pressure: Int) -> List<Sighting>? 
 }
 
 // Draws the weather's line through the stop, and measures from it to each earlier mark.
-fn Altimeter.sight(edit self, time: Time) -> List<Sighting> {
+fn Altimeter.sight(edit self, time: Time) -> Stay {
   third = @marks.size / 3
   first = median_mark(@marks[..third])
   middle = median_mark(@marks[third..2 * third])
@@ -98,11 +98,16 @@ fn Altimeter.sight(edit self, time: Time) -> List<Sighting> {
     next_level: time + level_marks * mark_interval,
   }
 
-  if not is_straight or (trend.abs() > max_trend and not @had_trend(trend)) { return [] }
+  ride_time = if @earlier.last() is some(start) { @marks[0].time - start.time } else { 0 }
+  weather = (middle.height - first.height).abs() * ride_time / (middle.time - first.time)
+  if not is_straight or (trend.abs() > max_trend and not @had_trend(trend)) {
+    return Stay { sightings: [], weather }
+  }
 
   lasting = trend - trend.clamp(-max_ripple, max_ripple)
-  @earlier.reversed()
+  sightings = @earlier.reversed()
     .map(mark => Sighting { stops_ago: mark.stops_ago, rise: first.height_over(mark, lasting) })
+  Stay { sightings, weather }
 }
 
 // Returns true if the earlier stops fit this trend better than still air.

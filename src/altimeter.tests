@@ -11,7 +11,7 @@ fn Watch.stand(edit self, seconds: Int, speed: Int = 0, draft: Int = 0) {
   for _ in 0..seconds {
     apparent = @height + draft + @weather * @now / 1000
     pressure = (1e8 * (F64(-apparent) / 8_581_000.0).exp()).to_int() else panic("not finite")
-    if @altimeter.stand(@now, pressure) is some(found) { @sightings = found }
+    if @altimeter.stand(@now, pressure) is some(found) { @sightings = found.sightings }
     @now += 1000
     @height += speed
   }

@@ -53,7 +53,7 @@ pub fn Backlog.add(edit self, span: Span, pressure: Int? = none) -> List<Placed>
     }
   }
 
-  sightings = if pressure is some(level) { @altimeter.stand(span.until, level) } else { none }
+  stay = if pressure is some(level) { @altimeter.stand(span.until, level) } else { none }
   match fix {
     none => @hold_stay(span)
     some(:guessed(place)) => @held.push(Placed { span, place })
@@ -64,7 +64,7 @@ pub fn Backlog.add(edit self, span: Span, pressure: Int? = none) -> List<Placed>
     }
   }
 
-  if sightings is some(seen) and @navigator.stay(seen) is some(better) {
+  if stay is some(seen) and @navigator.stay(seen) is some(better) {
     match better {
       :guessed(place) => @assign([place])
       :settled(places) => {

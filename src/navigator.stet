@@ -8,7 +8,7 @@ import ./locate { Hint, Outcome, Route, locate, min_moves }
 import ./scale { Scale, scale_error, scaled, unit_scale }
 import ./shaft { Landing, Shaft, Stop }
 import ./spans { Millimeters }
-import ./stays { Sighting, Stay, Trail }
+import ./stays { Stay, Trail }
 import ./survey { min_storey, survey }
 import ./visits { Move }
 
@@ -80,11 +80,9 @@ pub fn Navigator.landings(self) -> List<Landing> {
 // Forgets where the car is.
 pub fn Navigator.lose(edit self) { @position = :searching(Search {}) }
 
-// Takes the sightings of a stop that has lasted two minutes. Returns a better fix, if they give
-// one.
-pub fn Navigator.stay(edit self, sightings: [Sighting]) -> Fix? {
+// Notes that the latest stop has lasted two minutes. Returns a better fix, if its stay gives one.
+pub fn Navigator.stay(edit self, stay: Stay) -> Fix? {
   :searching(search) = edit @position else return none
-  stay = Stay { sightings }
   if edit search.latest_stay() is some(latest) { latest = stay }
 
   shaft = try @shaft

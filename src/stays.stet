@@ -16,9 +16,17 @@ pub const trail_length = 6
 // How far the car is above where it was at one moment of an earlier stop.
 pub data Sighting { stops_ago: Int, rise: Millimeters }
 
-// `sightings` has the latest first. `creep` is how far the car was seen to rise before it left. A
-// very slow one isn't seen, and a sudden change of weather can pass for one.
-pub data Stay { sightings: List<Sighting>, creep: Millimeters = 0 }
+pub data Stay {
+  // These have the latest first.
+  sightings: List<Sighting>,
+
+  // How far off the ride was, if the weather then changed as fast as just after it.
+  weather: Millimeters,
+
+  // How far the car was seen to rise before it left. A very slow creep isn't seen, and a sudden
+  // change of weather can pass for one.
+  creep: Millimeters = 0,
+}
 
 // The stops that the car has left.
 pub data Trail {

@@ -56,8 +56,9 @@ pub fn Visit.after(self, shaft: Shaft, scale: Scale, moves: [Move]) -> Visit {
   Visit(stop, trail, moves[0].creep())
 }
 
-// Returns where a move ended that seemed to miss its landing, if its stay shows that. It was a jam
-// if the car was then seen to creep to a landing, and otherwise the sightings decide.
+// Returns where a move ended that seemed to miss its landing, if its stay shows that. Where the
+// sightings don't, it was a jam if the car was then seen to creep to a landing. A miss that the
+// weather could explain is never a jam.
 pub fn judge_stay(
   shaft: Shaft,
   scale: Scale,
@@ -69,20 +70,23 @@ pub fn judge_stay(
   measured = shaft.stop_after(from, scaled(move.rise, scale))
   if measured.place is :floor(_) { return none }
 
-  creep = scaled(stay.creep, scale)
-  as_measured = jam_at(shaft, measured, 0, creep, trail)
-  if measured.place is :between(_) and as_measured.is_seen_freed() { return as_measured }
-
-  stop = try stay.sighted_stop(shaft, scale, trail, measured.height)
+  sighted = stay.sighted_stop(shaft, scale, trail, measured.height)
+  stop = sighted else measured
   error = measured.height - stop.height
   if stop.place is :floor(_) {
     return Visit(Stop { ..stop, miss: error }, trail, stay.creep)
   }
 
-  if error.abs() <= measured.tolerance {
-    as_measured
+  if measured.miss.abs() <= stay.weather + measured.tolerance / 2 { return none }
+
+  creep = scaled(stay.creep, scale)
+  if error.abs() > measured.tolerance { return jam_at(shaft, stop, error.abs(), creep, trail) }
+
+  jam = jam_at(shaft, measured, 0, creep, trail)
+  if measured.place is :between(_) and (sighted is not none or jam.is_seen_freed()) {
+    jam
   } else {
-    jam_at(shaft, stop, error.abs(), creep, trail)
+    none
   }
 }
 

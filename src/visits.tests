@@ -1,0 +1,29 @@
+import ./entries { Place }
+import ./scale { unit_scale }
+import ./shaft { Landing }
+import ./stays { Sighting }
+
+// Judges a stay after a ride that measured 4.2 m, among landings at 0, 3 and 6 m.
+fn place(sighted: [Int], weather: Int = 0, creep: Int = 0) -> Place? {
+  landings = List.filled_by(3, floor => Landing { floor, height: floor * 3000, visits: 3 })
+  stay = Stay { sightings: sighted.map(rise => Sighting { stops_ago: 1, rise }), weather, creep }
+  var trail = Trail {}
+  trail.add(0)
+  judge_stay(Shaft { landings }, unit_scale, 0, Move { rise: 4200, stay }, trail)
+    .map(visit => visit.stop.place)
+}
+
+test "five of seven sightings decide" {
+  expect place([3000, 3000, 4200, 4200, 4200, 4200, 4200]) is some(:between(_))
+  expect place([4200, 4200, 3000, 3000, 3000, 3000, 3000]) == :floor(1)
+  expect place([3000, 3000, 3000, 4200, 4200, 4200, 4200]) is none
+}
+
+test "a creep to a landing shows a jam, unless the sightings rule that out" {
+  expect place([], creep: each(-1200, 1800)) is some(:between(_))
+  expect place([3000; 7], creep: -1200) == :floor(1)
+}
+
+test "a miss that the weather could explain isn't a jam" {
+  expect place([4200; 7], weather: 1000, creep: -1200) is none
+}
