@@ -3,6 +3,7 @@
 
 import bytes { Bytes }
 import ./calendar { hour_length }
+import ./drafts { median }
 import ./motion { rise_between }
 import ./readings { Time }
 import ./spans { Millimeters }
@@ -13,6 +14,9 @@ import ./stillness { max_stranding }
 const mark_interval = 8000
 const level_marks = 5
 
+// A smaller change from one mark to the next may be noise.
+const min_draft = 400
+
 // A stop has at least the two marks of its arrival and its departure.
 const max_marks = 2 * trail_length
 
@@ -22,11 +26,12 @@ const max_bend = 250
 // A line that climbs more than this in an hour may be the car, unless it began before the ride.
 const max_trend = 36_000
 
-// This much of that slope may be a passing ripple, so it isn't taken to have run during the ride.
-const max_ripple = 8000
+// This much of a trend may be noise or a ripple, so it isn't taken to have run during the ride.
+const max_ripple = 6000
 
-// Weather doesn't stray this far from its trend between two levels. That's about 1 cm/s.
-const min_creep = 300
+// Weather doesn't stray this far from its trend in two steps from level to level. That's about 1
+// cm/s.
+const min_creep = 650
 
 // The trend follows the weather over about this long.
 const trend_time = 320_000
@@ -34,8 +39,18 @@ const trend_time = 320_000
 // `height` is by the pressure alone, so it includes the weather.
 data Mark { time: Time, height: Millimeters, stops_ago: Int = 0 }
 
-// `trend` is how far the weather seems to lift the car in an hour.
-data Drift { level: Mark, trend: Millimeters, next_level: Time, creep: Millimeters = 0 }
+data Drift {
+  level: Mark,
+  next_level: Time,
+
+  // How far the weather seems to lift the car in an hour.
+  trend: Millimeters,
+  creep: Millimeters = 0,
+  is_creeping: Bool = false,
+
+  // The latest step, unless that's in `creep`.
+  uncounted: Millimeters = 0,
+}
 
 pub type Altimeter {
   // The latest marks of earlier stops, and those of this one. Both have the oldest first.
@@ -58,7 +73,7 @@ pub fn Altimeter.leave(edit self, time: Time) -> Millimeters {
     @marks.push(Mark(time, pressure))
   }
 
-  creep = if @drift.take() is some(drift) { drift.creep_at(@level()) } else { 0 }
+  creep = if @drift.take() is some(drift) { drift.after(@level(), time).creep } else { 0 }
   @earlier.append(replace(edit @marks, []))
   @earlier =
     @earlier.last_items(max_marks).map(mark => Mark { ..mark, stops_ago: mark.stops_ago + 1 })
@@ -100,27 +115,46 @@ fn Altimeter.sight(edit self, time: Time) -> Stay {
 
   ride_time = if @earlier.last() is some(start) { @marks[0].time - start.time } else { 0 }
   weather = (middle.height - first.height).abs() * ride_time / (middle.time - first.time)
-  if not is_straight or (trend.abs() > max_trend and not @had_trend(trend)) {
-    return Stay { sightings: [], weather }
+  earlier_trend = @earlier_trend()
+  is_weather = trend.abs() <= max_trend or (trend - earlier_trend).abs() < earlier_trend.abs()
+  if not is_straight or not is_weather { return Stay { sightings: [], weather } }
+
+  // Each side's trend is carried to the middle of the ride.
+  midway = @marks[0].time - ride_time / 2
+  here = Mark {
+    time: midway,
+    height: first.height_over(Mark { time: midway, height: 0 }, lasting(trend)),
   }
 
-  lasting = trend - trend.clamp(-max_ripple, max_ripple)
-  sightings = @earlier.reversed()
-    .map(mark => Sighting { stops_ago: mark.stops_ago, rise: first.height_over(mark, lasting) })
-  Stay { sightings, weather }
+  sightings = @earlier.reversed().map(mark => Sighting {
+    stops_ago: mark.stops_ago,
+    rise: here.height_over(mark, lasting(earlier_trend)),
+  })
+
+  had_draft = has_draft(@earlier.last_items(3), earlier_trend) or has_draft(@marks[..3], trend)
+  Stay { sightings, weather, had_draft }
 }
 
-// Returns true if the earlier stops fit this trend better than still air.
-fn Altimeter.had_trend(self, trend: Millimeters) -> Bool {
-  var gain = 0
+fn has_draft(marks: [Mark], trend: Millimeters) -> Bool {
+  any at in 1..marks.size {
+    marks[at].stops_ago == marks[at - 1].stops_ago
+      and marks[at].height_over(marks[at - 1], trend).abs() >= min_draft
+  }
+}
+
+fn lasting(trend: Millimeters) -> Millimeters { trend - trend.clamp(-max_ripple, max_ripple) }
+
+// Returns the weather's trend in the earlier stops.
+fn Altimeter.earlier_trend(self) -> Millimeters {
+  var trends: List<Millimeters> = [0]
   for at in 1..@earlier.size {
     (before, after) = (@earlier[at - 1], @earlier[at])
-    if before.stops_ago == after.stops_ago {
-      gain += after.height_over(before, 0).abs() - after.height_over(before, trend).abs()
+    if before.stops_ago == after.stops_ago and before.time < after.time {
+      trends.push((after.height - before.height) * hour_length / (after.time - before.time))
     }
   }
 
-  gain > 0
+  median(trends)
 }
 
 fn Altimeter.is_mark_due(self, time: Time) -> Bool {
@@ -143,18 +177,17 @@ fn Mark.height_over(self, other: Mark, trend: Millimeters) -> Millimeters {
   @height - other.height - trend * (@time - other.time) / hour_length
 }
 
-fn Drift.creep_at(self, level: Mark) -> Millimeters {
+// A creep spreads over several levels, so the steps on each side of a large one count too.
+fn Drift.after(take self, level: Mark, time: Time) -> Drift {
   step = level.height_over(@level, @trend)
-  if step.abs() >= min_creep { @creep + step } else { @creep }
-}
-
-fn Drift.after(self, level: Mark, time: Time) -> Drift {
-  // A creep only sways the trend as much as weather could.
-  sway = level.height_over(@level, @trend).clamp(-min_creep, min_creep)
-  Drift {
-    level,
-    trend: @trend + sway * hour_length / trend_time,
-    next_level: time + level_marks * mark_interval,
-    creep: @creep_at(level),
+  is_creeping = (@uncounted + step).abs() >= min_creep
+  if is_creeping or @is_creeping {
+    (@creep, @uncounted) = (@creep + @uncounted + step, 0)
+  } else {
+    @uncounted = step
   }
+
+  @trend += step.clamp(-max_bend, max_bend) * hour_length / trend_time
+  (@level, @next_level, @is_creeping) = (level, time + level_marks * mark_interval, is_creeping)
+  self
 }

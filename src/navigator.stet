@@ -63,6 +63,9 @@ pub type Navigator {
   scale: Scale = unit_scale,
   position: Position = :searching(Search {}),
   trail: Trail = Trail {},
+
+  // Whether the latest stop is level with its landing, if it's at one.
+  is_level: Bool = true,
 } where floors.size >= 2
 
 pub Navigator is Bytes { is_saved = true }
@@ -106,7 +109,7 @@ pub fn Navigator.travel(
 ) -> Fix {
   match @position {
     :known(height) => {
-      @trail.add_landing(height, creep)
+      @trail.add_landing(height, @is_level, creep)
       @reckon(height, rise, is_watched)
     }
     :searching(search) => {
@@ -122,10 +125,15 @@ fn Navigator.leave(edit self, take search: Search, creep: Millimeters) -> Search
   if edit search.latest_stay() is some(some(stay)) { stay.creep = creep }
 
   if @shaft is some(shaft) and search.reckoned is some(height) {
-    exits = [shaft.stop_after(height, 0), shaft.stop_after(height, scaled(creep, @scale))]
-    if exits.first_where(exit => exit.place is :floor(_)) is some(exit) {
+    if shaft.stop_after(height, 0).place is :floor(_) {
+      @trail.add_landing(height, @is_level, creep)
+      return search
+    }
+
+    exit = shaft.stop_after(height, scaled(creep, @scale))
+    if exit.place is :floor(_) {
       search.reckoned = exit.height
-      @trail.add_landing(exit.height, height + creep - exit.height)
+      @trail.add(exit.height)
       return search
     }
   }
@@ -137,6 +145,7 @@ fn Navigator.leave(edit self, take search: Search, creep: Millimeters) -> Search
 fn Navigator.reckon(edit self, from: Millimeters, rise: Millimeters, is_watched: Bool) -> Fix {
   edit shaft = @shaft else panic("a position is only known in a surveyed shaft")
   stop = shaft.stop_after(from, scaled(rise, @scale))
+  @is_level = stop.is_level()
   if stop.place is :floor(floor) {
     if is_watched {
       shaft.refine(floor, stop.miss)
@@ -168,7 +177,8 @@ fn Navigator.extend_search(edit self, take search: Search, rise: Millimeters) ->
 
   if @find_route(search) is some(route) {
     @scale = route.scale
-    @position = :known(route.stops[route.stops.size - 1].height)
+    end = route.stops[route.stops.size - 1]
+    (@position, @is_level) = (:known(end.height), end.is_level())
     @trail = Trail { heights: route.trail.heights }
 
     // A route that begins at a stay only shows where the car left it from.
@@ -181,7 +191,7 @@ fn Navigator.extend_search(edit self, take search: Search, rise: Millimeters) ->
   var guess = Place.unplaced
   if @shaft is some(shaft) and search.reckoned is some(from) {
     stop = shaft.stop_after(from, scaled(rise, @scale))
-    search.reckoned = stop.height
+    (search.reckoned, @is_level) = (stop.height, stop.is_level())
     if stop.place is :floor(_) { guess = stop.place }
   }
 

@@ -21,6 +21,10 @@ pub data Stop {
   tolerance: Millimeters,
 }
 
+// Returns false if the stop only just counts as at its floor, so the car may really be a little
+// off.
+pub fn Stop.is_level(self) -> Bool { not (@tolerance / 2 < @miss.abs() <= @tolerance) }
+
 // A stop may miss its landing by several times the noise, within these limits. With more than the
 // upper one, even a stop halfway between floors would be taken for a landing.
 const min_slack = 500

@@ -23,6 +23,9 @@ pub data Stay {
   // How far off the ride was, if the weather then changed as fast as just after it.
   weather: Millimeters,
 
+  // A draft was seen just before the ride or just after it.
+  had_draft: Bool = false,
+
   // How far the car was seen to rise before it left. A very slow creep isn't seen, and a sudden
   // change of weather can pass for one.
   creep: Millimeters = 0,
@@ -42,8 +45,10 @@ pub fn Trail.add(edit self, height: Millimeters?) {
   @heights[0] = height
 }
 
-pub fn Trail.add_landing(edit self, height: Millimeters, creep: Millimeters) {
-  @add(height)
+// Adds a stop at a floor. If the car may not have left from level with it, the next ride can miss
+// its landing with no jam.
+pub fn Trail.add_landing(edit self, height: Millimeters, is_level: Bool, creep: Millimeters) {
+  @add(if is_level and creep == 0 { height } else { none })
   if creep.abs() >= min_storey { @may_have_slipped = true }
 }
 
@@ -65,14 +70,16 @@ pub fn Stay.sighted_stop(
   }
 
   stops.sort_by(stop => stop.height)
-  middle = try stops.get(stops.size / 2)
-  if stops.count(stop => stop.place == middle.place) < min_agreeing { return none }
+  place = (try stops.get(stops.size / 2)).place
+  stops.retain(stop => stop.place == place)
+  if stops.size < min_agreeing { return none }
 
-  // Sightings are no more exact than a ride. To overrule it, they have to be a third of the way to
-  // the landing.
+  // Sightings are no more exact than a ride with no draft, so they only overrule that if they're
+  // far nearer to the landing than to it.
+  middle = stops[stops.size / 2]
   correction = middle.height + middle.miss - measured
-  match middle.place {
-    :floor(_) if middle.miss.abs() < 2 * correction.abs() => middle
+  match place {
+    :floor(_) if @had_draft or 2 * middle.miss.abs() < correction.abs() => middle
     :between(_) if not trail.may_have_slipped => middle
     else => none
   }

@@ -30,10 +30,12 @@ dist/tower 14 1 "$work/truth" | dist/logger "$(seq -s, 0 18)" UTC0 > "$work/diar
 grep -o 'trip from [^,]*' "$work/diary" | diff - "$work/truth"
 test "$(grep -c summary "$work/diary")" = 14
 
-# The tower's three mishaps are reported, and nothing else is.
+# The tower's four mishaps are reported, and nothing else is.
 grep -E 'STOPPED|SUSPECTED|goes on|unknown for' "$work/diary" > "$work/faults"
-test "$(wc -l < "$work/faults")" = 4
+test "$(wc -l < "$work/faults")" = 6
 grep -q '^2027-01-06 09:5.* STOPPED between floors 7 and 8$' "$work/faults"
 grep -q '^2027-01-06 .* SUSPECTED BREAKDOWN for 1:2.:.. between 7 and 8' "$work/faults"
 grep -q '^2027-01-07 13:59:59 unknown for 3:00:01, no readings$' "$work/faults"
 grep -q '^2027-01-08 09:.* SUSPECTED BREAKDOWN for 5:..:.. at floor' "$work/faults"
+grep -q '^2027-01-13 09:5.* STOPPED between floors 7 and 8$' "$work/faults"
+grep -q '^2027-01-13 .* SUSPECTED BREAKDOWN for 1:28:.. between 7 and 8' "$work/faults"

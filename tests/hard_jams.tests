@@ -98,3 +98,13 @@ test "a warm spell doesn't make a jam of a long stop" {
   resume_service(edit car)
   expect_incident(entries_of(car), [Place.floor(5)])
 }
+
+test "a car that sets off from a little way off its landing isn't jammed at its next stop" {
+  var car = toured_car(u8(each(0..10)))
+  stand_at(edit car, 6.65, 200)
+  wind_to(edit car, each(6.4, 5.8), 0.05, 0.1)
+  car.wait(100)
+  call_at(edit car, [4], 600)
+  resume_service(edit car)
+  expect_incident(entries_of(car), [Place.floor(2), :floor(4)])
+}

@@ -4,7 +4,8 @@
 //
 // It begins on Monday 4 January 2027. The car jams between floors 7 and 8 on Wednesday at 10:00,
 // the logger is off from 14:00 to 17:00 on Thursday, and the car is dead from 09:00 to 15:00 on
-// Friday. The file TRUTH gets each trip that the logger could see.
+// Friday. The next Wednesday it jams again, and is wound down by hand. The file TRUTH gets each
+// trip that the logger could see.
 #include <math.h>
 #include <stdbool.h>
 #include <stdint.h>
@@ -88,6 +89,14 @@ static void ride_to(int floor) {
   floor_now = floor;
 }
 
+// Moves the car at 5 cm/s, which is too slow for a trip.
+static void wind_down(double meters) {
+  for (int i = 0; i < meters / 0.05 * TICKS_PER_SECOND; i++) {
+    height -= 0.05 / TICKS_PER_SECOND;
+    sense(0);
+  }
+}
+
 static void run_errand(void) {
   int home = 1 + lrand48() % TOP_FLOOR, other = drand48() < 0.9 ? 0 : lrand48() % TOP_FLOOR;
   bool is_leaving = drand48() < 0.5;
@@ -111,6 +120,13 @@ int main(int argc, char **argv) {
     if (is_near(2 * DAY + 10 * HOUR)) {
       ride_to(JAMMED);
       stand(1.5 * HOUR);
+    } else if (is_near(9 * DAY + 10 * HOUR)) {
+      ride_to(JAMMED);
+      stand(HOUR);
+      wind_down(1.5);
+      stand(0.5 * HOUR);
+      ride_to(0);
+      open_doors();
     } else if (is_near(4 * DAY + 9 * HOUR)) {
       stand(6 * HOUR);
     } else if (is_near(3 * DAY + 14 * HOUR) || is_near(3 * DAY + 17 * HOUR)) {
