@@ -1,7 +1,7 @@
 // Cuts a recording into spans of stillness, rides and unknown time.
 //
 // The accelerometer says when the car travels, and the barometer says how far. Pressure is only
-// compared across one ride, so whatever it does while the car stands is taken for weather.
+// compared across one ride, so nothing that it does while the car stands makes a ride.
 
 import bytes { Bytes }
 import ./drafts { Step, jumps, median }

@@ -71,6 +71,9 @@ pub fn Stay.sighted_stop(
 
   stops.sort_by(stop => stop.height)
   place = (try stops.get(stops.size / 2)).place
+
+  // With a draft, the ride is no witness to a jam, so no sighting may speak against one.
+  is_disputed = @had_draft and stops.any(stop => stop.place is :floor(_))
   stops.retain(stop => stop.place == place)
   if stops.size < min_agreeing { return none }
 
@@ -80,7 +83,7 @@ pub fn Stay.sighted_stop(
   correction = middle.height + middle.miss - measured
   match place {
     :floor(_) if @had_draft or 2 * middle.miss.abs() < correction.abs() => middle
-    :between(_) if not trail.may_have_slipped => middle
+    :between(_) if not is_disputed and not trail.may_have_slipped => middle
     else => none
   }
 }

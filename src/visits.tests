@@ -4,9 +4,15 @@ import ./shaft { Landing }
 import ./stays { Sighting }
 
 // Judges a stay after a ride that measured 4.2 m, among landings at 0, 3 and 6 m.
-fn place(sighted: [Int], weather: Int = 0, creep: Int = 0) -> Place? {
+fn place(sighted: [Int], weather: Int = 0, creep: Int = 0, had_draft: Bool = false) -> Place? {
   landings = List.filled_by(3, floor => Landing { floor, height: floor * 3000, visits: 3 })
-  stay = Stay { sightings: sighted.map(rise => Sighting { stops_ago: 1, rise }), weather, creep }
+  stay = Stay {
+    sightings: sighted.map(rise => Sighting { stops_ago: 1, rise }),
+    weather,
+    had_draft,
+    creep,
+  }
+
   var trail = Trail {}
   trail.add(0)
   judge_stay(Shaft { landings }, unit_scale, 0, Move { rise: 4200, stay }, trail)
@@ -17,6 +23,11 @@ test "five of seven sightings decide" {
   expect place([3000, 3000, 4200, 4200, 4200, 4200, 4200]) is some(:between(_))
   expect place([4200, 4200, 3000, 3000, 3000, 3000, 3000]) == :floor(1)
   expect place([3000, 3000, 3000, 4200, 4200, 4200, 4200]) is none
+}
+
+test "after a draft, one sighting at a landing leaves a jam in doubt" {
+  expect place([4200; 7], had_draft: true) is some(:between(_))
+  expect place([3400, 4200, 4200, 4200, 4200, 4200, 4200], had_draft: true) is none
 }
 
 test "a creep to a landing shows a jam, unless the sightings rule that out" {
