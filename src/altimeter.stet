@@ -29,8 +29,7 @@ const max_trend = 36_000
 // This much of a trend may be noise or a ripple, so it isn't taken to have run during the ride.
 const max_ripple = 6000
 
-// Weather doesn't stray this far from its trend in two steps from level to level. That's about 1
-// cm/s.
+// Weather doesn't stray this far from its trend in two steps between levels, or about 1 cm/s.
 const min_creep = 650
 
 // The trend follows the weather over about this long.
@@ -105,7 +104,7 @@ fn Altimeter.sight(edit self, time: Time) -> Stay {
   first = median_mark(@marks[..third])
   middle = median_mark(@marks[third..2 * third])
   last = median_mark(@marks[2 * third..3 * third])
-  trend = (last.height - first.height) * hour_length / (last.time - first.time)
+  trend = first.trend_to(last)
   is_straight = middle.height_over(first, trend).abs() <= max_bend
   @drift = Drift {
     level: last,
@@ -114,8 +113,8 @@ fn Altimeter.sight(edit self, time: Time) -> Stay {
   }
 
   ride_time = if @earlier.last() is some(start) { @marks[0].time - start.time } else { 0 }
-  weather = (middle.height - first.height).abs() * ride_time / (middle.time - first.time)
   earlier_trend = @earlier_trend()
+  weather = max(earlier_trend.abs(), first.trend_to(middle).abs()) * ride_time / hour_length
   is_weather = trend.abs() <= max_trend or (trend - earlier_trend).abs() < earlier_trend.abs()
   if not is_straight or not is_weather { return Stay { sightings: [], weather } }
 
@@ -150,7 +149,7 @@ fn Altimeter.earlier_trend(self) -> Millimeters {
   for at in 1..@earlier.size {
     (before, after) = (@earlier[at - 1], @earlier[at])
     if before.stops_ago == after.stops_ago and before.time < after.time {
-      trends.push((after.height - before.height) * hour_length / (after.time - before.time))
+      trends.push(before.trend_to(after))
     }
   }
 
@@ -170,6 +169,10 @@ const sea_level_pressure = 101_325_000
 
 fn Mark.new(time: Time, pressure: Int) -> Mark {
   Mark { time, height: rise_between(sea_level_pressure, pressure) }
+}
+
+fn Mark.trend_to(self, later: Mark) -> Millimeters {
+  (later.height - @height) * hour_length / (later.time - @time)
 }
 
 // Returns how far this mark is above another, apart from the weather between them.

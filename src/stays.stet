@@ -20,7 +20,7 @@ pub data Stay {
   // These have the latest first.
   sightings: List<Sighting>,
 
-  // How far off the ride was, if the weather then changed as fast as just after it.
+  // How far off the ride was, if the weather then changed as fast as just before or after it.
   weather: Millimeters,
 
   // A draft was seen just before the ride or just after it.
