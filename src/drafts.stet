@@ -13,19 +13,28 @@ const jump_per_jitter = 9
 const context = 3
 const max_disagreement = 250
 
+// Frames can't follow a brake that changes the step by more than this, which is about 2 m/s².
+const max_braking = 500
+
 // The way from one frame to the next, by the barometer and by the accelerometer.
 pub data Step { measured: Millimeters, felt: Millimeters }
 
 // Returns how much of each step was a jump. `jitter` is the usual step of a standing car.
 pub fn jumps(steps: [Step], jitter: Millimeters) -> List<Millimeters> {
-  padding = List.filled(context, 0)
-  misses = padding + unfelt(steps) + padding
+  require not steps.is_empty()
+
+  // The car stands before the first step and after the last, whatever speed is still felt.
+  before = List.filled(context, Step { measured: 0, felt: 0 })
+  after = List.filled(context, Step { measured: 0, felt: steps[steps.size - 1].felt })
+  misses = unfelt(before + steps + after)
   least = max(min_jump, jump_per_jitter * jitter)
 
   // A jump inside a frame is shared by the two steps beside it.
   var is_jump = List.filled(misses.size, false)
   for at in context..misses.size - context - 1 {
-    if stands_out(misses[..at], misses[at] + misses[at + 1], misses[at + 2..], least) {
+    is_smooth = (steps[at - context + 1].felt - steps[at - context].felt).abs() <= max_braking
+    if is_smooth
+        and stands_out(misses[..at], misses[at] + misses[at + 1], misses[at + 2..], least) {
       (is_jump[at], is_jump[at + 1]) = (true, true)
     }
   }

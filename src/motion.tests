@@ -238,7 +238,7 @@ test "a sudden draft isn't counted in a ride's rise" (seed: u16) {
   expect events(car) is [ride] and is_ride(ride, rise)
 }
 
-test "an emergency stop isn't taken for a draft" (seed: u16) {
+fn check_emergency_stop(seed: u16) {
   var car = Car { rng: random.new(seed) }
   car.wait(60)
   speed = F64(car.rng.between(500, 2500)) / each(1000.0, -1000.0)
@@ -256,4 +256,10 @@ test "an emergency stop isn't taken for a draft" (seed: u16) {
   car.wait(10)
   expect events(car) is [ride]
     and is_ride(ride, (car.height * 1000.0).to_int() else panic("not finite"))
+}
+
+test "an emergency stop isn't taken for a draft" (seed: u16) { check_emergency_stop(seed) }
+
+test "nor is one that falls inside one frame, or is only half felt" {
+  check_emergency_stop(each(1197, 5318))
 }
