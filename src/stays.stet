@@ -65,7 +65,12 @@ pub fn Stay.sighted_stop(
   for sighting in @sightings {
     if stops.size < used_sightings
         and trail.heights.get(sighting.stops_ago - 1) is some(some(from)) {
-      stops.push(shaft.stop_after(from, scaled(sighting.rise, scale)))
+      rise = scaled(sighting.rise, scale)
+      stop = shaft.stop_after(from, rise)
+
+      // A sighting at the edge of a landing's margin may be far nearer to the ride's end.
+      backs_ride = not @had_draft and 2 * (from + rise - measured).abs() < stop.miss.abs()
+      stops.push(if backs_ride { shaft.stop_after(measured, 0) } else { stop })
     }
   }
 

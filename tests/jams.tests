@@ -111,7 +111,9 @@ fn check_jam(seed: u16) {
 
 test "every stop is where the car stood, however a jam is ended" (seed: u16) { check_jam(seed) }
 
-test "fast weather doesn't hide a jam that's ended too slowly to see" { check_jam(572) }
+test "fast weather doesn't hide a jam that's ended too slowly to see" {
+  check_jam(each(572, 11_833))
+}
 
 // Adds a draft that takes six seconds to swell and six to fade, so that it makes no jump.
 fn Story.swell(edit self, from: Int, way: Int) {
