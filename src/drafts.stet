@@ -13,7 +13,7 @@ const jump_per_jitter = 9
 const context = 3
 const max_disagreement = 250
 
-// Frames can't follow a brake that changes the step by more than this, which is about 2 m/s².
+// The felt speed is off after a brake that changes a step by more than this, or about 2 m/s².
 const max_braking = 500
 
 // The way from one frame to the next, by the barometer and by the accelerometer.
@@ -32,9 +32,8 @@ pub fn jumps(steps: [Step], jitter: Millimeters) -> List<Millimeters> {
   // A jump inside a frame is shared by the two steps beside it.
   var is_jump = List.filled(misses.size, false)
   for at in context..misses.size - context - 1 {
-    is_smooth = (steps[at - context + 1].felt - steps[at - context].felt).abs() <= max_braking
-    if is_smooth
-        and stands_out(misses[..at], misses[at] + misses[at + 1], misses[at + 2..], least) {
+    if (steps[at - context + 1].felt - steps[at - context].felt).abs() > max_braking { break }
+    if stands_out(misses[..at], misses[at] + misses[at + 1], misses[at + 2..], least) {
       (is_jump[at], is_jump[at + 1]) = (true, true)
     }
   }

@@ -261,5 +261,5 @@ fn check_emergency_stop(seed: u16) {
 test "an emergency stop isn't taken for a draft" (seed: u16) { check_emergency_stop(seed) }
 
 test "nor is one that falls inside one frame, or is only half felt" {
-  check_emergency_stop(each(1197, 5318))
+  check_emergency_stop(each(1197, 5318, 35_903))
 }
