@@ -254,12 +254,16 @@ fn check_emergency_stop(seed: u16) {
   }
 
   car.wait(10)
+
+  // After a brake that wasn't felt, the rest may begin a frame early. That has to stay within a
+  // landing's margin.
   expect events(car) is [ride]
-    and is_ride(ride, (car.height * 1000.0).to_int() else panic("not finite"))
+    and ride.activity is :ride(rise)
+    and (F64(rise) - car.height * 1000.0).abs() <= 500.0
 }
 
 test "an emergency stop isn't taken for a draft" (seed: u16) { check_emergency_stop(seed) }
 
 test "nor is one that falls inside one frame, or is only half felt" {
-  check_emergency_stop(each(1197, 5318, 35_903))
+  check_emergency_stop(each(1197, 5318, 35_903, 63_713))
 }
