@@ -1,9 +1,13 @@
 // The logger is off for a little while, as for a change of battery.
 
+import random
 import /elevator { Diary }
 import /src/car { Car }
 import /src/entries { Entry, Place }
-import ./block { above, call_at, new_diary, push_all, resume_service, tour_stops, toured_car }
+import ./block {
+  above, call_at, entries_of, heights, new_diary, push_all, resume_service, stand_at, tour_stops,
+  toured_car, wind_to,
+}
 
 // Returns all that a diary says of a car that was parked at floor 2, and was at `height` after a
 // restart that took 110 seconds.
@@ -44,4 +48,68 @@ test "a car that's plainly between floors after a restart has jammed" {
   expect_resumed(entries, above(3))
   expect entries.count(entry => entry is :unknown(_)) == 1
   expect entries.last() is some(:day(day)) and (day.suspected - 58 * 60_000).abs() <= 5000
+}
+
+// Most of the weather is near the limit of 300 Pa an hour.
+fn Car.draw_weather(edit self) {
+  @drift_per_hour = (299.0 - 200.0 * @rng.float().powi(2))
+    * if @rng.chance(0.5) { 1.0 } else { -1.0 }
+}
+
+fn parked_car(seed: u16) -> Car {
+  var car = Car { ..toured_car(u8.wrap(seed)), rng: random.new(seed) }
+  car.draw_weather()
+  call_at(edit car, [2], car.rng.between(10, 300))
+  car
+}
+
+// Switches the logger off, in weather that has nothing to do with that before or after.
+fn Car.miss_weather(edit self, seconds: Int) {
+  @draw_weather()
+  @skip(seconds * 1000)
+  @draw_weather()
+}
+
+test "a parked car stays at its landing through any breaks, in any weather" (seed: u16) {
+  var car = parked_car(seed)
+  for _ in 0..car.rng.between(1, 4) {
+    car.miss_weather(
+      if car.rng.chance(0.8) { car.rng.between(60, 120) } else { car.rng.between(2, 3600) }
+    )
+    car.wait(car.rng.between(5, 300))
+  }
+
+  resume_service(edit car)
+  expect_resumed(entries_of(car), :floor(2))
+}
+
+test "a car that went to another landing in a break is at that landing" (seed: u16) {
+  var car = parked_car(seed)
+  floor = car.rng.between(1, 5)
+  car.miss_weather(car.rng.between(60, 120))
+  car.height = heights[floor]
+  car.wait(car.rng.between(5, 300))
+  resume_service(edit car)
+  expect_resumed(entries_of(car), :floor(floor))
+}
+
+test "a car that jammed halfway between floors in a break has jammed, in any weather" (seed: u16) {
+  var car = parked_car(seed)
+  floor = car.rng.between(1, 4)
+  car.skip(car.rng.between(2000, 120_000))
+  car.height = heights[floor] + 1.5
+  car.wait(300)
+  resume_service(edit car)
+  expect_resumed(entries_of(car), above(floor))
+}
+
+test "a jam on the trip after a break isn't put down to the break" (seed: u16) {
+  var car = parked_car(seed)
+  car.skip(car.rng.between(60_000, 115_000))
+  car.wait(car.rng.between(5, 300))
+  stand_at(edit car, 11.5, 300)
+  wind_to(edit car, 10.0, if car.rng.chance(0.5) { 0.15 } else { 0.005 }, 0.1)
+  car.wait(60)
+  resume_service(edit car)
+  expect_resumed(entries_of(car), :floor(2), [above(3)])
 }
