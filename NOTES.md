@@ -39,6 +39,8 @@ Where the readings can't settle between rules 5 and 7, README.md gives the limit
   where the last one ended, even if the car seems to have moved.
 - A stop is at a floor if it's within 0.5 m of the landing, or up to 0.8 m in a noisy shaft, plus
   0.5% of the ride. One beyond either end of the shaft is unplaced. Landings are at least 2 m apart.
+- Weather that changes by under 300 Pa an hour doesn't move a parked car off its landing, however long
+  a break is. A car that's plainly between floors after a short break has jammed.
 - The car is lost after unreadable time, or a break of over two minutes. Then, and after any stop
   away from a floor, entries wait for at least eight more trips, and until only one route fits them.
   With evenly spaced floors, that can take a visit to both ends. If the stop that began the wait

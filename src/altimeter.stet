@@ -115,8 +115,9 @@ fn Altimeter.sight(edit self, time: Time) -> Stay {
   ride_time = if @earlier.last() is some(start) { @marks[0].time - start.time } else { 0 }
   earlier_trend = @earlier_trend()
   weather = max(earlier_trend.abs(), first.trend_to(middle).abs()) * ride_time / hour_length
+  drift = trend * ride_time / hour_length
   is_weather = trend.abs() <= max_trend or (trend - earlier_trend).abs() < earlier_trend.abs()
-  if not is_straight or not is_weather { return Stay { sightings: [], weather } }
+  if not is_straight or not is_weather { return Stay { sightings: [], weather, drift } }
 
   // Each side's trend is carried to the middle of the ride.
   midway = @marks[0].time - ride_time / 2
@@ -131,7 +132,7 @@ fn Altimeter.sight(edit self, time: Time) -> Stay {
   })
 
   had_draft = has_draft(@earlier.last_items(3), earlier_trend) or has_draft(@marks[..3], trend)
-  Stay { sightings, weather, had_draft }
+  Stay { sightings, weather, drift, had_draft }
 }
 
 fn has_draft(marks: [Mark], trend: Millimeters) -> Bool {

@@ -5,7 +5,8 @@ import ./altimeter { Altimeter }
 import ./entries { Place }
 import ./navigator { Fix, Navigator }
 import ./readings { Time }
-import ./spans { Millimeters, Span }
+import ./spans { Span }
+import ./visits { Move }
 
 // Evidence isn't held back for longer than this. It then leaves with the best guess so far.
 const max_hold = 24 * 3_600_000
@@ -46,10 +47,11 @@ pub fn Backlog.add(edit self, span: Span, pressure: Int? = none) -> List<Placed>
 
   fix: Fix? = match span.activity {
     :still => none
-    :ride(rise) => @travel(span, rise)
+    :ride(rise) => @travel(span, Move { rise })
     :unknown(lapse) => {
       rise = lapse.shift else return @start_over(span)
-      if rise == 0 { none } else { @travel(span, rise) }
+      move = Move { rise, weather: lapse.weather }
+      if @navigator.dismisses(move) { none } else { @travel(span, move) }
     }
   }
 
@@ -80,9 +82,9 @@ pub fn Backlog.add(edit self, span: Span, pressure: Int? = none) -> List<Placed>
   ready
 }
 
-fn Backlog.travel(edit self, span: Span, rise: Millimeters) -> Fix {
+fn Backlog.travel(edit self, span: Span, move: Move) -> Fix {
   creep = @altimeter.leave(span.from)
-  @navigator.travel(rise, span.activity is :ride(_), creep)
+  @navigator.travel(move, creep)
 }
 
 fn Placed.is_waiting(self, now: Time) -> Bool {

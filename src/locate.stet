@@ -39,9 +39,15 @@ const rescue_cost = 750
 const min_jam_lead = 500
 
 // The move that led to the first stop, from a landing that the car was sure of.
-pub data Hint { from: Millimeters, rise: Millimeters, stay: Stay? = none, trail: Trail = Trail {} }
+pub data Hint {
+  from: Millimeters,
+  rise: Millimeters,
+  stay: Stay? = none,
+  trail: Trail = Trail {},
+  weather: Millimeters = 0,
+}
 
-fn Hint.move(self) -> Move { Move { rise: @rise, stay: @stay } }
+pub fn Hint.move(self) -> Move { Move { rise: @rise, stay: @stay, weather: @weather } }
 
 // `stops` has where the car began, and then where each move ended.
 pub data Route { scale: Scale, stops: List<Stop>, trail: Trail }
@@ -81,7 +87,9 @@ pub fn locate(shaft: Shaft, scale: Scale, moves: [Move], hint: Hint?) -> Outcome
   if best.misfits > max_misfits(moves) { return :undecided }
 
   is_jam_in_doubt = agreeing.any(
-    other => other.start.is_jam() != best.start.is_jam() and other.cost < best.cost + min_jam_lead
+    other => other.start.is_jam() != best.start.is_jam()
+      and other.start.stop.place != best.start.stop.place
+      and other.cost < best.cost + min_jam_lead
   )
   if is_jam_in_doubt { return :undecided }
 
@@ -142,7 +150,7 @@ fn starts(shaft: Shaft, scale: Scale, hint: Hint?) -> List<Trial> {
   if hint is some(known)
       and judge_stay(shaft, scale, known.from, known.move(), known.trail) is some(visit)
       and visit.is_jam() {
-    return [Trial(scale, visit)]
+    return [Trial(scale, Visit { ..visit, slack: known.weather })]
   }
 
   top = shaft.landings[shaft.landings.size - 1].height

@@ -4,6 +4,7 @@
 // compared across one ride, so nothing that it does while the car stands makes a ride.
 
 import bytes { Bytes }
+import ./calendar { hour_length }
 import ./drafts { Step, jumps, median }
 import ./frames { Frame, Framer }
 import ./readings { Band, Sample, Time }
@@ -42,6 +43,9 @@ const max_gust = 60_000
 
 // Over a longer lapse, the weather could be mistaken for part of a floor.
 const max_bridge = 120_000
+
+// The weather may change the pressure by this many millipascals in an hour.
+const max_weather = 300_000
 
 // Each frame of a rest moves the jitter by this much, so that it settles on the median.
 const jitter_step = 5
@@ -187,15 +191,16 @@ fn Detector.settle(edit self, wait: Wait) -> Span? {
 
   until = @recent[0].from
   pressure = mean_pressure(@recent)
-  var shift: Millimeters? = none
+  var lapse = Lapse { reason: wait.reason, shift: none }
   if wait.start_pressure is some(before) and until - @clock <= max_bridge {
     rise = rise_between(before, pressure)
-    shift = if rise.abs() < min_rise { 0 } else { rise }
+    lapse.shift = if rise.abs() < min_rise { 0 } else { rise }
+    lapse.weather = rise_between(before + max_weather * (until - @clock) / hour_length, before)
   }
 
   gravity = Baseline(mean_acceleration(@recent))
   @state = :resting(Rest { gravity, pressure: Baseline(pressure) })
-  @advance(until, :unknown(Lapse { reason: wait.reason, shift }))
+  @advance(until, :unknown(lapse))
 }
 
 // Extends a rest by a frame, unless that's the start of a move.

@@ -54,6 +54,12 @@ fn Search.measured(self, scale: Scale) -> Millimeters? {
   @hint.map(hint => hint.from + scaled(hint.rise, scale))
 }
 
+// Returns where the car was parked, if the search is only for a break that could have been weather.
+fn Search.parked_height(self) -> Millimeters? {
+  hint = try @hint
+  if @moves.is_empty() and hint.move().could_be_weather(hint.rise) { hint.from } else { none }
+}
+
 type Position = known(Millimeters) | searching(Search)
 
 pub type Navigator {
@@ -90,31 +96,53 @@ pub fn Navigator.stay(edit self, stay: Stay) -> Fix? {
 
   shaft = try @shaft
   measured = try search.measured(@scale)
-  if shaft.stop_after(measured, 0).place is :floor(_) { return none }
+  ride_end = shaft.stop_after(measured, 0)
+  if ride_end.place is :floor(_) { return none }
+
+  if search.parked_height() is some(height) {
+    steadied = shaft.stop_after(measured, -stay.drift)
+    return if steadied.height == height { @settle(steadied) } else { none }
+  }
+
+  // Only the next trip can show that a miss which may be weather was a jam.
+  move = try (search.moves.last() else search.hint.map(hint => hint.move()))
+  if move.could_be_weather(ride_end.miss) { return none }
+
   stop = try stay.sighted_stop(shaft, @scale, @trail, measured)
   search.reckoned = stop.height
   if stop.place is :between(_) or not search.moves.is_empty() { return :guessed(stop.place) }
+  @settle(stop)
+}
 
+fn Navigator.settle(edit self, stop: Stop) -> Fix {
   @position = :known(stop.height)
   :settled([stop.place])
 }
 
-// Follows a move, from a stop in which the car had risen by `creep`. One that wasn't `is_watched`
-// may include some weather, so it teaches nothing.
-pub fn Navigator.travel(
-  edit self,
-  rise: Millimeters,
-  is_watched: Bool,
-  creep: Millimeters = 0,
-) -> Fix {
+// Returns true if a move in a break is taken for none at all. One that could be weather is only
+// looked into if the car's place was certain.
+pub fn Navigator.dismisses(self, move: Move) -> Bool {
+  move.rise == 0 or (move.could_be_weather(move.rise) and @position is :searching(_))
+}
+
+// Follows a move, from a stop in which the car had risen by `creep`. One that wasn't watched may
+// include some weather, so it teaches nothing.
+pub fn Navigator.travel(edit self, move: Move, creep: Millimeters = 0) -> Fix {
+  // It takes both a stay and a ride to show that what could have been weather was a move.
+  if @position is :searching(search)
+      and (search.hint?.stay is none or not move.is_watched())
+      and search.parked_height() is some(height) {
+    @position = :known(height)
+  }
+
   match @position {
     :known(height) => {
       @trail.add_landing(height, @is_level, creep)
-      @reckon(height, rise, is_watched)
+      @reckon(height, move)
     }
     :searching(search) => {
       left = @leave(search, creep)
-      @extend_search(left, rise)
+      @extend_search(left, move)
     }
   }
 }
@@ -142,24 +170,26 @@ fn Navigator.leave(edit self, take search: Search, creep: Millimeters) -> Search
   search
 }
 
-fn Navigator.reckon(edit self, from: Millimeters, rise: Millimeters, is_watched: Bool) -> Fix {
+fn Navigator.reckon(edit self, from: Millimeters, move: Move) -> Fix {
   edit shaft = @shaft else panic("a position is only known in a surveyed shaft")
-  stop = shaft.stop_after(from, scaled(rise, @scale))
-  @is_level = stop.is_level()
+  stop = shaft.stop_after(from, scaled(move.rise, @scale))
+  if not move.could_be_weather(move.rise) { @is_level = stop.is_level() }
   if stop.place is :floor(floor) {
-    if is_watched {
+    if move.is_watched() {
       shaft.refine(floor, stop.miss)
-      @scale -= scale_error(rise, stop.miss)
+      @scale -= scale_error(move.rise, stop.miss)
     }
 
     @position = :known(shaft.height_of(floor))
     return :settled([stop.place])
   }
 
+  guess = if move.could_be_weather(stop.miss) { shaft.landing_beside(stop) } else { stop }
   @count_strays([stop])
-  reckoned = if stop.place is :between(_) { some(stop.height) } else { none }
-  @position = :searching(Search { hint: Hint { from, rise, trail: @trail }, reckoned })
-  :guessed(if is_watched { stop.place } else { :unplaced })
+  hint = Hint { from, rise: move.rise, trail: @trail, weather: move.weather }
+  reckoned = if guess.place is :unplaced { none } else { some(guess.height) }
+  @position = :searching(Search { hint, reckoned })
+  :guessed(if move.is_watched() or guess.place is :floor(_) { guess.place } else { :unplaced })
 }
 
 // Forgets the shaft if these stops show that it lacks a landing.
@@ -168,8 +198,8 @@ fn Navigator.count_strays(edit self, stops: [Stop]) {
   if @strays >= max_strays { (@shaft, @strays) = (none, 0) }
 }
 
-fn Navigator.extend_search(edit self, take search: Search, rise: Millimeters) -> Fix {
-  search.moves.push(Move { rise })
+fn Navigator.extend_search(edit self, take search: Search, move: Move) -> Fix {
+  search.moves.push(move)
   if search.moves.size > max_moves {
     _ = search.moves.remove(0)
     search.hint = none
@@ -182,15 +212,15 @@ fn Navigator.extend_search(edit self, take search: Search, rise: Millimeters) ->
     @trail = Trail { heights: route.trail.heights }
 
     // A route that begins at a stay only shows where the car left it from.
-    begins_at_stay =
-      search.moves.get(search.moves.size - route.stops.size) is some(move) and move.stay is not none
+    begins_at_stay = search.moves.get(search.moves.size - route.stops.size) is some(first)
+      and first.stay is not none
     return :settled(route.stops[if begins_at_stay { 1 } else { 0 }..].map(stop => stop.place))
   }
 
   // A second stop away from a floor may only repeat the first one's error, so it isn't guessed.
   var guess = Place.unplaced
   if @shaft is some(shaft) and search.reckoned is some(from) {
-    stop = shaft.stop_after(from, scaled(rise, @scale))
+    stop = shaft.stop_after(from, scaled(move.rise, @scale))
     (search.reckoned, @is_level) = (stop.height, stop.is_level())
     if stop.place is :floor(_) { guess = stop.place }
   }

@@ -25,7 +25,7 @@ fn Block.move_to(edit self, height: Int, place: Place, error: Int = 0) {
   @height = height
   @truth.push(place)
   @said.push(:unplaced)
-  places = match @navigator.travel(rise, true) {
+  places = match @navigator.travel(Move { rise }) {
     :settled(latest) => latest
     :guessed(guess) => [guess]
   }

@@ -71,7 +71,7 @@ pub fn Shaft.stop_in_hindsight(
   stop = @stop_after(from, rise)
   if stop.place is :floor(_) or stop.miss.abs() > max_error { return stop }
 
-  landing = @stop_after(stop.height - stop.miss, 0)
+  landing = @landing_beside(stop)
   is_mismeasured =
     @stop_after(landing.height, next).miss.abs() < @stop_after(stop.height, next).miss.abs()
   if is_mismeasured {
@@ -80,6 +80,9 @@ pub fn Shaft.stop_in_hindsight(
     stop
   }
 }
+
+// Returns a stop at the landing that this one missed.
+pub fn Shaft.landing_beside(self, stop: Stop) -> Stop { @stop_after(stop.height - stop.miss, 0) }
 
 // Returns `above` or the index before it, whichever has the landing that's nearer to `height`.
 fn Shaft.nearer(self, above: Int, height: Millimeters) -> Int {

@@ -8,8 +8,9 @@ pub type Millimeters = Int
 // `unreadable` it went on, but its readings showed neither a rest nor a trip.
 pub type Reason = no_readings | unreadable
 
-// `shift` is how far the car rose meanwhile, if the air pressure can still tell.
-pub data Lapse { reason: Reason, shift: Millimeters? }
+// `shift` is how far the car rose meanwhile, if the air pressure can still tell. Up to `weather` of
+// it may only be the weather.
+pub data Lapse { reason: Reason, shift: Millimeters?, weather: Millimeters = 0 }
 
 // A ride holds how far the car rose, which is negative on the way down.
 pub type Activity = still | ride(Millimeters) | unknown(Lapse)

@@ -23,6 +23,9 @@ pub data Stay {
   // How far off the ride was, if the weather then changed as fast as just before or after it.
   weather: Millimeters,
 
+  // How much of the rise was weather, if that kept to the stay's own trend.
+  drift: Millimeters = 0,
+
   // A draft was seen just before the ride or just after it.
   had_draft: Bool = false,
 

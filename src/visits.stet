@@ -8,8 +8,23 @@ import ./stays { Stay, Trail }
 // A jam is at least this far from a landing, so a shorter creep isn't its rescue.
 const min_rescue = 500
 
-// A move has a `stay` if the car then stood for two minutes or more.
-pub data Move { rise: Millimeters, stay: Stay? = none }
+// Noise doesn't add more than this to a rise.
+const max_noise = 250
+
+pub data Move {
+  rise: Millimeters,
+
+  // This is none unless the car then stood for two minutes or more.
+  stay: Stay? = none,
+
+  // How much of the rise may be weather, if the move was in a break in the readings.
+  weather: Millimeters = 0,
+}
+
+pub fn Move.is_watched(self) -> Bool { @weather == 0 }
+
+// Returns true if the weather in a break could account for this much of the rise.
+pub fn Move.could_be_weather(self, part: Millimeters) -> Bool { part.abs() <= @weather + max_noise }
 
 pub fn Move.creep(self) -> Millimeters { @stay?.creep else 0 }
 
@@ -23,6 +38,9 @@ pub data Visit {
 
   // Where the next move starts. Only after a jam can that be away from the stop.
   exit: Millimeters,
+
+  // How far off `exit` may be, if the car came to a jam in a break.
+  slack: Millimeters = 0,
 
   // The stops before this one.
   trail: Trail,
@@ -44,16 +62,26 @@ pub fn Visit.after(self, shaft: Shaft, scale: Scale, moves: [Move]) -> Visit {
     trail.add(if @is_jam() { @exit } else { none })
   }
 
-  if judge_stay(shaft, scale, @exit, moves[0], trail) is some(visit) { return visit }
-
-  rise = scaled(moves[0].rise, scale)
-  stop = if moves.get(1) is some(next) {
-    shaft.stop_in_hindsight(@exit, rise, scaled(next.rise, scale))
-  } else {
-    shaft.stop_after(@exit, rise)
+  var from = @exit
+  if @slack > 0 and from == @stop.height {
+    from -= shaft.stop_after(from, scaled(moves[0].rise, scale)).miss.clamp(-@slack, @slack)
   }
 
-  Visit(stop, trail, moves[0].creep())
+  var visit = judge_stay(shaft, scale, from, moves[0], trail)
+    else Visit(judge_by_next(shaft, scale, from, moves), trail, moves[0].creep())
+  if visit.stop.place is :between(_) { visit.slack = moves[0].weather }
+  visit
+}
+
+// Returns where the first of `moves` ended, going by where the second fits.
+fn judge_by_next(shaft: Shaft, scale: Scale, from: Millimeters, moves: [Move]) -> Stop {
+  rise = scaled(moves[0].rise, scale)
+  next = scaled((moves.get(1) else return shaft.stop_after(from, rise)).rise, scale)
+  stop = shaft.stop_in_hindsight(from, rise, next)
+  if moves[0].is_watched() or not moves[0].could_be_weather(stop.miss) { return stop }
+
+  landing = shaft.landing_beside(shaft.stop_after(from, rise))
+  if shaft.stop_after(landing.height, next).place is :floor(_) { landing } else { stop }
 }
 
 // Returns where a move ended that seemed to miss its landing, if its stay shows that. Where the
@@ -77,7 +105,7 @@ pub fn judge_stay(
     return Visit(Stop { ..stop, miss: error }, trail, stay.creep)
   }
 
-  if measured.miss.abs() <= stay.weather + measured.tolerance / 2 { return none }
+  if measured.miss.abs() <= max(stay.weather, move.weather) + measured.tolerance / 2 { return none }
 
   creep = scaled(stay.creep, scale)
   if error.abs() > measured.tolerance { return jam_at(shaft, stop, error.abs(), creep, trail) }
