@@ -11,6 +11,9 @@ import ./visits { Move }
 // Evidence isn't held back for longer than this. It then leaves with the best guess so far.
 const max_hold = 24 * 3_600_000
 
+// There's no guess before the shaft has been surveyed, so a jam would be lost if it left then.
+const max_jam_hold = 7 * max_hold
+
 // `place` is where the span left the car, or none if the car stayed put.
 pub data Placed { span: Span, place: Place? }
 
@@ -26,6 +29,7 @@ pub type Backlog {
   pub readonly navigator: Navigator,
   pub readonly held: List<Placed> = [],
   altimeter: Altimeter = Altimeter(),
+  last_move: Time = 0,
 }
 
 pub Backlog is Bytes { is_saved = true }
@@ -76,19 +80,22 @@ pub fn Backlog.add(edit self, span: Span, pressure: Int? = none) -> List<Placed>
     }
   }
 
-  is_waiting_at = @held.find_where(item => item.is_waiting(span.until)) else @held.size
+  hold = if @navigator.has_early_jam() { max_jam_hold } else { max_hold }
+  is_waiting_at = @held.find_where(item => item.is_waiting(span.until, hold)) else @held.size
   ready = copy @held[..is_waiting_at]
   @held.remove_range(0, is_waiting_at)
   ready
 }
 
-fn Backlog.travel(edit self, span: Span, move: Move) -> Fix {
+fn Backlog.travel(edit self, span: Span, take move: Move) -> Fix {
+  move.interval = span.until - @last_move
+  @last_move = span.until
   creep = @altimeter.leave(span.from)
   @navigator.travel(move, creep)
 }
 
-fn Placed.is_waiting(self, now: Time) -> Bool {
-  @place is not none and now - @span.until < max_hold
+fn Placed.is_waiting(self, now: Time, hold: Int) -> Bool {
+  @place is not none and now - @span.until < hold
 }
 
 // No later move can show where the car was before it was lost, so all that's held has to leave.

@@ -1,8 +1,8 @@
 // Works out where in a known shaft a run of moves took place, by trying every starting height at
 // every plausible air temperature.
 
-import ./scale { Scale, scaled, unit_scale }
-import ./shaft { Shaft, Stop, max_error }
+import ./scale { Scale, doubt_after, drift_in, max_blur, max_drift, scaled, unit_scale }
+import ./shaft { Shaft, Stop, max_error, min_storey }
 import ./spans { Millimeters }
 import ./stays { Stay, Trail }
 import ./visits { Move, Visit, judge_stay }
@@ -13,6 +13,10 @@ const percent = unit_scale / 100
 const max_scale_change = 8
 
 const start_step = 250
+
+// As time passes, the scale may drift by steps of this size.
+const drift_step = percent / 4
+const drift_cost = 50
 
 // Fewer moves than this can't tell a stop between floors from a change of temperature.
 pub const min_moves = 8
@@ -45,24 +49,32 @@ pub data Hint {
   stay: Stay? = none,
   trail: Trail = Trail {},
   weather: Millimeters = 0,
+
+  // How far the scale may have drifted by then.
+  doubt: Scale = 0,
 }
 
 pub fn Hint.move(self) -> Move { Move { rise: @rise, stay: @stay, weather: @weather } }
 
+fn Hint.could_be_drift(self, shaft: Shaft, scale: Scale) -> Bool {
+  stop = shaft.stop_after(@from, scaled(@rise, scale))
+  stop.miss.abs() <= @move().blur(@doubt) + stop.tolerance / 2
+}
+
 // `stops` has where the car began, and then where each move ended.
-pub data Route { scale: Scale, stops: List<Stop>, trail: Trail }
+pub data Route { scale: Scale, doubt: Scale, stops: List<Stop>, trail: Trail }
 
 // More moves may settle what's `undecided`. With `no_fit`, either the moves or the shaft are wrong.
 pub type Outcome = found(Route) | undecided | no_fit
 
-// A guess that a jammed car set off on the move `at` from the height `exit`.
-data Rescue { at: Int, exit: Millimeters }
+// A guess that the car set off on the move `at` from the height `exit`, and at this scale.
+data Guess { at: Int, exit: Millimeters, scale: Scale }
 
 data Trial {
   scale: Scale,
   start: Visit,
   end: Visit,
-  rescues: List<Rescue> = [],
+  guesses: List<Guess>,
   misfits: Int = 0,
   strikes: Int = 0,
   cost: Int = 0,
@@ -87,31 +99,82 @@ pub fn locate(shaft: Shaft, scale: Scale, moves: [Move], hint: Hint?) -> Outcome
   if best.misfits > max_misfits(moves) { return :undecided }
 
   is_jam_in_doubt = agreeing.any(
-    other => other.start.is_jam() != best.start.is_jam()
+    other => (other.scale - best.scale).abs() >= percent
+      and other.start.is_jam() != best.start.is_jam()
       and other.start.stop.place != best.start.stop.place
       and other.cost < best.cost + min_jam_lead
   )
   if is_jam_in_doubt { return :undecided }
+
+  // After a quiet spell, a long ride may fit two floors until more rides show the temperature.
+  drift = min((hint?.doubt else 0) + moves.sum(move => drift_in(move.interval)), max_drift)
+  is_floor_in_doubt = agreeing.any(other => {
+    change = (other.scale - best.scale).abs()
+    other.cost < best.cost + min_jam_lead
+      and change <= 2 * drift
+      and moves.last_items(min_moves).any(move => move.blur(change) >= min_storey)
+  })
+
+  if is_floor_in_doubt { return :undecided }
 
   :found(best.route(shaft, moves))
 }
 
 // Tries the likeliest temperatures first, so that trials at the others can be dropped early.
 fn run_trials(shaft: Shaft, scale: Scale, moves: [Move], hint: Hint?) -> List<Trial> {
-  var trials = List<Trial>()
-  changes = List.filled_by(2 * max_scale_change + 1, at => at - max_scale_change)
-  for change in changes.sorted_by(each => each.abs()) {
-    var begun = starts(shaft, scale + change * percent, hint)
-    for edit trial in begun {
-      trial.cost += change.abs() * cost_per_percent
-      if hint is some(known) { trial.weigh(known) }
+  is_tall = scaled(shaft.top(), max_drift) > max_blur
+  steady = List.filled(moves.size, 0)
+  drifting = if is_tall { drift_steps(moves, hint) } else { List.filled(moves.size, 0) }
+  doubt = if is_tall { hint?.doubt else 0 } else { 0 }
+  var gradual = changes(drift_step, doubt).flat_map(change => begin(shaft, scale, change, hint))
 
-      // A jam is as likely as a change of temperature, until later moves tell them apart.
-      if change == 0 and trial.start.is_jam() { trial.cost -= misfit_cost }
+  // A jam is as likely as a sudden change of temperature, until later moves tell them apart.
+  if hint is some(known) and not known.could_be_drift(shaft, scale) {
+    for edit trial in gradual {
+      if trial.start.is_jam() {
+        (trial.cost, trial.strikes) = (trial.cost - misfit_cost, trial.strikes - 1)
+      }
     }
+  }
 
+  var trials = follow(shaft, gradual, moves, drifting, none)
+
+  // A sudden change has to last. If it could drift back, it would explain away any long jam.
+  steps = if hint is none { drifting } else { steady }
+  for change in changes(percent, max_scale_change * percent).filter(each => each.abs() > doubt) {
     fewest_strikes = trials.map(trial => trial.strikes).min()
-    trials.append(follow(shaft, begun, moves, fewest_strikes))
+    trials.append(follow(shaft, begin(shaft, scale, change, hint), moves, steps, fewest_strikes))
+  }
+
+  trials
+}
+
+// Returns how many steps the scale may drift before each move.
+fn drift_steps(moves: [Move], hint: Hint?) -> List<Int> {
+  var steps = List<Int>(), drift = 0
+  for at, move in moves {
+    drift += drift_in(move.interval)
+
+    // With no hint, there's a trial at every percent already.
+    if at == 0 and hint is none { drift = min(drift, percent / 2) }
+    steps.push(drift / drift_step)
+    drift %= drift_step
+  }
+
+  steps
+}
+
+// Returns the multiples of `step` up to `limit` each way, the smallest first.
+fn changes(step: Scale, limit: Scale) -> List<Scale> {
+  count = limit / step
+  List.filled_by(2 * count + 1, at => (at - count) * step).sorted_by(each => each.abs())
+}
+
+fn begin(shaft: Shaft, scale: Scale, change: Scale, hint: Hint?) -> List<Trial> {
+  var trials = starts(shaft, scale + change, hint)
+  for edit trial in trials {
+    trial.cost += change.abs() * cost_per_percent / percent
+    if hint is some(known) { trial.weigh(known) }
   }
 
   trials
@@ -125,12 +188,15 @@ fn follow(
   shaft: Shaft,
   take trials: List<Trial>,
   moves: [Move],
+  steps: [Int],
   fewest_strikes: Int?,
 ) -> List<Trial> {
   for at in 0..moves.size {
     // Most starts have met at the landings after two moves, and so do most rescues.
     rescues = unseen_rescues(shaft, trials, at)
     if at == 2 or not rescues.is_empty() { trials = without_repeats(trials + rescues) }
+
+    for _ in 0..steps[at] { trials = with_drifts(trials, at) }
 
     for edit trial in trials {
       trial.reach(trial.end.after(shaft, trial.scale, moves[at..]))
@@ -153,9 +219,8 @@ fn starts(shaft: Shaft, scale: Scale, hint: Hint?) -> List<Trial> {
     return [Trial(scale, Visit { ..visit, slack: known.weather })]
   }
 
-  top = shaft.landings[shaft.landings.size - 1].height
   List.filled_by(
-    top / start_step + 1,
+    shaft.top() / start_step + 1,
     at => Trial(scale, Visit(shaft.stop_after(at * start_step, 0), Trail {})),
   )
 }
@@ -180,13 +245,26 @@ fn unseen_rescues(shaft: Shaft, trials: [Trial], at: Int) -> List<Trial> {
   rescues
 }
 
-// Drops each trial that goes on from the same height as a better one.
+// Lets the scale of each leading trial go either way, and drops the trials that are far behind.
+fn with_drifts(take trials: List<Trial>, at: Int) -> List<Trial> {
+  fewest = trials.map(trial => trial.strikes).min() else return []
+  trials.retain(trial => trial.strikes <= fewest + min_lead + hint_strikes)
+  for trial in trials.filter(trial => trial.strikes <= fewest + min_lead) {
+    for step in [-drift_step, drift_step] { trials.push(trial.drifted(step, at)) }
+  }
+
+  without_repeats(trials)
+}
+
+// Drops each trial that goes on from the same height and scale as a better one.
 fn without_repeats(take trials: List<Trial>) -> List<Trial> {
-  trials.sort_by(trial => (trial.end.exit, trial.strikes, trial.cost))
+  trials.sort_by(trial => (trial.end.exit, trial.scale, trial.strikes, trial.cost))
   var kept = List<Trial>()
   for trial in take trials {
-    is_repeat =
-      kept.last() is some(last) and last.end.exit == trial.end.exit and last.cost <= trial.cost
+    is_repeat = kept.last() is some(last)
+      and last.end.exit == trial.end.exit
+      and last.scale == trial.scale
+      and last.cost <= trial.cost
     if not is_repeat { kept.push(trial) }
   }
 
@@ -194,28 +272,45 @@ fn without_repeats(take trials: List<Trial>) -> List<Trial> {
 }
 
 fn Trial.new(scale: Scale, start: Visit) -> Trial {
-  var trial = Trial { scale, start, end: start }
+  var trial = Trial {
+    scale,
+    start,
+    end: start,
+    guesses: [Guess { at: 0, exit: start.exit, scale }],
+  }
+
   trial.reach(start)
   trial
 }
 
 fn Trial.moved_to(take self, exit: Millimeters, at: Int, strikes: Int) -> Trial {
   @end.exit = exit
-  @rescues.push(Rescue { at, exit })
+  @guesses.push(Guess { at, exit, scale: @scale })
   @strikes += strikes
   @cost += rescue_cost
   self
 }
 
+fn Trial.drifted(take self, step: Scale, at: Int) -> Trial {
+  @scale += step
+  @guesses.push(Guess { at, exit: @end.exit, scale: @scale })
+  @cost += drift_cost
+  self
+}
+
 fn Trial.route(self, shaft: Shaft, moves: [Move]) -> Route {
-  var visit = @start, stops: List<Stop> = [@start.stop]
-  for at in 0..moves.size {
-    if @rescues.first_where(rescue => rescue.at == at) is some(rescue) { visit.exit = rescue.exit }
-    visit = visit.after(shaft, @scale, moves[at..])
+  var visit = @start, stops: List<Stop> = [@start.stop], scale = @scale, doubt = max_drift
+  for at, move in moves {
+    if @guesses.last_where(guess => guess.at == at) is some(guess) {
+      (visit.exit, scale) = (guess.exit, guess.scale)
+    }
+
+    visit = visit.after(shaft, scale, moves[at..])
     stops.push(visit.stop)
+    doubt = doubt_after(min(doubt + drift_in(move.interval), max_drift), move.rise)
   }
 
-  Route { scale: @scale, stops, trail: visit.trail }
+  Route { scale, doubt, stops, trail: visit.trail }
 }
 
 fn Trial.reach(edit self, visit: Visit) {

@@ -15,7 +15,7 @@ fn places(heights: [F64], hint: Hint? = none, stretch: F64 = 1.0) -> List<Place>
     ((heights[at + 1] - heights[at]) * 1000.0 * stretch).to_int() else panic("not finite")
   })
 
-  moves = rises.map(rise => Move { rise })
+  moves = rises.map(rise => Move { rise, interval: 20_000 })
   :found(route) = locate(even_shaft(), unit_scale, moves, hint) else return none
   route.stops.map(stop => stop.place)
 }

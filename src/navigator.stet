@@ -5,11 +5,13 @@
 import bytes { Bytes }
 import ./entries { Place }
 import ./locate { Hint, Outcome, Route, locate, min_moves }
-import ./scale { Scale, scale_error, scaled, unit_scale }
-import ./shaft { Landing, Shaft, Stop }
+import ./scale {
+  Scale, doubt_after, drift_in, max_blur, max_drift, scale_error, scaled, unit_scale,
+}
+import ./shaft { Landing, Shaft, Stop, min_storey }
 import ./spans { Millimeters }
 import ./stays { Stay, Trail }
-import ./survey { min_storey, survey }
+import ./survey { suggests_jam, survey }
 import ./visits { Move }
 
 // A search forgets older moves than this, which bounds its time and memory.
@@ -29,6 +31,9 @@ data Search {
 
   // Where the car is if the hint was right.
   reckoned: Millimeters? = none,
+
+  // The moves seem to include a jam, which can't be placed until the shaft has been surveyed.
+  has_early_jam: Bool = false,
 }
 
 pub Search is Bytes {
@@ -72,6 +77,9 @@ pub type Navigator {
 
   // Whether the latest stop is level with its landing, if it's at one.
   is_level: Bool = true,
+
+  // How far the temperature may have taken the true scale from `scale`.
+  doubt: Scale = max_drift,
 } where floors.size >= 2
 
 pub Navigator is Bytes { is_saved = true }
@@ -84,6 +92,10 @@ pub fn Navigator.new(floors: [Int]) -> Navigator {
 
 pub fn Navigator.landings(self) -> List<Landing> {
   if @shaft is some(shaft) { shaft.landings } else { [] }
+}
+
+pub fn Navigator.has_early_jam(self) -> Bool {
+  @position is :searching(search) and search.has_early_jam
 }
 
 // Forgets where the car is.
@@ -107,8 +119,13 @@ pub fn Navigator.stay(edit self, stay: Stay) -> Fix? {
   // Only the next trip can show that a miss which may be weather was a jam.
   move = try (search.moves.last() else search.hint.map(hint => hint.move()))
   if move.could_be_weather(ride_end.miss) { return none }
+  blur = move.blur(@doubt)
 
   stop = try stay.sighted_stop(shaft, @scale, @trail, measured)
+  if stop.place_despite(blur) is :unplaced or (stop.place is :floor(_) and blur > max_blur) {
+    return none
+  }
+
   search.reckoned = stop.height
   if stop.place is :between(_) or not search.moves.is_empty() { return :guessed(stop.place) }
   @settle(stop)
@@ -135,6 +152,7 @@ pub fn Navigator.travel(edit self, move: Move, creep: Millimeters = 0) -> Fix {
     @position = :known(height)
   }
 
+  @doubt = min(@doubt + drift_in(move.interval), max_drift)
   match @position {
     :known(height) => {
       @trail.add_landing(height, @is_level, creep)
@@ -171,13 +189,15 @@ fn Navigator.leave(edit self, take search: Search, creep: Millimeters) -> Search
 }
 
 fn Navigator.reckon(edit self, from: Millimeters, move: Move) -> Fix {
+  blur = move.blur(@doubt)
   edit shaft = @shaft else panic("a position is only known in a surveyed shaft")
   stop = shaft.stop_after(from, scaled(move.rise, @scale))
   if not move.could_be_weather(move.rise) { @is_level = stop.is_level() }
-  if stop.place is :floor(floor) {
+  if stop.place is :floor(floor) and blur <= max_blur {
     if move.is_watched() {
       shaft.refine(floor, stop.miss)
       @scale -= scale_error(move.rise, stop.miss)
+      @doubt = doubt_after(@doubt, move.rise)
     }
 
     @position = :known(shaft.height_of(floor))
@@ -185,11 +205,12 @@ fn Navigator.reckon(edit self, from: Millimeters, move: Move) -> Fix {
   }
 
   guess = if move.could_be_weather(stop.miss) { shaft.landing_beside(stop) } else { stop }
-  @count_strays([stop])
-  hint = Hint { from, rise: move.rise, trail: @trail, weather: move.weather }
-  reckoned = if guess.place is :unplaced { none } else { some(guess.height) }
+  place = guess.place_despite(blur)
+  if blur <= max_blur { @count_strays([stop]) }
+  hint = Hint { from, rise: move.rise, trail: @trail, weather: move.weather, doubt: @doubt }
+  reckoned = if place is :unplaced { none } else { some(guess.height) }
   @position = :searching(Search { hint, reckoned })
-  :guessed(if move.is_watched() or guess.place is :floor(_) { guess.place } else { :unplaced })
+  :guessed(if move.is_watched() or place is :floor(_) { place } else { :unplaced })
 }
 
 // Forgets the shaft if these stops show that it lacks a landing.
@@ -206,7 +227,7 @@ fn Navigator.extend_search(edit self, take search: Search, move: Move) -> Fix {
   }
 
   if @find_route(search) is some(route) {
-    @scale = route.scale
+    (@scale, @doubt) = (route.scale, route.doubt)
     end = route.stops[route.stops.size - 1]
     (@position, @is_level) = (:known(end.height), end.is_level())
     @trail = Trail { heights: route.trail.heights }
@@ -222,9 +243,13 @@ fn Navigator.extend_search(edit self, take search: Search, move: Move) -> Fix {
   if @shaft is some(shaft) and search.reckoned is some(from) {
     stop = shaft.stop_after(from, scaled(move.rise, @scale))
     (search.reckoned, @is_level) = (stop.height, stop.is_level())
-    if stop.place is :floor(_) { guess = stop.place }
+    if stop.place is :floor(_) {
+      guess = stop.place_despite(move.blur(@doubt))
+      if guess is :unplaced { search.reckoned = none }
+    }
   }
 
+  search.has_early_jam = @shaft is none and suggests_jam(@floors, search.moves)
   @position = :searching(search)
   :guessed(guess)
 }
@@ -248,6 +273,14 @@ fn Navigator.find_route(edit self, search: Search) -> Route? {
 
     if @resurvey(moves, hint) is some((shaft, route)) {
       (@shaft, @strays) = (shaft, 0)
+
+      // What spoiled the survey may have been a jam, which the earlier moves can now show.
+      if count < search.moves.size
+          and locate(shaft, unit_scale, search.moves, none) is :found(whole)
+          and whole.stops.last()?.place == route.stops.last()?.place {
+        return whole
+      }
+
       return route
     }
 
@@ -261,9 +294,9 @@ fn Navigator.find_route(edit self, search: Search) -> Route? {
 // Returns the shaft that these moves show, and their route in it.
 fn Navigator.resurvey(self, moves: [Move], hint: Hint?) -> (Shaft, Route)? {
   // A creep may only be weather, so it's left out unless the rides don't add up without it.
-  var found = survey(@floors, moves.map(move => move.rise))
+  var found = survey(@floors, moves)
   if found is none and moves.any(move => move.creep() != 0) {
-    found = survey(@floors, moves.map(move => move.rise + move.creep()))
+    found = survey(@floors, moves.map(move => Move { ..move, rise: move.rise + move.creep() }))
   }
 
   // The hint is from the old survey. It's only kept for a jam's sake, and if it starts at a landing
@@ -274,5 +307,8 @@ fn Navigator.resurvey(self, moves: [Move], hint: Hint?) -> (Shaft, Route)? {
     and shaft.stop_after(known.from, 0).place is :floor(_)
   :found(route) =
     locate(shaft, unit_scale, moves, if is_kept { hint } else { none }) else return none
-  (shaft, route)
+
+  // A landing that the route never stops at came from a run of moves that the survey had shifted.
+  places = route.stops.map(stop => stop.place)
+  if @floors.all(floor => places.has(:floor(floor))) { (shaft, route) } else { none }
 }

@@ -25,6 +25,20 @@ pub data Stop {
 // off.
 pub fn Stop.is_level(self) -> Bool { not (@tolerance / 2 < @miss.abs() <= @tolerance) }
 
+// Returns the stop's place, unless it could be another if the rise was off by `error`.
+pub fn Stop.place_despite(self, error: Millimeters) -> Place {
+  is_sure = if @place is :floor(_) {
+    @miss.abs() + error < min_storey
+  } else {
+    @miss.abs() > error + @tolerance / 2
+  }
+
+  if is_sure { @place } else { :unplaced }
+}
+
+// A person has to fit between two landings.
+pub const min_storey = 2000
+
 // A stop may miss its landing by several times the noise, within these limits. With more than the
 // upper one, even a stop halfway between floors would be taken for a landing.
 const min_slack = 500
@@ -92,6 +106,8 @@ fn Shaft.nearer(self, above: Int, height: Millimeters) -> Int {
   is_lower_nearer = height - @landings[above - 1].height <= @landings[above].height - height
   if is_lower_nearer { above - 1 } else { above }
 }
+
+pub fn Shaft.top(self) -> Millimeters { @landings[@landings.size - 1].height }
 
 pub fn Shaft.height_of(self, floor: Int) -> Millimeters {
   landing = @landings.first_where(each => each.floor == floor) else panic("no such floor")

@@ -2,9 +2,8 @@
 // as a short stop is, since the car may have been moved meanwhile, too slowly for a ride.
 
 import ./scale { Scale, scaled }
-import ./shaft { Shaft, Stop }
+import ./shaft { Shaft, Stop, min_storey }
 import ./spans { Millimeters }
-import ./survey { min_storey }
 
 // One draft spoils two sightings at most, so a place needs all the others.
 const used_sightings = 7

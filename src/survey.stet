@@ -1,31 +1,46 @@
 // Finds the landings in a run of moves, without being told where the car began.
 
-import ./scale { scale_error, scaled, unit_scale }
-import ./shaft { Landing, Shaft, max_error }
+import ./calendar { hour_length }
+import ./chart { Chart }
+import ./shaft { Landing, Shaft, max_error, min_storey }
 import ./spans { Millimeters }
+import ./visits { Move }
 
 // Stops that are this close are taken for the same spot.
 const spot_radius = 1000
 
-// A person has to fit between two landings.
-pub const min_storey = 2000
+// A stop that's this close to a spot needs no other move to show that it's there.
+const level_radius = 800
 
 // A fault seldom stops the car in the same spot this often.
 const min_visits = 3
 
-// `misses` is the total by which the visits were off, and `first` and `last` count stops.
-data Spot { height: Millimeters, first: Int, last: Int, visits: Int = 1, misses: Millimeters = 0 }
+// `misses` is the total by which the visits were off, and `first` and `last` count stops. `time` is
+// that of the last visit.
+data Spot {
+  height: Millimeters,
+  first: Int,
+  last: Int,
+  visits: Int = 1,
+  misses: Millimeters = 0,
+  time: Int = 0,
+}
 
 // Returns the shaft, if these moves have shown exactly one landing for each of `floors`.
-pub fn survey(floors: [Int], rises: [Millimeters]) -> Shaft? {
+pub fn survey(floors: [Int], moves: [Move]) -> Shaft? {
   require floors.size >= 2
 
-  spots = likely_landings(visited_spots(rises))
+  if moves.size + 1 < min_visits * floors.size { return none }
+
+  spots = likely_landings((try walk(floors.size, moves)).spots)
   if spots.size != floors.size or spots.any(spot => spot.visits < min_visits) { return none }
 
   // If a bad move shifted the car by a floor, the shaft seems a floor taller. But then one of its
   // ends is only seen before that move, and another only after it.
-  if spots.any(one => spots.any(other => one.last < other.first)) { return none }
+  ends = [spots[0], spots[spots.size - 1]]
+  if ends.any(end => spots.any(other => end.last < other.first or other.last < end.first)) {
+    return none
+  }
 
   Shaft {
     landings: List.filled_by(floors.size, at => Landing {
@@ -37,54 +52,135 @@ pub fn survey(floors: [Int], rises: [Millimeters]) -> Shaft? {
   }
 }
 
-// Follows the moves from a height of 0. Each return to a spot refines it, and goes on from there.
-fn visited_spots(rises: [Millimeters]) -> List<Spot> {
-  var spots: List<Spot> = [Spot { height: 0, first: 0, last: 0 }], height = 0, scale = unit_scale
-  for at, rise in rises {
-    height += scaled(rise, scale)
-    if rises.get(at + 1) is some(next) { height = corrected(spots, height, scaled(next, scale)) }
+// Returns true if the car seems to have stood between floors, though the moves may not show which.
+pub fn suggests_jam(floors: [Int], moves: [Move]) -> Bool {
+  if moves.any(move => move.creep() != 0) { return true }
 
-    if busiest_near(spots, height, spot_radius) is some(index) {
-      edit spot = spots[index]
-      scale -= scale_error(rise, height - spot.height)
-      spot.visits += 1
-      spot.last = at + 1
-      spot.misses += (height - spot.height).abs()
-      spot.height += (height - spot.height) / spot.visits
-      height = spot.height
-    } else {
-      spots.push(Spot { height, first: at + 1, last: at + 1 })
+  walked = walk(floors.size, moves) else return false
+  crowded = walked.spots.filter(
+    spot => spot.visits == 1
+      and walked.spots.count(other => (other.height - spot.height).abs() < min_storey) > 1
+  )
+
+  // The latest stop may yet become a stay.
+  (walked.missed + crowded.map(spot => spot.last)).any(
+    stop => stop == moves.size or moves.get(stop - 1)?.stay is not none
+  )
+}
+
+data Walk {
+  chart: Chart = Chart(),
+
+  // These are in the chart's order.
+  spots: List<Spot> = [Spot { height: 0, first: 0, last: 0 }],
+
+  // The stops that were put at a spot which they had missed.
+  missed: List<Int> = [],
+}
+
+// Follows the moves from a height of 0. Each stop is a new spot, until it's sure to be another.
+fn walk(floor_count: Int, moves: [Move]) -> Walk? {
+  var walked = Walk {}
+  for at, move in moves {
+    walked.add(at + 1, move, moves.get(at + 1)?.rise)
+
+    // Moves with this many spots show no shaft, and each spot makes the chart slower.
+    if walked.spots.size > 3 * floor_count + 30 { return none }
+  }
+
+  walked
+}
+
+fn Walk.add(edit self, stop: Int, move: Move, next: Millimeters?) {
+  time = @spots[@here()].time + move.interval
+  @chart.add(@here(), move)
+  latest = @spots.size
+  height = @chart.height(latest)
+  missed = if next is some(rise) { missed_spot(@spots, height, rise) } else { none }
+  @spots.push(Spot { height, first: stop, last: stop, time })
+  if missed is some(spot) and @doubt(spot, latest) <= spot_radius {
+    @missed.push(stop)
+    @join(spot, latest)
+  }
+
+  while @twins() is some((kept, other)) { @join(kept, other) }
+}
+
+fn Walk.here(self) -> Int {
+  @spots.find_max_by(spot => spot.last) else panic("there's always a spot")
+}
+
+// Returns how far the temperature may have put off the distance between two spots.
+fn Walk.doubt(self, one: Int, other: Int) -> Millimeters {
+  if (@spots[one].time - @spots[other].time).abs() < hour_length {
+    0
+  } else {
+    @chart.doubt(one, other)
+  }
+}
+
+// Returns two spots that are too close to be two landings, whatever the temperature did between
+// their visits. The busier is first.
+fn Walk.twins(self) -> (Int, Int)? {
+  var order = List.filled_by(@spots.size, at => (@spots[at].height, at))
+  order.sort_by_int(((height, _)) => height)
+
+  var best: (Int, Int)? = none, least = max_error
+  for rank, (height, one) in order {
+    for (higher, other) in order[rank + 1..] {
+      if higher - height > spot_radius { break }
+
+      widest = higher - height + @doubt(one, other)
+      if widest < least { (best, least) = ((min(one, other), max(one, other)), widest) }
     }
   }
 
-  spots
+  (older, newer) = try best
+  if @spots[newer].visits > @spots[older].visits { (newer, older) } else { (older, newer) }
+}
+
+fn Walk.join(edit self, kept: Int, other: Int) {
+  (spot, twin) = (@spots[kept], @spots[other])
+  @spots[kept] = Spot {
+    height: spot.height,
+    first: min(spot.first, twin.first),
+    last: max(spot.last, twin.last),
+    time: max(spot.time, twin.time),
+    visits: spot.visits + twin.visits,
+    misses: spot.misses + twin.misses + (spot.height - twin.height).abs(),
+  }
+
+  _ = @spots.remove(other)
+  @chart.join(kept, other)
+  for at in 0..@spots.size { @spots[at].height = @chart.height(at) }
 }
 
 // One badly measured move would shift all the later stops, and show a second set of landings. So a
-// stop is moved to a busy spot beside it, if the next move then ends somewhere busier.
-fn corrected(spots: [Spot], height: Millimeters, next: Millimeters) -> Millimeters {
-  neighbor = spots[busiest_near(spots, height, max_error) else return height].height
-  if (neighbor - height).abs() <= spot_radius { return height }
-  if visits_at(spots, neighbor + next) > visits_at(spots, height + next) {
-    neighbor
-  } else {
-    height
-  }
+// stop that's level with no spot belongs to one beside it, if the next move then ends somewhere
+// busier. The further off that spot is, the more it takes.
+fn missed_spot(spots: [Spot], height: Millimeters, next: Millimeters) -> Int? {
+  if visits_at(spots, height) > 0 { return none }
+
+  onward = visits_at(spots, height + next)
+  odds = spots.map(spot => {
+    miss = (spot.height - height).abs()
+    if miss >= min_storey { return 0 }
+
+    visits = visits_at(spots, spot.height + next)
+    is_lobby =
+      spot.visits >= min_visits and spots.count(other => 2 * other.visits > spot.visits) == 1
+    is_better = miss <= spot_radius
+      or (miss <= max_error and visits > onward)
+      or (onward == 0 and (visits > 0 or is_lobby))
+    if is_better { spot.visits * (visits + 1) * min_storey.pow(3) / miss.pow(3) } else { 0 }
+  })
+
+  best = try odds.find_max_by(each => each)
+  if odds[best] > 0 { best } else { none }
 }
 
 fn visits_at(spots: [Spot], height: Millimeters) -> Int {
-  if busiest_near(spots, height, spot_radius) is some(index) { spots[index].visits } else { 0 }
-}
-
-// Returns the index of the most visited spot that's within `radius`.
-fn busiest_near(spots: [Spot], height: Millimeters, radius: Millimeters) -> Int? {
-  index = try spots.find_max_by(spot => if (spot.height - height).abs() <= radius {
-    spot.visits
-  } else {
-    0
-  })
-
-  if (spots[index].height - height).abs() <= radius { index } else { none }
+  spots.sum(spot => if (spot.height - height).abs() <= level_radius { spot.visits } else { 0 })
 }
 
 // Returns the spots that the car came back to, from the bottom up, without any that's too close to

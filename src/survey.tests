@@ -4,8 +4,10 @@ const tour = [4500, 7300, 10_100, 0]
 // Returns the learned heights, for a car that stops at each of these.
 fn heights_from(stops: [Int], numbers: [Int] = floors) -> List<Int>? {
   rises = List.filled_by(stops.size - 1, at => stops[at + 1] - stops[at])
-  survey(numbers, rises).map(shaft => shaft.landings.map(landing => landing.height))
+  survey(numbers, moves(rises)).map(shaft => shaft.landings.map(landing => landing.height))
 }
+
+fn moves(rises: [Int]) -> List<Move> { rises.map(rise => Move { rise, interval: 60_000 }) }
 
 fn tours(count: Int) -> List<Int> { List.filled_by(count * 4, at => tour[at % 4]) }
 
@@ -26,7 +28,7 @@ test "a shaft with more or fewer landings than the logger listed isn't numbered"
 test "a steady error in each rise doesn't build up" {
   stops = tours(50)
   rises = List.filled_by(stops.size - 1, at => stops[at + 1] - stops[at] + 50)
-  shaft = survey(floors, rises) else panic("no shaft")
+  shaft = survey(floors, moves(rises)) else panic("no shaft")
   expect (shaft.landings[3].height - 10_100).abs() <= 200
 }
 
@@ -34,7 +36,7 @@ test "one badly measured move doesn't show a second set of landings" {
   stops = tours(6)
   var rises = List.filled_by(stops.size - 1, at => stops[at + 1] - stops[at])
   rises[9] += 1200
-  expect survey(floors, rises) is some(shaft)
+  expect survey(floors, moves(rises)) is some(shaft)
     and shaft.landings.map(landing => (landing.height, landing.visits))
       == [(0, 6), (4500, 6), (7300, 6), (10_100, 6)]
 }
@@ -48,12 +50,13 @@ test "a move that's off by a floor doesn't make up for a landing that nobody use
 test "the shaft may warm up while it's being surveyed" {
   round = [20_000, 40_000, 60_000, 0]
   rises = List.filled_by(200, at => (round[(at + 1) % 4] - round[at % 4]) * (4000 - at) / 4000)
-  expect survey(floors, rises) is some(shaft)
+  expect survey(floors, moves(rises)) is some(shaft)
     and shaft.landings.all(landing => landing.visits >= 50)
 }
 
 test "a stop near its own landing isn't moved to the busier one below" {
   stops = [3000, 0, 3000, 0, 3000, 5800, 8600, 0]
   rises = List.filled_by(7, at => stops[at + 1] - stops[at]) + [5000, -2800]
-  expect visited_spots(rises).map(spot => spot.visits) == [4, 3, 2, 1]
+  expect walk(4, moves(rises)) is some(walked)
+    and walked.spots.map(spot => spot.visits) == [4, 3, 2, 1]
 }

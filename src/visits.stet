@@ -19,12 +19,18 @@ pub data Move {
 
   // How much of the rise may be weather, if the move was in a break in the readings.
   weather: Millimeters = 0,
+
+  // The time since the previous move. An older save lacks it, and gets a quiet hour's.
+  interval: Int = 600_000,
 }
 
 pub fn Move.is_watched(self) -> Bool { @weather == 0 }
 
 // Returns true if the weather in a break could account for this much of the rise.
 pub fn Move.could_be_weather(self, part: Millimeters) -> Bool { part.abs() <= @weather + max_noise }
+
+// Returns how far off the rise may be, if the scale is off by `doubt`.
+pub fn Move.blur(self, doubt: Scale) -> Millimeters { scaled(@rise.abs(), doubt) }
 
 pub fn Move.creep(self) -> Millimeters { @stay?.creep else 0 }
 
