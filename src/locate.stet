@@ -36,8 +36,9 @@ const hint_strikes = 2
 const misfit_cost = 1000
 const cost_per_percent = 50
 
-// That a jammed car was moved unseen is likelier than that it jammed again at its next stop.
-const rescue_cost = 750
+// That a jammed car was moved unseen is likelier than that it jammed again at its next stop, or
+// that the scale drifted away and back.
+const rescue_cost = 500
 
 // The best has to cost this much less than any that differs on whether the first stop was a jam.
 const min_jam_lead = 500
