@@ -40,8 +40,9 @@ const cost_per_percent = 50
 // that the scale drifted away and back.
 const rescue_cost = 500
 
-// The best has to cost this much less than any that differs on whether the first stop was a jam.
-const min_jam_lead = 500
+// The best has to cost this much less than any that differs on whether the first stop was a jam,
+// or on a late stop's floor.
+const min_cost_lead = 500
 
 // The move that led to the first stop, from a landing that the car was sure of.
 pub data Hint {
@@ -62,7 +63,8 @@ fn Hint.could_be_drift(self, shaft: Shaft, scale: Scale) -> Bool {
   stop.miss.abs() <= @move().blur(@doubt) + stop.tolerance / 2
 }
 
-// `stops` has where the car began, and then where each move ended.
+// `stops` has where the car began, and then where each move ended. `doubt` is how far off the final
+// scale may be.
 pub data Route { scale: Scale, doubt: Scale, stops: List<Stop>, trail: Trail }
 
 // More moves may settle what's `undecided`. With `no_fit`, either the moves or the shaft are wrong.
@@ -103,7 +105,7 @@ pub fn locate(shaft: Shaft, scale: Scale, moves: [Move], hint: Hint?) -> Outcome
     other => (other.scale - best.scale).abs() >= percent
       and other.start.is_jam() != best.start.is_jam()
       and other.start.stop.place != best.start.stop.place
-      and other.cost < best.cost + min_jam_lead
+      and other.cost < best.cost + min_cost_lead
   )
   if is_jam_in_doubt { return :undecided }
 
@@ -111,7 +113,7 @@ pub fn locate(shaft: Shaft, scale: Scale, moves: [Move], hint: Hint?) -> Outcome
   drift = min((hint?.doubt else 0) + moves.sum(move => drift_in(move.interval)), max_drift)
   is_floor_in_doubt = agreeing.any(other => {
     change = (other.scale - best.scale).abs()
-    other.cost < best.cost + min_jam_lead
+    other.cost < best.cost + min_cost_lead
       and change <= 2 * drift
       and moves.last_items(min_moves).any(move => move.blur(change) >= min_storey)
   })
@@ -123,6 +125,7 @@ pub fn locate(shaft: Shaft, scale: Scale, moves: [Move], hint: Hint?) -> Outcome
 
 // Tries the likeliest temperatures first, so that trials at the others can be dropped early.
 fn run_trials(shaft: Shaft, scale: Scale, moves: [Move], hint: Hint?) -> List<Trial> {
+  // In a low shaft, no drift is enough to matter.
   is_tall = scaled(shaft.top(), max_drift) > max_blur
   steady = List.filled(moves.size, 0)
   drifting = if is_tall { drift_steps(moves, hint) } else { List.filled(moves.size, 0) }
@@ -178,6 +181,8 @@ fn begin(shaft: Shaft, scale: Scale, change: Scale, hint: Hint?) -> List<Trial> 
     if hint is some(known) { trial.weigh(known) }
   }
 
+  // A start that the hint doesn't back is only tried at each whole percent.
+  if change % percent != 0 { trials.retain(trial => trial.strikes < 0) }
   trials
 }
 
@@ -250,10 +255,14 @@ fn unseen_rescues(shaft: Shaft, trials: [Trial], at: Int) -> List<Trial> {
 fn with_drifts(take trials: List<Trial>, at: Int) -> List<Trial> {
   fewest = trials.map(trial => trial.strikes).min() else return []
   trials.retain(trial => trial.strikes <= fewest + min_lead + hint_strikes)
-  for trial in trials.filter(trial => trial.strikes <= fewest + min_lead) {
-    for step in [-drift_step, drift_step] { trials.push(trial.drifted(step, at)) }
+  var drifted = List<Trial>()
+  for trial in trials {
+    lead = if trial.end.stop.place is :floor(_) or trial.end.is_jam() { min_lead } else { 1 }
+    if trial.strikes > fewest + lead { continue }
+    for step in [-drift_step, drift_step] { drifted.push(trial.drifted(step, at)) }
   }
 
+  trials.append(drifted)
   without_repeats(trials)
 }
 

@@ -6,7 +6,7 @@ import ./shaft { Landing, Shaft, max_error, min_storey }
 import ./spans { Millimeters }
 import ./visits { Move }
 
-// Stops that are this close are taken for the same spot.
+// Stops that are this close are taken for the same spot, unless the temperature leaves a doubt.
 const spot_radius = 1000
 
 // A stop that's this close to a spot needs no other move to show that it's there.

@@ -20,7 +20,7 @@ pub data Move {
   // How much of the rise may be weather, if the move was in a break in the readings.
   weather: Millimeters = 0,
 
-  // The time since the previous move. An older save lacks it, and gets a quiet hour's.
+  // The time since the previous move. An older save lacks it, and gets that of light traffic.
   interval: Int = 600_000,
 }
 
