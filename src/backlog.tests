@@ -51,6 +51,18 @@ test "a stop between floors leaves after a day, or at a long break, if no trip f
   expect run.places().last() is some(:between(_))
 }
 
+test "an unfinished survey holds spans for a day, or a week if they seem to include a jam" {
+  (rise, days) = each((3000, 1), (4500, 7))
+  var run = Run {}
+  run.tour(2)
+  run.spend(10_000, :ride(rise))
+  run.spend((24 * days - 1) * hour, :still)
+  expect run.released.is_empty()
+
+  run.spend(hour, :still)
+  expect run.backlog.held.is_empty()
+}
+
 test "a short break doesn't lose the car" {
   var run = surveyed()
   run.lapse(0)

@@ -1,14 +1,17 @@
-// The files in old_saves/ were written by the library's first version, from these cars' readings.
+// The files in old_saves/ were written by the library's earlier versions, from these cars'
+// readings.
 
 import /elevator { Diary }
+import /src/car { Car }
 import /src/entries { Place }
 import ./block {
-  above, call_at, expect_breakdowns, push_all, resume_service, stand_at, tour_stops, toured_car,
-  wind_to, expect_stops,
+  above, call_at, expect_breakdowns, push_all, resume_service, stand_at, tour, tour_stops,
+  toured_car, wind_to, expect_stops,
 }
 
 const in_jam: [u8] = embed "old_saves/in_jam.bin"
 const in_ride: [u8] = embed "old_saves/in_ride.bin"
+const in_survey: [u8] = embed "old_saves/in_survey.bin"
 
 test "a jam in an older save stays when the car is then lowered slowly" {
   var car = toured_car(1)
@@ -33,4 +36,19 @@ test "an older save goes on from the middle of a ride, and of a search" {
   entries = push_all(edit diary, car.readings[10_450..]) + diary.preview()
   expect_stops(entries, [above(2), :floor(0), :floor(3), :floor(5), :floor(0)][..] + tour_stops(3))
   expect_breakdowns(entries, [480])
+}
+
+test "an older save finishes its survey, though its moves have no times" {
+  var car = Car {}
+  car.wait(10)
+  tour(edit car, 2)
+  call_at(edit car, [2], 200)
+  car.skip(60_000)
+  car.wait(10)
+  car.readings.clear()
+  resume_service(edit car)
+
+  var diary = Diary.restore(in_survey) else panic("not restored")
+  entries = push_all(edit diary, car.readings) + diary.preview()
+  expect_stops(entries, tour_stops(2) + [Place.floor(2), :floor(0)] + tour_stops(3))
 }
