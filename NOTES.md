@@ -1,7 +1,9 @@
 # Notes
 
 ## Open questions about the spec
-There are none.
+- **May an early jam delay the diary?** Random traffic can take two days to show 40 landings three
+  times each. So that a jam in that time isn't lost, entries then wait for up to a week, and not a day.
+  With no sign of a jam, those over a day old still leave unplaced. They could all wait instead.
 
 ## Rules that must always hold
 1. **Trips join up.** Within an unbroken recording, each trip starts where the previous one ended.
@@ -19,6 +21,8 @@ Where the readings can't settle between rules 5 and 7, README.md gives the limit
 
 ## Other rules
 - The logger passes in the number of every landing, from the bottom up. The heights are learned.
+- With up to 40 floors, and a daily swing of up to 3 °C each way, a stop at a landing isn't put between
+  floors or at another floor, even in a diary's first days.
 - A stop that can't be placed yet waits until later trips show where it was. If they never do, it's
   reported as unplaced, and no floor is made up.
 - A breakdown counts only from when the stillness became unusual, so the totals err in the
@@ -41,12 +45,14 @@ Where the readings can't settle between rules 5 and 7, README.md gives the limit
   0.5% of the ride. One beyond either end of the shaft is unplaced. Landings are at least 2 m apart.
 - Weather that changes by under 300 Pa an hour doesn't move a parked car off its landing, however long
   a break is. A car that's plainly between floors after a short break has jammed.
-- The car is lost after unreadable time, or a break of over two minutes. Then, and after any stop
-  away from a floor, entries wait for at least eight more trips, and until only one route fits them.
-  With evenly spaced floors, that can take a visit to both ends. If the stop that began the wait
-  proves after two minutes to be at a floor, they leave then.
+- The car is lost after unreadable time, or a break of over two minutes. Then, and after any stop away
+  from a floor or any ride that the temperature may have put off by over 0.5 m, entries wait for at
+  least eight more trips, and until only one route fits them. With evenly spaced floors, that can take
+  a visit to both ends. If the stop that began the wait proves after two minutes to be at a floor,
+  they leave then.
 - Entries wait for a day at most, or until the car is lost. A stop between floors is then reported
-  as it was measured.
+  as it was measured, or as unplaced if the temperature could explain it. They wait for up to a week
+  if the landings aren't known yet and the car seems to have jammed.
 - Losing the car also restarts an unfinished survey of the landings. A finished one is done again if
   the car twice stops 2 m or more from every known landing.
 - Stillness is suspect once 12 of the usual uses have been missed, or after two minutes between
