@@ -344,6 +344,8 @@ fn Trial.reach(edit self, visit: Visit) {
 
 fn Trial.weigh(edit self, hint: Hint) {
   error = (hint.from + scaled(hint.rise, @scale) - @start.stop.height).abs()
-  @cost += min(error, max_error)
+
+  // If the weather in a break had a cost, a wrong temperature could win by explaining it.
+  @cost += (error - hint.weather).clamp(0, max_error)
   if error <= hint_radius { @strikes -= hint_strikes }
 }

@@ -114,9 +114,15 @@ pub fn judge_stay(
   if measured.miss.abs() <= max(stay.weather, move.weather) + measured.tolerance / 2 { return none }
 
   creep = scaled(stay.creep, scale)
-  if error.abs() > measured.tolerance { return jam_at(shaft, stop, error.abs(), creep, trail) }
-
   jam = jam_at(shaft, measured, 0, creep, trail)
+
+  // Sightings from before a break include its weather. If they only move a jam within its gap, they
+  // don't count against it, and don't move it at all if its rescue fits the ride.
+  is_same_gap = stop.place == measured.place
+  if error.abs() > measured.tolerance and not (is_same_gap and jam.is_seen_freed()) {
+    return jam_at(shaft, stop, if is_same_gap { 0 } else { error.abs() }, creep, trail)
+  }
+
   if measured.place is :between(_) and (sighted is not none or jam.is_seen_freed()) {
     jam
   } else {

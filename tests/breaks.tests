@@ -93,7 +93,7 @@ test "a car that went to another landing in a break is at that landing" (seed: u
   expect_resumed(entries_of(car), :floor(floor))
 }
 
-test "a car that jammed halfway between floors in a break has jammed, in any weather" (seed: u16) {
+fn check_jam_in_break(seed: u16) {
   var car = parked_car(seed)
   floor = car.rng.between(1, 4)
   car.skip(car.rng.between(2000, 120_000))
@@ -103,7 +103,15 @@ test "a car that jammed halfway between floors in a break has jammed, in any wea
   expect_resumed(entries_of(car), above(floor))
 }
 
-test "a jam on the trip after a break isn't put down to the break" (seed: u16) {
+test "a car that jammed halfway between floors in a break has jammed, in any weather" (seed: u16) {
+  check_jam_in_break(seed)
+}
+
+test "the weather in that break isn't taken for a change of temperature" {
+  check_jam_in_break(each(7684, 33_557, 42_792))
+}
+
+fn check_jam_after_break(seed: u16) {
   var car = parked_car(seed)
   car.skip(car.rng.between(60_000, 115_000))
   car.wait(car.rng.between(5, 300))
@@ -112,4 +120,12 @@ test "a jam on the trip after a break isn't put down to the break" (seed: u16) {
   car.wait(60)
   resume_service(edit car)
   expect_resumed(entries_of(car), :floor(2), [above(3)])
+}
+
+test "a jam on the trip after a break isn't put down to the break" (seed: u16) {
+  check_jam_after_break(seed)
+}
+
+test "sightings from before the break neither hide that jam nor misplace later stops" {
+  check_jam_after_break(each(6430, 7680, 12_276, 18_071, 19_937, 44_624, 54_927, 61_818))
 }
