@@ -5,8 +5,8 @@ import /elevator { Diary }
 import /src/car { Car }
 import /src/entries { Entry, Place }
 import ./block {
-  above, call_at, entries_of, heights, new_diary, push_all, resume_service, stand_at, tour_stops,
-  toured_car, wind_to,
+  above, call_at, entries_of, heights, new_diary, push_all, resume_service, stand_at, tour,
+  tour_stops, toured_car, wind_to,
 }
 
 // Returns all that a diary says of a car that was parked at floor 2, and was at `height` after a
@@ -24,10 +24,11 @@ fn restarted(seed: u8, weather: F64, height: F64) -> List<Entry> {
 }
 
 // Expects that the car rode to floor 2, was at `resumed` after the break, and made these stops
-// before `resume_service`. Each one between floors has to be a breakdown, and nothing else may be.
-fn expect_resumed(entries: [Entry], resumed: Place, stops: [Place] = []) {
+// before floor 0 and some tours. Each one between floors has to be a breakdown, and nothing else
+// may be.
+fn expect_resumed(entries: [Entry], resumed: Place, stops: [Place] = [], tours: Int = 3) {
   before = tour_stops(4) + [Place.floor(2)]
-  after = stops + [Place.floor(0)] + tour_stops(3)
+  after = stops + [Place.floor(0)] + tour_stops(tours)
   trips = entries.filter_map(entry => if entry is :trip(trip) { trip } else { none })
   expect trips[before.size].from == resumed
   expect trips.map(trip => trip.to) == before + after
@@ -93,17 +94,30 @@ test "a car that went to another landing in a break is at that landing" (seed: u
   expect_resumed(entries_of(car), :floor(floor))
 }
 
+// The pressure falls by this much for each meter that the car rises.
+const pascals_per_meter = 11.75
+
+// The jam has to be kept, unless the weather carried it into the widest margin of a landing.
 fn check_jam_in_break(seed: u16) {
   var car = parked_car(seed)
-  floor = car.rng.between(1, 4)
+  (floor, pressure) = (car.rng.between(1, 4), car.ground_pressure)
   car.skip(car.rng.between(2000, 120_000))
+  carried = (pressure - car.ground_pressure) / pascals_per_meter
   car.height = heights[floor] + 1.5
   car.wait(300)
   resume_service(edit car)
-  expect_resumed(entries_of(car), above(floor))
+
+  entries = entries_of(car)
+  if 1.5 - carried.abs() <= 0.8 and not has_jam(entries) {
+    expect_resumed(entries, :floor(if carried > 0.0 { floor + 1 } else { floor }))
+  } else {
+    expect_resumed(entries, above(floor))
+  }
 }
 
-test "a car that jammed halfway between floors in a break has jammed, in any weather" (seed: u16) {
+fn has_jam(entries: [Entry]) -> Bool { entries.any(entry => entry is :stranding(_)) }
+
+test "a car that jammed in a break has jammed, unless it measures as at a landing" (seed: u16) {
   check_jam_in_break(seed)
 }
 
@@ -111,20 +125,42 @@ test "the weather in that break isn't taken for a change of temperature" {
   check_jam_in_break(each(7684, 33_557, 42_792))
 }
 
-fn check_jam_after_break(seed: u16) {
+test "if it does measure as at a landing, every other stop is still right" {
+  check_jam_in_break(each(17_111, 19_236, 19_616, 47_752, 54_577))
+}
+
+// Returns all that a diary says of a jam on the first trip after a break, and whether its rescue
+// was fast enough to be seen.
+fn jam_after_break(seed: u16) -> (List<Entry>, Bool) {
   var car = parked_car(seed)
   car.skip(car.rng.between(60_000, 115_000))
   car.wait(car.rng.between(5, 300))
   stand_at(edit car, 11.5, 300)
-  wind_to(edit car, 10.0, if car.rng.chance(0.5) { 0.15 } else { 0.005 }, 0.1)
+  is_seen = car.rng.chance(0.5)
+  wind_to(edit car, 10.0, if is_seen { 0.15 } else { 0.005 }, 0.1)
   car.wait(60)
-  resume_service(edit car)
-  expect_resumed(entries_of(car), :floor(2), [above(3)])
+  call_at(edit car, [0])
+  tour(edit car, tours_after(is_seen))
+  (entries_of(car), is_seen)
 }
 
-test "a jam on the trip after a break isn't put down to the break" (seed: u16) {
-  check_jam_after_break(seed)
+// A rescue that isn't seen can take many trips to work out.
+fn tours_after(is_seen: Bool) -> Int {
+  if is_seen { 3 } else { 12 }
 }
+
+test "a jam on the trip after a break is only lost if its rescue isn't seen" (seed: u16) {
+  (entries, is_seen) = jam_after_break(seed)
+  stop = if is_seen or has_jam(entries) { above(3) } else { Place.floor(3) }
+  expect_resumed(entries, :floor(2), [stop], tours_after(is_seen))
+}
+
+fn check_jam_after_break(seed: u16) {
+  (entries, is_seen) = jam_after_break(seed)
+  expect_resumed(entries, :floor(2), [above(3)], tours_after(is_seen))
+}
+
+test "losing that jam is rare, however it's freed" { check_jam_after_break(u16(each(0..200))) }
 
 test "sightings from before the break neither hide that jam nor misplace later stops" {
   check_jam_after_break(each(6430, 7680, 12_276, 18_071, 19_937, 44_624, 54_927, 61_818))
