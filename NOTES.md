@@ -62,3 +62,5 @@ Where the readings can't settle between rules 5 and 7, README.md gives the limit
   or moves unseen.
 - A breakdown or a stop between floors counts once until a trip is seen, however often midnight or
   unknown time interrupts it.
+- A trip and its stop count on the day that it departs. A stop between floors whose trip wasn't seen
+  counts on the day that the car is found there.

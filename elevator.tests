@@ -1,6 +1,6 @@
 import random
 import ./src/car { Car, monday }
-import ./src/entries { Day, Neighbors, Place, Trip }
+import ./src/entries { Day, Neighbors, Place, Stranding, Trip }
 
 const floors = [-1, 0, 1, 2, 4]
 const heights = [0.0, 3.2, 7.7, 10.5, 16.1]
@@ -160,11 +160,47 @@ fn check_rules(entries: [Entry], times: [Int]) {
     expect day.suspected == total(suspected, day)
     expect day.trips == found.count(trip => day.from <= trip.departed < day.until)
   }
+
+  check_faults(entries, days)
+}
+
+// Each fault counts once until a trip is seen, and on the day that it began.
+fn check_faults(entries: [Entry], days: [Day]) {
+  var strandings = List<Int>(), breakdowns = List<Int>()
+  var has_stranded = false, has_broken_down = false
+  for at, entry in entries {
+    match entry {
+      :trip(trip) => {
+        (has_stranded, has_broken_down) = (false, false)
+        if trip.to is :between(neighbors) {
+          expect entries[at + 1] == :stranding(Stranding { at: trip.arrived, floors: neighbors })
+        }
+      }
+      :stranding(stop) => {
+        expect not has_stranded
+        has_stranded = true
+        strandings.push(if entries[at - 1] is :trip(trip) { trip.departed } else { stop.at })
+      }
+      :breakdown(part) => {
+        expect part.is_new != has_broken_down
+        has_broken_down = true
+        if part.is_new { breakdowns.push(part.from) }
+      }
+      :unknown(_) | :day(_) => {}
+    }
+  }
+
+  for day in days {
+    expect day.strandings == strandings.count(time => day.from <= time < day.until)
+    expect day.breakdowns == breakdowns.count(time => day.from <= time < day.until)
+  }
 }
 
 type Mishap =
   | ride(u8)
+  | tours
   | jam
+  | jam_while_off
   | wind(u8)
   | blink(u8)
   | switch_off
@@ -178,8 +214,14 @@ type Mishaps = List<Mishap> where it.size <= 12
 fn Car.suffer(edit self, mishap: Mishap) {
   match mishap {
     :ride(landing) => @visit([heights[landing % 5]])
+    :tours => @tour(2)
     :jam => {
       @ride_to(9.1)
+      @wait(150)
+    }
+    :jam_while_off => {
+      @skip(300_000)
+      @height = 9.1
       @wait(150)
     }
     :wind(landing) => {
@@ -227,6 +269,21 @@ test "a jam is suspect after two minutes, but not while the logger is off" {
     and jam.from == trip.arrived + 120_000
     and jam.until == off.from
     and 28_000 <= day.suspected <= 31_000
+}
+
+test "a car that's found between floors counts on that day, and not when the logger went off" {
+  var diary = new_diary(), car = Car { now: monday + 86_400_000 - 300_000 }
+  car.wait(10)
+  car.tour(3)
+  car.skip(each(300_000, 3_600_000))
+  car.height = 9.1
+  car.wait(10)
+  car.tour(3)
+
+  entries = diary.follow(edit car) + diary.preview()
+  expect entries.filter(entry => entry is :day(_)) is [:day(first), :day(second)]
+    and first.strandings == 0
+    and second.strandings == 1
 }
 
 expect Diary.new(floors, "UTC0", -1) fails :bad_start

@@ -29,7 +29,8 @@ pub data Day {
   from: Time,
   until: Time,
 
-  // A trip, and the stop that ends it, count on the day that it departs.
+  // A trip, and the stop that ends it, count on the day that it departs. A stop between floors
+  // whose trip wasn't seen counts on the day that it's found.
   trips: Int = 0,
   strandings: Int = 0,
 

@@ -111,7 +111,9 @@ fn Ledger.record(edit self, span: Span, place: Place?, edit entries: List<Entry>
     }
   }
 
-  if place is not none { @arrive(to, span.until, edit entries) }
+  // A stop counts with its trip. One that's found after unknown time counts as that ends.
+  is_found = span.activity is :unknown(_)
+  if place is not none and not is_found { @arrive(to, span.until, edit entries) }
 
   while @clock < span.until {
     invariant if has_trip(entries) { has_trip(old entries) or span.activity is :ride(_) }
@@ -120,6 +122,8 @@ fn Ledger.record(edit self, span: Span, place: Place?, edit entries: List<Entry>
     @pass_time(span.activity, min(span.until, @hour.until))
     if @clock == @hour.until { @turn_hour(edit entries) }
   }
+
+  if place is not none and is_found { @arrive(to, span.until, edit entries) }
 }
 
 fn Ledger.arrive(edit self, place: Place, at: Time, edit entries: List<Entry>) {
