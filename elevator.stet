@@ -2,7 +2,7 @@
 
 import bytes { Bytes }
 import crc
-import ./src/backlog { Backlog, has_ride, has_stillness_at }
+import ./src/backlog { Backlog, Placed, has_ride, has_stillness_at }
 import ./src/calendar { Calendar }
 import ./src/entries { Entry }
 import ./src/ledger { Ledger }
@@ -109,7 +109,9 @@ export fn Diary.preview(self) -> List<Entry> {
 
   claim if @ledger.is_balanced() { days_add_up(result) }
 
-  (copy @ledger).close(@backlog.held)
+  var owed = copy @backlog.held
+  if @detector.open_break() is some(span) { owed.push(Placed { span, place: none }) }
+  (copy @ledger).close(owed)
 }
 
 // Returns the landings from the bottom up, or an empty list until all of them have been found.

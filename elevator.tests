@@ -134,15 +134,12 @@ fn check_rules(entries: [Entry], times: [Int]) {
     }
   }
 
-  for at in 1..times.size {
-    if times[at] - times[at - 1] > 1000 {
-      silent.push(Stretch { from: times[at - 1], until: times[at] })
-    }
+  for at, time in times {
+    previous = times.get(at - 1) else monday
+    if time - previous > 1000 { silent.push(Stretch { from: previous, until: time }) }
   }
 
-  for gap in silent {
-    expect unknown.any(part => part.from <= gap.from and gap.until <= part.until)
-  }
+  check_silences(entries, silent)
 
   all = (moving + suspected + unknown).sorted_by(part => part.from)
   expect every at in 1..all.size { all[at - 1].until <= all[at].from }
@@ -162,6 +159,21 @@ fn check_rules(entries: [Entry], times: [Int]) {
   }
 
   check_faults(entries, days)
+}
+
+// Each silence is inside a "no readings" entry, and each of those has a silence inside it.
+fn check_silences(entries: [Entry], silent: [Stretch]) {
+  reported = entries.filter_map(
+    entry => if entry is :unknown(part) and part.reason == :no_readings { part } else { none }
+  )
+
+  for gap in silent {
+    expect reported.any(part => part.from <= gap.from and gap.until <= part.until)
+  }
+
+  for part in reported {
+    expect silent.any(gap => part.from <= gap.from and gap.until <= part.until)
+  }
 }
 
 // Each fault counts once until a trip is seen, and on the day that it began.
@@ -251,7 +263,7 @@ test "the rules hold through any run of mishaps" (mishaps: Mishaps, seed: u8) {
   var diary = new_diary(), car = Car { rng: random.new(seed) }
   car.tour(3)
   for mishap in mishaps { car.suffer(mishap) }
-  car.wait(10)
+  car.wait(each(1, 10))
 
   times = car.readings.map(reading => reading.time)
   written = diary.follow(edit car)
@@ -284,6 +296,29 @@ test "a car that's found between floors counts on that day, and not when the log
   expect entries.filter(entry => entry is :day(_)) is [:day(first), :day(second)]
     and first.strandings == 0
     and second.strandings == 1
+}
+
+test "a preview reports a silence, though the car hasn't rested since" {
+  var (diary, car) = surveyed()
+  last = car.now - car.period
+  car.skip(each(901, 300_000))
+  resumed = car.now
+  car.wait(1)
+
+  expect diary.follow(edit car) + diary.preview() is [:unknown(off), :day(day)]
+    and off.reason == :no_readings
+    and off.from <= last
+    and off.until == resumed + 900
+    and day.unknown == off.until - off.from
+}
+
+test "a diary that's begun during a ride has readings, though it can't read them" {
+  var car = Car {}
+  car.visit([16.1])
+  car.readings.remove_range(0, 30)
+  var diary = Diary.new(floors, "UTC0", car.readings[0].time)
+  expect diary.follow(edit car) + diary.preview() is [:unknown(first), :day(_)]
+    and first.reason == :unreadable
 }
 
 expect Diary.new(floors, "UTC0", -1) fails :bad_start

@@ -113,7 +113,21 @@ pub spec fn Detector.is_blind_at(self, moment: Time) -> Bool {
       and every sample in @framer.samples { moment < sample.time })
 }
 
-pub fn Detector.new(start: Time) -> Detector { Detector { clock: start, last_reading: start - 1 } }
+pub fn Detector.new(start: Time) -> Detector {
+  wait = Wait { reason: :unreadable, start_pressure: none }
+  Detector { clock: start, last_reading: start - 1, state: :waiting(wait) }
+}
+
+// Returns the time of the latest reading, or the start if there hasn't been one.
+pub fn Detector.heard_until(self) -> Time { max(@clock, @last_reading) }
+
+// Returns the unknown time so far, if the car hasn't rested since a silence.
+pub fn Detector.open_break(self) -> Span? {
+  if @state is not :waiting(Wait { reason: :no_readings, .. }) { return none }
+
+  lapse = Lapse { reason: :no_readings, shift: none }
+  Span { from: @clock, until: @heard_until(), activity: :unknown(lapse) }
+}
 
 // Adds a sample, and returns the next span if that's now known.
 pub fn Detector.add(edit self, sample: Sample) -> Span? {
@@ -135,7 +149,7 @@ pub fn Detector.add(edit self, sample: Sample) -> Span? {
     }
   }
 
-  if sample.time - @last_reading > max_silence { @start_waiting(:no_readings, @rest_pressure()) }
+  if sample.time - @heard_until() > max_silence { @start_waiting(:no_readings, @rest_pressure()) }
   @last_reading = sample.time
 
   if sample.time - @clock > max_unrest {
