@@ -216,6 +216,9 @@ type Mishap =
   | wind(u8)
   | blink(u8)
   | switch_off
+  | pause(u8)
+  | stall
+  | shake
   | cut_ride(u8)
   | gust(i8)
   | knock
@@ -243,6 +246,11 @@ fn Car.suffer(edit self, mishap: Mishap) {
     }
     :blink(tenths) => @skip(Int(tenths) * 100)
     :switch_off => @skip(86_000_000)
+    :pause(length) => @skip(Int(length) * 10_000)
+    :stall => @wait(1500)
+    :shake => for tick in 0..6100 {
+      @sense(if tick % 20 < 10 { 1.0 } else { -1.0 })
+    }
     :cut_ride(count) => {
       @ride_to(if @height < 8.0 { 16.1 } else { 0.0 })
       @readings.truncate(@readings.size - Int(count) % 80)
@@ -258,16 +266,65 @@ fn Car.suffer(edit self, mishap: Mishap) {
   }
 }
 
+// Returns all that a new diary says of the car's readings, once that has been checked.
+fn checked_entries(take car: Car) -> List<Entry> {
+  var diary = new_diary()
+  times = car.readings.map(reading => reading.time)
+  entries = diary.follow(edit car) + diary.preview()
+  check_rules(entries, times)
+  entries
+}
+
 test "the rules hold through any run of mishaps" (mishaps: Mishaps, seed: u8) {
   set_time_limit(120s)
-  var diary = new_diary(), car = Car { rng: random.new(seed) }
+  var car = Car { rng: random.new(seed) }
   car.tour(3)
   for mishap in mishaps { car.suffer(mishap) }
   car.wait(each(1, 10))
+  _ = checked_entries(car)
+}
 
-  times = car.readings.map(reading => reading.time)
-  written = diary.follow(edit car)
-  check_rules(written + diary.preview(), times)
+const minute = 60_000
+const day_length = 24 * 60 * minute
+
+// Returns a car that was used 24 times in the last hour of Monday and of Tuesday, so that half an
+// hour's stillness is suspect then. It has just made a tour, some minutes before Wednesday ends.
+fn car_with_habits(seed: u8, minutes_left: Int) -> Car {
+  var car = Car { rng: random.new(seed), period: 200 }
+  for day in 1..=2 {
+    car.now = monday + day * day_length - 60 * minute
+    for use in 1..=24 {
+      next = car.now + 130_000
+      car.wait(10)
+      car.ride_to(heights[use % 5])
+      car.wait((next - car.now) / 1000)
+    }
+  }
+
+  (car.now, car.period) = (monday + 3 * day_length - minutes_left * minute, 100)
+  car.wait(10)
+  car.tour(2)
+  car
+}
+
+test "the rules hold through mishaps around a breakdown at a landing" (mishaps: Mishaps, seed: u8) {
+  set_time_limit(300s)
+  var car = car_with_habits(seed, 35 + Int(seed) % 25)
+  car.wait(1830)
+  for mishap in mishaps { car.suffer(mishap) }
+  expect checked_entries(car).any(entry => entry is :breakdown(part) and part.place == :floor(4))
+}
+
+test "a breakdown at a landing counts once, though a break and midnight cut it up" {
+  var car = car_with_habits(1, 40)
+  for mishap in [Mishap.stall, :blink(100), :stall, :blink(100), :stall] { car.suffer(mishap) }
+
+  entries = checked_entries(car)
+  parts = entries.filter_map(entry => if entry is :breakdown(part) { part } else { none })
+  expect parts.map(part => part.is_new) == [true, false, false]
+  expect (parts[0].from - parts[0].still_since - 30 * minute - 10_000).abs() <= 1000
+  expect entries.filter_map(entry => if entry is :day(day) { day.breakdowns } else { none })
+    == [0, 0, 1, 0]
 }
 
 test "a jam is suspect after two minutes, but not while the logger is off" {
