@@ -35,7 +35,8 @@ Where the readings can't settle between rules 5 and 7, README.md gives the limit
 - A silence of over a second breaks the recording. The unknown time runs from the last rest before
   it to the first one after, so a trip that was partly missed isn't a trip.
 - A trip rises or falls at least 0.5 m, reaches 0.25 m/s, and starts with over 0.15 m/s². A stop
-  has to last two or three seconds to be seen. A trip's rise leaves out sudden drafts.
+  has to last two or three seconds to be seen. A trip's rise leaves out sudden drafts. A move isn't a
+  trip unless the accelerometer varies by over 0.15 m/s² from its start to the rest after it.
 - A slower move isn't a trip. After a jam, the next trip then starts between the floors, and
   suspicion lasts until that trip.
 - Time is unknown and "unreadable" if the pressure jumps by 60 Pa with no motion felt, or the car

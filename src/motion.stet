@@ -268,9 +268,17 @@ fn Detector.travel(edit self, take run: Run, frame: Frame) -> Span? {
 
   rise = rise_between(run.start_pressure, pressure) - @draft_rise(run)
   until = @recent[0].from
-  if pace.is_ride(rise, until - @clock) { return @advance(until, :ride(rise)) }
+  if pace.is_ride(rise, until - @clock) and @was_felt() { return @advance(until, :ride(rise)) }
   if (pressure - run.start_pressure).abs() <= max_gust { return @advance(until, :still) }
   @advance(until, :unknown(Lapse { reason: :unreadable, shift: none }))
+}
+
+// Returns true if the accelerometer changed during the move or the rest after it. If it didn't, the
+// push was only a stale reading of gravity.
+fn Detector.was_felt(self) -> Bool {
+  frames = (@track else return true).filter(frame => frame.from >= @clock)
+  lowest = frames.min_by(frame => frame.acceleration) else return false
+  frames.any(frame => frame.acceleration - lowest.acceleration > min_push)
 }
 
 // The car's speed, without its sign, and the most that it has been in this move.

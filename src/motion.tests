@@ -102,6 +102,21 @@ test "a logger that's knocked askew goes on finding rides" {
   expect is_ride(ride, 8400)
 }
 
+test "a gust isn't a ride, though the logger was tilted just too little to notice" (seed: u8) {
+  var car = Car { rng: random.new(seed), vibration: 0.005 }
+  car.wait(10)
+  car.visit([8.4])
+  car.gravity += 0.135
+  car.wait(2)
+
+  // The accelerometer barely changes, but it's now over 0.15 m/s² from what it read at rest.
+  car.gravity += 0.06
+  car.wait(1)
+  car.ground_pressure += each(7.0, -7.0, 12.0)
+  car.wait(20)
+  expect events(car) is [ride] and is_ride(ride, 8400)
+}
+
 test "a silence is unknown, and only a short one says how far the car moved" {
   (silence, height, shift) =
     each((5000, 0.0, some(0)), (60_000, 14.0, some(14)), (3_600_000, 0.0, none))
