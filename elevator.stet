@@ -4,7 +4,7 @@ import bytes { Bytes }
 import crc
 import ./src/backlog { Backlog, Placed, has_ride, has_stillness_at }
 import ./src/calendar { Calendar }
-import ./src/entries { Entry }
+import ./src/entries { Entry, Place }
 import ./src/ledger { Ledger }
 import ./src/motion { Detector }
 import ./src/readings { Band, Reading, Refusal, Time, check_reading, is_possible_time }
@@ -19,13 +19,17 @@ pub type Diary { detector: Detector, backlog: Backlog, ledger: Ledger }
 
 Diary is Bytes { is_saved = true }
 
+pub spec fn Diary.heard_until(self) -> Time { @detector.heard_until() }
+pub spec fn Diary.last_arrival(self) -> Place? { @ledger.last_arrival }
+pub spec fn Diary.is_balanced(self) -> Bool { @ledger.is_balanced() }
+
 // The accelerometer has stayed within the band, and no earlier trip is still to be written.
 spec fn Diary.is_calm(self, band: Band) -> Bool {
   @detector.is_calm(band) and not has_ride(@backlog.held)
 }
 
 // Nothing that the diary holds could put this moment in a breakdown.
-spec fn Diary.is_blind_at(self, moment: Time) -> Bool {
+pub spec fn Diary.is_blind_at(self, moment: Time) -> Bool {
   @detector.is_blind_at(moment)
     and not has_stillness_at(@backlog.held, moment)
     and not @ledger.suspects(moment)
@@ -35,7 +39,11 @@ spec fn Diary.is_blind_at(self, moment: Time) -> Bool {
 // landing that the car stops at, in rising order, and there have to be at least two. `zone` is
 // the building's time zone as a POSIX TZ string, such as "GMT0BST,M3.5.0/1,M10.5.0".
 export fn Diary.new(floors: [Int], zone: Str, start: Time) -> Diary fails BadSetup {
-  claim if succeeds { result.ledger.is_balanced() }
+  claim if succeeds {
+    result.detector.last_reading < start and result.heard_until() == start
+  }
+
+  claim if succeeds { result.last_arrival() is none and result.is_balanced() }
   claim if succeeds {
     every moment: Time { result.is_blind_at(moment) }
   }
@@ -56,7 +64,16 @@ export fn Diary.new(floors: [Int], zone: Str, start: Time) -> Diary fails BadSet
 // Adds the next reading, and returns the entries that have become final, oldest first. There are
 // usually none. Take at least five readings a second. A refused reading changes nothing.
 export fn Diary.push(edit self, reading: Reading) -> List<Entry> fails Refusal {
+  // **A bad reading spoils nothing,** and no good one is refused.
   claim if fails { identical(self, old self) }
+  claim succeeds
+    == (reading.time > old @detector.last_reading
+      and 0 <= reading.time < 7_258_118_400_000
+      and 30_000_000 <= reading.pressure <= 125_000_000
+      and -157_000 <= reading.acceleration <= 157_000)
+  claim if succeeds {
+    @detector.last_reading == reading.time and @heard_until() == reading.time
+  }
 
   // **Trips join up,** within this call's entries and from one call to the next.
   claim if succeeds {
@@ -75,12 +92,11 @@ export fn Diary.push(edit self, reading: Reading) -> List<Entry> fails Refusal {
 
   // **Silence isn't a breakdown.** A new diary is blind to every moment, and only a recording of
   // that moment changes this.
-  claim if succeeds { @detector.last_reading == reading.time }
   claim every moment: Time {
     if succeeds
         and (old self).is_blind_at(moment)
         and moment != reading.time
-        and not is_recorded(moment, old @detector.last_reading, reading.time) {
+        and not is_recorded(moment, (old self).heard_until(), reading.time) {
       @is_blind_at(moment) and not has_breakdown_at(result, moment)
     }
   }

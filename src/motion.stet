@@ -131,12 +131,12 @@ pub fn Detector.open_break(self) -> Span? {
 
 // Adds a sample, and returns the next span if that's now known.
 pub fn Detector.add(edit self, sample: Sample) -> Span? {
-  require sample.time > @last_reading
-  claim @last_reading == sample.time
+  require sample.time > @last_reading, sample.time >= @clock
+  claim @clock <= @last_reading and @last_reading == sample.time
   claim every moment: Time {
     if (old self).is_blind_at(moment)
         and moment != sample.time
-        and not is_recorded(moment, old @last_reading, sample.time) {
+        and not is_recorded(moment, (old self).heard_until(), sample.time) {
       @is_blind_at(moment) and if result is some(span) { not span.is_still_at(moment) }
     }
   }

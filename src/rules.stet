@@ -27,6 +27,11 @@ pub spec fn leads(start: Place?, entries: [Entry], end: Place?) -> Bool {
   trips_join(start, entries) and last_stop(start, entries) == end
 }
 
+pub proof fn leads_on(start: Place?, earlier: [Entry], stop: Place?, later: [Entry]) {
+  require leads(start, earlier, stop), trips_join(stop, later)
+  claim leads(start, earlier + later, last_stop(stop, later))
+}
+
 // Every moment of the day is in exactly one of its totals.
 pub spec fn adds_up(day: Day) -> Bool {
   day.moving >= 0
