@@ -8,7 +8,10 @@ import ./src/entries { Entry, Place }
 import ./src/ledger { Ledger }
 import ./src/motion { Detector }
 import ./src/readings { Band, Reading, Refusal, Time, check_reading, is_possible_time }
-import ./src/rules { days_add_up, has_breakdown_at, has_trip, is_recorded, leads, trips_join }
+import ./src/rules {
+  Stretch, days_add_up, has_break_in, has_break_over, has_breakdown_at, has_trip, is_recorded,
+  leads, trips_join,
+}
 import ./src/shaft { Landing }
 
 // Why a diary couldn't be begun.
@@ -35,6 +38,18 @@ pub spec fn Diary.is_blind_at(self, moment: Time) -> Bool {
     and not @ledger.suspects(moment)
 }
 
+// A "no readings" entry that covers the stretch is still to be written.
+pub spec fn Diary.owes_break_over(self, stretch: Stretch) -> Bool {
+  @detector.owes_break_over(stretch)
+    or any item in @backlog.held { item.span.is_break_over(stretch) }
+}
+
+// What the diary holds could become a "no readings" entry inside the stretch.
+pub spec fn Diary.may_owe_break_in(self, stretch: Stretch) -> Bool {
+  @detector.may_owe_break_in(stretch)
+    or any item in @backlog.held { item.span.is_break_in(stretch) }
+}
+
 // Begins a diary that accounts for all time from `start` on. `floors` has the number of each
 // landing that the car stops at, in rising order, and there have to be at least two. `zone` is
 // the building's time zone as a POSIX TZ string, such as "GMT0BST,M3.5.0/1,M10.5.0".
@@ -50,6 +65,10 @@ export fn Diary.new(floors: [Int], zone: Str, start: Time) -> Diary fails BadSet
 
   claim if succeeds {
     every band: Band { result.is_calm(band) }
+  }
+
+  claim if succeeds {
+    every stretch: Stretch { not result.may_owe_break_in(stretch) }
   }
 
   if floors.size < 2 or any at in 1..floors.size { floors[at - 1] >= floors[at] } {
@@ -101,6 +120,21 @@ export fn Diary.push(edit self, reading: Reading) -> List<Entry> fails Refusal {
     }
   }
 
+  // **Silence is reported,** or else owed until it is, and nothing else is reported as one.
+  spec gap = Stretch { from: (old self).heard_until(), until: reading.time }
+  claim every silence: Stretch {
+    if succeeds and ((old self).owes_break_over(silence) or (silence == gap and gap.is_silence())) {
+      @owes_break_over(silence) or has_break_over(result, silence)
+    }
+  }
+
+  claim every stretch: Stretch {
+    if succeeds and (@may_owe_break_in(stretch) or has_break_in(result, stretch)) {
+      (old self).may_owe_break_in(stretch)
+        or (gap.is_silence() and stretch.holds(gap.from, gap.until))
+    }
+  }
+
   // **Every moment counts once** in its day's totals.
   claim if succeeds and (old @ledger).is_balanced() {
     @ledger.is_balanced() and days_add_up(result)
@@ -121,6 +155,14 @@ export fn Diary.preview(self) -> List<Entry> {
 
   claim every moment: Time {
     if @is_blind_at(moment) { not has_breakdown_at(result, moment) }
+  }
+
+  claim every stretch: Stretch {
+    if @owes_break_over(stretch) { has_break_over(result, stretch) }
+  }
+
+  claim every stretch: Stretch {
+    if has_break_in(result, stretch) { @may_owe_break_in(stretch) }
   }
 
   claim if @ledger.is_balanced() { days_add_up(result) }

@@ -114,8 +114,6 @@ test "damaged or cut-off bytes aren't restored" (position: u16, flips: u8) {
   expect (Diary.restore(saved) is none) == (flips != 0)
 }
 
-data Stretch { from: Int, until: Int }
-
 fn total(stretches: [Stretch], day: Day) -> Int {
   stretches.sum(part => max(0, min(part.until, day.until) - max(part.from, day.from)))
 }

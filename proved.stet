@@ -4,12 +4,25 @@
 import ./elevator { Diary }
 import ./src/entries { Entry }
 import ./src/readings { Reading, Time }
-import ./src/rules { days_add_up, has_breakdown_at, is_recorded, leads, leads_on, trips_join }
+import ./src/rules {
+  Stretch, days_add_up, has_break_in, has_break_over, has_breakdown_at, is_recorded, leads,
+  leads_on, trips_join,
+}
 
 // Returns all that a logger is told, if it pushes these readings and then takes a preview.
 pub fn whole_diary(floors: [Int], zone: Str, start: Time, readings: [Reading]) -> List<Entry> {
   // **Trips join up,** unless a "no readings" entry lies between them.
   claim if succeeds { trips_join(none, result) }
+
+  // **Each silence is reported,** inside one "no readings" entry.
+  claim every silence: Stretch {
+    if succeeds and was_silent(start, readings, silence) { has_break_over(result, silence) }
+  }
+
+  // **Nothing else is,** since any stretch that holds such an entry holds a silence.
+  claim every stretch: Stretch {
+    if succeeds and has_break_in(result, stretch) { has_silence_in(start, readings, stretch) }
+  }
 
   // **Silence isn't a breakdown.**
   claim every moment: Time {
@@ -27,6 +40,18 @@ pub fn whole_diary(floors: [Int], zone: Str, start: Time, readings: [Reading]) -
     invariant every moment: Time {
       was_recorded(start, readings[..at], moment)
         or (diary.is_blind_at(moment) and not has_breakdown_at(entries, moment))
+    }
+
+    invariant every silence: Stretch {
+      if was_silent(start, readings[..at], silence) {
+        diary.owes_break_over(silence) or has_break_over(entries, silence)
+      }
+    }
+
+    invariant every stretch: Stretch {
+      if diary.may_owe_break_in(stretch) or has_break_in(entries, stretch) {
+        has_silence_in(start, readings[..at], stretch)
+      }
     }
 
     spec stop = diary.last_arrival()
@@ -48,5 +73,19 @@ spec fn time_before(start: Time, readings: [Reading], at: Int) -> Time {
 spec fn was_recorded(start: Time, readings: [Reading], moment: Time) -> Bool {
   any at, reading in readings {
     moment == reading.time or is_recorded(moment, time_before(start, readings, at), reading.time)
+  }
+}
+
+// The stretch runs from one reading, or the diary's start, to the next, and is over a second long.
+spec fn was_silent(start: Time, readings: [Reading], stretch: Stretch) -> Bool {
+  stretch.is_silence() and any at, reading in readings {
+    stretch.from == time_before(start, readings, at) and stretch.until == reading.time
+  }
+}
+
+spec fn has_silence_in(start: Time, readings: [Reading], stretch: Stretch) -> Bool {
+  any at, reading in readings {
+    gap = Stretch { from: time_before(start, readings, at), until: reading.time }
+    gap.is_silence() and stretch.holds(gap.from, gap.until)
   }
 }

@@ -25,6 +25,10 @@ pub spec fn has_stillness_at(items: [Placed], moment: Time) -> Bool {
   any item in items { item.span.is_still_at(moment) }
 }
 
+pub spec fn has_span(items: [Placed], span: Span) -> Bool {
+  any item in items { item.span == span }
+}
+
 pub type Backlog {
   pub readonly navigator: Navigator,
   pub readonly held: List<Placed> = [],
@@ -47,6 +51,14 @@ pub fn Backlog.add(edit self, span: Span, pressure: Int? = none) -> List<Placed>
 
   claim if not has_ride(old @held) and span.activity is not :ride(_) {
     not has_ride(@held) and not has_ride(result)
+  }
+
+  // Every ride and lapse is passed on as it came, and none is made up.
+  claim every other: Span {
+    if other.activity is not :still {
+      (has_span(@held, other) or has_span(result, other))
+        == (has_span(old @held, other) or other == span)
+    }
   }
 
   fix: Fix? = match span.activity {

@@ -6,7 +6,9 @@ import ./calendar { Calendar, Hour }
 import ./entries { Breakdown, Day, Entry, Place, Stranding, Trip, Unknown }
 import ./habits { Habits }
 import ./readings { Time }
-import ./rules { adds_up, days_add_up, has_breakdown_at, has_trip, leads }
+import ./rules {
+  Stretch, adds_up, days_add_up, has_break_in, has_break_over, has_breakdown_at, has_trip, leads,
+}
 import ./spans { Activity, Span }
 import ./stillness { Stillness }
 
@@ -59,6 +61,16 @@ pub fn Ledger.record_all(edit self, items: [Placed]) -> List<Entry> {
     }
   }
 
+  claim every stretch: Stretch {
+    if any item in items { item.span.is_break_over(stretch) } { has_break_over(result, stretch) }
+  }
+
+  claim every stretch: Stretch {
+    if has_break_in(result, stretch) {
+      any item in items { item.span.is_break_in(stretch) }
+    }
+  }
+
   var entries = List<Entry>()
   for item in items { @record(item.span, item.place, edit entries) }
 
@@ -82,6 +94,18 @@ fn Ledger.record(edit self, span: Span, place: Place?, edit entries: List<Entry>
         and not has_breakdown_at(old entries, moment)
         and not span.is_still_at(moment) {
       not @suspects(moment) and not has_breakdown_at(entries, moment)
+    }
+  }
+
+  claim every stretch: Stretch {
+    if has_break_over(old entries, stretch) or span.is_break_over(stretch) {
+      has_break_over(entries, stretch)
+    }
+  }
+
+  claim every stretch: Stretch {
+    if has_break_in(entries, stretch) {
+      has_break_in(old entries, stretch) or span.is_break_in(stretch)
     }
   }
 

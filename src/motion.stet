@@ -8,7 +8,7 @@ import ./calendar { hour_length }
 import ./drafts { Step, jumps, median }
 import ./frames { Frame, Framer }
 import ./readings { Band, Sample, Time }
-import ./rules { is_recorded }
+import ./rules { Stretch, is_recorded }
 import ./spans { Activity, Lapse, Millimeters, Reason, Span }
 
 // A longer silence could hide the whole of a start, so it breaks the recording.
@@ -113,6 +113,28 @@ pub spec fn Detector.is_blind_at(self, moment: Time) -> Bool {
       and every sample in @framer.samples { moment < sample.time })
 }
 
+// The recording was broken, and the car hasn't rested since.
+spec fn Detector.is_in_break(self) -> Bool {
+  @state is :waiting(wait) and wait.reason == :no_readings
+}
+
+// No rest that's still to be found can begin before this time.
+spec fn Detector.resumes_from(self, time: Int) -> Bool {
+  time <= @last_reading
+    and every frame in @recent { time <= frame.from }
+    and every sample in @framer.samples { time <= sample.time }
+}
+
+// The next span will be a break that covers the stretch.
+pub spec fn Detector.owes_break_over(self, stretch: Stretch) -> Bool {
+  @is_in_break() and @clock <= stretch.from < stretch.until and @resumes_from(stretch.until)
+}
+
+// The next span could be a break that's inside the stretch.
+pub spec fn Detector.may_owe_break_in(self, stretch: Stretch) -> Bool {
+  @is_in_break() and stretch.from <= @clock and not @resumes_from(stretch.until + 1)
+}
+
 pub fn Detector.new(start: Time) -> Detector {
   wait = Wait { reason: :unreadable, start_pressure: none }
   Detector { clock: start, last_reading: start - 1, state: :waiting(wait) }
@@ -138,6 +160,20 @@ pub fn Detector.add(edit self, sample: Sample) -> Span? {
         and moment != sample.time
         and not is_recorded(moment, (old self).heard_until(), sample.time) {
       @is_blind_at(moment) and if result is some(span) { not span.is_still_at(moment) }
+    }
+  }
+
+  spec gap = Stretch { from: (old self).heard_until(), until: sample.time }
+  claim every silence: Stretch {
+    if (old self).owes_break_over(silence) or (silence == gap and gap.is_silence()) {
+      @owes_break_over(silence) or (result is some(span) and span.is_break_over(silence))
+    }
+  }
+
+  claim every stretch: Stretch {
+    if @may_owe_break_in(stretch) or (result is some(span) and span.is_break_in(stretch)) {
+      (old self).may_owe_break_in(stretch)
+        or (gap.is_silence() and stretch.holds(gap.from, gap.until))
     }
   }
 

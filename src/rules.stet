@@ -61,3 +61,32 @@ pub spec fn has_breakdown_at(entries: [Entry], moment: Time) -> Bool {
 pub spec fn is_recorded(moment: Time, previous: Time, next: Time) -> Bool {
   previous <= moment <= next and next - previous <= 1000
 }
+
+pub data Stretch { from: Time, until: Time }
+
+// The time between two readings in a row is a silence if it's over a second.
+pub spec fn Stretch.is_silence(self) -> Bool { @until - @from > 1000 }
+
+pub spec fn Stretch.holds(self, from: Time, until: Time) -> Bool {
+  @from <= from and until <= @until
+}
+
+pub spec fn Stretch.is_within(self, from: Time, until: Time) -> Bool {
+  from <= @from < @until <= until
+}
+
+// One "no readings" entry covers the whole stretch.
+pub spec fn has_break_over(entries: [Entry], stretch: Stretch) -> Bool {
+  any entry in entries {
+    entry is :unknown(part)
+      and part.reason == :no_readings
+      and stretch.is_within(part.from, part.until)
+  }
+}
+
+// The whole of some "no readings" entry is inside the stretch.
+pub spec fn has_break_in(entries: [Entry], stretch: Stretch) -> Bool {
+  any entry in entries {
+    entry is :unknown(part) and part.reason == :no_readings and stretch.holds(part.from, part.until)
+  }
+}

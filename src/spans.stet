@@ -1,6 +1,7 @@
 // What the car did, before any of it is tied to a floor.
 
 import ./readings { Time }
+import ./rules { Stretch }
 
 pub type Millimeters = Int
 
@@ -19,4 +20,16 @@ pub data Span { from: Time, until: Time, activity: Activity }
 
 pub spec fn Span.is_still_at(self, moment: Time) -> Bool {
   @activity is :still and @from <= moment < @until
+}
+
+pub spec fn Span.is_break(self) -> Bool {
+  @activity is :unknown(lapse) and lapse.reason == :no_readings
+}
+
+pub spec fn Span.is_break_over(self, stretch: Stretch) -> Bool {
+  @is_break() and stretch.is_within(@from, @until)
+}
+
+pub spec fn Span.is_break_in(self, stretch: Stretch) -> Bool {
+  @is_break() and stretch.holds(@from, @until)
 }
