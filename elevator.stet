@@ -2,15 +2,15 @@
 
 import bytes { Bytes }
 import crc
-import ./src/backlog { Backlog, Placed, has_ride, has_stillness_at }
+import ./src/backlog { Backlog, Placed, has_ride, has_stillness_at, rides_take_time }
 import ./src/calendar { Calendar }
 import ./src/entries { Entry, Place }
 import ./src/ledger { Ledger }
 import ./src/motion { Detector }
 import ./src/readings { Band, Reading, Refusal, Time, check_reading, is_possible_time }
 import ./src/rules {
-  Stretch, days_add_up, has_break_in, has_break_over, has_breakdown_at, has_trip, is_recorded,
-  leads, trips_join,
+  Stretch, days_add_up, fit_between, has_break_in, has_break_over, has_breakdown_at, has_trip,
+  is_recorded, leads, trips_join,
 }
 import ./src/shaft { Landing }
 
@@ -24,7 +24,11 @@ Diary is Bytes { is_saved = true }
 
 pub spec fn Diary.heard_until(self) -> Time { @detector.heard_until() }
 pub spec fn Diary.last_arrival(self) -> Place? { @ledger.last_arrival }
-pub spec fn Diary.is_balanced(self) -> Bool { @ledger.is_balanced() }
+pub spec fn Diary.written_until(self) -> Time { @ledger.written_until() }
+
+pub spec fn Diary.is_balanced(self) -> Bool {
+  @ledger.is_balanced() and rides_take_time(@backlog.held)
+}
 
 // The accelerometer has stayed within the band, and no earlier trip is still to be written.
 spec fn Diary.is_calm(self, band: Band) -> Bool {
@@ -135,9 +139,11 @@ export fn Diary.push(edit self, reading: Reading) -> List<Entry> fails Refusal {
     }
   }
 
-  // **Every moment counts once** in its day's totals.
-  claim if succeeds and (old @ledger).is_balanced() {
-    @ledger.is_balanced() and days_add_up(result)
+  // **Every moment counts once** in its day's totals, and no entries overlap.
+  claim if succeeds and (old self).is_balanced() {
+    @is_balanced()
+      and days_add_up(result)
+      and fit_between((old self).written_until(), result, @written_until())
   }
 
   sample = check_reading(reading, @detector.last_reading)
@@ -165,7 +171,9 @@ export fn Diary.preview(self) -> List<Entry> {
     if has_break_in(result, stretch) { @may_owe_break_in(stretch) }
   }
 
-  claim if @ledger.is_balanced() { days_add_up(result) }
+  claim if @is_balanced() {
+    days_add_up(result) and fit_between(@written_until(), result, Int.max_value())
+  }
 
   var owed = copy @backlog.held
   if @detector.open_break() is some(span) { owed.push(Placed { span, place: none }) }

@@ -5,8 +5,8 @@ import ./elevator { Diary }
 import ./src/entries { Entry }
 import ./src/readings { Reading, Time }
 import ./src/rules {
-  Stretch, days_add_up, has_break_in, has_break_over, has_breakdown_at, is_recorded, leads,
-  leads_on, trips_join,
+  Stretch, are_in_order, days_add_up, fit_between, has_break_in, has_break_over, has_breakdown_at,
+  is_recorded, leads, leads_on, trips_join,
 }
 
 // Returns all that a logger is told, if it pushes these readings and then takes a preview.
@@ -32,11 +32,15 @@ pub fn whole_diary(floors: [Int], zone: Str, start: Time, readings: [Reading]) -
   // **Every moment counts once** in its day's totals.
   claim if succeeds { days_add_up(result) }
 
+  // **No entries overlap.**
+  claim if succeeds { are_in_order(result) }
+
   var diary = Diary.new(floors, zone, start), entries = List<Entry>()
   for at, reading in readings {
     invariant diary.heard_until() == time_before(start, readings, at)
     invariant leads(none, entries, diary.last_arrival())
     invariant diary.is_balanced() and days_add_up(entries)
+    invariant fit_between(start, entries, diary.written_until())
     invariant every moment: Time {
       was_recorded(start, readings[..at], moment)
         or (diary.is_blind_at(moment) and not has_breakdown_at(entries, moment))

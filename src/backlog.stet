@@ -29,6 +29,10 @@ pub spec fn has_span(items: [Placed], span: Span) -> Bool {
   any item in items { item.span == span }
 }
 
+pub spec fn rides_take_time(items: [Placed]) -> Bool {
+  every item in items { not item.span.is_instant_ride() }
+}
+
 pub type Backlog {
   pub readonly navigator: Navigator,
   pub readonly held: List<Placed> = [],

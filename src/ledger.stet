@@ -1,13 +1,14 @@
 // Writes the diary's entries, from spans whose places are settled.
 
 import bytes { Bytes }
-import ./backlog { Placed, has_ride, has_stillness_at }
+import ./backlog { Placed, has_ride, has_stillness_at, rides_take_time }
 import ./calendar { Calendar, Hour }
 import ./entries { Breakdown, Day, Entry, Place, Stranding, Trip, Unknown }
 import ./habits { Habits }
 import ./readings { Time }
 import ./rules {
-  Stretch, adds_up, days_add_up, has_break_in, has_break_over, has_breakdown_at, has_trip, leads,
+  Stretch, adds_up, days_add_up, fit_between, has_break_in, has_break_over, has_breakdown_at,
+  has_trip, leads,
 }
 import ./spans { Activity, Span }
 import ./stillness { Stillness }
@@ -36,7 +37,20 @@ pub type Ledger {
 
 pub Ledger is Bytes
 
-pub spec fn Ledger.is_balanced(self) -> Bool { adds_up(@today) and @today.until == @clock }
+// Today's totals run up to the clock, and so does any breakdown that hasn't been written.
+pub spec fn Ledger.is_balanced(self) -> Bool {
+  adds_up(@today)
+    and @today.until == @clock
+    and @clock < @hour.until
+    and if @breakdown is some(ongoing) {
+      @today.from <= ongoing.from < ongoing.until
+        and ongoing.until == @clock
+        and @stillness.is_suspect()
+    }
+}
+
+// No entry that's still to be written begins before this.
+pub spec fn Ledger.written_until(self) -> Time { @breakdown?.from else @clock }
 
 // The moment is in the breakdown that hasn't been written yet, or could be as that grows.
 pub spec fn Ledger.suspects(self, moment: Time) -> Bool {
@@ -54,6 +68,10 @@ pub fn Ledger.new(calendar: Calendar, start: Time) -> Ledger {
 pub fn Ledger.record_all(edit self, items: [Placed]) -> List<Entry> {
   claim leads(old @last_arrival, result, @last_arrival)
   claim if (old self).is_balanced() { @is_balanced() and days_add_up(result) }
+  claim if (old self).is_balanced() and rides_take_time(items) {
+    fit_between((old self).written_until(), result, @written_until())
+  }
+
   claim if has_trip(result) { has_ride(items) }
   claim every moment: Time {
     if not (old self).suspects(moment) and not has_stillness_at(items, moment) {
@@ -113,8 +131,16 @@ fn Ledger.record(edit self, span: Span, place: Place?, edit entries: List<Entry>
     if leads(start, old entries, old @last_arrival) { leads(start, entries, @last_arrival) }
   }
 
-  claim if (old self).is_balanced() and days_add_up(old entries) {
-    @is_balanced() and days_add_up(entries)
+  claim if (old self).is_balanced() {
+    @is_balanced() and if days_add_up(old entries) { days_add_up(entries) }
+  }
+
+  claim every start: Time {
+    if (old self).is_balanced()
+        and not span.is_instant_ride()
+        and fit_between(start, old entries, (old self).written_until()) {
+      fit_between(start, entries, @written_until())
+    }
   }
 
   if span.activity is not :still { @end_breakdown(edit entries) }
@@ -128,6 +154,7 @@ fn Ledger.record(edit self, span: Span, place: Place?, edit entries: List<Entry>
       (@last_arrival, @has_stranded, @has_broken_down) = (to, false, false)
       @today.trips += 1
       @habits.add_trip(span.from)
+      if place is not none { @arrive(to, span.until, edit entries) }
     }
     :unknown(lapse) => if span.from < span.until {
       entries.push(:unknown(Unknown { from: span.from, until: span.until, reason: lapse.reason }))
@@ -135,19 +162,29 @@ fn Ledger.record(edit self, span: Span, place: Place?, edit entries: List<Entry>
     }
   }
 
-  // A stop counts with its trip. One that's found after unknown time counts as that ends.
-  is_found = span.activity is :unknown(_)
-  if place is not none and not is_found { @arrive(to, span.until, edit entries) }
-
   while @clock < span.until {
     invariant if has_trip(entries) { has_trip(old entries) or span.activity is :ride(_) }
     invariant span.from <= @clock and (span.activity is :still or @breakdown is none)
+    invariant @clock <= span.until
+    invariant if (old self).is_balanced() { @is_balanced() }
+    invariant every start: Time {
+      if (old self).is_balanced()
+          and not span.is_instant_ride()
+          and fit_between(start, old entries, (old self).written_until()) {
+        fit_between(
+          start,
+          entries,
+          if span.activity is :still { @written_until() } else { span.until },
+        )
+      }
+    }
 
     @pass_time(span.activity, min(span.until, @hour.until))
     if @clock == @hour.until { @turn_hour(edit entries) }
   }
 
-  if place is not none and is_found { @arrive(to, span.until, edit entries) }
+  // A stop that's found after unknown time counts on the day that this ends.
+  if place is not none and span.activity is :unknown(_) { @arrive(to, span.until, edit entries) }
 }
 
 fn Ledger.arrive(edit self, place: Place, at: Time, edit entries: List<Entry>) {

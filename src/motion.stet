@@ -155,6 +155,7 @@ pub fn Detector.open_break(self) -> Span? {
 pub fn Detector.add(edit self, sample: Sample) -> Span? {
   require sample.time > @last_reading, sample.time >= @clock
   claim @clock <= @last_reading and @last_reading == sample.time
+  claim if result is some(span) { not span.is_instant_ride() }
   claim every moment: Time {
     if (old self).is_blind_at(moment)
         and moment != sample.time

@@ -90,3 +90,30 @@ pub spec fn has_break_in(entries: [Entry], stretch: Stretch) -> Bool {
     entry is :unknown(part) and part.reason == :no_readings and stretch.holds(part.from, part.until)
   }
 }
+
+pub spec fn stretch_of(entry: Entry) -> Stretch? {
+  match entry {
+    :trip(trip) => Stretch { from: trip.departed, until: trip.arrived }
+    :breakdown(part) => Stretch { from: part.from, until: part.until }
+    :unknown(part) => Stretch { from: part.from, until: part.until }
+    :stranding(_) | :day(_) => none
+  }
+}
+
+// Each trip, breakdown and unknown stretch takes some time, and ends before any later one begins.
+pub spec fn are_in_order(entries: [Entry]) -> Bool {
+  every at, entry in entries {
+    if stretch_of(entry) is some(later) {
+      later.from < later.until and every before in 0..at {
+        if stretch_of(entries[before]) is some(earlier) { earlier.until <= later.from }
+      }
+    }
+  }
+}
+
+// They're in order, and all of them are between these times.
+pub spec fn fit_between(from: Time, entries: [Entry], until: Time) -> Bool {
+  from <= until and are_in_order(entries) and every entry in entries {
+    if stretch_of(entry) is some(part) { part.is_within(from, until) }
+  }
+}

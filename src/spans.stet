@@ -33,3 +33,5 @@ pub spec fn Span.is_break_over(self, stretch: Stretch) -> Bool {
 pub spec fn Span.is_break_in(self, stretch: Stretch) -> Bool {
   @is_break() and stretch.holds(@from, @until)
 }
+
+pub spec fn Span.is_instant_ride(self) -> Bool { @activity is :ride(_) and @until <= @from }

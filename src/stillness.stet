@@ -13,6 +13,8 @@ pub const max_stranding = 120_000
 // `missed` is the number of uses that were expected since `since`, times the length of an hour.
 pub data Stillness { since: Time, missed: Int = 0 }
 
+pub spec fn Stillness.is_suspect(self) -> Bool { @missed >= patience }
+
 // Watches the car stand from `from` to `until`, in an hour that usually has `usual_uses`. Returns
 // the time from which that's suspect, which is `until` if none of it is.
 pub fn Stillness.watch(
