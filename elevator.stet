@@ -13,6 +13,7 @@ import ./src/rules {
   is_recorded, leads, trips_join,
 }
 import ./src/shaft { Landing }
+import ./src/totals { Total, totals_match }
 
 // Why a diary couldn't be begun.
 pub type BadSetup = bad_floors | bad_zone | bad_start
@@ -28,6 +29,11 @@ pub spec fn Diary.written_until(self) -> Time { @ledger.written_until() }
 
 pub spec fn Diary.is_balanced(self) -> Bool {
   @ledger.is_balanced() and rides_take_time(@backlog.held)
+}
+
+// Every day's totals agree with these entries, which are all that the diary has returned.
+pub spec fn Diary.agrees_with(self, entries: [Entry]) -> Bool {
+  every total: Total, period: Stretch { @ledger.agrees_with(entries, total, period) }
 }
 
 // The accelerometer has stayed within the band, and no earlier trip is still to be written.
@@ -62,7 +68,10 @@ export fn Diary.new(floors: [Int], zone: Str, start: Time) -> Diary fails BadSet
     result.detector.last_reading < start and result.heard_until() == start
   }
 
-  claim if succeeds { result.last_arrival() is none and result.is_balanced() }
+  claim if succeeds {
+    result.last_arrival() is none and result.is_balanced() and result.agrees_with([])
+  }
+
   claim if succeeds {
     every moment: Time { result.is_blind_at(moment) }
   }
@@ -146,6 +155,13 @@ export fn Diary.push(edit self, reading: Reading) -> List<Entry> fails Refusal {
       and fit_between((old self).written_until(), result, @written_until())
   }
 
+  // **A day's totals match its entries.**
+  claim every earlier: List<Entry> {
+    if succeeds and (old self).is_balanced() and (old self).agrees_with(earlier) {
+      @agrees_with(earlier + result)
+    }
+  }
+
   sample = check_reading(reading, @detector.last_reading)
   span = @detector.add(sample) else return []
   @ledger.record_all(@backlog.add(span, @detector.rest_pressure()))
@@ -173,6 +189,10 @@ export fn Diary.preview(self) -> List<Entry> {
 
   claim if @is_balanced() {
     days_add_up(result) and fit_between(@written_until(), result, Int.max_value())
+  }
+
+  claim every earlier: List<Entry> {
+    if @is_balanced() and @agrees_with(earlier) { totals_match(earlier + result) }
   }
 
   var owed = copy @backlog.held

@@ -8,6 +8,7 @@ import ./src/rules {
   Stretch, are_in_order, days_add_up, fit_between, has_break_in, has_break_over, has_breakdown_at,
   is_recorded, leads, leads_on, trips_join,
 }
+import ./src/totals { totals_match }
 
 // Returns all that a logger is told, if it pushes these readings and then takes a preview.
 pub fn whole_diary(floors: [Int], zone: Str, start: Time, readings: [Reading]) -> List<Entry> {
@@ -35,12 +36,16 @@ pub fn whole_diary(floors: [Int], zone: Str, start: Time, readings: [Reading]) -
   // **No entries overlap.**
   claim if succeeds { are_in_order(result) }
 
+  // **A day's totals match its entries.**
+  claim if succeeds { totals_match(result) }
+
   var diary = Diary.new(floors, zone, start), entries = List<Entry>()
   for at, reading in readings {
     invariant diary.heard_until() == time_before(start, readings, at)
     invariant leads(none, entries, diary.last_arrival())
     invariant diary.is_balanced() and days_add_up(entries)
     invariant fit_between(start, entries, diary.written_until())
+    invariant diary.agrees_with(entries)
     invariant every moment: Time {
       was_recorded(start, readings[..at], moment)
         or (diary.is_blind_at(moment) and not has_breakdown_at(entries, moment))

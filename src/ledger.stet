@@ -12,6 +12,7 @@ import ./rules {
 }
 import ./spans { Activity, Span }
 import ./stillness { Stillness }
+import ./totals { Total, is_summed_up, overlap, share, stated, tally }
 
 pub type Ledger {
   calendar: Calendar,
@@ -57,6 +58,39 @@ pub spec fn Ledger.suspects(self, moment: Time) -> Bool {
   @breakdown is some(ongoing) and ongoing.from <= moment < max(ongoing.until, @clock)
 }
 
+// One total of a period agrees with the entries so far, whether that's a past day, today or a day
+// to come.
+pub spec fn Ledger.agrees_with(self, entries: [Entry], total: Total, period: Stretch) -> Bool {
+  @agrees_during(Span { from: @clock, until: @clock, activity: :still }, entries, total, period)
+}
+
+// The same, partway through a span whose entry has been written.
+spec fn Ledger.agrees_during(
+  self,
+  span: Span,
+  entries: [Entry],
+  total: Total,
+  period: Stretch,
+) -> Bool {
+  unwritten = if @breakdown is some(ongoing) {
+    share(:breakdown(ongoing), total, period)
+  } else {
+    0
+  }
+
+  is_ahead = (total, span.activity) is (:moving, :ride(_)) | (:unknown, :unknown(_))
+  ahead = if is_ahead { overlap(period, @clock, span.until) } else { 0 }
+  so_far = tally(entries, total, period) + unwritten - ahead
+
+  // Today doesn't end before this.
+  soonest = if @clock == span.from and @clock < span.until { @clock + 1 } else { @clock }
+  is_summed_up(entries, total, period, @today.from)
+    and (if period.from == @today.from and period.until >= soonest {
+      so_far == stated(@today, total)
+    })
+    and (if period.from >= soonest { so_far == 0 })
+}
+
 pub fn Ledger.new(calendar: Calendar, start: Time) -> Ledger {
   claim result.is_balanced()
 
@@ -70,6 +104,14 @@ pub fn Ledger.record_all(edit self, items: [Placed]) -> List<Entry> {
   claim if (old self).is_balanced() { @is_balanced() and days_add_up(result) }
   claim if (old self).is_balanced() and rides_take_time(items) {
     fit_between((old self).written_until(), result, @written_until())
+  }
+
+  claim every earlier: List<Entry>, total: Total, period: Stretch {
+    if (old self).is_balanced()
+        and rides_take_time(items)
+        and (old self).agrees_with(earlier, total, period) {
+      @agrees_with(earlier + result, total, period)
+    }
   }
 
   claim if has_trip(result) { has_ride(items) }
@@ -143,6 +185,14 @@ fn Ledger.record(edit self, span: Span, place: Place?, edit entries: List<Entry>
     }
   }
 
+  claim every earlier: List<Entry>, total: Total, period: Stretch {
+    if (old self).is_balanced()
+        and not span.is_instant_ride()
+        and (old self).agrees_with(earlier + old entries, total, period) {
+      @agrees_with(earlier + entries, total, period)
+    }
+  }
+
   if span.activity is not :still { @end_breakdown(edit entries) }
 
   to = place else @here
@@ -176,6 +226,14 @@ fn Ledger.record(edit self, span: Span, place: Place?, edit entries: List<Entry>
           entries,
           if span.activity is :still { @written_until() } else { span.until },
         )
+      }
+    }
+
+    invariant every earlier: List<Entry>, total: Total, period: Stretch {
+      if (old self).is_balanced()
+          and not span.is_instant_ride()
+          and (old self).agrees_with(earlier + old entries, total, period) {
+        @agrees_during(span, earlier + entries, total, period)
       }
     }
 

@@ -67,6 +67,8 @@ pub data Stretch { from: Time, until: Time }
 // The time between two readings in a row is a silence if it's over a second.
 pub spec fn Stretch.is_silence(self) -> Bool { @until - @from > 1000 }
 
+pub spec fn Stretch.has(self, moment: Time) -> Bool { @from <= moment < @until }
+
 pub spec fn Stretch.holds(self, from: Time, until: Time) -> Bool {
   @from <= from and until <= @until
 }
