@@ -4,7 +4,7 @@ import bytes { Bytes }
 import crc
 import ./src/backlog { Backlog, Placed, has_ride, has_stillness_at, rides_take_time }
 import ./src/calendar { Calendar }
-import ./src/entries { Entry, Place }
+import ./src/entries { Day, Entry, Place }
 import ./src/ledger { Ledger }
 import ./src/motion { Detector }
 import ./src/readings { Band, Reading, Refusal, Time, check_reading, is_possible_time }
@@ -13,7 +13,7 @@ import ./src/rules {
   is_recorded, leads, trips_join,
 }
 import ./src/shaft { Landing }
-import ./src/totals { Total, totals_match }
+import ./src/totals { Total, counts_stops, days_at, days_cover, stops_match, totals_match }
 
 // Why a diary couldn't be begun.
 pub type BadSetup = bad_floors | bad_zone | bad_start
@@ -25,10 +25,15 @@ Diary is Bytes { is_saved = true }
 
 pub spec fn Diary.heard_until(self) -> Time { @detector.heard_until() }
 pub spec fn Diary.last_arrival(self) -> Place? { @ledger.last_arrival }
+pub spec fn Diary.today(self) -> Day { @ledger.today }
 pub spec fn Diary.written_until(self) -> Time { @ledger.written_until() }
 
+// All the time so far is in the ledger's totals or the backlog, but for ten minutes at most.
 pub spec fn Diary.is_balanced(self) -> Bool {
-  @ledger.is_balanced() and rides_take_time(@backlog.held)
+  @ledger.is_balanced()
+    and rides_take_time(@backlog.held)
+    and (@backlog.held.last()?.span.until else @ledger.clock) == @detector.clock
+    and @heard_until() - @detector.clock <= 600_000
 }
 
 // Every day's totals agree with these entries, which are all that the diary has returned.
@@ -69,7 +74,11 @@ export fn Diary.new(floors: [Int], zone: Str, start: Time) -> Diary fails BadSet
   }
 
   claim if succeeds {
-    result.last_arrival() is none and result.is_balanced() and result.agrees_with([])
+    result.last_arrival() is none
+      and result.is_balanced()
+      and result.agrees_with([])
+      and result.today().from == start
+      and result.today().strandings == 0
   }
 
   claim if succeeds {
@@ -152,6 +161,7 @@ export fn Diary.push(edit self, reading: Reading) -> List<Entry> fails Refusal {
   claim if succeeds and (old self).is_balanced() {
     @is_balanced()
       and days_add_up(result)
+      and days_cover((old self).today().from, result, @today().from)
       and fit_between((old self).written_until(), result, @written_until())
   }
 
@@ -160,6 +170,10 @@ export fn Diary.push(edit self, reading: Reading) -> List<Entry> fails Refusal {
     if succeeds and (old self).is_balanced() and (old self).agrees_with(earlier) {
       @agrees_with(earlier + result)
     }
+  }
+
+  claim if succeeds {
+    counts_stops((old self).today().strandings, result, @today().strandings)
   }
 
   sample = check_reading(reading, @detector.last_reading)
@@ -193,6 +207,14 @@ export fn Diary.preview(self) -> List<Entry> {
 
   claim every earlier: List<Entry> {
     if @is_balanced() and @agrees_with(earlier) { totals_match(earlier + result) }
+  }
+
+  claim stops_match(@today().strandings, result)
+  claim every moment: Time {
+    if @is_balanced() {
+      days_at(result, moment) <= (if @today().from <= moment < @heard_until() { 1 } else { 0 })
+        and if @today().from <= moment < @heard_until() - 600_000 { days_at(result, moment) == 1 }
+    }
   }
 
   var owed = copy @backlog.held

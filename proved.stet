@@ -8,7 +8,7 @@ import ./src/rules {
   Stretch, are_in_order, days_add_up, fit_between, has_break_in, has_break_over, has_breakdown_at,
   is_recorded, leads, leads_on, trips_join,
 }
-import ./src/totals { totals_match }
+import ./src/totals { counts_on, counts_stops, days_at, days_cover, stops_match, totals_match }
 
 // Returns all that a logger is told, if it pushes these readings and then takes a preview.
 pub fn whole_diary(floors: [Int], zone: Str, start: Time, readings: [Reading]) -> List<Entry> {
@@ -30,14 +30,21 @@ pub fn whole_diary(floors: [Int], zone: Str, start: Time, readings: [Reading]) -
     if succeeds and has_breakdown_at(result, moment) { was_recorded(start, readings, moment) }
   }
 
-  // **Every moment counts once** in its day's totals.
+  // **Every moment counts once,** in one total of one day. The last ten minutes may not count yet.
+  spec end = time_before(start, readings, readings.size)
   claim if succeeds { days_add_up(result) }
+  claim every moment: Time {
+    if succeeds {
+      days_at(result, moment) <= (if start <= moment < end { 1 } else { 0 })
+        and if start <= moment < end - 600_000 { days_at(result, moment) == 1 }
+    }
+  }
 
   // **No entries overlap.**
   claim if succeeds { are_in_order(result) }
 
   // **A day's totals match its entries.**
-  claim if succeeds { totals_match(result) }
+  claim if succeeds { totals_match(result) and stops_match(0, result) }
 
   var diary = Diary.new(floors, zone, start), entries = List<Entry>()
   for at, reading in readings {
@@ -45,7 +52,8 @@ pub fn whole_diary(floors: [Int], zone: Str, start: Time, readings: [Reading]) -
     invariant leads(none, entries, diary.last_arrival())
     invariant diary.is_balanced() and days_add_up(entries)
     invariant fit_between(start, entries, diary.written_until())
-    invariant diary.agrees_with(entries)
+    invariant diary.agrees_with(entries) and counts_stops(0, entries, diary.today().strandings)
+    invariant days_cover(start, entries, diary.today().from)
     invariant every moment: Time {
       was_recorded(start, readings[..at], moment)
         or (diary.is_blind_at(moment) and not has_breakdown_at(entries, moment))
@@ -63,14 +71,16 @@ pub fn whole_diary(floors: [Int], zone: Str, start: Time, readings: [Reading]) -
       }
     }
 
-    spec stop = diary.last_arrival()
+    spec before = diary
     written = diary.push(reading)
-    proof leads_on(none, entries, stop, written)
+    proof leads_on(none, entries, before.last_arrival(), written)
+    proof counts_on(0, entries, before.today().strandings, written)
     entries.append(written)
   }
 
   owed = diary.preview()
   proof leads_on(none, entries, diary.last_arrival(), owed)
+  proof counts_on(0, entries, diary.today().strandings, owed)
   entries + owed
 }
 

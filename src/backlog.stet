@@ -57,6 +57,8 @@ pub fn Backlog.add(edit self, span: Span, pressure: Int? = none) -> List<Placed>
     not has_ride(@held) and not has_ride(result)
   }
 
+  claim (@held.last() else result.last())?.span.until == span.until
+
   // Every ride and lapse is passed on as it came, and none is made up.
   claim every other: Span {
     if other.activity is not :still {

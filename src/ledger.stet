@@ -12,7 +12,7 @@ import ./rules {
 }
 import ./spans { Activity, Span }
 import ./stillness { Stillness }
-import ./totals { Total, is_summed_up, overlap, share, stated, tally }
+import ./totals { Total, counts_stops, days_cover, is_summed_up, overlap, share, stated, tally }
 
 pub type Ledger {
   calendar: Calendar,
@@ -21,7 +21,7 @@ pub type Ledger {
 
   // All the time before this has been accounted for.
   pub readonly clock: Time,
-  today: Day,
+  pub readonly today: Day,
 
   // Where the last trip ended, unless the recording has been broken since.
   pub readonly last_arrival: Place? = none,
@@ -114,6 +114,9 @@ pub fn Ledger.record_all(edit self, items: [Placed]) -> List<Entry> {
     }
   }
 
+  claim counts_stops(old @today.strandings, result, @today.strandings)
+  claim if (old self).is_balanced() { days_cover(old @today.from, result, @today.from) }
+  claim @clock == (items.last()?.span.until else old @clock)
   claim if has_trip(result) { has_ride(items) }
   claim every moment: Time {
     if not (old self).suspects(moment) and not has_stillness_at(items, moment) {
@@ -192,6 +195,20 @@ fn Ledger.record(edit self, span: Span, place: Place?, edit entries: List<Entry>
       @agrees_with(earlier + entries, total, period)
     }
   }
+
+  claim every start: Int {
+    if counts_stops(start, old entries, old @today.strandings) {
+      counts_stops(start, entries, @today.strandings)
+    }
+  }
+
+  claim every start: Time {
+    if (old self).is_balanced() and days_cover(start, old entries, old @today.from) {
+      days_cover(start, entries, @today.from)
+    }
+  }
+
+  claim @clock == span.until
 
   if span.activity is not :still { @end_breakdown(edit entries) }
 

@@ -156,6 +156,7 @@ pub fn Detector.add(edit self, sample: Sample) -> Span? {
   require sample.time > @last_reading, sample.time >= @clock
   claim @clock <= @last_reading and @last_reading == sample.time
   claim if result is some(span) { not span.is_instant_ride() }
+  claim @clock == (result?.until else old @clock) and sample.time - @clock <= max_unrest
   claim every moment: Time {
     if (old self).is_blind_at(moment)
         and moment != sample.time

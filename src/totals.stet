@@ -55,3 +55,44 @@ pub spec fn is_summed_up(entries: [Entry], total: Total, period: Stretch, end: T
     }
   }
 }
+
+// Returns how many stops between floors come after the last summary. `start` is the answer for
+// whatever came before these entries.
+pub spec fn uncounted_stops(start: Int, entries: [Entry]) -> Int {
+  last = entries.last() else return start
+  earlier = uncounted_stops(start, entries[..entries.size - 1])
+  match last {
+    :stranding(_) => earlier + 1
+    :day(_) => 0
+    else => earlier
+  }
+}
+
+// Each summary counts the stops between floors that were written since the previous one.
+pub spec fn stops_match(start: Int, entries: [Entry]) -> Bool {
+  last = entries.last() else return true
+  earlier = entries[..entries.size - 1]
+  stops_match(start, earlier)
+    and if last is :day(day) { day.strandings == uncounted_stops(start, earlier) }
+}
+
+pub spec fn counts_stops(start: Int, entries: [Entry], end: Int) -> Bool {
+  stops_match(start, entries) and uncounted_stops(start, entries) == end
+}
+
+pub proof fn counts_on(start: Int, earlier: [Entry], count: Int, later: [Entry]) {
+  require counts_stops(start, earlier, count), stops_match(count, later)
+  claim counts_stops(start, earlier + later, uncounted_stops(count, later))
+}
+
+// Returns how many summaries cover the moment.
+pub spec fn days_at(entries: [Entry], moment: Time) -> Int {
+  entries.count(entry => entry is :day(day) and day.from <= moment < day.until)
+}
+
+// The summaries cover each moment between these times once, and no other.
+pub spec fn days_cover(from: Time, entries: [Entry], until: Time) -> Bool {
+  from <= until and every moment: Time {
+    days_at(entries, moment) == if from <= moment < until { 1 } else { 0 }
+  }
+}
