@@ -2,15 +2,15 @@
 
 import bytes { Bytes }
 import crc
-import ./src/backlog { Backlog, Placed, has_ride, has_stillness_at, rides_take_time }
+import ./src/backlog { Backlog, Placed, has_ride_in, has_stillness_at, rides_take_time }
 import ./src/calendar { Calendar }
 import ./src/entries { Day, Entry, Place }
 import ./src/ledger { Ledger }
 import ./src/motion { Detector }
-import ./src/readings { Band, Reading, Refusal, Time, check_reading, is_possible_time }
+import ./src/readings { Reading, Refusal, Time, check_reading, is_possible_time }
 import ./src/rules {
-  Stretch, days_add_up, fit_between, has_break_in, has_break_over, has_breakdown_at, has_trip,
-  is_recorded, leads, trips_join,
+  Lull, Stretch, days_add_up, fit_between, has_break_in, has_break_over, has_breakdown_at,
+  has_trip_in, is_recorded, leads, trips_join,
 }
 import ./src/shaft { Landing }
 import ./src/totals { Total, counts_stops, days_at, days_cover, stops_match, totals_match }
@@ -41,9 +41,9 @@ pub spec fn Diary.agrees_with(self, entries: [Entry]) -> Bool {
   every total: Total, period: Stretch { @ledger.agrees_with(entries, total, period) }
 }
 
-// The accelerometer has stayed within the band, and no earlier trip is still to be written.
-spec fn Diary.is_calm(self, band: Band) -> Bool {
-  @detector.is_calm(band) and not has_ride(@backlog.held)
+// Nothing that the diary holds could make a trip in the lull.
+pub spec fn Diary.is_calm(self, lull: Lull) -> Bool {
+  @detector.is_calm(lull) and not has_ride_in(@backlog.held, lull.stretch)
 }
 
 // Nothing that the diary holds could put this moment in a breakdown.
@@ -86,7 +86,7 @@ export fn Diary.new(floors: [Int], zone: Str, start: Time) -> Diary fails BadSet
   }
 
   claim if succeeds {
-    every band: Band { result.is_calm(band) }
+    every lull: Lull { result.is_calm(lull) }
   }
 
   claim if succeeds {
@@ -121,13 +121,11 @@ export fn Diary.push(edit self, reading: Reading) -> List<Entry> fails Refusal {
     leads(old @ledger.last_arrival, result, @ledger.last_arrival)
   }
 
-  // **Weather isn't travel.** While the accelerometer stays within 0.15 m/s², there's no trip.
-  claim every band: Band {
-    if succeeds
-        and band.high - band.low <= 150
-        and (old self).is_calm(band)
-        and band.has(reading.acceleration) {
-      @is_calm(band) and not has_trip(result)
+  // **Weather isn't travel.** A new diary is calm in every lull, whatever rides come before it.
+  // Only a reading that doesn't fit the lull changes this.
+  claim every lull: Lull {
+    if succeeds and (old self).is_calm(lull) and lull.fits(reading) {
+      @is_calm(lull) and not has_trip_in(result, lull.stretch)
     }
   }
 
@@ -185,8 +183,8 @@ export fn Diary.push(edit self, reading: Reading) -> List<Entry> fails Refusal {
 // on, `push` returns their final versions.
 export fn Diary.preview(self) -> List<Entry> {
   claim trips_join(@ledger.last_arrival, result)
-  claim every band: Band {
-    if @is_calm(band) { not has_trip(result) }
+  claim every lull: Lull {
+    if @is_calm(lull) { not has_trip_in(result, lull.stretch) }
   }
 
   claim every moment: Time {

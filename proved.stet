@@ -5,8 +5,8 @@ import ./elevator { Diary }
 import ./src/entries { Entry }
 import ./src/readings { Reading, Time }
 import ./src/rules {
-  Stretch, are_in_order, days_add_up, fit_between, has_break_in, has_break_over, has_breakdown_at,
-  is_recorded, leads, leads_on, trips_join,
+  Lull, Stretch, are_in_order, days_add_up, fit_between, has_break_in, has_break_over,
+  has_breakdown_at, has_trip_in, is_recorded, leads, leads_on, trips_join,
 }
 import ./src/totals { counts_on, counts_stops, days_at, days_cover, stops_match, totals_match }
 
@@ -14,6 +14,13 @@ import ./src/totals { counts_on, counts_stops, days_at, days_cover, stops_match,
 pub fn whole_diary(floors: [Int], zone: Str, start: Time, readings: [Reading]) -> List<Entry> {
   // **Trips join up,** unless a "no readings" entry lies between them.
   claim if succeeds { trips_join(none, result) }
+
+  // **Weather isn't travel,** at any time in the diary.
+  claim every lull: Lull {
+    if succeeds and readings.all(reading => lull.fits(reading)) {
+      not has_trip_in(result, lull.stretch)
+    }
+  }
 
   // **Each silence is reported,** inside one "no readings" entry.
   claim every silence: Stretch {
@@ -68,6 +75,12 @@ pub fn whole_diary(floors: [Int], zone: Str, start: Time, readings: [Reading]) -
     invariant every stretch: Stretch {
       if diary.may_owe_break_in(stretch) or has_break_in(entries, stretch) {
         has_silence_in(start, readings[..at], stretch)
+      }
+    }
+
+    invariant every lull: Lull {
+      if readings[..at].all(each => lull.fits(each)) {
+        diary.is_calm(lull) and not has_trip_in(entries, lull.stretch)
       }
     }
 

@@ -5,6 +5,7 @@ import ./altimeter { Altimeter }
 import ./entries { Place }
 import ./navigator { Fix, Navigator }
 import ./readings { Time }
+import ./rules { Stretch }
 import ./spans { Span }
 import ./visits { Move }
 
@@ -17,8 +18,8 @@ const max_jam_hold = 7 * max_hold
 // `place` is where the span left the car, or none if the car stayed put.
 pub data Placed { span: Span, place: Place? }
 
-pub spec fn has_ride(items: [Placed]) -> Bool {
-  any item in items { item.span.activity is :ride(_) }
+pub spec fn has_ride_in(items: [Placed], stretch: Stretch) -> Bool {
+  any item in items { item.span.is_ride_in(stretch) }
 }
 
 pub spec fn has_stillness_at(items: [Placed], moment: Time) -> Bool {
@@ -51,10 +52,6 @@ pub fn Backlog.add(edit self, span: Span, pressure: Int? = none) -> List<Placed>
     if not has_stillness_at(old @held, moment) and not span.is_still_at(moment) {
       not has_stillness_at(@held, moment) and not has_stillness_at(result, moment)
     }
-  }
-
-  claim if not has_ride(old @held) and span.activity is not :ride(_) {
-    not has_ride(@held) and not has_ride(result)
   }
 
   claim (@held.last() else result.last())?.span.until == span.until

@@ -2,6 +2,7 @@
 // each sensor, which drops a slammed door or a glitch but keeps a steady push.
 
 import ./readings { Acceleration, Band, Pressure, Sample, Time }
+import ./rules { Lull }
 
 const frame_length = 500
 
@@ -21,15 +22,29 @@ pub data Frame {
 // The samples of the frame that's being filled.
 pub data Framer { samples: List<Sample> = [] }
 
-pub spec fn Framer.is_within(self, band: Band) -> Bool {
-  every sample in @samples { band.has(sample.acceleration) }
+// The frame has ended by `now`, and was calm if it was in the lull.
+pub spec fn Frame.is_calm(self, lull: Lull, now: Time) -> Bool {
+  @until <= now and lull.allows(@from, @until, @acceleration)
+}
+
+// The samples are from the half second up to `now`, and those in the lull were calm.
+pub spec fn Framer.is_calm(self, lull: Lull, now: Time) -> Bool {
+  first = @samples.first() else return true
+  now - first.time < frame_length and every sample in @samples {
+    first.time <= sample.time <= now and lull.allows(sample.time, sample.time, sample.acceleration)
+  }
 }
 
 // Adds a sample, and returns the frame that ends at it, if one does.
 pub fn Framer.add(edit self, sample: Sample) -> Frame? {
-  claim every band: Band {
-    if (old self).is_within(band) and band.has(sample.acceleration) {
-      @is_within(band) and if result is some(done) { band.has(done.acceleration) }
+  spec start = (old @samples).first()?.time else sample.time
+  claim @samples.first()?.time == if result is none { start } else { sample.time }
+  claim if result is some(done) { done.from == start }
+  claim every lull: Lull, previous: Time {
+    if (old self).is_calm(lull, previous)
+        and previous <= sample.time
+        and lull.allows(sample.time, sample.time, sample.acceleration) {
+      @is_calm(lull, sample.time) and if result is some(done) { done.is_calm(lull, sample.time) }
     }
   }
 

@@ -1,14 +1,14 @@
 // Writes the diary's entries, from spans whose places are settled.
 
 import bytes { Bytes }
-import ./backlog { Placed, has_ride, has_stillness_at, rides_take_time }
+import ./backlog { Placed, has_ride_in, has_stillness_at, rides_take_time }
 import ./calendar { Calendar, Hour }
 import ./entries { Breakdown, Day, Entry, Place, Stranding, Trip, Unknown }
 import ./habits { Habits }
 import ./readings { Time }
 import ./rules {
   Stretch, adds_up, days_add_up, fit_between, has_break_in, has_break_over, has_breakdown_at,
-  has_trip, leads,
+  has_trip_in, leads,
 }
 import ./spans { Activity, Span }
 import ./stillness { Stillness }
@@ -117,7 +117,10 @@ pub fn Ledger.record_all(edit self, items: [Placed]) -> List<Entry> {
   claim counts_stops(old @today.strandings, result, @today.strandings)
   claim if (old self).is_balanced() { days_cover(old @today.from, result, @today.from) }
   claim @clock == (items.last()?.span.until else old @clock)
-  claim if has_trip(result) { has_ride(items) }
+  claim every stretch: Stretch {
+    if has_trip_in(result, stretch) { has_ride_in(items, stretch) }
+  }
+
   claim every moment: Time {
     if not (old self).suspects(moment) and not has_stillness_at(items, moment) {
       not @suspects(moment) and not has_breakdown_at(result, moment)
@@ -151,7 +154,12 @@ pub fn Ledger.close(take self, items: [Placed] = []) -> List<Entry> {
 // Accounts for the next span. `place` is where it left the car, or none if the car stayed put.
 fn Ledger.record(edit self, span: Span, place: Place?, edit entries: List<Entry>) {
   require @clock == span.from <= span.until
-  claim if has_trip(entries) { has_trip(old entries) or span.activity is :ride(_) }
+  claim every stretch: Stretch {
+    if has_trip_in(entries, stretch) {
+      has_trip_in(old entries, stretch) or span.is_ride_in(stretch)
+    }
+  }
+
   claim every moment: Time {
     if not (old self).suspects(moment)
         and not has_breakdown_at(old entries, moment)
@@ -230,7 +238,6 @@ fn Ledger.record(edit self, span: Span, place: Place?, edit entries: List<Entry>
   }
 
   while @clock < span.until {
-    invariant if has_trip(entries) { has_trip(old entries) or span.activity is :ride(_) }
     invariant span.from <= @clock and (span.activity is :still or @breakdown is none)
     invariant @clock <= span.until
     invariant if (old self).is_balanced() { @is_balanced() }

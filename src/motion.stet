@@ -7,8 +7,8 @@ import bytes { Bytes }
 import ./calendar { hour_length }
 import ./drafts { Step, jumps, median }
 import ./frames { Frame, Framer }
-import ./readings { Band, Sample, Time }
-import ./rules { Stretch, is_recorded }
+import ./readings { Sample, Time }
+import ./rules { Lull, Stretch, is_recorded }
 import ./spans { Activity, Lapse, Millimeters, Reason, Span }
 
 // A longer silence could hide the whole of a start, so it breaks the recording.
@@ -92,15 +92,19 @@ pub type Detector {
 
 pub Detector is Bytes
 
-// The car isn't moving, and all that the detector remembers of the accelerometer is within the
-// band.
-pub spec fn Detector.is_calm(self, band: Band) -> Bool {
-  @framer.is_within(band)
-    and every frame in @recent { band.has(frame.acceleration) }
-    and match @state {
-      :waiting(_) => true
-      :resting(rest) => band.has(rest.gravity.total.floor_div(baseline_frames))
-      :running(_) => false
+// All that the detector remembers of the lull is calm, and its recent frames really are recent.
+pub spec fn Detector.is_calm(self, lull: Lull) -> Bool {
+  @framer.is_calm(lull, @last_reading)
+    and (@framer.samples.is_empty() or @clock <= @last_reading)
+    and every at, frame in @recent {
+      frame.is_calm(lull, @last_reading)
+        and @framer.samples.first() is some(first)
+        and first.time - frame.from <= 1500 * (@recent.size - at)
+    }
+    and @recent.size <= rest_frames
+    and match @track {
+      some(frames) => every frame in frames { frame.is_calm(lull, @last_reading) }
+      none => @state is not :running(_)
     }
 }
 
@@ -179,11 +183,9 @@ pub fn Detector.add(edit self, sample: Sample) -> Span? {
     }
   }
 
-  claim every band: Band {
-    if band.high - band.low <= min_push
-        and (old self).is_calm(band)
-        and band.has(sample.acceleration) {
-      @is_calm(band) and if result is some(span) { span.activity is not :ride(_) }
+  claim every lull: Lull {
+    if (old self).is_calm(lull) and lull.allows(sample.time, sample.time, sample.acceleration) {
+      @is_calm(lull) and if result is some(span) { not span.is_ride_in(lull.stretch) }
     }
   }
 
@@ -420,10 +422,6 @@ fn pressure_change(frames: [Frame]) -> Int {
 fn mean_pressure(frames: [Frame]) -> Int { frames.sum(frame => frame.pressure) / frames.size }
 
 fn mean_acceleration(frames: [Frame]) -> Int {
-  claim every band: Band {
-    if every frame in frames { band.has(frame.acceleration) } { band.has(result) }
-  }
-
   frames.sum(frame => frame.acceleration) / frames.size
 }
 

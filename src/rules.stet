@@ -1,7 +1,7 @@
 // The diary's rules, as the claims state them. None of this is built.
 
 import ./entries { Day, Entry, Place }
-import ./readings { Time }
+import ./readings { Band, Reading, Time }
 
 // Returns where the last trip ended, unless the recording has been broken since. `start` is the
 // answer for whatever came before these entries.
@@ -47,8 +47,21 @@ pub spec fn days_add_up(entries: [Entry]) -> Bool {
   }
 }
 
-pub spec fn has_trip(entries: [Entry]) -> Bool {
-  any entry in entries { entry is :trip(_) }
+// A stretch in which, and for ten seconds after which, the accelerometer stays within a band.
+pub data Lull { stretch: Stretch, band: Band } where band.high - band.low <= 150
+
+pub spec fn Lull.allows(self, from: Time, until: Time, acceleration: Int) -> Bool {
+  if @stretch.from <= from and until <= @stretch.until + 10_000 { @band.has(acceleration) }
+}
+
+pub spec fn Lull.fits(self, reading: Reading) -> Bool {
+  @allows(reading.time, reading.time, reading.acceleration)
+}
+
+pub spec fn has_trip_in(entries: [Entry], stretch: Stretch) -> Bool {
+  any entry in entries {
+    entry is :trip(trip) and stretch.holds(trip.departed, trip.arrived)
+  }
 }
 
 pub spec fn has_breakdown_at(entries: [Entry], moment: Time) -> Bool {

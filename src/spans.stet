@@ -35,3 +35,7 @@ pub spec fn Span.is_break_in(self, stretch: Stretch) -> Bool {
 }
 
 pub spec fn Span.is_instant_ride(self) -> Bool { @activity is :ride(_) and @until <= @from }
+
+pub spec fn Span.is_ride_in(self, stretch: Stretch) -> Bool {
+  @activity is :ride(_) and stretch.holds(@from, @until)
+}
