@@ -6,14 +6,18 @@ import ./src/entries { Entry }
 import ./src/readings { Reading, Time }
 import ./src/rules {
   Lull, Stretch, are_in_order, days_add_up, fit_between, has_break_in, has_break_over,
-  has_breakdown_at, has_trip_in, is_recorded, leads, leads_on, trips_join,
+  has_breakdown_at, has_trip_in, is_recorded, leads, leads_on, leap_before, leaps_need_breaks,
 }
 import ./src/totals { counts_on, counts_stops, days_at, days_cover, stops_match, totals_match }
 
 // Returns all that a logger is told, if it pushes these readings and then takes a preview.
 pub fn whole_diary(floors: [Int], zone: Str, start: Time, readings: [Reading]) -> List<Entry> {
-  // **Trips join up,** unless a "no readings" entry lies between them.
-  claim if succeeds { trips_join(none, result) }
+  // **Trips join up,** unless there was a silence between them.
+  claim if succeeds {
+    every at in 0..result.size {
+      if leap_before(result, at) is some(leap) { has_silence_in(start, readings, leap) }
+    }
+  }
 
   // **Weather isn't travel,** at any time in the diary.
   claim every lull: Lull {
@@ -94,7 +98,14 @@ pub fn whole_diary(floors: [Int], zone: Str, start: Time, readings: [Reading]) -
   owed = diary.preview()
   proof leads_on(none, entries, diary.last_arrival(), owed)
   proof counts_on(0, entries, diary.today().strandings, owed)
-  entries + owed
+  entries.append(owed)
+  prove every at in 0..entries.size {
+    if leap_before(entries, at) is some(leap) { has_break_in(entries, leap) }
+  } by {
+    leaps_need_breaks(entries, at)
+  }
+
+  entries
 }
 
 // Returns the time of the reading before the one at `at`, or else the diary's start.

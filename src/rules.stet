@@ -1,6 +1,6 @@
 // The diary's rules, as the claims state them. None of this is built.
 
-import ./entries { Day, Entry, Place }
+import ./entries { Day, Entry, Place, Trip }
 import ./readings { Band, Reading, Time }
 
 // Returns where the last trip ended, unless the recording has been broken since. `start` is the
@@ -131,4 +131,46 @@ pub spec fn fit_between(from: Time, entries: [Entry], until: Time) -> Bool {
   from <= until and are_in_order(entries) and every entry in entries {
     if stretch_of(entry) is some(part) { part.is_within(from, until) }
   }
+}
+
+pub spec fn last_trip(entries: [Entry]) -> Trip? {
+  last = try entries.last()
+  if last is :trip(trip) { trip } else { last_trip(entries[..entries.size - 1]) }
+}
+
+// Returns the time between the entry at `at` and the trip before it, if that entry is a trip which
+// starts somewhere else than the other ended.
+pub spec fn leap_before(entries: [Entry], at: Int) -> Stretch? {
+  :trip(trip) = try entries.get(at) else return none
+  previous = try last_trip(entries[..at])
+  if trip.from == previous.to { return none }
+  Stretch { from: previous.arrived, until: trip.departed }
+}
+
+pub proof fn leaps_need_breaks(entries: [Entry], at: Int) {
+  require trips_join(none, entries), are_in_order(entries)
+  claim if leap_before(entries, at) is some(leap) { has_break_in(entries, leap) }
+
+  if 0 <= at < entries.size {
+    prefix_joins(entries, at + 1)
+    stop_is_kept(entries[..at])
+  }
+}
+
+proof fn prefix_joins(entries: [Entry], size: Int) {
+  require trips_join(none, entries), 0 <= size <= entries.size
+  claim trips_join(none, entries[..size])
+}
+
+// Only a later "no readings" entry makes the diary forget where the last trip ended.
+proof fn stop_is_kept(entries: [Entry]) {
+  require are_in_order(entries)
+  claim if last_trip(entries) is some(trip) {
+    entries.has(:trip(trip))
+      and (last_stop(none, entries) == trip.to or any entry in entries {
+        entry is :unknown(part) and part.reason == :no_readings and trip.arrived <= part.from
+      })
+  }
+
+  if not entries.is_empty() { stop_is_kept(entries[..entries.size - 1]) }
 }
