@@ -108,6 +108,11 @@ pub fn whole_diary(floors: [Int], zone: Str, start: Time, readings: [Reading]) -
   entries
 }
 
+// A restart from a save changes nothing, so those rules hold across it.
+pub proof fn a_save_restores(diary: Diary) {
+  claim Diary.restore(diary.save()) is some(restored) and identical(restored, diary)
+}
+
 // Returns the time of the reading before the one at `at`, or else the diary's start.
 spec fn time_before(start: Time, readings: [Reading], at: Int) -> Time {
   if 0 < at <= readings.size { readings[at - 1].time } else { start }

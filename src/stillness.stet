@@ -25,6 +25,14 @@ pub fn Stillness.watch(
   is_stranded: Bool,
 ) -> Time {
   require from <= until
+  claim from <= result <= until
+
+  // Two minutes between floors are suspect. At a landing it takes 12 missed uses, so never a quiet
+  // night.
+  claim if is_stranded { result <= max(from, @since + 120_000) }
+  claim if result < until and not is_stranded {
+    old @missed + usual_uses * (result - from) >= 12 * 3_600_000
+  }
 
   if @missed >= patience { return from }
 
