@@ -151,15 +151,7 @@ pub proof fn leaps_need_breaks(entries: [Entry], at: Int) {
   require trips_join(none, entries), are_in_order(entries)
   claim if leap_before(entries, at) is some(leap) { has_break_in(entries, leap) }
 
-  if 0 <= at < entries.size {
-    prefix_joins(entries, at + 1)
-    stop_is_kept(entries[..at])
-  }
-}
-
-proof fn prefix_joins(entries: [Entry], size: Int) {
-  require trips_join(none, entries), 0 <= size <= entries.size
-  claim trips_join(none, entries[..size])
+  if 0 <= at < entries.size { stop_is_kept(entries[..at]) }
 }
 
 // Only a later "no readings" entry makes the diary forget where the last trip ended.
