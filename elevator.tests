@@ -1,4 +1,5 @@
 import random
+import ./proved { whole_diary }
 import ./src/car { Car, monday }
 import ./src/entries { Day, Neighbors, Place, Stranding, Trip }
 
@@ -265,11 +266,9 @@ fn Car.suffer(edit self, mishap: Mishap) {
 }
 
 // Returns all that a new diary says of the car's readings, once that has been checked.
-fn checked_entries(take car: Car) -> List<Entry> {
-  var diary = new_diary()
-  times = car.readings.map(reading => reading.time)
-  entries = diary.follow(edit car) + diary.preview()
-  check_rules(entries, times)
+fn checked_entries(car: Car) -> List<Entry> {
+  entries = whole_diary(floors, "UTC0", monday, car.readings)
+  check_rules(entries, car.readings.map(reading => reading.time))
   entries
 }
 

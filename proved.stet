@@ -1,5 +1,5 @@
 // The rules of NOTES.md, proved of a whole diary and in terms of its readings alone. The library's
-// own claims are each about one call, and this shows that they fit together. None of it is built.
+// own claims are each about one call, and this shows that they fit together. Only tests run it.
 
 import ./elevator { Diary }
 import ./src/entries { Entry }

@@ -57,3 +57,28 @@ test "a wrong belief doesn't name the floors" {
 test "moves that don't fit the shaft aren't placed" {
   expect places([0.0, 4.4, 0.0, 11.1, 7.0, 22.3, 0.0, 59.0, 1.7, 40.2, 0.0]) is none
 }
+
+test "after a quiet night, a long ride that fits two floors waits for more rides" {
+  shaft = Shaft {
+    landings: List.filled_by(40, floor => Landing { floor, height: floor * 2700, visits: 3 }),
+  }
+
+  // These leave no doubt of where the car is, or of the temperature.
+  var moves = List<Move>()
+  for floor in [39, 7, 11, 17, 20, 23, 29] {
+    for way in [1, -1] {
+      moves.push(Move { rise: way * floor * 2700, interval: 20_000 })
+    }
+  }
+
+  expect locate(shaft, unit_scale, moves, none) is :found(_)
+
+  // The shaft has cooled by 4 °C, so 37 storeys measure as 37.5.
+  moves.push(Move { rise: 37 * 2736, interval: 8 * 3_600_000 })
+  moves.push(Move { rise: -37 * 2736, interval: 20_000 })
+  expect locate(shaft, unit_scale, moves, none) is :undecided
+
+  for storeys in [20, -20, 15, -15] { moves.push(Move { rise: storeys * 2736, interval: 20_000 }) }
+  expect locate(shaft, unit_scale, moves, none) is :found(route)
+    and route.stops.last_items(6).map(stop => stop.place) == floors([37, 0, 20, 0, 15, 0])
+}

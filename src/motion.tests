@@ -158,6 +158,20 @@ test "travel that's only felt as a bump isn't stillness either" {
     == [:unknown(Lapse { reason: :unreadable, shift: none })]
 }
 
+test "a jump in the pressure during a bounce is neither a ride nor stillness" {
+  var car = standing_car()
+  for tick in 0..10 {
+    car.sense(if tick < 5 { 0.3 } else { -0.3 })
+  }
+
+  car.ground_pressure += each(70.0, -70.0)
+  car.wait(10)
+
+  expect events(car) is [span]
+    and span.activity == :unknown(Lapse { reason: :unreadable, shift: none })
+    and span.from == monday + 10_000
+}
+
 test "ten minutes of shaking are unknown" {
   var car = standing_car()
   for tick in 0..6100 {
