@@ -33,7 +33,10 @@ Where the readings can't settle between rules 5 and 7, README.md gives the limit
 - A reading is refused unless it's later than the last, from 1970 to 2199, from 300 to 1250 hPa, and
   within 16 g.
 - A silence of over a second breaks the recording. The unknown time runs from the last rest before
-  it to the first one after, so a trip that was partly missed isn't a trip.
+  it to the first one after, so a trip that was partly missed isn't a trip. If the car hasn't rested
+  since, a preview ends it at the last reading.
+- A diary's time before its first rest is "unreadable", unless it has a silence in it. A first reading
+  that's over a second after the start counts as one.
 - A trip rises or falls at least 0.5 m, reaches 0.25 m/s, and starts with over 0.15 m/s². A stop
   has to last two or three seconds to be seen. A trip's rise leaves out sudden drafts. A move isn't a
   trip unless the accelerometer varies by over 0.15 m/s² from its start to the rest after it.
