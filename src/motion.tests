@@ -117,6 +117,17 @@ test "a gust isn't a ride, though the logger was tilted just too little to notic
   expect events(car) is [ride] and is_ride(ride, 8400)
 }
 
+test "a gust isn't a ride, though the logger was knocked askew as it came" {
+  var car = standing_car()
+  car.wait(10)
+  for _ in 0..2 { car.sense(0.0) }
+  car.gravity -= 0.8
+  car.wait(1)
+  car.ground_pressure += 10.0
+  car.wait(20)
+  expect events(car).is_empty()
+}
+
 test "a silence is unknown, and only a short one says how far the car moved" {
   (silence, height, shift) =
     each((5000, 0.0, some(0)), (60_000, 14.0, some(14)), (3_600_000, 0.0, none))
