@@ -128,6 +128,43 @@ test "a gust isn't a ride, though the logger was knocked askew as it came" {
   expect events(car).is_empty()
 }
 
+// Tips the logger, at once or over up to three seconds, and returns when that began.
+fn Car.tip(edit self) -> Int {
+  (start, ticks) = (@now, if @rng.chance(0.5) { 1 } else { @rng.between(2, 30) })
+  tilt = (0.1 + 3.0 * @rng.float().powi(2)) * if @rng.chance(0.5) { 1.0 } else { -1.0 }
+  for _ in 0..ticks {
+    @gravity += tilt / F64(ticks)
+    @sense(0.0)
+  }
+
+  start
+}
+
+test "a parked car makes no ride, however the logger is tipped in a draft" (seed: u16) {
+  var rng = random.new(seed)
+  for _ in 0..20 {
+    var car = Car { rng: random.new(rng.next()), vibration: 0.02 }
+    for _ in 0..rng.between(200, 204) { car.sense(0.0) }
+    from = car.tip() + rng.between(-2000, 4000)
+    car.wait(30)
+    draft = rng.between(-50_000, 50_000)
+    for edit reading in car.readings {
+      if reading.time >= from { reading.pressure += draft }
+    }
+
+    expect events(car).is_empty()
+  }
+}
+
+test "a ride is still found if the logger is tipped on the way" {
+  var car = standing_car()
+  rise = each(2800, -2800, 14_000, -14_000)
+  car.visit([F64(rise) / 1000.0])
+  tilt = each(300, -300, 2000, -2000)
+  for edit reading in car.readings[each(120, 125)..] { reading.acceleration += tilt }
+  expect events(car) is [ride] and is_ride(ride, rise)
+}
+
 test "a silence is unknown, and only a short one says how far the car moved" {
   (silence, height, shift) =
     each((5000, 0.0, some(0)), (60_000, 14.0, some(14)), (3_600_000, 0.0, none))
