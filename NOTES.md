@@ -39,7 +39,7 @@ Where the readings can't settle between rules 5 and 7, README.md gives the limit
   that's over a second after the start counts as one.
 - A trip rises or falls at least 0.5 m, reaches 0.25 m/s, and starts with over 0.15 m/s². A stop
   has to last two or three seconds to be seen. A trip's rise leaves out sudden drafts. A move isn't a
-  trip unless the accelerometer varies by over 0.15 m/s² from its start to the rest after it.
+  trip unless some push of over 0.15 m/s² wears off again, so tilting the logger isn't one.
 - A slower move isn't a trip. After a jam, the next trip then starts between the floors, and
   suspicion lasts until that trip.
 - Time is unknown and "unreadable" if the pressure jumps by 60 Pa with no motion felt, or the car

@@ -308,17 +308,27 @@ fn Detector.travel(edit self, take run: Run, frame: Frame) -> Span? {
 
   rise = rise_between(run.start_pressure, pressure) - @draft_rise(run)
   until = @recent[0].from
-  if pace.is_ride(rise, until - @clock) and @was_felt() { return @advance(until, :ride(rise)) }
+  if pace.is_ride(rise, until - @clock) and @was_felt(run) { return @advance(until, :ride(rise)) }
   if (pressure - run.start_pressure).abs() <= max_gust { return @advance(until, :still) }
   @advance(until, :unknown(Lapse { reason: :unreadable, shift: none }))
 }
 
-// Returns true if the accelerometer changed during the move or the rest after it. If it didn't, the
-// push was only a stale reading of gravity.
-fn Detector.was_felt(self) -> Bool {
+// Returns true if some push wore off, in the move or the rest after it. One that never does is only
+// a new reading of gravity, from a logger that was tilted.
+fn Detector.was_felt(self, run: Run) -> Bool {
   frames = (@track else return true).filter(frame => frame.from >= @clock)
-  lowest = frames.min_by(frame => frame.acceleration) else return false
-  frames.any(frame => frame.acceleration - lowest.acceleration > min_push)
+  gravity = run.gravity.value()
+  for at, frame in frames {
+    for later in frames[at + 1..] {
+      if is_peak(gravity, frame.acceleration, later.acceleration) { return true }
+    }
+  }
+
+  false
+}
+
+fn is_peak(before: Int, peak: Int, after: Int) -> Bool {
+  peak - max(before, after) > min_push or min(before, after) - peak > min_push
 }
 
 // The car's speed, without its sign, and the most that it has been in this move.
