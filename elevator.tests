@@ -324,6 +324,17 @@ test "a breakdown at a landing counts once, though a break and midnight cut it u
     == [0, 0, 1, 0]
 }
 
+fn has_breakdown(entries: [Entry]) -> Bool { entries.any(entry => entry is :breakdown(_)) }
+
+test "a working elevator isn't accused when the barometer sticks" {
+  var car = car_with_habits(1, 50)
+  stuck_at = car.readings.size
+  car.tour(30)
+  pressure = car.readings[stuck_at].pressure
+  for edit reading in car.readings[stuck_at..] { reading.pressure = pressure }
+  expect not has_breakdown(checked_entries(car))
+}
+
 test "a jam is suspect after two minutes, but not while the logger is off" {
   var (diary, car) = surveyed()
   car.suffer(:jam)
