@@ -335,6 +335,29 @@ test "a working elevator isn't accused when the barometer sticks" {
   expect not has_breakdown(checked_entries(car))
 }
 
+type Sensor = barometer | accelerometer
+
+test "nor when either sensor sticks, at any moment and in any traffic" (seed: u16) {
+  set_time_limit(300s)
+  var car = Car { ..car_with_habits(1, 50), rng: random.new(seed) }
+  stuck_at = car.readings.size + car.rng.below(600)
+  car.top_speed = F64(car.rng.between(350, 2500)) / 1000.0
+  while car.now < monday + 3 * day_length {
+    car.visit([heights[car.rng.below(5)]])
+    car.wait(car.rng.below(90))
+  }
+
+  (sensor, last) = (each(Sensor.all), car.readings[stuck_at])
+  for edit reading in car.readings[stuck_at..] {
+    match sensor {
+      :barometer => reading.pressure = last.pressure
+      :accelerometer => reading.acceleration = last.acceleration
+    }
+  }
+
+  expect not has_breakdown(checked_entries(car))
+}
+
 test "a jam is suspect after two minutes, but not while the logger is off" {
   var (diary, car) = surveyed()
   car.suffer(:jam)

@@ -206,6 +206,25 @@ test "travel that's only felt as a bump isn't stillness either" {
     == [:unknown(Lapse { reason: :unreadable, shift: none })]
 }
 
+test "travel that the barometer misses isn't stillness, at any speed" {
+  var car = Car { top_speed: each(0.35, 1.0, 4.0) }
+  car.wait(10)
+  car.visit([each(2.8, 28.0)])
+  for edit reading in car.readings { reading.pressure = 100_000_000 }
+  expect events(car).first()?.activity == :unknown(Lapse { reason: :unreadable, shift: none })
+}
+
+test "a bounce is still only a bounce to a barometer with no noise" {
+  var car = standing_car()
+  for tick in 0..10 {
+    car.sense(if tick < 5 { 0.6 } else { -0.6 })
+  }
+
+  car.wait(10)
+  for edit reading in car.readings { reading.pressure = 100_000_000 }
+  expect events(car).is_empty()
+}
+
 test "a jump in the pressure during a bounce is neither a ride nor stillness" {
   var car = standing_car()
   for tick in 0..10 {
