@@ -42,9 +42,10 @@ Where the readings can't settle between rules 5 and 7, README.md gives the limit
   trip unless some push of over 0.15 m/s² wears off again, so tilting the logger isn't one.
 - A slower move isn't a trip. After a jam, the next trip then starts between the floors, and
   suspicion lasts until that trip.
-- Time is unknown and "unreadable" if the pressure jumps by 60 Pa with no motion felt, or the car
-  doesn't rest for ten minutes. That doesn't break the recording, so by rule 1 the next trip starts
-  where the last one ended, even if the car seems to have moved.
+- Time is unknown and "unreadable" if the pressure jumps by 60 Pa with no motion felt, if it doesn't
+  change at all while a ride is felt, or if the car doesn't rest for ten minutes. That doesn't break the
+  recording, so by rule 1 the next trip starts where the last one ended, even if the car seems to have
+  moved.
 - A stop is at a floor if it's within 0.5 m of the landing, or up to 0.8 m in a noisy shaft, plus
   0.5% of the ride. One beyond either end of the shaft is unplaced. Landings are at least 2 m apart.
 - Weather that changes by under 300 Pa an hour doesn't move a parked car off its landing, however long

@@ -337,17 +337,20 @@ test "a working elevator isn't accused when the barometer sticks" {
 
 type Sensor = barometer | accelerometer
 
-test "nor when either sensor sticks, at any moment and in any traffic" (seed: u16) {
-  set_time_limit(300s)
+fn check_stuck_sensor(seed: u16) {
   var car = Car { ..car_with_habits(1, 50), rng: random.new(seed) }
   stuck_at = car.readings.size + car.rng.below(600)
-  car.top_speed = F64(car.rng.between(350, 2500)) / 1000.0
+  sensor = each(Sensor.all)
+
+  // To the barometer alone, a slower ride is the same as weather.
+  slowest = if sensor == :accelerometer { 500 } else { 350 }
+  car.top_speed = F64(car.rng.between(slowest, 2500)) / 1000.0
   while car.now < monday + 3 * day_length {
     car.visit([heights[car.rng.below(5)]])
     car.wait(car.rng.below(90))
   }
 
-  (sensor, last) = (each(Sensor.all), car.readings[stuck_at])
+  last = car.readings[stuck_at]
   for edit reading in car.readings[stuck_at..] {
     match sensor {
       :barometer => reading.pressure = last.pressure
@@ -355,7 +358,26 @@ test "nor when either sensor sticks, at any moment and in any traffic" (seed: u1
     }
   }
 
-  expect not has_breakdown(checked_entries(car))
+  // A barometer that sticks during a ride cuts that ride short, which is just like a jam. The
+  // three seconds that pass for its rest may begin before that.
+  entries = checked_entries(car)
+  cut_short = trips(entries)
+    .first_where(trip => sensor == :barometer and trip.departed <= last.time <= trip.arrived + 3000)
+
+  for entry in entries {
+    if entry is :breakdown(part) {
+      expect part.place is :between(_) and part.still_since == cut_short?.arrived
+    }
+  }
+}
+
+test "nor when either sensor sticks, at any moment and in any traffic" (seed: u16) {
+  set_time_limit(300s)
+  check_stuck_sensor(seed)
+}
+
+test "only the ride in which the barometer sticks can seem to end in a jam" {
+  check_stuck_sensor(each(980, 2617))
 }
 
 test "a jam is suspect after two minutes, but not while the logger is off" {

@@ -309,8 +309,16 @@ fn Detector.travel(edit self, take run: Run, frame: Frame) -> Span? {
   rise = rise_between(run.start_pressure, pressure) - @draft_rise(run)
   until = @recent[0].from
   if pace.is_ride(rise, until - @clock) and @was_felt(run) { return @advance(until, :ride(rise)) }
-  if (pressure - run.start_pressure).abs() <= max_gust { return @advance(until, :still) }
+
+  was_unfelt = (pressure - run.start_pressure).abs() > max_gust
+  was_unmeasured = pace.is_beyond_bounce() and @is_barometer_stuck()
+  if not was_unfelt and not was_unmeasured { return @advance(until, :still) }
   @advance(until, :unknown(Lapse { reason: :unreadable, shift: none }))
+}
+
+// Returns true if the pressure was just the same all through the move, and around it.
+fn Detector.is_barometer_stuck(self) -> Bool {
+  @track is some(frames) and frames.all(frame => frame.pressure == frames[0].pressure)
 }
 
 // Returns true if some push wore off, in the move or the rest after it. One that never does is only
@@ -359,6 +367,9 @@ fn Pace.is_ride(self, rise: Millimeters, duration: Int) -> Bool {
   reach = @top_speed * duration / 1000
   @top_speed >= min_speed and min_rise <= rise.abs() <= 2 * reach
 }
+
+// A bounce leaves the car with no speed, and never gives it much.
+fn Pace.is_beyond_bounce(self) -> Bool { @speed >= min_speed or @top_speed >= 2 * min_speed }
 
 // Returns true if these frames only seem to end the move. A slow ride shows little on either
 // sensor, and a draft can cancel what a faster one does to the pressure.
