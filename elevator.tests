@@ -324,6 +324,19 @@ test "a breakdown at a landing counts once, though a break and midnight cut it u
     == [0, 0, 1, 0]
 }
 
+fn suspected_time(car: Car) -> Int {
+  checked_entries(car).sum(entry => if entry is :day(day) { day.suspected } else { 0 })
+}
+
+test "a breakdown at a landing goes on after a short break, though the weather has changed" {
+  var car = car_with_habits(1, 50)
+  car.wait(1930)
+  car.skip(110_000)
+  car.ground_pressure += 8.0
+  car.wait(3600)
+  expect (suspected_time(car) - (135 + 3600) * 1000).abs() <= 10_000
+}
+
 fn has_breakdown(entries: [Entry]) -> Bool { entries.any(entry => entry is :breakdown(_)) }
 
 test "a working elevator isn't accused when the barometer sticks" {
