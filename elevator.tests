@@ -337,6 +337,24 @@ test "a breakdown at a landing goes on after a short break, though the weather h
   expect (suspected_time(car) - (135 + 3600) * 1000).abs() <= 10_000
 }
 
+test "the weather in short breaks never changes a dead car's breakdown" (seed: u16) {
+  set_time_limit(300s)
+  var calm = Car { ..car_with_habits(1, 55), rng: random.new(seed) }, rng = random.new(seed)
+  var stormy = Car { ..calm, drift_per_hour: F64(rng.between(-299, 299)) }
+  for _ in 0..4 {
+    (seconds, off) = (rng.between(450, 700), rng.between(2000, 115_000))
+    calm.wait(seconds)
+    calm.skip(off)
+    stormy.wait(seconds)
+    stormy.skip(off)
+  }
+
+  calm.wait(100)
+  stormy.wait(100)
+  expected = suspected_time(calm)
+  expect expected > 0 and (suspected_time(stormy) - expected).abs() <= 5000
+}
+
 fn has_breakdown(entries: [Entry]) -> Bool { entries.any(entry => entry is :breakdown(_)) }
 
 test "a working elevator isn't accused when the barometer sticks" {
