@@ -10,7 +10,7 @@ import ./rules {
   Stretch, adds_up, days_add_up, fit_between, has_break_in, has_break_over, has_breakdown_at,
   has_trip_in, leads,
 }
-import ./spans { Activity, Span }
+import ./spans { Activity, Lapse, Span }
 import ./stillness { Stillness }
 import ./totals { Total, counts_stops, days_cover, is_summed_up, overlap, share, stated, tally }
 
@@ -266,7 +266,15 @@ fn Ledger.record(edit self, span: Span, place: Place?, edit entries: List<Entry>
   }
 
   // A stop that's found after unknown time counts on the day that this ends.
-  if place is not none and span.activity is :unknown(_) { @arrive(to, span.until, edit entries) }
+  if place is not none and span.activity is :unknown(lapse) and not @has_stayed(lapse, to) {
+    @arrive(to, span.until, edit entries)
+  }
+}
+
+// Returns true if the car was followed through the lapse, and is at the same landing. What shifted
+// was then only the air.
+fn Ledger.has_stayed(self, lapse: Lapse, place: Place) -> Bool {
+  lapse.shift is not none and place is :floor(_) and place == @here
 }
 
 fn Ledger.arrive(edit self, place: Place, at: Time, edit entries: List<Entry>) {

@@ -2,7 +2,7 @@ import random
 import time { Date }
 import ./car { monday }
 import ./entries { Neighbors }
-import ./spans { Activity, Lapse, Reason }
+import ./spans { Activity, Reason }
 
 const minute = 60_000
 const hour = 60 * minute
