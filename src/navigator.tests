@@ -145,3 +145,14 @@ test "a second bad measurement during a search doesn't strand the stops after it
   block.serve(2)
   expect block.said == block.truth
 }
+
+test "weather that's worth over 2 m in a break, as it is in thin air, doesn't lose the car" {
+  var block = new_block(1)
+  block.serve(4)
+  for _ in 0..3 {
+    _ = block.navigator.travel(Move { rise: -2200, weather: 2500 })
+    block.serve(4)
+  }
+
+  expect block.said.last_items(48) == block.truth.last_items(48)
+}
