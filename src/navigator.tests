@@ -156,3 +156,29 @@ test "weather that's worth over 2 m in a break, as it is in thin air, doesn't lo
 
   expect block.said.last_items(48) == block.truth.last_items(48)
 }
+
+type Upset = ride | overshoot | weather | stay | loss
+type Upsets = List<Upset> where it.size <= 12
+
+test "no run of upsets stops the navigator from finding the car again" (upsets: Upsets, seed: u8) {
+  set_time_limit(300s)
+  var block = new_block(seed)
+  block.serve(4)
+  for upset in upsets {
+    match upset {
+      :ride => block.go_to(block.rng.below(13))
+      :overshoot => block.move_to(block.rng.between(-4000, -1000), :unplaced)
+      :weather => {
+        move = Move { rise: 700 * block.rng.between(-4, 4), weather: 2900 }
+        if not block.navigator.dismisses(move) { _ = block.navigator.travel(move) }
+      }
+      :stay => _ = block.navigator.stay(Stay { sightings: [], weather: 0 })
+      :loss => block.navigator.lose()
+    }
+
+    if block.rng.chance(0.7) { block.serve(1) }
+  }
+
+  block.serve(8)
+  expect block.said.last_items(24) == block.truth.last_items(24)
+}
