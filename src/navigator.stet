@@ -146,7 +146,8 @@ pub fn Navigator.dismisses(self, move: Move) -> Bool {
 // include some weather, so it teaches nothing.
 pub fn Navigator.travel(edit self, move: Move, creep: Millimeters = 0) -> Fix {
   // It takes both a stay and a ride to show that what could have been weather was a move.
-  if @position is :searching(search)
+  if @shaft is not none
+      and @position is :searching(search)
       and (search.hint?.stay is none or not move.is_watched())
       and search.parked_height() is some(height) {
     @position = :known(height)
