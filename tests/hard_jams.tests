@@ -91,6 +91,17 @@ test "a car that was wound from one landing to another isn't jammed at its next 
   expect_incident(entries_of(car), [Place.floor(2)])
 }
 
+test "nor are its later stops a floor out" {
+  var car = toured_car(1)
+  call_at(edit car, [3], 200)
+  wind_to(edit car, 7.0, 0.15, 0.3)
+  car.wait(100)
+  call_at(edit car, [4, 1, 3])
+  call_at(edit car, [0], 600)
+  tour(edit car, 3)
+  expect_incident(entries_of(car), [Place.floor(3), :floor(4), :floor(1), :floor(3)])
+}
+
 test "a warm spell doesn't make a jam of a long stop" {
   var car = toured_car(1)
   car.celsius += 15.0
