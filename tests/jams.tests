@@ -87,6 +87,16 @@ fn Story.jam(edit self) {
   @breakdowns.push((@car.now - jammed) / 1000 - 120)
 }
 
+// Parks the car, and then takes it to another landing too slowly for a trip.
+fn Story.slip(edit self) {
+  @call()
+  @car.wait(@car.rng.between(150, 300))
+  speed = 0.2 * 0.25.pow(@car.rng.float())
+  landing = heights[@far_floor()]
+  wind_to(edit @car, landing, speed, 2.0 * speed)
+  @car.wait(@car.rng.between(60, 200))
+}
+
 fn Story.check(edit self) {
   @call()
   resume_service(edit @car)
@@ -113,6 +123,20 @@ test "every stop is where the car stood, however a jam is ended" (seed: u16) { c
 
 test "fast weather doesn't hide a jam that's ended too slowly to see" {
   check_jam(each(572, 11_833))
+}
+
+test "every stop is where the car stood, after it was wound from landing to landing" (seed: u16) {
+  var story = new_story(seed)
+
+  // A stop between floors leaves the car's place in doubt for the next few trips.
+  if story.car.rng.chance(0.5) {
+    stand_at(edit story.car, 2.0, 10)
+    story.stops.push(above(0))
+  }
+
+  story.slip()
+  for _ in 0..story.car.rng.below(4) { story.call() }
+  story.check()
 }
 
 // Adds a draft that takes six seconds to swell and six to fade, so that it makes no jump.
