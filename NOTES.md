@@ -41,7 +41,8 @@ Where the readings can't settle between rules 5 and 7, README.md gives the limit
   has to last two or three seconds to be seen. A trip's rise leaves out sudden drafts. A move isn't a
   trip unless some push of over 0.15 m/s² wears off again, so tilting the logger isn't one.
 - A slower move isn't a trip. After a jam, the next trip then starts between the floors, and
-  suspicion lasts until that trip.
+  suspicion lasts until that trip. If a parked car seems to creep to another landing, entries wait as
+  they do for a lost car. Its next trip still starts where the last one ended, but ends at the right floor.
 - Time is unknown and "unreadable" if the pressure jumps by 60 Pa with no motion felt, if it doesn't
   change at all while a ride is felt, or if the car doesn't rest for ten minutes. That doesn't break the
   recording, so by rule 1 the next trip starts where the last one ended, even if the car seems to have

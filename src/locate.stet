@@ -199,7 +199,7 @@ fn follow(
 ) -> List<Trial> {
   for at in 0..moves.size {
     // Most starts have met at the landings after two moves, and so do most rescues.
-    rescues = unseen_rescues(shaft, trials, at)
+    rescues = unseen_rescues(shaft, trials, at) + slips(shaft, trials, at)
     if at == 2 or not rescues.is_empty() { trials = without_repeats(trials + rescues) }
 
     for _ in 0..steps[at] { trials = with_drifts(trials, at) }
@@ -225,9 +225,10 @@ fn starts(shaft: Shaft, scale: Scale, hint: Hint?) -> List<Trial> {
     return [Trial(scale, Visit { ..visit, slack: known.weather })]
   }
 
+  creep = hint?.move().creep() else 0
   List.filled_by(
     shaft.top() / start_step + 1,
-    at => Trial(scale, Visit(shaft.stop_after(at * start_step, 0), Trail {})),
+    at => Trial(scale, Visit(shaft.stop_after(at * start_step, 0), Trail {}, creep)),
   )
 }
 
@@ -239,16 +240,25 @@ fn unseen_rescues(shaft: Shaft, trials: [Trial], at: Int) -> List<Trial> {
   best = jammed.min_by(trial => (trial.strikes, trial.cost)) else return []
   var others: List<Millimeters> = [best.end.stop.height]
   if at == 0 { others.append(shaft.landings.map(landing => landing.height)) }
-  var rescues = others.map(exit => best.moved_to(exit, at, min_lead))
+  var rescues = others.map(exit => best.rescued_to(exit, at, min_lead))
 
   for trial in jammed {
     :between(floors) = trial.end.stop.place else panic("a jam is between floors")
     exits = [shaft.height_of(floors.below), shaft.height_of(floors.above)]
     strikes = if exits.has(trial.end.exit) { min_lead } else { 1 }
-    for exit in exits { rescues.push(trial.moved_to(exit, at, strikes)) }
+    for exit in exits { rescues.push(trial.rescued_to(exit, at, strikes)) }
   }
 
   rescues
+}
+
+// A car that seemed to creep from one landing to another may set off on the move `at` from either.
+fn slips(shaft: Shaft, trials: [Trial], at: Int) -> List<Trial> {
+  trials.filter_map(trial => {
+    if trial.end.stop.place is not :floor(_) { return none }
+    exit = try shaft.slip(trial.end.exit, scaled(trial.end.creep, trial.scale))
+    trial.moved_to(exit, at)
+  })
 }
 
 // Lets the scale of each leading trial go either way, and drops the trials that are far behind.
@@ -293,12 +303,16 @@ fn Trial.new(scale: Scale, start: Visit) -> Trial {
   trial
 }
 
-fn Trial.moved_to(take self, exit: Millimeters, at: Int, strikes: Int) -> Trial {
+fn Trial.moved_to(take self, exit: Millimeters, at: Int) -> Trial {
   @end.exit = exit
   @guesses.push(Guess { at, exit, scale: @scale })
+  self
+}
+
+fn Trial.rescued_to(take self, exit: Millimeters, at: Int, strikes: Int) -> Trial {
   @strikes += strikes
   @cost += rescue_cost
-  self
+  @moved_to(exit, at)
 }
 
 fn Trial.drifted(take self, step: Scale, at: Int) -> Trial {

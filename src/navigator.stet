@@ -157,13 +157,27 @@ pub fn Navigator.travel(edit self, move: Move, creep: Millimeters = 0) -> Fix {
   match @position {
     :known(height) => {
       @trail.add_landing(height, @is_level, creep)
-      @reckon(height, move)
+      if not @has_slipped(height, creep) { return @reckon(height, move) }
+
+      // Only later trips can show whether that was the car or a sudden change of weather.
+      hint = Hint {
+        from: height,
+        rise: 0,
+        stay: Stay { sightings: [], weather: 0, creep },
+        doubt: @doubt,
+      }
+
+      @extend_search(Search { hint }, move)
     }
     :searching(search) => {
       left = @leave(search, creep)
       @extend_search(left, move)
     }
   }
+}
+
+fn Navigator.has_slipped(self, from: Millimeters, creep: Millimeters) -> Bool {
+  @shaft?.slip(from, scaled(creep, @scale)) is not none
 }
 
 // Ends a stop during a search. If the car crept from between floors to a landing, it's reckoned
@@ -174,6 +188,7 @@ fn Navigator.leave(edit self, take search: Search, creep: Millimeters) -> Search
   if @shaft is some(shaft) and search.reckoned is some(height) {
     if shaft.stop_after(height, 0).place is :floor(_) {
       @trail.add_landing(height, @is_level, creep)
+      if @has_slipped(height, creep) { search.reckoned = none }
       return search
     }
 

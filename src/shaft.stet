@@ -98,6 +98,13 @@ pub fn Shaft.stop_in_hindsight(
 // Returns a stop at the landing that this one missed.
 pub fn Shaft.landing_beside(self, stop: Stop) -> Stop { @stop_after(stop.height - stop.miss, 0) }
 
+// Returns the height of the landing that a car seems to have crept to, from another at `from`.
+pub fn Shaft.slip(self, from: Millimeters, creep: Millimeters) -> Millimeters? {
+  stop = @stop_after(from, creep)
+  if creep.abs() < min_storey or stop.place is :unplaced { return none }
+  @landing_beside(stop).height
+}
+
 // Returns `above` or the index before it, whichever has the landing that's nearer to `height`.
 fn Shaft.nearer(self, above: Int, height: Millimeters) -> Int {
   if above == 0 { return 0 }

@@ -1,7 +1,7 @@
 // Follows the car from one stop to the next, for a search that knows what came after each.
 
 import ./scale { Scale, scaled }
-import ./shaft { Shaft, Stop }
+import ./shaft { Shaft, Stop, min_storey }
 import ./spans { Millimeters }
 import ./stays { Stay, Trail }
 
@@ -132,10 +132,10 @@ pub fn judge_stay(
 
 fn jam_at(shaft: Shaft, stop: Stop, error: Millimeters, creep: Millimeters, trail: Trail) -> Visit {
   exit = shaft.stop_after(stop.height, creep)
-  Visit {
-    stop,
-    jam: Jam { error, is_seen_freed: exit.place is :floor(_) and creep.abs() >= min_rescue },
-    exit: exit.height,
-    trail,
-  }
+
+  // A long creep that also fits from the nearest landing is no sign of a jam.
+  from_landing = shaft.stop_after(shaft.landing_beside(stop).height, creep)
+  could_be_slip = creep.abs() >= min_storey and from_landing.place is :floor(_)
+  is_seen_freed = exit.place is :floor(_) and creep.abs() >= min_rescue and not could_be_slip
+  Visit { stop, jam: Jam { error, is_seen_freed }, exit: exit.height, trail }
 }

@@ -102,6 +102,16 @@ test "nor are its later stops a floor out" {
   expect_incident(entries_of(car), [Place.floor(3), :floor(4), :floor(1), :floor(3)])
 }
 
+test "a sudden change of weather isn't taken for such a move" {
+  var car = toured_car(1)
+  call_at(edit car, [3], 200)
+  car.ground_pressure += each(35.0, -35.0, 55.0)
+  car.wait(200)
+  call_at(edit car, [4, 1, 3])
+  resume_service(edit car)
+  expect_incident(entries_of(car), [Place.floor(3), :floor(4), :floor(1), :floor(3)])
+}
+
 test "a warm spell doesn't make a jam of a long stop" {
   var car = toured_car(1)
   car.celsius += 15.0

@@ -125,7 +125,7 @@ test "fast weather doesn't hide a jam that's ended too slowly to see" {
   check_jam(each(572, 11_833))
 }
 
-test "every stop is where the car stood, after it was wound from landing to landing" (seed: u16) {
+fn check_slip(seed: u16) {
   var story = new_story(seed)
 
   // A stop between floors leaves the car's place in doubt for the next few trips.
@@ -137,6 +137,14 @@ test "every stop is where the car stood, after it was wound from landing to land
   story.slip()
   for _ in 0..story.car.rng.below(4) { story.call() }
   story.check()
+}
+
+test "every stop is where the car stood, after it was wound from landing to landing" (seed: u16) {
+  check_slip(seed)
+}
+
+test "nor does such a move show that a stop at the edge of its landing's margin was a jam" {
+  check_slip(each(9, 1317, 1904, 13_564, 23_865))
 }
 
 // Adds a draft that takes six seconds to swell and six to fade, so that it makes no jump.
