@@ -39,7 +39,7 @@ test "a draft that fills a short stop doesn't move it off its landing" {
   expect_incident(entries_of(car), [Place.floor(2)])
 }
 
-test "a stop stays at its landing, wherever a sudden draft falls" (seed: u16) {
+fn check_sudden_draft(seed: u16) {
   var rng = random.new(seed), car = toured_car(u8.wrap(seed))
   floors = rng.sample([1, 2, 3, 4, 5], 2)
   start = car.now
@@ -53,4 +53,12 @@ test "a stop stays at its landing, wherever a sudden draft falls" (seed: u16) {
     rng.between(12, 40) * if rng.chance(0.5) { 1 } else { -1 },
   )
   expect_incident(entries_of(car), floors.map(floor => Place.floor(floor)))
+}
+
+test "a stop stays at its landing, wherever a sudden draft falls" (seed: u16) {
+  check_sudden_draft(seed)
+}
+
+test "a draft that cancels a ride's change of pressure doesn't end it" {
+  check_sudden_draft(25_434)
 }
