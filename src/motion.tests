@@ -334,6 +334,30 @@ test "a sudden draft isn't counted in a ride's rise" (seed: u16) {
   expect events(car) is [ride] and is_ride(ride, rise)
 }
 
+fn check_cruises(seed: u16) {
+  var rng = random.new(seed)
+  for _ in 0..10 {
+    var car = Car { rng: random.new(rng.next()), top_speed: F64(rng.between(800, 2000)) / 1000.0 }
+    way = if rng.chance(0.5) { 1 } else { -1 }
+    car.wait(10)
+    car.ride_to(F64(way) * 28.0)
+    arrived = car.now
+    car.wait(10)
+
+    (start, draft) = (rng.between(140, 190), way * rng.between(10_000, 45_000))
+    for at, edit reading in car.readings {
+      if at >= 100 { reading.pressure += rng.between(-4500, 4500) }
+      if at >= start { reading.pressure += draft }
+    }
+
+    expect events(car) is [ride] and ride.activity is :ride(_) and ride.until >= arrived - 1000
+  }
+}
+
+test "no sudden draft ends a cruise, even with a barometer that's twice as noisy" (seed: u16) {
+  check_cruises(seed)
+}
+
 fn check_emergency_stop(seed: u16) {
   var car = Car { rng: random.new(seed) }
   car.wait(60)
