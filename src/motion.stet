@@ -28,6 +28,9 @@ const min_rise = 500
 const rest_frames = 6
 const rest_tolerance = 3000
 
+// If no brake was felt, it also mustn't change by more than this in any two frames.
+const max_swing = 3500
+
 // Once the brake has brought the car under this speed, this many calm frames are enough. Noise adds
 // up in the measured speed, so the limit grows with each second of the ride.
 const braked_speed = 150
@@ -379,7 +382,8 @@ fn Pace.rides_on(self, has_braked: Bool, frames: [Frame]) -> Bool {
   if is_slow and pressure_change(frames) > rest_tolerance / 2 { return true }
 
   changes = List.filled_by(frames.size - 1, at => frames[at + 1].pressure - frames[at].pressure)
-  @speed >= min_speed and median(changes).abs() > rest_tolerance / 2
+  has_swung = any at in 1..changes.size { (changes[at - 1] + changes[at]).abs() > max_swing }
+  @speed >= min_speed and (median(changes).abs() > rest_tolerance / 2 or has_swung)
 }
 
 // Returns how much of the move's rise was sudden drafts. Its last frames have to be `recent`.
