@@ -147,6 +147,10 @@ test "nor does such a move show that a stop at the edge of its landing's margin 
   check_slip(each(9, 1317, 1904, 13_564, 23_865))
 }
 
+test "a jam isn't lost because the long stop before it was measured a little off" {
+  check_jam(each(26_661, 35_208, 56_157))
+}
+
 // Adds a draft that takes six seconds to swell and six to fade, so that it makes no jump.
 fn Story.swell(edit self, from: Int, way: Int) {
   for second in 0..7 {
