@@ -1,5 +1,6 @@
 import random
 import ./entries { Neighbors }
+import ./stays { Sighting }
 
 // A car in a block of floors 0 to 12, and the latest word on each of its stops.
 data Block {
@@ -185,4 +186,26 @@ test "no run of upsets stops the navigator from finding the car again" (upsets: 
   // README.md promises no floors if the car stops at one that isn't in the list.
   block.serve(8)
   expect has_unlisted_floor or block.said.last_items(24) == block.truth.last_items(24)
+}
+
+fn check_jam_after_rough_stop(seed: u8) {
+  var block = new_block(seed)
+  block.serve(6)
+  floor = block.rng.between(1, 5)
+  block.move_to(block.height_of(floor) + block.rng.between(-450, 450), :floor(floor))
+  if block.navigator.position is not :known(_) { return }
+
+  jam = block.height_of(7) + 1400
+  sighting = Sighting { stops_ago: 1, rise: jam - block.height }
+  block.move_to(jam, :between(Neighbors { below: 7, above: 8 }))
+  _ = block.navigator.stay(Stay { sightings: List.filled(12, sighting), weather: 0 })
+  block.height = block.height_of(block.rng.between(7, 8))
+  block.go_to(0)
+  block.serve(4)
+  expect block.said == block.truth
+}
+
+test "a jam that's freed unseen is kept, wherever in its margin the stop before was" (seed: u8) {
+  set_time_limit(120s)
+  check_jam_after_rough_stop(seed)
 }
