@@ -75,14 +75,17 @@ pub type Navigator {
   position: Position = :searching(Search {}),
   trail: Trail = Trail {},
 
-  // Whether the latest stop is level with its landing, if it's at one.
-  is_level: Bool = true,
+  // How far off its landing the latest stop may be, if it's at one.
+  offset: Millimeters = 0,
 
   // How far the temperature may have taken the true scale from `scale`.
   doubt: Scale = max_drift,
 } where floors.size >= 2
 
-pub Navigator is Bytes { is_saved = true }
+pub Navigator is Bytes {
+  is_saved = true
+  removed = ["is_level"]
+}
 
 pub fn Navigator.new(floors: [Int]) -> Navigator {
   require floors.size >= 2
@@ -156,7 +159,7 @@ pub fn Navigator.travel(edit self, move: Move, creep: Millimeters = 0) -> Fix {
   @doubt = min(@doubt + drift_in(move.interval), max_drift)
   match @position {
     :known(height) => {
-      @trail.add_landing(height, @is_level, creep)
+      @trail.add_landing(height, @offset, creep)
       if not @has_slipped(height, creep) { return @reckon(height, move) }
 
       // Only later trips can show whether that was the car or a sudden change of weather.
@@ -187,7 +190,7 @@ fn Navigator.leave(edit self, take search: Search, creep: Millimeters) -> Search
 
   if @shaft is some(shaft) and search.reckoned is some(height) {
     if shaft.stop_after(height, 0).place is :floor(_) {
-      @trail.add_landing(height, @is_level, creep)
+      @trail.add_landing(height, @offset, creep)
       if @has_slipped(height, creep) { search.reckoned = none }
       return search
     }
@@ -208,7 +211,7 @@ fn Navigator.reckon(edit self, from: Millimeters, move: Move) -> Fix {
   blur = move.blur(@doubt)
   edit shaft = @shaft else panic("a position is only known in a surveyed shaft")
   stop = shaft.stop_after(from, scaled(move.rise, @scale))
-  if not move.could_be_weather(move.rise) { @is_level = stop.is_level() }
+  if not move.could_be_weather(move.rise) { @offset = stop.offset() }
   if stop.place is :floor(floor) and blur <= max_blur {
     if move.is_watched() {
       shaft.refine(floor, stop.miss)
@@ -245,8 +248,8 @@ fn Navigator.extend_search(edit self, take search: Search, move: Move) -> Fix {
   if @find_route(search) is some(route) {
     (@scale, @doubt) = (route.scale, route.doubt)
     end = route.stops[route.stops.size - 1]
-    (@position, @is_level) = (:known(end.height), end.is_level())
-    @trail = Trail { heights: route.trail.heights }
+    (@position, @offset) = (:known(end.height), end.offset())
+    @trail = Trail { ..route.trail, may_have_slipped: false }
 
     // A route that begins at a stay only shows where the car left it from.
     begins_at_stay = search.moves.get(search.moves.size - route.stops.size) is some(first)
@@ -258,7 +261,7 @@ fn Navigator.extend_search(edit self, take search: Search, move: Move) -> Fix {
   var guess = Place.unplaced
   if @shaft is some(shaft) and search.reckoned is some(from) {
     stop = shaft.stop_after(from, scaled(move.rise, @scale))
-    (search.reckoned, @is_level) = (stop.height, stop.is_level())
+    (search.reckoned, @offset) = (stop.height, stop.offset())
     if stop.place is :floor(_) {
       guess = stop.place_despite(move.blur(@doubt))
       if guess is :unplaced { search.reckoned = none }

@@ -21,9 +21,10 @@ pub data Stop {
   tolerance: Millimeters,
 }
 
-// Returns false if the stop only just counts as at its floor, so the car may really be a little
-// off.
-pub fn Stop.is_level(self) -> Bool { not (@tolerance / 2 < @miss.abs() <= @tolerance) }
+// Returns how far off its landing the car may really be, if the stop only just counts as at it.
+pub fn Stop.offset(self) -> Millimeters {
+  if @tolerance / 2 < @miss.abs() <= @tolerance { @miss } else { 0 }
+}
 
 // Returns the stop's place, unless it could be another if the rise was off by `error`.
 pub fn Stop.place_despite(self, error: Millimeters) -> Place {

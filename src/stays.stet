@@ -38,19 +38,25 @@ pub data Trail {
   // These have the latest first, and are none where the car's height is in doubt.
   heights: [Millimeters?; trail_length] = [none; trail_length],
 
+  // How far above each of those the car may really have been.
+  offsets: [Millimeters; trail_length] = [0; trail_length],
+
   // A creep may have taken the car from one landing to another, so that all of those are off.
   may_have_slipped: Bool = false,
 }
 
-pub fn Trail.add(edit self, height: Millimeters?) {
-  for at in reverse 1..trail_length { @heights[at] = @heights[at - 1] }
-  @heights[0] = height
+pub fn Trail.add(edit self, height: Millimeters?, offset: Millimeters = 0) {
+  for at in reverse 1..trail_length {
+    (@heights[at], @offsets[at]) = (@heights[at - 1], @offsets[at - 1])
+  }
+
+  (@heights[0], @offsets[0]) = (height, offset)
 }
 
 // Adds a stop at a floor. If the car may not have left from level with it, the next ride can miss
 // its landing with no jam.
-pub fn Trail.add_landing(edit self, height: Millimeters, is_level: Bool, creep: Millimeters) {
-  @add(if is_level and creep == 0 { height } else { none })
+pub fn Trail.add_landing(edit self, height: Millimeters, offset: Millimeters, creep: Millimeters) {
+  @add(if creep == 0 { height } else { none }, offset)
   if creep.abs() >= min_storey { @may_have_slipped = true }
 }
 
@@ -69,6 +75,10 @@ pub fn Stay.sighted_stop(
         and trail.heights.get(sighting.stops_ago - 1) is some(some(from)) {
       rise = scaled(sighting.rise, scale)
       stop = shaft.stop_after(from, rise)
+
+      // It has to show the same place, whether or not the car had been level with its landing.
+      offset = trail.offsets[sighting.stops_ago - 1]
+      if shaft.stop_after(from + offset, rise).place != stop.place { continue }
 
       // A sighting at the edge of a landing's margin may be far nearer to the ride's end.
       backs_ride = not @had_draft and 2 * (from + rise - measured).abs() < stop.miss.abs()

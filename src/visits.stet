@@ -63,7 +63,7 @@ pub fn Visit.is_seen_freed(self) -> Bool { @jam is some(jam) and jam.is_seen_fre
 pub fn Visit.after(self, shaft: Shaft, scale: Scale, moves: [Move]) -> Visit {
   var trail = @trail
   if @stop.place is :floor(_) {
-    trail.add_landing(@exit, @stop.is_level(), @creep)
+    trail.add_landing(@exit, @stop.offset(), @creep)
   } else {
     trail.add(if @is_jam() { @exit } else { none })
   }
