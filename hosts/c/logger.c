@@ -190,6 +190,9 @@ static bool load_diary(const char *path, elevator_Diary *diary) {
 
 // Writes a new file and renames it, so that a power cut leaves one whole version or the other.
 static void save_diary(const char *path, const elevator_Diary *diary) {
+  // The entries have to reach the disk first. A pipe or a terminal can't be synced.
+  if (fsync(STDOUT_FILENO) != 0 && errno != EINVAL) die("can't write the diary");
+
   char draft[4096];
   if (snprintf(draft, sizeof draft, "%s.new", path) >= (int)sizeof draft) die("STATE is too long");
 
