@@ -76,9 +76,9 @@ pub fn Stay.sighted_stop(
       rise = scaled(sighting.rise, scale)
       stop = shaft.stop_after(from, rise)
 
-      // It has to show the same place, whether or not the car had been level with its landing.
-      offset = trail.offsets[sighting.stops_ago - 1]
-      if shaft.stop_after(from + offset, rise).place != stop.place { continue }
+      // It only shows a jam if it does so whether or not the car had been level with its landing.
+      shifted = shaft.stop_after(from + trail.offsets[sighting.stops_ago - 1], rise)
+      if stop.place is not :floor(_) and shifted.place != stop.place { continue }
 
       // A sighting at the edge of a landing's margin may be far nearer to the ride's end.
       backs_ride = not @had_draft and 2 * (from + rise - measured).abs() < stop.miss.abs()

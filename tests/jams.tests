@@ -178,3 +178,7 @@ test "gentle drafts at both ends of a long stop don't make it a jam" (seed: u16)
 test "nor do they if it only just misses its landing, or seems to be outside the shaft" {
   check_gentle_drafts(each(19, 776, 65_535, 59_999))
 }
+
+test "nor if the stop before it was measured a little off" {
+  check_gentle_drafts(each(425, 443, 1790))
+}
