@@ -4,6 +4,24 @@
 - **May an early jam delay the diary?** Random traffic can take two days to show 40 landings three
   times each. So that a jam in that time isn't lost, entries then wait for up to a week, and not a day.
   With no sign of a jam, those over a day old still leave unplaced. They could all wait instead.
+- **In a tall shaft, which is worse: a lost jam or a false one?** A landing's margin grows with the
+  ride, so in 40 floors and changing weather, 35 of 53 jams after a ride of over 50 m were put at a
+  landing. A margin of at most 0.9 m lost 12. It did no harm to a car at 1.6 m/s or more, but in 12 weeks
+  one at 1 m/s then had 59 false stops between floors, and not 1.
+- **Does a breakdown end when the car is freed?** It lasts until the next trip, since nothing else shows
+  that the car works. So a jam of 20 minutes that's wound to a landing at night can count for seven hours.
+  It could end at the rescue, and then a car that stays out of order would count for too little.
+- **Should a reading that's years ahead be refused?** It's taken for a long break, and all later ones are
+  out of order. The C logger saves that over its only state, so one bad time ends its diary. A limit on a
+  break's length would stop that, but would also refuse a logger that was really off for so long.
+- **Should a floor that's seldom used hold up the others?** No stop is placed until every landing has
+  had three visits within 1,000 trips. With one that's visited every third day, none ever was.
+  Setting up by hand avoids that, until the survey is done again: two jams in a storey of over 4 m do that,
+  however far apart they are. In 40 floors that left some 300 trips unplaced.
+- **Is running past the last landing a fault to report?** It isn't between floors, so it's only
+  suspect once uses have been missed. It could have an entry of its own.
+- **Should a car whose sensors both repeat one value be unknown?** It counts as standing, since a coarse
+  sensor in a parked car does the same.
 
 ## Rules that must always hold
 1. **Trips join up.** Within an unbroken recording, each trip starts where the previous one ended.
@@ -48,7 +66,8 @@ Where the readings can't settle between rules 5 and 7, README.md gives the limit
   recording, so by rule 1 the next trip starts where the last one ended, even if the car seems to have
   moved.
 - A stop is at a floor if it's within 0.5 m of the landing, or up to 0.8 m in a noisy shaft, plus
-  0.5% of the ride. One beyond either end of the shaft is unplaced. Landings are at least 2 m apart.
+  0.5% of the ride. One beyond either end of the shaft is unplaced, until later trips put it at that
+  end's landing. Landings are at least 2 m apart.
 - Weather that changes by under 300 Pa an hour doesn't move a parked car off its landing, however long
   a break is. A car that's plainly between floors after a short break has jammed.
 - The car is lost after unreadable time, or a break of over two minutes. Then, and after any stop away
@@ -65,7 +84,7 @@ Where the readings can't settle between rules 5 and 7, README.md gives the limit
   floors. A use is the trips within two minutes. An hour's usual number is the lower median of its
   last eight weekdays, or weekend days, which are Saturday and Sunday.
 - Suspicion lasts until the next trip, even overnight. It has to build up again if the car is lost,
-  or moves unseen.
+  or moves in a break.
 - A breakdown or a stop between floors counts once until a trip is seen, however often midnight or
   unknown time interrupts it.
 - A trip and its stop count on the day that it departs. A stop between floors whose trip wasn't seen

@@ -4,6 +4,7 @@
 //     logger FLOORS ZONE [STATE] < readings
 //
 // With a STATE file, it carries on the diary that's there, with that diary's own floors and zone.
+// Times are still printed in ZONE.
 #define _POSIX_C_SOURCE 200809L
 #include <errno.h>
 #include <inttypes.h>
