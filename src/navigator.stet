@@ -160,7 +160,7 @@ pub fn Navigator.travel(edit self, move: Move, creep: Millimeters = 0) -> Fix {
   match @position {
     :known(height) => {
       @trail.add_landing(height, @offset, creep)
-      if not @has_slipped(height, creep) { return @reckon(height, move) }
+      if not move.is_watched() or not @has_slipped(height, creep) { return @reckon(height, move) }
 
       // Only later trips can show whether that was the car or a sudden change of weather.
       hint = Hint {

@@ -71,7 +71,7 @@ fn Car.miss_weather(edit self, seconds: Int) {
   @draw_weather()
 }
 
-test "a parked car stays at its landing through any breaks, in any weather" (seed: u16) {
+fn check_parked_car(seed: u16) {
   var car = parked_car(seed)
   for _ in 0..car.rng.between(1, 4) {
     car.miss_weather(
@@ -82,6 +82,14 @@ test "a parked car stays at its landing through any breaks, in any weather" (see
 
   resume_service(edit car)
   expect_resumed(entries_of(car), :floor(2))
+}
+
+test "a parked car stays at its landing through any breaks, in any weather" (seed: u16) {
+  check_parked_car(seed)
+}
+
+test "weather that seems to creep it a floor doesn't make a jam of the next break" {
+  check_parked_car(15_466)
 }
 
 test "a car that went to another landing in a break is at that landing" (seed: u16) {
