@@ -382,8 +382,10 @@ fn Pace.rides_on(self, has_braked: Bool, frames: [Frame]) -> Bool {
   if is_slow and pressure_change(frames) > rest_tolerance / 2 { return true }
 
   changes = List.filled_by(frames.size - 1, at => frames[at + 1].pressure - frames[at].pressure)
+  is_unbraked = 2 * @speed >= @top_speed
   has_swung = any at in 1..changes.size { (changes[at - 1] + changes[at]).abs() > max_swing }
-  @speed >= min_speed and (median(changes).abs() > rest_tolerance / 2 or has_swung)
+  @speed >= min_speed
+    and (median(changes).abs() > rest_tolerance / 2 or (is_unbraked and has_swung))
 }
 
 // Returns how much of the move's rise was sudden drafts. Its last frames have to be `recent`.

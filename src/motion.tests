@@ -81,6 +81,18 @@ test "a stop of three seconds is found while the doors disturb the pressure" {
   expect events(car).count(span => span.activity is :ride(_)) == 2
 }
 
+test "and so is one whose brake didn't quite cancel the felt speed, in a slight draft" {
+  var car = Car { top_speed: 2.5, thrust: 1.0 }
+  car.wait(60)
+  car.gravity += 0.03
+  car.ride_to(29.9)
+  for _ in 0..5 { car.sense(0.0) }
+  car.ground_pressure += 6.0
+  for _ in 0..25 { car.sense(0.0) }
+  car.visit([0.0])
+  expect events(car).count(span => span.activity is :ride(_)) == 2
+}
+
 test "an emergency stop, too sharp to be felt, still ends a ride" {
   var car = standing_car()
   car.ride_to(20.0)
