@@ -133,9 +133,12 @@ pub fn judge_stay(
 fn jam_at(shaft: Shaft, stop: Stop, error: Millimeters, creep: Millimeters, trail: Trail) -> Visit {
   exit = shaft.stop_after(stop.height, creep)
 
-  // A long creep that also fits from the nearest landing is no sign of a jam.
+  // If the stop only just missed its landing, a long creep that fits from there is no sign of a
+  // jam.
   from_landing = shaft.stop_after(shaft.landing_beside(stop).height, creep)
-  could_be_slip = creep.abs() >= min_storey and from_landing.place is :floor(_)
+  could_be_slip = stop.miss.abs() <= stop.tolerance + max_noise
+    and creep.abs() >= min_storey
+    and from_landing.place is :floor(_)
   is_seen_freed = exit.place is :floor(_) and creep.abs() >= min_rescue and not could_be_slip
   Visit { stop, jam: Jam { error, is_seen_freed }, exit: exit.height, trail }
 }

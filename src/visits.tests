@@ -3,11 +3,17 @@ import ./scale { unit_scale }
 import ./shaft { Landing }
 import ./stays { Sighting }
 
-// Judges a stay after a ride that measured 4.2 m, among landings at 0, 3 and 6 m.
-fn place(sighted: [Int], weather: Int = 0, creep: Int = 0, had_draft: Bool = false) -> Place? {
+// Judges a stay after a ride that measured `rise`, among landings at 0, 3 and 6 m.
+fn place(
+  sighted: [Int],
+  weather: Int = 0,
+  creep: Int = 0,
+  had_draft: Bool = false,
+  rise: Int = 4200,
+) -> Place? {
   landings = List.filled_by(3, floor => Landing { floor, height: floor * 3000, visits: 3 })
   stay = Stay {
-    sightings: sighted.map(rise => Sighting { stops_ago: 1, rise }),
+    sightings: sighted.map(seen => Sighting { stops_ago: 1, rise: seen }),
     weather,
     had_draft,
     creep,
@@ -15,7 +21,7 @@ fn place(sighted: [Int], weather: Int = 0, creep: Int = 0, had_draft: Bool = fal
 
   var trail = Trail {}
   trail.add(0)
-  judge_stay(Shaft { landings }, unit_scale, 0, Move { rise: 4200, stay }, trail)
+  judge_stay(Shaft { landings }, unit_scale, 0, Move { rise, stay }, trail)
     .map(visit => visit.stop.place)
 }
 
@@ -33,6 +39,11 @@ test "after a draft, one sighting at a landing leaves a jam in doubt" {
 test "a creep to a landing shows a jam, unless the sightings rule that out" {
   expect place([], creep: each(-1200, 1800)) is some(:between(_))
   expect place([3000; 7], creep: -1200) == :floor(1)
+}
+
+test "a long creep that also fits from the landing only shows a jam that was well away from it" {
+  expect place([], creep: 2600, rise: 3700) is none
+  expect place([], creep: 2520, rise: 3950) is some(:between(_))
 }
 
 test "a miss that the weather could explain isn't a jam" {
