@@ -71,3 +71,41 @@ test "an hour at floor 37 isn't a jam in changing weather, even in a slow car" {
   lift.call(37, 3600)
   lift.check([])
 }
+
+// Returns a lift that runs express from floor 1 to floor 2, and then has three storeys of 2.7 m. It
+// takes about `seconds` to reach the top.
+fn express_lift(seed: u8, seconds: Int) -> Lift {
+  var rng = random.new(seed)
+  low = F64(rng.between(50, 150))
+  top = low + 8.1
+  heights = [0.0, 4.0, low, low + 2.7, low + 5.4, top]
+  surveyed_lift(seed, heights, top / F64(seconds - 5), 1.0)
+}
+
+fn check_high_jam(seed: u8) {
+  var lift = express_lift(seed, 30 + Int(seed) % 21)
+  floor = lift.car.rng.between(2, 4)
+  lift.stand(lift.heights[floor] + 1.2 + 0.3 * lift.car.rng.float(), above(floor), 300)
+  jammed = lift.car.now - 180_000
+  if lift.car.rng.chance(0.5) {
+    wind_to(edit lift.car, lift.heights[floor + lift.car.rng.below(2)], 0.15, 0.3)
+    lift.car.wait(60)
+  }
+
+  lift.check([(lift.car.now - jammed) / 1000], rounds: 3)
+}
+
+test "a jam is kept after any ride of up to 50 seconds, however far that went" (seed: u8) {
+  check_high_jam(seed)
+}
+
+fn check_high_landing(seed: u8) {
+  var lift = express_lift(seed, 30 + Int(seed) % 71)
+  lift.car.drift_per_hour = F64(lift.car.rng.between(-280, 280))
+  lift.call(lift.car.rng.between(2, 5), 300)
+  lift.check([], rounds: 3)
+}
+
+test "a landing isn't a jam after a ride of any length, in any weather" (seed: u8) {
+  check_high_landing(seed)
+}
