@@ -4,10 +4,6 @@
 - **May an early jam delay the diary?** Random traffic can take two days to show 40 landings three
   times each. So that a jam in that time isn't lost, entries then wait for up to a week, and not a day.
   With no sign of a jam, those over a day old still leave unplaced. They could all wait instead.
-- **In a tall shaft, which is worse: a lost jam or a false one?** A landing's margin grows with the
-  ride, so in 40 floors and changing weather, 35 of 53 jams after a ride of over 50 m were put at a
-  landing. A margin of at most 0.9 m lost 12. It did no harm to a car at 1.6 m/s or more, but in 12 weeks
-  one at 1 m/s then had 59 false stops between floors, and not 1.
 - **Does a breakdown end when the car is freed?** It lasts until the next trip, since nothing else shows
   that the car works. So a jam of 20 minutes that's wound to a landing at night can count for seven hours.
   It could end at the rescue, and then a car that stays out of order would count for too little.
@@ -66,8 +62,9 @@ Where the readings can't settle between rules 5 and 7, README.md gives the limit
   recording, so by rule 1 the next trip starts where the last one ended, even if the car seems to have
   moved.
 - A stop is at a floor if it's within 0.5 m of the landing, or up to 0.8 m in a noisy shaft, plus
-  0.5% of the ride. One beyond either end of the shaft is unplaced, until later trips put it at that
-  end's landing. Landings are at least 2 m apart.
+  0.5% of the ride. After a ride of up to 50 seconds, that margin is at most 0.9 m. A stop beyond
+  either end of the shaft is unplaced, until later trips put it at that end's landing. Landings are at
+  least 2 m apart.
 - Weather that changes by under 300 Pa an hour doesn't move a parked car off its landing, however long
   a break is. A car that's plainly between floors after a short break has jammed.
 - The car is lost after unreadable time, or a break of over two minutes. Then, and after any stop away

@@ -7,7 +7,7 @@ import ./navigator { Fix, Navigator }
 import ./readings { Time }
 import ./rules { Stretch }
 import ./spans { Span }
-import ./visits { Move }
+import ./visits { Move, max_brief_ride }
 
 // Evidence isn't held back for longer than this. It then leaves with the best guess so far.
 const max_hold = 24 * 3_600_000
@@ -66,7 +66,7 @@ pub fn Backlog.add(edit self, span: Span, pressure: Int? = none) -> List<Placed>
 
   fix: Fix? = match span.activity {
     :still => none
-    :ride(rise) => @travel(span, Move { rise })
+    :ride(rise) => @travel(span, Move { rise, is_brief: span.until - span.from <= max_brief_ride })
     :unknown(lapse) => {
       rise = lapse.shift else return @start_over(span)
       move = Move { rise, weather: lapse.weather }

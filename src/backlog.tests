@@ -63,6 +63,18 @@ test "an unfinished survey holds spans for a day, or a week if they seem to incl
   expect run.backlog.held.is_empty()
 }
 
+test "a ride of over 50 seconds has a wider margin" {
+  var run = Run {}
+  for _ in 0..4 {
+    for rise in [120_000, 3000, -123_000] { run.spend(45_000, :ride(rise)) }
+  }
+
+  (duration, is_at_floor) = each((50_000, false), (50_001, true))
+  run.spend(duration, :ride(121_000))
+  run.lapse(none)
+  expect (run.places().last() == :floor(1)) == is_at_floor
+}
+
 test "a short break doesn't lose the car" {
   var run = surveyed()
   run.lapse(0)

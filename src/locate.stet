@@ -51,15 +51,18 @@ pub data Hint {
   stay: Stay? = none,
   trail: Trail = Trail {},
   weather: Millimeters = 0,
+  is_brief: Bool = false,
 
   // How far the scale may have drifted by then.
   doubt: Scale = 0,
 }
 
-pub fn Hint.move(self) -> Move { Move { rise: @rise, stay: @stay, weather: @weather } }
+pub fn Hint.move(self) -> Move {
+  Move { rise: @rise, stay: @stay, weather: @weather, is_brief: @is_brief }
+}
 
 fn Hint.could_be_drift(self, shaft: Shaft, scale: Scale) -> Bool {
-  stop = shaft.stop_after(@from, scaled(@rise, scale))
+  stop = @move().stop(shaft, scale, @from)
   stop.miss.abs() <= @move().blur(@doubt) + stop.tolerance / 2
 }
 

@@ -124,7 +124,7 @@ pub fn Navigator.stay(edit self, stay: Stay) -> Fix? {
   if move.could_be_weather(ride_end.miss) { return none }
   blur = move.blur(@doubt)
 
-  stop = try stay.sighted_stop(shaft, @scale, @trail, measured)
+  stop = try stay.sighted_stop(shaft, @scale, @trail, measured, move.is_brief)
   if stop.place_despite(blur) is :unplaced or (stop.place is :floor(_) and blur > max_blur) {
     return none
   }
@@ -210,7 +210,7 @@ fn Navigator.leave(edit self, take search: Search, creep: Millimeters) -> Search
 fn Navigator.reckon(edit self, from: Millimeters, move: Move) -> Fix {
   blur = move.blur(@doubt)
   edit shaft = @shaft else panic("a position is only known in a surveyed shaft")
-  stop = shaft.stop_after(from, scaled(move.rise, @scale))
+  stop = move.stop(shaft, @scale, from)
   if not move.could_be_weather(move.rise) { @offset = stop.offset() }
   if stop.place is :floor(floor) and blur <= max_blur {
     if move.is_watched() {
@@ -226,7 +226,15 @@ fn Navigator.reckon(edit self, from: Millimeters, move: Move) -> Fix {
   guess = if move.could_be_weather(stop.miss) { shaft.landing_beside(stop) } else { stop }
   place = guess.place_despite(blur)
   if blur <= max_blur { @count_strays([stop]) }
-  hint = Hint { from, rise: move.rise, trail: @trail, weather: move.weather, doubt: @doubt }
+  hint = Hint {
+    from,
+    rise: move.rise,
+    trail: @trail,
+    weather: move.weather,
+    is_brief: move.is_brief,
+    doubt: @doubt,
+  }
+
   reckoned = if place is :unplaced { none } else { some(guess.height) }
   @position = :searching(Search { hint, reckoned })
   :guessed(if move.is_watched() or place is :floor(_) { place } else { :unplaced })
@@ -260,7 +268,7 @@ fn Navigator.extend_search(edit self, take search: Search, move: Move) -> Fix {
   // A second stop away from a floor may only repeat the first one's error, so it isn't guessed.
   var guess = Place.unplaced
   if @shaft is some(shaft) and search.reckoned is some(from) {
-    stop = shaft.stop_after(from, scaled(move.rise, @scale))
+    stop = move.stop(shaft, @scale, from)
     (search.reckoned, @offset) = (stop.height, stop.offset())
     if stop.place is :floor(_) {
       guess = stop.place_despite(move.blur(@doubt))

@@ -46,6 +46,9 @@ const min_slack = 500
 const max_slack = 800
 const slack_per_noise = 6
 
+// A brief ride has too little weather in it to need more than this, however far it goes.
+const max_brief_tolerance = 900
+
 // A stop that misses by more than this could as well belong to the next landing.
 pub const max_error = 1500
 
@@ -53,13 +56,21 @@ pub const max_error = 1500
 const noise_stops = 32
 
 // Returns how far a measured rise may be off. A long ride has more weather and temperature in it.
-fn Shaft.tolerance_for(self, rise: Millimeters) -> Millimeters {
-  (@noise * slack_per_noise).clamp(min_slack, max_slack) + rise.abs() / 200
+fn Shaft.tolerance_for(self, rise: Millimeters, is_brief: Bool) -> Millimeters {
+  tolerance = (@noise * slack_per_noise).clamp(min_slack, max_slack) + rise.abs() / 200
+  if is_brief { min(tolerance, max_brief_tolerance) } else { tolerance }
 }
 
-// Returns the stop that a car reaches by rising from the height `from`.
-pub fn Shaft.stop_after(self, from: Millimeters, rise: Millimeters) -> Stop {
-  (height, tolerance) = (from + rise, @tolerance_for(rise))
+// Returns the stop that a car reaches by rising from the height `from`, perhaps in a brief ride.
+pub fn Shaft.stop_after(
+  self,
+  from: Millimeters,
+  rise: Millimeters,
+  is_brief: Bool = false,
+) -> Stop {
+  claim if is_brief and result.place is :floor(_) { (from + rise - result.height).abs() <= 900 }
+
+  (height, tolerance) = (from + rise, @tolerance_for(rise, is_brief))
   above = @landings.partition_point(landing => landing.height < height)
   nearest = @landings[@nearer(above, height)]
   miss = height - nearest.height
@@ -82,8 +93,9 @@ pub fn Shaft.stop_in_hindsight(
   from: Millimeters,
   rise: Millimeters,
   next: Millimeters,
+  is_brief: Bool = false,
 ) -> Stop {
-  stop = @stop_after(from, rise)
+  stop = @stop_after(from, rise, is_brief)
   if stop.place is :floor(_) or stop.miss.abs() > max_error { return stop }
 
   landing = @landing_beside(stop)

@@ -20,6 +20,14 @@ test place_after {
   0, 63_900   => :unplaced
 }
 
+test "a brief ride's margin is at most 0.9 m" {
+  noisy = Shaft { ..shaft(), noise: 200 }
+  expect noisy.stop_after(0, 62_100, is_brief: true).place == :floor(14)
+  expect noisy.stop_after(0, 62_099, is_brief: true).place is :between(_)
+  expect noisy.stop_after(0, 62_099).place == :floor(14)
+  expect shaft().stop_after(0, 2480, is_brief: true).place is :between(_)
+}
+
 test "only a stop at a floor takes the landing's height" {
   expect shaft().stop_after(0, 3200).height == 3000
   expect shaft().stop_after(0, 1500).height == 1500

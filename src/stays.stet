@@ -61,23 +61,25 @@ pub fn Trail.add_landing(edit self, height: Millimeters, offset: Millimeters, cr
 }
 
 // Returns where the car stood, if the sightings agree on a floor or on the gap between two. Its
-// ride had seemed to end at the height `measured`, away from any landing.
+// ride had seemed to end at the height `measured`, away from any landing. If that ride
+// `was_brief`, the sightings are held to its narrow margin too.
 pub fn Stay.sighted_stop(
   self,
   shaft: Shaft,
   scale: Scale,
   trail: Trail,
   measured: Millimeters,
+  was_brief: Bool,
 ) -> Stop? {
   var stops = List<Stop>()
   for sighting in @sightings {
     if stops.size < used_sightings
         and trail.heights.get(sighting.stops_ago - 1) is some(some(from)) {
       rise = scaled(sighting.rise, scale)
-      stop = shaft.stop_after(from, rise)
+      stop = shaft.stop_after(from, rise, was_brief)
 
       // It only shows a jam if it does so whether or not the car had been level with its landing.
-      shifted = shaft.stop_after(from + trail.offsets[sighting.stops_ago - 1], rise)
+      shifted = shaft.stop_after(from + trail.offsets[sighting.stops_ago - 1], rise, was_brief)
       if stop.place is not :floor(_) and shifted.place != stop.place { continue }
 
       // A sighting at the edge of a landing's margin may be far nearer to the ride's end.

@@ -11,6 +11,9 @@ const min_rescue = 500
 // Noise doesn't add more than this to a rise.
 const max_noise = 250
 
+// A longer ride has too much weather in it to be held to a narrow margin.
+pub const max_brief_ride = 50_000
+
 pub data Move {
   rise: Millimeters,
 
@@ -22,6 +25,14 @@ pub data Move {
 
   // The time since the previous move. An older save lacks it, and gets that of light traffic.
   interval: Int = 600_000,
+
+  // It was a ride that took no longer than `max_brief_ride`. An older save doesn't say.
+  is_brief: Bool = false,
+}
+
+// Returns where the move ends by its own measurement, if it begins at the height `from`.
+pub fn Move.stop(self, shaft: Shaft, scale: Scale, from: Millimeters) -> Stop {
+  shaft.stop_after(from, scaled(@rise, scale), @is_brief)
 }
 
 pub fn Move.is_watched(self) -> Bool { @weather == 0 }
@@ -82,8 +93,8 @@ pub fn Visit.after(self, shaft: Shaft, scale: Scale, moves: [Move]) -> Visit {
 // Returns where the first of `moves` ended, going by where the second fits.
 fn judge_by_next(shaft: Shaft, scale: Scale, from: Millimeters, moves: [Move]) -> Stop {
   rise = scaled(moves[0].rise, scale)
-  next = scaled((moves.get(1) else return shaft.stop_after(from, rise)).rise, scale)
-  stop = shaft.stop_in_hindsight(from, rise, next)
+  next = scaled((moves.get(1) else return moves[0].stop(shaft, scale, from)).rise, scale)
+  stop = shaft.stop_in_hindsight(from, rise, next, moves[0].is_brief)
   if moves[0].is_watched() or not moves[0].could_be_weather(stop.miss) { return stop }
 
   landing = shaft.landing_beside(shaft.stop_after(from, rise))
@@ -101,10 +112,10 @@ pub fn judge_stay(
   trail: Trail,
 ) -> Visit? {
   stay = try move.stay
-  measured = shaft.stop_after(from, scaled(move.rise, scale))
+  measured = move.stop(shaft, scale, from)
   if measured.place is :floor(_) { return none }
 
-  sighted = stay.sighted_stop(shaft, scale, trail, measured.height)
+  sighted = stay.sighted_stop(shaft, scale, trail, measured.height, move.is_brief)
   stop = sighted else measured
   error = measured.height - stop.height
   if stop.place is :floor(_) {
