@@ -25,6 +25,7 @@ Diary is Bytes { is_saved = true }
 
 pub spec fn Diary.heard_until(self) -> Time { @detector.heard_until() }
 pub spec fn Diary.last_arrival(self) -> Place? { @ledger.last_arrival }
+pub spec fn Diary.is_surveyed(self) -> Bool { @backlog.navigator.is_surveyed() }
 pub spec fn Diary.today(self) -> Day { @ledger.today }
 pub spec fn Diary.written_until(self) -> Time { @ledger.written_until() }
 
@@ -174,6 +175,9 @@ export fn Diary.push(edit self, reading: Reading) -> List<Entry> fails Refusal {
     counts_stops((old self).today().strandings, result, @today().strandings)
   }
 
+  // **Landings are never forgotten,** though a new survey may replace them.
+  claim if (old self).is_surveyed() { @is_surveyed() }
+
   sample = check_reading(reading, @detector.last_reading)
   span = @detector.add(sample) else return []
   @ledger.record_all(@backlog.add(span, @detector.rest_pressure()))
@@ -221,7 +225,11 @@ export fn Diary.preview(self) -> List<Entry> {
 }
 
 // Returns the landings from the bottom up, or an empty list until all of them have been found.
-export fn Diary.landings(self) -> List<Landing> { @backlog.navigator.landings() }
+export fn Diary.landings(self) -> List<Landing> {
+  claim result.is_empty() == not @is_surveyed()
+
+  @backlog.navigator.landings()
+}
 
 // Returns the whole diary as bytes, for the logger to keep. They end with a checksum.
 export fn Diary.save(self) -> List<u8> {

@@ -54,6 +54,7 @@ pub fn Backlog.add(edit self, span: Span, pressure: Int? = none) -> List<Placed>
     }
   }
 
+  claim if (old @navigator).is_surveyed() { @navigator.is_surveyed() }
   claim (@held.last() else result.last())?.span.until == span.until
 
   // Every ride and lapse is passed on as it came, and none is made up.

@@ -93,7 +93,11 @@ pub fn Navigator.new(floors: [Int]) -> Navigator {
   Navigator { floors }
 }
 
+pub spec fn Navigator.is_surveyed(self) -> Bool { @shaft is not none }
+
 pub fn Navigator.landings(self) -> List<Landing> {
+  claim result.is_empty() == not @is_surveyed()
+
   if @shaft is some(shaft) { shaft.landings } else { [] }
 }
 
@@ -148,6 +152,8 @@ pub fn Navigator.dismisses(self, move: Move) -> Bool {
 // Follows a move, from a stop in which the car had risen by `creep`. One that wasn't watched may
 // include some weather, so it teaches nothing.
 pub fn Navigator.travel(edit self, move: Move, creep: Millimeters = 0) -> Fix {
+  claim if (old self).is_surveyed() { @is_surveyed() }
+
   // It takes both a stay and a ride to show that what could have been weather was a move.
   if @shaft is not none
       and @position is :searching(search)

@@ -4,7 +4,7 @@ import random
 import /elevator { Diary }
 import /src/car { Car, monday }
 import /src/entries { Entry, Place }
-import ./block { above, expect_breakdowns, expect_stops, push_all, stand_at }
+import ./block { above, expect_breakdowns, expect_stops, push_all, stand_at, wind_to }
 
 // A block with floors -1 to 5, whose car starts at floor 0.
 data Block { car: Car, heights: List<F64>, stops: List<Place> = [], breakdowns: List<Int> = [] }
@@ -34,6 +34,14 @@ fn Block.jam(edit self, height: F64, seconds: Int) {
   stand_at(edit @car, height, seconds)
   @stops.push(above(@heights.count(landing => landing < height) - 2))
   if seconds > 120 { @breakdowns.push(seconds - 120) }
+}
+
+// Winds a jammed car to a landing, too slowly for a trip.
+fn Block.rescue(edit self, floor: Int) {
+  start = @car.now
+  wind_to(edit @car, @heights[floor + 1], 0.15, 0.3)
+  @car.wait(60)
+  @breakdowns[@breakdowns.size - 1] += (@car.now - start) / 1000
 }
 
 // Returns what a new diary wrote of the block's readings, and then the diary.
@@ -72,3 +80,78 @@ test "two jams in a tall lobby don't cost the diary its landings" {
   expect block.stops.size == 214
   block.check()
 }
+
+// One storey is tall, and one floor is never used after the set-up. So the spot where the car keeps
+// jamming would make up the number of landings.
+fn check_many_jams(seed: u8) {
+  var rng = random.new(seed), heights = [-3.0, 0.0, 3.0, 6.0, 9.0, 12.0, 15.0]
+  (tall, extra) = (rng.between(1, 6), 1.5 + 20.0 * rng.float().powi(3))
+  for at in tall..heights.size { heights[at] += extra }
+
+  var block = new_block(seed, heights.map(height => height - heights[1]))
+  block.tour(every_floor, 4)
+  unused = rng.choice([-1, 1, 2, 3, 4, 5]) else panic("no floors")
+  used = every_floor.filter(floor => floor != unused)
+  height = block.heights[tall - 1] + 2.2 + (extra - 1.4) * rng.float()
+  for _ in 0..rng.between(2, 8) {
+    block.jam(height, rng.between(125, 300))
+    if rng.chance(0.3) {
+      block.rescue(tall - rng.between(1, 2))
+      block.call(if tall > 3 { 0 } else { used[3] })
+    }
+
+    block.tour(used, rng.between(1, 3))
+  }
+
+  block.tour(used, 4)
+  block.check()
+
+  // Nothing is left waiting for another survey.
+  (_, diary) = block.record()
+  expect not diary.preview().any(entry => entry is :trip(_))
+}
+
+test "no number of jams costs the diary its landings, in a storey of any height" (seed: u8) {
+  set_time_limit(120s)
+  check_many_jams(seed)
+}
+
+test "nor do two that are too short for a breakdown" (seed: u8) {
+  var block = new_block(seed)
+  block.tour(every_floor, 4)
+  for _ in 0..2 {
+    block.jam(2.5, block.car.rng.between(5, 110))
+    block.tour(no_basement, block.car.rng.between(1, 4))
+  }
+
+  block.tour(no_basement, 4)
+  block.check()
+}
+
+// The set-up misses a floor, and has a stop in its place that's no landing.
+fn check_wrong_survey(seed: u8) {
+  var block = new_block(seed)
+  missed = block.car.rng.choice([-1, 2, 3, 4, 5]) else panic("no floors")
+  for _ in 0..4 {
+    block.jam(2.5, 10)
+    block.tour(every_floor.filter(floor => floor != missed), 1)
+  }
+
+  expect block.record().1.landings().size == 7
+  seconds = if block.car.rng.chance(0.5) { 10 } else { 150 }
+  for _ in 0..8 {
+    for floor in every_floor {
+      // Between the landings that are known, a long stop is a jam.
+      is_short = floor == 0 or (floor == missed and 0 < floor < 5)
+      block.call(floor, if is_short { 10 } else { seconds })
+    }
+  }
+
+  // The stops are right from the second visit to the floor that was missed.
+  (written, diary) = block.record()
+  block.expect_landings(diary)
+  places = written.filter_map(entry => if entry is :trip(trip) { trip.to } else { none })
+  expect places.size == block.stops.size and places.last_items(42) == block.stops.last_items(42)
+}
+
+test "a survey that was wrong is replaced" (seed: u8) { check_wrong_survey(seed) }
