@@ -10,10 +10,10 @@
 - **Should a reading that's years ahead be refused?** It's taken for a long break, and all later ones are
   out of order. The C logger saves that over its only state, so one bad time ends its diary. A limit on a
   break's length would stop that, but would also refuse a logger that was really off for so long.
-- **Should a floor that's seldom used hold up the others?** No stop is placed until every landing has
-  had three visits within 1,000 trips. With one that's visited every third day, none ever was.
-  Setting up by hand avoids that, until the survey is done again: two jams in a storey of over 4 m do that,
-  however far apart they are. In 40 floors that left some 300 trips unplaced.
+- **Is a spot where the car keeps stopping a landing or a jam?** If a known landing is unused meanwhile,
+  only the length of the stops can tell. Those of two minutes are taken for jams, so a landing that a wrong
+  survey missed, between two that it has, is only found by three shorter stops. And three jams of under two
+  minutes at one spot can pass for a landing. A lower limit would trade one for the other.
 - **Is running past the last landing a fault to report?** It isn't between floors, so it's only
   suspect once uses have been missed. It could have an entry of its own.
 - **Should a car whose sensors both repeat one value be unknown?** It counts as standing, since a coarse
@@ -29,7 +29,8 @@
 5. **A working elevator isn't accused.** A quiet night isn't a breakdown, and a stop at a landing
    isn't a stop between floors.
 6. **A bad reading spoils nothing.** It's refused, and the diary stays as it was.
-7. **A jam stays.** A jam of two minutes or more stays in the diary, however the car is freed.
+7. **A jam stays.** A jam of two minutes or more stays in the diary, however the car is freed. It
+   never costs the diary its landings.
 
 Where the readings can't settle between rules 5 and 7, README.md gives the limits.
 
@@ -74,9 +75,11 @@ Where the readings can't settle between rules 5 and 7, README.md gives the limit
   they leave then.
 - Entries wait for a day at most, or until the car is lost. A stop between floors is then reported
   as it was measured, or as unplaced if the temperature could explain it. They wait for up to a week
-  if the landings aren't known yet and the car seems to have jammed.
-- Losing the car also restarts an unfinished survey of the landings. A finished one is done again if
-  the car twice stops 2 m or more from every known landing.
+  if the landings aren't known yet and the car seems to have jammed, or while they're being rechecked.
+- Losing the car also restarts an unfinished survey of the landings.
+- The landings are rechecked if the car twice stops 2 m or more from all of them, apart from jams of two
+  minutes or more. They stay in use until a new survey replaces them, which gives the waiting entries
+  their floors. A recheck that finds none ends after 1,000 trips.
 - Stillness is suspect once 12 of the usual uses have been missed, or after two minutes between
   floors. A use is the trips within two minutes. An hour's usual number is the lower median of its
   last eight weekdays, or weekend days, which are Saturday and Sunday.

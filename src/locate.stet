@@ -126,6 +126,41 @@ pub fn locate(shaft: Shaft, scale: Scale, moves: [Move], hint: Hint?) -> Outcome
   :found(best.route(shaft, moves))
 }
 
+// Returns true if another survey may only show this shaft, with jams as some of its `doubtful`
+// floors.
+pub fn could_be_jams(shaft: Shaft, scale: Scale, other: Shaft, doubtful: [Int]) -> Bool {
+  for change in changes(percent, max_scale_change * percent) {
+    for start in 0..=shaft.top() by start_step {
+      if fits_with_jams(shaft, scale + change, start, other, doubtful) { return true }
+    }
+  }
+
+  false
+}
+
+// The same, at one scale, and with the other's lowest landing at the height `start`.
+fn fits_with_jams(
+  shaft: Shaft,
+  scale: Scale,
+  start: Millimeters,
+  other: Shaft,
+  doubtful: [Int],
+) -> Bool {
+  var from = start, below = 0, has_jam = false
+  for landing in other.landings {
+    stop = shaft.stop_after(from, scaled(landing.height - below, scale))
+    match stop.place {
+      :floor(_) => {}
+      :between(_) if doubtful.has(landing.floor) => has_jam = true
+      else => return false
+    }
+
+    (from, below) = (stop.height, landing.height)
+  }
+
+  has_jam
+}
+
 // Tries the likeliest temperatures first, so that trials at the others can be dropped early.
 fn run_trials(shaft: Shaft, scale: Scale, moves: [Move], hint: Hint?) -> List<Trial> {
   // In a low shaft, no drift is enough to matter.

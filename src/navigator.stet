@@ -4,21 +4,21 @@
 
 import bytes { Bytes }
 import ./entries { Place }
-import ./locate { Hint, Outcome, Route, locate, min_moves }
+import ./locate { Hint, Outcome, Route, could_be_jams, locate, min_moves }
 import ./scale {
   Scale, doubt_after, drift_in, max_blur, max_drift, scale_error, scaled, unit_scale,
 }
 import ./shaft { Landing, Shaft, Stop, min_storey }
 import ./spans { Millimeters }
 import ./stays { Stay, Trail }
-import ./survey { suggests_jam, survey }
+import ./survey { min_visits, suggests_jam, survey }
 import ./visits { Move }
 
 // A search forgets older moves than this, which bounds its time and memory.
 const max_moves = 1000
 
-// A stray is a stop with room for a landing that the survey lacks. After this many, it's done
-// again.
+// A stray is a stop with room for a landing that the survey lacks, unless it's a jam. After this
+// many, the shaft is rechecked.
 const max_strays = 2
 
 // `settled` has the places of the latest stops, ending with this one. A `guessed` place may be
@@ -53,6 +53,31 @@ fn Search.latest_stay(self) -> edit Stay?? {
   if @moves.is_empty() { (try @hint).stay } else { @moves[@moves.size - 1].stay }
 }
 
+// Ends the latest stop, in which the car had risen by `creep`.
+fn Search.note_creep(edit self, creep: Millimeters) {
+  if edit @latest_stay() is some(some(stay)) { stay.creep = creep }
+}
+
+// Returns how many of the search's stops were strays. A route can't begin outside the shaft, so the
+// first is judged as it was measured.
+fn Search.count_strays(self, shaft: Shaft, scale: Scale, route: Route) -> Int {
+  var count = 0
+  if @hint is some(hint) and hint.move().blur(hint.doubt) <= max_blur {
+    if is_stray(hint.move().stop(shaft, scale, hint.from), hint.stay) { count += 1 }
+  }
+
+  for at, move in @moves.last_items(route.stops.size - 1) {
+    if is_stray(route.stops[at + 1], move.stay) { count += 1 }
+  }
+
+  count
+}
+
+fn is_stray(stop: Stop, stay: Stay?) -> Bool {
+  is_jam = stop.place is :between(_) and stay is not none
+  stop.miss.abs() >= min_storey and not is_jam
+}
+
 // Returns the height that the latest stop was measured at, even if that's outside the shaft.
 fn Search.measured(self, scale: Scale) -> Millimeters? {
   if not @moves.is_empty() { return @reckoned }
@@ -80,6 +105,9 @@ pub type Navigator {
 
   // How far the temperature may have taken the true scale from `scale`.
   doubt: Scale = max_drift,
+
+  // The moves since strays put the shaft in doubt. It stays in use until they show another.
+  recheck: Search? = none,
 } where floors.size >= 2
 
 pub Navigator is Bytes {
@@ -105,11 +133,16 @@ pub fn Navigator.has_early_jam(self) -> Bool {
   @position is :searching(search) and search.has_early_jam
 }
 
+// Returns true if a new survey may yet replace even the places that are settled.
+pub fn Navigator.is_rechecking(self) -> Bool { @recheck is not none }
+
 // Forgets where the car is.
-pub fn Navigator.lose(edit self) { @position = :searching(Search {}) }
+pub fn Navigator.lose(edit self) { (@position, @recheck) = (:searching(Search {}), none) }
 
 // Notes that the latest stop has lasted two minutes. Returns a better fix, if its stay gives one.
 pub fn Navigator.stay(edit self, stay: Stay) -> Fix? {
+  if edit @recheck is some(recheck) and edit recheck.latest_stay() is some(latest) { latest = stay }
+
   :searching(search) = edit @position else return none
   if edit search.latest_stay() is some(latest) { latest = stay }
 
@@ -154,6 +187,8 @@ pub fn Navigator.dismisses(self, move: Move) -> Bool {
 pub fn Navigator.travel(edit self, move: Move, creep: Millimeters = 0) -> Fix {
   claim if (old self).is_surveyed() { @is_surveyed() }
 
+  if @extend_recheck(move, creep) is some(fix) { return fix }
+
   // It takes both a stay and a ride to show that what could have been weather was a move.
   if @shaft is not none
       and @position is :searching(search)
@@ -192,8 +227,7 @@ fn Navigator.has_slipped(self, from: Millimeters, creep: Millimeters) -> Bool {
 // Ends a stop during a search. If the car crept from between floors to a landing, it's reckoned
 // from there.
 fn Navigator.leave(edit self, take search: Search, creep: Millimeters) -> Search {
-  if edit search.latest_stay() is some(some(stay)) { stay.creep = creep }
-
+  search.note_creep(creep)
   if @shaft is some(shaft) and search.reckoned is some(height) {
     if shaft.stop_after(height, 0).place is :floor(_) {
       @trail.add_landing(height, @offset, creep)
@@ -231,7 +265,6 @@ fn Navigator.reckon(edit self, from: Millimeters, move: Move) -> Fix {
 
   guess = if move.could_be_weather(stop.miss) { shaft.landing_beside(stop) } else { stop }
   place = guess.place_despite(blur)
-  if blur <= max_blur { @count_strays([stop]) }
   hint = Hint {
     from,
     rise: move.rise,
@@ -246,10 +279,28 @@ fn Navigator.reckon(edit self, from: Millimeters, move: Move) -> Fix {
   :guessed(if move.is_watched() or place is :floor(_) { place } else { :unplaced })
 }
 
-// Forgets the shaft if these stops show that it lacks a landing.
-fn Navigator.count_strays(edit self, stops: [Stop]) {
-  @strays += stops.count(stop => stop.miss.abs() >= min_storey)
-  if @strays >= max_strays { (@shaft, @strays) = (none, 0) }
+// Returns the places of the recheck's stops, if this move completes a new survey.
+fn Navigator.extend_recheck(edit self, move: Move, creep: Millimeters) -> Fix? {
+  var recheck = try @recheck.take()
+  recheck.note_creep(creep)
+  recheck.moves.push(move)
+  if @find_route(recheck, is_recheck: true) is some(route) { return @accept(route, recheck) }
+
+  if recheck.moves.size < max_moves { @recheck = recheck } else { @strays = 0 }
+  none
+}
+
+// Ends a search at the end of its route.
+fn Navigator.accept(edit self, route: Route, search: Search) -> Fix {
+  (@scale, @doubt) = (route.scale, route.doubt)
+  end = route.stops[route.stops.size - 1]
+  (@position, @offset) = (:known(end.height), end.offset())
+  @trail = Trail { ..route.trail, may_have_slipped: false }
+
+  // A route that begins at a stay only shows where the car left it from.
+  begins_at_stay =
+    search.moves.get(search.moves.size - route.stops.size) is some(first) and first.stay is not none
+  :settled(route.stops[if begins_at_stay { 1 } else { 0 }..].map(stop => stop.place))
 }
 
 fn Navigator.extend_search(edit self, take search: Search, move: Move) -> Fix {
@@ -260,15 +311,8 @@ fn Navigator.extend_search(edit self, take search: Search, move: Move) -> Fix {
   }
 
   if @find_route(search) is some(route) {
-    (@scale, @doubt) = (route.scale, route.doubt)
-    end = route.stops[route.stops.size - 1]
-    (@position, @offset) = (:known(end.height), end.offset())
-    @trail = Trail { ..route.trail, may_have_slipped: false }
-
-    // A route that begins at a stay only shows where the car left it from.
-    begins_at_stay = search.moves.get(search.moves.size - route.stops.size) is some(first)
-      and first.stay is not none
-    return :settled(route.stops[if begins_at_stay { 1 } else { 0 }..].map(stop => stop.place))
+    if @strays >= max_strays and @recheck is none { @recheck = search }
+    return @accept(route, search)
   }
 
   // A second stop away from a floor may only repeat the first one's error, so it isn't guessed.
@@ -289,23 +333,22 @@ fn Navigator.extend_search(edit self, take search: Search, move: Move) -> Fix {
 
 // Tries all the moves, and if they don't fit, ever fewer of the latest, since one bad move spoils
 // any run that it's in. If they show a whole shaft before they settle in this one, it's replaced.
-fn Navigator.find_route(edit self, search: Search) -> Route? {
+// A recheck only looks for a whole shaft.
+fn Navigator.find_route(edit self, search: Search, is_recheck: Bool = false) -> Route? {
   var count = search.moves.size, hint = search.hint
   while count >= min_moves {
     moves = search.moves.last_items(count)
-    outcome = if @shaft is some(shaft) {
-      locate(shaft, @scale, moves, hint)
-    } else {
-      Outcome.no_fit
-    }
-
-    if outcome is :found(route) {
-      @count_strays(route.stops[1..])
-      if @shaft is not none { return route }
+    var outcome = Outcome.no_fit
+    if not is_recheck and @shaft is some(shaft) {
+      outcome = locate(shaft, @scale, moves, hint)
+      if outcome is :found(route) {
+        @strays += search.count_strays(shaft, @scale, route)
+        return route
+      }
     }
 
     if @resurvey(moves, hint) is some((shaft, route)) {
-      (@shaft, @strays) = (shaft, 0)
+      (@shaft, @strays, @recheck) = (shaft, 0, none)
 
       // What spoiled the survey may have been a jam, which the earlier moves can now show.
       if count < search.moves.size
@@ -343,5 +386,23 @@ fn Navigator.resurvey(self, moves: [Move], hint: Hint?) -> (Shaft, Route)? {
 
   // A landing that the route never stops at came from a run of moves that the survey had shifted.
   places = route.stops.map(stop => stop.place)
-  if @floors.all(floor => places.has(:floor(floor))) { (shaft, route) } else { none }
+  if not @floors.all(floor => places.has(:floor(floor))) { return none }
+
+  // If a landing isn't used, a spot where the car keeps jamming makes up the number.
+  doubtful = @floors.filter(floor => count_calls(:floor(floor), places, moves) < min_visits)
+  if @shaft is some(known) and could_be_jams(known, @scale, shaft, doubtful) { return none }
+  (shaft, route)
+}
+
+// Returns how often the car was seen to ride to this place, and to ride off within two minutes.
+// `places` has where it began, and then where each move ended.
+fn count_calls(place: Place, places: [Place], moves: [Move]) -> Int {
+  var count = 0
+  for at in 1..moves.size {
+    (arrival, departure) = (moves[at - 1], moves[at])
+    is_call = arrival.is_watched() and arrival.stay is none and departure.is_watched()
+    if is_call and places[at] == place { count += 1 }
+  }
+
+  count
 }

@@ -136,6 +136,31 @@ test "a survey with a false landing in place of a real one is done again" (seed:
   expect block.said.last_items(96) == block.truth.last_items(96)
 }
 
+test "a recheck that finds no other shaft ends after 1,000 moves" {
+  var block = Block { rng: random.new(1), lobby: 6000 }
+  block.serve(4)
+  for _ in 0..2 {
+    expect not block.navigator.is_rechecking()
+    block.move_to(3000, :between(Neighbors { below: 0, above: 1 }))
+    for _ in 0..6 {
+      for floor in [0, 12, 5] { block.go_to(floor) }
+    }
+  }
+
+  for _ in 0..485 {
+    block.go_to(0)
+    block.go_to(7)
+  }
+
+  expect block.navigator.is_rechecking()
+  for _ in 0..4 {
+    for floor in [0, 12, 5] { block.go_to(floor) }
+  }
+
+  expect not block.navigator.is_rechecking() and block.navigator.landings().size == 13
+  expect block.said == block.truth
+}
+
 test "a second bad measurement during a search doesn't strand the stops after it" (seed: u8) {
   var block = new_block(seed)
   block.serve(4)

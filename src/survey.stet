@@ -13,7 +13,7 @@ const spot_radius = 1000
 const level_radius = 800
 
 // A fault seldom stops the car in the same spot this often.
-const min_visits = 3
+pub const min_visits = 3
 
 // `misses` is the total by which the visits were off, and `first` and `last` count stops. `time` is
 // that of the last visit.

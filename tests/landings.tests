@@ -128,6 +128,17 @@ test "nor do two that are too short for a breakdown" (seed: u8) {
   block.check()
 }
 
+test "a jam that's like a landing doesn't become one while the shaft is rechecked" {
+  var block = new_block(u8(each(0..5)))
+  block.tour(every_floor, 4)
+  for seconds in [20, 20, 300, 300, 300, 300] {
+    block.jam(2.5, seconds)
+    block.tour(no_basement, 3)
+  }
+
+  block.check()
+}
+
 // The set-up misses a floor, and has a stop in its place that's no landing.
 fn check_wrong_survey(seed: u8) {
   var block = new_block(seed)
