@@ -116,7 +116,39 @@ test "no number of jams costs the diary its landings, in a storey of any height"
   check_many_jams(seed)
 }
 
-test "nor do two that are too short for a breakdown" (seed: u8) {
+test "a car that jams again on every other trip has all of its stops placed" {
+  var block = new_block(1)
+  block.tour(every_floor, 4)
+  for _ in 0..8 {
+    block.jam(2.5, 300)
+    block.call(0)
+  }
+
+  block.tour(no_basement, 4)
+  block.check()
+}
+
+// The jams are a few trips apart, and anywhere in one storey.
+fn check_relapses(seed: u8) {
+  var block = new_block(seed), rng = random.new(seed)
+  block.tour(every_floor, 4)
+  below = rng.between(1, 5)
+  (low, high) = (block.heights[below], block.heights[below + 1])
+  for _ in 0..rng.between(3, 10) {
+    block.jam(low + 1.1 + (high - low - 2.2) * rng.float(), rng.between(125, 200))
+    for floor in rng.sample(no_basement, rng.between(1, 3)) { block.call(floor) }
+  }
+
+  block.call(-1)
+  block.tour(no_basement, 4)
+  block.check()
+}
+
+test "every stop is where the car stood, however soon it jams in that storey again" (seed: u8) {
+  check_relapses(seed)
+}
+
+test "two jams that are too short for a breakdown don't cost the landings either" (seed: u8) {
   var block = new_block(seed)
   block.tour(every_floor, 4)
   for _ in 0..2 {
