@@ -1,6 +1,7 @@
 // Works out where in a known shaft a run of moves took place, by trying every starting height at
 // every plausible air temperature.
 
+import ./entries { Place }
 import ./scale { Scale, doubt_after, drift_in, max_blur, max_drift, scaled, unit_scale }
 import ./shaft { Shaft, Stop, max_error, min_storey }
 import ./spans { Millimeters }
@@ -84,6 +85,10 @@ data Trial {
   misfits: Int = 0,
   strikes: Int = 0,
   cost: Int = 0,
+  last_jam: Place? = none,
+
+  // It takes more of a change of temperature than a day's swing.
+  is_sudden: Bool = false,
 }
 
 // Finds the route, if one fits the moves clearly better than any that ends somewhere else.
@@ -216,6 +221,7 @@ fn begin(shaft: Shaft, scale: Scale, change: Scale, hint: Hint?) -> List<Trial> 
   var trials = starts(shaft, scale + change, hint)
   for edit trial in trials {
     trial.cost += change.abs() * cost_per_percent / percent
+    trial.is_sudden = change.abs() > max_drift
     if hint is some(known) { trial.weigh(known) }
   }
 
@@ -377,8 +383,10 @@ fn Trial.route(self, shaft: Shaft, moves: [Move]) -> Route {
 
 fn Trial.reach(edit self, visit: Visit) {
   @end = visit
+  is_relapse = visit.is_jam() and @last_jam == visit.stop.place
   if visit.jam is some(jam) {
     @cost += jam.error
+    @last_jam = visit.stop.place
 
     // A creep that ends at a landing fits the shaft as well as a ride that does.
     if jam.is_seen_freed { return }
@@ -389,6 +397,11 @@ fn Trial.reach(edit self, visit: Visit) {
     @cost += misfit_cost * stop.miss.pow(2) / stop.tolerance.pow(2)
   } else {
     @cost += if stop.place is :floor(_) { stop.miss.abs() } else { misfit_cost }
+
+    // A fault that has stopped the car in this storey is likely to do it again. But with a sudden
+    // change of temperature too, that could make a wrong survey fit.
+    if is_relapse and not @is_sudden { return }
+
     @misfits += 1
     @strikes += if stop.place is :unplaced { out_of_shaft_strikes } else { 1 }
   }

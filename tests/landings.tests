@@ -198,3 +198,7 @@ fn check_wrong_survey(seed: u8) {
 }
 
 test "a survey that was wrong is replaced" (seed: u8) { check_wrong_survey(seed) }
+
+test "its misses aren't taken for a cold spell and a run of jams" {
+  check_wrong_survey(each(92, 223))
+}
