@@ -1,0 +1,45 @@
+#!/bin/sh
+# Gives the C logger readings whose times are wrong.
+set -eu
+
+work=$(mktemp -d)
+trap 'rm -r "$work"' EXIT
+
+stet build --lib c elevator.stet -o "$work/c"
+cc -O2 -Wall -Wextra -Werror -iquote "$work/c" hosts/c/logger.c "$work/c/libelevator.a" -pthread \
+  -o "$work/logger"
+cd "$work"
+
+day=86400000
+
+# readings COUNT FROM UNTIL ERROR: those from number FROM to just before UNTIL are ERROR ms ahead.
+readings() {
+  awk -v count="$1" -v from="$2" -v until="$3" -v error="$4" 'BEGIN {
+    for (at = 0; at < count; at++) {
+      printf "%.0f,101325000,9810\n", 1799020800000 + 100 * at + (from <= at && at < until ? error : 0)
+    }
+  }'
+}
+
+log() { ./logger 0,1,2 UTC0 "$@" > diary 2> warnings; }
+
+fail() {
+  echo "$1"
+  head -5 warnings diary
+  exit 1
+}
+
+# One reading that's ten years ahead is skipped, in the middle or at either end.
+for wrong in 36000 0 71999; do
+  readings 72000 $wrong $((wrong + 1)) $((3652 * day)) | log
+  [ "$(wc -l < warnings)" = 1 ] && [ "$(grep -c summary diary)" = 1 ] &&
+    grep -q '^2027-01-04 summary: .* idle 2:00:00, suspected 0:00:00, unknown 0:00:00$' diary ||
+    fail "Reading $wrong wasn't just skipped."
+done
+
+# A logger that was really off for a month is believed.
+readings 72000 36000 72000 $((30 * day)) | log
+grep summary diary > days
+[ ! -s warnings ] && [ "$(grep 'unknown for' diary | cut -d' ' -f5)" = 720:00:01, ] &&
+  [ "$(wc -l < days)" = 31 ] && [ "$(sed -n '1p;$p' days | grep -c 'idle 1:00:00')" = 2 ] ||
+  fail "A month's break wasn't believed."
