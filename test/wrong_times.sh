@@ -43,3 +43,36 @@ grep summary diary > days
 [ ! -s warnings ] && [ "$(grep 'unknown for' diary | cut -d' ' -f5)" = 720:00:01, ] &&
   [ "$(wc -l < days)" = 31 ] && [ "$(sed -n '1p;$p' days | grep -c 'idle 1:00:00')" = 2 ] ||
   fail "A month's break wasn't believed."
+
+# Wherever a wrong time is, and wherever the logger restarts, the diary and its state have to end up
+# just as they would without that reading. The last two errors make an impossible time.
+count=200
+for wrong in 0 1 2 99 100 199; do
+  readings $count 0 0 0 | sed "$((wrong + 1))d" | log state
+  mv diary diary.right && mv state state.right
+
+  for error in 60001 $day $((3652 * day)) -60001 $((-3652 * day)) $((99999 * day)) $((-99999 * day)); do
+    # A diary that begins too early is tried below.
+    [ $wrong = 0 ] && [ $error -lt 0 ] && [ $error -gt $((-99999 * day)) ] && continue
+    [ $wrong = 1 ] && [ $error -lt 0 ] && continue
+
+    readings $count $wrong $((wrong + 1)) $error > input
+    for restart in 3 100 199; do
+      head -$restart input | log state
+      mv warnings earlier
+      tail +$((restart + 1)) input | log state
+      cmp -s diary diary.right && cmp -s state state.right && [ "$(cat earlier warnings | wc -l)" = 1 ] ||
+        fail "Reading $wrong left a trace, with an error of $error ms and a restart at $restart."
+      rm state
+    done
+  done
+done
+
+# A time in the past among the first two can make the diary begin then, but it goes on.
+for wrong in 0 1; do
+  for error in -60001 $((-3652 * day)) $((-99999 * day)); do
+    readings $count $wrong $((wrong + 1)) $error | log
+    grep -q '^2027-01-04 summary: .* idle 0:00:[12][09],' diary ||
+      fail "Reading $wrong ended the diary, with an error of $error ms."
+  done
+done
