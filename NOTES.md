@@ -7,9 +7,6 @@
 - **Does a breakdown end when the car is freed?** It lasts until the next trip, since nothing else shows
   that the car works. So a jam of 20 minutes that's wound to a landing at night can count for seven hours.
   It could end at the rescue, and then a car that stays out of order would count for too little.
-- **Should a reading that's years ahead be refused?** It's taken for a long break, and all later ones are
-  out of order. The C logger saves that over its only state, so one bad time ends its diary. A limit on a
-  break's length would stop that, but would also refuse a logger that was really off for so long.
 - **Is a spot where the car keeps stopping a landing or a jam?** If a known landing is unused meanwhile,
   only the length of the stops can tell. Those of two minutes are taken for jams, so a landing that a wrong
   survey missed, between two that it has, is only found by three shorter stops. And three jams of under two
@@ -31,6 +28,7 @@
 6. **A bad reading spoils nothing.** It's refused, and the diary stays as it was.
 7. **A jam stays.** A jam of two minutes or more stays in the diary, however the car is freed. It
    never costs the diary its landings.
+8. **One wrong time doesn't end the diary.** The C logger sees to that, since the library trusts its times.
 
 Where the readings can't settle between rules 5 and 7, README.md gives the limits.
 
@@ -43,8 +41,8 @@ Where the readings can't settle between rules 5 and 7, README.md gives the limit
 - A breakdown counts only from when the stillness became unusual, so the totals err in the
   landlord's favor.
 - There's no calendar of holidays, so a weekday without its morning rush can be flagged.
-- The logger's clock is trusted. After a reading that's dated in the future, earlier ones are
-  refused, and the logger has to restore an older save.
+- The C logger warns of each reading that it skips. If it's given none that can begin a diary, it prints
+  and saves nothing, and still exits with 0.
 - A reading is refused unless it's later than the last, from 1970 to 2199, from 300 to 1250 hPa, and
   within 16 g.
 - A silence of over a second breaks the recording. The unknown time runs from the last rest before

@@ -71,7 +71,9 @@ pub spec fn Diary.may_owe_break_in(self, stretch: Stretch) -> Bool {
 // the building's time zone as a POSIX TZ string, such as "GMT0BST,M3.5.0/1,M10.5.0".
 export fn Diary.new(floors: [Int], zone: Str, start: Time) -> Diary fails BadSetup {
   claim if succeeds {
-    result.detector.last_reading < start and result.heard_until() == start
+    result.detector.last_reading < start
+      and result.heard_until() == start
+      and result.last_reading() is none
   }
 
   claim if succeeds {
@@ -114,7 +116,9 @@ export fn Diary.push(edit self, reading: Reading) -> List<Entry> fails Refusal {
       and 30_000_000 <= reading.pressure <= 125_000_000
       and -157_000 <= reading.acceleration <= 157_000)
   claim if succeeds {
-    @detector.last_reading == reading.time and @heard_until() == reading.time
+    @detector.last_reading == reading.time
+      and @heard_until() == reading.time
+      and @last_reading() == reading.time
   }
 
   // **Trips join up,** within this call's entries and from one call to the next.
@@ -222,6 +226,11 @@ export fn Diary.preview(self) -> List<Entry> {
   var owed = copy @backlog.held
   if @detector.open_break() is some(span) { owed.push(Placed { span, place: none }) }
   (copy @ledger).close(owed)
+}
+
+// Returns the time of the latest reading that was accepted, if any was.
+export fn Diary.last_reading(self) -> Time? {
+  if @detector.last_reading < @detector.clock { none } else { @detector.last_reading }
 }
 
 // Returns the landings from the bottom up, or an empty list until all of them have been found.

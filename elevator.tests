@@ -96,6 +96,15 @@ test "a refused reading changes nothing" {
   expect diary == before
 }
 
+test "a diary knows the time of its last accepted reading, also once it's restored" {
+  var diary = new_diary()
+  expect diary.push(Reading { time: monday, pressure: 0, acceleration: 9810 }) fails :bad_pressure
+  expect diary.last_reading() is none
+
+  _ = diary.push(Reading { time: monday, pressure: 101_325_000, acceleration: 9810 })
+  expect Diary.restore(diary.save())?.last_reading() == monday
+}
+
 test "a diary that's saved and restored at any moment goes on just the same" {
   var diary = new_diary(), car = Car {}
   car.tour(3)

@@ -76,3 +76,24 @@ for wrong in 0 1; do
       fail "Reading $wrong ended the diary, with an error of $error ms."
   done
 done
+
+at() { printf '%s,101325000,9810\n' "$@"; }
+
+# A last reading is kept if it's at most a minute late, also after a restart. An equal time confirms
+# nothing, and a reading that's confirmed doesn't vouch for the next.
+skipped() { sed 's/.* at \([0-9]*\):.*/\1/' warnings | paste -sd' '; }
+at 0 100 60100 | log state
+[ "$(skipped)" = "" ] || fail "A minute's gap was doubted."
+at 120100 180101 | log state
+[ "$(skipped)" = 180101 ] || fail "A restart changed what's doubted."
+at 500000 500000 900000 | log state
+[ "$(skipped)" = "500000 900000" ] || fail "The wrong readings were confirmed."
+
+# A refused reading isn't the diary's first.
+{ echo 0,0,9810; at 100; } | log
+[ "$(skipped)" = "0 100" ] || fail "A first reading wasn't held back."
+
+# One reading alone begins no diary, but bad arguments are still reported.
+at 0 | log unbegun
+[ "$(skipped)" = 0 ] && [ ! -s diary ] && [ ! -e unbegun ] || fail "One reading began a diary."
+if at 0 | ./logger 0 UTC0 2> warnings; then fail "A single floor was accepted."; fi

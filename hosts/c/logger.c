@@ -5,6 +5,9 @@
 //
 // With a STATE file, it carries on the diary that's there, with that diary's own floors and zone.
 // Times are still printed in ZONE.
+//
+// A diary's first reading, and any that's over a minute after its last, is skipped unless the next
+// reading is later still.
 #define _POSIX_C_SOURCE 200809L
 #include <errno.h>
 #include <inttypes.h>
@@ -15,7 +18,7 @@
 #include <unistd.h>
 #include "elevator.h"
 
-enum { SAVE_INTERVAL = 600000 };
+enum { SAVE_INTERVAL = 600000, MAX_LEAP = 60000 };
 
 static _Noreturn void die(const char *message) {
   fprintf(stderr, "logger: %s\n", message);
@@ -150,15 +153,25 @@ static elevator_IntSlice parse_floors(const char *text) {
 static const char *const bad_setups[] = {
   [elevator_BadSetup_bad_floors] = "FLOORS needs at least two floors, in rising order",
   [elevator_BadSetup_bad_zone] = "ZONE has to be a POSIX TZ string, such as GMT0BST,M3.5.0/1,M10.5.0",
-  [elevator_BadSetup_bad_start] = "the first reading's time is impossible",
 };
 
-static elevator_Diary begin_diary(const char *floor_list, const char *zone, int64_t start) {
+// Returns false if the start is an impossible time.
+static bool begin_diary(const char *floor_list, const char *zone, int64_t start, elevator_Diary *diary) {
   elevator_IntSlice floors = parse_floors(floor_list);
   elevator_DiaryOrBadSetup made = elevator_Diary_new(floors, (elevator_Str){zone, strlen(zone)}, start);
   free((void *)floors.data);
-  if (made.kind == elevator_DiaryOrBadSetup_failed) die(bad_setups[made.failed]);
-  return made.ok;
+  if (made.kind == elevator_DiaryOrBadSetup_failed) {
+    if (made.failed == elevator_BadSetup_bad_start) return false;
+    die(bad_setups[made.failed]);
+  }
+  *diary = made.ok;
+  return true;
+}
+
+// Reports bad arguments at once, since a diary isn't begun until the second reading.
+static void check_setup(const char *floor_list, const char *zone) {
+  elevator_Diary trial;
+  if (begin_diary(floor_list, zone, 0, &trial)) elevator_drop_Diary(&trial);
 }
 
 static void print_landings(const elevator_Diary *diary) {
@@ -206,40 +219,79 @@ static void save_diary(const char *path, const elevator_Diary *diary) {
   elevator_drop_U8List(&saved);
 }
 
+typedef struct {
+  const char *floor_list, *zone, *state;
+  bool has_diary;
+  elevator_Diary diary;
+  int64_t saved_at;
+} Logger;
+
+static void warn_skipped(const elevator_Reading *reading, const char *reason) {
+  fprintf(stderr, "logger: skipped the reading at %" PRId64 ": %s\n", reading->time, reason);
+}
+
+// Returns true if the next reading has to confirm this one's time. The diary believes any time that
+// it's given, and would refuse all the readings after one that was far ahead.
+static bool is_doubtful(const Logger *logger, const elevator_Reading *reading) {
+  if (!logger->has_diary) return true;
+  elevator_IntOrNone last = elevator_Diary_last_reading(&logger->diary);
+  return !last.is_some || reading->time - last.value > MAX_LEAP;
+}
+
+// Adds a reading to the diary, which begins with it if there's none yet.
+static void record(Logger *logger, const elevator_Reading *reading) {
+  if (!logger->has_diary) {
+    logger->has_diary = begin_diary(logger->floor_list, logger->zone, reading->time, &logger->diary);
+    if (!logger->has_diary) {
+      warn_skipped(reading, refusals[elevator_Refusal_bad_time]);
+      return;
+    }
+  }
+
+  elevator_EntryListOrRefusal pushed = elevator_Diary_push(&logger->diary, reading);
+  if (pushed.kind == elevator_EntryListOrRefusal_failed) {
+    warn_skipped(reading, refusals[pushed.failed]);
+    return;
+  }
+
+  // Saving after the entries means that a power cut can repeat some, but can't lose any.
+  bool is_save_due = pushed.ok.size > 0 || reading->time - logger->saved_at >= SAVE_INTERVAL;
+  print_entries(&pushed.ok);
+  if (logger->state && is_save_due) {
+    save_diary(logger->state, &logger->diary);
+    logger->saved_at = reading->time;
+  }
+}
+
 int main(int argc, char **argv) {
   if (argc != 3 && argc != 4) die("usage: logger FLOORS ZONE [STATE] < readings");
-  const char *state = argv[3];
-  setenv("TZ", argv[2], 1);
+  Logger logger = {.floor_list = argv[1], .zone = argv[2], .state = argv[3]};
+  setenv("TZ", logger.zone, 1);
   tzset();
 
-  elevator_Reading reading;
-  if (!read_sensors(&reading)) die("there are no readings");
-  elevator_Diary diary;
-  if (!state || !load_diary(state, &diary)) diary = begin_diary(argv[1], argv[2], reading.time);
+  elevator_Reading next;
+  if (!read_sensors(&next)) die("there are no readings");
+  logger.has_diary = logger.state && load_diary(logger.state, &logger.diary);
+  if (!logger.has_diary) check_setup(logger.floor_list, logger.zone);
 
-  int64_t saved_at = 0;
-  do {
-    elevator_EntryListOrRefusal pushed = elevator_Diary_push(&diary, &reading);
-    if (pushed.kind == elevator_EntryListOrRefusal_failed) {
-      fprintf(stderr, "logger: skipped the reading at %" PRId64 ": %s\n", reading.time,
-              refusals[pushed.failed]);
-      continue;
+  for (bool has_next = true; has_next;) {
+    elevator_Reading reading = next;
+    if (is_doubtful(&logger, &reading)) {
+      has_next = read_sensors(&next);
+      if (has_next && next.time > reading.time) record(&logger, &reading);
+      else warn_skipped(&reading, "no later reading confirms its time");
+    } else {
+      record(&logger, &reading);
+      has_next = read_sensors(&next);
     }
-
-    // Saving after the entries means that a power cut can repeat some, but can't lose any.
-    bool is_save_due = pushed.ok.size > 0 || reading.time - saved_at >= SAVE_INTERVAL;
-    print_entries(&pushed.ok);
-    if (state && is_save_due) {
-      save_diary(state, &diary);
-      saved_at = reading.time;
-    }
-  } while (read_sensors(&reading));
-  if (state) save_diary(state, &diary);
+  }
+  if (!logger.has_diary) return 0;
+  if (logger.state) save_diary(logger.state, &logger.diary);
 
   puts("-- Not final yet:");
-  elevator_EntryList rest = elevator_Diary_preview(&diary);
+  elevator_EntryList rest = elevator_Diary_preview(&logger.diary);
   print_entries(&rest);
-  print_landings(&diary);
-  elevator_drop_Diary(&diary);
+  print_landings(&logger.diary);
+  elevator_drop_Diary(&logger.diary);
   if (fflush(stdout) != 0) die("can't write the diary");
 }
