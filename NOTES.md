@@ -1,20 +1,10 @@
 # Notes
 
 ## Open questions about the spec
-- **May an early jam delay the diary?** Random traffic can take two days to show 40 landings three
-  times each. So that a jam in that time isn't lost, entries then wait for up to a week, and not a day.
-  With no sign of a jam, those over a day old still leave unplaced. They could all wait instead.
-- **Does a breakdown end when the car is freed?** It lasts until the next trip, since nothing else shows
-  that the car works. So a jam of 20 minutes that's wound to a landing at night can count for seven hours.
-  It could end at the rescue, and then a car that stays out of order would count for too little.
 - **Is a spot where the car keeps stopping a landing or a jam?** If a known landing is unused meanwhile,
   only the length of the stops can tell. Those of two minutes are taken for jams, so a landing that a wrong
   survey missed, between two that it has, is only found by three shorter stops. And three jams of under two
   minutes at one spot can pass for a landing. A lower limit would trade one for the other.
-- **Is running past the last landing a fault to report?** It isn't between floors, so it's only
-  suspect once uses have been missed. It could have an entry of its own.
-- **Should a car whose sensors both repeat one value be unknown?** It counts as standing, since a coarse
-  sensor in a parked car does the same.
 
 ## Rules that must always hold
 1. **Trips join up.** Within an unbroken recording, each trip starts where the previous one ended.
@@ -62,8 +52,8 @@ Where the readings can't settle between rules 5 and 7, README.md gives the limit
   moved.
 - A stop is at a floor if it's within 0.5 m of the landing, or up to 0.8 m in a noisy shaft, plus
   0.5% of the ride. After a ride of up to 50 seconds, that margin is at most 0.9 m. A stop beyond
-  either end of the shaft is unplaced, until later trips put it at that end's landing. Landings are at
-  least 2 m apart.
+  either end of the shaft is unplaced, until later trips put it at that end's landing. It gets no entry
+  of its own. Landings are at least 2 m apart.
 - Weather that changes by under 300 Pa an hour doesn't move a parked car off its landing, however long
   a break is. A car that's plainly between floors after a short break has jammed.
 - The car is lost after unreadable time, or a break of over two minutes. Then, and after any stop away
@@ -81,8 +71,8 @@ Where the readings can't settle between rules 5 and 7, README.md gives the limit
 - Stillness is suspect once 12 of the usual uses have been missed, or after two minutes between
   floors. A use is the trips within two minutes. An hour's usual number is the lower median of its
   last eight weekdays, or weekend days, which are Saturday and Sunday.
-- Suspicion lasts until the next trip, even overnight. It has to build up again if the car is lost,
-  or moves in a break.
+- Suspicion lasts until the next trip, even overnight, since a car that was wound to a landing is usually
+  left switched off. It has to build up again if the car is lost, or moves in a break.
 - A breakdown or a stop between floors counts once until a trip is seen, however often midnight or
   unknown time interrupts it.
 - A trip and its stop count on the day that it departs. A stop between floors whose trip wasn't seen
