@@ -3,7 +3,7 @@
 ## Open questions about the spec
 - **Is a spot where the car keeps stopping a landing or a jam?** If a known landing is unused meanwhile,
   only the length of the stops can tell. Those of two minutes are taken for jams, so a landing that a wrong
-  survey missed, between two that it has, is only found by three shorter stops. And three jams of under two
+  survey missed may only be found by three shorter stops there. And three jams of under two
   minutes at one spot can pass for a landing. A lower limit would trade one for the other.
 
 ## Rules that must always hold
@@ -63,11 +63,11 @@ Where the readings can't settle between rules 5 and 7, README.md gives the limit
   they leave then.
 - Entries wait for a day at most, or until the car is lost. A stop between floors is then reported
   as it was measured, or as unplaced if the temperature could explain it. They wait for up to a week
-  if the landings aren't known yet and the car seems to have jammed, or while they're being rechecked.
+  if the landings aren't known yet and the car seems to have jammed.
 - Losing the car also restarts an unfinished survey of the landings.
 - The landings are rechecked if the car twice stops 2 m or more from all of them, apart from jams of two
-  minutes or more. They stay in use until a new survey replaces them, which gives the waiting entries
-  their floors. A recheck that finds none ends after 1,000 trips.
+  minutes or more. Entries then wait, and the landings stay in use until a new survey replaces them.
+  A recheck that finds none ends after 1,000 trips.
 - Stillness is suspect once 12 of the usual uses have been missed, or after two minutes between
   floors. A use is the trips within two minutes. An hour's usual number is the lower median of its
   last eight weekdays, or weekend days, which are Saturday and Sunday.

@@ -12,9 +12,8 @@ import ./visits { Move, max_brief_ride }
 // Evidence isn't held back for longer than this. It then leaves with the best guess so far.
 const max_hold = 24 * 3_600_000
 
-// There's no guess before the shaft has been surveyed, so a jam would be lost if it left then. And
-// while it's being rechecked, any place may be wrong.
-const max_survey_hold = 7 * max_hold
+// There's no guess before the shaft has been surveyed, so a jam would be lost if it left then.
+const max_jam_hold = 7 * max_hold
 
 // `place` is where the span left the car, or none if the car stayed put.
 pub data Placed { span: Span, place: Place? }
@@ -97,8 +96,7 @@ pub fn Backlog.add(edit self, span: Span, pressure: Int? = none) -> List<Placed>
     }
   }
 
-  needs_survey = @navigator.has_early_jam() or @navigator.is_rechecking()
-  hold = if needs_survey { max_survey_hold } else { max_hold }
+  hold = if @navigator.has_early_jam() { max_jam_hold } else { max_hold }
   is_waiting_at = @held.find_where(item => item.is_waiting(span.until, hold)) else @held.size
   ready = copy @held[..is_waiting_at]
   @held.remove_range(0, is_waiting_at)

@@ -63,6 +63,27 @@ test "an unfinished survey holds spans for a day, or a week if they seem to incl
   expect run.backlog.held.is_empty()
 }
 
+test "a recheck holds spans for a day, though their places are settled" {
+  var run = Run {}
+  for _ in 0..4 {
+    for rise in [7000, 3000, -10_000] { run.spend(10_000, :ride(rise)) }
+  }
+
+  // The car twice stops in the tall storey, and doesn't go to the top again.
+  for _ in 0..2 {
+    for rise in [2500, -2500] { run.spend(10_000, :ride(rise)) }
+    for _ in 0..6 {
+      for rise in [7000, -7000] { run.spend(10_000, :ride(rise)) }
+    }
+  }
+
+  run.spend(23 * hour, :still)
+  expect run.backlog.navigator.is_rechecking() and run.backlog.held.size > 12
+
+  run.spend(hour, :still)
+  expect run.backlog.held.is_empty() and run.places().last() == :floor(0)
+}
+
 test "a ride of over 50 seconds has a wider margin" {
   var run = Run {}
   for _ in 0..4 {
