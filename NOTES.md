@@ -1,10 +1,10 @@
 # Notes
 
 ## Open questions about the spec
-- **Is a spot where the car keeps stopping a landing or a jam?** If a known landing is unused meanwhile,
-  only the length of the stops can tell. Those of two minutes are taken for jams, so a landing that a wrong
-  survey missed may only be found by three shorter stops there. And three jams of under two
-  minutes at one spot can pass for a landing. A lower limit would trade one for the other.
+- **Is an outage still going on while its suspicion builds up again?** If the car was lost and no trip has
+  been seen since, it may be dead or mended. A report says that the end wasn't seen, until another piece comes.
+- **Is a whole day without a call a breakdown?** The rule of 24 hours says so whatever the habits, so a
+  working car in a building that's empty at weekends is suspected. Rule 5 is taken to cover only a night.
 
 ## Rules that must always hold
 1. **Trips join up.** Within an unbroken recording, each trip starts where the previous one ended.
@@ -19,6 +19,10 @@
 7. **A jam stays.** A jam of two minutes or more stays in the diary, however the car is freed. It
    never costs the diary its landings.
 8. **One wrong time doesn't end the diary.** The C logger sees to that, since the library trusts its times.
+9. **Reports agree with the entries,** so the totals of two adjoining periods add up to those of the
+   report for both.
+10. **A final report never changes** while its days are kept.
+11. **Unknown time is never standing or suspected,** and a quiet night alone is never an outage.
 
 Where the readings can't settle between rules 5 and 7, README.md gives the limits.
 
@@ -68,12 +72,29 @@ Where the readings can't settle between rules 5 and 7, README.md gives the limit
 - The landings are rechecked if the car twice stops 2 m or more from all of them, apart from jams of two
   minutes or more. Entries then wait, and the landings stay in use until a new survey replaces them.
   A recheck that finds none ends after 1,000 trips.
+- If a spot where the car keeps stopping could be a landing or a jam, jams win: stops of two minutes
+  there are jams.
 - Stillness is suspect once 12 of the usual uses have been missed, or after two minutes between
   floors. A use is the trips within two minutes. An hour's usual number is the lower median of its
   last eight weekdays, or weekend days, which are Saturday and Sunday.
+- Once a diary has seen a trip, a car that has stood for 24 hours is suspect from then on, whatever the
+  habits. The unknown time of a short break doesn't count toward those hours.
 - Suspicion lasts until the next trip, even overnight, since a car that was wound to a landing is usually
   left switched off. It has to build up again if the car is lost, or moves in a break.
 - A breakdown or a stop between floors counts once until a trip is seen, however often midnight or
   unknown time interrupts it.
 - A trip and its stop count on the day that it departs. A stop between floors whose trip wasn't seen
   counts on the day that the car is found there.
+- An outage is one counted breakdown with all its pieces, from the first one's "still since" to the last
+  one's end, at the first one's place. All of it that isn't unknown is standing time.
+- A trip ended an outage if it departed as the last piece ended. The outage is still going on if that
+  piece reaches the end of the preview. Otherwise its end wasn't seen.
+- A report is for the local dates from a first to a last. It sums those days' summaries, lists the stops
+  between floors that they count, and lists whole each outage that overlaps the time that they cover.
+  Its standing time is only what's inside that time. Owed entries count as a preview gives them.
+- A report is final once `push` has returned a trip that departed on a later date than its last.
+- A period is refused if a date isn't in the calendar of the years 0 to 9999, or the last is before the first.
+- Reports cover the latest 801 days, of which the last may be partial. A diary that was saved before
+  there were reports covers the days after that of its last reading.
+- The logger prints a report in the diary's own time zone. Watched time is covered and not unknown.
+  Suspected and standing time are percentages of it, rounded down to two decimals, unless it's zero.
