@@ -21,7 +21,7 @@ pub type Habits {
   // The hour so far.
   uses: Int = 0,
   watched: Int = 0,
-  last_use: Time? = none,
+  pub readonly last_use: Time? = none,
 } where history.size == 48
 
 pub Habits is Bytes

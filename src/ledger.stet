@@ -297,7 +297,10 @@ fn Ledger.pass_time(edit self, activity: Activity, until: Time) {
       @today.moving += duration
       @habits.add_watched(duration)
     }
-    :unknown(_) => @today.unknown += duration
+    :unknown(_) => {
+      @today.unknown += duration
+      @stillness.unknown += duration
+    }
   }
 
   @today.until = until
@@ -306,7 +309,8 @@ fn Ledger.pass_time(edit self, activity: Activity, until: Time) {
 
 // Shares out the time up to `until` between idleness and a suspected breakdown.
 fn Ledger.stand(edit self, until: Time) {
-  onset = @stillness.watch(@clock, until, @habits.usual_uses(@hour), @here is :between(_))
+  (is_stranded, has_seen_trip) = (@here is :between(_), @habits.last_use is not none)
+  onset = @stillness.watch(@clock, until, @habits.usual_uses(@hour), is_stranded, has_seen_trip)
   @today.idle += onset - @clock
   @habits.add_watched(onset - @clock)
   if onset == until { return }

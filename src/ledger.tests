@@ -166,6 +166,40 @@ test "a busy day without readings isn't a breakdown, and nor is the pause after 
   expect breakdowns(entries + ledger.close()).is_empty()
 }
 
+test "a car that dies on the first evening is suspect after 24 hours, and from then on" {
+  var ledger = new_ledger()
+  _ = ledger.work_until(22)
+  parts = breakdowns(ledger.spend(6 * 24 * hour, :still, none) + ledger.close())
+  expect parts[0].from == monday + 46 * hour - 160_000
+  expect parts.map(part => part.is_new) == [true] + List.filled(5, false)
+  expect parts.sum(part => part.until - part.from) == 5 * 24 * hour + 160_000
+}
+
+test "a car isn't suspect before the diary has seen a trip, nor after just 24 hours" {
+  var ledger = new_ledger()
+  entries = ledger.spend(6 * 24 * hour, :still, none)
+    + ledger.ride_to(:floor(1))
+    + ledger.spend(24 * hour, :still, none)
+  expect breakdowns(entries + ledger.close()).is_empty()
+}
+
+test "the 24 hours leave out a short break, and begin again if the car is lost or moves in it" {
+  (shift, place, hours_left) = each<(Int?, Place?, Int)>(
+    (0, none, 4),
+    (600, :floor(1), 4),
+    (none, :floor(1), 24),
+    (3000, :floor(2), 24),
+  )
+
+  var ledger = new_ledger()
+  _ = ledger.ride_to(:floor(1))
+  _ = ledger.spend(20 * hour, :still, none)
+  _ = ledger.spend(minute, lapse(:no_readings, shift), place)
+  resumed = ledger.clock
+  parts = breakdowns(ledger.spend(25 * hour, :still, none) + ledger.close())
+  expect parts[0].from == resumed + hours_left * hour
+}
+
 const errands_by_hour = [
   2, 1, 0, 0, 0, 2, 8, 30, 40, 15, 10, 10, 14, 12, 10, 16, 22, 32, 30, 18, 12, 9, 6, 3,
 ]

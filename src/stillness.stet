@@ -10,8 +10,12 @@ const patience = max_missed_uses * hour_length
 // No hour makes it usual to stand between floors for this long.
 pub const max_stranding = 120_000
 
+// Nor does any habit make it usual to stand for a whole day.
+const max_standing = 24 * hour_length
+
 // `missed` is the number of uses that were expected since `since`, times the length of an hour.
-pub data Stillness { since: Time, missed: Int = 0 }
+// `unknown` is the time since then that went in short breaks, which the car was followed through.
+pub data Stillness { since: Time, missed: Int = 0, unknown: Int = 0 }
 
 pub spec fn Stillness.is_suspect(self) -> Bool { @missed >= patience }
 
@@ -23,15 +27,19 @@ pub fn Stillness.watch(
   until: Time,
   usual_uses: Int,
   is_stranded: Bool,
+  has_seen_trip: Bool = false,
 ) -> Time {
   require from <= until
   claim from <= result <= until
 
-  // Two minutes between floors are suspect. At a landing it takes 12 missed uses, so never a quiet
-  // night.
+  // Two minutes between floors are suspect, and so are 24 hours anywhere once a trip has been seen.
+  // At a landing it takes those or 12 missed uses, so never a quiet night.
+  spec day_ends = (old @since) + (old @unknown) + 86_400_000
   claim if is_stranded { result <= max(from, @since + 120_000) }
+  claim if has_seen_trip { result <= max(from, day_ends) }
   claim if result < until and not is_stranded {
     old @missed + usual_uses * (result - from) >= 12 * 3_600_000
+      or (has_seen_trip and result >= day_ends)
   }
 
   if @missed >= patience { return from }
@@ -42,6 +50,10 @@ pub fn Stillness.watch(
   }
 
   if is_stranded { onset = min(onset, max(from, @since + max_stranding)) }
+  if has_seen_trip {
+    onset = min(onset, max(from, @since + @unknown + max_standing))
+  }
+
   @missed = if onset < until { patience } else { @missed + usual_uses * (until - from) }
   onset
 }
