@@ -2,12 +2,14 @@
 
 import bytes { Bytes }
 import crc
+import ./src/archive { Archive }
 import ./src/backlog { Backlog, Placed, has_ride_in, has_stillness_at, rides_take_time }
 import ./src/calendar { Calendar }
 import ./src/entries { Day, Entry, Place }
 import ./src/ledger { Ledger }
 import ./src/motion { Detector }
 import ./src/readings { Reading, Refusal, Time, check_reading, is_possible_time }
+import ./src/reports { BadPeriod, LocalDate, Report, check_period }
 import ./src/rules {
   Lull, Stretch, days_add_up, fit_between, has_break_in, has_break_over, has_breakdown_at,
   has_trip_in, is_recorded, leads, trips_join,
@@ -19,9 +21,22 @@ import ./src/totals { Total, counts_stops, days_at, days_cover, stops_match, tot
 pub type BadSetup = bad_floors | bad_zone | bad_start
 
 // One elevator's diary, with all that it has learned so far.
-pub type Diary { detector: Detector, backlog: Backlog, ledger: Ledger }
+pub type Diary { detector: Detector, backlog: Backlog, ledger: Ledger, archive: Archive }
 
-Diary is Bytes { is_saved = true }
+Diary is Bytes {
+  is_saved = true
+  version = 2
+
+  fn upgrade(take old: DiaryV1) -> Diary {
+    archive = Archive.after_day_of(old.detector.heard_until(), old.ledger.habits.last_use)
+    Diary { detector: old.detector, backlog: old.backlog, ledger: old.ledger, archive }
+  }
+}
+
+// A diary that was saved before there were reports.
+type DiaryV1 { detector: Detector, backlog: Backlog, ledger: Ledger }
+
+DiaryV1 is Bytes
 
 pub spec fn Diary.heard_until(self) -> Time { @detector.heard_until() }
 pub spec fn Diary.last_arrival(self) -> Place? { @ledger.last_arrival }
@@ -102,7 +117,12 @@ export fn Diary.new(floors: [Int], zone: Str, start: Time) -> Diary fails BadSet
 
   calendar = Calendar.of(zone) else fail :bad_zone
   if not is_possible_time(start) { fail :bad_start }
-  Diary { detector: Detector(start), backlog: Backlog(floors), ledger: Ledger(calendar, start) }
+  Diary {
+    detector: Detector(start),
+    backlog: Backlog(floors),
+    ledger: Ledger(calendar, start),
+    archive: Archive(start),
+  }
 }
 
 // Adds the next reading, and returns the entries that have become final, oldest first. There are
@@ -184,7 +204,9 @@ export fn Diary.push(edit self, reading: Reading) -> List<Entry> fails Refusal {
 
   sample = check_reading(reading, @detector.last_reading)
   span = @detector.add(sample) else return []
-  @ledger.record_all(@backlog.add(span, @detector.rest_pressure()))
+  entries = @ledger.record_all(@backlog.add(span, @detector.rest_pressure()))
+  @archive.add(entries)
+  entries
 }
 
 // Returns the entries that `push` still owes, as they'd be if the recording ended here. If it goes
@@ -226,6 +248,18 @@ export fn Diary.preview(self) -> List<Entry> {
   var owed = copy @backlog.held
   if @detector.open_break() is some(span) { owed.push(Placed { span, place: none }) }
   (copy @ledger).close(owed)
+}
+
+// Reports on the local dates from `first` to `last`, both included. Entries that are still owed
+// count as `preview` gives them.
+export fn Diary.report(self, first: LocalDate, last: LocalDate) -> Report fails BadPeriod {
+  period = check_period(first, last)
+  is_final = @archive.last_departure is some(departed)
+    and @ledger.calendar.hour_at(departed).date.is_after(period.last)
+
+  var archive = copy @archive
+  archive.add(@preview())
+  archive.report(period, is_final)
 }
 
 // Returns the time of the latest reading that was accepted, if any was.

@@ -15,9 +15,9 @@ import ./stillness { Stillness }
 import ./totals { Total, counts_stops, days_cover, is_summed_up, overlap, share, stated, tally }
 
 pub type Ledger {
-  calendar: Calendar,
+  pub readonly calendar: Calendar,
   hour: Hour,
-  habits: Habits = Habits(),
+  pub readonly habits: Habits = Habits(),
 
   // All the time before this has been accounted for.
   pub readonly clock: Time,

@@ -5,6 +5,7 @@ import /elevator { Diary }
 import /src/car { Car, monday }
 import /src/entries { Entry, Neighbors, Place }
 import /src/readings { Reading }
+import /src/reports { LocalDate }
 
 pub const heights = [0.0, 4.0, 7.0, 10.0, 13.0, 16.0]
 const tour_floors = [1, 2, 3, 4, 5, 0]
@@ -58,6 +59,8 @@ pub fn resume_service(edit car: Car) {
 }
 
 pub fn new_diary() -> Diary { Diary.new([0, 1, 2, 3, 4, 5], "UTC0", monday) }
+
+pub fn january(day: Int) -> LocalDate { LocalDate { year: 2027, month: 1, day } }
 
 pub fn push_all(edit diary: Diary, readings: [Reading]) -> List<Entry> {
   var entries = List<Entry>()

@@ -2,10 +2,10 @@
 // readings.
 
 import /elevator { Diary }
-import /src/car { Car }
+import /src/car { Car, monday }
 import /src/entries { Place }
 import ./block {
-  above, call_at, expect_breakdowns, push_all, resume_service, stand_at, tour, tour_stops,
+  above, call_at, expect_breakdowns, january, push_all, resume_service, stand_at, tour, tour_stops,
   toured_car, wind_to, expect_stops,
 }
 
@@ -51,4 +51,19 @@ test "an older save finishes its survey, though its moves have no times" {
   var diary = Diary.restore(in_survey) else panic("not restored")
   entries = push_all(edit diary, car.readings) + diary.preview()
   expect_stops(entries, tour_stops(2) + [Place.floor(2), :floor(0)] + tour_stops(3))
+}
+
+test "an older save's reports cover the days after that of its last reading" {
+  var diary = Diary.restore(in_jam) else panic("not restored")
+  expect diary.report(january(1), january(31)).covered == 0
+  expect diary.report(january(1), january(3)).is_final
+
+  var car = Car { now: monday + 86_400_000 + 60_000 }
+  car.wait(10)
+  tour(edit car, 3)
+  _ = push_all(edit diary, car.readings)
+
+  report = diary.report(january(1), january(31))
+  expect (report.from, report.trips, report.unknown) == (monday + 86_400_000, 18, 60_000)
+  expect report.stops.is_empty()
 }
