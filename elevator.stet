@@ -28,7 +28,8 @@ Diary is Bytes {
   version = 2
 
   fn upgrade(take old: DiaryV1) -> Diary {
-    archive = Archive.after_day_of(old.detector.heard_until(), old.ledger.habits.last_use)
+    (reached, last_use) = (old.detector.heard_until(), old.ledger.habits.last_use)
+    archive = Archive.after_day_of(reached, old.ledger.today, last_use)
     Diary { detector: old.detector, backlog: old.backlog, ledger: old.ledger, archive }
   }
 }
@@ -204,8 +205,9 @@ export fn Diary.push(edit self, reading: Reading) -> List<Entry> fails Refusal {
 
   sample = check_reading(reading, @detector.last_reading)
   span = @detector.add(sample) else return []
+  stillness = @ledger.stillness
   entries = @ledger.record_all(@backlog.add(span, @detector.rest_pressure()))
-  @archive.add(entries)
+  @archive.add(entries, stillness)
   entries
 }
 
@@ -258,7 +260,7 @@ export fn Diary.report(self, first: LocalDate, last: LocalDate) -> Report fails 
     and @ledger.calendar.hour_at(departed).date.is_after(period.last)
 
   var archive = copy @archive
-  archive.add(@preview())
+  archive.add(@preview(), @ledger.stillness)
   archive.report(period, is_final)
 }
 

@@ -1,14 +1,19 @@
-// Keeps what reports need of the entries, for the latest days.
+// Keeps what reports need of the entries, for the latest days, and joins breakdowns into outages.
 
 import bytes { Bytes }
-import ./entries { Day, Entry, Stranding }
+import ./entries { Breakdown, Day, Entry, Stranding }
 import ./readings { Time }
-import ./reports { Period, Report }
+import ./reports { Ending, Outage, Period, Report }
+import ./stillness { Stillness }
 
 // That's 800 whole days, even if the latest has only just begun.
 const max_days = 801
 
-data KeptDay { summary: Day, stops: List<Stranding> }
+data KeptDay { summary: Day, standing: Int, stops: List<Stranding> }
+
+// The day whose summary comes next. An unknown stretch is written before the summaries that it's
+// in, so `unknown` can run on into later days until then.
+data Today { from: Time, unknown: Int = 0, standing: Int = 0, stops: List<Stranding> = [] }
 
 // Where the archive begins. For an older save that's a midnight, which it may not have reached yet.
 type Start = at(Time) | after_day_of(Time)
@@ -16,49 +21,138 @@ type Start = at(Time) | after_day_of(Time)
 pub type Archive {
   start: Start,
   days: List<KeptDay> = [],
+  today: Today,
   pub readonly last_departure: Time? = none,
 
-  // The stops between floors that the next summary will count.
-  stops_today: List<Stranding> = [],
+  // The outages that a trip has come after, and the one that may yet have more pieces.
+  outages: List<Outage> = [],
+  open: Outage? = none,
+
+  // The unknown time since the latest piece of a breakdown, or else since the start.
+  unknown_since_piece: Int = 0,
 }
 
 pub Archive is Bytes
 
-pub fn Archive.new(start: Time) -> Archive { Archive { start: :at(start) } }
-
-// Begins an archive in a diary that's under way, for the days after the one that has `reached`.
-pub fn Archive.after_day_of(reached: Time, last_departure: Time?) -> Archive {
-  Archive { start: :after_day_of(reached), last_departure }
+pub fn Archive.new(start: Time) -> Archive {
+  Archive { start: :at(start), today: Today { from: start } }
 }
 
-// Adds the ledger's next entries.
-pub fn Archive.add(edit self, entries: [Entry]) {
-  for entry in entries {
+// Begins an archive in a diary that's under way, for the days after the one that has `reached`.
+// `today` is the ledger's.
+pub fn Archive.after_day_of(reached: Time, today: Day, last_departure: Time?) -> Archive {
+  Archive {
+    start: :after_day_of(reached),
+    today: Today { from: today.from, unknown: today.unknown },
+    last_departure,
+  }
+}
+
+// Adds the ledger's next entries. `stillness` is the ledger's from before it wrote them.
+pub fn Archive.add(edit self, entries: [Entry], stillness: Stillness) {
+  for at, entry in entries {
     match entry {
-      :trip(trip) => @last_departure = trip.departed
-      :stranding(stop) => @stops_today.push(stop)
-      :breakdown(_) | :unknown(_) => {}
+      :trip(trip) => @depart(trip.departed)
+      :stranding(stop) => @today.stops.push(stop)
+      :breakdown(piece) => @add_piece(piece, entries[..at], stillness)
+      :unknown(part) => {
+        @today.unknown += part.until - part.from
+        @unknown_since_piece += part.until - part.from
+      }
       :day(summary) => @end_day(summary)
     }
   }
 
-  if @days.size > max_days { @days.remove_range(0, @days.size - max_days) }
+  if @days.size > max_days { @forget_old_days() }
 }
 
-fn Archive.end_day(edit self, summary: Day) {
-  kept = KeptDay { summary, stops: replace(edit @stops_today, []) }
-  match @start {
-    :at(_) => @days.push(kept)
-    :after_day_of(reached) => if reached < summary.until { @start = :at(summary.until) }
+fn Archive.depart(edit self, departed: Time) {
+  @last_departure = departed
+  var outage = @open.take() else return
+  if outage.until == departed { outage.ending = :trip }
+  @outages.push(outage)
+}
+
+// `earlier` has the entries that came between `stillness` and this piece.
+fn Archive.add_piece(edit self, piece: Breakdown, earlier: [Entry], stillness: Stillness) {
+  :at(start) = @start else return
+
+  // The first piece of an outage that was under way at the start is taken to reach back to then.
+  is_first = piece.is_new and piece.still_since >= start
+  from = if is_first { piece.still_since } else { start }
+  unknown = if is_first { unknown_before(piece, earlier, stillness) } else { @unknown_since_piece }
+  var outage = @open else Outage { from, until: from, place: piece.place }
+
+  standing = piece.until - outage.until - unknown
+  outage.until = piece.until
+  outage.unknown += unknown
+  outage.standing += standing
+  outage.suspected += piece.until - piece.from
+  (@open, @unknown_since_piece) = (outage, 0)
+  @share_out(standing, piece.until)
+}
+
+// Returns the unknown time between a piece's `still_since` and the piece itself.
+fn unknown_before(piece: Breakdown, earlier: [Entry], stillness: Stillness) -> Int {
+  var unknown = if stillness.since == piece.still_since { stillness.unknown } else { 0 }
+  for entry in earlier {
+    if entry is :unknown(part) and part.from >= piece.still_since {
+      unknown += part.until - part.from
+    }
+  }
+
+  unknown
+}
+
+// Gives standing time to the days that it's in. It's the latest time before `until` that isn't
+// unknown, so it fills today and then each day before.
+fn Archive.share_out(edit self, standing: Int, until: Time) {
+  share_today = min(standing, until - @today.from - @today.unknown)
+  @today.standing += share_today
+
+  var left = standing - share_today
+  for edit day in reverse @days {
+    share = min(left, day.summary.until - day.summary.from - day.summary.unknown)
+    day.standing += share
+    left -= share
   }
 }
 
-// Reports on the days that have had their summaries.
+fn Archive.end_day(edit self, summary: Day) {
+  next = Today { from: summary.until, unknown: @today.unknown - summary.unknown }
+  ended = replace(edit @today, next)
+  match @start {
+    :at(_) => @days.push(KeptDay { summary, standing: ended.standing, stops: ended.stops })
+    :after_day_of(reached) => if reached < summary.until {
+      (@start, @unknown_since_piece) = (:at(summary.until), @today.unknown)
+    }
+  }
+}
+
+fn Archive.forget_old_days(edit self) {
+  @days.remove_range(0, @days.size - max_days)
+  oldest = @days[0].summary.from
+  @outages.retain(outage => outage.until > oldest)
+}
+
+// Returns the outages that overlap these times.
+fn Archive.outages_between(self, from: Time, until: Time) -> List<Outage> {
+  var outages = copy @outages
+  if @open is some(outage) {
+    ending: Ending = if outage.until == @today.from { :ongoing } else { :unseen }
+    outages.push(Outage { ..outage, ending })
+  }
+
+  outages.filter(outage => max(from, outage.from) < min(until, outage.until))
+}
+
+// Reports on a period. The entries have to end with the latest day's summary, as a preview does.
 pub fn Archive.report(self, period: Period, is_final: Bool) -> Report {
   days = @days.filter(day => period.has(day.summary.date))
+  (from, until) = (days.first()?.summary.from else 0, days.last()?.summary.until else 0)
   Report {
-    from: days.first()?.summary.from else 0,
-    until: days.last()?.summary.until else 0,
+    from,
+    until,
     covered: days.sum(day => day.summary.until - day.summary.from),
     trips: days.sum(day => day.summary.trips),
     strandings: days.sum(day => day.summary.strandings),
@@ -67,6 +161,8 @@ pub fn Archive.report(self, period: Period, is_final: Bool) -> Report {
     idle: days.sum(day => day.summary.idle),
     suspected: days.sum(day => day.summary.suspected),
     unknown: days.sum(day => day.summary.unknown),
+    standing: days.sum(day => day.standing),
+    outages: @outages_between(from, until),
     stops: days.flat_map(day => day.stops),
     is_final,
   }

@@ -26,7 +26,7 @@ pub type Ledger {
   // Where the last trip ended, unless the recording has been broken since.
   pub readonly last_arrival: Place? = none,
   here: Place = :unplaced,
-  stillness: Stillness,
+  pub readonly stillness: Stillness,
 
   // The stretch that has run up to the clock, and hasn't been written yet.
   breakdown: Breakdown? = none,

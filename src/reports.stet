@@ -1,7 +1,7 @@
 // What a report says, and the periods that one can be asked for. Durations are in milliseconds.
 
 import time { Date }
-import ./entries { Stranding }
+import ./entries { Place, Stranding }
 import ./readings { Time }
 
 // A date on the building's calendar. Any numbers may be passed, so that an impossible date is
@@ -28,6 +28,25 @@ pub fn Period.has(self, date: Date) -> Bool {
   not date.is_before(@first) and not date.is_after(@last)
 }
 
+// How an outage ended. It's `unseen` if unknown time cut off its last piece.
+pub type Ending = trip | ongoing | unseen
+
+// One counted breakdown with all its pieces, from the first one's `still_since` to the last one's
+// end. `place` is the first one's.
+pub data Outage {
+  from: Time,
+  until: Time,
+  place: Place,
+
+  // These add up to the time from `from` to `until`.
+  unknown: Int = 0,
+  standing: Int = 0,
+
+  // The part of the standing time that's in the pieces.
+  suspected: Int = 0,
+  ending: Ending = :unseen,
+}
+
 pub data Report {
   // The part of the period that the diary covers, and its length. If there's none, all three are 0.
   from: Time,
@@ -42,6 +61,12 @@ pub data Report {
   idle: Int,
   suspected: Int,
   unknown: Int,
+
+  // The standing time of outages that's inside the covered time.
+  standing: Int,
+
+  // Each outage that overlaps the covered time, whole, oldest first.
+  outages: List<Outage>,
 
   // The stops between floors that those days count, oldest first.
   stops: List<Stranding>,

@@ -1,0 +1,152 @@
+import time { Date }
+import ./backlog { Placed }
+import ./calendar { Calendar }
+import ./car { monday }
+import ./entries { Neighbors, Place }
+import ./ledger { Ledger }
+import ./spans { Activity, Lapse, Span }
+
+const minute = 60_000
+const hour = 60 * minute
+const day_length = 24 * hour
+const jam = Place.between(Neighbors { below: 2, above: 3 })
+
+// A ledger and its archive, which are given spans as a diary's are. `held` has those still owed.
+data Book { ledger: Ledger, archive: Archive, held: List<Placed> = [], written: List<Entry> = [] }
+
+fn Book.new(start: Time = monday) -> Book {
+  calendar = Calendar.of("GMT0BST,M3.5.0/1,M10.5.0") else panic("refused")
+  Book { ledger: Ledger(calendar, start), archive: Archive(start) }
+}
+
+fn Book.now(self) -> Time { @held.last()?.span.until else @ledger.clock }
+
+fn Book.spend(edit self, duration: Int, activity: Activity, place: Place?) {
+  span = Span { from: @now(), until: @now() + duration, activity }
+  @held.push(Placed { span, place })
+}
+
+fn Book.ride_to(edit self, place: Place) { @spend(minute, :ride(3000), place) }
+fn Book.stand(edit self, duration: Int) { @spend(duration, :still, none) }
+
+// `found` is where the car is afterward, or none if it was followed and stayed put.
+fn Book.switch_off(edit self, duration: Int, found: Place?) {
+  lapse = Lapse { reason: :no_readings, shift: if found is none { 0 } else { none } }
+  @spend(duration, :unknown(lapse), found)
+}
+
+fn Book.release(edit self) {
+  stillness = @ledger.stillness
+  entries = @ledger.record_all(replace(edit @held, []))
+  @archive.add(entries, stillness)
+  @written.append(entries)
+}
+
+fn Book.preview(self) -> List<Entry> { (copy @ledger).close(@held) }
+
+// Returns the period of these days, of which `monday` is 0.
+fn period_of(first: Int, last: Int) -> Period {
+  Period {
+    first: Date.from_day_number(monday / day_length + first),
+    last: Date.from_day_number(monday / day_length + last),
+  }
+}
+
+fn Book.report(self, first: Int, last: Int) -> Report {
+  var archive = copy @archive
+  archive.add(@preview(), @ledger.stillness)
+  archive.report(period_of(first, last), false)
+}
+
+// Returns a book whose car has just come to rest at this place, at 22:00 on Monday.
+fn stopped_at(place: Place) -> Book {
+  var book = Book(monday + 22 * hour - minute)
+  book.ride_to(place)
+  book
+}
+
+test "an outage is listed whole on each of its days, and they share its standing time" {
+  var book = stopped_at(:floor(1))
+  book.stand(33 * hour)
+  book.ride_to(:floor(0))
+  if each(false, true) { book.release() }
+
+  outage = Outage {
+    from: monday + 22 * hour,
+    until: monday + 55 * hour,
+    place: :floor(1),
+    standing: 33 * hour,
+    suspected: 9 * hour,
+    ending: :trip,
+  }
+
+  for at, (breakdowns, hours) in [(0, 2), (1, 24), (0, 7)] {
+    report = book.report(at, at)
+    expect (report.outages, report.breakdowns, report.standing)
+      == ([outage], breakdowns, hours * hour)
+  }
+
+  expect book.report(3, 3).outages.is_empty()
+}
+
+test "stillness is only an outage once it's suspect, and then from when it began" {
+  var book = stopped_at(:floor(1))
+  book.stand(24 * hour)
+  book.release()
+  expect book.report(0, 1).outages.is_empty() and book.report(0, 1).standing == 0
+
+  book.stand(1)
+  expect book.report(0, 0).standing == 2 * hour
+  expect book.report(0, 0).outages is [Outage { suspected: 1, ending: :ongoing, .. }]
+}
+
+test "a short break before suspicion is unknown time in the outage, and one before the stop isn't" {
+  var book = Book(monday)
+  book.switch_off(22 * hour - minute, :floor(0))
+  book.ride_to(:floor(1))
+  book.stand(2 * hour - 20_000)
+  if each(false, true) { book.release() }
+  book.switch_off(minute, none)
+  if each(false, true) { book.release() }
+  book.stand(25 * hour)
+
+  expect book.report(0, 0).outages is [outage] and outage.unknown == minute
+  expect book.report(0, 0).standing == 2 * hour - 20_000
+  expect book.report(1, 1).standing == 24 * hour - 40_000
+}
+
+test "an outage's end wasn't seen if unknown time cut it off, unless another piece follows" {
+  var book = stopped_at(jam)
+  book.stand(hour)
+  book.switch_off(2 * day_length, :floor(0))
+  book.stand(hour)
+  expect book.report(0, 0).outages is [cut] and (cut.ending, cut.unknown) == (:unseen, 0)
+  expect book.report(1, 2).outages.is_empty()
+
+  var mended = copy book
+  mended.ride_to(:floor(1))
+  expect mended.report(0, 9).outages == book.report(0, 9).outages
+
+  book.stand(24 * hour)
+  book.ride_to(:floor(1))
+  expect book.report(1, 1).standing == 0
+  expect book.report(1, 1).outages is [whole]
+    and (whole.place, whole.ending) == (jam, :trip)
+    and (whole.unknown, whole.standing) == (48 * hour, 26 * hour)
+}
+
+test "an outage is forgotten with the last of its days, and is whole until then" {
+  var book = stopped_at(jam)
+  book.stand(3 * hour)
+  book.ride_to(:floor(0))
+  before = book.report(1, 1).outages
+
+  book.switch_off(800 * day_length, :floor(0))
+  book.release()
+  expect book.report(0, 0).covered == 0 and book.report(0, 1).outages == before
+  expect book.report(0, 1).standing == hour
+
+  book.switch_off(2 * day_length, :floor(0))
+  book.release()
+  expect book.report(0, 1).outages.is_empty() and book.archive.outages.is_empty()
+}
