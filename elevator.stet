@@ -255,13 +255,7 @@ export fn Diary.preview(self) -> List<Entry> {
 // Reports on the local dates from `first` to `last`, both included. Entries that are still owed
 // count as `preview` gives them.
 export fn Diary.report(self, first: LocalDate, last: LocalDate) -> Report fails BadPeriod {
-  period = check_period(first, last)
-  is_final = @archive.last_departure is some(departed)
-    and @ledger.calendar.hour_at(departed).date.is_after(period.last)
-
-  var archive = copy @archive
-  archive.add(@preview(), @ledger.stillness)
-  archive.report(period, is_final)
+  @archive.report(check_period(first, last), @ledger, @preview())
 }
 
 // Returns the time of the latest reading that was accepted, if any was.

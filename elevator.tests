@@ -2,6 +2,7 @@ import random
 import ./proved { whole_diary }
 import ./src/car { Car, monday }
 import ./src/entries { Day, Neighbors, Place, Stranding, Trip }
+import ./src/plain_report { plain_report }
 
 const floors = [-1, 0, 1, 2, 4]
 const heights = [0.0, 3.2, 7.7, 10.5, 16.1]
@@ -288,6 +289,26 @@ test "the rules hold through any run of mishaps" (mishaps: Mishaps, seed: u8) {
   for mishap in mishaps { car.suffer(mishap) }
   car.wait(each(1, 10))
   _ = checked_entries(car)
+}
+
+test "reports agree with the entries through any run of mishaps" (mishaps: Mishaps, seed: u8) {
+  set_time_limit(120s)
+  var diary = new_diary(), car = Car { rng: random.new(seed), now: monday + 86_000_000 }
+  car.tour(3)
+  var written = diary.follow(edit car)
+  for mishap in mishaps {
+    car.suffer(mishap)
+    written.append(diary.follow(edit car))
+    diary = Diary.restore(diary.save()) else panic("not restored")
+    for (first, last) in [(4, 4), (5, 5), (1, 31)] {
+      (from, to) = (
+        LocalDate { year: 2027, month: 1, day: first },
+        LocalDate { year: 2027, month: 1, day: last },
+      )
+      expect diary.report(from, to)
+        == plain_report(written, diary.preview(), check_period(from, to), monday)
+    }
+  }
 }
 
 const minute = 60_000

@@ -2,6 +2,7 @@
 
 import bytes { Bytes }
 import ./entries { Breakdown, Day, Entry, Stranding }
+import ./ledger { Ledger }
 import ./readings { Time }
 import ./reports { Ending, Outage, Period, Report }
 import ./stillness { Stillness }
@@ -22,7 +23,7 @@ pub type Archive {
   start: Start,
   days: List<KeptDay> = [],
   today: Today,
-  pub readonly last_departure: Time? = none,
+  last_departure: Time? = none,
 
   // The outages that a trip has come after, and the one that may yet have more pieces.
   outages: List<Outage> = [],
@@ -146,8 +147,17 @@ fn Archive.outages_between(self, from: Time, until: Time) -> List<Outage> {
   outages.filter(outage => max(from, outage.from) < min(until, outage.until))
 }
 
-// Reports on a period. The entries have to end with the latest day's summary, as a preview does.
-pub fn Archive.report(self, period: Period, is_final: Bool) -> Report {
+// Reports on a period. `owed` has the entries that would close the ledger.
+pub fn Archive.report(self, period: Period, ledger: Ledger, owed: [Entry]) -> Report {
+  is_final = @last_departure is some(departed)
+    and ledger.calendar.hour_at(departed).date.is_after(period.last)
+
+  var closed = copy self
+  closed.add(owed, ledger.stillness)
+  closed.sum_up(period, is_final)
+}
+
+fn Archive.sum_up(self, period: Period, is_final: Bool) -> Report {
   days = @days.filter(day => period.has(day.summary.date))
   (from, until) = (days.first()?.summary.from else 0, days.last()?.summary.until else 0)
   Report {

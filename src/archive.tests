@@ -1,9 +1,10 @@
+import random
 import time { Date }
 import ./backlog { Placed }
 import ./calendar { Calendar }
 import ./car { monday }
 import ./entries { Neighbors, Place }
-import ./ledger { Ledger }
+import ./plain_report { plain_report }
 import ./spans { Activity, Lapse, Span }
 
 const minute = 60_000
@@ -53,9 +54,7 @@ fn period_of(first: Int, last: Int) -> Period {
 }
 
 fn Book.report(self, first: Int, last: Int) -> Report {
-  var archive = copy @archive
-  archive.add(@preview(), @ledger.stillness)
-  archive.report(period_of(first, last), false)
+  @archive.report(period_of(first, last), @ledger, @preview())
 }
 
 // Returns a book whose car has just come to rest at this place, at 22:00 on Monday.
@@ -149,4 +148,77 @@ test "an outage is forgotten with the last of its days, and is whole until then"
   book.switch_off(2 * day_length, :floor(0))
   book.release()
   expect book.report(0, 1).outages.is_empty() and book.archive.outages.is_empty()
+}
+
+// Lives through some days of rides, jams, stillness and breaks. Some end just at midnight.
+fn Book.suffer(edit self, edit rng: random.Rng) {
+  to_midnight = (-@now()).floor_mod(day_length)
+  lengths = [
+    0,
+    5000,
+    3 * minute,
+    hour,
+    23 * hour,
+    30 * hour,
+    to_midnight,
+    max(0, to_midnight - 5000),
+  ]
+  length = lengths[rng.below(lengths.size)]
+  match rng.below(10) {
+    0 => @ride_to(:floor(0))
+    1 => @ride_to(jam)
+    2 => @switch_off(min(length, 2 * minute), none)
+    3 => @switch_off(length, if rng.chance(0.5) { jam } else { :unplaced })
+    4 | 5 => @release()
+    else => @stand(length)
+  }
+}
+
+// The clocks go forward on day 83.
+const eve_of_summer = 81
+
+fn Book.expect_plain_reports(self, start: Time) {
+  for first in eve_of_summer - 1..eve_of_summer + 7 {
+    for last in [first, first + 1, first + 30] {
+      expect @report(first, last)
+        == plain_report(@written, @preview(), period_of(first, last), start)
+    }
+  }
+}
+
+fn new_book(edit rng: random.Rng) -> Book {
+  Book(monday + eve_of_summer * day_length + rng.below(24) * hour)
+}
+
+test "reports agree with the entries, whatever happens and whenever it's handed out" (seed: u32) {
+  var rng = random.new(seed), book = new_book(edit rng)
+  for _ in 0..4 {
+    for _ in 0..8 { book.suffer(edit rng) }
+    book.expect_plain_reports(monday)
+  }
+}
+
+test "so do those of an archive that's begun at any moment, from the next day on" (seed: u32) {
+  var rng = random.new(seed), book = new_book(edit rng)
+  for _ in 0..rng.below(20) { book.suffer(edit rng) }
+
+  reached = book.now()
+  book.archive = Archive.after_day_of(reached, book.ledger.today, book.archive.last_departure)
+  for _ in 0..3 {
+    for _ in 0..8 { book.suffer(edit rng) }
+    book.expect_plain_reports(reached + 1)
+  }
+}
+
+test "a final report never changes, and no unknown time is standing or suspected" (seed: u32) {
+  var rng = random.new(seed), book = new_book(edit rng), finals = Map<Int, Report>()
+  for _ in 0..40 {
+    book.suffer(edit rng)
+    for day in eve_of_summer..eve_of_summer + 6 {
+      report = book.report(day, day)
+      expect 0 <= report.suspected <= report.standing <= report.idle + report.suspected
+      if finals.get(day) is some(final) { expect report == final }
+      if report.is_final { finals[day] = report }
+    }
+  }
 }
