@@ -10,6 +10,7 @@ import ./block {
 }
 
 const in_jam: [u8] = embed "old_saves/in_jam.bin"
+const in_outage: [u8] = embed "old_saves/in_outage.bin"
 const in_ride: [u8] = embed "old_saves/in_ride.bin"
 const in_survey: [u8] = embed "old_saves/in_survey.bin"
 
@@ -66,4 +67,32 @@ test "an older save's reports cover the days after that of its last reading" {
   report = diary.report(january(1), january(31))
   expect (report.from, report.trips, report.unknown) == (monday + 86_400_000, 18, 60_000)
   expect report.stops.is_empty()
+}
+
+// Returns a car that jammed just before 23:40 on Monday, and whose logger was off from then until
+// 23:50. The save was made a minute later, with the jam's first piece written.
+fn car_in_outage() -> Car {
+  var car = Car { now: monday + 86_400_000 - 1_800_000 }
+  car.wait(10)
+  tour(edit car, 4)
+  stand_at(edit car, 8.3, 180)
+  car.now = monday + 86_400_000 - 600_000
+  car.wait(60)
+  car
+}
+
+test "an outage that was under way in an older save is listed from the next midnight" {
+  var car = car_in_outage()
+  car.readings.clear()
+  car.wait(540 + 600)
+  resume_service(edit car)
+
+  var diary = Diary.restore(in_outage) else panic("not restored")
+  _ = push_all(edit diary, car.readings)
+  report = diary.report(january(4), january(5))
+  [outage] = report.outages else panic("not one outage")
+  expect (outage.from, outage.place, outage.ending) == (monday + 86_400_000, above(2), :trip)
+  expect (outage.standing - 600_000).abs() <= 1000 and outage.unknown == 0
+  expect (report.from, report.breakdowns) == (outage.from, 0)
+  expect [report.standing, report.suspected, outage.suspected].all(time => time == outage.standing)
 }
