@@ -263,6 +263,9 @@ export fn Diary.last_reading(self) -> Time? {
   if @detector.last_reading < @detector.clock { none } else { @detector.last_reading }
 }
 
+// Returns the time zone that the diary was begun with, whose dates its reports go by.
+export fn Diary.zone(self) -> Str { @ledger.calendar.rule }
+
 // Returns the landings from the bottom up, or an empty list until all of them have been found.
 export fn Diary.landings(self) -> List<Landing> {
   claim result.is_empty() == not @is_surveyed()

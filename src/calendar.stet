@@ -13,7 +13,7 @@ pub data Hour { date: Date, number: Int, until: Time }
 pub fn Hour.is_weekend(self) -> Bool { @date.weekday() >= 6 }
 
 // `rule` is a POSIX TZ string. It's parsed once an hour, which keeps a diary plain data.
-pub type Calendar { rule: Text }
+pub type Calendar { pub readonly rule: Text }
 
 pub Calendar is Bytes
 

@@ -2,13 +2,18 @@
 // in ms, mPa and mm/s², and prints the diary.
 //
 //     logger FLOORS ZONE [STATE] < readings
+//     logger report STATE FIRST LAST
 //
 // With a STATE file, it carries on the diary that's there, with that diary's own floors and zone.
 // Times are still printed in ZONE.
 //
 // A diary's first reading, and any that's over a minute after its last, is skipped unless the next
 // reading is later still.
+//
+// The second form prints a report on the dates from FIRST to LAST, such as 2027-01-31, in the diary's
+// own zone. It takes no readings, and leaves STATE as it is.
 #define _POSIX_C_SOURCE 200809L
+#include <ctype.h>
 #include <errno.h>
 #include <inttypes.h>
 #include <stdio.h>
@@ -20,17 +25,22 @@
 
 enum { SAVE_INTERVAL = 600000, MAX_LEAP = 60000 };
 
+static const char usage[] = "usage: logger FLOORS ZONE [STATE] < readings\n"
+                            "           or: logger report STATE FIRST LAST";
+
 static _Noreturn void die(const char *message) {
   fprintf(stderr, "logger: %s\n", message);
   exit(1);
 }
 
-static void print_time(int64_t milliseconds) {
+static void print_time_as(const char *format, int64_t milliseconds) {
   time_t seconds = milliseconds / 1000;
-  char text[32];
-  strftime(text, sizeof text, "%F %T", localtime(&seconds));
+  char text[96];
+  strftime(text, sizeof text, format, localtime(&seconds));
   fputs(text, stdout);
 }
+
+static void print_time(int64_t milliseconds) { print_time_as("%F %T", milliseconds); }
 
 static void print_duration(int64_t milliseconds) {
   int64_t seconds = (milliseconds + 500) / 1000;
@@ -219,6 +229,133 @@ static void save_diary(const char *path, const elevator_Diary *diary) {
   elevator_drop_U8List(&saved);
 }
 
+// The zone's name tells apart the two hours that have the same times when the clocks go back.
+static void print_report_time(int64_t milliseconds) { print_time_as("%a %F %T %Z", milliseconds); }
+
+// Prints a line for a time, with its share of the watched time unless that's zero.
+static void print_total(const char *label, int64_t time, int64_t watched) {
+  printf("%s: ", label);
+  print_duration(time);
+  if (watched > 0) {
+    int64_t hundredths = time * 10000 / watched;
+    printf(" (%" PRId64 ".%02d%% of the watched time)", hundredths / 100, (int)(hundredths % 100));
+  }
+  putchar('\n');
+}
+
+static void print_neighbors(const elevator_Neighbors *floors) {
+  printf("between floors %" PRId64 " and %" PRId64, floors->below, floors->above);
+}
+
+static const char *const endings[] = {
+  [elevator_Ending_trip] = "It ended when the car made a trip.",
+  [elevator_Ending_ongoing] = "It was still going on when the record ended.",
+  [elevator_Ending_unseen] = "Its end wasn't seen.",
+};
+
+static void print_outage(const elevator_Outage *outage) {
+  fputs("  From ", stdout);
+  print_report_time(outage->from);
+  fputs(" to ", stdout);
+  print_report_time(outage->until);
+  fputs(", ", stdout);
+  switch (outage->place.kind) {
+    case elevator_Place_floor: printf("at floor %" PRId64, outage->place.floor); break;
+    case elevator_Place_between: print_neighbors(&outage->place.between); break;
+    case elevator_Place_unplaced: fputs("at a place that isn't known", stdout); break;
+  }
+  fputs(": ", stdout);
+  print_duration(outage->standing);
+  fputs(" standing, of which ", stdout);
+  print_duration(outage->suspected);
+  fputs(" suspected, and ", stdout);
+  print_duration(outage->unknown);
+  printf(" unknown. %s\n", endings[outage->ending]);
+}
+
+static const char report_terms[] =
+  "How to read this report\n"
+  "  Lengths of time are in hours, minutes and seconds. Percentages are rounded down.\n"
+  "  Unknown time is when the logger was off, or its readings couldn't be used. It never counts as\n"
+  "  standing or suspected. Watched time is the rest of the time covered.\n"
+  "  A breakdown is suspected once the car has stood for unusually long, and counts on that day.\n"
+  "  Suspected time runs from then on.\n"
+  "  An outage is the whole of such a breakdown, from when the car stopped. Its standing time is all\n"
+  "  of it that was watched. Standing time can include hours when nobody called the car.\n"
+  "  Each outage is listed whole, but the totals count only what falls inside the time covered.";
+
+static void print_report(const elevator_Report *report) {
+  if (report->covered == 0) {
+    puts("The diary covers none of this period, so this report says nothing about the elevator.");
+  } else {
+    fputs("The diary covers the time from ", stdout);
+    print_report_time(report->from);
+    fputs(" to ", stdout);
+    print_report_time(report->until);
+    puts(".");
+  }
+  puts(report->is_final ? "This report is final.\n" : "This report isn't final, and may still change.\n");
+
+  int64_t watched = report->covered - report->unknown;
+  print_total("Time covered", report->covered, 0);
+  print_total("Unknown", report->unknown, 0);
+  print_total("Watched", watched, 0);
+  print_total("Moving", report->moving, 0);
+  print_total("Idle, and not under suspicion", report->idle, 0);
+  print_total("Suspected breakdown", report->suspected, watched);
+  print_total("Standing in outages", report->standing, watched);
+  printf("\nTrips: %" PRId64 "\n", report->trips);
+  printf("Breakdowns first suspected in this period: %" PRId64 "\n", report->breakdowns);
+
+  printf("\nOutages: %zu\n", report->outages.size);
+  for (size_t i = 0; i < report->outages.size; i++) print_outage(&report->outages.data[i]);
+
+  printf("\nStops between floors: %" PRId64 "\n", report->strandings);
+  for (size_t i = 0; i < report->stops.size; i++) {
+    fputs("  At ", stdout);
+    print_report_time(report->stops.data[i].at);
+    fputs(", ", stdout);
+    print_neighbors(&report->stops.data[i].floors);
+    puts(".");
+  }
+  printf("\n%s\n", report_terms);
+}
+
+// Reads a date such as "2027-01-31". The library says whether there's such a day.
+static elevator_LocalDate parse_date(const char *text) {
+  static const char shape[] = "0000-00-00";
+  for (size_t i = 0; i < sizeof shape; i++) {
+    bool fits = shape[i] == '0' ? isdigit((unsigned char)text[i]) : text[i] == shape[i];
+    if (!fits) die("FIRST and LAST have to be dates such as 2027-01-31");
+  }
+  return (elevator_LocalDate){.year = atoi(text), .month = atoi(text + 5), .day = atoi(text + 8)};
+}
+
+static const char *const bad_periods[] = {
+  [elevator_BadPeriod_bad_date] = "FIRST or LAST isn't a day in the calendar",
+  [elevator_BadPeriod_reversed] = "LAST is before FIRST",
+};
+
+static void run_report(const char *state, const char *first_text, const char *last_text) {
+  elevator_LocalDate first = parse_date(first_text), last = parse_date(last_text);
+  elevator_Diary diary;
+  if (!load_diary(state, &diary)) die("STATE doesn't exist");
+  elevator_ReportOrBadPeriod made = elevator_Diary_report(&diary, &first, &last);
+  if (made.kind == elevator_ReportOrBadPeriod_failed) die(bad_periods[made.failed]);
+
+  elevator_Str rule = elevator_Diary_zone(&diary);
+  char *zone = strndup(rule.data, rule.size);
+  if (!zone || setenv("TZ", zone, 1) != 0) die("out of memory");
+  free(zone);
+  tzset();
+
+  printf("Elevator service report for %s to %s\n", first_text, last_text);
+  print_report(&made.ok);
+  elevator_drop_Report(&made.ok);
+  elevator_drop_Diary(&diary);
+  if (fflush(stdout) != 0 || ferror(stdout)) die("can't write the report");
+}
+
 typedef struct {
   const char *floor_list, *zone, *state;
   bool has_diary;
@@ -264,7 +401,13 @@ static void record(Logger *logger, const elevator_Reading *reading) {
 }
 
 int main(int argc, char **argv) {
-  if (argc != 3 && argc != 4) die("usage: logger FLOORS ZONE [STATE] < readings");
+  if (argc > 1 && strcmp(argv[1], "report") == 0) {
+    if (argc != 5) die(usage);
+    run_report(argv[2], argv[3], argv[4]);
+    return 0;
+  }
+
+  if (argc != 3 && argc != 4) die(usage);
   Logger logger = {.floor_list = argv[1], .zone = argv[2], .state = argv[3]};
   setenv("TZ", logger.zone, 1);
   tzset();
