@@ -1,5 +1,5 @@
 #!/bin/sh
-# Has the C logger print reports from saved diaries.
+# Checks the reports on days of errands and faults, and has the C logger print some from their saves.
 set -eu
 
 work=$(mktemp -d)
@@ -8,7 +8,10 @@ trap 'rm -r "$work"' EXIT
 stet build --lib c elevator.stet -o "$work/c"
 cc -O2 -Wall -Wextra -Werror -iquote "$work/c" hosts/c/logger.c "$work/c/libelevator.a" -pthread \
   -o "$work/logger"
+cc -O2 -Wall -Wextra -Werror -iquote "$work/c" tests/report_cases.c "$work/c/libelevator.a" -pthread -lm \
+  -o "$work/report_cases"
 cd "$work"
+./report_cases
 
 fail() {
   echo "$1"
@@ -39,6 +42,30 @@ refused() {
   ask "$@"
   [ $status = 1 ] && [ ! -s report ] && grep -qF "logger: $message" errors || fail "$* wasn't refused."
 }
+
+# The standing time here is 14.986%, which has to be rounded down.
+report jam 2027-01-06 2027-01-06
+says 'This report is final.' 'Time covered: 24:00:00' 'Unknown: 4:00:01' 'Watched: 20:00:00' \
+  'Suspected breakdown: 2:55:51 (14.65% of the watched time)' \
+  'Standing in outages: 2:59:51 (14.98% of the watched time)' \
+  'Trips: 96' 'Breakdowns first suspected in this period: 1' 'Outages: 1' \
+  "  From Wed 2027-01-06 09:00:09 GMT to Wed 2027-01-06 16:00:00 GMT, between floors 2 and 3: \
+2:59:51 standing, of which 2:55:51 suspected, and 4:00:01 unknown. It ended when the car made a trip." \
+  'Stops between floors: 1' '  At Wed 2027-01-06 09:00:09 GMT, between floors 2 and 3.'
+
+report freed_unseen 2027-01-06 2027-01-06
+grep -q "and 0:00:00 unknown. Its end wasn't seen.$" report || fail "The outage's end was seen."
+report ongoing 2027-01-06 2027-01-06
+grep -q 'at floor 0: 12:09:17 standing.* still going on' report || fail "The outage isn't going on."
+
+report years_off 2028-01-01 2028-12-31
+says 'Time covered: 8784:00:00' 'Unknown: 8784:00:00' 'Watched: 0:00:00' 'Outages: 0'
+if grep -q % report; then fail "There are percentages of nothing."; fi
+
+report dead_morning 2026-12-01 2026-12-31
+says 'The diary covers none of this period, so this report says nothing about the elevator.'
+refused 'LAST is before FIRST' dead_morning 2027-01-07 2027-01-06
+refused "FIRST or LAST isn't a day" dead_morning 2027-01-01 2027-02-30
 
 # A car stands for a minute at 01:30 on the night that the clocks go back, and again an hour later.
 awk 'BEGIN {

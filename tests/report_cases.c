@@ -1,0 +1,249 @@
+// Runs a block of six floors through days of errands and faults, and checks its reports. It leaves
+// some saves in the current folder, for test/reports.sh to give the logger. It's in C because a Stet
+// test isn't optimized, and the cases take 20 million readings.
+#include <math.h>
+#include <stdio.h>
+#include <stdlib.h>
+#include <string.h>
+#include "elevator.h"
+
+// Times are in seconds since the diary began, and the days are its first week's.
+enum { HOUR = 3600, DAY = 24 * HOUR };
+enum { MON = 0, TUE = DAY, WED = 2 * DAY, THU = 3 * DAY, FRI = 4 * DAY, SAT = 5 * DAY };
+static const int64_t START = 1799020800000;
+
+#define HMS(hours, minutes, seconds) ((hours) * HOUR + (minutes) * 60 + (seconds))
+#define CHECK(condition) \
+  ((condition) ? (void)0 : (printf("Line %d failed: %s\n", __LINE__, #condition), exit(1)))
+
+static elevator_Diary diary;
+static int64_t tick;
+static double height;
+
+static double noise(void) { return sqrt(-2 * log(1 - drand48())) * cos(2 * M_PI * drand48()); }
+
+static void sense(double acceleration) {
+  elevator_Reading reading = {.time = START + 100 * tick++};
+  reading.pressure = llround(1000 * (101325 * exp(-height / (29.27 * 293)) + 1.5 * noise()));
+  reading.acceleration = llround(1000 * (9.81 + acceleration + 0.02 * noise()));
+  elevator_EntryListOrRefusal pushed = elevator_Diary_push(&diary, &reading);
+  CHECK(pushed.kind == elevator_EntryListOrRefusal_ok);
+  elevator_drop_EntryList(&pushed.ok);
+}
+
+static void stand_until(int64_t time) {
+  while (tick < time * 10) sense(0);
+}
+
+static void switch_off_until(int64_t time) { tick = time * 10; }
+
+// Rides at 1 m/s, and then stands for some seconds.
+static void ride_to(double target, int seconds) {
+  double start = height, way = target > start ? 1 : -1, distance = fabs(target - start);
+  double thrust = 0.7, ramp = 1 / thrust, duration = distance + ramp;
+  for (double t = 0; t < duration; t += 0.1) {
+    double edge = fmin(t, duration - t);
+    double covered = edge < ramp ? thrust * edge * edge / 2 : edge - ramp / 2;
+    height = start + way * (edge == t ? covered : distance - covered);
+    sense(edge >= ramp ? 0 : edge == t ? way * thrust : -way * thrust);
+  }
+  height = target;
+  for (int i = 0; i < seconds * 10; i++) sense(0);
+}
+
+// Runs an errand every ten minutes from 07:00 to 21:50, on a clock that's `ahead` of UTC.
+static void serve_ahead_until(int ahead, int64_t until) {
+  for (int64_t time = (tick + 5999) / 6000 * 600; time < until; time += 600) {
+    stand_until(time);
+    int64_t errand = ((time + ahead) % DAY - 7 * HOUR) / 600;
+    if (errand < 0 || errand >= 90) continue;
+    ride_to(3 * (errand % 5 + 1), 10);
+    ride_to(0, 0);
+  }
+  stand_until(until);
+}
+
+static void serve_until(int64_t until) { serve_ahead_until(0, until); }
+
+static void begin(void) {
+  const char *zone = "GMT0BST,M3.5.0/1,M10.5.0";
+  elevator_IntSlice floors = {(int64_t[]){0, 1, 2, 3, 4, 5}, 6};
+  elevator_DiaryOrBadSetup made = elevator_Diary_new(floors, (elevator_Str){zone, strlen(zone)}, START);
+  CHECK(made.kind == elevator_DiaryOrBadSetup_ok);
+  diary = made.ok, tick = 0, height = 0;
+}
+
+// Saves the diary in a file, and goes on from the save.
+static void restart(const char *path) {
+  elevator_U8List saved = elevator_Diary_save(&diary);
+  FILE *file = fopen(path, "wb");
+  CHECK(file && fwrite(saved.data, 1, saved.size, file) == saved.size && fclose(file) == 0);
+  elevator_DiaryOrNone restored = elevator_Diary_restore((elevator_Bytes){saved.data, saved.size});
+  CHECK(restored.is_some);
+  elevator_drop_U8List(&saved);
+  elevator_drop_Diary(&diary);
+  diary = restored.value;
+}
+
+// The latest report.
+static elevator_Report report;
+
+static void ask(elevator_LocalDate first, elevator_LocalDate last) {
+  static bool has_report;
+  if (has_report) elevator_drop_Report(&report);
+  elevator_ReportOrBadPeriod made = elevator_Diary_report(&diary, &first, &last);
+  CHECK(made.kind == elevator_ReportOrBadPeriod_ok);
+  report = made.ok, has_report = true;
+}
+
+static void ask_january(int first, int last) {
+  ask((elevator_LocalDate){2027, 1, first}, (elevator_LocalDate){2027, 1, last});
+}
+
+static bool lasts(int64_t milliseconds, int64_t seconds) {
+  return seconds == 0 ? milliseconds == 0 : llabs(milliseconds - 1000 * seconds) <= 5000;
+}
+
+static bool is_at(int64_t time, int64_t seconds) { return lasts(time - START, seconds); }
+
+static bool has_totals(int covered, int trips, int breakdowns, int suspected, int standing) {
+  return lasts(report.covered, covered) && report.trips == trips && report.breakdowns == breakdowns &&
+         lasts(report.suspected, suspected) && lasts(report.standing, standing);
+}
+
+// A place is a floor's number, with a half added between floors.
+static bool has_outage(double place, int from, int until, elevator_Ending ending) {
+  if (report.outages.size != 1) return false;
+  const elevator_Outage *outage = report.outages.data;
+  double found = outage->place.kind == elevator_Place_floor     ? outage->place.floor
+                 : outage->place.kind == elevator_Place_between ? outage->place.between.below + 0.5
+                                                                : -1;
+  return found == place && is_at(outage->from, from) && is_at(outage->until, until) &&
+         outage->ending == ending;
+}
+
+static bool outage_lasts(int standing, int suspected, int unknown) {
+  const elevator_Outage *outage = report.outages.data;
+  return lasts(outage->standing, standing) && lasts(outage->suspected, suspected) &&
+         lasts(outage->unknown, unknown);
+}
+
+static bool has_stop(int below, int at) {
+  return report.strandings == 1 && report.stops.size == 1 && is_at(report.stops.data->at, at) &&
+         report.stops.data->floors.below == below && report.stops.data->floors.above == below + 1;
+}
+
+static void check_dead_morning(int first, int last, int hours, int trips, int breakdowns, int standing) {
+  ask_january(first, last);
+  CHECK(has_totals(hours * HOUR, trips, breakdowns, breakdowns * HMS(3, 9, 17), standing));
+  CHECK(has_outage(0, WED + HMS(21, 50, 43), THU + 12 * HOUR, elevator_Ending_trip));
+  CHECK(outage_lasts(HMS(14, 9, 17), HMS(3, 9, 17), 0));
+  CHECK(report.is_final == (last < 8));
+}
+
+// There are no errands on Thursday before noon. Each early report is asked for again after a restart.
+static void dead_morning(void) {
+  begin();
+  serve_until(THU + 6 * HOUR);
+  for (int i = 0; i < 2; i++, restart("early")) {
+    ask_january(6, 6);
+    CHECK(report.outages.size == 0 && report.standing == 0 && !report.is_final);
+  }
+
+  stand_until(THU + 10 * HOUR);
+  for (int i = 0; i < 2; i++, restart("ongoing")) {
+    ask_january(6, 6);
+    CHECK(lasts(report.standing, HMS(2, 9, 17)) && !report.is_final);
+    CHECK(has_outage(0, WED + HMS(21, 50, 43), THU + 10 * HOUR, elevator_Ending_ongoing));
+    CHECK(outage_lasts(HMS(12, 9, 17), HMS(1, 9, 17), 0));
+  }
+
+  stand_until(THU + 12 * HOUR);
+  serve_until(THU + 13 * HOUR);
+  for (int i = 0; i < 2; i++, restart("early")) check_dead_morning(6, 6, 24, 180, 0, HMS(2, 9, 17));
+
+  serve_until(FRI + 12 * HOUR);
+  check_dead_morning(6, 6, 24, 180, 0, HMS(2, 9, 17));
+  check_dead_morning(7, 7, 24, 120, 1, 12 * HOUR);
+  check_dead_morning(6, 7, 48, 300, 1, HMS(14, 9, 17));
+  check_dead_morning(1, 31, 108, 720, 1, HMS(14, 9, 17));
+  restart("dead_morning");
+}
+
+// After that, there are no readings until 1 October 2029, which is in summer time.
+static void years_off(void) {
+  int64_t midnight = 1001 * DAY - HOUR;
+  switch_off_until(midnight);
+  serve_ahead_until(HOUR, midnight + 12 * HOUR);
+  restart("years_off");
+
+  ask_january(1, 31);
+  CHECK(has_totals(0, 0, 0, 0, 0) && report.outages.size == 0 && report.stops.size == 0);
+  ask((elevator_LocalDate){2028, 1, 1}, (elevator_LocalDate){2028, 12, 31});
+  CHECK(has_totals(366 * DAY, 0, 0, 0, 0) && report.unknown == report.covered && report.outages.size == 0);
+  ask((elevator_LocalDate){2028, 3, 26}, (elevator_LocalDate){2028, 3, 26});
+  CHECK(report.covered == 23 * HOUR * 1000);
+  elevator_drop_Diary(&diary);
+}
+
+// The car jams at 09:00 on Wednesday, and there are no readings from 10:00 to 14:00.
+static void jam_and_break(bool is_freed_unseen) {
+  begin();
+  serve_until(WED + 9 * HOUR);
+  ride_to(7.5, 0);
+  stand_until(WED + 10 * HOUR);
+  switch_off_until(WED + 14 * HOUR);
+  if (is_freed_unseen) height = 0;
+  stand_until(WED + (is_freed_unseen ? 15 : 16) * HOUR);
+  if (!is_freed_unseen) ride_to(0, 0);
+  serve_until(FRI + 12 * HOUR);
+
+  ask_january(6, 6);
+  CHECK(has_stop(2, WED + HMS(9, 0, 9)) && lasts(report.unknown, 4 * HOUR));
+  if (is_freed_unseen) {
+    CHECK(has_totals(DAY, 109, 1, HMS(0, 57, 50), HMS(0, 59, 50)));
+    CHECK(has_outage(2.5, WED + HMS(9, 0, 9), WED + 10 * HOUR, elevator_Ending_unseen));
+    CHECK(outage_lasts(HMS(0, 59, 50), HMS(0, 57, 50), 0));
+  } else {
+    CHECK(has_totals(DAY, 96, 1, HMS(2, 55, 50), HMS(2, 59, 50)));
+    CHECK(has_outage(2.5, WED + HMS(9, 0, 9), WED + 16 * HOUR, elevator_Ending_trip));
+    CHECK(outage_lasts(HMS(2, 59, 50), HMS(2, 55, 50), 4 * HOUR));
+  }
+  restart(is_freed_unseen ? "freed_unseen" : "jam");
+  elevator_drop_Diary(&diary);
+}
+
+static void short_stop(void) {
+  begin();
+  serve_until(WED + HMS(9, 5, 0));
+  ride_to(10.5, 30);
+  ride_to(0, 0);
+  serve_until(FRI + 12 * HOUR);
+
+  ask_january(6, 6);
+  CHECK(has_totals(DAY, 182, 0, 0, 0) && has_stop(3, WED + HMS(9, 5, 12)) && report.outages.size == 0);
+  elevator_drop_Diary(&diary);
+}
+
+static void dead_before_any_habits(void) {
+  begin();
+  serve_until(TUE);
+  stand_until(FRI);
+  serve_until(SAT + 12 * HOUR);
+
+  ask_january(4, 8);
+  CHECK(has_totals(5 * DAY, 360, 1, HMS(57, 9, 17), HMS(81, 9, 17)));
+  CHECK(has_outage(0, MON + HMS(21, 50, 43), FRI + 7 * HOUR, elevator_Ending_trip));
+  CHECK(outage_lasts(HMS(81, 9, 17), HMS(57, 9, 17), 0));
+  elevator_drop_Diary(&diary);
+}
+
+int main(int argc, char **argv) {
+  srand48(argc > 1 ? atoi(argv[1]) : 1);
+  dead_morning();
+  years_off();
+  jam_and_break(false);
+  jam_and_break(true);
+  short_stop();
+  dead_before_any_habits();
+}
