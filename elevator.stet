@@ -6,6 +6,7 @@ import ./src/archive { Archive }
 import ./src/backlog { Backlog, Placed, has_ride_in, has_stillness_at, rides_take_time }
 import ./src/calendar { Calendar }
 import ./src/entries { Day, Entry, Place }
+import ./src/figures { Figure, is_real, latest, reported, sum_of, summaries_in }
 import ./src/ledger { Ledger }
 import ./src/motion { Detector }
 import ./src/readings { Reading, Refusal, Time, check_reading, is_possible_time }
@@ -82,6 +83,14 @@ pub spec fn Diary.may_owe_break_in(self, stretch: Stretch) -> Bool {
     or any item in @backlog.held { item.span.is_break_in(stretch) }
 }
 
+// The archive has the latest summaries in these entries, which are all that the diary has returned.
+pub spec fn Diary.keeps(self, entries: [Entry]) -> Bool {
+  @archive.has_begun() and @archive.summaries() == latest(summaries_in(entries))
+}
+
+// The archive as it would be if the recording ended here.
+pub spec fn Diary.closed_archive(self) -> Archive { @archive.closed(@preview(), @ledger.stillness) }
+
 // Begins a diary that accounts for all time from `start` on. `floors` has the number of each
 // landing that the car stops at, in rising order, and there have to be at least two. `zone` is
 // the building's time zone as a POSIX TZ string, such as "GMT0BST,M3.5.0/1,M10.5.0".
@@ -111,6 +120,8 @@ export fn Diary.new(floors: [Int], zone: Str, start: Time) -> Diary fails BadSet
   claim if succeeds {
     every stretch: Stretch { not result.may_owe_break_in(stretch) }
   }
+
+  claim if succeeds { result.keeps([]) }
 
   if floors.size < 2 or any at in 1..floors.size { floors[at - 1] >= floors[at] } {
     fail :bad_floors
@@ -200,6 +211,11 @@ export fn Diary.push(edit self, reading: Reading) -> List<Entry> fails Refusal {
     counts_stops((old self).today().strandings, result, @today().strandings)
   }
 
+  // **The latest summaries are kept,** for reports.
+  claim every earlier: List<Entry> {
+    if succeeds and (old self).keeps(earlier) { @keeps(earlier + result) }
+  }
+
   // **Landings are never forgotten,** though a new survey may replace them.
   claim if (old self).is_surveyed() { @is_surveyed() }
 
@@ -255,6 +271,26 @@ export fn Diary.preview(self) -> List<Entry> {
 // Reports on the local dates from `first` to `last`, both included. Entries that are still owed
 // count as `preview` gives them.
 export fn Diary.report(self, first: LocalDate, last: LocalDate) -> Report fails BadPeriod {
+  claim succeeds
+    == (is_real(first)
+      and is_real(last)
+      and (first.year, first.month, first.day) <= (last.year, last.month, last.day))
+
+  // **Reports agree with the entries,** and all that a diary gives are sums over the same days.
+  claim if succeeds {
+    (closed, period) = (@closed_archive(), check_period(first, last))
+    result.standing == closed.standing_in(period) and every figure: Figure {
+      reported(result, figure) == sum_of(closed.summaries(), period, figure)
+    }
+  }
+
+  claim every earlier: List<Entry>, figure: Figure {
+    if succeeds and @keeps(earlier) {
+      reported(result, figure)
+        == sum_of(latest(summaries_in(earlier + @preview())), check_period(first, last), figure)
+    }
+  }
+
   @archive.report(check_period(first, last), @ledger, @preview())
 }
 

@@ -1,5 +1,5 @@
 import random
-import ./proved { whole_diary }
+import ./proved { three_reports, whole_diary, whole_report }
 import ./src/car { Car, monday }
 import ./src/entries { Day, Neighbors, Place, Stranding, Trip }
 import ./src/plain_report { plain_report }
@@ -309,6 +309,22 @@ test "reports agree with the entries through any run of mishaps" (mishaps: Misha
         == plain_report(written, diary.preview(), check_period(from, to), monday)
     }
   }
+}
+
+test "the reports on two days add up to the one on both, though a jam runs over midnight" {
+  var car = Car { now: monday + 86_000_000 }, diary = new_diary()
+  car.tour(3)
+  for _ in 0..2 { car.suffer(:jam) }
+  car.tour(3)
+
+  (first, second) =
+    (LocalDate { year: 2027, month: 1, day: 4 }, LocalDate { year: 2027, month: 1, day: 5 })
+  (_, whole) = whole_report(floors, "UTC0", monday, car.readings, first, second)
+  _ = diary.follow(edit car)
+  (earlier, later, both) = three_reports(diary, first, first, second, second)
+  expect both == whole and earlier.outages == both.outages and later.outages == both.outages
+  expect earlier.standing > 0 and later.standing > 0
+  expect both.outages is [outage] and earlier.standing + later.standing == outage.standing
 }
 
 const minute = 60_000

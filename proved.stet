@@ -2,8 +2,11 @@
 // own claims are each about one call, and this shows that they fit together. Only tests run it.
 
 import ./elevator { Diary }
+import ./src/archive { totals_add_up }
 import ./src/entries { Entry }
+import ./src/figures { Figure, adjoin, latest, reported, sum_of, summaries_in }
 import ./src/readings { Reading, Time }
+import ./src/reports { LocalDate, Report, check_period }
 import ./src/rules {
   Lull, Stretch, are_in_order, days_add_up, fit_between, has_break_in, has_break_over,
   has_breakdown_at, has_trip_in, is_recorded, leads, leads_on, leap_before, leaps_need_breaks,
@@ -106,6 +109,59 @@ pub fn whole_diary(floors: [Int], zone: Str, start: Time, readings: [Reading]) -
   }
 
   entries
+}
+
+// Returns the same, and then a report.
+pub fn whole_report(
+  floors: [Int],
+  zone: Str,
+  start: Time,
+  readings: [Reading],
+  first: LocalDate,
+  last: LocalDate,
+) -> (List<Entry>, Report) {
+  // **Reports agree with the entries,** over the latest 801 days.
+  claim every figure: Figure {
+    if succeeds {
+      reported(result.1, figure)
+        == sum_of(latest(summaries_in(result.0)), check_period(first, last), figure)
+    }
+  }
+
+  var diary = Diary.new(floors, zone, start), entries = List<Entry>()
+  for reading in readings {
+    invariant diary.keeps(entries)
+
+    entries.append(diary.push(reading))
+  }
+
+  (entries + diary.preview(), diary.report(first, last))
+}
+
+// Returns the reports from `first` to `last`, from `next` to `end`, and from `first` to `end`.
+pub fn three_reports(
+  diary: Diary,
+  first: LocalDate,
+  last: LocalDate,
+  next: LocalDate,
+  end: LocalDate,
+) -> (Report, Report, Report) {
+  // **The totals of adjoining periods add up,** in any diary.
+  claim if succeeds
+      and adjoin(check_period(first, last), check_period(next, end), check_period(first, end)) {
+    result.0.standing + result.1.standing == result.2.standing and every figure: Figure {
+      reported(result.0, figure) + reported(result.1, figure) == reported(result.2, figure)
+    }
+  }
+
+  reports = (diary.report(first, last), diary.report(next, end), diary.report(first, end))
+  spec (earlier, later, both) =
+    (check_period(first, last), check_period(next, end), check_period(first, end))
+  proof if adjoin(earlier, later, both) {
+    totals_add_up(diary.closed_archive(), earlier, later, both)
+  }
+
+  reports
 }
 
 // A restart from a save changes nothing, so those rules hold across it.

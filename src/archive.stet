@@ -2,6 +2,7 @@
 
 import bytes { Bytes }
 import ./entries { Breakdown, Day, Entry, Stranding }
+import ./figures { Figure, adjoin, is_in, latest, reported, sum_of, summaries_in, sums_add_up }
 import ./ledger { Ledger }
 import ./readings { Time }
 import ./reports { Ending, Outage, Period, Report }
@@ -35,6 +36,24 @@ pub type Archive {
 
 pub Archive is Bytes
 
+pub spec fn Archive.has_begun(self) -> Bool { @start is :at(_) }
+pub spec fn Archive.summaries(self) -> [Day] { @days.map(day => day.summary) }
+
+pub spec fn Archive.standing_in(self, period: Period) -> Int {
+  @days.sum(day => if is_in(day.summary, period) { day.standing } else { 0 })
+}
+
+pub proof fn totals_add_up(archive: Archive, earlier: Period, later: Period, both: Period) {
+  require adjoin(earlier, later, both)
+  claim archive.standing_in(earlier) + archive.standing_in(later) == archive.standing_in(both)
+  claim every figure: Figure {
+    days = archive.summaries()
+    sum_of(days, earlier, figure) + sum_of(days, later, figure) == sum_of(days, both, figure)
+  } by {
+    sums_add_up(archive.summaries(), earlier, later, both, figure)
+  }
+}
+
 pub fn Archive.new(start: Time) -> Archive {
   Archive { start: :at(start), today: Today { from: start } }
 }
@@ -51,7 +70,15 @@ pub fn Archive.after_day_of(reached: Time, today: Day, last_departure: Time?) ->
 
 // Adds the ledger's next entries. `stillness` is the ledger's from before it wrote them.
 pub fn Archive.add(edit self, entries: [Entry], stillness: Stillness) {
+  claim if (old self).has_begun() {
+    @has_begun() and @summaries() == latest((old self).summaries() + summaries_in(entries))
+  }
+
   for at, entry in entries {
+    invariant if (old self).has_begun() {
+      @has_begun() and @summaries() == (old self).summaries() + summaries_in(entries[..at])
+    }
+
     match entry {
       :trip(trip) => @depart(trip.departed)
       :stranding(stop) => @today.stops.push(stop)
@@ -108,6 +135,8 @@ fn unknown_before(piece: Breakdown, earlier: [Entry], stillness: Stillness) -> I
 // Gives standing time to the days that it's in. It's the latest time before `until` that isn't
 // unknown, so it fills today and then each day before.
 fn Archive.share_out(edit self, standing: Int, until: Time) {
+  claim @summaries() == (old self).summaries()
+
   share_today = min(standing, until - @today.from - @today.unknown)
   @today.standing += share_today
 
@@ -152,12 +181,20 @@ pub fn Archive.report(self, period: Period, ledger: Ledger, owed: [Entry]) -> Re
   is_final = @last_departure is some(departed)
     and ledger.calendar.hour_at(departed).date.is_after(period.last)
 
-  var closed = copy self
-  closed.add(owed, ledger.stillness)
-  closed.sum_up(period, is_final)
+  @closed(owed, ledger.stillness).sum_up(period, is_final)
+}
+
+pub fn Archive.closed(take self, owed: [Entry], stillness: Stillness) -> Archive {
+  @add(owed, stillness)
+  self
 }
 
 fn Archive.sum_up(self, period: Period, is_final: Bool) -> Report {
+  claim result.standing == @standing_in(period)
+  claim every figure: Figure {
+    reported(result, figure) == sum_of(@summaries(), period, figure)
+  }
+
   days = @days.filter(day => period.has(day.summary.date))
   (from, until) = (days.first()?.summary.from else 0, days.last()?.summary.until else 0)
   Report {

@@ -8,6 +8,10 @@ import ./readings { Time }
 // refused and doesn't stop the logger.
 pub data LocalDate { year: Int, month: Int, day: Int }
 
+spec fn LocalDate.names(self, date: Date) -> Bool {
+  @year == date.year and @month == date.month and @day == date.day
+}
+
 // Why a report was refused. With `reversed`, the last date is before the first.
 pub type BadPeriod = bad_date | reversed
 
@@ -15,6 +19,8 @@ pub type BadPeriod = bad_date | reversed
 pub data Period { first: Date, last: Date }
 
 pub fn check_period(first: LocalDate, last: LocalDate) -> Period fails BadPeriod {
+  claim if succeeds { first.names(result.first) and last.names(result.last) }
+
   period = Period { first: check_date(first), last: check_date(last) }
   if period.last.is_before(period.first) { fail :reversed }
   period
