@@ -2,7 +2,7 @@
 
 import bytes { Bytes }
 import ./entries { Breakdown, Day, Entry, Stranding }
-import ./figures { Figure, adjoin, is_in, latest, reported, sum_of, summaries_in, sums_add_up }
+import ./figures { Figure, adjoin, is_in, latest, reported, sum_of, summaries_in }
 import ./ledger { Ledger }
 import ./readings { Time }
 import ./reports { Ending, Outage, Period, Report }
@@ -49,8 +49,6 @@ pub proof fn totals_add_up(archive: Archive, earlier: Period, later: Period, bot
   claim every figure: Figure {
     days = archive.summaries()
     sum_of(days, earlier, figure) + sum_of(days, later, figure) == sum_of(days, both, figure)
-  } by {
-    sums_add_up(archive.summaries(), earlier, later, both, figure)
   }
 }
 
@@ -184,6 +182,7 @@ pub fn Archive.report(self, period: Period, ledger: Ledger, owed: [Entry]) -> Re
   @closed(owed, ledger.stillness).sum_up(period, is_final)
 }
 
+// Returns the archive as it would be once the owed entries were added.
 pub fn Archive.closed(take self, owed: [Entry], stillness: Stillness) -> Archive {
   @add(owed, stillness)
   self
@@ -193,6 +192,9 @@ fn Archive.sum_up(self, period: Period, is_final: Bool) -> Report {
   claim result.standing == @standing_in(period)
   claim every figure: Figure {
     reported(result, figure) == sum_of(@summaries(), period, figure)
+  } by {
+    // One figure at a time is much quicker to prove.
+    cases figure
   }
 
   days = @days.filter(day => period.has(day.summary.date))

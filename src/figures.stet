@@ -64,14 +64,3 @@ pub spec fn adjoin(earlier: Period, later: Period, both: Period) -> Bool {
     and earlier.first.day_number() <= earlier.last.day_number()
     and later.first.day_number() <= later.last.day_number()
 }
-
-pub proof fn sums_add_up(
-  days: [Day],
-  earlier: Period,
-  later: Period,
-  both: Period,
-  figure: Figure,
-) {
-  require adjoin(earlier, later, both)
-  claim sum_of(days, earlier, figure) + sum_of(days, later, figure) == sum_of(days, both, figure)
-}
