@@ -2,7 +2,7 @@
 
 import bytes { Bytes }
 import ./entries { Breakdown, Day, Entry, Stranding }
-import ./figures { Figure, adjoin, is_in, latest, reported, sum_of, summaries_in }
+import ./figures { Figure, adjoin, is_in, latest, reported, sum_of, summaries_in, summarized }
 import ./ledger { Ledger }
 import ./readings { Time }
 import ./reports { Ending, Outage, Period, Report }
@@ -192,12 +192,15 @@ fn Archive.sum_up(self, period: Period, is_final: Bool) -> Report {
   claim result.standing == @standing_in(period)
   claim every figure: Figure {
     reported(result, figure) == sum_of(@summaries(), period, figure)
-  } by {
-    // One figure at a time is much quicker to prove.
-    cases figure
   }
 
   days = @days.filter(day => period.has(day.summary.date))
+
+  // Dealing with the filter once, for all the figures, makes the proof much quicker.
+  prove every figure: Figure {
+    sum_of(@summaries(), period, figure) == days.sum(day => summarized(day.summary, figure))
+  }
+
   (from, until) = (days.first()?.summary.from else 0, days.last()?.summary.until else 0)
   Report {
     from,

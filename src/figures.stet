@@ -30,7 +30,7 @@ pub spec fn reported(report: Report, figure: Figure) -> Int {
   }
 }
 
-spec fn summarized(day: Day, figure: Figure) -> Int {
+pub spec fn summarized(day: Day, figure: Figure) -> Int {
   match figure {
     :covered => day.until - day.from
     :trips => day.trips
