@@ -1,10 +1,9 @@
 # Notes
 
 ## Open questions about the spec
-- **Is an outage still going on while its suspicion builds up again?** If the car was lost and no trip has
-  been seen since, it may be dead or mended. A report says that the end wasn't seen, until another piece comes.
-- **Is a whole day without a call a breakdown?** The rule of 24 hours says so whatever the habits, so a
-  working car in a building that's empty at weekends is suspected. Rule 5 is taken to cover only a night.
+- **Should days from before a change of zone be printed in the old one?** The logger prints every time in the
+  diary's latest zone, so that an earlier jam gets its true time. A final report then keeps its moments and
+  totals, but its printed times and their zone's name change.
 
 ## Rules that must always hold
 1. **Trips join up.** Within an unbroken recording, each trip starts where the previous one ended.
@@ -23,6 +22,8 @@
    report for both.
 10. **A final report never changes** while its days are kept.
 11. **Unknown time is never standing or suspected,** and a quiet night alone is never an outage.
+12. **Changing the zone loses nothing.** It costs no trip and no landing, and makes no unknown time.
+13. **A refused zone changes nothing,** in the diary or in the logger's save.
 
 Where the readings can't settle between rules 5 and 7, README.md gives the limits.
 
@@ -78,7 +79,8 @@ Where the readings can't settle between rules 5 and 7, README.md gives the limit
   floors. A use is the trips within two minutes. An hour's usual number is the lower median of its
   last eight weekdays, or weekend days, which are Saturday and Sunday.
 - Once a diary has seen a trip, a car that has stood for 24 hours is suspect from then on, whatever the
-  habits. The unknown time of a short break doesn't count toward those hours.
+  habits. That's so even if nobody called it, so rule 5 covers a night and not an empty weekend. The unknown
+  time of a short break doesn't count toward those hours.
 - Suspicion lasts until the next trip, even overnight, since a car that was wound to a landing is usually
   left switched off. It has to build up again if the car is lost, or moves in a break.
 - A breakdown or a stop between floors counts once until a trip is seen, however often midnight or
@@ -88,7 +90,7 @@ Where the readings can't settle between rules 5 and 7, README.md gives the limit
 - An outage is one counted breakdown with all its pieces, from the first one's "still since" to the last
   one's end, at the first one's place. All of it that isn't unknown is standing time.
 - A trip ended an outage if it departed as the last piece ended. The outage is still going on if that
-  piece reaches the end of the preview. Otherwise its end wasn't seen.
+  piece reaches the end of the preview. Otherwise its end wasn't seen, even while suspicion builds up again.
 - A report is for the local dates from a first to a last. It sums those days' summaries, lists the stops
   between floors that they count, and lists whole each outage that overlaps the time that they cover.
   Its standing time is only what's inside that time. Owed entries count as a preview gives them.
@@ -98,3 +100,13 @@ Where the readings can't settle between rules 5 and 7, README.md gives the limit
   there were reports covers the days after that of its last reading.
 - The logger prints a report in the diary's own time zone. Watched time is covered and not unknown.
   Suspected and standing time are percentages of it, rounded down to two decimals, unless it's zero.
+- A change of zone is made at the last reading, or at the start if there's been none. Entries that are still
+  owed for the time before it keep the old zone's days. Giving the same text as the diary's zone changes nothing.
+- If the new zone's date is later, the day ends at the change, even if the zone is changed straight back. A
+  date that's skipped, or is left with no time, has no summary.
+- If the new zone's date is earlier, the day goes on until its own date ends there, so that by rule 10 no date
+  comes twice. A diary with no readings just takes the new zone's date.
+- The tenants keep their habits when the zone changes, so by rule 5 the usual uses move with the clock. If an
+  hour could match several old ones, it takes the quietest. That's so after a change by part of an hour, or within
+  four weeks of the clocks going forward or back in just one of the zones. An hour that moves to another date
+  is learned again.
