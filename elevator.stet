@@ -299,8 +299,21 @@ export fn Diary.last_reading(self) -> Time? {
   if @detector.last_reading < @detector.clock { none } else { @detector.last_reading }
 }
 
-// Returns the time zone that the diary was begun with, whose dates its reports go by.
-export fn Diary.zone(self) -> Str { @ledger.calendar.rule }
+// Returns the time zone that the diary was last given, by `new` or `set_zone`.
+export fn Diary.zone(self) -> Str { @ledger.zone() }
+
+// Changes the time zone, from the last reading on, or from the start if there hasn't been one.
+// `zone` is written as for `new`. A refused zone changes nothing, and nor does the one that the
+// diary already has.
+export fn Diary.set_zone(edit self, zone: Str) fails BadSetup {
+  calendar = Calendar.of(zone) else fail :bad_zone
+  if zone == @zone() { return }
+
+  match @last_reading() {
+    none => @ledger.begin_in(calendar)
+    some(at) => @ledger.change_zone(calendar, at)
+  }
+}
 
 // Returns the landings from the bottom up, or an empty list until all of them have been found.
 export fn Diary.landings(self) -> List<Landing> {

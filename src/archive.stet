@@ -176,8 +176,8 @@ fn Archive.outages_between(self, from: Time, until: Time) -> List<Outage> {
 
 // Reports on a period. `owed` has the entries that would close the ledger.
 pub fn Archive.report(self, period: Period, ledger: Ledger, owed: [Entry]) -> Report {
-  is_final = @last_departure is some(departed)
-    and ledger.calendar.hour_at(departed).date.is_after(period.last)
+  is_final =
+    @last_departure is some(departed) and ledger.last_trip_date(departed).is_after(period.last)
 
   @closed(owed, ledger.stillness).sum_up(period, is_final)
 }

@@ -1,6 +1,7 @@
 // Writes the diary's entries, from spans whose places are settled.
 
 import bytes { Bytes }
+import time { Date }
 import ./backlog { Placed, has_ride_in, has_stillness_at, rides_take_time }
 import ./calendar { Calendar, Hour }
 import ./entries { Breakdown, Day, Entry, Place, Stranding, Trip, Unknown }
@@ -14,8 +15,15 @@ import ./spans { Activity, Lapse, Span }
 import ./stillness { Stillness }
 import ./totals { Total, counts_stops, days_cover, is_summed_up, overlap, share, stated, tally }
 
+data ZoneChange { at: Time, calendar: Calendar }
+
 pub type Ledger {
-  pub readonly calendar: Calendar,
+  // The calendar at the clock, and the changes to it that the clock has yet to reach.
+  calendar: Calendar,
+  changes: Deque<ZoneChange> = Deque(),
+
+  // The calendar that the latest trip departed by, if it has been changed since.
+  trip_calendar: Calendar? = none,
   hour: Hour,
   pub readonly habits: Habits = Habits(),
 
@@ -97,6 +105,29 @@ pub fn Ledger.new(calendar: Calendar, start: Time) -> Ledger {
   hour = calendar.hour_at(start)
   today = Day { date: hour.date, from: start, until: start }
   Ledger { calendar, hour, clock: start, today, stillness: Stillness { since: start } }
+}
+
+// Returns the latest zone that it was given, even if the clock hasn't reached that change.
+pub fn Ledger.zone(self) -> Str {
+  if @changes.last() is some(change) { change.calendar.rule } else { @calendar.rule }
+}
+
+// Changes the calendar once the clock reaches `at`. Spans can be held back for days, and those from
+// before the change still go by the old one.
+pub fn Ledger.change_zone(edit self, take calendar: Calendar, at: Time) {
+  @changes.push_back(ZoneChange { at, calendar })
+}
+
+// Changes the calendar of a ledger that has had no spans, as if it had begun with this one.
+pub fn Ledger.begin_in(edit self, take calendar: Calendar) {
+  @calendar = calendar
+  @hour = @calendar.hour_at(@clock)
+  @today.date = @hour.date
+}
+
+// Returns the date of the latest trip, given when it departed.
+pub fn Ledger.last_trip_date(self, departed: Time) -> Date {
+  (@trip_calendar else @calendar).date_at(departed)
 }
 
 pub fn Ledger.record_all(edit self, items: [Placed]) -> List<Entry> {
@@ -218,6 +249,7 @@ fn Ledger.record(edit self, span: Span, place: Place?, edit entries: List<Entry>
 
   claim @clock == span.until
 
+  @make_changes(edit entries)
   if span.activity is not :still { @end_breakdown(edit entries) }
 
   to = place else @here
@@ -227,6 +259,7 @@ fn Ledger.record(edit self, span: Span, place: Place?, edit entries: List<Entry>
       from = @last_arrival else @here
       entries.push(:trip(Trip { departed: span.from, arrived: span.until, from, to, rise }))
       (@last_arrival, @has_stranded, @has_broken_down) = (to, false, false)
+      @trip_calendar = none
       @today.trips += 1
       @habits.add_trip(span.from)
       if place is not none { @arrive(to, span.until, edit entries) }
@@ -261,8 +294,9 @@ fn Ledger.record(edit self, span: Span, place: Place?, edit entries: List<Entry>
       }
     }
 
-    @pass_time(span.activity, min(span.until, @hour.until))
+    @pass_time(span.activity, min(span.until, @next_turn()))
     if @clock == @hour.until { @turn_hour(edit entries) }
+    @make_changes(edit entries)
   }
 
   // A stop that's found after unknown time counts on the day that this ends.
@@ -331,12 +365,42 @@ fn Ledger.end_breakdown(edit self, edit entries: List<Entry>) {
   if @breakdown.take() is some(breakdown) { entries.push(:breakdown(breakdown)) }
 }
 
+// Returns when the hour ends or the zone changes, whichever is sooner.
+fn Ledger.next_turn(self) -> Time {
+  if @changes.first() is some(change) { min(change.at, @hour.until) } else { @hour.until }
+}
+
 fn Ledger.turn_hour(edit self, edit entries: List<Entry>) {
   @habits.end_hour(@hour)
+  @read_calendar(edit entries)
+}
+
+fn Ledger.is_change_due(self) -> Bool { @changes.first() is some(change) and change.at <= @clock }
+
+// Makes the changes of zone that the clock has reached.
+fn Ledger.make_changes(edit self, edit entries: List<Entry>) {
+  if not @is_change_due() { return }
+
+  if @trip_calendar is none { @trip_calendar = @calendar }
+  var date = @today.date
+  while @is_change_due() and @changes.pop_front() is some(change) {
+    @calendar = change.calendar.not_before(date)
+    date = @calendar.date_at(@clock)
+  }
+
+  @read_calendar(edit entries)
+}
+
+// Looks up the hour, and ends the day if its date has passed.
+fn Ledger.read_calendar(edit self, edit entries: List<Entry>) {
   @hour = @calendar.hour_at(@clock)
-  if @hour.date != @today.date {
+  date = @calendar.date_at(@clock)
+  if date != @today.date and @today.from < @clock {
     @end_breakdown(edit entries)
     entries.push(:day(@today))
-    @today = Day { date: @hour.date, from: @clock, until: @clock }
+    @today = Day { date, from: @clock, until: @clock }
   }
+
+  // A change of zone can end a day that has had no time, which needs no summary.
+  @today.date = date
 }
