@@ -40,8 +40,16 @@ pub fn Calendar.date_at(self, at: Time) -> Date {
 }
 
 pub fn Calendar.hour_at(self, at: Time) -> Hour {
-  local_zone = zone.parse_posix(@rule) else panic("the rule was checked")
-  local = local_zone.to_local(Moment.from_ms(at))
+  local = @local_zone().to_local(Moment.from_ms(at))
   elapsed = local.time.ms_since_midnight() % hour_length
   Hour { date: local.date, number: local.time.hour, until: at + hour_length - elapsed }
+}
+
+// Returns how far the local clock is ahead of UTC, in milliseconds.
+pub fn Calendar.offset_at(self, at: Time) -> Int {
+  @local_zone().offset_at(Moment.from_ms(at)).seconds * 1000
+}
+
+fn Calendar.local_zone(self) -> zone.Zone {
+  zone.parse_posix(@rule) else panic("the rule was checked")
 }

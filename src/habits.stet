@@ -14,6 +14,9 @@ const min_watched = hour_length * 3 / 4
 const min_days = 2
 const max_days = 8
 
+// That many weekend days reach back this far.
+pub const memory = max_days / 2 * 7 * 24 * hour_length
+
 pub type Habits {
   // For each weekday hour and then each weekend hour, the number of uses on each of those days.
   history: List<List<Int>> = List.filled(48, List<Int>()),
@@ -46,11 +49,34 @@ pub fn Habits.end_hour(edit self, hour: Hour) {
   (@uses, @watched) = (0, 0)
 }
 
-// Returns how many uses this hour usually has, or 0 if that isn't known yet. It's the lower median,
-// so that neither a party nor a busy Saturday makes the next quiet day look like a breakdown.
-pub fn Habits.usual_uses(self, hour: Hour) -> Int {
-  days = @history[slot_of(hour)].sorted()
-  if days.size < min_days { 0 } else { days[(days.size - 1) / 2] }
+// Moves the habits to a clock that's ahead of the one they were learned by. `shifts` has each time
+// that it was ahead by while they were learned.
+pub fn Habits.shift(edit self, shifts: [Int]) {
+  @history = List.filled_by(48, slot => @shifted_days(slot, shifts))
+
+  // The hour so far would no longer be an hour long.
+  if shifts.any(shift => shift % hour_length != 0) { (@uses, @watched) = (0, 0) }
+}
+
+// Returns the days of the quietest old hour that a new one overlaps, so that it doesn't expect
+// uses which never came then. An old hour on another date mixes weekdays with weekend days, and
+// teaches nothing.
+fn Habits.shifted_days(self, slot: Int, shifts: [Int]) -> List<Int> {
+  number = slot % 24
+  moves = shifts.flat_map(shift => [shift.floor_div(hour_length), shift.ceil_div(hour_length)])
+  if moves.any(move => not 0 <= number - move < 24) { return [] }
+
+  quietest = moves.min_by(move => usual(@history[slot - move])) else return []
+  @history[slot - quietest]
+}
+
+// Returns how many uses this hour usually has, or 0 if that isn't known yet.
+pub fn Habits.usual_uses(self, hour: Hour) -> Int { usual(@history[slot_of(hour)]) }
+
+// It's the lower median, so that neither a party nor a busy Saturday makes the next quiet day look
+// like a breakdown.
+fn usual(days: [Int]) -> Int {
+  if days.size < min_days { 0 } else { days.sorted()[(days.size - 1) / 2] }
 }
 
 fn slot_of(hour: Hour) -> Int {

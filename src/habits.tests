@@ -47,3 +47,21 @@ test "an hour that was largely missed teaches nothing" {
   for day in 6..=8 { habits.watch(day, 0, hour_length / 2) }
   expect habits.usual_uses(nine_on(11)) == 20
 }
+
+// Returns the usual uses in each hour of a Monday, after a shift of habits in which those are the
+// hour's own number, plus one.
+fn usual_after_shift(minutes: [Int]) -> List<Int> {
+  var habits = Habits { history: List.filled_by(48, slot => [slot + 1, slot + 1]) }
+  habits.shift(minutes.map(each => each * 60_000))
+  [0, 1, 9, 22, 23].map(number => habits.usual_uses(Hour { ..nine_on(4), number }))
+}
+
+test usual_after_shift {
+  [0]       => [1, 2, 10, 23, 24]
+  [60]      => [0, 1, 9, 22, 23]
+  [-60]     => [2, 3, 11, 24, 0]
+  [30]      => [0, 1, 9, 22, 23]
+  [-30]     => [1, 2, 10, 23, 0]
+  [60, 120] => [0, 0, 8, 21, 22]
+  [1440]    => [0, 0, 0, 0, 0]
+}

@@ -5,7 +5,7 @@ import time { Date }
 import ./backlog { Placed, has_ride_in, has_stillness_at, rides_take_time }
 import ./calendar { Calendar, Hour }
 import ./entries { Breakdown, Day, Entry, Place, Stranding, Trip, Unknown }
-import ./habits { Habits }
+import ./habits { Habits, memory }
 import ./readings { Time }
 import ./rules {
   Stretch, adds_up, days_add_up, fit_between, has_break_in, has_break_over, has_breakdown_at,
@@ -381,13 +381,17 @@ fn Ledger.is_change_due(self) -> Bool { @changes.first() is some(change) and cha
 fn Ledger.make_changes(edit self, edit entries: List<Entry>) {
   if not @is_change_due() { return }
 
-  if @trip_calendar is none { @trip_calendar = @calendar }
+  before = @calendar
+  if @trip_calendar is none { @trip_calendar = before }
+
   var date = @today.date
   while @is_change_due() and @changes.pop_front() is some(change) {
     @calendar = change.calendar.not_before(date)
     date = @calendar.date_at(@clock)
   }
 
+  // The tenants keep to their own hours. The two clocks may not have been this far apart for long.
+  @habits.shift([@clock, @clock - memory].map(at => @calendar.offset_at(at) - before.offset_at(at)))
   @read_calendar(edit entries)
 }
 

@@ -200,6 +200,68 @@ test "the 24 hours leave out a short break, and begin again if the car is lost o
   expect parts[0].from == resumed + hours_left * hour
 }
 
+// Changes the zone at the ledger's clock.
+fn Ledger.move_to(edit self, zone: Str) {
+  @change_zone(Calendar.of(zone) else panic("refused"), @clock)
+}
+
+// Runs a trip every three minutes from 07:00 to 22:00 on weekdays, by the tenants' own clock.
+fn Ledger.commute_until(edit self, hours: Int, zone: Str) -> List<Entry> {
+  tenants = Calendar.of(zone) else panic("refused")
+  var entries = List<Entry>()
+  while @clock < monday + hours * hour {
+    local = tenants.hour_at(@clock)
+    if 7 <= local.number < 22 and not local.is_weekend() {
+      entries.append(@ride_to(:floor(0)))
+      entries.append(@spend(160_000, :still, none))
+    } else {
+      entries.append(@spend(local.until - @clock, :still, none))
+    }
+  }
+
+  entries
+}
+
+// Returns the breakdowns that habits are to blame for, and not the rule of 24 hours.
+fn accusations(entries: [Entry]) -> List<Breakdown> {
+  breakdowns(entries).filter(part => part.from - part.still_since < 24 * hour)
+}
+
+test "a working car isn't accused once its zone is corrected, by night or on the weekend" {
+  zone = each("CET-1", "AAA1", "EST5", "NST3:30", "NPT-5:45", "AEST-10", "NZDT-13", "HST10")
+  var ledger = new_ledger()
+  _ = ledger.commute_until(24 * each(9, 11) + 12, zone)
+  ledger.move_to(zone)
+  _ = ledger.commute_until((ledger.clock - monday) / hour + 1, zone)
+  expect accusations(ledger.commute_until(24 * 21, zone) + ledger.close()).is_empty()
+}
+
+test "nor if that's just after the clocks went back, which the old zone knew nothing of" {
+  zone = "CET-1CEST,M3.5.0,M10.5.0/3"
+  var ledger = Ledger(Calendar.of("UTC0") else panic("refused"), monday + 287 * 24 * hour)
+  _ = ledger.commute_until(301 * 24, zone)
+  expect not accusations((copy ledger).commute_until(303 * 24, zone)).is_empty()
+
+  ledger.move_to(zone)
+  expect accusations(ledger.commute_until(308 * 24, zone)).is_empty()
+}
+
+test "a dead morning is suspect as soon after a change by whole hours as without it" {
+  var ledger = new_ledger()
+  _ = ledger.commute_until(31, "UTC0")
+  _ = ledger.spend(30 * minute, :still, none)
+  var changed = copy ledger
+  for zone in each<List<Text>>(["CET-1"], ["EST5"], ["AAA-23:30", "UTC0"]) { changed.move_to(zone) }
+
+  expected = dead_wednesday(ledger)
+  expect expected.size == 1 and dead_wednesday(changed) == expected
+}
+
+fn dead_wednesday(take ledger: Ledger) -> List<Breakdown> {
+  _ = ledger.commute_until(55, "UTC0")
+  breakdowns(ledger.spend(3 * hour, :still, none) + ledger.close())
+}
+
 const errands_by_hour = [
   2, 1, 0, 0, 0, 2, 8, 30, 40, 15, 10, 10, 14, 12, 10, 16, 22, 32, 30, 18, 12, 9, 6, 3,
 ]
