@@ -309,10 +309,9 @@ export fn Diary.set_zone(edit self, zone: Str) fails BadSetup {
   calendar = Calendar.of(zone) else fail :bad_zone
   if zone == @zone() { return }
 
-  match @last_reading() {
-    none => @ledger.begin_in(calendar)
-    some(at) => @ledger.change_zone(calendar, at)
-  }
+  at = @last_reading() else return @ledger.begin_in(calendar)
+  @ledger.change_zone(calendar, at)
+  @archive.note_zone_change(at)
 }
 
 // Returns the landings from the bottom up, or an empty list until all of them have been found.

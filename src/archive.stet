@@ -66,6 +66,12 @@ pub fn Archive.after_day_of(reached: Time, today: Day, last_departure: Time?) ->
   }
 }
 
+// A change of zone can end the day just at an older save's last reading. That reading then counts
+// as the ended day's, or the whole of the next day would be left out too.
+pub fn Archive.note_zone_change(edit self, at: Time) {
+  if @start == :after_day_of(at) { @start = :after_day_of(at - 1) }
+}
+
 // Adds the ledger's next entries. `stillness` is the ledger's from before it wrote them.
 pub fn Archive.add(edit self, entries: [Entry], stillness: Stillness) {
   claim if (old self).has_begun() {

@@ -4,7 +4,7 @@ import ./backlog { Placed }
 import ./calendar { Calendar }
 import ./car { monday }
 import ./entries { Neighbors, Place }
-import ./plain_report { plain_report }
+import ./plain_report { plain_days, plain_report }
 import ./spans { Activity, Lapse, Span }
 
 const minute = 60_000
@@ -13,11 +13,19 @@ const day_length = 24 * hour
 const jam = Place.between(Neighbors { below: 2, above: 3 })
 
 // A ledger and its archive, which are given spans as a diary's are. `held` has those still owed.
-data Book { ledger: Ledger, archive: Archive, held: List<Placed> = [], written: List<Entry> = [] }
+data Book {
+  ledger: Ledger,
+  archive: Archive,
+  held: List<Placed> = [],
+  written: List<Entry> = [],
+
+  // Each zone that it was given, and when.
+  zones: List<(Time, Text)>,
+}
 
 fn Book.new(start: Time = monday) -> Book {
   calendar = Calendar.of("GMT0BST,M3.5.0/1,M10.5.0") else panic("refused")
-  Book { ledger: Ledger(calendar, start), archive: Archive(start) }
+  Book { ledger: Ledger(calendar, start), archive: Archive(start), zones: [(start, calendar.rule)] }
 }
 
 fn Book.now(self) -> Time { @held.last()?.span.until else @ledger.clock }
@@ -34,6 +42,12 @@ fn Book.stand(edit self, duration: Int) { @spend(duration, :still, none) }
 fn Book.switch_off(edit self, duration: Int, found: Place?) {
   lapse = Lapse { reason: :no_readings, shift: if found is none { 0 } else { none } }
   @spend(duration, :unknown(lapse), found)
+}
+
+fn Book.set_zone(edit self, rule: Str) {
+  @ledger.change_zone(Calendar.of(rule) else panic("refused"), @now())
+  @archive.note_zone_change(@now())
+  @zones.push((@now(), rule))
 }
 
 fn Book.release(edit self) {
@@ -221,4 +235,48 @@ test "a final report never changes, and no unknown time is standing or suspected
       if report.is_final { finals[day] = report }
     }
   }
+}
+
+const zones = [
+  "UTC0",
+  "GMT0BST,M3.5.0/1,M10.5.0",
+  "CET-1CEST,M3.5.0,M10.5.0/3",
+  "EST5",
+  "NPT-5:45",
+  "AAA-14",
+  "AAA12",
+]
+
+test "through any changes of zone, days end as they should and final reports stay" (seed: u32) {
+  var rng = random.new(seed), book = new_book(edit rng), finals = Map<Int, Report>()
+  for _ in 0..30 {
+    book.suffer(edit rng)
+    while rng.chance(0.3) { book.set_zone(zones[rng.below(zones.size)]) }
+
+    for day in eve_of_summer - 1..eve_of_summer + 6 {
+      report = book.report(day, day)
+      expect report == plain_report(book.written, book.preview(), period_of(day, day), monday)
+      if finals.get(day) is some(final) { expect report == final }
+      if report.is_final { finals[day] = report }
+    }
+  }
+
+  expect summaries(book.written + book.preview()).map(day => (day.date, day.from))
+    == plain_days(book.zones, book.now())
+}
+
+fn summaries(entries: [Entry]) -> List<Day> {
+  entries.filter_map(entry => if entry is :day(day) { day } else { none })
+}
+
+test "an archive that's begun just as a change of zone ends the day covers the next one" {
+  var book = stopped_at(:floor(1))
+  book.stand(90 * minute)
+  if each(false, true) { book.release() }
+  book.archive = Archive.after_day_of(book.now(), book.ledger.today, none)
+  book.set_zone("CET-1")
+  book.ride_to(:floor(0))
+
+  report = book.report(0, 1)
+  expect (report.from, report.trips) == (monday + 23 * hour + 30 * minute, 1)
 }

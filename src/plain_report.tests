@@ -1,6 +1,8 @@
 // Works out a report from all of a diary's entries, slowly and as the rules are worded, for the
 // other tests to compare with.
 
+import time { Date }
+import zone
 import ./entries { Breakdown, Day, Entry, Stranding }
 import ./readings { Time }
 import ./reports { Ending, Outage, Period, Report }
@@ -90,4 +92,23 @@ fn outages_of(entries: [Entry], start: Time) -> List<Outage> {
 fn ending_at(entries: [Entry], until: Time) -> Ending {
   if entries.any(entry => entry is :trip(trip) and trip.departed == until) { return :trip }
   if days_of(entries).last()?.until == until { :ongoing } else { :unseen }
+}
+
+// Returns the date and the start of each day before `end`. `zones` has each zone that the diary was
+// given, and when, beginning with its start. A day ends as soon as the date is later in the zone of
+// the moment.
+pub fn plain_days(zones: [(Time, Text)], end: Time) -> List<(Date, Time)> {
+  var days = List<(Date, Time)>()
+  for at, (from, rule) in zones {
+    local = zone.parse_posix(rule) else panic("refused")
+    until = zones.get(at + 1)?.0 else end
+    var now = from
+    while now <= until {
+      date = local.to_local(Moment.from_ms(now)).date
+      if days.all(day => day.0 < date) { days.push((date, now)) }
+      now = local.start_of_day(Date.from_day_number(date.day_number() + 1)).ms()
+    }
+  }
+
+  days.filter(day => day.1 < end and not days.any(other => other.1 == day.1 and other.0 > day.0))
 }
