@@ -3,6 +3,7 @@
 //
 //     logger FLOORS ZONE [STATE] < readings
 //     logger report STATE FIRST LAST
+//     logger zone STATE ZONE
 //
 // With a STATE file, it carries on the diary that's there, with that diary's own floors and zone.
 // Times are still printed in ZONE.
@@ -12,6 +13,9 @@
 //
 // The second form prints a report on the dates from FIRST to LAST, such as 2027-01-31, in the diary's
 // own zone. It takes no readings, and leaves STATE as it is.
+//
+// The third changes the diary's own zone, from its last reading on. It takes no readings either. Stop
+// any logger that's using STATE first, or its next save will undo the change.
 #define _POSIX_C_SOURCE 200809L
 #include <ctype.h>
 #include <errno.h>
@@ -26,7 +30,8 @@
 enum { SAVE_INTERVAL = 600000, MAX_LEAP = 60000 };
 
 static const char usage[] = "usage: logger FLOORS ZONE [STATE] < readings\n"
-                            "           or: logger report STATE FIRST LAST";
+                            "           or: logger report STATE FIRST LAST\n"
+                            "           or: logger zone STATE ZONE";
 
 static _Noreturn void die(const char *message) {
   fprintf(stderr, "logger: %s\n", message);
@@ -336,6 +341,14 @@ static const char *const bad_periods[] = {
   [elevator_BadPeriod_reversed] = "LAST is before FIRST",
 };
 
+// Returns a copy of the diary's zone, for the caller to free.
+static char *copy_zone(const elevator_Diary *diary) {
+  elevator_Str rule = elevator_Diary_zone(diary);
+  char *zone = strndup(rule.data, rule.size);
+  if (!zone) die("out of memory");
+  return zone;
+}
+
 static void run_report(const char *state, const char *first_text, const char *last_text) {
   elevator_LocalDate first = parse_date(first_text), last = parse_date(last_text);
   elevator_Diary diary;
@@ -343,9 +356,8 @@ static void run_report(const char *state, const char *first_text, const char *la
   elevator_ReportOrBadPeriod made = elevator_Diary_report(&diary, &first, &last);
   if (made.kind == elevator_ReportOrBadPeriod_failed) die(bad_periods[made.failed]);
 
-  elevator_Str rule = elevator_Diary_zone(&diary);
-  char *zone = strndup(rule.data, rule.size);
-  if (!zone || setenv("TZ", zone, 1) != 0) die("out of memory");
+  char *zone = copy_zone(&diary);
+  if (setenv("TZ", zone, 1) != 0) die("out of memory");
   free(zone);
   tzset();
 
@@ -354,6 +366,25 @@ static void run_report(const char *state, const char *first_text, const char *la
   elevator_drop_Report(&made.ok);
   elevator_drop_Diary(&diary);
   if (fflush(stdout) != 0 || ferror(stdout)) die("can't write the report");
+}
+
+static void run_zone(const char *state, const char *zone) {
+  // No zone has such a byte, and the library would abort on text that isn't UTF-8.
+  for (const char *at = zone; *at; at++) {
+    if ((unsigned char)*at > 127) die(bad_setups[elevator_BadSetup_bad_zone]);
+  }
+
+  elevator_Diary diary;
+  if (!load_diary(state, &diary)) die("STATE doesn't exist");
+  char *old_zone = copy_zone(&diary);
+  elevator_NothingOrBadSetup set = elevator_Diary_set_zone(&diary, (elevator_Str){zone, strlen(zone)});
+  if (set.kind == elevator_NothingOrBadSetup_failed) die(bad_setups[set.failed]);
+  if (strcmp(zone, old_zone) != 0) save_diary(state, &diary);
+
+  printf("The diary's zone was %s and is now %s\n", old_zone, zone);
+  free(old_zone);
+  elevator_drop_Diary(&diary);
+  if (fflush(stdout) != 0 || ferror(stdout)) die("the zone is set, but that can't be printed");
 }
 
 typedef struct {
@@ -404,6 +435,12 @@ int main(int argc, char **argv) {
   if (argc > 1 && strcmp(argv[1], "report") == 0) {
     if (argc != 5) die(usage);
     run_report(argv[2], argv[3], argv[4]);
+    return 0;
+  }
+
+  if (argc > 1 && strcmp(argv[1], "zone") == 0) {
+    if (argc != 4) die(usage);
+    run_zone(argv[2], argv[3]);
     return 0;
   }
 
