@@ -1,115 +1,15 @@
 // Runs a block of six floors through days of errands and faults, and checks its reports. It leaves
 // some saves in the current folder, for test/reports.sh to give the logger. It's in C because a Stet
 // test isn't optimized, and the cases take 20 million readings.
-#include <math.h>
-#include <stdio.h>
-#include <stdlib.h>
-#include <string.h>
-#include "elevator.h"
+#include "errands.h"
 
-// Times are in seconds since the diary began, and the days are its first week's.
-enum { HOUR = 3600, DAY = 24 * HOUR };
-enum { MON = 0, TUE = DAY, WED = 2 * DAY, THU = 3 * DAY, FRI = 4 * DAY, SAT = 5 * DAY };
-static const int64_t START = 1799020800000;
-
-#define HMS(hours, minutes, seconds) ((hours) * HOUR + (minutes) * 60 + (seconds))
-#define CHECK(condition) \
-  ((condition) ? (void)0 : (printf("Line %d failed: %s\n", __LINE__, #condition), exit(1)))
-
-static elevator_Diary diary;
-static int64_t tick;
-static double height;
-
-static double noise(void) { return sqrt(-2 * log(1 - drand48())) * cos(2 * M_PI * drand48()); }
-
-static void sense(double acceleration) {
-  elevator_Reading reading = {.time = START + 100 * tick++};
-  reading.pressure = llround(1000 * (101325 * exp(-height / (29.27 * 293)) + 1.5 * noise()));
-  reading.acceleration = llround(1000 * (9.81 + acceleration + 0.02 * noise()));
-  elevator_EntryListOrRefusal pushed = elevator_Diary_push(&diary, &reading);
+static void deliver(const elevator_Reading *reading) {
+  elevator_EntryListOrRefusal pushed = elevator_Diary_push(&diary, reading);
   CHECK(pushed.kind == elevator_EntryListOrRefusal_ok);
   elevator_drop_EntryList(&pushed.ok);
 }
 
-static void stand_until(int64_t time) {
-  while (tick < time * 10) sense(0);
-}
-
-static void switch_off_until(int64_t time) { tick = time * 10; }
-
-// Rides at 1 m/s, and then stands for some seconds.
-static void ride_to(double target, int seconds) {
-  double start = height, way = target > start ? 1 : -1, distance = fabs(target - start);
-  double thrust = 0.7, ramp = 1 / thrust, duration = distance + ramp;
-  for (double t = 0; t < duration; t += 0.1) {
-    double edge = fmin(t, duration - t);
-    double covered = edge < ramp ? thrust * edge * edge / 2 : edge - ramp / 2;
-    height = start + way * (edge == t ? covered : distance - covered);
-    sense(edge >= ramp ? 0 : edge == t ? way * thrust : -way * thrust);
-  }
-  height = target;
-  for (int i = 0; i < seconds * 10; i++) sense(0);
-}
-
-// Runs an errand every ten minutes from 07:00 to 21:50, on a clock that's `ahead` of UTC.
-static void serve_ahead_until(int ahead, int64_t until) {
-  for (int64_t time = (tick + 5999) / 6000 * 600; time < until; time += 600) {
-    stand_until(time);
-    int64_t errand = ((time + ahead) % DAY - 7 * HOUR) / 600;
-    if (errand < 0 || errand >= 90) continue;
-    ride_to(3 * (errand % 5 + 1), 10);
-    ride_to(0, 0);
-  }
-  stand_until(until);
-}
-
-static void serve_until(int64_t until) { serve_ahead_until(0, until); }
-
-static void begin(void) {
-  const char *zone = "GMT0BST,M3.5.0/1,M10.5.0";
-  elevator_IntSlice floors = {(int64_t[]){0, 1, 2, 3, 4, 5}, 6};
-  elevator_DiaryOrBadSetup made = elevator_Diary_new(floors, (elevator_Str){zone, strlen(zone)}, START);
-  CHECK(made.kind == elevator_DiaryOrBadSetup_ok);
-  diary = made.ok, tick = 0, height = 0;
-}
-
-// Saves the diary in a file, and goes on from the save.
-static void restart(const char *path) {
-  elevator_U8List saved = elevator_Diary_save(&diary);
-  FILE *file = fopen(path, "wb");
-  CHECK(file && fwrite(saved.data, 1, saved.size, file) == saved.size && fclose(file) == 0);
-  elevator_DiaryOrNone restored = elevator_Diary_restore((elevator_Bytes){saved.data, saved.size});
-  CHECK(restored.is_some);
-  elevator_drop_U8List(&saved);
-  elevator_drop_Diary(&diary);
-  diary = restored.value;
-}
-
-// The latest report.
-static elevator_Report report;
-
-static void ask(elevator_LocalDate first, elevator_LocalDate last) {
-  static bool has_report;
-  if (has_report) elevator_drop_Report(&report);
-  elevator_ReportOrBadPeriod made = elevator_Diary_report(&diary, &first, &last);
-  CHECK(made.kind == elevator_ReportOrBadPeriod_ok);
-  report = made.ok, has_report = true;
-}
-
-static void ask_january(int first, int last) {
-  ask((elevator_LocalDate){2027, 1, first}, (elevator_LocalDate){2027, 1, last});
-}
-
-static bool lasts(int64_t milliseconds, int64_t seconds) {
-  return seconds == 0 ? milliseconds == 0 : llabs(milliseconds - 1000 * seconds) <= 5000;
-}
-
-static bool is_at(int64_t time, int64_t seconds) { return lasts(time - START, seconds); }
-
-static bool has_totals(int covered, int trips, int breakdowns, int suspected, int standing) {
-  return lasts(report.covered, covered) && report.trips == trips && report.breakdowns == breakdowns &&
-         lasts(report.suspected, suspected) && lasts(report.standing, standing);
-}
+static void begin(void) { begin_in("GMT0BST,M3.5.0/1,M10.5.0"); }
 
 // A place is a floor's number, with a half added between floors.
 static bool has_outage(double place, int from, int until, elevator_Ending ending) {
