@@ -1,5 +1,5 @@
 #!/bin/sh
-# Has the C logger change the zones of saved diaries.
+# Checks changes of zone in days of errands, and has the C logger make some to saved diaries.
 set -eu
 
 work=$(mktemp -d)
@@ -8,8 +8,18 @@ trap 'rm -r "$work"' EXIT
 stet build --lib c elevator.stet -o "$work/c"
 cc -O2 -Wall -Wextra -Werror -iquote "$work/c" hosts/c/logger.c "$work/c/libelevator.a" -pthread \
   -o "$work/logger"
+cc -O2 -Wall -Wextra -Werror -iquote "$work/c" tests/zone_cases.c "$work/c/libelevator.a" -pthread -lm \
+  -o "$work/zone_cases"
 cp tests/old_saves/in_jam.bin "$work/older"
+
+# The last logger that couldn't change zones saved this, from the readings that zone_cases leaves in "before".
+cp tests/old_saves/before_zones.bin "$work/old_errands"
 cd "$work"
+./zone_cases
+
+# Giving a diary the zone that it has leaves no trace.
+cmp same_early untouched_early
+cmp same_late untouched_late
 
 berlin=CET-1CEST,M3.5.0,M10.5.0/3
 
@@ -34,6 +44,19 @@ refused() {
   [ "$(cksum "$1"* 2> /dev/null || true)" = "$before" ] || fail "Refusing $* changed the save."
 }
 
+says() {
+  for line; do grep -qxE -- "$line" output || fail "The report doesn't say: $line"; done
+}
+
+./logger 0,1,2,3,4,5 UTC0 errands < before > /dev/null
+for state in errands old_errands; do
+  changes $state UTC0 $berlin
+  ./logger 0,1,2,3,4,5 UTC0 $state < after > /dev/null
+  ./logger report $state 2027-01-05 2027-01-05 > output
+  says 'The diary covers the time from Tue 2027-01-05 00:00:00 CET to .*' 'Trips: 62' 'Unknown: 0:00:00' \
+    'Stops between floors: 1' '  At Tue 2027-01-05 10:05:(0[7-9]|1[0-7]) CET, between floors 3 and 4\.'
+done
+
 # Starting the logger in another zone doesn't change the diary's.
 printf '%s,100000000,9810\n' 0 100 | ./logger 0,1 UTC0 state > /dev/null
 printf '%s,100000000,9810\n' 200 300 | ./logger 0,1 EST5 state > /dev/null
@@ -48,7 +71,7 @@ changes older UTC0 $berlin
 changes older $berlin $berlin
 
 for zone in Europe/Berlin CET '' "$(printf 'Z\374rich-1')"; do
-  refused 'ZONE has to be a POSIX TZ string' state "$zone"
+  refused 'ZONE has to be a POSIX TZ string' errands "$zone"
 done
 refused usage state
 refused usage state UTC0 UTC0
