@@ -91,6 +91,14 @@ pub spec fn Diary.keeps(self, entries: [Entry]) -> Bool {
 // The archive as it would be if the recording ended here.
 pub spec fn Diary.closed_archive(self) -> Archive { @archive.closed(@preview(), @ledger.stillness) }
 
+// All that the diary has seen, learned and still owes is as it was, whatever its calendar now says.
+pub spec fn Diary.has_record_of(self, before: Diary) -> Bool {
+  identical(@detector, before.detector)
+    and identical(@backlog, before.backlog)
+    and @ledger.has_record_of(before.ledger)
+    and if before.archive.has_begun() { identical(@archive, before.archive) }
+}
+
 // Begins a diary that accounts for all time from `start` on. `floors` has the number of each
 // landing that the car stops at, in rising order, and there have to be at least two. `zone` is
 // the building's time zone as a POSIX TZ string, such as "GMT0BST,M3.5.0/1,M10.5.0".
@@ -306,6 +314,14 @@ export fn Diary.zone(self) -> Str { @ledger.zone() }
 // `zone` is written as for `new`. A refused zone changes nothing, and nor does the one that the
 // diary already has.
 export fn Diary.set_zone(edit self, zone: Str) fails BadSetup {
+  // **A refused zone changes nothing,** and no good one is refused.
+  claim succeeds == (Calendar.of(zone) is not none)
+  claim if fails or zone == (old self).zone() { identical(self, old self) }
+  claim if succeeds { @zone() == zone }
+
+  // **Changing the zone loses nothing.**
+  claim @has_record_of(old self)
+
   calendar = Calendar.of(zone) else fail :bad_zone
   if zone == @zone() { return }
 

@@ -1,5 +1,5 @@
 import random
-import ./proved { three_reports, whole_diary, whole_report }
+import ./proved { ZoneChange, three_reports, whole_diary, whole_report }
 import ./src/car { Car, monday }
 import ./src/entries { Day, Neighbors, Place, Stranding, Trip }
 import ./src/plain_report { plain_report }
@@ -276,8 +276,8 @@ fn Car.suffer(edit self, mishap: Mishap) {
 }
 
 // Returns all that a new diary says of the car's readings, once that has been checked.
-fn checked_entries(car: Car) -> List<Entry> {
-  entries = whole_diary(floors, "UTC0", monday, car.readings)
+fn checked_entries(car: Car, changes: [ZoneChange] = []) -> List<Entry> {
+  entries = whole_diary(floors, "UTC0", monday, car.readings, changes)
   check_rules(entries, car.readings.map(reading => reading.time))
   entries
 }
@@ -289,6 +289,20 @@ test "the rules hold through any run of mishaps" (mishaps: Mishaps, seed: u8) {
   for mishap in mishaps { car.suffer(mishap) }
   car.wait(each(1, 10))
   _ = checked_entries(car)
+}
+
+test "so they do if the zone is changed after each mishap" (mishaps: Mishaps, seed: u8) {
+  set_time_limit(120s)
+  var car = Car { rng: random.new(seed), now: monday + 85_000_000 }, changes = List<ZoneChange>()
+  car.tour(3)
+  for mishap in mishaps {
+    car.suffer(mishap)
+    zone = ["CET-1", "EST5", "NPT-5:45", "AAA-14"][car.rng.below(4)]
+    changes.push(ZoneChange { after: car.readings.size, zone })
+  }
+
+  car.wait(10)
+  expect trips(checked_entries(car, changes)) == trips(checked_entries(car))
 }
 
 test "reports agree with the entries through any run of mishaps" (mishaps: Mishaps, seed: u8) {

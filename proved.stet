@@ -13,8 +13,17 @@ import ./src/rules {
 }
 import ./src/totals { counts_on, counts_stops, days_at, days_cover, stops_match, totals_match }
 
+// The caller sets this zone once it has pushed this many readings.
+pub data ZoneChange { after: Int, zone: Text }
+
 // Returns all that a logger is told, if it pushes these readings and then takes a preview.
-pub fn whole_diary(floors: [Int], zone: Str, start: Time, readings: [Reading]) -> List<Entry> {
+pub fn whole_diary(
+  floors: [Int],
+  zone: Str,
+  start: Time,
+  readings: [Reading],
+  changes: [ZoneChange] = [],
+) -> List<Entry> {
   // **Trips join up,** unless there was a silence between them.
   claim if succeeds {
     every at in 0..result.size {
@@ -91,6 +100,7 @@ pub fn whole_diary(floors: [Int], zone: Str, start: Time, readings: [Reading]) -
       }
     }
 
+    set_zones(edit diary, changes, at)
     spec before = diary
     written = diary.push(reading)
     proof leads_on(none, entries, before.last_arrival(), written)
@@ -98,6 +108,7 @@ pub fn whole_diary(floors: [Int], zone: Str, start: Time, readings: [Reading]) -
     entries.append(written)
   }
 
+  set_zones(edit diary, changes, readings.size)
   owed = diary.preview()
   proof leads_on(none, entries, diary.last_arrival(), owed)
   proof counts_on(0, entries, diary.today().strandings, owed)
@@ -111,6 +122,16 @@ pub fn whole_diary(floors: [Int], zone: Str, start: Time, readings: [Reading]) -
   entries
 }
 
+fn set_zones(edit diary: Diary, changes: [ZoneChange], pushed: Int) {
+  claim diary.has_record_of(old diary)
+
+  for change in changes {
+    invariant diary.has_record_of(old diary)
+
+    if change.after == pushed { diary.set_zone(change.zone) }
+  }
+}
+
 // Returns the same, and then a report.
 pub fn whole_report(
   floors: [Int],
@@ -119,6 +140,7 @@ pub fn whole_report(
   readings: [Reading],
   first: LocalDate,
   last: LocalDate,
+  changes: [ZoneChange] = [],
 ) -> (List<Entry>, Report) {
   // **Reports agree with the entries,** over the latest 801 days.
   claim every figure: Figure {
@@ -129,12 +151,14 @@ pub fn whole_report(
   }
 
   var diary = Diary.new(floors, zone, start), entries = List<Entry>()
-  for reading in readings {
+  for at, reading in readings {
     invariant diary.keeps(entries)
 
+    set_zones(edit diary, changes, at)
     entries.append(diary.push(reading))
   }
 
+  set_zones(edit diary, changes, readings.size)
   (entries + diary.preview(), diary.report(first, last))
 }
 

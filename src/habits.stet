@@ -62,8 +62,21 @@ pub fn Habits.shift(edit self, shifts: [Int]) {
 // uses which never came then. An old hour on another date mixes weekdays with weekend days, and
 // teaches nothing.
 fn Habits.shifted_days(self, slot: Int, shifts: [Int]) -> List<Int> {
+  require 0 <= slot < 48
+
+  // The hour expects no more uses than the old clock did at any moment of it.
+  claim every shift in shifts, elapsed in 0..3_600_000 {
+    offset = (elapsed - shift).floor_div(3_600_000)
+    result.is_empty()
+      or (0 <= slot % 24 + offset < 24 and usual(result) <= usual(@history[slot + offset]))
+  }
+
   number = slot % 24
   moves = shifts.flat_map(shift => [shift.floor_div(hour_length), shift.ceil_div(hour_length)])
+  prove every shift in shifts, elapsed in 0..3_600_000 {
+    moves.has(-(elapsed - shift).floor_div(3_600_000))
+  }
+
   if moves.any(move => not 0 <= number - move < 24) { return [] }
 
   quietest = moves.min_by(move => usual(@history[slot - move])) else return []

@@ -20,7 +20,7 @@ data ZoneChange { at: Time, calendar: Calendar }
 pub type Ledger {
   // The calendar at the clock, and the changes to it that the clock has yet to reach.
   calendar: Calendar,
-  changes: Deque<ZoneChange> = Deque(),
+  changes: List<ZoneChange> = [],
 
   // The calendar that the latest trip departed by, if it has been changed since.
   trip_calendar: Calendar? = none,
@@ -99,6 +99,14 @@ spec fn Ledger.agrees_during(
     and (if period.from >= soonest { so_far == 0 })
 }
 
+// It has accounted for the same time in the same way, whatever its calendar now says.
+pub spec fn Ledger.has_record_of(self, before: Ledger) -> Bool {
+  (@clock, @last_arrival, @here) == (before.clock, before.last_arrival, before.here)
+    and (@stillness, @breakdown) == (before.stillness, before.breakdown)
+    and @today == Day { ..before.today, date: @today.date }
+    and if before.clock < before.hour.until { @clock < @hour.until }
+}
+
 pub fn Ledger.new(calendar: Calendar, start: Time) -> Ledger {
   claim result.is_balanced()
 
@@ -115,11 +123,13 @@ pub fn Ledger.zone(self) -> Str {
 // Changes the calendar once the clock reaches `at`. Spans can be held back for days, and those from
 // before the change still go by the old one.
 pub fn Ledger.change_zone(edit self, take calendar: Calendar, at: Time) {
-  @changes.push_back(ZoneChange { at, calendar })
+  @changes.push(ZoneChange { at, calendar })
 }
 
 // Changes the calendar of a ledger that has had no spans, as if it had begun with this one.
 pub fn Ledger.begin_in(edit self, take calendar: Calendar) {
+  require @changes.is_empty()
+
   @calendar = calendar
   @hour = @calendar.hour_at(@clock)
   @today.date = @hour.date
@@ -169,6 +179,7 @@ pub fn Ledger.record_all(edit self, items: [Placed]) -> List<Entry> {
   }
 
   var entries = List<Entry>()
+  @turn(edit entries)  // The zone may have been changed just where the last span ended.
   for item in items { @record(item.span, item.place, edit entries) }
 
   entries
@@ -185,6 +196,7 @@ pub fn Ledger.close(take self, items: [Placed] = []) -> List<Entry> {
 // Accounts for the next span. `place` is where it left the car, or none if the car stayed put.
 fn Ledger.record(edit self, span: Span, place: Place?, edit entries: List<Entry>) {
   require @clock == span.from <= span.until
+  proved require @clock < @next_turn()
   claim every stretch: Stretch {
     if has_trip_in(entries, stretch) {
       has_trip_in(old entries, stretch) or span.is_ride_in(stretch)
@@ -247,9 +259,8 @@ fn Ledger.record(edit self, span: Span, place: Place?, edit entries: List<Entry>
     }
   }
 
-  claim @clock == span.until
+  claim @clock == span.until and @clock < @next_turn()
 
-  @make_changes(edit entries)
   if span.activity is not :still { @end_breakdown(edit entries) }
 
   to = place else @here
@@ -272,7 +283,7 @@ fn Ledger.record(edit self, span: Span, place: Place?, edit entries: List<Entry>
 
   while @clock < span.until {
     invariant span.from <= @clock and (span.activity is :still or @breakdown is none)
-    invariant @clock <= span.until
+    invariant @clock <= span.until and @clock < @next_turn()
     invariant if (old self).is_balanced() { @is_balanced() }
     invariant every start: Time {
       if (old self).is_balanced()
@@ -295,8 +306,7 @@ fn Ledger.record(edit self, span: Span, place: Place?, edit entries: List<Entry>
     }
 
     @pass_time(span.activity, min(span.until, @next_turn()))
-    if @clock == @hour.until { @turn_hour(edit entries) }
-    @make_changes(edit entries)
+    @turn(edit entries)
   }
 
   // A stop that's found after unknown time counts on the day that this ends.
@@ -370,35 +380,11 @@ fn Ledger.next_turn(self) -> Time {
   if @changes.first() is some(change) { min(change.at, @hour.until) } else { @hour.until }
 }
 
-fn Ledger.turn_hour(edit self, edit entries: List<Entry>) {
-  @habits.end_hour(@hour)
-  @read_calendar(edit entries)
-}
+// Goes on to the next hour or zone if it's time to, and ends the day if its date has passed.
+fn Ledger.turn(edit self, edit entries: List<Entry>) {
+  if @clock < @next_turn() { return }
 
-fn Ledger.is_change_due(self) -> Bool { @changes.first() is some(change) and change.at <= @clock }
-
-// Makes the changes of zone that the clock has reached.
-fn Ledger.make_changes(edit self, edit entries: List<Entry>) {
-  if not @is_change_due() { return }
-
-  before = @calendar
-  if @trip_calendar is none { @trip_calendar = before }
-
-  var date = @today.date
-  while @is_change_due() and @changes.pop_front() is some(change) {
-    @calendar = change.calendar.not_before(date)
-    date = @calendar.date_at(@clock)
-  }
-
-  // The tenants keep to their own hours. The two clocks may not have been this far apart for long.
-  @habits.shift([@clock, @clock - memory].map(at => @calendar.offset_at(at) - before.offset_at(at)))
-  @read_calendar(edit entries)
-}
-
-// Looks up the hour, and ends the day if its date has passed.
-fn Ledger.read_calendar(edit self, edit entries: List<Entry>) {
-  @hour = @calendar.hour_at(@clock)
-  date = @calendar.date_at(@clock)
+  date = @turn_calendar()
   if date != @today.date and @today.from < @clock {
     @end_breakdown(edit entries)
     entries.push(:day(@today))
@@ -407,4 +393,45 @@ fn Ledger.read_calendar(edit self, edit entries: List<Entry>) {
 
   // A change of zone can end a day that has had no time, which needs no summary.
   @today.date = date
+}
+
+// Returns the date from the clock on.
+fn Ledger.turn_calendar(edit self) -> Date {
+  claim @clock < @next_turn()
+
+  var date = @today.date
+  if @clock == @hour.until {
+    @habits.end_hour(@hour)
+    date = @calendar.date_at(@clock)
+  }
+
+  if @is_change_due() { date = @make_changes(date) }
+  @hour = @calendar.hour_at(@clock)
+  date
+}
+
+fn Ledger.is_change_due(self) -> Bool { @changes.first() is some(change) and change.at <= @clock }
+
+// Makes the changes of zone that the clock has reached, on this date. Returns the date after them.
+fn Ledger.make_changes(edit self, reached: Date) -> Date {
+  claim not @is_change_due()
+
+  // A date that came again could change a final report.
+  claim not result.is_before(reached)
+
+  before = @calendar
+  if @trip_calendar is none { @trip_calendar = before }
+
+  var date = reached
+  due = @changes.find_where(change => change.at > @clock) else @changes.size
+  for change in @changes[..due] {
+    @calendar = change.calendar.not_before(date)
+    date = @calendar.date_at(@clock)
+  }
+
+  @changes.remove_range(0, due)
+
+  // The tenants keep to their own hours. The two clocks may not have been this far apart for long.
+  @habits.shift([@clock, @clock - memory].map(at => @calendar.offset_at(at) - before.offset_at(at)))
+  date
 }
