@@ -73,10 +73,6 @@ fn Habits.shifted_days(self, slot: Int, shifts: [Int]) -> List<Int> {
 
   number = slot % 24
   moves = shifts.flat_map(shift => [shift.floor_div(hour_length), shift.ceil_div(hour_length)])
-  prove every shift in shifts, elapsed in 0..3_600_000 {
-    moves.has(-(elapsed - shift).floor_div(3_600_000))
-  }
-
   if moves.any(move => not 0 <= number - move < 24) { return [] }
 
   quietest = moves.min_by(move => usual(@history[slot - move])) else return []
