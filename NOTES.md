@@ -4,6 +4,9 @@
 - **Should days from before a change of zone be printed in the old one?** The logger prints every time in the
   diary's latest zone, so that an earlier jam gets its true time. A final report then keeps its moments and
   totals, but its printed times and their zone's name change.
+- **Should a zone whose own clocks go back over midnight repeat a date?** With AAA0BBB-2,J2/1,J6/1, 5 January
+  gets a second summary, which can change a final report, against rule 10. That's left as it is, since a diary
+  whose zone is never changed has to keep its answers.
 
 ## Rules that must always hold
 1. **Trips join up.** Within an unbroken recording, each trip starts where the previous one ended.
