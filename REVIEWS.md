@@ -88,3 +88,85 @@ These look deliberate, or README.md or NOTES.md names them. I saw each, and each
 - **Both sensors sticking accuses the car,** for 13 hours of one day.
 - **Both open questions in NOTES.md** behave as it says. After a change of zone, a final report's day reads as 01:00
   to 01:00, so it no longer matches a copy that the landlord has.
+
+## 2027-01-08, second review, at 08643bf
+I looked where the review above didn't, and don't repeat its bugs. I called the library from C, and ran the logger:
+- About 300 simulated runs against the true trips: end floors that go unused, jams soon after a break, overruns,
+  two-speed drives, sensors that stick and recover, and outages of weeks. These found the bugs below.
+- These held up: 2 and 3 floors, an express zone, 0.3 to 6 m/s, 50 and 200 readings a second, emergency stops just
+  after the start, slow rescues, gaps of 1 to 30 seconds all day, and pressure fronts.
+- Two years of midnights in each of the 95 TZ strings of the time zone database agreed with the C library's.
+- 600 random histories of rides, creeps, breaks, stuck sensors and restores gave no panic. In each report on a whole
+  history, the standing time was the sum of its outages'.
+- The logger coped with the same readings twice, CRLF lines, its own output, a full disk for its output, and a STATE
+  that's a folder or in a missing one.
+
+"The block" is again that of tests/errands.h, with floors 0 to 5 and an errand every ten minutes from 07:00 to 21:50.
+Bugs 1 to 4 came out the same with `srand48` of 1 to 5.
+
+### Bugs, worst first
+**1. After one break, jams vanish for as long as nobody rides to an end floor.**
+- Input: the block, with the logger off from 03:00 to 03:03 on Wednesday. From then on the errands go to floors 1 to 4,
+  as if the top flat were empty. At 10:05 on Friday the car rides to 7.5 m, stands for half an hour, and rides to 0.
+- Right: a stop between floors 2 and 3 and a breakdown, by rule 7, as without the break. NOTES.md lets the floors stay
+  unplaced until both ends are visited, but none of README.md's limits lets such a jam go, two days after a break.
+- Got: Friday's final report has no stop, no outage and no unknown time, so nothing warns its reader. All 904 trips
+  were unplaced, until floor 5 was used again on Tuesday. An unused lowest floor, such as a basement, does it too.
+- It's slow as well. Two weeks in 20 floors, with an errand every three minutes and the top floor unused from the
+  break on, took 145 seconds, and 4 without the break. README.md says "a few seconds".
+
+**2. With one sensor stuck, a day of normal service is reported as 100% standing in an outage.**
+- Input: the block, with the car dead from 09:00 to 14:00 on Wednesday and again on Friday, and working in between.
+  From 14:00 on Wednesday to 14:00 on Friday the barometer repeats 101325000.
+- Right: no standing time on Thursday, when the car made 180 rides and the accelerometer showed them (rule 5). README.md
+  says that such rides are "not a breakdown". With a good barometer there are two outages, of 10 hours in all.
+- Got: one outage with 52:53:07 standing. Thursday's final report says "Standing in outages: 23:50:06 (100.00% of the
+  watched time)". A stuck accelerometer gives the same. It follows from counting a fault once until a trip is seen,
+  but it's false evidence against the landlord.
+
+**3. A jam in the first trips after a break is lost, if it lasts a day or another break follows it.**
+- Input: the block, with the logger off from 03:00 to 03:03 on Wednesday. At 07:25, on its seventh trip since, the car
+  rides to 7.5 m and stands for half an hour. The logger is then off for ten minutes, and the car rides to floor 0.
+- Right: a stop between floors 2 and 3 and a breakdown, by rule 7, as without the first break. README.md's limit is only
+  for the first trip after a break, and it says that the part of a jam before a break is kept.
+- Got: no stop, no breakdown and no standing time. If the jam lasts 26 hours, with no second break, there's an outage
+  "at a place that isn't known", suspected two hours late, and "Stops between floors: 0". One of 20 hours is kept.
+
+**4. When the car overruns an end of the shaft, its return to the landing is written as the jam.**
+- Input: the block. At 10:05 on Wednesday the car rides to floor 3, and after ten seconds to -1.2 m, where it stands for
+  an hour. It rides to floor 0, stands for ten minutes, goes on to floor 2 and floor 0, and the errands go on.
+- Right: no stop between floors and no breakdown at 11:05, when the car is level with floor 0 (rule 5).
+- Got: "At Wed 2027-01-06 11:05:35 UTC, between floors 0 and 1", and an outage there from 11:05:35 to 11:15:35. The hour
+  in which the car was really stuck is idle. So it is with -0.9 m, and with 1.2 m above the top floor.
+
+**5. A two-speed elevator that creeps into its landings gets false stops between floors.**
+- Input: floors 0 to 9, with the block's sensors and timetable, and errands to random floors for four days. Each ride
+  slows from 1 m/s to 0.25 m/s at 0.7 m/s², keeps that speed for five seconds, and brakes at 1 m/s² at its landing.
+- Right: no stops between floors, by rule 5. README.md gives no limit on how a car comes in.
+- Got: 12, 21, 40 and 21 in four runs. Two of those had 202 and 118 of their 720 trips end at the wrong place. With four
+  seconds of creep there were 0 to 3, and with three seconds none.
+
+**6. A sensor that was stuck for a week hides a dead car after it's mended.**
+- Input: the block, with either sensor stuck from 01:00 on 18 January to 01:00 on the 25th, while the errands go on. On
+  the 26th the car is dead from 08:00 to 20:00.
+- Right: an outage of 12 hours, as without the stuck week. The car was as busy as ever in that week, and the diary
+  wrote rides in it as unreadable, so its hours weren't quiet ones.
+- Got: the final report for the 26th has no outage, no suspected time and no unknown time.
+
+### For the owner to decide
+README.md or NOTES.md names each of these, or it follows from their rules. I saw each, and each could hurt.
+- **A logger that's put in an elevator that's already dead reports no fault.** A week of that was 168 hours "Idle, and
+  not under suspicion", in a final report.
+- **A long outage fades if the logger is off for three minutes each night,** even in a busy block. A dead car's suspected
+  time fell from 121 hours in the first week to 24 in the seventh, against 168 without the breaks. Its standing time held.
+- **A car that's stuck beyond an end of the shaft gets no entry,** as in bug 4, though people are trapped there too.
+- **A late start on a holiday is an outage from the night before.** With no errand until 10:00 on a Monday, a working car
+  had 12 hours standing.
+- **A first line of `0,0,0` begins the diary in 1970,** though the logger says that it skipped that reading. It then
+  prints some 20,000 days of unknown time.
+- **A reading that's refused can confirm a wrong time.** After one reading dated 2030 and a garbled one with the time
+  99999999999999999, the logger refused every real reading.
+- **With a saved diary, FLOORS and ZONE aren't checked.** `logger nonsense Europe/Nowhere STATE` runs with no warning, so
+  someone who corrects the list of floors isn't told that the diary keeps the old one.
+- **A logger that's off from winter to summer can come back with false stops.** In 20 floors, a shaft that had gone from
+  0 to 30 °C gave 20 on the first morning. A change of 20 °C gave none.
