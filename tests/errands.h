@@ -50,13 +50,17 @@ static void ride_to(double target, int seconds) {
   for (int i = 0; i < seconds * 10; i++) sense(0);
 }
 
-// Runs an errand every ten minutes from 07:00 to 21:50, on a clock that's `ahead` of UTC.
+// An errand sets off at each interval from 07:00 until just before closing, to floors 1 to `top` in turn.
+static struct { int interval, closing, top; } routine = {600, 22 * HOUR, 5};
+
+// Runs those errands, on a clock that's `ahead` of UTC.
 static void serve_ahead_until(int ahead, int64_t until) {
-  for (int64_t time = (tick + 5999) / 6000 * 600; time < until; time += 600) {
+  int step = routine.interval;
+  for (int64_t time = (tick + 10 * step - 1) / (10 * step) * step; time < until; time += step) {
     stand_until(time);
-    int64_t errand = ((time + ahead) % DAY - 7 * HOUR) / 600;
-    if (errand < 0 || errand >= 90) continue;
-    ride_to(3 * (errand % 5 + 1), 10);
+    int64_t clock = (time + ahead) % DAY;
+    if (clock < 7 * HOUR || clock >= routine.closing) continue;
+    ride_to(3 * ((clock - 7 * HOUR) / step % routine.top + 1), 10);
     ride_to(0, 0);
   }
   stand_until(until);
@@ -71,16 +75,24 @@ static void begin_in(const char *zone) {
   diary = made.ok, tick = 0, height = 0;
 }
 
+static void load(const char *path) {
+  static uint8_t saved[1 << 20];
+  FILE *file = fopen(path, "rb");
+  CHECK(file);
+  size_t size = fread(saved, 1, sizeof saved, file);
+  elevator_DiaryOrNone restored = elevator_Diary_restore((elevator_Bytes){saved, size});
+  CHECK(fclose(file) == 0 && restored.is_some);
+  diary = restored.value;
+}
+
 // Saves the diary in a file, and goes on from the save.
 static void restart(const char *path) {
   elevator_U8List saved = elevator_Diary_save(&diary);
   FILE *file = fopen(path, "wb");
   CHECK(file && fwrite(saved.data, 1, saved.size, file) == saved.size && fclose(file) == 0);
-  elevator_DiaryOrNone restored = elevator_Diary_restore((elevator_Bytes){saved.data, saved.size});
-  CHECK(restored.is_some);
   elevator_drop_U8List(&saved);
   elevator_drop_Diary(&diary);
-  diary = restored.value;
+  load(path);
 }
 
 // The latest report.

@@ -1,0 +1,19 @@
+#!/bin/sh
+# Checks that weeks of errands are charged with just the faults that they had.
+set -eu
+
+work=$(mktemp -d)
+trap 'rm -r "$work"' EXIT
+
+stet build --lib c elevator.stet -o "$work/c"
+cc -O2 -Wall -Wextra -Werror -iquote "$work/c" hosts/c/logger.c "$work/c/libelevator.a" -pthread \
+  -o "$work/logger"
+cc -O2 -Wall -Wextra -Werror -Wno-unused-function -iquote "$work/c" tests/fault_cases.c \
+  "$work/c/libelevator.a" -pthread -lm -o "$work/fault_cases"
+cp tests/old_saves/accused.* "$work"
+cd "$work"
+
+./fault_cases | xargs -P 4 -I CASE sh -c './fault_cases CASE || { echo "That was in CASE."; exit 1; }'
+
+# The logger that made this save printed that final report from it.
+./logger report accused.bin 2027-01-04 2027-01-31 | diff - accused.txt

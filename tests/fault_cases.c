@@ -1,0 +1,80 @@
+// Runs a block through weeks of errands, and checks that it's charged with just the faults that it had.
+// It's in C because a Stet test isn't optimized, and a week takes 6 million readings.
+//
+//     fault_cases CASE [SEED]
+#include "errands.h"
+
+// The start of a day in 2027.
+#define JANUARY(day) (((day) - 4) * DAY)
+#define FEBRUARY(day) JANUARY(31 + (day))
+
+static void deliver(const elevator_Reading *reading) {
+  elevator_EntryListOrRefusal pushed = elevator_Diary_push(&diary, reading);
+  CHECK(pushed.kind == elevator_EntryListOrRefusal_ok);
+  elevator_drop_EntryList(&pushed.ok);
+}
+
+static void ask_february(int first, int last) {
+  ask((elevator_LocalDate){2027, 2, first}, (elevator_LocalDate){2027, 2, last});
+}
+
+static bool is_clean(void) {
+  return report.is_final && report.breakdowns == 0 && report.outages.size == 0 && report.standing == 0 &&
+         report.strandings == 0;
+}
+
+static void new_routine(void) {
+  begin_in("UTC0");
+  routine.interval = 240;
+  serve_until(JANUARY(18));
+  routine.closing = 21 * HOUR;
+  serve_until(FEBRUARY(29) + 8 * HOUR);
+  ask_february(15, 28);
+  CHECK(is_clean());
+}
+
+// An older library saved this at noon on 1 February, when it had accused that routine for two weeks.
+static void accused_save(void) {
+  load("accused.bin");
+  tick = 10 * (FEBRUARY(1) + 12 * HOUR);
+  routine.interval = 240, routine.closing = 21 * HOUR;
+  serve_until(FEBRUARY(22) + 8 * HOUR);
+  ask_february(15, 21);
+  CHECK(is_clean());
+}
+
+static void dead_for_weeks(void) {
+  begin_in("UTC0");
+  serve_until(JANUARY(18));
+  stand_until(FEBRUARY(1) + 7 * HOUR);
+  serve_until(FEBRUARY(2) + 8 * HOUR);
+  stand_until(FEBRUARY(2) + 20 * HOUR);
+  serve_until(FEBRUARY(3) + 8 * HOUR);
+
+  ask((elevator_LocalDate){2027, 1, 4}, (elevator_LocalDate){2027, 2, 2});
+  const elevator_Outage *outages = report.outages.data;
+  CHECK(report.is_final && report.outages.size == 2);
+  CHECK(lasts(outages[0].standing, HMS(345, 9, 17)) && lasts(outages[1].standing, HMS(12, 9, 41)));
+  CHECK(is_at(outages[1].until - outages[1].suspected, FEBRUARY(2) + HMS(9, 50, 19)));
+}
+
+#define CASE(name) {#name, name}
+
+static const struct {
+  const char *name;
+  void (*run)(void);
+} cases[] = {
+  CASE(new_routine),
+  CASE(accused_save),
+  CASE(dead_for_weeks),
+};
+
+// With no arguments, it lists the cases.
+int main(int argc, char **argv) {
+  srand48(argc > 2 ? atoi(argv[2]) : 1);
+  for (size_t at = 0; at < sizeof cases / sizeof *cases; at++) {
+    if (argc == 1) puts(cases[at].name);
+    else if (strcmp(argv[1], cases[at].name) == 0) return cases[at].run(), 0;
+  }
+  return argc > 1;
+}
