@@ -279,3 +279,65 @@ test "ten weeks of random errands aren't accused, however busy the block is" {
 
   expect breakdowns(entries).is_empty()
 }
+
+// Uses the car at even intervals, until this many days after Monday began. `routine` has the uses
+// in each weekday hour, and then in each weekend hour.
+fn Ledger.follow_until(edit self, routine: [Int], days: Int) -> List<Entry> {
+  var entries = List<Entry>()
+  while @clock < monday + days * 24 * hour {
+    uses = routine[@hour.number + if @hour.is_weekend() { 24 } else { 0 }]
+    if uses == 0 { entries.append(@spend(hour, :still, none)) }
+    for _ in 0..uses {
+      entries.append(@ride_to(:floor(0)))
+      entries.append(@spend(hour / uses - 20_000, :still, none))
+    }
+  }
+
+  entries
+}
+
+// The car is always used at 08:00 and 16:00, so it never stands for a whole day.
+fn draw_routine(edit rng: random.Rng) -> List<Int> {
+  rates = [0, 0, 0, 1, 6, 15, 24]
+  List.filled_by(48, slot => if slot % 24 is 8 | 16 { 2 } else { rates[rng.below(rates.size)] })
+}
+
+test "any new routine is learned within four weeks" (seed: u16) {
+  set_time_limit(120s)
+  var ledger = new_ledger(), rng = random.new(seed)
+  changed = rng.between(1, 28)
+  _ = ledger.follow_until(draw_routine(edit rng), changed)
+
+  routine = draw_routine(edit rng)
+  _ = ledger.follow_until(routine, changed + 28)
+  later = breakdowns(ledger.follow_until(routine, changed + 35) + ledger.close())
+  expect not later.any(part => part.is_new)
+}
+
+// Returns the usual uses in each hour of a Monday, and then of a Saturday.
+fn Ledger.usual_routine(self) -> List<Int> {
+  List.filled_by(48, slot => {
+    @habits.usual_uses(@calendar.hour_at(monday + (slot + slot / 24 * 4 * 24) * hour))
+  })
+}
+
+test "a car that's dead for days teaches nothing, however often and with any breaks" (seed: u16) {
+  set_time_limit(120s)
+  var ledger = new_ledger(), rng = random.new(seed)
+  routine = draw_routine(edit rng)
+  _ = ledger.follow_until(routine, 7)
+
+  var day = 7
+  while day < 60 {
+    for _ in 0..rng.between(2, 9) {
+      off = if rng.chance(0.5) { 3 * minute } else { 0 }
+      if off > 0 { _ = ledger.spend(off, lapse(:no_readings), :floor(0)) }
+      _ = ledger.spend(24 * hour - off, :still, none)
+      day += 1
+    }
+
+    day += 1
+    _ = ledger.follow_until(routine, day)
+    expect every slot, uses in ledger.usual_routine() { uses == routine[slot] }
+  }
+}
