@@ -27,6 +27,9 @@
 11. **Unknown time is never standing or suspected,** and a quiet night alone is never an outage.
 12. **Changing the zone loses nothing.** It costs no trip and no landing, and makes no unknown time.
 13. **A refused zone changes nothing,** in the diary or in the logger's save.
+14. **A working elevator isn't accused for good.** A new routine is learned within four weeks, and a car
+    that's dead for days never teaches the diary that this is usual.
+15. **Older saves still open,** and their final reports don't change.
 
 Where the readings can't settle between rules 5 and 7, README.md gives the limits.
 
@@ -81,6 +84,9 @@ Where the readings can't settle between rules 5 and 7, README.md gives the limit
 - Stillness is suspect once 12 of the usual uses have been missed, or after two minutes between
   floors. A use is the trips within two minutes. An hour's usual number is the lower median of its
   last eight weekdays, or weekend days, which are Saturday and Sunday.
+- An hour is learned if 45 minutes of it were watched, even under suspicion, but not in a jam. One with no use is
+  only learned at the next ride, and only if that's within 24 hours of the last, counting any unknown time.
+  A change of zone before that ride drops it.
 - Once a diary has seen a trip, a car that has stood for 24 hours is suspect from then on, whatever the
   habits. That's so even if nobody called it, so rule 5 covers a night and not an empty weekend. The unknown
   time of a short break doesn't count toward those hours.

@@ -3,11 +3,12 @@
 import bytes { Bytes }
 import ./calendar { Hour, hour_length }
 import ./readings { Time }
+import ./stillness { max_standing }
 
 // One errand takes several trips, so those within this time of the first count as one use.
 const use_length = 120_000
 
-// An hour teaches nothing unless the car was seen, and not under suspicion, for this much of it.
+// An hour teaches nothing unless the car was seen, and not jammed, for this much of it.
 const min_watched = hour_length * 3 / 4
 
 // An hour's habit is judged from the latest days on which it was watched.
@@ -25,11 +26,30 @@ pub type Habits {
   uses: Int = 0,
   watched: Int = 0,
   pub readonly last_use: Time? = none,
+
+  // When the car's latest ride ended, or else when the diary began. An older save doesn't say.
+  last_ride: Time = 0,
+
+  // The slots of the hours since then that had no use. The next ride shows if they were just quiet.
+  unused: List<Int> = [],
 } where history.size == 48
 
 pub Habits is Bytes
 
-pub fn Habits.new() -> Habits { Habits {} }
+pub fn Habits.new(start: Time = 0) -> Habits { Habits { last_ride: start } }
+
+// Notes that the car worked. The hours that it had stood for are learned, even if they were under
+// suspicion, unless it had stood for over a day.
+pub fn Habits.add_ride(edit self, from: Time, until: Time) {
+  unused = replace(edit @unused, [])
+  if from - @last_ride <= max_standing {
+    for slot in unused { @learn(slot, 0) }
+  } else {
+    @watched = 0
+  }
+
+  @last_ride = until
+}
 
 pub fn Habits.add_trip(edit self, departed: Time) {
   if @last_use is some(last) and departed - last < use_length { return }
@@ -41,18 +61,27 @@ pub fn Habits.add_watched(edit self, duration: Int) { @watched += duration }
 
 pub fn Habits.end_hour(edit self, hour: Hour) {
   if @watched >= min_watched {
-    edit days = @history[slot_of(hour)]
-    if days.size >= max_days { _ = days.remove(0) }
-    days.push(@uses)
+    if @uses > 0 {
+      @learn(slot_of(hour), @uses)
+    } else if hour.until - @last_ride <= max_standing {
+      @unused.push(slot_of(hour))
+    }
   }
 
   (@uses, @watched) = (0, 0)
+}
+
+fn Habits.learn(edit self, slot: Int, uses: Int) {
+  edit days = @history[slot]
+  if days.size >= max_days { _ = days.remove(0) }
+  days.push(uses)
 }
 
 // Moves the habits to a clock that's ahead of the one they were learned by. `shifts` has each time
 // that it was ahead by while they were learned.
 pub fn Habits.shift(edit self, shifts: [Int]) {
   @history = List.filled_by(48, slot => @shifted_days(slot, shifts))
+  @unused.clear()  // Their slots are the old clock's.
 
   // The hour so far would no longer be an hour long.
   if shifts.any(shift => shift % hour_length != 0) { (@uses, @watched) = (0, 0) }

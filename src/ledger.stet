@@ -112,7 +112,8 @@ pub fn Ledger.new(calendar: Calendar, start: Time) -> Ledger {
 
   hour = calendar.hour_at(start)
   today = Day { date: hour.date, from: start, until: start }
-  Ledger { calendar, hour, clock: start, today, stillness: Stillness { since: start } }
+  stillness = Stillness { since: start }
+  Ledger { calendar, hour, habits: Habits(start), clock: start, today, stillness }
 }
 
 // Returns the latest zone that it was given, even if the clock hasn't reached that change.
@@ -272,6 +273,7 @@ fn Ledger.record(edit self, span: Span, place: Place?, edit entries: List<Entry>
       (@last_arrival, @has_stranded, @has_broken_down) = (to, false, false)
       @trip_calendar = none
       @today.trips += 1
+      @habits.add_ride(span.from, span.until)
       @habits.add_trip(span.from)
       if place is not none { @arrive(to, span.until, edit entries) }
     }
@@ -356,7 +358,9 @@ fn Ledger.stand(edit self, until: Time) {
   (is_stranded, has_seen_trip) = (@here is :between(_), @habits.last_use is not none)
   onset = @stillness.watch(@clock, until, @habits.usual_uses(@hour), is_stranded, has_seen_trip)
   @today.idle += onset - @clock
-  @habits.add_watched(onset - @clock)
+
+  // Suspicion at a landing may only come from a habit that's out of date.
+  @habits.add_watched((if is_stranded { onset } else { until }) - @clock)
   if onset == until { return }
 
   @today.suspected += until - onset

@@ -341,3 +341,16 @@ test "a car that's dead for days teaches nothing, however often and with any bre
     expect every slot, uses in ledger.usual_routine() { uses == routine[slot] }
   }
 }
+
+test "a fault at the same hour is taken for a routine on the fifth weekday, unless it's a jam" {
+  (place, counts) = each((Place.floor(0), [1, 1, 1, 1, 0]), (Place.between(gap), [1, 1, 1, 1, 1]))
+  var ledger = new_ledger(), entries = List<Entry>()
+  for day in 14..19 {
+    entries.append(ledger.work_until(day * 24 + 9))
+    entries.append(ledger.ride_to(place))
+    entries.append(ledger.spend(5 * hour - 20_000, :still, none))
+  }
+
+  expect days(entries + (copy ledger).close())[14..].map(day => day.breakdowns) == counts
+  expect ledger.usual_routine()[11] == if place == :floor(0) { 0 } else { 20 }
+}

@@ -11,7 +11,7 @@ const patience = max_missed_uses * hour_length
 pub const max_stranding = 120_000
 
 // Nor does any habit make it usual to stand for a whole day.
-const max_standing = 24 * hour_length
+pub const max_standing = 24 * hour_length
 
 // `missed` is the number of uses that were expected since `since`, times the length of an hour.
 // `unknown` is the time since then that went in short breaks, which the car was followed through.

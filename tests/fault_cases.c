@@ -38,8 +38,8 @@ static void accused_save(void) {
   load("accused.bin");
   tick = 10 * (FEBRUARY(1) + 12 * HOUR);
   routine.interval = 240, routine.closing = 21 * HOUR;
-  serve_until(FEBRUARY(22) + 8 * HOUR);
-  ask_february(15, 21);
+  serve_until(FEBRUARY(23) + 8 * HOUR);
+  ask_february(16, 22);
   CHECK(is_clean());
 }
 
