@@ -58,6 +58,62 @@ static void dead_for_weeks(void) {
   CHECK(is_at(outages[1].until - outages[1].suspected, FEBRUARY(2) + HMS(9, 50, 19)));
 }
 
+static void break_on_wednesday(int until) {
+  begin_in("UTC0");
+  serve_until(WED + 3 * HOUR);
+  switch_off_until(WED + until);
+}
+
+// The report has just one stop between floors and its outage, between 2 and 3 if it says where.
+static void check_jam(int at, int standing, elevator_Ending ending) {
+  CHECK(report.is_final && report.strandings == 1 && report.stops.size == 1);
+  CHECK(report.breakdowns == 1 && report.outages.size == 1);
+
+  const elevator_Outage *outage = report.outages.data;
+  CHECK(is_at(report.stops.data->at, at) && is_at(outage->from, at) && outage->ending == ending);
+  CHECK(lasts(outage->standing, standing) && lasts(outage->suspected, standing - 120));
+  CHECK(outage->place.kind == elevator_Place_between);
+  CHECK(outage->place.between.below == 2 && report.stops.data->floors.below == 2);
+}
+
+// Nobody rides to the top floor after the break, so nothing shows which floors the car is among.
+static void without_top_floor(int off_until, bool has_jam) {
+  break_on_wednesday(off_until);
+  routine.top = 4;
+  serve_until(FRI + HMS(10, 5, 0));
+  if (has_jam) ride_to(7.5, 1800), ride_to(0, 0);
+  serve_until(JANUARY(10) + 8 * HOUR);
+
+  ask_january(8, 8);
+  if (has_jam) check_jam(FRI + HMS(10, 5, 9), 1800, elevator_Ending_trip);
+  else CHECK(is_clean());
+}
+
+static void jam_after_short_break(void) { without_top_floor(HMS(3, 3, 0), true); }
+static void jam_after_long_break(void) { without_top_floor(6 * HOUR, true); }
+static void no_jam_after_break(void) { without_top_floor(HMS(3, 3, 0), false); }
+
+static void long_jam_after_break(void) {
+  break_on_wednesday(HMS(3, 3, 0));
+  serve_until(WED + HMS(7, 25, 0));
+  ride_to(7.5, 26 * HOUR);
+  ride_to(0, 0);
+  serve_until(FRI + 12 * HOUR);
+  ask_january(6, 7);
+  check_jam(WED + HMS(7, 25, 9), 26 * HOUR, elevator_Ending_trip);
+}
+
+static void jam_between_breaks(void) {
+  break_on_wednesday(HMS(3, 3, 0));
+  serve_until(WED + HMS(7, 25, 0));
+  ride_to(7.5, 1800);
+  tick += 6000, height = 0;
+  serve_until(FRI + 12 * HOUR);
+  ask_january(6, 7);
+  check_jam(WED + HMS(7, 25, 9), 1800, elevator_Ending_unseen);
+  restart("unplaced_jam");
+}
+
 #define CASE(name) {#name, name}
 
 static const struct {
@@ -67,6 +123,11 @@ static const struct {
   CASE(new_routine),
   CASE(accused_save),
   CASE(dead_for_weeks),
+  CASE(jam_after_short_break),
+  CASE(jam_after_long_break),
+  CASE(no_jam_after_break),
+  CASE(long_jam_after_break),
+  CASE(jam_between_breaks),
 };
 
 // With no arguments, it lists the cases.
