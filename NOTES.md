@@ -18,8 +18,8 @@
 5. **A working elevator isn't accused.** A quiet night isn't a breakdown, and a stop at a landing
    isn't a stop between floors.
 6. **A bad reading spoils nothing.** It's refused, and the diary stays as it was.
-7. **A jam stays.** A jam of two minutes or more stays in the diary, however the car is freed. It
-   never costs the diary its landings.
+7. **A jam stays.** A jam of two minutes or more stays in the diary, however the car is freed, and
+   even when its floors aren't known. No floor is made up for it, and it never costs the diary its landings.
 8. **One wrong time doesn't end the diary.** The C logger sees to that, since the library trusts its times.
 9. **Reports agree with the entries,** so the totals of two adjoining periods add up to those of the
    report for both.
@@ -39,6 +39,8 @@ Where the readings can't settle between rules 5 and 7, README.md gives the limit
   floors or at another floor, even in a diary's first days.
 - A stop that can't be placed yet waits until later trips show where it was. If they never do, it's
   reported as unplaced, and no floor is made up.
+- If the trips show that such a stop of two minutes or more was between floors, it counts as that and as a
+  breakdown, with floors that aren't known. A later break doesn't take it away. A shorter one stays unplaced.
 - A breakdown counts only from when the stillness became unusual, so the totals err in the
   landlord's favor.
 - There's no calendar of holidays, so a weekday without its morning rush can be flagged.
@@ -74,7 +76,7 @@ Where the readings can't settle between rules 5 and 7, README.md gives the limit
   they leave then.
 - Entries wait for a day at most, or until the car is lost. A stop between floors is then reported
   as it was measured, or as unplaced if the temperature could explain it. They wait for up to a week
-  if the landings aren't known yet and the car seems to have jammed.
+  if the car seems to have jammed, and it takes more trips or a survey to show that.
 - Losing the car also restarts an unfinished survey of the landings.
 - The landings are rechecked if the car twice stops 2 m or more from all of them, apart from jams of two
   minutes or more. Entries then wait, and the landings stay in use until a new survey replaces them.

@@ -12,7 +12,7 @@ import ./visits { Move, max_brief_ride }
 // Evidence isn't held back for longer than this. It then leaves with the best guess so far.
 const max_hold = 24 * 3_600_000
 
-// There's no guess before the shaft has been surveyed, so a jam would be lost if it left then.
+// A jam would be lost if it left before the moves could show it, or the shaft had been surveyed.
 const max_jam_hold = 7 * max_hold
 
 // `place` is where the span left the car, or none if the car stayed put.
@@ -96,7 +96,9 @@ pub fn Backlog.add(edit self, span: Span, pressure: Int? = none) -> List<Placed>
     }
   }
 
-  hold = if @navigator.has_early_jam() { max_jam_hold } else { max_hold }
+  if fix is not none or stay is not none { @mark_jams(@navigator.find_jams()) }
+
+  hold = if @navigator.suspects_jam() { max_jam_hold } else { max_hold }
   is_waiting_at = @held.find_where(item => item.is_waiting(span.until, hold)) else @held.size
   ready = copy @held[..is_waiting_at]
   @held.remove_range(0, is_waiting_at)
@@ -141,6 +143,22 @@ fn Backlog.assign(edit self, places: [Place]) {
     if left > 0 and @held[at].place is not none {
       left -= 1
       @held[at].place = places[left]
+    }
+  }
+}
+
+// Says which of the latest stops were jams, among those that have no floors.
+fn Backlog.mark_jams(edit self, jams: [Bool]) {
+  claim @held.size == old @held.size
+    and every at in 0..@held.size { @held[at].span == (old @held)[at].span }
+
+  var left = jams.size
+  for at in reverse 0..@held.size {
+    if left > 0 and @held[at].place is some(place) {
+      left -= 1
+      if place is :unplaced | :between(none) {
+        @held[at].place = if jams[left] { :between(none) } else { :unplaced }
+      }
     }
   }
 }

@@ -7,8 +7,9 @@ import ./spans { Millimeters, Reason }
 // The floors under and over a car that's at neither.
 pub data Neighbors { below: Int, above: Int }
 
-// Where the car stood. It's `unplaced` if the recording couldn't show where.
-pub type Place = floor(Int) | between(Neighbors) | unplaced
+// Where the car stood. `between` holds none if the recording showed that the car was between
+// floors, but not which. It's `unplaced` if the recording couldn't show even that.
+pub type Place = floor(Int) | between(Neighbors?) | unplaced
 
 // One run of the car, from rest to rest. `rise` is as measured, and is negative on the way down.
 pub data Trip { departed: Time, arrived: Time, from: Place, to: Place, rise: Millimeters }
@@ -20,8 +21,8 @@ pub data Breakdown { from: Time, until: Time, still_since: Time, place: Place, i
 // A stretch about which the diary says nothing, good or bad.
 pub data Unknown { from: Time, until: Time, reason: Reason }
 
-// The car came to rest between two landings.
-pub data Stranding { at: Time, floors: Neighbors }
+// The car came to rest between two landings. `floors` is none if it isn't known which.
+pub data Stranding { at: Time, floors: Neighbors? }
 
 // The totals for a local date. The first and the latest may cover only part of it.
 pub data Day {

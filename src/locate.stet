@@ -131,6 +131,49 @@ pub fn locate(shaft: Shaft, scale: Scale, moves: [Move], hint: Hint?) -> Outcome
   :found(best.route(shaft, moves))
 }
 
+// Whether a stop was between floors.
+pub type Verdict = yes | perhaps | no
+
+// Judges where the car began, and then where each move ended, by all the routes that fit the moves.
+// Those needn't agree on the floors. Returns none if no route fits.
+pub fn find_gaps(shaft: Shaft, scale: Scale, moves: [Move], hint: Hint?) -> List<Verdict>? {
+  if shaft.landings.any(landing => stays_level(shaft, scale, landing.height, moves)) {
+    return List.filled(moves.size + 1, Verdict.no)
+  }
+
+  trials = run_trials(shaft, scale, moves, hint)
+  best = try trials.min_by(trial => trial.cost)
+
+  // However few the moves are, they may include two jams.
+  if best.misfits > max_misfits(moves) + 1 { return none }
+
+  rivals = trials.filter(trial => trial.cost < best.cost + misfit_cost)
+  routes = rivals.map(trial => (trial.cost - best.cost, trial.route(shaft, moves).stops))
+  List.filled_by(moves.size + 1, at => {
+    var to_gap = misfit_cost, to_floor = misfit_cost
+    for (lag, stops) in routes {
+      could_be_weather = moves.get(at - 1) is some(move) and move.could_be_weather(stops[at].miss)
+      if stops[at].place is :between(_) { to_gap = min(to_gap, lag) }
+      if stops[at].place is :floor(_) or could_be_weather { to_floor = min(to_floor, lag) }
+    }
+
+    if to_gap == misfit_cost { return Verdict.no }
+    if to_gap < min_cost_lead <= to_floor { :yes } else { :perhaps }
+  })
+}
+
+// Returns true if each of the moves ends at a floor, when the first begins at the height `start`.
+fn stays_level(shaft: Shaft, scale: Scale, start: Millimeters, moves: [Move]) -> Bool {
+  var from = start
+  for move in moves {
+    stop = move.stop(shaft, scale, from)
+    if stop.place is not :floor(_) { return false }
+    from = stop.height
+  }
+
+  true
+}
+
 // Returns true if another survey may only show this shaft, with jams as some of its `doubtful`
 // floors.
 pub fn could_be_jams(shaft: Shaft, scale: Scale, other: Shaft, doubtful: [Int]) -> Bool {
@@ -287,7 +330,7 @@ fn unseen_rescues(shaft: Shaft, trials: [Trial], at: Int) -> List<Trial> {
   var rescues = others.map(exit => best.rescued_to(exit, at, min_lead))
 
   for trial in jammed {
-    :between(floors) = trial.end.stop.place else panic("a jam is between floors")
+    :between(some(floors)) = trial.end.stop.place else panic("a jam is between floors")
     exits = [shaft.height_of(floors.below), shaft.height_of(floors.above)]
     strikes = if exits.has(trial.end.exit) { min_lead } else { 1 }
     for exit in exits { rescues.push(trial.rescued_to(exit, at, strikes)) }

@@ -4,7 +4,7 @@
 
 import bytes { Bytes }
 import ./entries { Place }
-import ./locate { Hint, Outcome, Route, could_be_jams, locate, min_moves }
+import ./locate { Hint, Outcome, Route, could_be_jams, find_gaps, locate, min_moves }
 import ./scale {
   Scale, doubt_after, drift_in, max_blur, max_drift, scale_error, scaled, unit_scale,
 }
@@ -16,6 +16,10 @@ import ./visits { Move }
 
 // A search forgets older moves than this, which bounds its time and memory.
 const max_moves = 1000
+
+// A stay that has no place yet is judged again until this many moves have followed it, and by as
+// many before it.
+const judging_moves = 16
 
 // A stray is a stop with room for a landing that the survey lacks, unless it's a jam. After this
 // many, the shaft is rechecked.
@@ -34,6 +38,12 @@ data Search {
 
   // The moves seem to include a jam, which can't be placed until the shaft has been surveyed.
   has_early_jam: Bool = false,
+
+  // One of the latest stays may have been a jam, which more moves could show.
+  has_doubtful_jam: Bool = false,
+
+  // The car stood for two minutes where it was found, after it had been lost.
+  began_with_stay: Bool = false,
 }
 
 pub Search is Bytes {
@@ -129,8 +139,32 @@ pub fn Navigator.landings(self) -> List<Landing> {
   if @shaft is some(shaft) { shaft.landings } else { [] }
 }
 
-pub fn Navigator.has_early_jam(self) -> Bool {
-  @position is :searching(search) and search.has_early_jam
+// Returns true if a stop seems to have been a jam, and only more moves can show that.
+pub fn Navigator.suspects_jam(self) -> Bool {
+  @position is :searching(search) and (search.has_early_jam or search.has_doubtful_jam)
+}
+
+// Returns whether the search's moves show a jam at each of its latest stops, ending with this one,
+// even if they don't show where. It's empty if they say nothing new.
+pub fn Navigator.find_jams(edit self) -> List<Bool> {
+  :searching(search) = edit @position else return []
+  search.has_doubtful_jam = false
+  shaft = @shaft else return []
+  moves = search.moves.last_items(2 * judging_moves)
+  hint = if moves.size == search.moves.size { search.hint } else { none }
+
+  // A route can't begin outside the shaft, so it would put a stop there between floors.
+  is_first_stay = search.began_with_stay
+    or (hint is some(known)
+      and known.stay is not none
+      and known.move().stop(shaft, @scale, known.from).place is not :unplaced)
+  stays = ([is_first_stay][..] + moves.map(move => move.stay is not none))
+  judged = stays.last_items(judging_moves + 1)
+  if moves.is_empty() or not judged.has(true) { return [] }
+
+  verdicts = (find_gaps(shaft, @scale, moves, hint) else return []).last_items(judged.size)
+  search.has_doubtful_jam = any at, is_stay in judged { is_stay and verdicts[at] == :perhaps }
+  List.filled_by(judged.size, at => judged[at] and verdicts[at] == :yes)
 }
 
 // Returns true if a new survey may yet replace even the places that are settled.
@@ -144,7 +178,11 @@ pub fn Navigator.stay(edit self, stay: Stay) -> Fix? {
   if edit @recheck is some(recheck) and edit recheck.latest_stay() is some(latest) { latest = stay }
 
   :searching(search) = edit @position else return none
-  if edit search.latest_stay() is some(latest) { latest = stay }
+  if edit search.latest_stay() is some(latest) {
+    latest = stay
+  } else {
+    search.began_with_stay = true
+  }
 
   shaft = try @shaft
   measured = try search.measured(@scale)

@@ -17,3 +17,7 @@ cd "$work"
 
 # The logger that made this save printed that final report from it.
 ./logger report accused.bin 2027-01-04 2027-01-31 | diff - accused.txt
+
+./logger report unplaced_jam 2027-01-06 2027-01-06 > report
+grep -q "^  From .*, between floors that aren't known: .* Its end wasn't seen.$" report
+grep -q "^  At Wed 2027-01-06 07:25:.. UTC, between floors that aren't known.$" report

@@ -64,6 +64,10 @@ static void break_on_wednesday(int until) {
   switch_off_until(WED + until);
 }
 
+static bool is_above_2_or_unknown(elevator_NeighborsOrNone floors) {
+  return !floors.is_some || (floors.value.below == 2 && floors.value.above == 3);
+}
+
 // The report has just one stop between floors and its outage, between 2 and 3 if it says where.
 static void check_jam(int at, int standing, elevator_Ending ending) {
   CHECK(report.is_final && report.strandings == 1 && report.stops.size == 1);
@@ -73,7 +77,7 @@ static void check_jam(int at, int standing, elevator_Ending ending) {
   CHECK(is_at(report.stops.data->at, at) && is_at(outage->from, at) && outage->ending == ending);
   CHECK(lasts(outage->standing, standing) && lasts(outage->suspected, standing - 120));
   CHECK(outage->place.kind == elevator_Place_between);
-  CHECK(outage->place.between.below == 2 && report.stops.data->floors.below == 2);
+  CHECK(is_above_2_or_unknown(outage->place.between) && is_above_2_or_unknown(report.stops.data->floors));
 }
 
 // Nobody rides to the top floor after the break, so nothing shows which floors the car is among.
@@ -93,15 +97,20 @@ static void jam_after_short_break(void) { without_top_floor(HMS(3, 3, 0), true);
 static void jam_after_long_break(void) { without_top_floor(6 * HOUR, true); }
 static void no_jam_after_break(void) { without_top_floor(HMS(3, 3, 0), false); }
 
-static void long_jam_after_break(void) {
+static void long_jam(int departure) {
   break_on_wednesday(HMS(3, 3, 0));
-  serve_until(WED + HMS(7, 25, 0));
+  serve_until(departure);
   ride_to(7.5, 26 * HOUR);
   ride_to(0, 0);
   serve_until(FRI + 12 * HOUR);
   ask_january(6, 7);
-  check_jam(WED + HMS(7, 25, 9), 26 * HOUR, elevator_Ending_trip);
+  check_jam(departure + 9, 26 * HOUR, elevator_Ending_trip);
 }
+
+static void long_jam_after_break(void) { long_jam(WED + HMS(7, 25, 0)); }
+
+// Only the trips that follow can show that it was this stop, and not the one before, that was off.
+static void long_jam_on_first_trip(void) { long_jam(WED + 7 * HOUR); }
 
 static void jam_between_breaks(void) {
   break_on_wednesday(HMS(3, 3, 0));
@@ -127,6 +136,7 @@ static const struct {
   CASE(jam_after_long_break),
   CASE(no_jam_after_break),
   CASE(long_jam_after_break),
+  CASE(long_jam_on_first_trip),
   CASE(jam_between_breaks),
 };
 

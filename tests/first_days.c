@@ -27,7 +27,7 @@ static double height_of(double place) { return place == 0 ? 0 : block.lobby + 2.
 static void check_trip(const elevator_Place *to) {
   double said = UNPLACED, truth = block.truth[block.written++];
   if (to->kind == elevator_Place_floor) said = to->floor;
-  if (to->kind == elevator_Place_between) said = to->between.below + 0.5;
+  if (to->kind == elevator_Place_between) said = to->between.is_some ? to->between.value.below + 0.5 : NAN;
 
   if (said == truth) {
     block.placed++;

@@ -11,15 +11,18 @@ static void deliver(const elevator_Reading *reading) {
 
 static void begin(void) { begin_in("GMT0BST,M3.5.0/1,M10.5.0"); }
 
+static bool is_above(elevator_NeighborsOrNone floors, int below) {
+  return floors.is_some && floors.value.below == below && floors.value.above == below + 1;
+}
+
 // A place is a floor's number, with a half added between floors.
 static bool has_outage(double place, int from, int until, elevator_Ending ending) {
   if (report.outages.size != 1) return false;
   const elevator_Outage *outage = report.outages.data;
-  double found = outage->place.kind == elevator_Place_floor     ? outage->place.floor
-                 : outage->place.kind == elevator_Place_between ? outage->place.between.below + 0.5
-                                                                : -1;
-  return found == place && is_at(outage->from, from) && is_at(outage->until, until) &&
-         outage->ending == ending;
+  elevator_Place found = outage->place;
+  bool is_there = place == floor(place) ? found.kind == elevator_Place_floor && found.floor == place
+                                        : found.kind == elevator_Place_between && is_above(found.between, place);
+  return is_there && is_at(outage->from, from) && is_at(outage->until, until) && outage->ending == ending;
 }
 
 static bool outage_lasts(int standing, int suspected, int unknown) {
@@ -30,7 +33,7 @@ static bool outage_lasts(int standing, int suspected, int unknown) {
 
 static bool has_stop(int below, int at) {
   return report.strandings == 1 && report.stops.size == 1 && is_at(report.stops.data->at, at) &&
-         report.stops.data->floors.below == below && report.stops.data->floors.above == below + 1;
+         is_above(report.stops.data->floors, below);
 }
 
 static void check_dead_morning(int first, int last, int hours, int trips, int breakdowns, int standing) {

@@ -38,7 +38,7 @@ static double height_of(int floor) { return floor == 0 ? 0 : 1.2 + 2.7 * floor; 
 
 static double number_of(const elevator_Place *place) {
   if (place->kind == elevator_Place_unplaced) return -1;
-  return place->kind == elevator_Place_floor ? place->floor : place->between.below + 0.5;
+  return place->kind == elevator_Place_floor ? place->floor : place->between.value.below + 0.5;
 }
 
 static void count(elevator_EntryList entries) {

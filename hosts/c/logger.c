@@ -52,13 +52,19 @@ static void print_duration(int64_t milliseconds) {
   printf("%" PRId64 ":%02d:%02d", seconds / 3600, (int)(seconds / 60 % 60), (int)(seconds % 60));
 }
 
+static void print_neighbors(const elevator_NeighborsOrNone *floors) {
+  if (!floors->is_some) fputs("between floors that aren't known", stdout);
+  else printf("between floors %" PRId64 " and %" PRId64, floors->value.below, floors->value.above);
+}
+
 static void print_place(const elevator_Place *place) {
   switch (place->kind) {
     case elevator_Place_floor:
       printf("floor %" PRId64, place->floor);
       break;
     case elevator_Place_between:
-      printf("between %" PRId64 " and %" PRId64, place->between.below, place->between.above);
+      if (!place->between.is_some) print_neighbors(&place->between);
+      else printf("between %" PRId64 " and %" PRId64, place->between.value.below, place->between.value.above);
       break;
     case elevator_Place_unplaced:
       fputs("an unplaced stop", stdout);
@@ -78,7 +84,8 @@ static void print_trip(const elevator_Trip *trip) {
 
 static void print_stranding(const elevator_Stranding *stop) {
   print_time(stop->at);
-  printf(" STOPPED between floors %" PRId64 " and %" PRId64, stop->floors.below, stop->floors.above);
+  fputs(" STOPPED ", stdout);
+  print_neighbors(&stop->floors);
 }
 
 static void print_breakdown(const elevator_Breakdown *breakdown) {
@@ -246,10 +253,6 @@ static void print_total(const char *label, int64_t time, int64_t watched) {
     printf(" (%" PRId64 ".%02d%% of the watched time)", hundredths / 100, (int)(hundredths % 100));
   }
   putchar('\n');
-}
-
-static void print_neighbors(const elevator_Neighbors *floors) {
-  printf("between floors %" PRId64 " and %" PRId64, floors->below, floors->above);
 }
 
 static const char *const endings[] = {
