@@ -112,3 +112,37 @@ test "a jam that the car is found in after a break is kept" (seed: u16) {
     and part.place is :between(_)
     and (part.until - part.from - 180_000).abs() <= 5000
 }
+
+// Returns a scene in a new diary, whose survey can't end.
+fn unsurveyed_scene(seed: u16) -> Scene {
+  var scene = Scene { car: Car { rng: random.new(seed), height: 3.0 }, lobby: 3.0 }
+  scene.car.drift_per_hour = F64(scene.car.rng.between(-100, 100))
+  scene.car.wait(10)
+  for stop in 1..=9 {
+    stand_at(edit scene.car, scene.height_of(1 + stop % 3), 10)
+    scene.stops.push(:floor(1 + stop % 3))
+  }
+
+  scene
+}
+
+test "a jam between two floors that are in use is kept, though the others never are" (seed: u16) {
+  set_time_limit(120s)
+  var scene = unsurveyed_scene(seed)
+  scene.serve(scene.car.rng.below(20))
+  scene.jam()
+  scene.serve(scene.car.rng.below(20))
+  if scene.car.rng.chance(0.5) { scene.switch_off() }
+  scene.check()
+}
+
+test "a landing that a survey hasn't seen yet isn't a jam, however low its storey" (seed: u16) {
+  var scene = unsurveyed_scene(seed)
+  for height in [15.0, 9.0, 15.0, 6.0, 15.0, 3.0, 11.0 + 2.0 * scene.car.rng.float()] {
+    stand_at(edit scene.car, height, 150)
+    scene.stops.push(:unplaced)
+  }
+
+  scene.serve(scene.car.rng.below(5))
+  scene.check()
+}
