@@ -77,7 +77,8 @@ Where the readings can't settle between rules 5 and 7, README.md gives the limit
 - Entries wait for a day at most, or until the car is lost. A stop between floors is then reported
   as it was measured, or as unplaced if the temperature could explain it. They wait for up to a week
   if the car seems to have jammed, and it takes more trips or a survey to show that.
-- Losing the car also restarts an unfinished survey of the landings.
+- Losing the car also restarts an unfinished survey of the landings. Until a survey ends, the trips only show a
+  jam if it leaves no room for a landing, and the other stops around it are at landings that have been seen.
 - The landings are rechecked if the car twice stops 2 m or more from all of them, apart from jams of two
   minutes or more. Entries then wait, and the landings stay in use until a new survey replaces them.
   A recheck that finds none ends after 1,000 trips.

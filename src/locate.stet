@@ -136,7 +136,13 @@ pub type Verdict = yes | perhaps | no
 
 // Judges where the car began, and then where each move ended, by all the routes that fit the moves.
 // Those needn't agree on the floors. Returns none if no route fits.
-pub fn find_gaps(shaft: Shaft, scale: Scale, moves: [Move], hint: Hint?) -> List<Verdict>? {
+pub fn find_gaps(
+  shaft: Shaft,
+  scale: Scale,
+  moves: [Move],
+  hint: Hint?,
+  is_sketch: Bool,
+) -> List<Verdict>? {
   if shaft.landings.any(landing => stays_level(shaft, scale, landing.height, moves)) {
     return List.filled(moves.size + 1, Verdict.no)
   }
@@ -144,8 +150,9 @@ pub fn find_gaps(shaft: Shaft, scale: Scale, moves: [Move], hint: Hint?) -> List
   trials = run_trials(shaft, scale, moves, hint)
   best = try trials.min_by(trial => trial.cost)
 
-  // However few the moves are, they may include two jams.
-  if best.misfits > max_misfits(moves) + 1 { return none }
+  // However few the moves are, they may include two jams. But a sketch of the shaft may be wrong,
+  // so it has to fit every stop but one.
+  if best.misfits > if is_sketch { 1 } else { max_misfits(moves) + 1 } { return none }
 
   rivals = trials.filter(trial => trial.cost < best.cost + misfit_cost)
   routes = rivals.map(trial => (trial.cost - best.cost, trial.route(shaft, moves).stops))

@@ -11,7 +11,7 @@ import ./scale {
 import ./shaft { Landing, Shaft, Stop, min_storey }
 import ./spans { Millimeters }
 import ./stays { Stay, Trail }
-import ./survey { min_visits, suggests_jam, survey }
+import ./survey { min_visits, sketch, suggests_jam, survey }
 import ./visits { Move }
 
 // A search forgets older moves than this, which bounds its time and memory.
@@ -61,6 +61,17 @@ pub SearchV1 is Bytes
 // Returns the place for the latest stop's stay, unless the car was lost on its way there.
 fn Search.latest_stay(self) -> edit Stay?? {
   if @moves.is_empty() { (try @hint).stay } else { @moves[@moves.size - 1].stay }
+}
+
+// Returns whether the first stop lasted two minutes, and then whether that of each move did. One
+// beyond the shaft is left out, since a route can't begin there and would put it between floors.
+fn Search.stays(self, shaft: Shaft?, scale: Scale) -> List<Bool> {
+  is_first = @began_with_stay
+    or (@hint is some(hint)
+      and hint.stay is not none
+      and shaft is some(known)
+      and hint.move().stop(known, scale, hint.from).place is not :unplaced)
+  [is_first][..] + @moves.map(move => move.stay is not none)
 }
 
 // Ends the latest stop, in which the car had risen by `creep`.
@@ -149,20 +160,21 @@ pub fn Navigator.suspects_jam(self) -> Bool {
 pub fn Navigator.find_jams(edit self) -> List<Bool> {
   :searching(search) = edit @position else return []
   search.has_doubtful_jam = false
-  shaft = @shaft else return []
+  var judged: List<Bool> = search.stays(@shaft, @scale).last_items(judging_moves + 1)
+  if search.moves.is_empty() or not judged.has(true) { return [] }
+
+  shaft = @shaft else {
+    sketched = sketch(@floors.size, search.moves) else return []
+    first = search.moves.size + 1 - judged.size
+    judged = List.filled_by(judged.size, at => judged[at] and sketched.cramped.has(first + at))
+    if not judged.has(true) { return [] }
+    sketched.shaft
+  }
+
   moves = search.moves.last_items(2 * judging_moves)
   hint = if moves.size == search.moves.size { search.hint } else { none }
-
-  // A route can't begin outside the shaft, so it would put a stop there between floors.
-  is_first_stay = search.began_with_stay
-    or (hint is some(known)
-      and known.stay is not none
-      and known.move().stop(shaft, @scale, known.from).place is not :unplaced)
-  stays = ([is_first_stay][..] + moves.map(move => move.stay is not none))
-  judged = stays.last_items(judging_moves + 1)
-  if moves.is_empty() or not judged.has(true) { return [] }
-
-  verdicts = (find_gaps(shaft, @scale, moves, hint) else return []).last_items(judged.size)
+  verdicts =
+    (find_gaps(shaft, @scale, moves, hint, @shaft is none) else return []).last_items(judged.size)
   search.has_doubtful_jam = any at, is_stay in judged { is_stay and verdicts[at] == :perhaps }
   List.filled_by(judged.size, at => judged[at] and verdicts[at] == :yes)
 }

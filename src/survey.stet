@@ -12,6 +12,10 @@ const spot_radius = 1000
 // A stop that's this close to a spot needs no other move to show that it's there.
 const level_radius = 800
 
+// A stop that's this far from a busy spot is neither level with it nor at the next landing.
+const min_cramped = 500
+const max_cramped = 1650
+
 // A fault seldom stops the car in the same spot this often.
 pub const min_visits = 3
 
@@ -42,6 +46,22 @@ pub fn survey(floors: [Int], moves: [Move]) -> Shaft? {
     return none
   }
 
+  shaft_of(floors, spots)
+}
+
+// What an unfinished survey has shown. The shaft may lack any number of landings, so its floors are
+// only numbered in order. `cramped` has the stops that left no room to be one of those it lacks.
+pub data Sketch { shaft: Shaft, cramped: List<Int> }
+
+// Returns none unless nearly all the stops were at landings that the moves have shown.
+pub fn sketch(floor_count: Int, moves: [Move]) -> Sketch? {
+  walked = try walk(floor_count, moves)
+  spots = likely_landings(walked.spots).filter(spot => spot.visits >= min_visits)
+  if spots.size < 2 or 8 * spots.sum(spot => spot.visits) < 7 * moves.size { return none }
+  Sketch { shaft: shaft_of(List.filled_by(spots.size, at => at), spots), cramped: walked.cramped }
+}
+
+fn shaft_of(floors: [Int], spots: [Spot]) -> Shaft {
   Shaft {
     landings: List.filled_by(floors.size, at => Landing {
       floor: floors[at],
@@ -76,6 +96,9 @@ data Walk {
 
   // The stops that were put at a spot which they had missed.
   missed: List<Int> = [],
+
+  // The stops that were off the busiest spot near them, by too little for another landing.
+  cramped: List<Int> = [],
 }
 
 // Follows the moves from a height of 0. Each stop is a new spot, until it's sure to be another.
@@ -97,6 +120,7 @@ fn Walk.add(edit self, stop: Int, move: Move, next: Millimeters?) {
   latest = @spots.size
   height = @chart.height(latest)
   missed = if next is some(rise) { missed_spot(@spots, height, rise) } else { none }
+  if is_cramped(@spots, height) { @cramped.push(stop) }
   @spots.push(Spot { height, first: stop, last: stop, time })
   if missed is some(spot) and @doubt(spot, latest) <= spot_radius {
     @missed.push(stop)
@@ -177,6 +201,11 @@ fn missed_spot(spots: [Spot], height: Millimeters, next: Millimeters) -> Int? {
 
   best = try odds.find_max_by(each => each)
   if odds[best] > 0 { best } else { none }
+}
+
+fn is_cramped(spots: [Spot], height: Millimeters) -> Bool {
+  near = spots.filter(spot => (spot.height - height).abs() <= max_cramped)
+  near.max_by(spot => spot.visits) is some(spot) and (spot.height - height).abs() > min_cramped
 }
 
 fn visits_at(spots: [Spot], height: Millimeters) -> Int {
