@@ -36,15 +36,25 @@ static void stand_until(int64_t time) {
 
 static void switch_off_until(int64_t time) { tick = time * 10; }
 
+// For how many seconds the car creeps into each landing at 0.25 m/s, if it has two speeds.
+static double creep;
+
 // Rides at 1 m/s, and then stands for some seconds.
 static void ride_to(double target, int seconds) {
-  double start = height, way = target > start ? 1 : -1, distance = fabs(target - start);
-  double thrust = 0.7, ramp = 1 / thrust, duration = distance + ramp;
-  for (double t = 0; t < duration; t += 0.1) {
-    double edge = fmin(t, duration - t);
-    double covered = edge < ramp ? thrust * edge * edge / 2 : edge - ramp / 2;
-    height = start + way * (edge == t ? covered : distance - covered);
-    sense(edge >= ramp ? 0 : edge == t ? way * thrust : -way * thrust);
+  double start = height, way = target > start ? 1 : -1, low = creep > 0 ? 0.25 : 0;
+  double cruise = fabs(target - start) - (2 - low * low) / 1.4 - low * creep - low * low / 2;
+  const struct { double duration, thrust; } legs[] = {
+    {1 / 0.7, 0.7}, {cruise, 0}, {(1 - low) / 0.7, -0.7}, {creep, 0}, {low, -1},
+  };
+
+  double t = 0, speed = 0, covered = 0;
+  for (int leg = 0; leg < 5; leg++) {
+    double duration = legs[leg].duration, thrust = legs[leg].thrust;
+    for (; t < duration; t += 0.1) {
+      height = start + way * (covered + speed * t + thrust * t * t / 2);
+      sense(way * thrust);
+    }
+    t -= duration, covered += speed * duration + thrust * duration * duration / 2, speed += thrust * duration;
   }
   height = target;
   for (int i = 0; i < seconds * 10; i++) sense(0);
@@ -68,8 +78,9 @@ static void serve_ahead_until(int ahead, int64_t until) {
 
 static void serve_until(int64_t until) { serve_ahead_until(0, until); }
 
+// The block has the floors that the routine serves.
 static void begin_in(const char *zone) {
-  elevator_IntSlice floors = {(int64_t[]){0, 1, 2, 3, 4, 5}, 6};
+  elevator_IntSlice floors = {(int64_t[]){0, 1, 2, 3, 4, 5, 6, 7, 8, 9}, routine.top + 1};
   elevator_DiaryOrBadSetup made = elevator_Diary_new(floors, (elevator_Str){zone, strlen(zone)}, START);
   CHECK(made.kind == elevator_DiaryOrBadSetup_ok);
   diary = made.ok, tick = 0, height = 0;

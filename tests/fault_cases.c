@@ -8,9 +8,17 @@
 #define JANUARY(day) (((day) - 4) * DAY)
 #define FEBRUARY(day) JANUARY(31 + (day))
 
+// Where the first trips ended, or -1 if that wasn't at a floor.
+static int stops[720], trips;
+
 static void deliver(const elevator_Reading *reading) {
   elevator_EntryListOrRefusal pushed = elevator_Diary_push(&diary, reading);
   CHECK(pushed.kind == elevator_EntryListOrRefusal_ok);
+  for (size_t at = 0; at < pushed.ok.size; at++) {
+    const elevator_Entry *entry = &pushed.ok.data[at];
+    if (entry->kind != elevator_Entry_trip || trips == 720) continue;
+    stops[trips++] = entry->trip.to.kind == elevator_Place_floor ? entry->trip.to.floor : -1;
+  }
   elevator_drop_EntryList(&pushed.ok);
 }
 
@@ -123,6 +131,19 @@ static void jam_between_breaks(void) {
   restart("unplaced_jam");
 }
 
+static void two_speeds(int seconds) {
+  routine.top = 9, creep = seconds;
+  begin_in("UTC0");
+  serve_until(FRI + 12 * HOUR);
+  ask_january(4, 7);
+  CHECK(is_clean() && report.trips == 720);
+  for (int at = 0; at < 720; at++) CHECK(stops[at] == (at % 2 ? 0 : at / 2 % 9 + 1));
+}
+
+static void creep_for_three(void) { two_speeds(3); }
+static void creep_for_five(void) { two_speeds(5); }
+static void creep_for_six(void) { two_speeds(6); }
+
 #define CASE(name) {#name, name}
 
 static const struct {
@@ -138,6 +159,9 @@ static const struct {
   CASE(long_jam_after_break),
   CASE(long_jam_on_first_trip),
   CASE(jam_between_breaks),
+  CASE(creep_for_three),
+  CASE(creep_for_five),
+  CASE(creep_for_six),
 };
 
 // With no arguments, it lists the cases.
