@@ -399,3 +399,53 @@ test "an emergency stop isn't taken for a draft" (seed: u16) { check_emergency_s
 test "nor is one that falls inside one frame, or is only half felt" {
   check_emergency_stop(each(1197, 5318, 35_903, 63_713))
 }
+
+// Changes speed steadily for some seconds. `lag` is how far into that the first reading comes, and
+// the result is the same for whatever follows.
+fn Car.glide(edit self, from: F64, to: F64, seconds: F64, lag: F64) -> F64 {
+  var elapsed = lag
+  start = @height
+  while elapsed < seconds {
+    @height = start + (from + (to - from) * elapsed / seconds / 2.0) * elapsed
+    @sense((to - from) / seconds)
+    elapsed += F64(@period) / 1000.0
+  }
+
+  @height = start + (from + to) / 2.0 * seconds
+  elapsed - seconds
+}
+
+fn check_creeps(seed: u16) {
+  var rng = random.new(seed)
+  for _ in 0..10 {
+    var car = Car { rng: random.new(rng.next()), vibration: 0.02 }
+    way = if rng.chance(0.5) { 1.0 } else { -1.0 }
+    (fast, slow) = (way * (0.6 + rng.float()), way * 0.25)
+    car.wait(60)
+    for _ in 0..rng.below(5) { car.sense(0.0) }
+
+    var lag = 0.1 * rng.float()
+    for (from, to, seconds) in [
+      (0.0, fast, fast.abs() / 0.7),
+      (fast, fast, 40.0 * rng.float()),
+      (fast, slow, (fast - slow).abs() / 0.7),
+      (slow, slow, 6.0 * rng.float()),
+      (slow, 0.0, 0.25),
+    ] {
+      lag = car.glide(from, to, seconds, lag)
+    }
+
+    arrived = car.now
+    car.wait(10)
+
+    // The ride has to end within a landing's margin of where the car did.
+    expect events(car) is [ride]
+      and ride.activity is :ride(rise)
+      and (F64(rise) - car.height * 1000.0).abs() <= 500.0
+      and (ride.until - arrived).abs() <= 2500
+  }
+}
+
+test "a ride ends where the car comes to rest, after up to six seconds of creep" (seed: u16) {
+  check_creeps(seed)
+}
