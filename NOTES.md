@@ -56,7 +56,8 @@ Where the readings can't settle between rules 5 and 7, README.md gives the limit
 - A trip rises or falls at least 0.5 m, reaches 0.25 m/s, and starts with over 0.15 m/s². A stop
   has to last two or three seconds to be seen. A trip's rise leaves out sudden drafts. A move isn't a
   trip unless some push of over 0.15 m/s² wears off again, so tilting the logger isn't one.
-- A slower move isn't a trip. After a jam, the next trip then starts between the floors, and
+- A ride that ends with up to six seconds at 0.25 m/s is one trip, which ends where the car comes to rest.
+- A move that's too slow for a trip isn't one. After a jam, the next trip then starts between the floors, and
   suspicion lasts until that trip. If a parked car seems to creep to another landing, entries wait as
   they do for a lost car. Its next trip still starts where the last one ended, but ends at the right floor.
 - Time is unknown and "unreadable" if the pressure jumps by 60 Pa with no motion felt, if it doesn't

@@ -37,6 +37,10 @@ const braked_speed = 150
 const speed_drift = 10
 const braked_frames = 4
 
+// A two-speed elevator slows to 0.25 m/s, and creeps into its landing. Its brake then takes off
+// more than this much less speed than its start gave it, and nearly always over twice as much.
+const min_creep_speed = 65
+
 // The pressure at each end of a ride is the mean of this many frames.
 const level_frames = 3
 
@@ -192,7 +196,8 @@ pub fn Detector.add(edit self, sample: Sample) -> Span? {
     }
   }
 
-  if sample.time - @heard_until() > max_silence { @start_waiting(:no_readings, @rest_pressure()) }
+  interval = sample.time - @heard_until()
+  if interval > max_silence { @start_waiting(:no_readings, @rest_pressure()) }
   @last_reading = sample.time
 
   if sample.time - @clock > max_unrest {
@@ -208,7 +213,7 @@ pub fn Detector.add(edit self, sample: Sample) -> Span? {
   match @state {
     :waiting(wait) => @settle(wait)
     :resting(rest) => @stand(rest, frame)
-    :running(run) => @travel(run, frame)
+    :running(run) => @travel(run, frame, interval)
   }
 }
 
@@ -286,8 +291,9 @@ fn Detector.stand(edit self, take rest: Rest, frame: Frame) -> Span? {
   @advance(frame.until, :still)
 }
 
-// Extends a move by a frame, and ends it if the car has stopped.
-fn Detector.travel(edit self, take run: Run, frame: Frame) -> Span? {
+// Extends a move by a frame, and ends it if the car has stopped. `interval` is the time between
+// the latest two readings.
+fn Detector.travel(edit self, take run: Run, frame: Frame, interval: Int) -> Span? {
   run.feel(frame)
   @state = :running(run)
   if edit @track is some(track) { track.push(frame) }
@@ -296,7 +302,7 @@ fn Detector.travel(edit self, take run: Run, frame: Frame) -> Span? {
   if not has_braked and not is_rest(@recent) { return none }
 
   pace = @pace(run)
-  if pace.rides_on(has_braked, @recent) { return none }
+  if pace.rides_on(has_braked, @recent) or @creeps_on(run, has_braked, interval) { return none }
   if has_braked { @recent.remove_range(0, @recent.size - braked_frames) }
 
   // If the logger was knocked askew, gravity has a new reading from now on.
@@ -317,6 +323,27 @@ fn Detector.travel(edit self, take run: Run, frame: Frame) -> Span? {
   was_unmeasured = pace.is_beyond_bounce() and @is_barometer_stuck()
   if not was_unfelt and not was_unmeasured { return @advance(until, :still) }
   @advance(until, :unknown(Lapse { reason: :unreadable, shift: none }))
+}
+
+// Returns true if the car has only slowed, and both sensors show that it's still on its way. Noise
+// in a long ride can hide such a speed, so this goes by the pushes alone.
+fn Detector.creeps_on(self, run: Run, has_braked: Bool, interval: Int) -> Bool {
+  frames = @track else return false
+  var speed = 0, fastest = 0
+  for at in level_frames - 1..frames.size {
+    if is_near_push(frames, at, run.gravity) { speed += speed_gained(frames[at], run.gravity) }
+    if speed.abs() > fastest.abs() { fastest = speed }
+  }
+
+  // With fewer than ten readings a second, more of a push can fall between them.
+  (left, least) = (speed * fastest.sign(), min_creep_speed * max(interval, 100) / 100)
+  if not least < left < 2 * min_speed <= fastest.abs() { return false }
+
+  // The few frames after a brake are too noisy to insist on a creep that was plainly felt.
+  calm = if has_braked { @recent.last_items(braked_frames) } else { @recent[..] }
+  way = (mean_pressure(calm) - run.start_pressure).sign()
+  way * pressure_gain(calm)
+    > if has_braked and left > 2 * least { -rest_tolerance / 4 } else { rest_tolerance / 2 }
 }
 
 // Returns true if the pressure was just the same all through the move, and around it.
@@ -353,9 +380,7 @@ fn Detector.pace(self, run: Run) -> Pace {
   for at in level_frames - 1..frames.size {
     frame = frames[at]
     speed += speed_gained(frame, run.gravity)
-    if not frames[at - 1..].first_items(3).any(near => is_push(near, run.gravity)) {
-      coasted += frame.until - frame.from
-    }
+    if not is_near_push(frames, at, run.gravity) { coasted += frame.until - frame.from }
 
     pace.speed = speed.abs() - speed_drift * coasted / 1000
     pace.top_speed = max(pace.top_speed, pace.speed)
@@ -434,6 +459,10 @@ fn is_push(frame: Frame, gravity: Baseline) -> Bool {
   (frame.acceleration - gravity.value()).abs() > min_push
 }
 
+fn is_near_push(frames: [Frame], at: Int, gravity: Baseline) -> Bool {
+  frames[at - 1..].first_items(3).any(near => is_push(near, gravity))
+}
+
 fn is_rest(frames: [Frame]) -> Bool {
   if frames.size < rest_frames { return false }
 
@@ -441,9 +470,11 @@ fn is_rest(frames: [Frame]) -> Bool {
   not frames.any(frame => is_push(frame, gravity)) and pressure_change(frames) <= rest_tolerance
 }
 
-fn pressure_change(frames: [Frame]) -> Int {
+fn pressure_change(frames: [Frame]) -> Int { pressure_gain(frames).abs() }
+
+fn pressure_gain(frames: [Frame]) -> Int {
   half = frames.size / 2
-  (mean_pressure(frames[..half]) - mean_pressure(frames[half..])).abs()
+  mean_pressure(frames[half..]) - mean_pressure(frames[..half])
 }
 
 fn mean_pressure(frames: [Frame]) -> Int { frames.sum(frame => frame.pressure) / frames.size }

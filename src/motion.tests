@@ -449,3 +449,7 @@ fn check_creeps(seed: u16) {
 test "a ride ends where the car comes to rest, after up to six seconds of creep" (seed: u16) {
   check_creeps(seed)
 }
+
+test "that's so even if the readings miss much of its start, and catch all of its brake" {
+  check_creeps(175)
+}
