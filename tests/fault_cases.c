@@ -11,8 +11,17 @@
 // Where the first trips ended, or -1 if that wasn't at a floor.
 static int stops[720], trips;
 
-static void deliver(const elevator_Reading *reading) {
-  elevator_EntryListOrRefusal pushed = elevator_Diary_push(&diary, reading);
+// A stuck sensor repeats its last value. `gust` is added to the pressure, in pascals.
+static enum Sensor { NEITHER, BAROMETER, ACCELEROMETER } stuck;
+static int gust;
+
+static void deliver(const elevator_Reading *sensed) {
+  static elevator_Reading reading;
+  reading.time = sensed->time;
+  if (stuck != BAROMETER) reading.pressure = sensed->pressure + 1000 * gust;
+  if (stuck != ACCELEROMETER) reading.acceleration = sensed->acceleration;
+
+  elevator_EntryListOrRefusal pushed = elevator_Diary_push(&diary, &reading);
   CHECK(pushed.kind == elevator_EntryListOrRefusal_ok);
   for (size_t at = 0; at < pushed.ok.size; at++) {
     const elevator_Entry *entry = &pushed.ok.data[at];
@@ -144,6 +153,33 @@ static void creep_for_three(void) { two_speeds(3); }
 static void creep_for_five(void) { two_speeds(5); }
 static void creep_for_six(void) { two_speeds(6); }
 
+// The car is dead from 09:00 to 14:00 on two days, and works in between.
+static void two_faults(enum Sensor sensor, int pascals) {
+  begin_in("UTC0");
+  serve_until(JANUARY(20) + 9 * HOUR);
+  stand_until(JANUARY(20) + 11 * HOUR);
+  gust = pascals;
+  stand_until(JANUARY(20) + HMS(11, 0, 20));
+  gust = 0;
+  stand_until(JANUARY(20) + 14 * HOUR);
+  stuck = sensor;
+  serve_until(JANUARY(22) + 9 * HOUR);
+  stuck = NEITHER;
+  stand_until(JANUARY(22) + 14 * HOUR);
+  serve_until(JANUARY(23) + 8 * HOUR);
+
+  ask_january(21, 21);
+  CHECK(is_clean());
+  ask_january(20, 22);
+  CHECK(report.is_final && report.outages.size == 2 && report.breakdowns == 2);
+  CHECK(report.outages.data[0].until <= START + 1000LL * (JANUARY(20) + HMS(14, 15, 0)));
+  CHECK(is_at(report.outages.data[1].until, JANUARY(22) + 14 * HOUR));
+}
+
+static void stuck_barometer(void) { two_faults(BAROMETER, 0); }
+static void stuck_accelerometer(void) { two_faults(ACCELEROMETER, 0); }
+static void gust_in_outage(void) { two_faults(NEITHER, 90); }
+
 #define CASE(name) {#name, name}
 
 static const struct {
@@ -162,6 +198,9 @@ static const struct {
   CASE(creep_for_three),
   CASE(creep_for_five),
   CASE(creep_for_six),
+  CASE(stuck_barometer),
+  CASE(stuck_accelerometer),
+  CASE(gust_in_outage),
 };
 
 // With no arguments, it lists the cases.
