@@ -96,8 +96,9 @@ Where the readings can't settle between rules 5 and 7, README.md gives the limit
   time of a short break doesn't count toward those hours.
 - Suspicion lasts until the next trip, even overnight, since a car that was wound to a landing is usually
   left switched off. It has to build up again if the car is lost, or moves in a break.
-- A breakdown or a stop between floors counts once until a trip is seen, however often midnight or
-  unknown time interrupts it.
+- A breakdown or a stop between floors counts once until a ride is seen, however often midnight or
+  unknown time interrupts it. With one sensor stuck, a ride that the other shows is enough, and a gust or a knock
+  isn't. That ride is unreadable and no trip, so the outage before it is one whose end wasn't seen.
 - A trip and its stop count on the day that it departs. A stop between floors whose trip wasn't seen
   counts on the day that the car is found there.
 - An outage is one counted breakdown with all its pieces, from the first one's "still since" to the last

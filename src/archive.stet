@@ -26,7 +26,8 @@ pub type Archive {
   today: Today,
   last_departure: Time? = none,
 
-  // The outages that a trip has come after, and the one that may yet have more pieces.
+  // The outages that a trip or another outage has come after, and the one that may yet have more
+  // pieces.
   outages: List<Outage> = [],
   open: Outage? = none,
 
@@ -108,6 +109,9 @@ fn Archive.depart(edit self, departed: Time) {
 // `earlier` has the entries that came between `stillness` and this piece.
 fn Archive.add_piece(edit self, piece: Breakdown, earlier: [Entry], stillness: Stillness) {
   :at(start) = @start else return
+
+  // A ride that only one sensor showed has ended the last outage, though it wasn't a trip.
+  if piece.is_new and @open.take() is some(ended) { @outages.push(ended) }
 
   // The first piece of an outage that was under way at the start is taken to reach back to then.
   is_first = piece.is_new and piece.still_since >= start

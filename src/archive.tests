@@ -178,12 +178,13 @@ fn Book.suffer(edit self, edit rng: random.Rng) {
     max(0, to_midnight - 5000),
   ]
   length = lengths[rng.below(lengths.size)]
-  match rng.below(10) {
+  match rng.below(11) {
     0 => @ride_to(:floor(0))
     1 => @ride_to(jam)
     2 => @switch_off(min(length, 2 * minute), none)
     3 => @switch_off(length, if rng.chance(0.5) { jam } else { :unplaced })
     4 | 5 => @release()
+    6 => @spend(minute, :unknown(Lapse { reason: :unreadable, shift: none, had_ride: true }), jam)
     else => @stand(length)
   }
 }

@@ -39,7 +39,7 @@ pub type Ledger {
   // The stretch that has run up to the clock, and hasn't been written yet.
   breakdown: Breakdown? = none,
 
-  // These are only cleared by a trip, so that a break in the recording doesn't double a fault.
+  // These are only cleared by a ride, so that a break in the recording doesn't double a fault.
   has_stranded: Bool = false,
   has_broken_down: Bool = false,
 }
@@ -270,16 +270,16 @@ fn Ledger.record(edit self, span: Span, place: Place?, edit entries: List<Entry>
     :ride(rise) => {
       from = @last_arrival else @here
       entries.push(:trip(Trip { departed: span.from, arrived: span.until, from, to, rise }))
-      (@last_arrival, @has_stranded, @has_broken_down) = (to, false, false)
-      @trip_calendar = none
+      (@last_arrival, @trip_calendar) = (to, none)
       @today.trips += 1
-      @habits.add_ride(span.from, span.until)
+      @end_fault(span)
       @habits.add_trip(span.from)
       if place is not none { @arrive(to, span.until, edit entries) }
     }
     :unknown(lapse) => if span.from < span.until {
       entries.push(:unknown(Unknown { from: span.from, until: span.until, reason: lapse.reason }))
       if lapse.reason is :no_readings { @last_arrival = none }
+      if lapse.had_ride { @end_fault(span) }
     }
   }
 
@@ -315,6 +315,12 @@ fn Ledger.record(edit self, span: Span, place: Place?, edit entries: List<Entry>
   if place is not none and span.activity is :unknown(lapse) and not @has_stayed(lapse, to) {
     @arrive(to, span.until, edit entries)
   }
+}
+
+// Notes that the car was seen to ride in this span, so that a later fault counts anew.
+fn Ledger.end_fault(edit self, span: Span) {
+  (@has_stranded, @has_broken_down) = (false, false)
+  @habits.add_ride(span.from, span.until)
 }
 
 // Returns true if the car was followed through the lapse, and is at the same landing. What shifted

@@ -9,6 +9,7 @@ import ./drafts { Step, jumps, median }
 import ./frames { Frame, Framer }
 import ./readings { Sample, Time }
 import ./rules { Lull, Stretch, is_recorded }
+import ./shaft { min_storey }
 import ./spans { Activity, Lapse, Millimeters, Reason, Span }
 
 // A longer silence could hide the whole of a start, so it breaks the recording.
@@ -57,6 +58,9 @@ const max_weather = 300_000
 // Each frame of a rest moves the jitter by this much, so that it settles on the median.
 const jitter_step = 5
 
+// No car takes this long to speed up and brake again.
+const max_push = 15_000
+
 // No ride lasts this long.
 const max_unrest = 600_000
 
@@ -76,7 +80,10 @@ data Rest { gravity: Baseline, pressure: Baseline }
 data Run { gravity: Baseline, start_pressure: Int, speed: Int = 0, top_speed: Int = 0 }
 
 // The wait for a first rest, after a lapse that began at `start_pressure`.
-data Wait { reason: Reason, start_pressure: Int? }
+data Wait { reason: Reason, start_pressure: Int?, had_ride: Bool = false }
+
+// A push that left the car with this speed, if it was the start of a ride.
+data Launch { at: Time, speed: Int }
 
 type State = waiting(Wait) | resting(Rest) | running(Run)
 
@@ -95,6 +102,9 @@ pub type Detector {
 
   // The usual change of pressure from one frame to the next in a standing car, in millipascals.
   jitter: Int = 1000,
+
+  // With a stuck barometer a cruise passes for a rest, so its start has to wait for its brake.
+  launch: Launch? = none,
 }
 
 pub Detector is Bytes
@@ -253,7 +263,7 @@ fn Detector.settle(edit self, wait: Wait) -> Span? {
 
   until = @recent[0].from
   pressure = mean_pressure(@recent)
-  var lapse = Lapse { reason: wait.reason, shift: none }
+  var lapse = Lapse { reason: wait.reason, shift: none, had_ride: wait.had_ride }
   if wait.start_pressure is some(before) and until - @clock <= max_bridge {
     rise = rise_between(before, pressure)
     lapse.shift = if rise.abs() < min_rise { 0 } else { rise }
@@ -278,7 +288,8 @@ fn Detector.stand(edit self, take rest: Rest, frame: Frame) -> Span? {
   }
 
   if (frame.pressure - rest.pressure.value()).abs() > max_gust {
-    @state = :waiting(Wait { reason: :unreadable, start_pressure: none })
+    had_ride = is_unfelt_ride(@recent)
+    @state = :waiting(Wait { reason: :unreadable, start_pressure: none, had_ride })
     @recent = [frame]
     return none
   }
@@ -301,16 +312,16 @@ fn Detector.travel(edit self, take run: Run, frame: Frame, interval: Int) -> Spa
   has_braked = run.has_braked(@recent, frame.until - @clock)
   if not has_braked and not is_rest(@recent) { return none }
 
+  // With a stuck barometer, only time tells a long push from a tilt.
+  is_tilted = is_push(frame, run.gravity)
+  if is_tilted and frame.until - @clock < max_push and @is_barometer_stuck() { return none }
+
   pace = @pace(run)
   if pace.rides_on(has_braked, @recent) or @creeps_on(run, has_braked, interval) { return none }
   if has_braked { @recent.remove_range(0, @recent.size - braked_frames) }
 
   // If the logger was knocked askew, gravity has a new reading from now on.
-  gravity = if is_push(frame, run.gravity) {
-    Baseline(mean_acceleration(@recent))
-  } else {
-    run.gravity
-  }
+  gravity = if is_tilted { Baseline(mean_acceleration(@recent)) } else { run.gravity }
 
   pressure = mean_pressure(@recent.first_items(level_frames))
   @state = :resting(Rest { gravity, pressure: Baseline(pressure) })
@@ -322,7 +333,41 @@ fn Detector.travel(edit self, take run: Run, frame: Frame, interval: Int) -> Spa
   was_unfelt = (pressure - run.start_pressure).abs() > max_gust
   was_unmeasured = pace.is_beyond_bounce() and @is_barometer_stuck()
   if not was_unfelt and not was_unmeasured { return @advance(until, :still) }
-  @advance(until, :unknown(Lapse { reason: :unreadable, shift: none }))
+
+  had_ride = was_unmeasured and not is_tilted and @ends_felt_ride(run, pace, until)
+  @advance(until, :unknown(Lapse { reason: :unreadable, shift: none, had_ride }))
+}
+
+// Returns true if the accelerometer is stuck, and the pressure changes at a car's steady pace. A
+// gust is over within a frame or two.
+fn is_unfelt_ride(frames: [Frame]) -> Bool {
+  if frames.size < rest_frames
+      or frames.any(frame => frame.acceleration != frames[0].acceleration) {
+    return false
+  }
+
+  way = (frames[frames.size - 1].pressure - frames[0].pressure).sign()
+  changes = pressure_changes(frames).map(change => way * change)
+  changes.all(change => change < max_gust / 2)
+    and changes.count(change => change <= rest_tolerance / 2) <= 1
+}
+
+// Returns true if the accelerometer alone shows that the car started, covered a storey and has now
+// braked. A knock does only one of those.
+fn Detector.ends_felt_ride(edit self, run: Run, pace: Pace, until: Time) -> Bool {
+  launch = @launch.take()
+  if 2 * pace.speed < pace.top_speed {
+    return pace.top_speed * (until - @clock) / 1000 >= min_storey
+  }
+
+  if launch is some(start)
+      and until - start.at <= max_bridge
+      and 2 * (start.speed + run.speed).abs() < start.speed.abs() {
+    return start.speed.abs() * (until - start.at) / 1000 >= min_storey
+  }
+
+  @launch = Launch { at: @clock, speed: run.speed }
+  false
 }
 
 // Returns true if the car has only slowed, and both sensors show that it's still on its way. Noise
@@ -406,7 +451,7 @@ fn Pace.rides_on(self, has_braked: Bool, frames: [Frame]) -> Bool {
   if has_braked { return is_slow and @speed >= braked_speed }
   if is_slow and pressure_change(frames) > rest_tolerance / 2 { return true }
 
-  changes = List.filled_by(frames.size - 1, at => frames[at + 1].pressure - frames[at].pressure)
+  changes = pressure_changes(frames)
   is_unbraked = 2 * @speed >= @top_speed
   has_swung = any at in 1..changes.size { (changes[at - 1] + changes[at]).abs() > max_swing }
   @speed >= min_speed
@@ -475,6 +520,10 @@ fn pressure_change(frames: [Frame]) -> Int { pressure_gain(frames).abs() }
 fn pressure_gain(frames: [Frame]) -> Int {
   half = frames.size / 2
   mean_pressure(frames[half..]) - mean_pressure(frames[..half])
+}
+
+fn pressure_changes(frames: [Frame]) -> List<Int> {
+  List.filled_by(frames.size - 1, at => frames[at + 1].pressure - frames[at].pressure)
 }
 
 fn mean_pressure(frames: [Frame]) -> Int { frames.sum(frame => frame.pressure) / frames.size }

@@ -223,7 +223,7 @@ test "travel that the barometer misses isn't stillness, at any speed" {
   car.wait(10)
   car.visit([each(2.8, 28.0)])
   for edit reading in car.readings { reading.pressure = 100_000_000 }
-  expect events(car).first()?.activity == :unknown(Lapse { reason: :unreadable, shift: none })
+  expect events(car)[0].activity is :unknown(Lapse { reason: :unreadable, shift: none, .. })
 }
 
 test "a bounce is still only a bounce to a barometer with no noise" {

@@ -10,8 +10,13 @@ pub type Millimeters = Int
 pub type Reason = no_readings | unreadable
 
 // `shift` is how far the car rose meanwhile, if the air pressure can still tell. Up to `weather` of
-// it may only be the weather.
-pub data Lapse { reason: Reason, shift: Millimeters?, weather: Millimeters = 0 }
+// it may only be the weather. With `had_ride`, one sensor was stuck and the other showed a ride.
+pub data Lapse {
+  reason: Reason,
+  shift: Millimeters?,
+  weather: Millimeters = 0,
+  had_ride: Bool = false,
+}
 
 // A ride holds how far the car rose, which is negative on the way down.
 pub type Activity = still | ride(Millimeters) | unknown(Lapse)

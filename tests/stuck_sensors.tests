@@ -29,20 +29,27 @@ fn report_after(take car: Car, sensor: Sensor, from: Int) -> Report {
   diary.report(january(4), january(4))
 }
 
-test "an errand that only one sensor shows ends an outage, and the next counts anew" (seed: u16) {
+fn check_errand(seed: u16) {
   var car = jammed_car(seed)
   from = car.readings.size
   car.top_speed = 0.5 + 2.0 * car.rng.float()
-  call_at(edit car, [0, 5], car.rng.between(5, 60))
+  seconds = car.rng.between(5, 60)
+  call_at(edit car, [0, 5], seconds)
+  at_top = car.now - 1000 * seconds
   stand_at(edit car, 8.3, 10)
-  left = car.readings[from].time
 
   report = report_after(car, each(Sensor.barometer, Sensor.accelerometer), from)
   expect (report.breakdowns, report.strandings) == (2, 2)
   [first, second] = report.outages else panic("not two outages")
-  expect first.until <= left + 20_000 < second.from
+  expect first.until < at_top and second.from > at_top - 5000
   expect report.standing == first.standing + second.standing
 }
+
+test "an errand that only one sensor shows ends an outage, and the next counts anew" (seed: u16) {
+  check_errand(seed)
+}
+
+test "a fast car's long push isn't taken for a tilt" { check_errand(9) }
 
 fn Car.disturb(edit self) {
   force = (0.3 + 1.2 * @rng.float()) * if @rng.chance(0.5) { 1.0 } else { -1.0 }
