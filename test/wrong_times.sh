@@ -97,3 +97,20 @@ at 500000 500000 900000 | log state
 at 0 | log unbegun
 [ "$(skipped)" = 0 ] && [ ! -s diary ] && [ ! -e unbegun ] || fail "One reading began a diary."
 if at 0 | ./logger 0 UTC0 2> warnings; then fail "A single floor was accepted."; fi
+
+# An impossible line before a minute's first reading, or after it, begins no diary and confirms nothing.
+readings 1200 0 0 0 > input
+head -600 input > first && tail +601 input > second
+rm -f state
+log state < first && mv diary diary.right && mv state state.right
+for line in 1i 1a; do
+  rm -f state
+  sed "${line}0,0,0" first | log state
+  [ "$(skipped)" = 0 ] && cmp -s diary diary.right && cmp -s state state.right ||
+    fail "0,0,0 left a trace at $line."
+done
+
+log state.right < second && mv diary diary.right
+{ at 1893456000000 99999999999999999; cat second; } | log state
+[ "$(skipped)" = "99999999999999999 1893456000000" ] && cmp -s diary diary.right && cmp -s state state.right ||
+  fail "An impossible time confirmed a wrong one."
