@@ -114,3 +114,25 @@ log state.right < second && mv diary diary.right
 { at 1893456000000 99999999999999999; cat second; } | log state
 [ "$(skipped)" = "99999999999999999 1893456000000" ] && cmp -s diary diary.right && cmp -s state state.right ||
   fail "An impossible time confirmed a wrong one."
+
+# Any impossible reading, anywhere among good readings, true gaps and wrong times, only adds its warning.
+start=1799020800000
+at $start $((start + 100)) $((start + 999 * day)) $((start + 200)) $((start + day)) $((start + day + 100)) \
+  $((start + 2 * day)) > input
+rm state
+log state < input && mv diary diary.right && mv state state.right && sort warnings > warnings.right
+
+bad_lines="-1,101325000,9810 7258118400000,101325000,9810"
+for time in 0 $((start + 150)) $((start + 2000 * day)); do
+  bad_lines="$bad_lines $time,29999999,9810 $time,125000001,9810 $time,101325000,157001 $time,101325000,-157001"
+done
+
+for bad in $bad_lines; do
+  for line in 1i 1a 2a 3a 4a 5a 6a 7a; do
+    sed "$line$bad" input | log state
+    [ "$(grep -c "at ${bad%%,*}: its .* is impossible" warnings)" = 1 ] &&
+      grep -v impossible warnings | sort | cmp -s - warnings.right &&
+      cmp -s diary diary.right && cmp -s state state.right || fail "$bad left a trace at $line."
+    rm state
+  done
+done
