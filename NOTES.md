@@ -17,7 +17,8 @@
    day, and no two trips, breakdowns or unknown stretches overlap.
 5. **A working elevator isn't accused.** A quiet night isn't a breakdown, and a stop at a landing
    isn't a stop between floors.
-6. **A bad reading spoils nothing.** It's refused, and the diary stays as it was.
+6. **A bad reading spoils nothing.** It's refused, and the diary stays as it was. In the C logger, an
+   impossible one doesn't begin a diary, or confirm or refute another reading's time.
 7. **A jam stays.** A jam of two minutes or more stays in the diary, however the car is freed, and
    even when its floors aren't known. No floor is made up for it, and it never costs the diary its landings.
 8. **One wrong time doesn't end the diary.** The C logger sees to that, since the library trusts its times.

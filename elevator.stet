@@ -145,6 +145,17 @@ export fn Diary.new(floors: [Int], zone: Str, start: Time) -> Diary fails BadSet
   }
 }
 
+// Returns why any diary would refuse this reading, or none if it could be real.
+export fn fault_in(reading: Reading) -> Refusal? {
+  claim (result is none)
+    == (0 <= reading.time < 7_258_118_400_000
+      and 30_000_000 <= reading.pressure <= 125_000_000
+      and -157_000 <= reading.acceleration <= 157_000)
+
+  _ = check_reading(reading, -1) catch refusal { return refusal }
+  none
+}
+
 // Adds the next reading, and returns the entries that have become final, oldest first. There are
 // usually none. Take at least five readings a second. A refused reading changes nothing.
 export fn Diary.push(edit self, reading: Reading) -> List<Entry> fails Refusal {

@@ -97,6 +97,10 @@ test "a refused reading changes nothing" {
   expect diary == before
 }
 
+expect fault_in(Reading { time: 0, pressure: 101_325_000, acceleration: 9810 }) is none
+expect fault_in(Reading { time: 0, pressure: 0, acceleration: 0 }) == :bad_pressure
+expect fault_in(Reading { time: -1, pressure: 101_325_000, acceleration: 0 }) == :bad_time
+
 test "a diary knows the time of its last accepted reading, also once it's restored" {
   var diary = new_diary()
   expect diary.push(Reading { time: monday, pressure: 0, acceleration: 9810 }) fails :bad_pressure

@@ -9,7 +9,7 @@
 // Times are still printed in ZONE.
 //
 // A diary's first reading, and any that's over a minute after its last, is skipped unless the next
-// reading is later still.
+// reading is later still. An impossible reading is skipped before that, so it's never the next one.
 //
 // The second form prints a report on the dates from FIRST to LAST, such as 2027-01-31, in the diary's
 // own zone. It takes no readings, and leaves STATE as it is.
@@ -175,25 +175,21 @@ static elevator_IntSlice parse_floors(const char *text) {
 static const char *const bad_setups[] = {
   [elevator_BadSetup_bad_floors] = "FLOORS needs at least two floors, in rising order",
   [elevator_BadSetup_bad_zone] = "ZONE has to be a POSIX TZ string, such as GMT0BST,M3.5.0/1,M10.5.0",
+  [elevator_BadSetup_bad_start] = "the first reading's time is impossible",
 };
 
-// Returns false if the start is an impossible time.
-static bool begin_diary(const char *floor_list, const char *zone, int64_t start, elevator_Diary *diary) {
+static elevator_Diary begin_diary(const char *floor_list, const char *zone, int64_t start) {
   elevator_IntSlice floors = parse_floors(floor_list);
   elevator_DiaryOrBadSetup made = elevator_Diary_new(floors, (elevator_Str){zone, strlen(zone)}, start);
   free((void *)floors.data);
-  if (made.kind == elevator_DiaryOrBadSetup_failed) {
-    if (made.failed == elevator_BadSetup_bad_start) return false;
-    die(bad_setups[made.failed]);
-  }
-  *diary = made.ok;
-  return true;
+  if (made.kind == elevator_DiaryOrBadSetup_failed) die(bad_setups[made.failed]);
+  return made.ok;
 }
 
 // Reports bad arguments at once, since a diary isn't begun until the second reading.
 static void check_setup(const char *floor_list, const char *zone) {
-  elevator_Diary trial;
-  if (begin_diary(floor_list, zone, 0, &trial)) elevator_drop_Diary(&trial);
+  elevator_Diary trial = begin_diary(floor_list, zone, 0);
+  elevator_drop_Diary(&trial);
 }
 
 static void print_landings(const elevator_Diary *diary) {
@@ -392,8 +388,9 @@ static void run_zone(const char *state, const char *zone) {
 
 typedef struct {
   const char *floor_list, *zone, *state;
-  bool has_diary;
+  bool has_diary, is_holding;
   elevator_Diary diary;
+  elevator_Reading held;
   int64_t saved_at;
 } Logger;
 
@@ -412,11 +409,8 @@ static bool is_doubtful(const Logger *logger, const elevator_Reading *reading) {
 // Adds a reading to the diary, which begins with it if there's none yet.
 static void record(Logger *logger, const elevator_Reading *reading) {
   if (!logger->has_diary) {
-    logger->has_diary = begin_diary(logger->floor_list, logger->zone, reading->time, &logger->diary);
-    if (!logger->has_diary) {
-      warn_skipped(reading, refusals[elevator_Refusal_bad_time]);
-      return;
-    }
+    logger->diary = begin_diary(logger->floor_list, logger->zone, reading->time);
+    logger->has_diary = true;
   }
 
   elevator_EntryListOrRefusal pushed = elevator_Diary_push(&logger->diary, reading);
@@ -432,6 +426,26 @@ static void record(Logger *logger, const elevator_Reading *reading) {
     save_diary(logger->state, &logger->diary);
     logger->saved_at = reading->time;
   }
+}
+
+// Records the reading that's been held back if `next` confirms its time, or else drops it.
+static void release(Logger *logger, const elevator_Reading *next) {
+  if (!logger->is_holding) return;
+  logger->is_holding = false;
+  if (next && next->time > logger->held.time) record(logger, &logger->held);
+  else warn_skipped(&logger->held, "no later reading confirms its time");
+}
+
+static void receive(Logger *logger, const elevator_Reading *reading) {
+  elevator_RefusalOrNone fault = elevator_fault_in(reading);
+  if (fault.is_some) {
+    warn_skipped(reading, refusals[fault.value]);
+    return;
+  }
+
+  release(logger, reading);
+  if (is_doubtful(logger, reading)) logger->held = *reading, logger->is_holding = true;
+  else record(logger, reading);
 }
 
 int main(int argc, char **argv) {
@@ -452,22 +466,14 @@ int main(int argc, char **argv) {
   setenv("TZ", logger.zone, 1);
   tzset();
 
-  elevator_Reading next;
-  if (!read_sensors(&next)) die("there are no readings");
+  elevator_Reading reading;
+  if (!read_sensors(&reading)) die("there are no readings");
   logger.has_diary = logger.state && load_diary(logger.state, &logger.diary);
   if (!logger.has_diary) check_setup(logger.floor_list, logger.zone);
 
-  for (bool has_next = true; has_next;) {
-    elevator_Reading reading = next;
-    if (is_doubtful(&logger, &reading)) {
-      has_next = read_sensors(&next);
-      if (has_next && next.time > reading.time) record(&logger, &reading);
-      else warn_skipped(&reading, "no later reading confirms its time");
-    } else {
-      record(&logger, &reading);
-      has_next = read_sensors(&next);
-    }
-  }
+  do receive(&logger, &reading);
+  while (read_sensors(&reading));
+  release(&logger, NULL);
   if (!logger.has_diary) return 0;
   if (logger.state) save_diary(logger.state, &logger.diary);
 
