@@ -78,3 +78,11 @@ refused usage state UTC0 UTC0
 refused "STATE doesn't exist" missing $berlin
 head -c 100 state > damaged
 refused 'STATE is damaged' damaged $berlin
+
+# A new logger refuses the same zones.
+for zone in Europe/Berlin CET '' "$(printf 'Z\374rich-1')"; do
+  status=0
+  printf '%s,100000000,9810\n' 0 100 | ./logger 0,1 "$zone" unbegun > output 2> errors || status=$?
+  [ $status = 1 ] && [ ! -s output ] && [ ! -e unbegun ] && grep -qF 'logger: ZONE has to be' errors ||
+    fail "A new logger didn't refuse $zone."
+done
