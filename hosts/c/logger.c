@@ -178,9 +178,17 @@ static const char *const bad_setups[] = {
   [elevator_BadSetup_bad_start] = "the first reading's time is impossible",
 };
 
+// No zone has a byte beyond ASCII, and the library would abort on text that isn't UTF-8.
+static elevator_Str parse_zone(const char *zone) {
+  for (const char *at = zone; *at; at++) {
+    if ((unsigned char)*at > 127) die(bad_setups[elevator_BadSetup_bad_zone]);
+  }
+  return (elevator_Str){zone, strlen(zone)};
+}
+
 static elevator_Diary begin_diary(const char *floor_list, const char *zone, int64_t start) {
   elevator_IntSlice floors = parse_floors(floor_list);
-  elevator_DiaryOrBadSetup made = elevator_Diary_new(floors, (elevator_Str){zone, strlen(zone)}, start);
+  elevator_DiaryOrBadSetup made = elevator_Diary_new(floors, parse_zone(zone), start);
   free((void *)floors.data);
   if (made.kind == elevator_DiaryOrBadSetup_failed) die(bad_setups[made.failed]);
   return made.ok;
@@ -368,15 +376,11 @@ static void run_report(const char *state, const char *first_text, const char *la
 }
 
 static void run_zone(const char *state, const char *zone) {
-  // No zone has such a byte, and the library would abort on text that isn't UTF-8.
-  for (const char *at = zone; *at; at++) {
-    if ((unsigned char)*at > 127) die(bad_setups[elevator_BadSetup_bad_zone]);
-  }
-
+  elevator_Str rule = parse_zone(zone);
   elevator_Diary diary;
   if (!load_diary(state, &diary)) die("STATE doesn't exist");
   char *old_zone = copy_zone(&diary);
-  elevator_NothingOrBadSetup set = elevator_Diary_set_zone(&diary, (elevator_Str){zone, strlen(zone)});
+  elevator_NothingOrBadSetup set = elevator_Diary_set_zone(&diary, rule);
   if (set.kind == elevator_NothingOrBadSetup_failed) die(bad_setups[set.failed]);
   if (strcmp(zone, old_zone) != 0) save_diary(state, &diary);
 
