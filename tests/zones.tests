@@ -143,3 +143,17 @@ test "changes at any moment, even in a ride or a jam, alter nothing but the days
   expect without_days(entries + diary.preview()) == without_days(entries_of(car))
   expect diary.landings().size == 6
 }
+
+// Its clocks go back from 01:00 on 6 January to 23:00 on the 5th.
+const over_midnight = "AAA0BBB-2,J2/1,J6/1"
+
+test "a zone's own clocks repeat no date by going back over midnight" {
+  var scene = Scene { diary: Diary.new([0, 1, 2, 3, 4, 5], over_midnight, monday), car: Car {} }
+  scene.resume_at(46 * hour + 30 * minute)
+  before = scene.diary.report(january(5), january(5))
+  scene.resume_at(47 * hour + 30 * minute)
+  scene.resume_at(100 * hour)
+
+  expect scene.days() == [(4, 0), (5, 22 * 60), (6, 46 * 60), (7, 72 * 60), (8, 96 * 60)]
+  expect before.is_final and scene.diary.report(january(5), january(5)) == before
+}
