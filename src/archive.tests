@@ -246,6 +246,10 @@ const zones = [
   "NPT-5:45",
   "AAA-14",
   "AAA12",
+
+  // These go back over midnight, on days 82 and 83.
+  "AAA0BBB-2,J2/1,J86/1",
+  "AAA3BBB-9,J2/1,J87/5",
 ]
 
 test "through any changes of zone, days end as they should and final reports stay" (seed: u32) {

@@ -156,6 +156,9 @@ pub fn Ledger.record_all(edit self, items: [Placed]) -> List<Entry> {
     }
   }
 
+  // A date that came again could change a final report.
+  claim not @today.date.is_before(old @today.date)
+
   claim counts_stops(old @today.strandings, result, @today.strandings)
   claim if (old self).is_balanced() { days_cover(old @today.from, result, @today.from) }
   claim @clock == (items.last()?.span.until else old @clock)
@@ -261,6 +264,7 @@ fn Ledger.record(edit self, span: Span, place: Place?, edit entries: List<Entry>
   }
 
   claim @clock == span.until and @clock < @next_turn()
+  claim not @today.date.is_before(old @today.date)
 
   if span.activity is not :still { @end_breakdown(edit entries) }
 
@@ -408,6 +412,7 @@ fn Ledger.turn(edit self, edit entries: List<Entry>) {
 // Returns the date from the clock on.
 fn Ledger.turn_calendar(edit self) -> Date {
   claim @clock < @next_turn()
+  claim not result.is_before(old @today.date) and @today == old @today
 
   var date = @today.date
   if @clock == @hour.until {

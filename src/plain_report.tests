@@ -106,7 +106,9 @@ pub fn plain_days(zones: [(Time, Text)], end: Time) -> List<(Date, Time)> {
     while now <= until {
       date = local.to_local(Moment.from_ms(now)).date
       if days.all(day => day.0 < date) { days.push((date, now)) }
-      now = local.start_of_day(Date.from_day_number(date.day_number() + 1)).ms()
+
+      // Every zone's date turns on a quarter of an hour.
+      now += 900_000 - now % 900_000
     }
   }
 
