@@ -1,12 +1,7 @@
 # Notes
 
 ## Open questions about the spec
-- **Should days from before a change of zone be printed in the old one?** The logger prints every time in the
-  diary's latest zone, so that an earlier jam gets its true time. A final report then keeps its moments and
-  totals, but its printed times and their zone's name change.
-- **Should a zone whose own clocks go back over midnight repeat a date?** With AAA0BBB-2,J2/1,J6/1, 5 January
-  gets a second summary, which can change a final report, against rule 10. That's left as it is, since a diary
-  whose zone is never changed has to keep its answers.
+None.
 
 ## Rules that must always hold
 1. **Trips join up.** Within an unbroken recording, each trip starts where the previous one ended.
@@ -113,14 +108,16 @@ Where the readings can't settle between rules 5 and 7, README.md gives the limit
 - A period is refused if a date isn't in the calendar of the years 0 to 9999, or the last is before the first.
 - Reports cover the latest 801 days, of which the last may be partial. A diary that was saved before
   there were reports covers the days after that of its last reading.
-- The logger prints a report in the diary's own time zone. Watched time is covered and not unknown.
+- The logger prints all of a report's times in the diary's latest zone, even those from before a change. A final
+  report keeps its moments and totals, but its printed times change with the zone. Watched time is covered and not unknown.
   Suspected and standing time are percentages of it, rounded down to two decimals, unless it's zero.
 - A change of zone is made at the last reading, or at the start if there's been none. Entries that are still
   owed for the time before it keep the old zone's days. Giving the same text as the diary's zone changes nothing.
 - If the new zone's date is later, the day ends at the change, even if the zone is changed straight back. A
   date that's skipped, or is left with no time, has no summary.
 - If the new zone's date is earlier, the day goes on until its own date ends there, so that by rule 10 no date
-  comes twice. A diary with no readings just takes the new zone's date.
+  comes twice. So it does if a zone's own clocks go back over midnight. A diary with no readings just takes the
+  new zone's date.
 - The tenants keep their habits when the zone changes, so by rule 5 the usual uses move with the clock. If an
   hour could match several old ones, it takes the quietest. That's so after a change by part of an hour, or within
   four weeks of the clocks going forward or back in just one of the zones. An hour that moves to another date

@@ -22,7 +22,9 @@ pub type Ledger {
   calendar: Calendar,
   changes: List<ZoneChange> = [],
 
-  // The calendar that the latest trip departed by, if it has been changed since.
+  // The date that the latest trip counts on. An older save lacks it until its next trip, and goes
+  // by the calendar that the trip departed by, which is kept here if it has been changed since.
+  trip_date: Date? = none,
   trip_calendar: Calendar? = none,
   hour: Hour,
   pub readonly habits: Habits = Habits(),
@@ -138,7 +140,7 @@ pub fn Ledger.begin_in(edit self, take calendar: Calendar) {
 
 // Returns the date of the latest trip, given when it departed.
 pub fn Ledger.last_trip_date(self, departed: Time) -> Date {
-  (@trip_calendar else @calendar).date_at(departed)
+  @trip_date else (@trip_calendar else @calendar).date_at(departed)
 }
 
 pub fn Ledger.record_all(edit self, items: [Placed]) -> List<Entry> {
@@ -274,7 +276,7 @@ fn Ledger.record(edit self, span: Span, place: Place?, edit entries: List<Entry>
     :ride(rise) => {
       from = @last_arrival else @here
       entries.push(:trip(Trip { departed: span.from, arrived: span.until, from, to, rise }))
-      (@last_arrival, @trip_calendar) = (to, none)
+      (@last_arrival, @trip_date, @trip_calendar) = (to, @today.date, none)
       @today.trips += 1
       @end_fault(span)
       @habits.add_trip(span.from)
@@ -417,7 +419,10 @@ fn Ledger.turn_calendar(edit self) -> Date {
   var date = @today.date
   if @clock == @hour.until {
     @habits.end_hour(@hour)
-    date = @calendar.date_at(@clock)
+
+    // If the clocks go back over midnight, the day goes on until its own date ends.
+    local = @calendar.date_at(@clock)
+    if local.is_after(date) { date = local }
   }
 
   if @is_change_due() { date = @make_changes(date) }
@@ -435,7 +440,7 @@ fn Ledger.make_changes(edit self, reached: Date) -> Date {
   claim not result.is_before(reached)
 
   before = @calendar
-  if @trip_calendar is none { @trip_calendar = before }
+  if @trip_date is none and @trip_calendar is none { @trip_calendar = before }
 
   var date = reached
   due = @changes.find_where(change => change.at > @clock) else @changes.size

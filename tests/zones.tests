@@ -150,8 +150,11 @@ const over_midnight = "AAA0BBB-2,J2/1,J6/1"
 test "a zone's own clocks repeat no date by going back over midnight" {
   var scene = Scene { diary: Diary.new([0, 1, 2, 3, 4, 5], over_midnight, monday), car: Car {} }
   scene.resume_at(46 * hour + 30 * minute)
+  scene.resume_at(46 * hour + 40 * minute)
   before = scene.diary.report(january(5), january(5))
   scene.resume_at(47 * hour + 30 * minute)
+  expect scene.diary.report(january(5), january(5)) == before
+
   scene.resume_at(100 * hour)
 
   expect scene.days() == [(4, 0), (5, 22 * 60), (6, 46 * 60), (7, 72 * 60), (8, 96 * 60)]
