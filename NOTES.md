@@ -63,7 +63,7 @@ Where the readings can't settle between rules 5 and 7, README.md gives the limit
 - A stop is at a floor if it's within 0.5 m of the landing, or up to 0.8 m in a noisy shaft, plus
   0.5% of the ride. After a ride of up to 50 seconds, that margin is at most 0.9 m. A stop beyond
   either end of the shaft is unplaced, until later trips put it at that end's landing. It gets no entry
-  of its own. Landings are at least 2 m apart.
+  of its own, unless the car is lost and it passes for a jam. Landings are at least 2 m apart.
 - Weather that changes by under 300 Pa an hour doesn't move a parked car off its landing, however long
   a break is. A car that's plainly between floors after a short break has jammed.
 - The car is lost after unreadable time, or a break of over two minutes. Then, and after any stop away
@@ -109,8 +109,9 @@ Where the readings can't settle between rules 5 and 7, README.md gives the limit
 - Reports cover the latest 801 days, of which the last may be partial. A diary that was saved before
   there were reports covers the days after that of its last reading.
 - The logger prints all of a report's times in the diary's latest zone, even those from before a change. A final
-  report keeps its moments and totals, but its printed times change with the zone. Watched time is covered and not unknown.
-  Suspected and standing time are percentages of it, rounded down to two decimals, unless it's zero.
+  report keeps its moments and totals, but its printed times change with the zone. Watched time is covered and
+  not unknown. Suspected and standing time are percentages of it, rounded down to two decimals, unless it's
+  zero.
 - A change of zone is made at the last reading, or at the start if there's been none. Entries that are still
   owed for the time before it keep the old zone's days. Giving the same text as the diary's zone changes nothing.
 - If the new zone's date is later, the day ends at the change, even if the zone is changed straight back. A
