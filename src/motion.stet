@@ -77,7 +77,15 @@ fn Baseline.follow(edit self, value: Int) { @total += value - @value() }
 data Rest { gravity: Baseline, pressure: Baseline }
 
 // A move that hasn't ended yet. Speeds are in mm/s, from the accelerometer alone.
-data Run { gravity: Baseline, start_pressure: Int, speed: Int = 0, top_speed: Int = 0 }
+data Run {
+  gravity: Baseline,
+  start_pressure: Int,
+  speed: Int = 0,
+  top_speed: Int = 0,
+
+  // Where in the track the car would have stopped, if it hadn't seemed to creep on.
+  slowed_at: Int? = none,
+}
 
 // The wait for a first rest, after a lapse that began at `start_pressure`.
 data Wait { reason: Reason, start_pressure: Int?, had_ride: Bool = false }
@@ -317,16 +325,26 @@ fn Detector.travel(edit self, take run: Run, frame: Frame, interval: Int) -> Spa
   if is_tilted and frame.until - @clock < max_push and @is_barometer_stuck() { return none }
 
   pace = @pace(run)
-  if pace.rides_on(has_braked, @recent) or @creeps_on(run, has_braked, interval) { return none }
+  if pace.rides_on(has_braked, @recent) { return none }
+  if @creeps_on(run, has_braked, interval) {
+    if has_braked {
+      run.slowed_at = @track.map(track => track.size - braked_frames)
+    }
+
+    @state = :running(run)
+    return none
+  }
+
   if has_braked { @recent.remove_range(0, @recent.size - braked_frames) }
 
   // If the logger was knocked askew, gravity has a new reading from now on.
   gravity = if is_tilted { Baseline(mean_acceleration(@recent)) } else { run.gravity }
 
-  pressure = mean_pressure(@recent.first_items(level_frames))
+  resting = @after_false_creep(run) else @recent
+  pressure = mean_pressure(resting.first_items(level_frames))
   @state = :resting(Rest { gravity, pressure: Baseline(pressure) })
 
-  rise = rise_between(run.start_pressure, pressure) - @draft_rise(run)
+  rise = rise_between(run.start_pressure, pressure) - @draft_rise(run, resting.size)
   until = @recent[0].from
   if pace.is_ride(rise, until - @clock) and @was_felt(run) { return @advance(until, :ride(rise)) }
 
@@ -389,6 +407,18 @@ fn Detector.creeps_on(self, run: Run, has_braked: Bool, interval: Int) -> Bool {
   way = (mean_pressure(calm) - run.start_pressure).sign()
   way * pressure_gain(calm)
     > if has_braked and left > 2 * least { -rest_tolerance / 4 } else { rest_tolerance / 2 }
+}
+
+// A creep ends with a brake. If none was felt, the car had stopped and the air was moving, so this
+// returns the frames since then.
+fn Detector.after_false_creep(self, run: Run) -> List<Frame>? {
+  frames = (try @track)[(try run.slowed_at)..]
+  for at in 0..frames.size {
+    gained = frames[at..].first_items(3).sum(frame => speed_gained(frame, run.gravity))
+    if gained.abs() > 2 * min_creep_speed { return none }
+  }
+
+  frames
 }
 
 // Returns true if the pressure was just the same all through the move, and around it.
@@ -458,8 +488,9 @@ fn Pace.rides_on(self, has_braked: Bool, frames: [Frame]) -> Bool {
     and (median(changes).abs() > rest_tolerance / 2 or (is_unbraked and has_swung))
 }
 
-// Returns how much of the move's rise was sudden drafts. Its last frames have to be `recent`.
-fn Detector.draft_rise(self, run: Run) -> Millimeters {
+// Returns how much of the move's rise was sudden drafts. The car stood in its last `resting`
+// frames.
+fn Detector.draft_rise(self, run: Run, resting: Int) -> Millimeters {
   frames = @track else return 0
   var steps = List<Step>(), speed = 0
   for at in 1..frames.size {
@@ -476,7 +507,7 @@ fn Detector.draft_rise(self, run: Run) -> Millimeters {
   jitter = rise_between(run.start_pressure + @jitter, run.start_pressure)
   for at, jump in jumps(steps, jitter) { shifts.push(shifts[at] + jump) }
 
-  at_end = shifts.last_items(@recent.size).first_items(level_frames)
+  at_end = shifts.last_items(resting).first_items(level_frames)
   (at_end.sum() - shifts.first_items(level_frames).sum()) / level_frames
 }
 

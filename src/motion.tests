@@ -453,3 +453,14 @@ test "a ride ends where the car comes to rest, after up to six seconds of creep"
 test "that's so even if the readings miss much of its start, and catch all of its brake" {
   check_creeps(175)
 }
+
+test "a draft from the doors isn't taken for a creep, though the brake seemed to leave some speed" {
+  var car = Car { rng: random.new(each(0..20)), vibration: 0.02 }
+  car.wait(60)
+  car.ride_to(20.0)
+  for edit reading in car.readings[600..610] { reading.acceleration += 150 }
+  for _ in 0..20 { car.sense(0.0) }
+  car.ground_pressure -= 5.5
+  car.wait(10)
+  expect events(car) is [ride] and ride.activity is :ride(rise) and (rise - 20_000).abs() <= 250
+}
