@@ -42,6 +42,9 @@ const braked_frames = 4
 // more than this much less speed than its start gave it, and nearly always over twice as much.
 const min_creep_speed = 65
 
+// If the pressure changes by more than this from one frame to the next, it's a draft and no creep.
+const max_creep_step = 6500
+
 // The pressure at each end of a ride is the mean of this many frames.
 const level_frames = 3
 
@@ -318,7 +321,9 @@ fn Detector.travel(edit self, take run: Run, frame: Frame, interval: Int) -> Spa
   if edit @track is some(track) { track.push(frame) }
 
   has_braked = run.has_braked(@recent, frame.until - @clock)
-  if not has_braked and not is_rest(@recent) { return none }
+  slowed = @frames_since_slowing(run)
+  may_have_stopped = has_braked or (slowed is some(frames) and frames.size >= rest_frames)
+  if not may_have_stopped and not is_rest(@recent) { return none }
 
   // With a stuck barometer, only time tells a long push from a tilt.
   is_tilted = is_push(frame, run.gravity)
@@ -340,7 +345,8 @@ fn Detector.travel(edit self, take run: Run, frame: Frame, interval: Int) -> Spa
   // If the logger was knocked askew, gravity has a new reading from now on.
   gravity = if is_tilted { Baseline(mean_acceleration(@recent)) } else { run.gravity }
 
-  resting = @after_false_creep(run) else @recent
+  // A creep ends with a brake. If none was felt, the car had stopped and it was the air that moved.
+  resting = slowed else @recent
   pressure = mean_pressure(resting.first_items(level_frames))
   @state = :resting(Rest { gravity, pressure: Baseline(pressure) })
 
@@ -404,14 +410,15 @@ fn Detector.creeps_on(self, run: Run, has_braked: Bool, interval: Int) -> Bool {
 
   // The few frames after a brake are too noisy to insist on a creep that was plainly felt.
   calm = if has_braked { @recent.last_items(braked_frames) } else { @recent[..] }
+  if pressure_changes(calm).any(change => change.abs() > max_creep_step) { return false }
+
   way = (mean_pressure(calm) - run.start_pressure).sign()
   way * pressure_gain(calm)
     > if has_braked and left > 2 * least { -rest_tolerance / 4 } else { rest_tolerance / 2 }
 }
 
-// A creep ends with a brake. If none was felt, the car had stopped and the air was moving, so this
-// returns the frames since then.
-fn Detector.after_false_creep(self, run: Run) -> List<Frame>? {
+// Returns the frames since the car seemed to slow to a creep, unless its speed has changed in them.
+fn Detector.frames_since_slowing(self, run: Run) -> List<Frame>? {
   frames = (try @track)[(try run.slowed_at)..]
   for at in 0..frames.size {
     gained = frames[at..].first_items(3).sum(frame => speed_gained(frame, run.gravity))

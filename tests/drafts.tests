@@ -62,3 +62,7 @@ test "a stop stays at its landing, wherever a sudden draft falls" (seed: u16) {
 test "a draft that cancels a ride's change of pressure doesn't end it" {
   check_sudden_draft(25_434)
 }
+
+test "a draft in a short stop isn't taken for a creep, which would hide the stop" {
+  check_sudden_draft(47)
+}
