@@ -1,17 +1,9 @@
 #!/bin/sh
 # Checks that weeks of errands are charged with just the faults that they had.
-set -eu
-
-work=$(mktemp -d)
-trap 'rm -r "$work"' EXIT
-
-stet build --lib c elevator.stet -o "$work/c"
-cc -O2 -Wall -Wextra -Werror -iquote "$work/c" hosts/c/logger.c "$work/c/libelevator.a" -pthread \
-  -o "$work/logger"
-cc -O2 -Wall -Wextra -Werror -Wno-unused-function -iquote "$work/c" tests/fault_cases.c \
-  "$work/c/libelevator.a" -pthread -lm -o "$work/fault_cases"
-cp tests/old_saves/accused.* "$work"
-cd "$work"
+. tests/script.sh
+build logger hosts/c/logger.c
+build fault_cases tests/fault_cases.c -Wno-unused-function
+cp "$project"/tests/old_saves/accused.* .
 
 ./fault_cases | xargs -P 4 -I CASE sh -c './fault_cases CASE || { echo "That was in CASE."; exit 1; }'
 

@@ -1,19 +1,14 @@
 #!/bin/sh
 # Runs the C logger for two weeks, which is 12 million readings, in each simulated building and with
 # each seed that's given.
-set -eu
+. tests/script.sh
+build logger hosts/c/logger.c
+build tower hosts/c/tower.c
 [ $# -gt 0 ] || set -- 1 2 3
 
-work=$(mktemp -d)
-trap 'rm -r "$work"' EXIT
-
-stet build --lib c elevator.stet -o "$work/c"
-cc -O2 -iquote "$work/c" hosts/c/logger.c "$work/c/libelevator.a" -pthread -o "$work/logger"
-cc -O2 -Wall -Wextra -Werror hosts/c/tower.c -lm -o "$work/tower"
-
 check_fortnight() {
-  truth=$work/truth$top diary=$work/diary$top faults=$work/faults$top
-  "$work/tower" 14 "$seed" "$truth" "$top" | "$work/logger" "$(seq -s, 0 "$top")" UTC0 > "$diary"
+  truth=truth$top diary=diary$top faults=faults$top
+  ./tower 14 "$seed" "$truth" "$top" | ./logger "$(seq -s, 0 "$top")" UTC0 > "$diary"
   grep -E 'STOPPED|SUSPECTED|goes on|unknown for' "$diary" > "$faults"
 
   # Every trip has to get the right floors.
@@ -62,7 +57,7 @@ for seed; do
   for run in $runs; do
     wait "${run#*:}" && continue
     echo "Floors 0 to ${run%:*} were wrong with seed $seed. The diary's faults were:"
-    cat "$work/faults${run%:*}"
+    cat "faults${run%:*}"
     wrong=1
   done
 done

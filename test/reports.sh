@@ -1,28 +1,14 @@
 #!/bin/sh
 # Checks the reports on days of errands and faults, and has the C logger print some from their saves.
-set -eu
-
-work=$(mktemp -d)
-trap 'rm -r "$work"' EXIT
-
-stet build --lib c elevator.stet -o "$work/c"
-cc -O2 -Wall -Wextra -Werror -iquote "$work/c" hosts/c/logger.c "$work/c/libelevator.a" -pthread \
-  -o "$work/logger"
-cc -O2 -Wall -Wextra -Werror -iquote "$work/c" tests/report_cases.c "$work/c/libelevator.a" -pthread -lm \
-  -o "$work/report_cases"
-cd "$work"
+. tests/script.sh
+build logger hosts/c/logger.c
+build report_cases tests/report_cases.c
 ./report_cases
-
-fail() {
-  echo "$1"
-  cat report errors
-  exit 1
-}
 
 # Runs the logger with no input and in another zone. A save that exists has to stay as it was.
 ask() {
   before=$(cat "$1"* 2> /dev/null | cksum) status=0
-  TZ=JST-9 ./logger report "$@" <&- > report 2> errors || status=$?
+  TZ=JST-9 ./logger report "$@" <&- > output 2> errors || status=$?
   [ "$(cat "$1"* 2> /dev/null | cksum)" = "$before" ] || fail "Asking for $* changed the save."
 }
 
@@ -31,16 +17,12 @@ report() {
   [ $status = 0 ] && [ ! -s errors ] || fail "There's no report for $*."
 }
 
-says() {
-  for line; do grep -qxF -- "$line" report || fail "The report doesn't say: $line"; done
-}
-
 # refused MESSAGE ARGUMENTS...
 refused() {
   message=$1
   shift
   ask "$@"
-  [ $status = 1 ] && [ ! -s report ] && grep -qF "logger: $message" errors || fail "$* wasn't refused."
+  [ $status = 1 ] && [ ! -s output ] && grep -qF "logger: $message" errors || fail "$* wasn't refused."
 }
 
 # The standing time here is 14.986%, which has to be rounded down.
@@ -54,13 +36,13 @@ says 'This report is final.' 'Time covered: 24:00:00' 'Unknown: 4:00:01' 'Watche
   'Stops between floors: 1' '  At Wed 2027-01-06 09:00:09 GMT, between floors 2 and 3.'
 
 report freed_unseen 2027-01-06 2027-01-06
-grep -q "and 0:00:00 unknown. Its end wasn't seen.$" report || fail "The outage's end was seen."
+grep -q "and 0:00:00 unknown. Its end wasn't seen.$" output || fail "The outage's end was seen."
 report ongoing 2027-01-06 2027-01-06
-grep -q 'at floor 0: 12:09:17 standing.* still going on' report || fail "The outage isn't going on."
+grep -q 'at floor 0: 12:09:17 standing.* still going on' output || fail "The outage isn't going on."
 
 report years_off 2028-01-01 2028-12-31
 says 'Time covered: 8784:00:00' 'Unknown: 8784:00:00' 'Watched: 0:00:00' 'Outages: 0'
-if grep -q % report; then fail "There are percentages of nothing."; fi
+if grep -q % output; then fail "There are percentages of nothing."; fi
 
 report dead_morning 2026-12-01 2026-12-31
 says 'The diary covers none of this period, so this report says nothing about the elevator.'
@@ -77,7 +59,7 @@ says 'Elevator service report for 2027-10-01 to 2027-10-31' \
   "This report isn't final, and may still change." \
   'Time covered: 1:01:00' 'Unknown: 0:59:00' 'Watched: 0:02:00' 'Outages: 0' \
   'Standing in outages: 0:00:00 (0.00% of the watched time)'
-grep -q 'Standing time can include hours when nobody called the car' report || fail "It isn't explained."
+grep -q 'Standing time can include hours when nobody called the car' output || fail "It isn't explained."
 
 for date in '' 2027-1-4 2027-01-4 2027-01-041 2027/01/04 ' 027-01-04' 2027-01-0x; do
   refused 'FIRST and LAST have to be dates' autumn "$date" 2027-10-31

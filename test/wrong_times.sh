@@ -1,14 +1,7 @@
 #!/bin/sh
 # Gives the C logger readings whose times are wrong.
-set -eu
-
-work=$(mktemp -d)
-trap 'rm -r "$work"' EXIT
-
-stet build --lib c elevator.stet -o "$work/c"
-cc -O2 -Wall -Wextra -Werror -iquote "$work/c" hosts/c/logger.c "$work/c/libelevator.a" -pthread \
-  -o "$work/logger"
-cd "$work"
+. tests/script.sh
+build logger hosts/c/logger.c
 
 day=86400000
 
@@ -21,26 +14,20 @@ readings() {
   }'
 }
 
-log() { ./logger 0,1,2 UTC0 "$@" > diary 2> warnings; }
-
-fail() {
-  echo "$1"
-  head -5 warnings diary
-  exit 1
-}
+log() { ./logger 0,1,2 UTC0 "$@" > output 2> errors; }
 
 # One reading that's ten years ahead is skipped, in the middle or at either end.
 for wrong in 36000 0 71999; do
   readings 72000 $wrong $((wrong + 1)) $((3652 * day)) | log
-  [ "$(wc -l < warnings)" = 1 ] && [ "$(grep -c summary diary)" = 1 ] &&
-    grep -q '^2027-01-04 summary: .* idle 2:00:00, suspected 0:00:00, unknown 0:00:00$' diary ||
+  [ "$(wc -l < errors)" = 1 ] && [ "$(grep -c summary output)" = 1 ] &&
+    grep -q '^2027-01-04 summary: .* idle 2:00:00, suspected 0:00:00, unknown 0:00:00$' output ||
     fail "Reading $wrong wasn't just skipped."
 done
 
 # A logger that was really off for a month is believed.
 readings 72000 36000 72000 $((30 * day)) | log
-grep summary diary > days
-[ ! -s warnings ] && [ "$(grep 'unknown for' diary | cut -d' ' -f5)" = 720:00:01, ] &&
+grep summary output > days
+[ ! -s errors ] && [ "$(grep 'unknown for' output | cut -d' ' -f5)" = 720:00:01, ] &&
   [ "$(wc -l < days)" = 31 ] && [ "$(sed -n '1p;$p' days | grep -c 'idle 1:00:00')" = 2 ] ||
   fail "A month's break wasn't believed."
 
@@ -49,7 +36,7 @@ grep summary diary > days
 count=200
 for wrong in 0 1 2 99 100 199; do
   readings $count 0 0 0 | sed "$((wrong + 1))d" | log state
-  mv diary diary.right && mv state state.right
+  mv output output.right && mv state state.right
 
   for error in 60001 $day $((3652 * day)) -60001 $((-3652 * day)) $((99999 * day)) $((-99999 * day)); do
     # A diary that begins too early is tried below.
@@ -59,9 +46,9 @@ for wrong in 0 1 2 99 100 199; do
     readings $count $wrong $((wrong + 1)) $error > input
     for restart in 3 100 199; do
       head -$restart input | log state
-      mv warnings earlier
+      mv errors earlier
       tail +$((restart + 1)) input | log state
-      cmp -s diary diary.right && cmp -s state state.right && [ "$(cat earlier warnings | wc -l)" = 1 ] ||
+      cmp -s output output.right && cmp -s state state.right && [ "$(cat earlier errors | wc -l)" = 1 ] ||
         fail "Reading $wrong left a trace, with an error of $error ms and a restart at $restart."
       rm state
     done
@@ -72,7 +59,7 @@ done
 for wrong in 0 1; do
   for error in -60001 $((-3652 * day)) $((-99999 * day)); do
     readings $count $wrong $((wrong + 1)) $error | log
-    grep -q '^2027-01-04 summary: .* idle 0:00:[12][09],' diary ||
+    grep -q '^2027-01-04 summary: .* idle 0:00:[12][09],' output ||
       fail "Reading $wrong ended the diary, with an error of $error ms."
   done
 done
@@ -81,7 +68,7 @@ at() { printf '%s,101325000,9810\n' "$@"; }
 
 # A last reading is kept if it's at most a minute late, also after a restart. An equal time confirms
 # nothing, and a reading that's confirmed doesn't vouch for the next.
-skipped() { sed 's/.* at \([0-9]*\):.*/\1/' warnings | paste -sd' '; }
+skipped() { sed 's/.* at \([0-9]*\):.*/\1/' errors | paste -sd' '; }
 at 0 100 60100 | log state
 [ "$(skipped)" = "" ] || fail "A minute's gap was doubted."
 at 120100 180101 | log state
@@ -95,24 +82,24 @@ at 500000 500000 900000 | log state
 
 # One reading alone begins no diary, but bad arguments are still reported.
 at 0 | log unbegun
-[ "$(skipped)" = 0 ] && [ ! -s diary ] && [ ! -e unbegun ] || fail "One reading began a diary."
-if at 0 | ./logger 0 UTC0 2> warnings; then fail "A single floor was accepted."; fi
+[ "$(skipped)" = 0 ] && [ ! -s output ] && [ ! -e unbegun ] || fail "One reading began a diary."
+if at 0 | ./logger 0 UTC0 2> errors; then fail "A single floor was accepted."; fi
 
 # An impossible line before a minute's first reading, or after it, begins no diary and confirms nothing.
 readings 1200 0 0 0 > input
 head -600 input > first && tail +601 input > second
 rm -f state
-log state < first && mv diary diary.right && mv state state.right
+log state < first && mv output output.right && mv state state.right
 for line in 1i 1a; do
   rm -f state
   sed "${line}0,0,0" first | log state
-  [ "$(skipped)" = 0 ] && cmp -s diary diary.right && cmp -s state state.right ||
+  [ "$(skipped)" = 0 ] && cmp -s output output.right && cmp -s state state.right ||
     fail "0,0,0 left a trace at $line."
 done
 
-log state.right < second && mv diary diary.right
+log state.right < second && mv output output.right
 { at 1893456000000 99999999999999999; cat second; } | log state
-[ "$(skipped)" = "99999999999999999 1893456000000" ] && cmp -s diary diary.right && cmp -s state state.right ||
+[ "$(skipped)" = "99999999999999999 1893456000000" ] && cmp -s output output.right && cmp -s state state.right ||
   fail "An impossible time confirmed a wrong one."
 
 # Any impossible reading, anywhere among good readings, true gaps and wrong times, only adds its warning.
@@ -120,7 +107,7 @@ start=1799020800000
 at $start $((start + 100)) $((start + 999 * day)) $((start + 200)) $((start + day)) $((start + day + 100)) \
   $((start + 2 * day)) > input
 rm state
-log state < input && mv diary diary.right && mv state state.right && sort warnings > warnings.right
+log state < input && mv output output.right && mv state state.right && sort errors > errors.right
 
 bad_lines="-1,101325000,9810 7258118400000,101325000,9810"
 for time in 0 $((start + 150)) $((start + 2000 * day)); do
@@ -130,9 +117,9 @@ done
 for bad in $bad_lines; do
   for line in 1i 1a 2a 3a 4a 5a 6a 7a; do
     sed "$line$bad" input | log state
-    [ "$(grep -c "at ${bad%%,*}: its .* is impossible" warnings)" = 1 ] &&
-      grep -v impossible warnings | sort | cmp -s - warnings.right &&
-      cmp -s diary diary.right && cmp -s state state.right || fail "$bad left a trace at $line."
+    [ "$(grep -c "at ${bad%%,*}: its .* is impossible" errors)" = 1 ] &&
+      grep -v impossible errors | sort | cmp -s - errors.right &&
+      cmp -s output output.right && cmp -s state state.right || fail "$bad left a trace at $line."
     rm state
   done
 done

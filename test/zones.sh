@@ -1,20 +1,12 @@
 #!/bin/sh
 # Checks changes of zone in days of errands, and has the C logger make some to saved diaries.
-set -eu
-
-work=$(mktemp -d)
-trap 'rm -r "$work"' EXIT
-
-stet build --lib c elevator.stet -o "$work/c"
-cc -O2 -Wall -Wextra -Werror -iquote "$work/c" hosts/c/logger.c "$work/c/libelevator.a" -pthread \
-  -o "$work/logger"
-cc -O2 -Wall -Wextra -Werror -iquote "$work/c" tests/zone_cases.c "$work/c/libelevator.a" -pthread -lm \
-  -o "$work/zone_cases"
-cp tests/old_saves/in_jam.bin "$work/older"
+. tests/script.sh
+build logger hosts/c/logger.c
+build zone_cases tests/zone_cases.c
+cp "$project/tests/old_saves/in_jam.bin" older
 
 # The last logger that couldn't change zones saved this, from the readings that zone_cases leaves in "before".
-cp tests/old_saves/before_zones.bin "$work/old_errands"
-cd "$work"
+cp "$project/tests/old_saves/before_zones.bin" old_errands
 ./zone_cases
 
 # Giving a diary the zone that it has leaves no trace.
@@ -22,12 +14,6 @@ cmp same_early untouched_early
 cmp same_late untouched_late
 
 berlin=CET-1CEST,M3.5.0,M10.5.0/3
-
-fail() {
-  echo "$1"
-  cat output errors
-  exit 1
-}
 
 # changes STATE OLD NEW
 changes() {
@@ -44,17 +30,14 @@ refused() {
   [ "$(cksum "$1"* 2> /dev/null || true)" = "$before" ] || fail "Refusing $* changed the save."
 }
 
-says() {
-  for line; do grep -qxE -- "$line" output || fail "The report doesn't say: $line"; done
-}
-
 ./logger 0,1,2,3,4,5 UTC0 errands < before > /dev/null
 for state in errands old_errands; do
   changes $state UTC0 $berlin
   ./logger 0,1,2,3,4,5 UTC0 $state < after > /dev/null
   ./logger report $state 2027-01-05 2027-01-05 > output
-  says 'The diary covers the time from Tue 2027-01-05 00:00:00 CET to .*' 'Trips: 62' 'Unknown: 0:00:00' \
-    'Stops between floors: 1' '  At Tue 2027-01-05 10:05:(0[7-9]|1[0-7]) CET, between floors 3 and 4\.'
+  says 'Trips: 62' 'Unknown: 0:00:00' 'Stops between floors: 1'
+  says_like 'The diary covers the time from Tue 2027-01-05 00:00:00 CET to .*' \
+    '  At Tue 2027-01-05 10:05:(0[7-9]|1[0-7]) CET, between floors 3 and 4\.'
 done
 
 # Starting the logger in another zone doesn't change the diary's.
