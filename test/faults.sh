@@ -2,7 +2,7 @@
 # Checks that weeks of errands are charged with just the faults that they had.
 . tests/script.sh
 build logger hosts/c/logger.c
-build fault_cases tests/fault_cases.c -Wno-unused-function
+build fault_cases tests/fault_cases.c
 cp "$project"/tests/old_saves/accused.* .
 
 ./fault_cases | xargs -P 4 -I CASE sh -c './fault_cases CASE || { echo "That was in CASE."; exit 1; }'

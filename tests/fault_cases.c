@@ -1,5 +1,4 @@
 // Runs a block through weeks of errands, and checks that it's charged with just the faults that it had.
-// It's in C because a Stet test isn't optimized, and a week takes 6 million readings.
 //
 //     fault_cases CASE [SEED]
 #include "errands.h"
@@ -8,8 +7,13 @@
 #define JANUARY(day) (((day) - 4) * DAY)
 #define FEBRUARY(day) JANUARY(31 + (day))
 
-// Where the first trips ended, or -1 if that wasn't at a floor.
-static int stops[720], trips;
+// Where the first trips ended.
+static double stops[720];
+static int trips;
+
+static void watch(const elevator_Entry *entry) {
+  if (entry->kind == elevator_Entry_trip && trips < 720) stops[trips++] = number_of(&entry->trip.to);
+}
 
 // A stuck sensor repeats its last value. `gust` is added to the pressure, in pascals.
 static enum Sensor { NEITHER, BAROMETER, ACCELEROMETER } stuck;
@@ -20,15 +24,7 @@ static void deliver(const elevator_Reading *sensed) {
   reading.time = sensed->time;
   if (stuck != BAROMETER) reading.pressure = sensed->pressure + 1000 * gust;
   if (stuck != ACCELEROMETER) reading.acceleration = sensed->acceleration;
-
-  elevator_EntryListOrRefusal pushed = elevator_Diary_push(&diary, &reading);
-  CHECK(pushed.kind == elevator_EntryListOrRefusal_ok);
-  for (size_t at = 0; at < pushed.ok.size; at++) {
-    const elevator_Entry *entry = &pushed.ok.data[at];
-    if (entry->kind != elevator_Entry_trip || trips == 720) continue;
-    stops[trips++] = entry->trip.to.kind == elevator_Place_floor ? entry->trip.to.floor : -1;
-  }
-  elevator_drop_EntryList(&pushed.ok);
+  push(&reading, watch);
 }
 
 static void ask_february(int first, int last) {
@@ -53,7 +49,7 @@ static void new_routine(void) {
 // An older library saved this at noon on 1 February, when it had accused that routine for two weeks.
 static void accused_save(void) {
   load("accused.bin");
-  tick = 10 * (FEBRUARY(1) + 12 * HOUR);
+  switch_off_until(FEBRUARY(1) + 12 * HOUR);
   routine.interval = 240, routine.closing = 21 * HOUR;
   serve_until(FEBRUARY(23) + 8 * HOUR);
   ask_february(16, 22);
@@ -133,7 +129,7 @@ static void jam_between_breaks(void) {
   break_on_wednesday(HMS(3, 3, 0));
   serve_until(WED + HMS(7, 25, 0));
   ride_to(7.5, 1800);
-  tick += 6000, height = 0;
+  car.tick += 6000, car.height = 0;
   serve_until(FRI + 12 * HOUR);
   ask_january(6, 7);
   check_jam(WED + HMS(7, 25, 9), 1800, elevator_Ending_unseen);
@@ -141,7 +137,7 @@ static void jam_between_breaks(void) {
 }
 
 static void two_speeds(int seconds) {
-  routine.top = 9, creep = seconds;
+  routine.top = 9, car.approach = seconds;
   begin_in("UTC0");
   serve_until(FRI + 12 * HOUR);
   ask_january(4, 7);
@@ -149,9 +145,9 @@ static void two_speeds(int seconds) {
   for (int at = 0; at < 720; at++) CHECK(stops[at] == (at % 2 ? 0 : at / 2 % 9 + 1));
 }
 
-static void creep_for_three(void) { two_speeds(3); }
-static void creep_for_five(void) { two_speeds(5); }
-static void creep_for_six(void) { two_speeds(6); }
+static void approach_for_three(void) { two_speeds(3); }
+static void approach_for_five(void) { two_speeds(5); }
+static void approach_for_six(void) { two_speeds(6); }
 
 // The car is dead from 09:00 to 14:00 on two days, and works in between.
 static void two_faults(enum Sensor sensor, int pascals) {
@@ -195,9 +191,9 @@ static const struct {
   CASE(long_jam_after_break),
   CASE(long_jam_on_first_trip),
   CASE(jam_between_breaks),
-  CASE(creep_for_three),
-  CASE(creep_for_five),
-  CASE(creep_for_six),
+  CASE(approach_for_three),
+  CASE(approach_for_five),
+  CASE(approach_for_six),
   CASE(stuck_barometer),
   CASE(stuck_accelerometer),
   CASE(gust_in_outage),

@@ -1,13 +1,8 @@
 // Runs a block of six floors through days of errands and faults, and checks its reports. It leaves
-// some saves in the current folder, for test/reports.sh to give the logger. It's in C because a Stet
-// test isn't optimized, and the cases take 20 million readings.
+// some saves in the current folder, for test/reports.sh to give the logger.
 #include "errands.h"
 
-static void deliver(const elevator_Reading *reading) {
-  elevator_EntryListOrRefusal pushed = elevator_Diary_push(&diary, reading);
-  CHECK(pushed.kind == elevator_EntryListOrRefusal_ok);
-  elevator_drop_EntryList(&pushed.ok);
-}
+static void deliver(const elevator_Reading *reading) { push(reading, NULL); }
 
 static void begin(void) { begin_in("GMT0BST,M3.5.0/1,M10.5.0"); }
 
@@ -96,7 +91,7 @@ static void jam_and_break(bool is_freed_unseen) {
   ride_to(7.5, 0);
   stand_until(WED + 10 * HOUR);
   switch_off_until(WED + 14 * HOUR);
-  if (is_freed_unseen) height = 0;
+  if (is_freed_unseen) car.height = 0;
   stand_until(WED + (is_freed_unseen ? 15 : 16) * HOUR);
   if (!is_freed_unseen) ride_to(0, 0);
   serve_until(FRI + 12 * HOUR);

@@ -15,6 +15,11 @@ static FILE *recording;
 static elevator_Day monday;
 static elevator_Trip noon_trip;
 
+static void watch(const elevator_Entry *entry) {
+  if (entry->kind == elevator_Entry_day && entry->day.date.day == 4) monday = entry->day;
+  if (entry->kind == elevator_Entry_trip && is_at(entry->trip.departed, 12 * HOUR)) noon_trip = entry->trip;
+}
+
 static void deliver(const elevator_Reading *reading) {
   if (recording) {
     fprintf(recording, "%lld,%lld,%lld\n", (long long)reading->time, (long long)reading->pressure,
@@ -22,15 +27,7 @@ static void deliver(const elevator_Reading *reading) {
     return;
   }
 
-  elevator_EntryListOrRefusal pushed = elevator_Diary_push(&diary, reading);
-  CHECK(pushed.kind == elevator_EntryListOrRefusal_ok);
-  for (size_t i = 0; i < pushed.ok.size; i++) {
-    const elevator_Entry *entry = &pushed.ok.data[i];
-    if (entry->kind == elevator_Entry_day && entry->day.date.day == 4) monday = entry->day;
-    if (entry->kind == elevator_Entry_trip && is_at(entry->trip.departed, 12 * HOUR)) noon_trip = entry->trip;
-  }
-  elevator_drop_EntryList(&pushed.ok);
-
+  push(reading, watch);
   if (change_to && reading->time == START + 1000 * change_at) {
     elevator_Str zone = {change_to, strlen(change_to)};
     CHECK(elevator_Diary_set_zone(&diary, zone).kind == elevator_NothingOrBadSetup_ok);
@@ -90,7 +87,7 @@ static void save_twice(const char *zone, const char *early, const char *late) {
 
 // The logger is stopped at 11:55 on Monday, and the car stops between floors at 09:05 on Tuesday.
 static void record_short_stop(void) {
-  tick = 0, height = 0;
+  car.tick = 0, car.height = 0;
   CHECK((recording = fopen("before", "w")));
   serve_until(HMS(11, 55, 0));
   CHECK((recording = freopen("after", "w", recording)));
