@@ -80,6 +80,12 @@ static inline void ride_to(double target, double seconds) {
   stand(seconds);
 }
 
+// Writes a reading as the logger takes it.
+static inline void print_reading(FILE *file, const elevator_Reading *reading) {
+  fprintf(file, "%lld,%lld,%lld\n", (long long)reading->time, (long long)reading->pressure,
+          (long long)reading->acceleration);
+}
+
 static elevator_Diary diary;
 
 // Begins a diary whose floors are numbered from 0.

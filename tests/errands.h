@@ -81,3 +81,21 @@ static inline bool has_totals(int covered, int trips, int breakdowns, int suspec
   return lasts(report.covered, covered) && report.trips == trips && report.breakdowns == breakdowns &&
          lasts(report.suspected, suspected) && lasts(report.standing, standing);
 }
+
+typedef struct {
+  const char *name;
+  void (*run)(void);
+} Case;
+
+#define CASE(name) {#name, name}
+
+// Runs the case that the first argument names, with any second as its seed. With no arguments, it lists
+// the cases, which end with an empty one.
+static inline int run_case(const Case *cases, int argc, char **argv) {
+  srand48(argc > 2 ? atoi(argv[2]) : 1);
+  for (; cases->name; cases++) {
+    if (argc == 1) puts(cases->name);
+    else if (strcmp(argv[1], cases->name) == 0) return cases->run(), 0;
+  }
+  return argc > 1;
+}

@@ -176,12 +176,7 @@ static void stuck_barometer(void) { two_faults(BAROMETER, 0); }
 static void stuck_accelerometer(void) { two_faults(ACCELEROMETER, 0); }
 static void gust_in_outage(void) { two_faults(NEITHER, 90); }
 
-#define CASE(name) {#name, name}
-
-static const struct {
-  const char *name;
-  void (*run)(void);
-} cases[] = {
+static const Case cases[] = {
   CASE(new_routine),
   CASE(accused_save),
   CASE(dead_for_weeks),
@@ -197,14 +192,7 @@ static const struct {
   CASE(stuck_barometer),
   CASE(stuck_accelerometer),
   CASE(gust_in_outage),
+  {0},
 };
 
-// With no arguments, it lists the cases.
-int main(int argc, char **argv) {
-  srand48(argc > 2 ? atoi(argv[2]) : 1);
-  for (size_t at = 0; at < sizeof cases / sizeof *cases; at++) {
-    if (argc == 1) puts(cases[at].name);
-    else if (strcmp(argv[1], cases[at].name) == 0) return cases[at].run(), 0;
-  }
-  return argc > 1;
-}
+int main(int argc, char **argv) { return run_case(cases, argc, argv); }

@@ -22,8 +22,7 @@ static void watch(const elevator_Entry *entry) {
 
 static void deliver(const elevator_Reading *reading) {
   if (recording) {
-    fprintf(recording, "%lld,%lld,%lld\n", (long long)reading->time, (long long)reading->pressure,
-            (long long)reading->acceleration);
+    print_reading(recording, reading);
     return;
   }
 
