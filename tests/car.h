@@ -9,7 +9,7 @@
 #define CHECK(condition) \
   ((condition) ? (void)0 : (printf("%s:%d failed: %s\n", __FILE__, __LINE__, #condition), exit(1)))
 
-enum { HOUR = 3600, DAY = 24 * HOUR, MAX_FLOORS = 40 };
+enum { HOUR = 3600, DAY = 24 * HOUR, WEEK = 7 * DAY, MAX_FLOORS = 40 };
 
 // Monday 4 January 2027, at midnight UTC.
 static const int64_t START = 1799020800000;

@@ -71,6 +71,54 @@ static void dead_for_weeks(void) {
   CHECK(is_at(outages[1].until - outages[1].suspected, FEBRUARY(2) + HMS(9, 50, 19)));
 }
 
+// The report has this outage, and it ended with a trip.
+static void check_outage(size_t at, int from, int until, int suspected) {
+  CHECK(report.is_final && at < report.outages.size);
+  const elevator_Outage *outage = &report.outages.data[at];
+  CHECK(is_at(outage->from, from) && is_at(outage->until, until) && outage->ending == elevator_Ending_trip);
+  CHECK(lasts(outage->standing, until - from) && lasts(outage->suspected, suspected));
+}
+
+// A routine that leaves the car unused for over 24 hours is never learned.
+static void empty_weekends(void) {
+  begin_in("UTC0");
+  for (int week = 0; week < 6; week++) {
+    serve_until(week * WEEK + SAT);
+    stand_until((week + 1) * WEEK);
+  }
+  serve_until(6 * WEEK + 8 * HOUR);
+
+  ask((elevator_LocalDate){2027, 1, 4}, (elevator_LocalDate){2027, 2, 14});
+  CHECK(report.outages.size == 6);
+  for (int week = 0; week < 6; week++) {
+    check_outage(week, week * WEEK + FRI + HMS(21, 50, 43), (week + 1) * WEEK + 7 * HOUR, HMS(33, 9, 17));
+  }
+}
+
+static void die_from_nine_to_two(int day) {
+  serve_until(day + 9 * HOUR);
+  stand_until(day + 14 * HOUR);
+}
+
+// A fault that comes on five weekdays running is taken for a routine on the fifth. It's an outage again
+// once the car has worked in those hours on five weekdays.
+static void recurring_fault(int next, bool is_next_outage) {
+  begin_in("UTC0");
+  for (int day = 18; day <= 22; day++) die_from_nine_to_two(JANUARY(day));
+  die_from_nine_to_two(next);
+  serve_until(FEBRUARY(2) + 8 * HOUR);
+
+  ask((elevator_LocalDate){2027, 1, 4}, (elevator_LocalDate){2027, 2, 1});
+  CHECK(report.outages.size == (is_next_outage ? 5 : 4));
+  for (size_t at = 0; at < report.outages.size; at++) {
+    int day = at < 4 ? JANUARY(18 + (int)at) : next;
+    check_outage(at, day + HMS(8, 50, 25), day + 14 * HOUR, HMS(3, 9, 35));
+  }
+}
+
+static void fault_after_four_good_days(void) { recurring_fault(JANUARY(29), false); }
+static void fault_after_five_good_days(void) { recurring_fault(FEBRUARY(1), true); }
+
 static void break_on_wednesday(int until) {
   begin_in("UTC0");
   serve_until(WED + 3 * HOUR);
@@ -180,6 +228,9 @@ static const Case cases[] = {
   CASE(new_routine),
   CASE(accused_save),
   CASE(dead_for_weeks),
+  CASE(empty_weekends),
+  CASE(fault_after_four_good_days),
+  CASE(fault_after_five_good_days),
   CASE(jam_after_short_break),
   CASE(jam_after_long_break),
   CASE(no_jam_after_break),
