@@ -1,17 +1,14 @@
 import random
 import ./proved { ZoneChange, three_reports, whole_diary, whole_report }
-import ./src/car { Car, monday }
-import ./src/entries { Day, Neighbors, Place, Stranding, Trip }
+import ./src/car { Car, Sensor, day_length, minute, monday }
+import ./src/entries { Day, Neighbors, Place, Stranding }
+import ./src/picks { breakdowns_of, days_of, trips_of }
 import ./src/plain_report { plain_report }
 
 const floors = [-1, 0, 1, 2, 4]
 const heights = [0.0, 3.2, 7.7, 10.5, 16.1]
 
 fn new_diary() -> Diary { Diary.new(floors, "UTC0", monday) }
-
-fn trips(entries: [Entry]) -> List<Trip> {
-  entries.filter_map(entry => if entry is :trip(trip) { trip } else { none })
-}
 
 fn Car.tour(edit self, count: Int) {
   for _ in 0..count { @visit(heights) }
@@ -45,7 +42,7 @@ test "the landings are learned in a storm, and every trip gets its floors" {
   var diary = new_diary(), car = Car { drift_per_hour: each(-600.0, 600.0) }
   car.tour(5)
 
-  found = trips(diary.follow(edit car))
+  found = trips_of(diary.follow(edit car))
   expect found.map(trip => trip.from) == List.filled_by(24, at => Place.floor(floors[at % 5]))
   expect found.map(trip => trip.to) == List.filled_by(24, at => Place.floor(floors[(at + 1) % 5]))
   expect diary.landings().map(landing => landing.floor) == floors
@@ -157,7 +154,7 @@ fn check_rules(entries: [Entry], times: [Int]) {
   all = (moving + suspected + unknown).sorted_by(part => part.from)
   expect every at in 1..all.size { all[at - 1].until <= all[at].from }
 
-  found = trips(entries)
+  found = trips_of(entries)
   for at in 1..found.size {
     (before, after) = (found[at - 1], found[at])
     is_broken = silent.any(gap => before.arrived <= gap.from < after.departed)
@@ -189,7 +186,9 @@ fn check_silences(entries: [Entry], silent: [Stretch]) {
   }
 }
 
-// Each fault counts once until a trip is seen, and on the day that it began.
+// Each fault counts once until a ride is seen, and on the day that it began. A ride that only one
+// sensor shows ends a fault too, but its entry looks like any other unreadable time. So this suits
+// recordings with no such ride between two faults, and tests/stuck_sensors.tests has the others.
 fn check_faults(entries: [Entry], days: [Day]) {
   var strandings = List<Int>(), breakdowns = List<Int>()
   var has_stranded = false, has_broken_down = false
@@ -306,7 +305,7 @@ test "so they do if the zone is changed after each mishap" (mishaps: Mishaps, se
   }
 
   car.wait(10)
-  expect trips(checked_entries(car, changes)) == trips(checked_entries(car))
+  expect trips_of(checked_entries(car, changes)) == trips_of(checked_entries(car))
 }
 
 test "reports agree with the entries through any run of mishaps" (mishaps: Mishaps, seed: u8) {
@@ -345,9 +344,6 @@ test "the reports on two days add up to the one on both, though a jam runs over 
   expect both.outages is [outage] and earlier.standing + later.standing == outage.standing
 }
 
-const minute = 60_000
-const day_length = 24 * 60 * minute
-
 // Returns a car that was used 24 times in the last hour of Monday and of Tuesday, so that half an
 // hour's stillness is suspect then. It has just made a tour, some minutes before Wednesday ends.
 fn car_with_habits(seed: u8, minutes_left: Int) -> Car {
@@ -381,16 +377,13 @@ test "a breakdown at a landing counts once, though a break and midnight cut it u
   for mishap in [Mishap.stall, :blink(100), :stall, :blink(100), :stall] { car.suffer(mishap) }
 
   entries = checked_entries(car)
-  parts = entries.filter_map(entry => if entry is :breakdown(part) { part } else { none })
+  parts = breakdowns_of(entries)
   expect parts.map(part => part.is_new) == [true, false, false]
   expect (parts[0].from - parts[0].still_since - 30 * minute - 10_000).abs() <= 1000
-  expect entries.filter_map(entry => if entry is :day(day) { day.breakdowns } else { none })
-    == [0, 0, 1, 0]
+  expect days_of(entries).map(day => day.breakdowns) == [0, 0, 1, 0]
 }
 
-fn suspected_time(car: Car) -> Int {
-  checked_entries(car).sum(entry => if entry is :day(day) { day.suspected } else { 0 })
-}
+fn suspected_time(car: Car) -> Int { days_of(checked_entries(car)).sum(day => day.suspected) }
 
 test "a breakdown at a landing goes on after a short break, though the weather has changed" {
   var car = car_with_habits(1, 50)
@@ -425,12 +418,9 @@ test "a working elevator isn't accused when the barometer sticks" {
   var car = car_with_habits(1, 50)
   stuck_at = car.readings.size
   car.tour(30)
-  pressure = car.readings[stuck_at].pressure
-  for edit reading in car.readings[stuck_at..] { reading.pressure = pressure }
+  car.stick(:barometer, stuck_at)
   expect not has_breakdown(checked_entries(car))
 }
-
-type Sensor = barometer | accelerometer
 
 fn check_stuck_sensor(seed: u16) {
   var car = Car { ..car_with_habits(1, 50), rng: random.new(seed) }
@@ -446,17 +436,12 @@ fn check_stuck_sensor(seed: u16) {
   }
 
   last = car.readings[stuck_at]
-  for edit reading in car.readings[stuck_at..] {
-    match sensor {
-      :barometer => reading.pressure = last.pressure
-      :accelerometer => reading.acceleration = last.acceleration
-    }
-  }
+  car.stick(sensor, stuck_at)
 
   // A barometer that sticks during a ride cuts that ride short, which is just like a jam. The
   // three seconds that pass for its rest may begin before that.
   entries = checked_entries(car)
-  cut_short = trips(entries)
+  cut_short = trips_of(entries)
     .first_where(trip => sensor == :barometer and trip.departed <= last.time <= trip.arrived + 3000)
 
   for entry in entries {

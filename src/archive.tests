@@ -2,14 +2,12 @@ import random
 import time { Date }
 import ./backlog { Placed }
 import ./calendar { Calendar }
-import ./car { monday }
+import ./car { day_length, hour, minute, monday }
 import ./entries { Neighbors, Place }
+import ./picks { days_of }
 import ./plain_report { plain_days, plain_report }
 import ./spans { Activity, Lapse, Span }
 
-const minute = 60_000
-const hour = 60 * minute
-const day_length = 24 * hour
 const jam = Place.between(Neighbors { below: 2, above: 3 })
 
 // A ledger and its archive, which are given spans as a diary's are. `held` has those still owed.
@@ -266,12 +264,8 @@ test "through any changes of zone, days end as they should and final reports sta
     }
   }
 
-  expect summaries(book.written + book.preview()).map(day => (day.date, day.from))
+  expect days_of(book.written + book.preview()).map(day => (day.date, day.from))
     == plain_days(book.zones, book.now())
-}
-
-fn summaries(entries: [Entry]) -> List<Day> {
-  entries.filter_map(entry => if entry is :day(day) { day } else { none })
 }
 
 test "an archive that's begun just as a change of zone ends the day covers the next one" {

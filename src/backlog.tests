@@ -1,6 +1,5 @@
+import ./car { hour }
 import ./spans { Activity, Lapse }
-
-const hour = 3_600_000
 
 data Run { backlog: Backlog = Backlog([0, 1, 2]), clock: Int = 0, released: List<Placed> = [] }
 

@@ -7,6 +7,13 @@ import ./readings { Reading }
 // Monday 4 January 2027, at midnight UTC.
 pub const monday = 1_799_020_800_000
 
+// In milliseconds.
+pub const minute = 60_000
+pub const hour = 60 * minute
+pub const day_length = 24 * hour
+
+pub type Sensor = barometer | accelerometer
+
 pub data Car {
   rng: random.Rng = random.new(1),
   now: Int = monday,
@@ -81,6 +88,17 @@ pub fn Car.visit(edit self, heights: [F64]) {
   for height in heights {
     @ride_to(height)
     @wait(8)
+  }
+}
+
+// Has a sensor repeat its value in the reading `at`, in all those that were taken since.
+pub fn Car.stick(edit self, sensor: Sensor, at: Int) {
+  last = @readings[at]
+  for edit reading in @readings[at..] {
+    match sensor {
+      :barometer => reading.pressure = last.pressure
+      :accelerometer => reading.acceleration = last.acceleration
+    }
   }
 }
 

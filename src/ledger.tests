@@ -1,18 +1,14 @@
 import random
 import time { Date }
-import ./car { monday }
+import ./car { minute, monday }
 import ./entries { Neighbors }
+import ./picks { breakdowns_of, days_of }
 import ./spans { Activity, Reason }
 
-const minute = 60_000
-const hour = 60 * minute
+const hour = car.hour  // An import of that name would clash with the ledger's field.
 
 fn new_ledger(start: Time = monday) -> Ledger {
   Ledger.new(Calendar.of("GMT0BST,M3.5.0/1,M10.5.0") else panic("refused"), start)
-}
-
-fn days(entries: [Entry]) -> List<Day> {
-  entries.filter_map(entry => if entry is :day(day) { day } else { none })
 }
 
 fn Ledger.spend(edit self, duration: Int, activity: Activity, place: Place?) -> List<Entry> {
@@ -60,7 +56,7 @@ test "a car that's found between floors after a break has stopped there" {
 test "a trip over midnight counts once, and its time goes to both days" {
   var ledger = new_ledger(monday + 23 * hour)
   expect ledger.spend(hour - 5000, :still, none).is_empty()
-  expect days(ledger.ride_to(:between(gap))) == [
+  expect days_of(ledger.ride_to(:between(gap))) == [
     Day {
       date: Date { year: 2027, month: 1, day: 4 },
       from: monday + 23 * hour,
@@ -77,16 +73,12 @@ test "a trip over midnight counts once, and its time goes to both days" {
 
 test "each day without readings is unknown for all its length, as the clocks change" {
   var ledger = new_ledger()
-  year = days(ledger.spend(365 * 24 * hour, lapse(:no_readings), :unplaced))
+  year = days_of(ledger.spend(365 * 24 * hour, lapse(:no_readings), :unplaced))
   expect year.size == 365 and year.all(day => day.unknown == day.until - day.from)
   expect year.filter(day => day.unknown != 24 * hour).map(day => "{day.date} {day.unknown / hour}")
     == ["2027-03-28 23", "2027-10-31 25"]
 
   expect ledger.close().is_empty()
-}
-
-fn breakdowns(entries: [Entry]) -> List<Breakdown> {
-  entries.filter_map(entry => if entry is :breakdown(breakdown) { breakdown } else { none })
 }
 
 // Runs a trip every three minutes from 07:00 to 22:00, until this many hours after Monday began.
@@ -107,7 +99,7 @@ fn Ledger.work_until(edit self, hours: Int) -> List<Entry> {
 // Returns a ledger at Wednesday noon, whose car is used 20 times an hour by day.
 fn busy_ledger() -> Ledger {
   var ledger = new_ledger()
-  expect breakdowns(ledger.work_until(60)).is_empty()
+  expect breakdowns_of(ledger.work_until(60)).is_empty()
   ledger
 }
 
@@ -127,7 +119,7 @@ test "stillness is suspect at noon, and lasts until the next trip" {
 test "a failure in the night is only counted from the morning rush" {
   var ledger = busy_ledger()
   _ = ledger.work_until(70)
-  expect breakdowns(ledger.spend(12 * hour, :still, none)).is_empty()
+  expect breakdowns_of(ledger.spend(12 * hour, :still, none)).is_empty()
   expect ledger.close() is [:breakdown(breakdown), :day(day)]
     and monday + 79 * hour < breakdown.from <= monday + 79 * hour + 36 * minute
     and day.suspected == breakdown.until - breakdown.from
@@ -136,9 +128,10 @@ test "a failure in the night is only counted from the morning rush" {
 test "a long breakdown counts once, and isn't learned as a habit" {
   var ledger = busy_ledger()
   entries = ledger.spend(21 * 24 * hour, :still, none)
-  expect days(entries).sum(day => day.breakdowns) == 1
-  expect days(entries)[1..].all(day => day.suspected == 24 * hour)
-  expect breakdowns(entries).map(breakdown => breakdown.is_new) == [true] + List.filled(20, false)
+  expect days_of(entries).sum(day => day.breakdowns) == 1
+  expect days_of(entries)[1..].all(day => day.suspected == 24 * hour)
+  expect breakdowns_of(entries).map(breakdown => breakdown.is_new)
+    == [true] + List.filled(20, false)
 
   _ = ledger.ride_to(:floor(1))
   _ = ledger.spend(hour, :still, none)
@@ -163,13 +156,13 @@ test "a busy day without readings isn't a breakdown, and nor is the pause after 
   var ledger = busy_ledger()
   entries = ledger.spend(24 * hour, lapse(:no_readings), :floor(0))
     + ledger.spend(30 * minute, :still, none)
-  expect breakdowns(entries + ledger.close()).is_empty()
+  expect breakdowns_of(entries + ledger.close()).is_empty()
 }
 
 test "a car that dies on the first evening is suspect after 24 hours, and from then on" {
   var ledger = new_ledger()
   _ = ledger.work_until(22)
-  parts = breakdowns(ledger.spend(6 * 24 * hour, :still, none) + ledger.close())
+  parts = breakdowns_of(ledger.spend(6 * 24 * hour, :still, none) + ledger.close())
   expect parts[0].from == monday + 46 * hour - 160_000
   expect parts.map(part => part.is_new) == [true] + List.filled(5, false)
   expect parts.sum(part => part.until - part.from) == 5 * 24 * hour + 160_000
@@ -180,7 +173,7 @@ test "a car isn't suspect before the diary has seen a trip, nor after just 24 ho
   entries = ledger.spend(6 * 24 * hour, :still, none)
     + ledger.ride_to(:floor(1))
     + ledger.spend(24 * hour, :still, none)
-  expect breakdowns(entries + ledger.close()).is_empty()
+  expect breakdowns_of(entries + ledger.close()).is_empty()
 }
 
 test "the 24 hours leave out a short break, and begin again if the car is lost or moves in it" {
@@ -196,7 +189,7 @@ test "the 24 hours leave out a short break, and begin again if the car is lost o
   _ = ledger.spend(20 * hour, :still, none)
   _ = ledger.spend(minute, lapse(:no_readings, shift), place)
   resumed = ledger.clock
-  parts = breakdowns(ledger.spend(25 * hour, :still, none) + ledger.close())
+  parts = breakdowns_of(ledger.spend(25 * hour, :still, none) + ledger.close())
   expect parts[0].from == resumed + hours_left * hour
 }
 
@@ -224,7 +217,7 @@ fn Ledger.commute_until(edit self, hours: Int, zone: Str) -> List<Entry> {
 
 // Returns the breakdowns that habits are to blame for, and not the rule of 24 hours.
 fn accusations(entries: [Entry]) -> List<Breakdown> {
-  breakdowns(entries).filter(part => part.from - part.still_since < 24 * hour)
+  breakdowns_of(entries).filter(part => part.from - part.still_since < 24 * hour)
 }
 
 test "a working car isn't accused once its zone is corrected, by night or on the weekend" {
@@ -259,7 +252,7 @@ test "a dead morning is suspect as soon after a change by whole hours as without
 
 fn dead_wednesday(take ledger: Ledger) -> List<Breakdown> {
   _ = ledger.commute_until(55, "UTC0")
-  breakdowns(ledger.spend(3 * hour, :still, none) + ledger.close())
+  breakdowns_of(ledger.spend(3 * hour, :still, none) + ledger.close())
 }
 
 const errands_by_hour = [
@@ -277,7 +270,7 @@ test "ten weeks of random errands aren't accused, however busy the block is" {
     entries.append(ledger.spend(if is_used { 40_000 } else { minute }, :still, none))
   }
 
-  expect breakdowns(entries).is_empty()
+  expect breakdowns_of(entries).is_empty()
 }
 
 // Uses the car at even intervals, until this many days after Monday began. `routine` has the uses
@@ -310,7 +303,7 @@ test "any new routine is learned within four weeks" (seed: u16) {
 
   routine = draw_routine(edit rng)
   _ = ledger.follow_until(routine, changed + 28)
-  later = breakdowns(ledger.follow_until(routine, changed + 35) + ledger.close())
+  later = breakdowns_of(ledger.follow_until(routine, changed + 35) + ledger.close())
   expect not later.any(part => part.is_new)
 }
 
@@ -351,6 +344,6 @@ test "a fault at the same hour is taken for a routine on the fifth weekday, unle
     entries.append(ledger.spend(5 * hour - 20_000, :still, none))
   }
 
-  expect days(entries + (copy ledger).close())[14..].map(day => day.breakdowns) == counts
+  expect days_of(entries + (copy ledger).close())[14..].map(day => day.breakdowns) == counts
   expect ledger.usual_routine()[11] == if place == :floor(0) { 0 } else { 20 }
 }

@@ -1,4 +1,4 @@
-const minute = 60_000
+import ./car { minute }
 
 test "a busy hour runs out of patience sooner, and a dead one never does" {
   (usual_uses, minutes) = each((30, 24), (13, 55), (12, 60), (0, 60))

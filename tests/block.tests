@@ -4,6 +4,7 @@ import random
 import /elevator { Diary }
 import /src/car { Car, monday }
 import /src/entries { Entry, Neighbors, Place }
+import /src/picks { breakdowns_of, days_of, strandings_of, trips_of }
 import /src/readings { Reading }
 import /src/reports { LocalDate }
 
@@ -84,14 +85,13 @@ pub fn tour_stops(count: Int) -> List<Place> {
 // Expects a chain of trips from floor 0 to just these stops, and that each stop between floors is
 // written once and counted once.
 pub fn expect_stops(entries: [Entry], stops: [Place]) {
-  trips = entries.filter_map(entry => if entry is :trip(trip) { trip } else { none })
+  trips = trips_of(entries)
   for at, trip in trips { expect (at, some(trip.to)) == (at, stops.get(at)) }
   expect trips.map(trip => trip.from) == [Place.floor(0)] + stops[..stops.size - 1]
 
   stranded = stops.filter_map(stop => if stop is :between(floors) { floors } else { none })
-  expect entries.filter_map(entry => if entry is :stranding(stop) { stop.floors } else { none })
-    == stranded
-  expect entries.sum(entry => if entry is :day(day) { day.strandings } else { 0 }) == stranded.size
+  expect strandings_of(entries).filter_map(stop => stop.floors) == stranded
+  expect days_of(entries).sum(day => day.strandings) == stranded.size
 }
 
 // The same, for the stops from `toured_car` to `resume_service`.
@@ -101,9 +101,9 @@ pub fn expect_incident(entries: [Entry], stops: [Place]) {
 
 // Expects breakdowns of these lengths, to within five seconds, and no unknown time.
 pub fn expect_breakdowns(entries: [Entry], seconds: [Int]) {
-  found = entries.filter_map(entry => if entry is :breakdown(part) { part } else { none })
+  found = breakdowns_of(entries)
   expect found.size == seconds.size and not entries.any(entry => entry is :unknown(_))
-  expect entries.sum(entry => if entry is :day(day) { day.breakdowns } else { 0 }) == seconds.size
+  expect days_of(entries).sum(day => day.breakdowns) == seconds.size
   for at, part in found {
     expect part.place is :between(_) and part.from == part.still_since + 120_000
     expect (part.until - part.from - seconds[at] * 1000).abs() <= 5000

@@ -4,6 +4,7 @@ import random
 import /elevator { Diary }
 import /src/car { Car }
 import /src/entries { Entry, Place }
+import /src/picks { trips_of }
 import ./block {
   above, call_at, entries_of, heights, new_diary, push_all, resume_service, stand_at, tour,
   tour_stops, toured_car, wind_to,
@@ -29,7 +30,7 @@ fn restarted(seed: u8, weather: F64, height: F64) -> List<Entry> {
 fn expect_resumed(entries: [Entry], resumed: Place, stops: [Place] = [], tours: Int = 3) {
   before = tour_stops(4) + [Place.floor(2)]
   after = stops + [Place.floor(0)] + tour_stops(tours)
-  trips = entries.filter_map(entry => if entry is :trip(trip) { trip } else { none })
+  trips = trips_of(entries)
   expect trips[before.size].from == resumed
   expect trips.map(trip => trip.to) == before + after
 

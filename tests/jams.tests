@@ -2,6 +2,7 @@ import random
 import /elevator { Diary }
 import /src/car { Car }
 import /src/entries { Entry, Place }
+import /src/picks { trips_of }
 import ./block {
   above, blow, call_at, heights, entries_of, expect_breakdowns, expect_incident, new_diary,
   push_all, resume_service, stand_at, tour_stops, toured_car, wind_to,
@@ -186,7 +187,7 @@ fn check_limit_of_gentle_drafts(seed: u16) {
   long = story.stops.size - 2
   story.finish()
   entries = entries_of(story.car)
-  trips = entries.filter_map(entry => if entry is :trip(trip) { trip } else { none })
+  trips = trips_of(entries)
   for at in long..=long + 1 {
     :floor(floor) = story.stops[at] else panic("it was at a landing")
     [arrival, departure, ..] = trips[tour_stops(4).size + at..] else panic("a trip is missing")

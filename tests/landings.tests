@@ -4,6 +4,7 @@ import random
 import /elevator { Diary }
 import /src/car { Car, monday }
 import /src/entries { Entry, Place }
+import /src/picks { trips_of }
 import ./block { above, expect_breakdowns, expect_stops, push_all, stand_at, wind_to }
 
 // A block with floors -1 to 5, whose car starts at floor 0.
@@ -193,7 +194,7 @@ fn check_wrong_survey(seed: u8) {
   // The stops are right from the second visit to the floor that was missed.
   (written, diary) = block.record()
   block.expect_landings(diary)
-  places = written.filter_map(entry => if entry is :trip(trip) { trip.to } else { none })
+  places = trips_of(written).map(trip => trip.to)
   expect places.size == block.stops.size and places.last_items(42) == block.stops.last_items(42)
 }
 

@@ -4,6 +4,7 @@
 import random
 import /src/car { Car }
 import /src/entries { Entry, Place }
+import /src/picks { trips_of }
 import ./block { above, entries_of, stand_at, wind_to }
 
 // A car, and where its trips have ended since `began`.
@@ -51,12 +52,7 @@ fn Scene.jam(edit self) {
 // floor is made up.
 fn Scene.check(self) {
   entries = entries_of(@car)
-  said = entries.filter_map(entry => if entry is :trip(trip) and trip.departed > @began {
-    trip.to
-  } else {
-    none
-  })
-
+  said = trips_of(entries).filter(trip => trip.departed > @began).map(trip => trip.to)
   expect said.map(place => place is :between(_)) == @stops.map(place => place is :between(_))
   for at, place in said {
     expect place is :unplaced | :between(none) or place == @stops[at]

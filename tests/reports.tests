@@ -1,12 +1,10 @@
 // Asks whole diaries for reports. tests/report_cases.c has the cases that take days of readings.
 
 import /elevator { Diary }
-import /src/car { Car, monday }
+import /src/car { Car, day_length, monday }
 import /src/entries { Entry }
 import /src/reports { LocalDate }
 import ./block { call_at, january, new_diary, push_all, resume_service, stand_at, toured_car }
-
-const day_length = 86_400_000
 
 fn follow(edit diary: Diary, edit car: Car) -> List<Entry> {
   push_all(edit diary, car.take_readings())

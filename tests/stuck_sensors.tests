@@ -2,11 +2,9 @@
 // or again.
 
 import random
-import /src/car { Car }
+import /src/car { Car, Sensor }
 import /src/reports { Report }
 import ./block { blow, call_at, january, new_diary, push_all, resume_service, stand_at, toured_car }
-
-type Sensor = neither | barometer | accelerometer
 
 fn jammed_car(seed: u16) -> Car {
   var car = Car { ..toured_car(u8.wrap(seed)), rng: random.new(seed) }
@@ -14,14 +12,9 @@ fn jammed_car(seed: u16) -> Car {
   car
 }
 
-// Has the sensor repeat its value from the reading `from` until now, and then ends the jam.
-fn report_after(take car: Car, sensor: Sensor, from: Int) -> Report {
-  last = car.readings[from - 1]
-  for edit reading in car.readings[from..] {
-    if sensor == :barometer { reading.pressure = last.pressure }
-    if sensor == :accelerometer { reading.acceleration = last.acceleration }
-  }
-
+// Has any such sensor repeat its value from the reading `from` until now, and then ends the jam.
+fn report_after(take car: Car, stuck: Sensor?, from: Int) -> Report {
+  if stuck is some(sensor) { car.stick(sensor, from - 1) }
   car.wait(200)
   resume_service(edit car)
   var diary = new_diary()
@@ -38,7 +31,7 @@ fn check_errand(seed: u16) {
   at_top = car.now - 1000 * seconds
   stand_at(edit car, 8.3, 10)
 
-  report = report_after(car, each(Sensor.barometer, Sensor.accelerometer), from)
+  report = report_after(car, some(each(Sensor.all)), from)
   expect (report.breakdowns, report.strandings) == (2, 2)
   [first, second] = report.outages else panic("not two outages")
   expect first.until < at_top and second.from > at_top - 5000
@@ -75,6 +68,6 @@ test "no gusts, tilts, knocks or bounces split an outage, whichever sensor is st
     car.wait(car.rng.between(10, 60))
   }
 
-  report = report_after(car, each(Sensor.all), from)
+  report = report_after(car, each<Sensor?>(none, :barometer, :accelerometer), from)
   expect (report.breakdowns, report.strandings, report.outages.size) == (1, 1, 1)
 }

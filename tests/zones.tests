@@ -1,12 +1,11 @@
 // Changes the zones of whole diaries.
 
 import /elevator { Diary }
-import /src/car { Car, monday }
+import /src/car { Car, hour, minute, monday }
 import /src/entries { Entry }
+import /src/picks { days_of }
 import ./block { call_at, entries_of, january, new_diary, push_all, stand_at, tour }
 
-const minute = 60_000
-const hour = 60 * minute
 const berlin = "CET-1CEST,M3.5.0,M10.5.0/3"
 
 // A diary, with all that it has returned, and its car.
@@ -35,10 +34,7 @@ fn Scene.resume_at(edit self, time: Int) {
 
 // Returns each summary's day of the month, and the minute after Monday began at which it begins.
 fn Scene.days(self) -> List<(Int, Int)> {
-  (@written + @diary.preview()).filter_map(entry => {
-    :day(day) = entry else return none
-    (Int(day.date.day), (day.from - monday) / minute)
-  })
+  days_of(@written + @diary.preview()).map(day => (Int(day.date.day), (day.from - monday) / minute))
 }
 
 test "the day that's under way ends at the new zone's midnight, or at once if that has passed" {
