@@ -9,7 +9,7 @@ import /src/readings { Reading }
 import /src/reports { LocalDate }
 
 pub const heights = [0.0, 4.0, 7.0, 10.0, 13.0, 16.0]
-const tour_floors = [1, 2, 3, 4, 5, 0]
+pub const tour_floors = [1, 2, 3, 4, 5, 0]
 
 // Returns a car that has shown a diary its landings, and is at floor 0.
 pub fn toured_car(seed: u8) -> Car {

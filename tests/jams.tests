@@ -1,12 +1,12 @@
 import random
 import /elevator { Diary }
 import /src/car { Car }
-import /src/entries { Entry, Place }
 import /src/picks { trips_of }
 import ./block {
-  above, blow, call_at, heights, entries_of, expect_breakdowns, expect_incident, new_diary,
-  push_all, resume_service, stand_at, tour_stops, toured_car, wind_to,
+  above, blow, entries_of, expect_breakdowns, expect_incident, heights, new_diary, push_all,
+  resume_service, stand_at, tour_floors, tour_stops, toured_car, wind_to,
 }
+import ./story { Story }
 
 // Returns a car that was jammed at 8.3 m for an hour, and stood for half an hour where it was
 // freed.
@@ -54,76 +54,58 @@ test "a jam stays in a diary that's saved and restored in the middle of it" {
   expect_breakdowns(entries, [88 * 60 + 9])
 }
 
-// A run of events, and what the diary should say of them.
-data Story { car: Car, stops: List<Place> = [], breakdowns: List<Int> = [] }
-
 fn Story.far_floor(edit self) -> Int {
-  @car.rng.choice([1, 2, 3, 4, 5].filter(floor => (heights[floor] - @car.height).abs() > 2.0))
+  @car.rng.choice([1, 2, 3, 4, 5].filter(floor => (@heights[floor] - @car.height).abs() > 2.0))
     else panic("no such floor")
 }
 
-fn Story.call(edit self) {
+fn Story.call_anywhere(edit self) {
   floor = @far_floor()
   seconds = if @car.rng.chance(0.5) { @car.rng.between(5, 40) } else { @car.rng.between(100, 400) }
-  call_at(edit @car, [floor], seconds)
-  @stops.push(:floor(floor))
+  @call(floor, seconds)
 }
 
 // Jams the car, and frees it toward either landing, at anything from 1 mm/s to a ride.
-fn Story.jam(edit self) {
+fn Story.jam_anywhere(edit self) {
   floor = @far_floor()
-  (low, high) = (heights[floor - 1], heights[floor])
-  height = low + 1.0 + (high - low - 2.0) * @car.rng.float()
-  @car.ride_to(height)
-  jammed = @car.now
+  (low, high) = (@heights[floor - 1], @heights[floor])
+  @jam(low + 1.0 + (high - low - 2.0) * @car.rng.float(), 0)
   @car.wait(@car.rng.between(125, 600))
   if @car.rng.chance(0.8) {
-    landing = if @car.rng.chance(0.5) { low } else { high }
-    speed = 0.2 * 0.005.pow(@car.rng.float())
-    wind_to(edit @car, landing, speed, 2.0 * speed)
+    landing = if @car.rng.chance(0.5) { floor - 1 } else { floor }
+    @rescue(landing, 0, speed: 0.2 * 0.005.pow(@car.rng.float()))
     @car.wait(@car.rng.between(5, 200))
   }
-
-  @stops.push(above(floor - 1))
-  @breakdowns.push((@car.now - jammed) / 1000 - 120)
 }
 
 // Parks the car, and then takes it to another landing too slowly for a trip.
 fn Story.slip(edit self) {
-  @call()
+  @call_anywhere()
   @car.wait(@car.rng.between(150, 300))
   speed = 0.2 * 0.25.pow(@car.rng.float())
-  landing = heights[@far_floor()]
-  wind_to(edit @car, landing, speed, 2.0 * speed)
+  landing = @far_floor()
+  @rescue(landing, 0, speed)
   @car.wait(@car.rng.between(60, 200))
 }
 
 fn Story.finish(edit self) {
-  @call()
-  resume_service(edit @car)
-}
-
-fn Story.expect_told(self, entries: [Entry]) {
-  expect_incident(entries, @stops)
-  expect_breakdowns(entries, @breakdowns)
-}
-
-fn Story.check(edit self) {
-  @finish()
-  @expect_told(entries_of(@car))
+  @call_anywhere()
+  @call(0)
+  @tour(tour_floors, 3)
 }
 
 fn new_story(seed: u16) -> Story {
-  var story = Story { car: toured_car(u8.wrap(seed)) }
+  var story = Story { car: toured_car(u8.wrap(seed)), heights, stops: tour_stops(4) }
   story.car.rng = random.new(seed)
   story.car.drift_per_hour = F64(story.car.rng.between(-300, 300))
-  for _ in 0..story.car.rng.below(3) { story.call() }
+  for _ in 0..story.car.rng.below(3) { story.call_anywhere() }
   story
 }
 
 fn check_jam(seed: u16) {
   var story = new_story(seed)
-  story.jam()
+  story.jam_anywhere()
+  story.finish()
   story.check()
 }
 
@@ -137,13 +119,11 @@ fn check_slip(seed: u16) {
   var story = new_story(seed)
 
   // A stop between floors leaves the car's place in doubt for the next few trips.
-  if story.car.rng.chance(0.5) {
-    stand_at(edit story.car, 2.0, 10)
-    story.stops.push(above(0))
-  }
+  if story.car.rng.chance(0.5) { story.jam(2.0, 10) }
 
   story.slip()
-  for _ in 0..story.car.rng.below(4) { story.call() }
+  for _ in 0..story.car.rng.below(4) { story.call_anywhere() }
+  story.finish()
   story.check()
 }
 
@@ -171,10 +151,10 @@ fn gentle_drafts(seed: u16) -> Story {
   var story = new_story(seed), rng = random.new(seed)
   story.car.wait(15)
   from = story.car.now + rng.between(-15_000, 15_000)
-  story.call()
+  story.call_anywhere()
   story.car.wait(130)
   (way, leaves) = (each(1, -1), story.car.now)
-  story.call()
+  story.call_anywhere()
   story.swell(from, way)
   story.swell(leaves - 10_000, way)
   story
@@ -186,11 +166,11 @@ fn check_limit_of_gentle_drafts(seed: u16) {
   var story = gentle_drafts(seed)
   long = story.stops.size - 2
   story.finish()
-  entries = entries_of(story.car)
+  entries = story.entries()
   trips = trips_of(entries)
   for at in long..=long + 1 {
     :floor(floor) = story.stops[at] else panic("it was at a landing")
-    [arrival, departure, ..] = trips[tour_stops(4).size + at..] else panic("a trip is missing")
+    [arrival, departure, ..] = trips[at..] else panic("a trip is missing")
     suspected = (departure.departed - arrival.arrived) / 1000 - 120
     if suspected < 0 or not [above(floor - 1), above(floor)].has(arrival.to) { break }
 
@@ -213,6 +193,7 @@ test "that's so on each seed where they do make a jam" {
 
 fn check_gentle_drafts(seed: u16) {
   var story = gentle_drafts(seed)
+  story.finish()
   story.check()
 }
 

@@ -1,65 +1,44 @@
 // A new diary's first three days in a tall block, whose shaft warms and cools each day.
 
 import math { tau }
-import /elevator { Diary }
-import /src/car { Car, monday }
-import /src/entries { Entry, Place }
-import ./block { above, expect_breakdowns, expect_stops, push_all, wind_to }
+import /src/car { Car, day_length, minute, monday }
+import ./story { Story }
 
-data Tower {
-  swing: F64,
-  diary: Diary,
-  car: Car = Car { top_speed: 1.6, thrust: 0.9, vibration: 0.02 },
-  entries: List<Entry> = [],
-  stops: List<Place> = [],
-}
-
-fn height_of(floor: Int) -> F64 {
-  if floor == 0 { 0.0 } else { 1.2 + 2.7 * F64(floor) }
-}
-
-fn Tower.wait_until(edit self, time: Int) {
-  while @car.now < time {
-    @car.celsius = 16.85 + @swing * (tau * F64(@car.now - monday) / 86_400_000.0).sin()
-    @car.wait(1)
+// Stands until `time`, in a shaft whose temperature swings this many degrees each way in a day.
+fn Car.wait_until(edit self, time: Int, swing: F64) {
+  while @now < time {
+    @celsius = 16.85 + swing * (tau * F64(@now - monday) / F64(day_length)).sin()
+    @wait(1)
   }
-
-  @entries.append(push_all(edit @diary, @car.take_readings()))
-}
-
-fn Tower.call(edit self, floor: Int, seconds: Int) {
-  @car.ride_to(height_of(floor))
-  @stops.push(:floor(floor))
-  @wait_until(@car.now + seconds * 1000)
-}
-
-fn Tower.jam(edit self) {
-  @car.ride_to(29.5)
-  @stops.push(above(10))
-  @wait_until(@car.now + 1_800_000)
-  wind_to(edit @car, height_of(10), 0.15, 0.3)
-  @wait_until(@car.now + 60_000)
 }
 
 // Runs an errand every ten minutes, and expects every stop to be where the car stood.
 fn check_errands(floors: Int, swing: F64, has_jam: Bool = false) {
-  var tower = Tower { swing, diary: Diary.new(List.filled_by(floors, at => at), "UTC0", monday) }
+  var story = Story {
+    car: Car { top_speed: 1.6, thrust: 0.9, vibration: 0.02 },
+    heights: List.filled_by(floors, floor => if floor == 0 { 0.0 } else { 1.2 + 2.7 * F64(floor) }),
+  }
+
   for errand in 1..=432 {
     if has_jam and 37 <= errand <= 39 { continue }
 
-    tower.wait_until(monday + errand * 600_000)
+    story.car.wait_until(monday + errand * 10 * minute, swing)
     if has_jam and errand == 36 {
-      tower.jam()
+      story.jam(29.5, 0)
+      story.car.wait_until(story.car.now + 30 * minute, swing)
+      story.rescue(10, 0)
+      story.car.wait_until(story.car.now + minute, swing)
     } else {
-      tower.call(1 + 7 * errand % (floors - 1), 300)
+      story.call(1 + 7 * errand % (floors - 1), 0)
+      story.car.wait_until(story.car.now + 5 * minute, swing)
     }
 
-    tower.call(0, 10)
+    story.call(0, 0)
+    story.car.wait_until(story.car.now + 10_000, swing)
   }
 
-  entries = tower.entries + tower.diary.preview()
-  expect_stops(entries, tower.stops)
-  expect_breakdowns(entries, if has_jam { [29 * 60 + 9] } else { [] })
+  expect story.breakdowns == if has_jam { [29 * 60 + 9] } else { [] }
+  story.check()
 }
 
 test "40 floors are learned while the shaft warms and cools" {
