@@ -294,7 +294,7 @@ test "the rules hold through any run of mishaps" (mishaps: Mishaps, seed: u8) {
   _ = checked_entries(car)
 }
 
-test "so they do if the zone is changed after each mishap" (mishaps: Mishaps, seed: u8) {
+test "the rules hold if the zone is changed after each mishap" (mishaps: Mishaps, seed: u8) {
   set_time_limit(120s)
   var car = Car { rng: random.new(seed), now: monday + 85_000_000 }, changes = List<ZoneChange>()
   car.tour(3)
@@ -451,7 +451,7 @@ fn check_stuck_sensor(seed: u16) {
   }
 }
 
-test "nor when either sensor sticks, at any moment and in any traffic" (seed: u16) {
+test "a working elevator isn't accused, whichever sensor sticks and whenever" (seed: u16) {
   set_time_limit(300s)
   check_stuck_sensor(seed)
 }

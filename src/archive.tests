@@ -211,7 +211,7 @@ test "reports agree with the entries, whatever happens and whenever it's handed 
   }
 }
 
-test "so do those of an archive that's begun at any moment, from the next day on" (seed: u32) {
+test "an archive that's begun at any moment agrees with the entries from the next day" (seed: u32) {
   var rng = random.new(seed), book = new_book(edit rng)
   for _ in 0..rng.below(20) { book.suffer(edit rng) }
 

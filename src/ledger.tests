@@ -229,7 +229,7 @@ test "a working car isn't accused once its zone is corrected, by night or on the
   expect accusations(ledger.commute_until(24 * 21, zone) + ledger.close()).is_empty()
 }
 
-test "nor if that's just after the clocks went back, which the old zone knew nothing of" {
+test "a working car isn't accused if its zone is corrected just after the clocks went back" {
   zone = "CET-1CEST,M3.5.0,M10.5.0/3"
   var ledger = Ledger(Calendar.of("UTC0") else panic("refused"), monday + 287 * 24 * hour)
   _ = ledger.commute_until(301 * 24, zone)

@@ -81,7 +81,7 @@ test "a stop of three seconds is found while the doors disturb the pressure" {
   expect events(car).count(span => span.activity is :ride(_)) == 2
 }
 
-test "and so is one whose brake didn't quite cancel the felt speed, in a slight draft" {
+test "a short stop is found in a slight draft, though its brake didn't cancel the felt speed" {
   var car = Car { top_speed: 2.5, thrust: 1.0 }
   car.wait(60)
   car.gravity += 0.03
@@ -209,7 +209,7 @@ test "travel that the accelerometer misses is neither a ride nor stillness" {
     == [:unknown(Lapse { reason: :unreadable, shift: none })]
 }
 
-test "travel that's only felt as a bump isn't stillness either" {
+test "travel that's only felt as a bump isn't stillness" {
   var car = Car { gain: 0.0 }
   car.wait(10)
   car.visit([28.0])
@@ -396,7 +396,7 @@ fn check_emergency_stop(seed: u16) {
 
 test "an emergency stop isn't taken for a draft" (seed: u16) { check_emergency_stop(seed) }
 
-test "nor is one that falls inside one frame, or is only half felt" {
+test "an emergency stop that falls inside one frame, or is only half felt, isn't a draft" {
   check_emergency_stop(each(1197, 5318, 35_903, 63_713))
 }
 
@@ -450,7 +450,7 @@ test "a ride ends where the car comes to rest, after up to six seconds of creep"
   check_creeps(seed)
 }
 
-test "that's so even if the readings miss much of its start, and catch all of its brake" {
+test "a two-speed ride is whole if the readings miss much of its start, and none of its brake" {
   check_creeps(175)
 }
 

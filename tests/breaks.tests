@@ -89,7 +89,7 @@ test "a parked car stays at its landing through any breaks, in any weather" (see
   check_parked_car(seed)
 }
 
-test "weather that seems to creep it a floor doesn't make a jam of the next break" {
+test "weather that seems to creep a parked car a floor doesn't make a jam of the next break" {
   check_parked_car(15_466)
 }
 
@@ -130,11 +130,11 @@ test "a car that jammed in a break has jammed, unless it measures as at a landin
   check_jam_in_break(seed)
 }
 
-test "the weather in that break isn't taken for a change of temperature" {
+test "the weather in a break in which the car jammed isn't taken for a change of temperature" {
   check_jam_in_break(each(7684, 33_557, 42_792))
 }
 
-test "if it does measure as at a landing, every other stop is still right" {
+test "if a jam in a break measures as at a landing, every other stop is still right" {
   check_jam_in_break(each(17_111, 19_236, 19_616, 47_752, 54_577))
 }
 
@@ -169,8 +169,10 @@ fn check_jam_after_break(seed: u16) {
   expect_resumed(entries, :floor(2), [above(3)], tours_after(is_seen))
 }
 
-test "losing that jam is rare, however it's freed" { check_jam_after_break(u16(each(0..200))) }
+test "a jam on the trip after a break is seldom lost, however it's freed" {
+  check_jam_after_break(u16(each(0..200)))
+}
 
-test "sightings from before the break neither hide that jam nor misplace later stops" {
+test "sightings from before a break neither hide the next trip's jam nor misplace later stops" {
   check_jam_after_break(each(6430, 7680, 12_276, 18_071, 19_937, 44_624, 54_927, 61_818))
 }

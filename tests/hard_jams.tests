@@ -91,7 +91,7 @@ test "a car that was wound from one landing to another isn't jammed at its next 
   expect_incident(entries_of(car), [Place.floor(2)])
 }
 
-test "nor are its later stops a floor out" {
+test "a car that was wound from one landing to another isn't a floor out at its later stops" {
   var car = toured_car(1)
   call_at(edit car, [3], 200)
   wind_to(edit car, 7.0, 0.15, 0.3)
@@ -102,7 +102,7 @@ test "nor are its later stops a floor out" {
   expect_incident(entries_of(car), [Place.floor(3), :floor(4), :floor(1), :floor(3)])
 }
 
-test "a sudden change of weather isn't taken for such a move" {
+test "a sudden change of weather isn't taken for a creep from one landing to another" {
   var car = toured_car(1)
   call_at(edit car, [3], 200)
   car.ground_pressure += each(35.0, -35.0, 55.0)

@@ -131,7 +131,7 @@ test "every stop is where the car stood, after it was wound from landing to land
   check_slip(seed)
 }
 
-test "nor does such a move show that a stop at the edge of its landing's margin was a jam" {
+test "winding a car to another landing doesn't make a jam of a stop at the edge of its margin" {
   check_slip(each(9, 1317, 1904, 13_564, 23_865))
 }
 
@@ -185,7 +185,7 @@ test "gentle drafts at both ends of a long stop spoil at worst it and the next" 
   check_limit_of_gentle_drafts(seed)
 }
 
-test "that's so on each seed where they do make a jam" {
+test "gentle drafts that do make a jam of a long stop spoil at worst it and the next" {
   check_limit_of_gentle_drafts(
     each(11_225, 15_125, 22_254, 22_329, 33_584, 35_310, 37_617, 49_912, 51_379, 53_472, 53_527)
   )
@@ -202,10 +202,10 @@ test "gentle drafts at both ends of a long stop hardly ever make it a jam" {
   check_gentle_drafts(u16(each(0..500)))
 }
 
-test "they don't if it only just misses its landing, or seems to be outside the shaft" {
+test "gentle drafts make no jam of a stop that just misses its landing, or seems outside the shaft" {
   check_gentle_drafts(each(19, 776, 65_535, 59_999))
 }
 
-test "nor if the stop before it was measured a little off" {
+test "gentle drafts make no jam of a long stop if the one before was measured a little off" {
   check_gentle_drafts(each(425, 443, 1790))
 }

@@ -112,7 +112,7 @@ test "every stop is where the car stood, however soon it jams in that storey aga
   check_relapses(seed)
 }
 
-test "two jams that are too short for a breakdown don't cost the landings either" (seed: u8) {
+test "two jams that are too short for a breakdown don't cost the landings" (seed: u8) {
   var story = new_story(seed)
   story.tour(every_floor, 4)
   for _ in 0..2 {
@@ -163,6 +163,6 @@ fn check_wrong_survey(seed: u8) {
 
 test "a survey that was wrong is replaced" (seed: u8) { check_wrong_survey(seed) }
 
-test "its misses aren't taken for a cold spell and a run of jams" {
+test "a wrong survey's misses aren't taken for a cold spell and a run of jams" {
   check_wrong_survey(each(92, 223))
 }
