@@ -4,8 +4,8 @@
 import bytes { Bytes }
 import ./calendar { hour_length }
 import ./drafts { median }
-import ./motion { rise_between }
 import ./readings { Time }
+import ./scale { rise_between }
 import ./spans { Millimeters }
 import ./stays { Sighting, Stay, trail_length }
 import ./stillness { max_stranding }

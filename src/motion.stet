@@ -8,26 +8,24 @@ import ./calendar { hour_length }
 import ./drafts { Step, jumps, median }
 import ./frames { Frame, Framer }
 import ./readings { Sample, Time }
+import ./rests {
+  Baseline, is_push, is_rest, level_frames, max_gust, mean_acceleration, mean_pressure, min_push,
+  pressure_change, pressure_changes, pressure_gain, rest_frames, rest_tolerance,
+}
 import ./rules { Lull, Stretch, is_recorded }
+import ./scale { rise_between }
 import ./shaft { min_storey }
 import ./spans { Activity, Lapse, Millimeters, Reason, Span }
+import ./stuck { Launch, is_unfelt_ride }
 
 // A longer silence could hide the whole of a start, so it breaks the recording.
 const max_silence = 1000
-
-// The least acceleration that counts as the motor or the brake, in mm/s².
-const min_push = 150
 
 // A passenger's bounce stays under this speed, in mm/s, and any elevator passes it.
 const min_speed = 250
 
 // A shorter move is the car leveling itself at a landing.
 const min_rise = 500
-
-// A cruising car feels the same as a standing one. So a rest takes this many frames, in which the
-// pressure changes by no more than this many millipascals.
-const rest_frames = 6
-const rest_tolerance = 3000
 
 // If no brake was felt, it also mustn't change by more than this in any two frames.
 const max_swing = 3500
@@ -45,13 +43,6 @@ const min_creep_speed = 65
 // If the pressure changes by more than this from one frame to the next, it's a draft and no creep.
 const max_creep_step = 6500
 
-// The pressure at each end of a ride is the mean of this many frames.
-const level_frames = 3
-
-// A sudden change of this many millipascals, about 5 m, is more than weather. The car has probably
-// traveled without being felt, so it mustn't be reported as standing.
-const max_gust = 60_000
-
 // Over a longer lapse, the weather could be mistaken for part of a floor.
 const max_bridge = 120_000
 
@@ -66,15 +57,6 @@ const max_push = 15_000
 
 // No ride lasts this long.
 const max_unrest = 600_000
-
-// A slow average, which follows a sensor's drift over some 16 seconds.
-data Baseline { total: Int }
-
-const baseline_frames = 32
-
-fn Baseline.new(value: Int) -> Baseline { Baseline { total: value * baseline_frames } }
-fn Baseline.value(self) -> Int { @total.floor_div(baseline_frames) }
-fn Baseline.follow(edit self, value: Int) { @total += value - @value() }
 
 // What the sensors read in a standing car.
 data Rest { gravity: Baseline, pressure: Baseline }
@@ -92,9 +74,6 @@ data Run {
 
 // The wait for a first rest, after a lapse that began at `start_pressure`.
 data Wait { reason: Reason, start_pressure: Int?, had_ride: Bool = false }
-
-// A push that left the car with this speed, if it was the start of a ride.
-data Launch { at: Time, speed: Int }
 
 type State = waiting(Wait) | resting(Rest) | running(Run)
 
@@ -362,20 +341,6 @@ fn Detector.travel(edit self, take run: Run, frame: Frame, interval: Int) -> Spa
   @advance(until, :unknown(Lapse { reason: :unreadable, shift: none, had_ride }))
 }
 
-// Returns true if the accelerometer is stuck, and the pressure changes at a car's steady pace. A
-// gust is over within a frame or two.
-fn is_unfelt_ride(frames: [Frame]) -> Bool {
-  if frames.size < rest_frames
-      or frames.any(frame => frame.acceleration != frames[0].acceleration) {
-    return false
-  }
-
-  way = (frames[frames.size - 1].pressure - frames[0].pressure).sign()
-  changes = pressure_changes(frames).map(change => way * change)
-  changes.all(change => change < max_gust / 2)
-    and changes.count(change => change <= rest_tolerance / 2) <= 1
-}
-
 // Returns true if the accelerometer alone shows that the car started, covered a storey and has now
 // braked. A knock does only one of those.
 fn Detector.ends_felt_ride(edit self, run: Run, pace: Pace, until: Time) -> Bool {
@@ -538,42 +503,6 @@ fn Run.has_braked(self, frames: [Frame], duration: Int) -> Bool {
     and @speed.abs() < limit
 }
 
-fn is_push(frame: Frame, gravity: Baseline) -> Bool {
-  (frame.acceleration - gravity.value()).abs() > min_push
-}
-
 fn is_near_push(frames: [Frame], at: Int, gravity: Baseline) -> Bool {
   frames[at - 1..].first_items(3).any(near => is_push(near, gravity))
-}
-
-fn is_rest(frames: [Frame]) -> Bool {
-  if frames.size < rest_frames { return false }
-
-  gravity = Baseline(mean_acceleration(frames))
-  not frames.any(frame => is_push(frame, gravity)) and pressure_change(frames) <= rest_tolerance
-}
-
-fn pressure_change(frames: [Frame]) -> Int { pressure_gain(frames).abs() }
-
-fn pressure_gain(frames: [Frame]) -> Int {
-  half = frames.size / 2
-  mean_pressure(frames[half..]) - mean_pressure(frames[..half])
-}
-
-fn pressure_changes(frames: [Frame]) -> List<Int> {
-  List.filled_by(frames.size - 1, at => frames[at + 1].pressure - frames[at].pressure)
-}
-
-fn mean_pressure(frames: [Frame]) -> Int { frames.sum(frame => frame.pressure) / frames.size }
-
-fn mean_acceleration(frames: [Frame]) -> Int {
-  frames.sum(frame => frame.acceleration) / frames.size
-}
-
-// The height over which pressure falls by a factor of e, in air at 20 °C.
-const scale_height = 8_581_000.0
-
-pub fn rise_between(start_pressure: Int, end_pressure: Int) -> Millimeters {
-  rise = scale_height * (F64(start_pressure) / F64(end_pressure)).ln()
-  rise.round().to_int() else panic("a pressure is always positive")
 }

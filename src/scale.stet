@@ -1,5 +1,6 @@
-// Corrects measured rises for the air's temperature. Warm air is thin, so the same ride measures 1%
-// shorter for every 3 °C that the shaft has warmed since it was surveyed.
+// Turns pressures into rises, and corrects those for the air's temperature. Warm air is thin, so
+// the same ride measures 1% shorter for every 3 °C that the shaft has warmed since it was surveyed.
+// That change of scale is its drift.
 
 import ./calendar { hour_length }
 import ./spans { Millimeters }
@@ -19,6 +20,14 @@ const hourly_drift = 330
 
 // A ride isn't placed by itself if the temperature may have put it off by more than this.
 pub const max_blur = 500
+
+// The height over which pressure falls by a factor of e, in air at 20 °C.
+const scale_height = 8_581_000.0
+
+pub fn rise_between(start_pressure: Int, end_pressure: Int) -> Millimeters {
+  rise = scale_height * (F64(start_pressure) / F64(end_pressure)).ln()
+  rise.round().to_int() else panic("a pressure is always positive")
+}
 
 pub fn scaled(rise: Millimeters, scale: Scale) -> Millimeters { rise * scale / unit_scale }
 
