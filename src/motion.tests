@@ -285,7 +285,7 @@ test "a bump doesn't end a slow cruise" {
   expect is_ride(ride, 28_000)
 }
 
-test "a two-speed elevator's creep into the landing is part of its ride" {
+test "a two-speed elevator's approach to the landing is part of its ride" {
   var car = standing_car()
   for (ticks, from, to) in [
     (10, 0.0, 1.0),
@@ -415,7 +415,7 @@ fn Car.glide(edit self, from: F64, to: F64, seconds: F64, lag: F64) -> F64 {
   elapsed - seconds
 }
 
-fn check_creeps(seed: u16) {
+fn check_approaches(seed: u16) {
   var rng = random.new(seed)
   for _ in 0..10 {
     var car = Car { rng: random.new(rng.next()), vibration: 0.02 }
@@ -446,15 +446,15 @@ fn check_creeps(seed: u16) {
   }
 }
 
-test "a ride ends where the car comes to rest, after up to six seconds of creep" (seed: u16) {
-  check_creeps(seed)
+test "a ride ends where the car comes to rest, after up to six seconds of approach" (seed: u16) {
+  check_approaches(seed)
 }
 
 test "a two-speed ride is whole if the readings miss much of its start, and none of its brake" {
-  check_creeps(175)
+  check_approaches(175)
 }
 
-test "a draft from the doors isn't taken for a creep, though the brake seemed to leave some speed" {
+test "a draft from the doors isn't taken for an approach, though the brake seemed to leave some speed" {
   var car = Car { rng: random.new(each(0..20)), vibration: 0.02 }
   car.wait(60)
   car.ride_to(20.0)

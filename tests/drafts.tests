@@ -63,6 +63,6 @@ test "a draft that cancels a ride's change of pressure doesn't end it" {
   check_sudden_draft(25_434)
 }
 
-test "a draft in a short stop isn't taken for a creep, which would hide the stop" {
+test "a draft in a short stop isn't taken for an approach, which would hide the stop" {
   check_sudden_draft(47)
 }
