@@ -39,7 +39,7 @@ test "readings become trips and unknown stretches" {
 }
 
 test "the landings are learned in a storm, and every trip gets its floors" {
-  var diary = new_diary(), car = Car { drift_per_hour: each(-600.0, 600.0) }
+  var diary = new_diary(), car = Car { weather_per_hour: each(-600.0, 600.0) }
   car.tour(5)
 
   found = trips_of(diary.follow(edit car))
@@ -397,7 +397,7 @@ test "a breakdown at a landing goes on after a short break, though the weather h
 test "the weather in short breaks never changes a dead car's breakdown" (seed: u16) {
   set_time_limit(300s)
   var calm = Car { ..car_with_habits(1, 55), rng: random.new(seed) }, rng = random.new(seed)
-  var stormy = Car { ..calm, drift_per_hour: F64(rng.between(-299, 299)) }
+  var stormy = Car { ..calm, weather_per_hour: F64(rng.between(-299, 299)) }
   for _ in 0..4 {
     (seconds, off) = (rng.between(450, 700), rng.between(2000, 115_000))
     calm.wait(seconds)

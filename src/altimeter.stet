@@ -38,7 +38,8 @@ const trend_time = 320_000
 // `height` is by the pressure alone, so it includes the weather.
 data Mark { time: Time, height: Millimeters, stops_ago: Int = 0 }
 
-data Drift {
+// Adds up how far the car creeps, by comparing each level of the pressure with the last.
+data CreepMeter {
   level: Mark,
   next_level: Time,
 
@@ -58,10 +59,10 @@ pub type Altimeter {
   pressure: Int? = none,
 
   // This is none until the stop has lasted two minutes.
-  drift: Drift? = none,
+  meter: CreepMeter? = none,
 }
 
-pub Altimeter is Bytes
+pub Altimeter is Bytes { meter as "drift" }
 
 pub fn Altimeter.new() -> Altimeter { Altimeter {} }
 
@@ -72,7 +73,7 @@ pub fn Altimeter.leave(edit self, time: Time) -> Millimeters {
     @marks.push(Mark(time, pressure))
   }
 
-  creep = if @drift.take() is some(drift) { drift.after(@level(), time).creep } else { 0 }
+  creep = if @meter.take() is some(meter) { meter.after(@level(), time).creep } else { 0 }
   @earlier.append(replace(edit @marks, []))
   @earlier =
     @earlier.last_items(max_marks).map(mark => Mark { ..mark, stops_ago: mark.stops_ago + 1 })
@@ -85,9 +86,9 @@ pub fn Altimeter.stand(edit self, time: Time, pressure: Int) -> Stay? {
   @pressure = pressure
   if @is_mark_due(time) { @marks.push(Mark(time, pressure)) }
 
-  if @drift is some(drift) {
-    if time >= drift.next_level {
-      @drift = drift.after(@level(), time)
+  if @meter is some(meter) {
+    if time >= meter.next_level {
+      @meter = meter.after(@level(), time)
       @marks = copy @marks.last_items(max_marks)
     }
 
@@ -106,7 +107,7 @@ fn Altimeter.sight(edit self, time: Time) -> Stay {
   last = median_mark(@marks[2 * third..3 * third])
   trend = first.trend_to(last)
   is_straight = middle.height_over(first, trend).abs() <= max_bend
-  @drift = Drift {
+  @meter = CreepMeter {
     level: last,
     trend: if is_straight { trend } else { 0 },
     next_level: time + level_marks * mark_interval,
@@ -115,9 +116,9 @@ fn Altimeter.sight(edit self, time: Time) -> Stay {
   ride_time = if @earlier.last() is some(start) { @marks[0].time - start.time } else { 0 }
   earlier_trend = @earlier_trend()
   weather = max(earlier_trend.abs(), first.trend_to(middle).abs()) * ride_time / hour_length
-  drift = trend * ride_time / hour_length
+  weather_rise = trend * ride_time / hour_length
   is_weather = trend.abs() <= max_trend or (trend - earlier_trend).abs() < earlier_trend.abs()
-  if not is_straight or not is_weather { return Stay { sightings: [], weather, drift } }
+  if not is_straight or not is_weather { return Stay { sightings: [], weather, weather_rise } }
 
   // Each side's trend is carried to the middle of the ride.
   midway = @marks[0].time - ride_time / 2
@@ -132,7 +133,7 @@ fn Altimeter.sight(edit self, time: Time) -> Stay {
   })
 
   had_draft = has_draft(@earlier.last_items(3), earlier_trend) or has_draft(@marks[..3], trend)
-  Stay { sightings, weather, drift, had_draft }
+  Stay { sightings, weather, weather_rise, had_draft }
 }
 
 fn has_draft(marks: [Mark], trend: Millimeters) -> Bool {
@@ -182,7 +183,7 @@ fn Mark.height_over(self, other: Mark, trend: Millimeters) -> Millimeters {
 }
 
 // A creep spreads over several levels, so the steps on each side of a large one count too.
-fn Drift.after(take self, level: Mark, time: Time) -> Drift {
+fn CreepMeter.after(take self, level: Mark, time: Time) -> CreepMeter {
   step = level.height_over(@level, @trend)
   is_creeping = (@uncounted + step).abs() >= min_creep
   if is_creeping or @is_creeping {

@@ -28,7 +28,7 @@ pub data Car {
   vibration: F64 = 0.03,
 
   ground_pressure: F64 = 100_800.0,
-  drift_per_hour: F64 = 0.0,
+  weather_per_hour: F64 = 0.0,
   celsius: F64 = 20.0,
   readings: List<Reading> = [],
 }
@@ -48,7 +48,7 @@ pub fn Car.sense(edit self, acceleration: F64) {
 // Lets some milliseconds pass with no readings.
 pub fn Car.skip(edit self, duration: Int) {
   @now += duration
-  @ground_pressure += @drift_per_hour * F64(duration) / 3_600_000.0
+  @ground_pressure += @weather_per_hour * F64(duration) / 3_600_000.0
 }
 
 pub fn Car.wait(edit self, seconds: Int) {

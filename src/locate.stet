@@ -1,6 +1,9 @@
 // Works out where in a known shaft a run of moves took place, by trying every starting height at
 // every plausible air temperature.
 
+part older/hint
+
+import bytes { Bytes }
 import ./entries { Place }
 import ./scale { Scale, doubt_after, drift_in, max_blur, max_drift, scaled, unit_scale }
 import ./shaft { Shaft, Stop, max_error, min_storey }
@@ -48,23 +51,25 @@ const min_cost_lead = 500
 // The move that led to the first stop, from a landing that the car was sure of.
 pub data Hint {
   from: Millimeters,
-  rise: Millimeters,
-  stay: Stay? = none,
+  move: Move,
   trail: Trail = Trail {},
-  weather: Millimeters = 0,
-  is_brief: Bool = false,
 
   // How far the scale may have drifted by then.
   doubt: Scale = 0,
 }
 
-pub fn Hint.move(self) -> Move {
-  Move { rise: @rise, stay: @stay, weather: @weather, is_brief: @is_brief }
-}
+// Returns where the move ends by its own measurement.
+pub fn Hint.stop(self, shaft: Shaft, scale: Scale) -> Stop { @move.stop(shaft, scale, @from) }
+
+// Returns the height that it was measured to end at, whether or not there's a landing near.
+pub fn Hint.height(self, scale: Scale) -> Millimeters { @from + scaled(@move.rise, scale) }
+
+// Returns how far off the temperature may have put that.
+pub fn Hint.blur(self) -> Millimeters { @move.blur(@doubt) }
 
 fn Hint.could_be_drift(self, shaft: Shaft, scale: Scale) -> Bool {
-  stop = @move().stop(shaft, scale, @from)
-  stop.miss.abs() <= @move().blur(@doubt) + stop.tolerance / 2
+  stop = @stop(shaft, scale)
+  stop.miss.abs() <= @blur() + stop.tolerance / 2
 }
 
 // `stops` has where the car began, and then where each move ended. `doubt` is how far off the final
@@ -154,19 +159,29 @@ pub fn find_gaps(
   // so it has to fit every stop but one.
   if best.misfits > if is_sketch { 1 } else { max_misfits(moves) + 1 } { return none }
 
-  rivals = trials.filter(trial => trial.cost < best.cost + misfit_cost)
-  routes = rivals.map(trial => (trial.cost - best.cost, trial.route(shaft, moves).stops))
-  List.filled_by(moves.size + 1, at => {
-    var to_gap = misfit_cost, to_floor = misfit_cost
-    for (lag, stops) in routes {
-      could_be_weather = moves.get(at - 1) is some(move) and move.could_be_weather(stops[at].miss)
-      if stops[at].place is :between(_) { to_gap = min(to_gap, lag) }
-      if stops[at].place is :floor(_) or could_be_weather { to_floor = min(to_floor, lag) }
-    }
-
-    if to_gap == misfit_cost { return Verdict.no }
-    if to_gap < min_cost_lead <= to_floor { :yes } else { :perhaps }
+  // A route that's behind by a whole stop away from a floor has no say.
+  rivals = trials.filter(trial => trial.cost < best.cost + misfit_cost).map(trial => Rival {
+    stops: trial.route(shaft, moves).stops,
+    is_close: trial.cost < best.cost + min_cost_lead,
   })
+
+  List.filled_by(moves.size + 1, at => {
+    if not rivals.any(rival => rival.is_between(at)) { return Verdict.no }
+
+    is_sure = rivals.any(rival => rival.is_close and rival.is_between(at))
+      and not rivals.any(rival => rival.is_close and rival.could_be_at_floor(at, moves))
+    if is_sure { :yes } else { :perhaps }
+  })
+}
+
+// A route that fits the moves. If it `is_close`, it fits about as well as the best one.
+data Rival { stops: List<Stop>, is_close: Bool }
+
+fn Rival.is_between(self, at: Int) -> Bool { @stops[at].place is :between(_) }
+
+fn Rival.could_be_at_floor(self, at: Int, moves: [Move]) -> Bool {
+  @stops[at].place is :floor(_)
+    or (moves.get(at - 1) is some(move) and move.could_be_weather(@stops[at].miss))
 }
 
 // Returns true if each of the moves ends at a floor, when the first begins at the height `start`.
@@ -314,12 +329,12 @@ fn follow(
 // the only one, since no later move can tell against it.
 fn starts(shaft: Shaft, scale: Scale, hint: Hint?) -> List<Trial> {
   if hint is some(known)
-      and judge_stay(shaft, scale, known.from, known.move(), known.trail) is some(visit)
+      and judge_stay(shaft, scale, known.from, known.move, known.trail) is some(visit)
       and visit.is_jam() {
-    return [Trial(scale, Visit { ..visit, slack: known.weather })]
+    return [Trial(scale, Visit { ..visit, slack: known.move.weather })]
   }
 
-  creep = hint?.move().creep() else 0
+  creep = hint?.move.creep() else 0
   List.filled_by(
     shaft.top() / start_step + 1,
     at => Trial(scale, Visit(shaft.stop_after(at * start_step, 0), Trail {}, creep)),
@@ -458,9 +473,9 @@ fn Trial.reach(edit self, visit: Visit) {
 }
 
 fn Trial.weigh(edit self, hint: Hint) {
-  error = (hint.from + scaled(hint.rise, @scale) - @start.stop.height).abs()
+  error = (hint.height(@scale) - @start.stop.height).abs()
 
   // If the weather in a break had a cost, a wrong temperature could win by explaining it.
-  @cost += (error - hint.weather).clamp(0, max_error)
+  @cost += (error - hint.move.weather).clamp(0, max_error)
   if error <= hint_radius { @strikes -= hint_strikes }
 }

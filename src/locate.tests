@@ -37,7 +37,7 @@ test "the car is found after a change of season" {
 
 test "a stop is between floors if the next moves only fit from there" {
   // After one round, a change of temperature could still explain it.
-  hint = Hint { from: 0, rise: 43_500 }
+  hint = Hint { from: 0, move: Move { rise: 43_500 } }
   expect places([43.5] + errands, hint) is none
   expect places([43.5] + errands + errands, hint)
     == [Place.between(Neighbors { below: 14, above: 15 })]
@@ -45,13 +45,17 @@ test "a stop is between floors if the next moves only fit from there" {
 }
 
 test "a stop that was only measured badly is at its floor" {
-  expect places([42.0] + errands, Hint { from: 0, rise: 42_900 }) == floors([14] + errand_floors)
+  expect places([42.0] + errands, Hint { from: 0, move: Move { rise: 42_900 } })
+    == floors([14] + errand_floors)
 }
 
 test "a wrong belief doesn't name the floors" {
-  expect places([42.0] + errands + [60.0, 0.0], Hint { from: 3000, rise: 42_000 }) is none
-  expect places([42.0] + errands + [60.0, 0.0, 60.0, 0.0], Hint { from: 3000, rise: 42_000 })
-    == floors([14] + errand_floors + [20, 0, 20, 0])
+  expect places([42.0] + errands + [60.0, 0.0], Hint { from: 3000, move: Move { rise: 42_000 } })
+    is none
+  expect places([42.0] + errands + [60.0, 0.0, 60.0, 0.0], Hint {
+    from: 3000,
+    move: Move { rise: 42_000 },
+  }) == floors([14] + errand_floors + [20, 0, 20, 0])
 }
 
 test "moves that don't fit the shaft aren't placed" {

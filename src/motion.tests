@@ -47,7 +47,7 @@ test "rides are found at any speed and rate, however the sensor is mounted" {
 }
 
 test "a storm, and gusts from the doors, aren't rides" (seed: u8) {
-  var car = Car { rng: random.new(seed), drift_per_hour: -1500.0 }
+  var car = Car { rng: random.new(seed), weather_per_hour: -1500.0 }
   for gust in [0.0, 40.0, -40.0, 15.0, -15.0] {
     car.ground_pressure += gust
     car.wait(40)

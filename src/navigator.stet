@@ -60,7 +60,7 @@ pub SearchV1 is Bytes
 
 // Returns the place for the latest stop's stay, unless the car was lost on its way there.
 fn Search.latest_stay(self) -> edit Stay?? {
-  if @moves.is_empty() { (try @hint).stay } else { @moves[@moves.size - 1].stay }
+  if @moves.is_empty() { (try @hint).move.stay } else { @moves[@moves.size - 1].stay }
 }
 
 // Returns whether the first stop lasted two minutes, and then whether that of each move did. One
@@ -68,9 +68,9 @@ fn Search.latest_stay(self) -> edit Stay?? {
 fn Search.stays(self, shaft: Shaft?, scale: Scale) -> List<Bool> {
   is_first = @began_with_stay
     or (@hint is some(hint)
-      and hint.stay is not none
+      and hint.move.stay is not none
       and shaft is some(known)
-      and hint.move().stop(known, scale, hint.from).place is not :unplaced)
+      and hint.stop(known, scale).place is not :unplaced)
   [is_first][..] + @moves.map(move => move.stay is not none)
 }
 
@@ -83,8 +83,8 @@ fn Search.note_creep(edit self, creep: Millimeters) {
 // first is judged as it was measured.
 fn Search.count_strays(self, shaft: Shaft, scale: Scale, route: Route) -> Int {
   var count = 0
-  if @hint is some(hint) and hint.move().blur(hint.doubt) <= max_blur {
-    if is_stray(hint.move().stop(shaft, scale, hint.from), hint.stay) { count += 1 }
+  if @hint is some(hint) and hint.blur() <= max_blur {
+    if is_stray(hint.stop(shaft, scale), hint.move.stay) { count += 1 }
   }
 
   for at, move in @moves.last_items(route.stops.size - 1) {
@@ -102,13 +102,13 @@ fn is_stray(stop: Stop, stay: Stay?) -> Bool {
 // Returns the height that the latest stop was measured at, even if that's outside the shaft.
 fn Search.measured(self, scale: Scale) -> Millimeters? {
   if not @moves.is_empty() { return @reckoned }
-  @hint.map(hint => hint.from + scaled(hint.rise, scale))
+  @hint.map(hint => hint.height(scale))
 }
 
 // Returns where the car was parked, if the search is only for a break that could have been weather.
 fn Search.parked_height(self) -> Millimeters? {
   hint = try @hint
-  if @moves.is_empty() and hint.move().could_be_weather(hint.rise) { hint.from } else { none }
+  if @moves.is_empty() and hint.move.could_be_weather(hint.move.rise) { hint.from } else { none }
 }
 
 type Position = known(Millimeters) | searching(Search)
@@ -202,12 +202,12 @@ pub fn Navigator.stay(edit self, stay: Stay) -> Fix? {
   if ride_end.place is :floor(_) { return none }
 
   if search.parked_height() is some(height) {
-    steadied = shaft.stop_after(measured, -stay.drift)
+    steadied = shaft.stop_after(measured, -stay.weather_rise)
     return if steadied.height == height { @settle(steadied) } else { none }
   }
 
   // Only the next trip can show that a miss which may be weather was a jam.
-  move = try (search.moves.last() else search.hint.map(hint => hint.move()))
+  move = try (search.moves.last() else search.hint?.move)
   if move.could_be_weather(ride_end.miss) { return none }
   blur = move.blur(@doubt)
 
@@ -242,7 +242,7 @@ pub fn Navigator.travel(edit self, move: Move, creep: Millimeters = 0) -> Fix {
   // It takes both a stay and a ride to show that what could have been weather was a move.
   if @shaft is not none
       and @position is :searching(search)
-      and (search.hint?.stay is none or not move.is_watched())
+      and (search.hint?.move.stay is none or not move.is_watched())
       and search.parked_height() is some(height) {
     @position = :known(height)
   }
@@ -254,13 +254,8 @@ pub fn Navigator.travel(edit self, move: Move, creep: Millimeters = 0) -> Fix {
       if not move.is_watched() or not @has_slipped(height, creep) { return @reckon(height, move) }
 
       // Only later trips can show whether that was the car or a sudden change of weather.
-      hint = Hint {
-        from: height,
-        rise: 0,
-        stay: Stay { sightings: [], weather: 0, creep },
-        doubt: @doubt,
-      }
-
+      parked = Move { rise: 0, stay: Stay { sightings: [], weather: 0, creep } }
+      hint = Hint { from: height, move: parked, doubt: @doubt }
       @extend_search(Search { hint }, move)
     }
     :searching(search) => {
@@ -315,15 +310,7 @@ fn Navigator.reckon(edit self, from: Millimeters, move: Move) -> Fix {
 
   guess = if move.could_be_weather(stop.miss) { shaft.landing_beside(stop) } else { stop }
   place = guess.place_despite(blur)
-  hint = Hint {
-    from,
-    rise: move.rise,
-    trail: @trail,
-    weather: move.weather,
-    is_brief: move.is_brief,
-    doubt: @doubt,
-  }
-
+  hint = Hint { from, move, trail: @trail, doubt: @doubt }
   reckoned = if place is :unplaced { none } else { some(guess.height) }
   @position = :searching(Search { hint, reckoned })
   :guessed(if move.is_watched() or place is :floor(_) { place } else { :unplaced })
@@ -429,7 +416,7 @@ fn Navigator.resurvey(self, moves: [Move], hint: Hint?) -> (Shaft, Route)? {
   // of this one.
   shaft = try found
   is_kept = hint is some(known)
-    and known.stay is not none
+    and known.move.stay is not none
     and shaft.stop_after(known.from, 0).place is :floor(_)
   :found(route) =
     locate(shaft, unit_scale, moves, if is_kept { hint } else { none }) else return none

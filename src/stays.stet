@@ -1,6 +1,7 @@
 // What a stop of two minutes or more shows of its own place. It can't be judged by the next ride,
 // as a short stop is, since the car may have been moved meanwhile, too slowly for a ride.
 
+import bytes { Bytes }
 import ./scale { Scale, scaled }
 import ./shaft { Shaft, Stop, min_storey }
 import ./spans { Millimeters }
@@ -23,7 +24,7 @@ pub data Stay {
   weather: Millimeters,
 
   // How much of the rise was weather, if that kept to the stay's own trend.
-  drift: Millimeters = 0,
+  weather_rise: Millimeters = 0,
 
   // A draft was seen just before the ride or just after it.
   had_draft: Bool = false,
@@ -32,6 +33,8 @@ pub data Stay {
   // change of weather can pass for one.
   creep: Millimeters = 0,
 }
+
+pub Stay is Bytes { weather_rise as "drift" }
 
 // The stops that the car has left.
 pub data Trail {

@@ -13,7 +13,7 @@ import ./block {
 // Returns all that a diary says of a car that was parked at floor 2, and was at `height` after a
 // restart that took 110 seconds.
 fn restarted(seed: u8, weather: F64, height: F64) -> List<Entry> {
-  var car = Car { ..toured_car(seed), drift_per_hour: weather }, diary = new_diary()
+  var car = Car { ..toured_car(seed), weather_per_hour: weather }, diary = new_diary()
   call_at(edit car, [2], 30)
   before = push_all(edit diary, car.take_readings())
   diary = Diary.restore(diary.save()) else panic("damaged")
@@ -54,7 +54,7 @@ test "a car that's plainly between floors after a restart has jammed" {
 
 // Most of the weather is near the limit of 300 Pa an hour.
 fn Car.draw_weather(edit self) {
-  @drift_per_hour = (299.0 - 200.0 * @rng.float().powi(2))
+  @weather_per_hour = (299.0 - 200.0 * @rng.float().powi(2))
     * if @rng.chance(0.5) { 1.0 } else { -1.0 }
 }
 

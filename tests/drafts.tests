@@ -21,9 +21,9 @@ test "a draft at either end of a ride doesn't move an hour's stop off its landin
 test "falling pressure doesn't move an hour's stop off its landing" {
   var car = toured_car(1)
   car.ride_to(7.0)
-  car.drift_per_hour = -200.0
+  car.weather_per_hour = -200.0
   car.wait(3600)
-  car.drift_per_hour = 0.0
+  car.weather_per_hour = 0.0
   resume_service(edit car)
 
   entries = entries_of(car)

@@ -132,10 +132,10 @@ test "a car that sets off from a little way off its landing isn't jammed at its 
 
 test "a squall that ends with a ride doesn't make a jam of the stop after it" {
   var car = toured_car(u8(each(0..10)))
-  car.drift_per_hour = 2000.0
+  car.weather_per_hour = 2000.0
   car.wait(100)
   car.ride_to(13.0)
-  car.drift_per_hour = 0.0
+  car.weather_per_hour = 0.0
   car.wait(600)
   resume_service(edit car)
   expect_incident(entries_of(car), [Place.floor(4)])

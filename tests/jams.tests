@@ -97,7 +97,7 @@ fn Story.finish(edit self) {
 fn new_story(seed: u16) -> Story {
   var story = Story { car: toured_car(u8.wrap(seed)), heights, stops: tour_stops(4) }
   story.car.rng = random.new(seed)
-  story.car.drift_per_hour = F64(story.car.rng.between(-300, 300))
+  story.car.weather_per_hour = F64(story.car.rng.between(-300, 300))
   for _ in 0..story.car.rng.below(3) { story.call_anywhere() }
   story
 }

@@ -32,7 +32,7 @@ const forty_floors: List<F64> =
 test "a jam above floor 37 is kept in rising pressure, however the car is freed" {
   set_time_limit(120s)
   var story = surveyed_story(u8(each(0..3)), forty_floors, 2.5, 1.0)
-  story.car.drift_per_hour = 200.0
+  story.car.weather_per_hour = 200.0
   story.jam(102.3, 3600)
   is_lowered = each(false, true)
   if is_lowered { story.rescue(37) }
@@ -44,7 +44,7 @@ test "an hour at floor 37 isn't a jam in changing weather, even in a slow car" {
   set_time_limit(120s)
   (top_speed, thrust) = each((2.5, 1.0), (1.0, 0.7))
   var story = surveyed_story(1, forty_floors, top_speed, thrust)
-  story.car.drift_per_hour = each(280.0, -280.0)
+  story.car.weather_per_hour = each(280.0, -280.0)
   story.call(37, 3600)
   story.check_after_rounds(1)
 }
@@ -73,7 +73,7 @@ test "a jam is kept after any ride of up to 50 seconds, however far that went" (
 
 fn check_high_landing(seed: u8) {
   var story = express_story(seed, 30 + Int(seed) % 71)
-  story.car.drift_per_hour = F64(story.car.rng.between(-280, 280))
+  story.car.weather_per_hour = F64(story.car.rng.between(-280, 280))
   story.call(story.car.rng.between(2, 5), 300)
   story.check_after_rounds(3)
 }

@@ -23,7 +23,7 @@ fn lost_story(seed: u16) -> Story {
   story.car.wait(10)
   for stop in 1..=24 { story.call(stop % 6) }
 
-  story.car.drift_per_hour = F64(story.car.rng.between(-100, 100))
+  story.car.weather_per_hour = F64(story.car.rng.between(-100, 100))
   story.switch_off()
   story
 }
@@ -103,7 +103,7 @@ test "a jam that the car is found in after a break is kept" (seed: u16) {
 // Returns a story in a new diary, whose survey can't end.
 fn unsurveyed_story(seed: u16) -> Story {
   var story = Story { car: Car { rng: random.new(seed), height: 3.0 }, heights: heights_over(3.0) }
-  story.car.drift_per_hour = F64(story.car.rng.between(-100, 100))
+  story.car.weather_per_hour = F64(story.car.rng.between(-100, 100))
   story.car.wait(10)
   for stop in 1..=9 { story.call(1 + stop % 3) }
   story
