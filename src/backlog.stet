@@ -96,7 +96,7 @@ pub fn Backlog.add(edit self, span: Span, pressure: Int? = none) -> List<Placed>
     }
   }
 
-  if fix is not none or stay is not none { @mark_jams(@navigator.find_jams()) }
+  if fix is not none or stay is not none { @mark_jams(@navigator.review_stays()) }
 
   hold = if @navigator.suspects_jam() { max_jam_hold } else { max_hold }
   is_waiting_at = @held.find_where(item => item.is_waiting(span.until, hold)) else @held.size

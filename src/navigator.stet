@@ -2,9 +2,11 @@
 // surprise, it collects moves until they show where the car has been, and surveys the shaft if need
 // be.
 
+part older/search
+
 import bytes { Bytes }
 import ./entries { Place }
-import ./locate { Hint, Outcome, Route, could_be_jams, find_gaps, locate, min_moves }
+import ./locate { Hint, Outcome, Route, Verdict, could_be_jams, find_gaps, locate, min_moves }
 import ./scale {
   Scale, doubt_after, drift_in, max_blur, max_drift, scale_error, scaled, unit_scale,
 }
@@ -29,38 +31,28 @@ const max_strays = 2
 // replaced by a later fix.
 pub type Fix = settled(List<Place>) | guessed(Place)
 
+// What it would take to show whether a stop was a jam, when it seems to have been.
+type Suspicion = needs_survey | needs_moves
+
 data Search {
   moves: List<Move> = [],
   hint: Hint? = none,
 
   // Where the car is if the hint was right.
   reckoned: Millimeters? = none,
-
-  // The moves seem to include a jam, which can't be placed until the shaft has been surveyed.
-  has_early_jam: Bool = false,
-
-  // One of the latest stays may have been a jam, which more moves could show.
-  has_doubtful_jam: Bool = false,
+  suspicion: Suspicion? = none,
 
   // The car stood for two minutes where it was found, after it had been lost.
   began_with_stay: Bool = false,
 }
 
-pub Search is Bytes {
-  version = 2
-
-  fn upgrade(take old: SearchV1) -> Search {
-    Search { moves: old.rises.map(rise => Move { rise }), hint: old.hint, reckoned: old.reckoned }
-  }
-}
-
-data SearchV1 { rises: List<Millimeters> = [], hint: Hint? = none, reckoned: Millimeters? = none }
-
-pub SearchV1 is Bytes
-
 // Returns the place for the latest stop's stay, unless the car was lost on its way there.
 fn Search.latest_stay(self) -> edit Stay?? {
   if @moves.is_empty() { (try @hint).move.stay } else { @moves[@moves.size - 1].stay }
+}
+
+fn Search.note_stay(edit self, stay: Stay) {
+  if edit @latest_stay() is some(latest) { latest = stay } else { @began_with_stay = true }
 }
 
 // Returns whether the first stop lasted two minutes, and then whether that of each move did. One
@@ -72,6 +64,28 @@ fn Search.stays(self, shaft: Shaft?, scale: Scale) -> List<Bool> {
       and shaft is some(known)
       and hint.stop(known, scale).place is not :unplaced)
   [is_first][..] + @moves.map(move => move.stay is not none)
+}
+
+// Returns whether the moves show a jam at each of the latest stops, ending with this one, even if
+// they don't show where. Only a stay can be one. It's empty if they say nothing.
+fn Search.judge_stays(self, floor_count: Int, surveyed: Shaft?, scale: Scale) -> List<Verdict> {
+  var judged: List<Bool> = @stays(surveyed, scale).last_items(judging_moves + 1)
+  if @moves.is_empty() or not judged.has(true) { return [] }
+
+  // Before a survey, a stop may be at a landing that hasn't been seen, if it leaves room for one.
+  shaft = surveyed else {
+    sketched = sketch(floor_count, @moves) else return []
+    first = @moves.size + 1 - judged.size
+    judged = List.filled_by(judged.size, at => judged[at] and sketched.cramped.has(first + at))
+    if not judged.has(true) { return [] }
+    sketched.shaft
+  }
+
+  moves = @moves.last_items(2 * judging_moves)
+  hint = if moves.size == @moves.size { @hint } else { none }
+  gaps = find_gaps(shaft, scale, moves, hint, is_sketch: surveyed is none) else return []
+  verdicts = gaps.last_items(judged.size)
+  List.filled_by(judged.size, at => if judged[at] { verdicts[at] } else { Verdict.no })
 }
 
 // Ends the latest stop, in which the car had risen by `creep`.
@@ -99,16 +113,47 @@ fn is_stray(stop: Stop, stay: Stay?) -> Bool {
   stop.miss.abs() >= min_storey and not is_jam
 }
 
-// Returns the height that the latest stop was measured at, even if that's outside the shaft.
-fn Search.measured(self, scale: Scale) -> Millimeters? {
-  if not @moves.is_empty() { return @reckoned }
-  @hint.map(hint => hint.height(scale))
+// Returns where the latest stop was measured to be, if that was away from any landing.
+fn Search.missed_stop(self, shaft: Shaft, scale: Scale) -> Stop? {
+  height = if @moves.is_empty() { (try @hint).height(scale) } else { try @reckoned }
+  stop = shaft.stop_after(height, 0)
+  if stop.place is :floor(_) { none } else { stop }
 }
 
 // Returns where the car was parked, if the search is only for a break that could have been weather.
 fn Search.parked_height(self) -> Millimeters? {
   hint = try @hint
   if @moves.is_empty() and hint.move.could_be_weather(hint.move.rise) { hint.from } else { none }
+}
+
+// Returns where the latest stop's stay shows that the car is, if its move had seemed to miss a
+// landing.
+fn Search.corrected_stop(
+  self,
+  stay: Stay,
+  shaft: Shaft,
+  scale: Scale,
+  doubt: Scale,
+  trail: Trail,
+) -> Stop? {
+  missed = try @missed_stop(shaft, scale)
+
+  // If all that moved may have been the air in a break, the stay's own weather can confirm that.
+  if @parked_height() is some(height) {
+    steadied = shaft.stop_after(missed.height, -stay.weather_rise)
+    return if steadied.height == height { steadied } else { none }
+  }
+
+  // Only the next trip can show that a miss which may be weather was a jam.
+  move = try (@moves.last() else @hint?.move)
+  if move.could_be_weather(missed.miss) { return none }
+
+  // The temperature puts the sightings off as much as the ride, so they have to allow for it too.
+  stop = try stay.sighted_stop(shaft, scale, trail, missed.height, move.is_brief)
+  blur = move.blur(doubt)
+  is_blurred =
+    stop.place_despite(blur) is :unplaced or (stop.place is :floor(_) and blur > max_blur)
+  if is_blurred { none } else { stop }
 }
 
 type Position = known(Millimeters) | searching(Search)
@@ -152,31 +197,19 @@ pub fn Navigator.landings(self) -> List<Landing> {
 
 // Returns true if a stop seems to have been a jam, and only more moves can show that.
 pub fn Navigator.suspects_jam(self) -> Bool {
-  @position is :searching(search) and (search.has_early_jam or search.has_doubtful_jam)
+  @position is :searching(search) and search.suspicion is not none
 }
 
-// Returns whether the search's moves show a jam at each of its latest stops, ending with this one,
-// even if they don't show where. It's empty if they say nothing new.
-pub fn Navigator.find_jams(edit self) -> List<Bool> {
+// Judges the latest stays again after a move or a stay, and notes whether any is still in doubt.
+// Returns which of the latest stops were jams, ending with this one.
+pub fn Navigator.review_stays(edit self) -> List<Bool> {
   :searching(search) = edit @position else return []
-  search.has_doubtful_jam = false
-  var judged: List<Bool> = search.stays(@shaft, @scale).last_items(judging_moves + 1)
-  if search.moves.is_empty() or not judged.has(true) { return [] }
-
-  shaft = @shaft else {
-    sketched = sketch(@floors.size, search.moves) else return []
-    first = search.moves.size + 1 - judged.size
-    judged = List.filled_by(judged.size, at => judged[at] and sketched.cramped.has(first + at))
-    if not judged.has(true) { return [] }
-    sketched.shaft
+  verdicts = search.judge_stays(@floors.size, @shaft, @scale)
+  if search.suspicion is not some(:needs_survey) {
+    search.suspicion = if verdicts.has(:perhaps) { :needs_moves } else { none }
   }
 
-  moves = search.moves.last_items(2 * judging_moves)
-  hint = if moves.size == search.moves.size { search.hint } else { none }
-  verdicts =
-    (find_gaps(shaft, @scale, moves, hint, @shaft is none) else return []).last_items(judged.size)
-  search.has_doubtful_jam = any at, is_stay in judged { is_stay and verdicts[at] == :perhaps }
-  List.filled_by(judged.size, at => judged[at] and verdicts[at] == :yes)
+  verdicts.map(verdict => verdict == :yes)
 }
 
 // Returns true if a new survey may yet replace even the places that are settled.
@@ -187,41 +220,21 @@ pub fn Navigator.lose(edit self) { (@position, @recheck) = (:searching(Search {}
 
 // Notes that the latest stop has lasted two minutes. Returns a better fix, if its stay gives one.
 pub fn Navigator.stay(edit self, stay: Stay) -> Fix? {
-  if edit @recheck is some(recheck) and edit recheck.latest_stay() is some(latest) { latest = stay }
+  if edit @recheck is some(recheck) { recheck.note_stay(stay) }
 
+  // Outside a search the car is sure to be at its landing, so a stay has nothing to add.
   :searching(search) = edit @position else return none
-  if edit search.latest_stay() is some(latest) {
-    latest = stay
-  } else {
-    search.began_with_stay = true
-  }
+  search.note_stay(stay)
 
   shaft = try @shaft
-  measured = try search.measured(@scale)
-  ride_end = shaft.stop_after(measured, 0)
-  if ride_end.place is :floor(_) { return none }
+  stop = try search.corrected_stop(stay, shaft, @scale, @doubt, @trail)
 
-  if search.parked_height() is some(height) {
-    steadied = shaft.stop_after(measured, -stay.weather_rise)
-    return if steadied.height == height { @settle(steadied) } else { none }
+  // Only later trips can confirm a jam, or the places of the search's earlier stops.
+  if stop.place is :between(_) or not search.moves.is_empty() {
+    search.reckoned = stop.height
+    return :guessed(stop.place)
   }
 
-  // Only the next trip can show that a miss which may be weather was a jam.
-  move = try (search.moves.last() else search.hint?.move)
-  if move.could_be_weather(ride_end.miss) { return none }
-  blur = move.blur(@doubt)
-
-  stop = try stay.sighted_stop(shaft, @scale, @trail, measured, move.is_brief)
-  if stop.place_despite(blur) is :unplaced or (stop.place is :floor(_) and blur > max_blur) {
-    return none
-  }
-
-  search.reckoned = stop.height
-  if stop.place is :between(_) or not search.moves.is_empty() { return :guessed(stop.place) }
-  @settle(stop)
-}
-
-fn Navigator.settle(edit self, stop: Stop) -> Fix {
   @position = :known(stop.height)
   :settled([stop.place])
 }
@@ -363,7 +376,8 @@ fn Navigator.extend_search(edit self, take search: Search, move: Move) -> Fix {
     }
   }
 
-  search.has_early_jam = @shaft is none and suggests_jam(@floors, search.moves)
+  is_early_jam = @shaft is none and suggests_jam(@floors, search.moves)
+  search.suspicion = if is_early_jam { :needs_survey } else { none }
   @position = :searching(search)
   :guessed(guess)
 }
