@@ -65,7 +65,7 @@ pub fn Backlog.add(edit self, span: Span, pressure: Int? = none) -> List<Placed>
     }
   }
 
-  fix: Fix? = match span.activity {
+  var fix: Fix? = match span.activity {
     :still => none
     :ride(rise) => @travel(span, Move { rise, is_brief: span.until - span.from <= max_brief_ride })
     :unknown(lapse) => {
@@ -75,28 +75,18 @@ pub fn Backlog.add(edit self, span: Span, pressure: Int? = none) -> List<Placed>
     }
   }
 
+  has_moved = fix is not none
+  if has_moved { @held.push(Placed { span, place: :unplaced }) } else { @hold_stay(span) }
+
+  // A stay takes two minutes, so it never comes with a move.
   stay = if pressure is some(level) { @altimeter.stand(span.until, level) } else { none }
-  match fix {
-    none => @hold_stay(span)
-    some(:guessed(place)) => @held.push(Placed { span, place })
-    some(:settled(places)) => {
-      @held.push(Placed { span, place: :unplaced })
-      @assign(places)
-      if not @navigator.is_rechecking() { return replace(edit @held, []) }
-    }
+  if stay is some(seen) { fix = @navigator.stay(seen) }
+  if fix is some(found) {
+    @revise(found.places(), (_, place) => place)
+    if found is :settled(_) and not @navigator.is_rechecking() { return replace(edit @held, []) }
   }
 
-  if stay is some(seen) and @navigator.stay(seen) is some(better) {
-    match better {
-      :guessed(place) => @assign([place])
-      :settled(places) => {
-        @assign(places)
-        if not @navigator.is_rechecking() { return replace(edit @held, []) }
-      }
-    }
-  }
-
-  if fix is not none or stay is not none { @mark_jams(@navigator.review_stays()) }
+  if has_moved or stay is not none { @revise(@navigator.review_stays(), marked) }
 
   hold = if @navigator.suspects_jam() { max_jam_hold } else { max_hold }
   is_waiting_at = @held.find_where(item => item.is_waiting(span.until, hold)) else @held.size
@@ -133,32 +123,24 @@ fn Backlog.hold_stay(edit self, span: Span) {
   }
 }
 
-// Gives the latest stops their places. Some of those stops may have left already.
-fn Backlog.assign(edit self, places: [Place]) {
+// Revises the places of the latest stops, each by its own finding. Some of those stops may have
+// left already.
+fn Backlog.revise<Finding>(edit self, findings: [Finding], revised: fn(Place, Finding) -> Place) {
   claim @held.size == old @held.size
     and every at in 0..@held.size { @held[at].span == (old @held)[at].span }
 
-  var left = places.size
+  var left = findings.size
   for at in reverse 0..@held.size {
-    if left > 0 and @held[at].place is not none {
+    if left == 0 { break }
+    if @held[at].place is some(place) {
       left -= 1
-      @held[at].place = places[left]
+      @held[at].place = revised(place, findings[left])
     }
   }
 }
 
-// Says which of the latest stops were jams, among those that have no floors.
-fn Backlog.mark_jams(edit self, jams: [Bool]) {
-  claim @held.size == old @held.size
-    and every at in 0..@held.size { @held[at].span == (old @held)[at].span }
-
-  var left = jams.size
-  for at in reverse 0..@held.size {
-    if left > 0 and @held[at].place is some(place) {
-      left -= 1
-      if place is :unplaced | :between(none) {
-        @held[at].place = if jams[left] { :between(none) } else { :unplaced }
-      }
-    }
-  }
+// Says whether a stop was a jam, unless it already has floors.
+fn marked(place: Place, is_jam: Bool) -> Place {
+  if place is not (:unplaced | :between(none)) { return place }
+  if is_jam { :between(none) } else { :unplaced }
 }

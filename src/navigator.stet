@@ -31,6 +31,13 @@ const max_strays = 2
 // replaced by a later fix.
 pub type Fix = settled(List<Place>) | guessed(Place)
 
+pub fn Fix.places(self) -> List<Place> {
+  match self {
+    :settled(places) => places
+    :guessed(place) => [place]
+  }
+}
+
 // What it would take to show whether a stop was a jam, when it seems to have been.
 type Suspicion = needs_survey | needs_moves
 
@@ -49,6 +56,11 @@ data Search {
 // Returns the place for the latest stop's stay, unless the car was lost on its way there.
 fn Search.latest_stay(self) -> edit Stay?? {
   if @moves.is_empty() { (try @hint).move.stay } else { @moves[@moves.size - 1].stay }
+}
+
+// Returns the move to the latest stop, unless the car was lost on its way there.
+fn Search.latest_move(self) -> read Move? {
+  if @moves.is_empty() { (try @hint).move } else { @moves[@moves.size - 1] }
 }
 
 fn Search.note_stay(edit self, stay: Stay) {
@@ -145,7 +157,7 @@ fn Search.corrected_stop(
   }
 
   // Only the next trip can show that a miss which may be weather was a jam.
-  move = try (@moves.last() else @hint?.move)
+  move = try @latest_move()
   if move.could_be_weather(missed.miss) { return none }
 
   // The temperature puts the sightings off as much as the ride, so they have to allow for it too.

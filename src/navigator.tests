@@ -26,11 +26,7 @@ fn Block.move_to(edit self, height: Int, place: Place, error: Int = 0) {
   @height = height
   @truth.push(place)
   @said.push(:unplaced)
-  places = match @navigator.travel(Move { rise, interval: 20_000 }) {
-    :settled(latest) => latest
-    :guessed(guess) => [guess]
-  }
-
+  places = @navigator.travel(Move { rise, interval: 20_000 }).places()
   for at, each_place in places { @said[@said.size - places.size + at] = each_place }
 }
 
