@@ -38,9 +38,9 @@ pub Habits is Bytes
 
 pub fn Habits.new(start: Time = 0) -> Habits { Habits { last_ride: start } }
 
-// Notes that the car worked. The hours that it had stood for are learned, even if they were under
-// suspicion, unless it had stood for over a day.
-pub fn Habits.add_ride(edit self, from: Time, until: Time) {
+// Ends a standstill with a ride, which needn't have been a trip. The hours that the car had stood
+// for are learned as quiet, even if they were under suspicion, unless it had stood for over a day.
+pub fn Habits.learn_quiet_hours(edit self, from: Time, until: Time) {
   unused = replace(edit @unused, [])
   if from - @last_ride <= max_standing {
     for slot in unused { @learn(slot, 0) }
@@ -51,7 +51,8 @@ pub fn Habits.add_ride(edit self, from: Time, until: Time) {
   @last_ride = until
 }
 
-pub fn Habits.add_trip(edit self, departed: Time) {
+// Counts a trip toward this hour's uses, unless it's part of the last one.
+pub fn Habits.count_use(edit self, departed: Time) {
   if @last_use is some(last) and departed - last < use_length { return }
   @last_use = departed
   @uses += 1

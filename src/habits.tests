@@ -9,7 +9,7 @@ fn Habits.watch(edit self, day: Int, uses: Int, watched: Int = hour_length) {
   for index in 0..uses {
     // The car is called, and then carries its passenger.
     for delay in [0, 40_000] {
-      @add_trip(day * 24 * hour_length + index * use_length + delay)
+      @count_use(day * 24 * hour_length + index * use_length + delay)
     }
   }
 

@@ -278,14 +278,18 @@ fn Ledger.record(edit self, span: Span, place: Place?, edit entries: List<Entry>
       entries.push(:trip(Trip { departed: span.from, arrived: span.until, from, to, rise }))
       (@last_arrival, @trip_date, @trip_calendar) = (to, @today.date, none)
       @today.trips += 1
-      @end_fault(span)
-      @habits.add_trip(span.from)
+      @end_fault()
+      @habits.learn_quiet_hours(span.from, span.until)
+      @habits.count_use(span.from)
       if place is not none { @arrive(to, span.until, edit entries) }
     }
     :unknown(lapse) => if span.from < span.until {
       entries.push(:unknown(Unknown { from: span.from, until: span.until, reason: lapse.reason }))
       if lapse.reason is :no_readings { @last_arrival = none }
-      if lapse.had_ride { @end_fault(span) }
+      if lapse.had_ride {
+        @end_fault()
+        @habits.learn_quiet_hours(span.from, span.until)
+      }
     }
   }
 
@@ -323,11 +327,8 @@ fn Ledger.record(edit self, span: Span, place: Place?, edit entries: List<Entry>
   }
 }
 
-// Notes that the car was seen to ride in this span, so that a later fault counts anew.
-fn Ledger.end_fault(edit self, span: Span) {
-  (@has_stranded, @has_broken_down) = (false, false)
-  @habits.add_ride(span.from, span.until)
-}
+// Notes that the car was seen to ride, so that a later fault counts anew.
+fn Ledger.end_fault(edit self) { (@has_stranded, @has_broken_down) = (false, false) }
 
 // Returns true if the car was followed through the lapse, and is at the same landing. What shifted
 // was then only the air.
