@@ -1,13 +1,15 @@
 // Turns air pressure and motion readings from inside an elevator into a diary of its service.
 
+part src/older/diary
+
 import bytes { Bytes }
 import crc
-import ./src/archive { Archive }
+import ./src/archive { Archive, ArchiveV1 }
 import ./src/backlog { Backlog, Placed, has_ride_in, has_stillness_at, rides_take_time }
 import ./src/calendar { Calendar }
 import ./src/entries { Day, Entry, Place }
 import ./src/figures { Figure, is_real, latest, reported, sum_of, summaries_in }
-import ./src/ledger { Ledger }
+import ./src/ledger { Ledger, LedgerV1 }
 import ./src/motion { Detector }
 import ./src/readings { Reading, Refusal, Time, check_reading, is_possible_time }
 import ./src/reports { BadPeriod, LocalDate, Report, check_period }
@@ -23,22 +25,6 @@ pub type BadSetup = bad_floors | bad_zone | bad_start
 
 // One elevator's diary, with all that it has learned so far.
 pub type Diary { detector: Detector, backlog: Backlog, ledger: Ledger, archive: Archive }
-
-Diary is Bytes {
-  is_saved = true
-  version = 2
-
-  fn upgrade(take old: DiaryV1) -> Diary {
-    (reached, last_use) = (old.detector.heard_until(), old.ledger.habits.last_use)
-    archive = Archive.after_day_of(reached, old.ledger.today, last_use)
-    Diary { detector: old.detector, backlog: old.backlog, ledger: old.ledger, archive }
-  }
-}
-
-// A diary that was saved before there were reports.
-type DiaryV1 { detector: Detector, backlog: Backlog, ledger: Ledger }
-
-DiaryV1 is Bytes
 
 pub spec fn Diary.heard_until(self) -> Time { @detector.heard_until() }
 pub spec fn Diary.last_arrival(self) -> Place? { @ledger.last_arrival }

@@ -1,5 +1,7 @@
 // Keeps what reports need of the entries, for the latest days, and joins breakdowns into outages.
 
+part older/archive
+
 import bytes { Bytes }
 import ./entries { Breakdown, Day, Entry, Stranding }
 import ./figures { Figure, adjoin, is_in, latest, reported, sum_of, summaries_in, summarized }
@@ -24,7 +26,6 @@ pub type Archive {
   start: Start,
   days: List<KeptDay> = [],
   today: Today,
-  last_departure: Time? = none,
 
   // The outages that a trip or another outage has come after, and the one that may yet have more
   // pieces.
@@ -35,7 +36,7 @@ pub type Archive {
   unknown_since_piece: Int = 0,
 }
 
-pub Archive is Bytes
+pub Archive is Bytes { removed = ["last_departure"] }
 
 pub spec fn Archive.has_begun(self) -> Bool { @start is :at(_) }
 pub spec fn Archive.summaries(self) -> [Day] { @days.map(day => day.summary) }
@@ -55,16 +56,6 @@ pub proof fn totals_add_up(archive: Archive, earlier: Period, later: Period, bot
 
 pub fn Archive.new(start: Time) -> Archive {
   Archive { start: :at(start), today: Today { from: start } }
-}
-
-// Begins an archive in a diary that's under way, for the days after the one that has `reached`.
-// `today` is the ledger's.
-pub fn Archive.after_day_of(reached: Time, today: Day, last_departure: Time?) -> Archive {
-  Archive {
-    start: :after_day_of(reached),
-    today: Today { from: today.from, unknown: today.unknown },
-    last_departure,
-  }
 }
 
 // A change of zone can end the day just at an older save's last reading. That reading then counts
@@ -100,7 +91,6 @@ pub fn Archive.add(edit self, entries: [Entry], stillness: Stillness) {
 }
 
 fn Archive.depart(edit self, departed: Time) {
-  @last_departure = departed
   var outage = @open.take() else return
   if outage.until == departed { outage.ending = :trip }
   @outages.push(outage)
@@ -186,10 +176,7 @@ fn Archive.outages_between(self, from: Time, until: Time) -> List<Outage> {
 
 // Reports on a period. `owed` has the entries that would close the ledger.
 pub fn Archive.report(self, period: Period, ledger: Ledger, owed: [Entry]) -> Report {
-  is_final =
-    @last_departure is some(departed) and ledger.last_trip_date(departed).is_after(period.last)
-
-  @closed(owed, ledger.stillness).sum_up(period, is_final)
+  @closed(owed, ledger.stillness).sum_up(period, ledger.is_final(period.last))
 }
 
 // Returns the archive as it would be once the owed entries were added.

@@ -216,7 +216,7 @@ test "an archive that's begun at any moment agrees with the entries from the nex
   for _ in 0..rng.below(20) { book.suffer(edit rng) }
 
   reached = book.now()
-  book.archive = Archive.after_day_of(reached, book.ledger.today, book.archive.last_departure)
+  book.archive = ArchiveV1.after_day_of(reached, book.ledger.today, none).upgraded()
   for _ in 0..3 {
     for _ in 0..8 { book.suffer(edit rng) }
     book.expect_plain_reports(reached + 1)
@@ -272,7 +272,7 @@ test "an archive that's begun just as a change of zone ends the day covers the n
   var book = stopped_at(:floor(1))
   book.stand(90 * minute)
   if each(false, true) { book.release() }
-  book.archive = Archive.after_day_of(book.now(), book.ledger.today, none)
+  book.archive = ArchiveV1.after_day_of(book.now(), book.ledger.today, none).upgraded()
   book.set_zone("CET-1")
   book.ride_to(:floor(0))
 

@@ -1,5 +1,7 @@
 // The building's local hours and dates.
 
+part older/calendar
+
 import bytes { Bytes }
 import time { Date }
 import zone
@@ -13,30 +15,13 @@ pub data Hour { date: Date, number: Int, until: Time }
 pub fn Hour.is_weekend(self) -> Bool { @date.weekday() >= 6 }
 
 // `rule` is a POSIX TZ string. It's parsed once an hour, which keeps a diary plain data.
-pub type Calendar {
-  pub readonly rule: Text,
+pub type Calendar { pub readonly rule: Text }
 
-  // The diary's date when it was changed to this zone, which may have been a day behind.
-  earliest: Date? = none,
-}
-
-pub Calendar is Bytes
+pub Calendar is Bytes { removed = ["earliest"] }
 
 pub fn Calendar.of(rule: Str) -> Calendar? {
   _ = try zone.parse_posix(rule)
   Calendar { rule }
-}
-
-// Returns this calendar for a diary that has already reached the date.
-pub fn Calendar.not_before(take self, date: Date) -> Calendar {
-  Calendar { ..self, earliest: date }
-}
-
-// Returns the date that a time counts on. Right after a change of zone, that can be later than the
-// date on the local clock.
-pub fn Calendar.date_at(self, at: Time) -> Date {
-  date = @hour_at(at).date
-  if @earliest is some(earliest) and date.is_before(earliest) { earliest } else { date }
 }
 
 pub fn Calendar.hour_at(self, at: Time) -> Hour {

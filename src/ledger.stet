@@ -1,9 +1,11 @@
 // Writes the diary's entries, from spans whose places are settled.
 
+part older/ledger
+
 import bytes { Bytes }
 import time { Date }
 import ./backlog { Placed, has_ride_in, has_stillness_at, rides_take_time }
-import ./calendar { Calendar, Hour }
+import ./calendar { Calendar, CalendarV1, Hour }
 import ./entries { Breakdown, Day, Entry, Place, Stranding, Trip, Unknown }
 import ./habits { Habits, memory }
 import ./readings { Time }
@@ -21,17 +23,15 @@ pub type Ledger {
   // The calendar at the clock, and the changes to it that the clock has yet to reach.
   calendar: Calendar,
   changes: List<ZoneChange> = [],
-
-  // The date that the latest trip counts on. An older save lacks it until its next trip, and goes
-  // by the calendar that the trip departed by, which is kept here if it has been changed since.
-  trip_date: Date? = none,
-  trip_calendar: Calendar? = none,
   hour: Hour,
   pub readonly habits: Habits = Habits(),
 
   // All the time before this has been accounted for.
   pub readonly clock: Time,
   pub readonly today: Day,
+
+  // The date that the latest trip counts on. The reports on all earlier dates are final.
+  trip_date: Date? = none,
 
   // Where the last trip ended, unless the recording has been broken since.
   pub readonly last_arrival: Place? = none,
@@ -46,7 +46,7 @@ pub type Ledger {
   has_broken_down: Bool = false,
 }
 
-pub Ledger is Bytes
+pub Ledger is Bytes { removed = ["trip_calendar"] }
 
 // Today's totals run up to the clock, and so does any breakdown that hasn't been written.
 pub spec fn Ledger.is_balanced(self) -> Bool {
@@ -138,9 +138,9 @@ pub fn Ledger.begin_in(edit self, take calendar: Calendar) {
   @today.date = @hour.date
 }
 
-// Returns the date of the latest trip, given when it departed.
-pub fn Ledger.last_trip_date(self, departed: Time) -> Date {
-  @trip_date else (@trip_calendar else @calendar).date_at(departed)
+// Returns true if a report that ends on this date is final, since a later trip has been written.
+pub fn Ledger.is_final(self, last: Date) -> Bool {
+  @trip_date is some(date) and date.is_after(last)
 }
 
 pub fn Ledger.record_all(edit self, items: [Placed]) -> List<Entry> {
@@ -276,7 +276,7 @@ fn Ledger.record(edit self, span: Span, place: Place?, edit entries: List<Entry>
     :ride(rise) => {
       from = @last_arrival else @here
       entries.push(:trip(Trip { departed: span.from, arrived: span.until, from, to, rise }))
-      (@last_arrival, @trip_date, @trip_calendar) = (to, @today.date, none)
+      (@last_arrival, @trip_date) = (to, @today.date)
       @today.trips += 1
       @end_fault()
       @habits.learn_quiet_hours(span.from, span.until)
@@ -420,10 +420,7 @@ fn Ledger.turn_calendar(edit self) -> Date {
   var date = @today.date
   if @clock == @hour.until {
     @habits.end_hour(@hour)
-
-    // If the clocks go back over midnight, the day goes on until its own date ends.
-    local = @calendar.date_at(@clock)
-    if local.is_after(date) { date = local }
+    date = @date_from(date)
   }
 
   if @is_change_due() { date = @make_changes(date) }
@@ -431,23 +428,27 @@ fn Ledger.turn_calendar(edit self) -> Date {
   date
 }
 
+// Returns the local date, but never one before the one that's been `reached`, since a date that
+// came again could change a final report. So if the clocks go back over midnight, or a new zone is
+// still on the day before, the day goes on until its own date ends.
+fn Ledger.date_from(self, reached: Date) -> Date {
+  local = @calendar.hour_at(@clock).date
+  if local.is_after(reached) { local } else { reached }
+}
+
 fn Ledger.is_change_due(self) -> Bool { @changes.first() is some(change) and change.at <= @clock }
 
 // Makes the changes of zone that the clock has reached, on this date. Returns the date after them.
 fn Ledger.make_changes(edit self, reached: Date) -> Date {
   claim not @is_change_due()
-
-  // A date that came again could change a final report.
   claim not result.is_before(reached)
 
   before = @calendar
-  if @trip_date is none and @trip_calendar is none { @trip_calendar = before }
-
   var date = reached
   due = @changes.find_where(change => change.at > @clock) else @changes.size
   for change in @changes[..due] {
-    @calendar = change.calendar.not_before(date)
-    date = @calendar.date_at(@clock)
+    @calendar = change.calendar
+    date = @date_from(date)
   }
 
   @changes.remove_range(0, due)
