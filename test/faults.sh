@@ -3,7 +3,7 @@
 . tests/script.sh
 build logger hosts/c/logger.c
 build fault_cases tests/fault_cases.c
-cp "$project"/tests/old_saves/accused.* .
+cp "$project"/tests/old_saves/* .
 
 ./fault_cases | xargs -P 4 -I CASE sh -c './fault_cases CASE || { echo "That was in CASE."; exit 1; }'
 

@@ -173,6 +173,18 @@ static void long_jam_after_break(void) { long_jam(WED + HMS(7, 25, 0)); }
 // Only the trips that follow can show that it was this stop, and not the one before, that was off.
 static void long_jam_on_first_trip(void) { long_jam(WED + 7 * HOUR); }
 
+// An older library saved this an hour into that jam, when it was waiting for those trips.
+static void doubtful_save(void) {
+  load("doubtful_jam.bin");
+  switch_off_until(WED + 8 * HOUR);
+  car.height = 7.5;
+  stand_until(THU + HMS(9, 0, 9));
+  ride_to(0, 0);
+  serve_until(FRI + 12 * HOUR);
+  ask_january(6, 7);
+  check_jam(WED + HMS(7, 0, 9), 26 * HOUR, elevator_Ending_trip);
+}
+
 static void jam_between_breaks(void) {
   break_on_wednesday(HMS(3, 3, 0));
   serve_until(WED + HMS(7, 25, 0));
@@ -236,6 +248,7 @@ static const Case cases[] = {
   CASE(no_jam_after_break),
   CASE(long_jam_after_break),
   CASE(long_jam_on_first_trip),
+  CASE(doubtful_save),
   CASE(jam_between_breaks),
   CASE(approach_for_three),
   CASE(approach_for_five),

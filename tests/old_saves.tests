@@ -14,6 +14,11 @@ const in_outage: [u8] = embed "old_saves/in_outage.bin"
 const in_ride: [u8] = embed "old_saves/in_ride.bin"
 const in_survey: [u8] = embed "old_saves/in_survey.bin"
 
+// These don't have their latest trip's date. Both began in UTC0. The first had a trip at 23:30 on
+// Monday, and then moved to CET-1. The second moved to EST5 at 01:00 on Tuesday, and then had one.
+const moved_east: [u8] = embed "old_saves/moved_east.bin"
+const moved_west: [u8] = embed "old_saves/moved_west.bin"
+
 test "a jam in an older save stays when the car is then lowered slowly" {
   var car = toured_car(1)
   stand_at(edit car, 8.3, 600)
@@ -95,4 +100,14 @@ test "an outage that was under way in an older save is listed from the next midn
   expect (outage.standing - 600_000).abs() <= 1000 and outage.unknown == 0
   expect (report.from, report.breakdowns) == (outage.from, 0)
   expect [report.standing, report.suspected, outage.suspected].all(time => time == outage.standing)
+}
+
+test "an older save's latest trip still counts on its date, though the zone has been changed" {
+  east = Diary.restore(moved_east) else panic("not restored")
+  expect east.report(january(3), january(3)).is_final
+  expect not east.report(january(4), january(4)).is_final
+
+  west = Diary.restore(moved_west) else panic("not restored")
+  expect west.report(january(4), january(4)).is_final
+  expect not west.report(january(5), january(5)).is_final
 }
