@@ -1,7 +1,9 @@
 # Notes
 
 ## Open questions about the spec
-None.
+- **Should a two-speed ride never be cut short?** README.md gives it as a limit, for up to 1 ride in 10,000. But the
+  test "a ride ends where the car comes to rest…" in src/motion.tests allows no such ride, so it fails on a rare
+  seed, such as 24623. A new title, or a longer search, can draw one. Mending that would change some answers.
 
 ## Rules that must always hold
 1. **Trips join up.** Within an unbroken recording, each trip starts where the previous one ended.

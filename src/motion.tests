@@ -415,26 +415,32 @@ fn Car.glide(edit self, from: F64, to: F64, seconds: F64, lag: F64) -> F64 {
   elapsed - seconds
 }
 
+// Returns a car that has just come to rest.
+fn draw_two_speed_ride(edit rng: random.Rng) -> Car {
+  var car = Car { rng: random.new(rng.next()), vibration: 0.02 }
+  way = if rng.chance(0.5) { 1.0 } else { -1.0 }
+  (fast, slow) = (way * (0.6 + rng.float()), way * 0.25)
+  car.wait(60)
+  for _ in 0..rng.below(5) { car.sense(0.0) }
+
+  var lag = 0.1 * rng.float()
+  for (from, to, seconds) in [
+    (0.0, fast, fast.abs() / 0.7),
+    (fast, fast, 40.0 * rng.float()),
+    (fast, slow, (fast - slow).abs() / 0.7),
+    (slow, slow, 6.0 * rng.float()),
+    (slow, 0.0, 0.25),
+  ] {
+    lag = car.glide(from, to, seconds, lag)
+  }
+
+  car
+}
+
 fn check_approaches(seed: u16) {
   var rng = random.new(seed)
   for _ in 0..10 {
-    var car = Car { rng: random.new(rng.next()), vibration: 0.02 }
-    way = if rng.chance(0.5) { 1.0 } else { -1.0 }
-    (fast, slow) = (way * (0.6 + rng.float()), way * 0.25)
-    car.wait(60)
-    for _ in 0..rng.below(5) { car.sense(0.0) }
-
-    var lag = 0.1 * rng.float()
-    for (from, to, seconds) in [
-      (0.0, fast, fast.abs() / 0.7),
-      (fast, fast, 40.0 * rng.float()),
-      (fast, slow, (fast - slow).abs() / 0.7),
-      (slow, slow, 6.0 * rng.float()),
-      (slow, 0.0, 0.25),
-    ] {
-      lag = car.glide(from, to, seconds, lag)
-    }
-
+    var car = draw_two_speed_ride(edit rng)
     arrived = car.now
     car.wait(10)
 
@@ -446,12 +452,24 @@ fn check_approaches(seed: u16) {
   }
 }
 
-test "a ride ends where the car comes to rest, after up to six seconds of approach" (seed: u16) {
+test "a ride ends where the car comes to rest, after up to six seconds of creep" (seed: u16) {
   check_approaches(seed)
 }
 
 test "a two-speed ride is whole if the readings miss much of its start, and none of its brake" {
   check_approaches(175)
+}
+
+// README.md gives this limit. In one of these rides, both sensors show the approach too faintly.
+test "a two-speed ride that's cut short is still one ride, and only lacks its approach" {
+  var rng = random.new(24_623)
+  for _ in 0..10 {
+    var car = draw_two_speed_ride(edit rng)
+    car.wait(10)
+    expect events(car) is [ride]
+      and ride.activity is :ride(rise)
+      and (F64(rise) - car.height * 1000.0).abs() <= 6.0 * 250.0
+  }
 }
 
 test "a draft from the doors isn't taken for an approach, though the brake seemed to leave some speed" {
